@@ -1,0 +1,133 @@
+// One-bit pictures, packed 64 pixels to a word. A word's highest bit is its leftmost pixel, as in
+// PBM and PNG. A picture is treated as lying on endless blank paper.
+import parallel
+
+pub data Rect { left: Int, top: Int, width: Size, height: Size }
+
+pub fn Rect.right(self) -> Int { @left + @width }
+pub fn Rect.bottom(self) -> Int { @top + @height }
+
+pub fn Rect.grown(self, margin: Size) -> Rect {
+  Rect {
+    left: @left - margin,
+    top: @top - margin,
+    width: @width + 2 * margin,
+    height: @height + 2 * margin,
+  }
+}
+
+// Returns the smallest rectangle that holds both.
+pub fn Rect.union(self, other: Rect) -> Rect {
+  left = min(@left, other.left)
+  top = min(@top, other.top)
+  width = max(@right(), other.right()) - left
+  height = max(@bottom(), other.bottom()) - top
+  Rect { left, top, width, height }
+}
+
+// Each row takes `stride` words. Its bits past `width` are always clear, so whole words can be
+// counted and compared.
+pub type Bitmap {
+  pub readonly width: Size,
+  pub readonly height: Size,
+  pub readonly stride: Size,
+  pub readonly words: List<u64>,
+}
+
+pub fn Bitmap.blank(width: Size, height: Size) -> Bitmap {
+  stride = width.ceil_div(64)
+  Bitmap { width, height, stride, words: List.filled(stride * height, u64(0)) }
+}
+
+// Builds a picture on all cores. `draw` gets each row's number and its blank words.
+pub fn Bitmap.from_rows(width: Size, height: Size, draw: pure fn(Int, edit [u64])) -> Bitmap {
+  require width > 0
+
+  var bitmap = Bitmap.blank(width, height)
+  stride = bitmap.stride
+  last_word_mask = span_mask(0, width - 64 * (stride - 1))
+  bitmap.words.parallel_chunks(stride, (start, edit row) => {
+    draw(start / stride, edit row)
+    row[stride - 1] &= last_word_mask
+  })
+
+  bitmap
+}
+
+pub fn Bitmap.bounds(self) -> Rect { Rect { left: 0, top: 0, width: @width, height: @height } }
+
+pub fn Bitmap.row(self, y: Int) -> [u64] { @words[y * @stride..(y + 1) * @stride] }
+
+pub fn Bitmap.has(self, x: Int, y: Int) -> Bool {
+  0 <= x < @width and 0 <= y < @height and (@row(y)[x / 64] >> (63 - x % 64)) & 1 == 1
+}
+
+pub fn Bitmap.fill(edit self, area: Rect) {
+  require area.left >= 0, area.right() <= @width
+
+  stride = @stride
+  for y in area.top..area.bottom() {
+    set_span(edit @words[y * stride..(y + 1) * stride], area.left, area.right())
+  }
+}
+
+// Counts the pixels that are set.
+pub fn Bitmap.count(self) -> Int { parallel.filled_by(@height, y => count_bits(@row(y))).sum() }
+
+simd fn count_bits(words: [u64]) -> Int {
+  var total = 0
+  for word in words { total += word.count_ones() }
+  total
+}
+
+// Copies out an area, which may reach past the picture's edges.
+pub fn Bitmap.crop(self, area: Rect) -> Bitmap {
+  Bitmap.from_rows(area.width, area.height, (y, edit row) => {
+    if 0 <= area.top + y < @height { copy_pixels(@row(area.top + y), area.left, edit row) }
+  })
+}
+
+// Fills `target` with the pixels of `source` from `left` on. Any that it lacks are blank.
+pub simd fn copy_pixels(source: [u64], left: Int, edit target: [u64]) {
+  skip = left.floor_div(64)
+  shift = left.floor_mod(64)
+
+  // From `start` to `end`, both of the words that make up a target word are in the source.
+  start = (-skip).clamp(0, target.size)
+  end = (source.size - 1 - skip).clamp(start, target.size)
+  for i in 0..start { target[i] = word_near_edge(source, i + skip, shift) }
+  for i in end..target.size { target[i] = word_near_edge(source, i + skip, shift) }
+  for i in start..end {
+    target[i] = straddle(source[i + skip], source[i + skip + 1], shift)
+  }
+}
+
+fn word_near_edge(row: [u64], index: Int, shift: Int) -> u64 {
+  straddle(row.get(index) else 0, row.get(index + 1) else 0, shift)
+}
+
+// Returns the 64 pixels that start `shift` pixels into a pair of words.
+inline fn straddle(first: u64, second: u64, shift: Int) -> u64 {
+  require 0 <= shift < 64
+
+  (first <<% shift) | (second >> 1 >> (63 - shift))
+}
+
+pub fn set_span(edit row: [u64], left: Int, right: Int) {
+  each_word_in_span(left, right, (index, mask) => { row[index] |= mask })
+}
+
+// Visits each word that has pixels in `left..right`, with its index and a mask of those pixels.
+pub inline fn each_word_in_span(left: Size, right: Size, visit: fn(Int, u64)) {
+  if left >= right { return }
+  for index in left / 64..right.ceil_div(64) {
+    visit(index, span_mask(max(left - 64 * index, 0), min(right - 64 * index, 64)))
+  }
+}
+
+fn span_mask(left: Int, right: Int) -> u64 {
+  require 0 <= left < right <= 64
+  claim every x in 0..64 { ((result >> (63 - x)) & 1 == 1) == (left <= x < right) } by bits
+
+  (u64.max_value() >> left) & (u64.max_value() <<% (64 - right))
+}

@@ -1,0 +1,32 @@
+import ./samples { Height, Sketch, Width, dots_of, with_dots }
+
+test "a filled area can cross words" {
+  var sheet = Bitmap.blank(130, 2)
+  sheet.fill(Rect { left: 62, top: 1, width: 67, height: 1 })
+  expect sheet.words == [0, 0, 0, 0b11, u64.max_value(), u64(1) << 63]
+  expect sheet.count() == 67
+  expect sheet.has(62, 1) and not sheet.has(61, 1) and not sheet.has(62, 2)
+}
+
+type Left = Int where -210 <= it <= 210
+type Top = Int where -12 <= it <= 12
+
+test "a crop has just the pixels in its area" (
+  sketch: Sketch,
+  left: Left,
+  top: Top,
+  width: Width,
+  height: Height,
+) {
+  sheet = sketch.draw()
+  moved = dots_of(sheet).map(((x, y)) => (x - left, y - top))
+  kept = moved.filter(((x, y)) => 0 <= x < width and 0 <= y < height)
+  expect sheet.crop(Rect { left, top, width, height }) == with_dots(width, height, kept)
+}
+
+test "rectangles grow and join" {
+  small = Rect { left: 1, top: 2, width: 3, height: 4 }
+  expect small.grown(2) == Rect { left: -1, top: 0, width: 7, height: 8 }
+  expect small.union(Rect { left: -5, top: 3, width: 1, height: 9 })
+    == Rect { left: -5, top: 2, width: 9, height: 10 }
+}

@@ -1,0 +1,41 @@
+// Pictures for the other tests.
+import random
+import ./bitmap { Bitmap, Rect }
+
+// These sizes give rows of up to four words.
+pub type Width = Int where 1 <= it <= 200
+pub type Height = Int where 1 <= it <= 24
+
+// A small picture that a test can generate: a few blots of ink, placed by a seed.
+pub data Sketch { width: Width, height: Height, seed: u32 }
+
+pub fn Sketch.draw(self) -> Bitmap {
+  var rng = random.new(@seed), sheet = Bitmap.blank(@width, @height)
+  for _ in 0..rng.below(30) {
+    left = rng.below(@width)
+    top = rng.below(@height)
+    width = 1 + rng.below(min(@width - left, 9))
+    height = 1 + rng.below(min(@height - top, 4))
+    sheet.fill(Rect { left, top, width, height })
+  }
+
+  sheet
+}
+
+pub fn with_dots(width: Size, height: Size, dots: [(Int, Int)]) -> Bitmap {
+  var sheet = Bitmap.blank(width, height)
+  for (left, top) in dots { sheet.fill(Rect { left, top, width: 1, height: 1 }) }
+  sheet
+}
+
+// Lists the pixels that are set, in reading order.
+pub fn dots_of(sheet: Bitmap) -> List<(Int, Int)> {
+  var dots = List<(Int, Int)>()
+  for y in 0..sheet.height {
+    for x in 0..sheet.width {
+      if sheet.has(x, y) { dots.push((x, y)) }
+    }
+  }
+
+  dots
+}
