@@ -39,3 +39,11 @@ pub fn dots_of(sheet: Bitmap) -> List<(Int, Int)> {
 
   dots
 }
+
+// Writes a raw PBM file, a pixel at a time.
+pub fn to_pbm(sheet: Bitmap) -> List<u8> {
+  row_size = sheet.width.ceil_div(8)
+  var raster = List.filled(row_size * sheet.height, u8(0))
+  for (x, y) in dots_of(sheet) { raster[y * row_size + x / 8] |= u8(0x80) >> (x % 8) }
+  concat(["P4\n{sheet.width} {sheet.height}\n", raster])
+}
