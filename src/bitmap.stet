@@ -87,6 +87,31 @@ pub fn Bitmap.crop(self, area: Rect) -> Bitmap {
   })
 }
 
+// Returns the picture at half its size. A pixel is set if any of the four that it replaces was, so
+// thin lines survive.
+pub fn Bitmap.halved(self) -> Bitmap {
+  Bitmap.from_rows(@width.ceil_div(2), @height.ceil_div(2), (y, edit row) => {
+    upper = @row(2 * y)
+    lower = @row(min(2 * y + 1, @height - 1))
+    for i in 0..@stride {
+      row[i / 2] |= merge_pairs(upper[i] | lower[i]) << (32 - 32 * (i % 2))
+    }
+  })
+}
+
+// Packs a word into its low half, with one bit for each pair.
+fn merge_pairs(word: u64) -> u64 {
+  claim result >> 32 == 0 by bits
+  claim every i in 0..32 { ((result >> i) & 1 == 1) == ((word >> (2 * i)) & 3 != 0) } by bits
+
+  var packed = (word | (word >> 1)) & 0x5555_5555_5555_5555
+  packed = (packed | (packed >> 1)) & 0x3333_3333_3333_3333
+  packed = (packed | (packed >> 2)) & 0x0f0f_0f0f_0f0f_0f0f
+  packed = (packed | (packed >> 4)) & 0x00ff_00ff_00ff_00ff
+  packed = (packed | (packed >> 8)) & 0x0000_ffff_0000_ffff
+  (packed | (packed >> 16)) & 0xffff_ffff
+}
+
 // Fills `target` with the pixels of `source` from `left` on. Any that it lacks are blank.
 pub simd fn copy_pixels(source: [u64], left: Int, edit target: [u64]) {
   skip = left.floor_div(64)

@@ -30,3 +30,9 @@ test "rectangles grow and join" {
   expect small.union(Rect { left: -5, top: 3, width: 1, height: 9 })
     == Rect { left: -5, top: 2, width: 9, height: 10 }
 }
+
+test "halving keeps every dot" (sketch: Sketch) {
+  sheet = sketch.draw()
+  dots = dots_of(sheet).map(((x, y)) => (x / 2, y / 2))
+  expect sheet.halved() == with_dots((sheet.width + 1) / 2, (sheet.height + 1) / 2, dots)
+}

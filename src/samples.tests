@@ -47,3 +47,21 @@ pub fn to_pbm(sheet: Bitmap) -> List<u8> {
   for (x, y) in dots_of(sheet) { raster[y * row_size + x / 8] |= u8(0x80) >> (x % 8) }
   concat(["P4\n{sheet.width} {sheet.height}\n", raster])
 }
+
+// A sheet with long thin lines and small marks, and a blank border of 40 pixels.
+pub fn drawing(seed: u32) -> Bitmap {
+  var rng = random.new(seed), sheet = Bitmap.blank(320, 240)
+  for i in 0..40 {
+    width = if i % 8 == 0 { 120 } else { 1 + rng.below(4) }
+    height = if i % 8 == 1 { 90 } else { 1 + rng.below(4) }
+    left = 40 + rng.below(240 - width)
+    top = 40 + rng.below(160 - height)
+    sheet.fill(Rect { left, top, width, height })
+  }
+
+  sheet
+}
+
+pub fn slid(sheet: Bitmap, right: Int, down: Int) -> Bitmap {
+  sheet.crop(Rect { ..sheet.bounds(), left: -right, top: -down })
+}
