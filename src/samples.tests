@@ -65,3 +65,11 @@ pub fn drawing(seed: u32) -> Bitmap {
 pub fn slid(sheet: Bitmap, right: Int, down: Int) -> Bitmap {
   sheet.crop(Rect { ..sheet.bounds(), left: -right, top: -down })
 }
+
+// A sheet of 300 by 250 pixels with up to 11 dots, which leave room for clouds with 16-pixel or
+// 17-pixel arcs.
+pub fn scattered(seed: u32) -> Bitmap {
+  var rng = random.new(seed)
+  count = rng.below(12)
+  with_dots(300, 250, List.filled_by(count, _ => (51 + rng.below(198), 51 + rng.below(148))))
+}

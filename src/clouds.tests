@@ -1,0 +1,65 @@
+import ./bitmap { Bitmap }
+import ./samples { dots_of, scattered, with_dots }
+
+fn clouds_around(added: Bitmap) -> List<Cloud> {
+  group(changes.compare(Bitmap.blank(added.width, added.height), added, 0), 16).clouds
+}
+
+test "each change is counted by one cloud, and is well inside it" (first: u32, second: u32) {
+  arc = each(16, 17)
+  (before, after) = (scattered(first), scattered(second))
+  clouds = group(changes.compare(before, after, 0), arc).clouds
+
+  var expected = List.filled(clouds.size, Counts {})
+  for (x, y) in dots_of(before) + dots_of(after) {
+    if before.has(x, y) == after.has(x, y) { continue }
+    home = Cell { column: x / arc, row: y / arc }
+    owner = clouds.find_where(cloud => cloud.cells.has(home)) else panic("a change has no cloud")
+    if after.has(x, y) { expected[owner].added += 1 } else { expected[owner].removed += 1 }
+    for row in home.row - 1..=home.row + 1 {
+      for column in home.column - 1..=home.column + 1 {
+        expect clouds[owner].cells.has(Cell { column, row })
+      }
+    }
+  }
+
+  expect clouds.map(cloud => cloud.counts) == expected
+  expect not expected.has(Counts {})
+}
+
+test "no two clouds touch, even at a corner" (seed: u32) {
+  clouds = clouds_around(scattered(seed))
+  for i, cloud in clouds {
+    for a in clouds[..i].flat_map(other => copy other.cells) {
+      expect cloud.cells.all(b => (a.column - b.column).abs() > 1 or (a.row - b.row).abs() > 1)
+    }
+  }
+}
+
+test "clouds merge when they would touch, and not before" {
+  expect clouds_around(with_dots(200, 200, [(50, 50), (111, 50)])).size == 1
+  expect clouds_around(with_dots(200, 200, [(50, 50), (112, 50)])).size == 2
+
+  corner_to_corner = clouds_around(with_dots(200, 200, [(50, 50), (111, 111)]))
+  expect corner_to_corner.map(cloud => cloud.cells.size) == [9 + 9 + 2]
+}
+
+fn frame_with_dot(side: Size) -> Bitmap {
+  var sheet = with_dots(side + 100, side + 100, [(50 + side / 2, 50 + side / 2)])
+  for edge in [50, 50 + side - 1] {
+    sheet.fill(Rect { left: 50, top: edge, width: side, height: 1 })
+    sheet.fill(Rect { left: edge, top: 50, width: 1, height: side })
+  }
+
+  sheet
+}
+
+test "a small ring absorbs what's inside it, and a large one doesn't" {
+  expect clouds_around(frame_with_dot(200)).map(cloud => cloud.cells.size) == [15 * 15]
+  expect clouds_around(frame_with_dot(600)).map(cloud => cloud.counts.added) == [4 * 599, 1]
+}
+
+test "a diagonal doesn't absorb a change beside it" {
+  dots = List.filled_by(300, i => (50 + i, 50 + i)) + [(340, 60)]
+  expect clouds_around(with_dots(400, 400, dots)).map(cloud => cloud.counts.added) == [300, 1]
+}
