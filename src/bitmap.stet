@@ -146,6 +146,10 @@ pub fn set_span(edit row: [u64], left: Int, right: Int) {
   each_word_in_span(left, right, (index, mask) => { row[index] |= mask })
 }
 
+pub fn clear_span(edit row: [u64], left: Int, right: Int) {
+  each_word_in_span(left, right, (index, mask) => { row[index] &= ~mask })
+}
+
 // Visits each word that has pixels in `left..right`, with its index and a mask of those pixels.
 pub inline fn each_word_in_span(left: Size, right: Size, visit: fn(Int, u64)) {
   if left >= right { return }

@@ -1,0 +1,56 @@
+// Draws the scalloped borders of clouds.
+//
+// Each covered cell has a disc that passes through its four corners, and the outline is a stroke
+// around the union of those discs. That gives one arc for each exposed side of a cell.
+//
+// Distances here are in half pixels, so the centers of cells and of pixels are whole numbers.
+import ./bitmap { Bitmap }
+import ./clouds { Arc, Grid }
+
+// The side of a cell times the square root of 2, rounded up.
+fn inner_radius(arc: Arc) -> Int { (arc * 1415).ceil_div(1000) }
+
+fn outer_radius(arc: Arc) -> Int { inner_radius(arc) + 2 * max(arc / 12, 2) }
+
+// Every pixel of a cell is in its disc, and so is inside the stroke.
+pub proof fn a_disc_holds_its_cell(arc: Arc, dx: Int, dy: Int) {
+  require -arc <= dx <= arc, -arc <= dy <= arc
+  claim dx * dx + dy * dy <= inner_radius(arc) * inner_radius(arc)
+}
+
+// The cells of two clouds are at least two cells apart, so there's a pixel between their strokes.
+pub proof fn strokes_stay_apart(arc: Arc) { claim 2 * outer_radius(arc) + 2 < 2 * (2 * arc) }
+
+pub fn draw(grid: Grid, width: Size, height: Size) -> Bitmap {
+  arc = grid.arc
+  centers = List.filled_by(grid.rows, row => covered_centers(grid, row))
+  Bitmap.from_rows(width, height, (y, edit row) => {
+    each_chord(centers, arc, outer_radius(arc), y, (left, right) => {
+      bitmap.set_span(edit row, left, right)
+    })
+
+    each_chord(centers, arc, inner_radius(arc), y, (left, right) => {
+      bitmap.clear_span(edit row, left, right)
+    })
+  })
+}
+
+// Returns the x of the center of each covered cell in a row.
+fn covered_centers(grid: Grid, row: Int) -> List<Int> {
+  var centers = List<Int>()
+  for column in 0..grid.columns {
+    if grid.is_covered(column, row) { centers.push((2 * column + 1) * grid.arc) }
+  }
+
+  centers
+}
+
+// Visits the span of pixels in row `y` that each disc holds.
+fn each_chord(centers: [List<Int>], arc: Arc, radius: Int, y: Int, visit: fn(Int, Int)) {
+  for row in max(y / arc - 1, 0)..min(y / arc + 2, centers.size) {
+    dy = (2 * y + 1) - (2 * row + 1) * arc
+    if dy.abs() > radius { continue }
+    reach = (radius * radius - dy * dy).isqrt()
+    for center in centers[row] { visit((center - reach) / 2, (center + reach + 1) / 2) }
+  }
+}

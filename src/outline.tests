@@ -1,0 +1,55 @@
+import ./changes
+import ./samples { dots_of, scattered, with_dots }
+
+fn layout_for(added: Bitmap, arc: Arc) -> clouds.Layout {
+  clouds.group(changes.compare(Bitmap.blank(added.width, added.height), added, 0), arc)
+}
+
+// Pours paint that leaks even through a diagonal gap, and numbers the areas from 1. Each stroke is
+// an area too. Returns the number of each pixel's area.
+fn flood(strokes: Bitmap) -> List<Int> {
+  (width, height) = (strokes.width, strokes.height)
+  is_stroke = List.filled_by(width * height, i => strokes.has(i % width, i / width))
+  var areas = List.filled(width * height, 0), count = 0
+  for start in 0..areas.size {
+    if areas[start] != 0 { continue }
+    count += 1
+    areas[start] = count
+    var wet: List<Int> = [start]
+    while wet.pop() is some(at) {
+      for y in max(at / width - 1, 0)..min(at / width + 2, height) {
+        for x in max(at % width - 1, 0)..min(at % width + 2, width) {
+          next = y * width + x
+          if areas[next] == 0 and is_stroke[next] == is_stroke[start] {
+            areas[next] = count
+            wet.push(next)
+          }
+        }
+      }
+    }
+  }
+
+  areas
+}
+
+test "each cloud has one closed outline of its own, with its changes inside" (seed: u32) {
+  added = scattered(seed)
+  layout = layout_for(added, 16 + seed % 2)
+  strokes = draw(layout.grid, added.width, added.height)
+  areas = flood(strokes)
+
+  // There's the outside, and then a stroke and an inside for each cloud.
+  expect areas.max() == 1 + 2 * layout.clouds.size
+  for (x, y) in dots_of(added) {
+    expect areas[y * added.width + x] != areas[0] and not strokes.has(x, y)
+  }
+}
+
+test "an outline bulges at the middle of each cell, and dips between cells" {
+  // The cloud's cells run from 80 to 200.
+  strokes = draw(layout_for(with_dots(280, 280, [(140, 140)]), 40).grid, 280, 280)
+  dots = dots_of(strokes)
+  tops = [100, 120, 140, 160, 180].map(x => dots.first_where(dot => dot.0 == x)?.1)
+  expect tops == [69, 75, 69, 75, 69]
+  expect dots.all(((x, y)) => strokes.has(y, x) and strokes.has(279 - x, y))
+}
