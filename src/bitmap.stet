@@ -78,6 +78,18 @@ pub fn Bitmap.fill(edit self, area: Rect) {
 // Counts the pixels that are set.
 pub fn Bitmap.count(self) -> Int { parallel.filled_by(@height, y => count_bits(@row(y))).sum() }
 
+pub fn Bitmap.count_in(self, area: Rect) -> Int {
+  var total = 0
+  for y in area.top..area.bottom() {
+    row = @row(y)
+    each_word_in_span(area.left, area.right(), (i, mask) => {
+      total += (row[i] & mask).count_ones()
+    })
+  }
+
+  total
+}
+
 simd fn count_bits(words: [u64]) -> Int {
   var total = 0
   for word in words { total += word.count_ones() }
