@@ -4,20 +4,23 @@ import cli
 import io
 import system
 import ./bitmap { Bitmap }
+import ./clouds
 import ./pbm
 import ./report
 import ./revision
 
-// Aligns two revisions of a one-bit drawing (PBM files), and finds the real changes.
+// Aligns two revisions of a one-bit drawing (PBM files), and draws clouds around the real changes.
 data Options {
   before: cli.File,
   after: cli.File,
+  out: cli.File,          // the folder for the pictures
   tolerance: Size = 2,    // ignore ink within N pixels of the other sheet's ink
   max_shift: Size = 256,  // move the old sheet by at most N pixels along each axis
+  arc: clouds.Arc?,       // make a cloud's arcs N pixels wide, and not in proportion to the sheet
 }
 
 Options is cli.Cli {
-  before as "OLD", after as "NEW", tolerance as "-t --tolerance"
+  before as "OLD", after as "NEW", out as "-o --out FOLDER", tolerance as "-t --tolerance"
 }
 
 type Trouble { message: Text }
@@ -29,10 +32,17 @@ fn read_sheet(file: cli.File) -> Bitmap {
 
 // Returns the exit code.
 fn run(options: Options) -> u8 {
-  settings = revision.Settings { tolerance: options.tolerance, max_shift: options.max_shift }
+  settings = revision.Settings {
+    tolerance: options.tolerance,
+    max_shift: options.max_shift,
+    arc: options.arc,
+  }
+
   found = revision.examine(read_sheet(options.before), read_sheet(options.after), settings)
+  overlay = found.draw()
+  io.Folder.open_or_create(options.out.path()).save("overlay.png", overlay.to_png(overlay.bounds()))
   io.write_stdout(report.plain_text(found))
-  if found.totals.added + found.totals.removed == 0 { 0 } else { 1 }
+  if found.layout.clouds.is_empty() { 0 } else { 1 }
 }
 
 fn main() -> u8 {

@@ -1,5 +1,6 @@
 // These tests run the real main on a simulated machine.
-import server/scenarios { CommandResult, run_command }
+import server/scenarios { CommandResult, read_file_bytes, run_command }
+import ./png_reader { read_png }
 import ./samples { to_pbm, with_dots }
 
 // From a to b, three dots slide 3 right and 2 up, one dot goes, and two come far from it.
@@ -17,7 +18,7 @@ test "a revised sheet" with scenarios {
       In all: 2 px added, 1 px removed.
 
       """
-    expect run_command("a b") == CommandResult { exit_code: 1, stdout }
+    expect run_command("a b -o out") == CommandResult { exit_code: 1, stdout }
   })
 }
 
@@ -28,23 +29,36 @@ test "an unchanged sheet" with scenarios {
       In all: 0 px added, 0 px removed.
 
       """
-    expect run_command("a a") == CommandResult { stdout }
+    expect run_command("a a -o out") == CommandResult { stdout }
   })
 }
 
 test "the tolerance and the largest shift can be chosen" with scenarios {
   with_tool(() => {
-    expect run_command("a b --max-shift 0").stdout.contains("5 px added, 4 px removed.")
-    expect run_command("a b --max-shift 0 -t 4").stdout.contains("2 px added, 1 px removed.")
-    expect run_command("a b -t -1").exit_code == 2
+    expect run_command("a b -o out --max-shift 0").stdout.contains("5 px added, 4 px removed.")
+    expect run_command("a b -o out --max-shift 0 -t 4").stdout.contains("2 px added, 1 px removed.")
+    expect run_command("a b -o out -t -1").exit_code == 2
   })
 }
 
 test "a sheet that can't be read is named" with scenarios {
   with_tool(() => {
-    expect run_command("x b")
+    expect run_command("x b -o out")
       == CommandResult { exit_code: 2, stderr: "revcloud: \"x\": no such file or folder\n" }
-    expect run_command("a short")
+    expect run_command("a short -o out")
       == CommandResult { exit_code: 2, stderr: "revcloud: short: it ends before its last pixel\n" }
+  })
+}
+
+fn size_of_picture(path: Str) -> (Int, Int) {
+  rows = read_png(read_file_bytes(path) else panic("the picture is missing"))
+  (rows[0].size, rows.size)
+}
+
+test "the overlay holds both sheets, and a margin of three arcs" with scenarios {
+  with_tool(() => {
+    expect run_command("a b -o out --arc 20").exit_code == 1
+    expect size_of_picture("out/overlay.png") == (203 + 120, 42 + 120)
+    expect run_command("a b -o out --arc 15").exit_code == 2
   })
 }

@@ -21,6 +21,8 @@ pub type Overlay { before: read Bitmap, after: read Bitmap, accents: Bitmap }
 
 // `marks` has the clouds' outlines and numbers.
 pub fn Overlay.new(comparison: Comparison, marks: Bitmap) -> Overlay {
+  from comparison
+
   accents = Bitmap.from_rows(marks.width, marks.height, (y, edit row) => {
     (old_ink, new_ink) = (comparison.before.row(y), comparison.after.row(y))
     (changed, marked) = (comparison.changed.row(y), marks.row(y))

@@ -20,11 +20,11 @@ expect_text() {
 
 printf 'P1 9 1 110000000' > old.pbm
 printf 'P1 9 1 110000001' > new.pbm
-expect_exit 0 "$PROGRAM" old.pbm old.pbm
-expect_exit 1 "$PROGRAM" old.pbm new.pbm
+expect_exit 0 "$PROGRAM" old.pbm old.pbm -o report
+expect_exit 1 "$PROGRAM" old.pbm new.pbm -o report
 expect_text out '1 px added, 0 px removed'
 
-expect_exit 2 "$PROGRAM" old.pbm missing
+expect_exit 2 "$PROGRAM" old.pbm missing -o report
 expect_text err 'no such file or folder'
 
 expect_exit 0 "$PROGRAM" --help
