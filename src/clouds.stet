@@ -75,6 +75,13 @@ pub fn Grid.area_of(self, cell: Cell) -> Rect {
   Rect { left: cell.column * @arc, top: cell.row * @arc, width: @arc, height: @arc }
 }
 
+// Returns the box around a cloud's cells. Its arcs bulge a little past that.
+pub fn Grid.bounds_of(self, cloud: Cloud) -> Rect {
+  var bounds = @area_of(cloud.cells[0])
+  for cell in cloud.cells { bounds = bounds.union(@area_of(cell)) }
+  bounds
+}
+
 pub fn Grid.is_covered(self, column: Int, row: Int) -> Bool {
   0 <= column < @columns and 0 <= row < @rows and @covered[row * @columns + column]
 }

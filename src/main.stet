@@ -5,6 +5,7 @@ import io
 import system
 import ./bitmap { Bitmap }
 import ./clouds
+import ./output
 import ./pbm
 import ./report
 import ./revision
@@ -13,7 +14,7 @@ import ./revision
 data Options {
   before: cli.File,
   after: cli.File,
-  out: cli.File,          // the folder for the pictures
+  out: cli.File,          // the folder for the overlay, the close-ups and their list
   tolerance: Size = 2,    // ignore ink within N pixels of the other sheet's ink
   max_shift: Size = 256,  // move the old sheet by at most N pixels along each axis
   arc: clouds.Arc?,       // make a cloud's arcs N pixels wide, and not in proportion to the sheet
@@ -39,8 +40,8 @@ fn run(options: Options) -> u8 {
   }
 
   found = revision.examine(read_sheet(options.before), read_sheet(options.after), settings)
-  overlay = found.draw()
-  io.Folder.open_or_create(options.out.path()).save("overlay.png", overlay.to_png(overlay.bounds()))
+  title = "Changes from {options.before.text()} to {options.after.text()}"
+  output.save(found, title, io.Folder.open_or_create(options.out.path()))
   io.write_stdout(report.plain_text(found))
   if found.layout.clouds.is_empty() { 0 } else { 1 }
 }

@@ -1,5 +1,5 @@
 // These tests run the real main on a simulated machine.
-import server/scenarios { CommandResult, read_file_bytes, run_command }
+import server/scenarios { CommandResult, read_file, read_file_bytes, run_command }
 import ./png_reader { read_png }
 import ./samples { to_pbm, with_dots }
 
@@ -15,7 +15,10 @@ test "a revised sheet" with scenarios {
   with_tool(() => {
     stdout = """
       The old sheet was moved 3 px right and 2 px up.
-      In all: 2 px added, 1 px removed.
+      The new sheet starts at 48,50 on the overlay.
+      2 clouds: 2 px added, 1 px removed.
+      1. 48x48 at 32,48: 0 px added, 1 px removed
+      2. 48x48 at 208,64: 2 px added, 0 px removed
 
       """
     expect run_command("a b -o out") == CommandResult { exit_code: 1, stdout }
@@ -26,7 +29,8 @@ test "an unchanged sheet" with scenarios {
   with_tool(() => {
     stdout = """
       The old sheet wasn't moved.
-      In all: 0 px added, 0 px removed.
+      The new sheet starts at 48,48 on the overlay.
+      0 clouds: 0 px added, 0 px removed.
 
       """
     expect run_command("a a -o out") == CommandResult { stdout }
@@ -50,8 +54,12 @@ test "a sheet that can't be read is named" with scenarios {
   })
 }
 
+fn picture(path: Str) -> List<List<u8>> {
+  read_png(read_file_bytes(path) else panic("the picture is missing"))
+}
+
 fn size_of_picture(path: Str) -> (Int, Int) {
-  rows = read_png(read_file_bytes(path) else panic("the picture is missing"))
+  rows = picture(path)
   (rows[0].size, rows.size)
 }
 
@@ -60,5 +68,22 @@ test "the overlay holds both sheets, and a margin of three arcs" with scenarios 
     expect run_command("a b -o out --arc 20").exit_code == 1
     expect size_of_picture("out/overlay.png") == (203 + 120, 42 + 120)
     expect run_command("a b -o out --arc 15").exit_code == 2
+  })
+}
+
+test "each cloud has a close-up that's cut from the overlay, and is on the page" with scenarios {
+  with_tool(() => {
+    expect run_command("a b -o out").exit_code == 1
+    expect size_of_picture("out/cloud-001.png") == (176, 176)
+
+    // The second close-up starts at 144,0, and runs off the overlay's right and bottom edges.
+    whole = picture("out/overlay.png")
+    close_up = picture("out/cloud-002.png")
+    for y, row in whole { expect close_up[y].starts_with(row[144..]) }
+
+    page = read_file("out/index.html") else panic("the page is missing")
+    expect page.count("<li>") == 2
+    expect page.contains("<p>48x48 at 208,64: 2 px added, 0 px removed</p>")
+    expect page.contains(`<img src="cloud-002.png" alt="Cloud 2"`)
   })
 }

@@ -1,11 +1,94 @@
-// Puts a revision's findings into words.
+// The numbered list of clouds, as text for the terminal and as a page with the close-ups.
+import markup
+import ./bitmap { Rect }
 import ./changes { Counts }
+import ./overlay { Paint }
 import ./revision { Revision }
 
-pub fn plain_text(found: Revision) -> Text { summary(found).join("\n") + "\n" }
+pub const page_name = "index.html"
+pub const overlay_name = "overlay.png"
+
+// A close-up shows this many arcs' width of the drawing around its cloud.
+const context_arcs = 4
+
+const style: Html = embed "style.html"
+
+pub data Entry { number: Int, bounds: Rect, close_up: Rect, counts: Counts }
+
+pub fn entries(found: Revision) -> List<Entry> {
+  grid = found.layout.grid
+  List.filled_by(found.layout.clouds.size, index => {
+    cloud = found.layout.clouds[index]
+    bounds = grid.bounds_of(cloud)
+    close_up = bounds.grown(context_arcs * grid.arc)
+    Entry { number: index + 1, bounds, close_up, counts: cloud.counts }
+  })
+}
+
+pub fn close_up_name(number: Int) -> Text { "cloud-{number.zero_pad(3)}.png" }
+
+pub fn plain_text(found: Revision) -> Text {
+  list = entries(found).map(entry => "{entry.number}. {describe_entry(entry)}")
+  (summary(found) + list).join("\n") + "\n"
+}
+
+pub fn page(found: Revision, title: Str) -> Html {
+  paragraphs = summary(found).map(paragraph)
+  legend = Paint.all.filter(paint => paint != :paper).map(swatch)
+  items = entries(found).map(entry => list_item(entry, found.comparison.changed.bounds()))
+  """
+    <!doctype html>
+    <html lang="en">
+    <meta charset="utf-8">
+    <title>{title}</title>
+    {style}
+    <h1>{title}</h1>
+    {paragraphs}
+    <p><a href="{overlay_name}">The whole overlay</a></p>
+    <p class="legend">{legend}</p>
+    <ol>{items}</ol>
+    </html>
+
+    """
+}
+
+fn paragraph(text: Text) -> Html { "<p>{text}</p>" }
+
+fn swatch(paint: Paint) -> Html {
+  color = "rgb({paint.color.red}, {paint.color.green}, {paint.color.blue})"
+  """
+    <span><svg viewBox="0 0 1 1"><rect width="1" height="1" fill="{color}"/></svg> {paint.meaning}</span>
+    """
+}
+
+// The small map beside each close-up shows where it is on the sheet.
+fn list_item(entry: Entry, canvas: Rect) -> Html {
+  name = close_up_name(entry.number)
+  box = entry.bounds
+  """
+
+    <li>
+      <p>{describe_entry(entry)}</p>
+      <svg class="map" viewBox="0 0 {canvas.width} {canvas.height}">
+        <rect x="{box.left}" y="{box.top}" width="{box.width}" height="{box.height}"/>
+      </svg>
+      <a href="{name}"><img src="{name}" alt="Cloud {entry.number}" loading="lazy"></a>
+    </li>
+    """
+}
 
 fn summary(found: Revision) -> List<Text> {
-  [describe_alignment(found), "In all: {describe_counts(found.totals)}."]
+  cloud_count = found.layout.clouds.size.with_noun("cloud", "clouds")
+  [
+    describe_alignment(found),
+    "The new sheet starts at {found.new_sheet.left},{found.new_sheet.top} on the overlay.",
+    "{cloud_count}: {describe_counts(found.totals)}.",
+  ]
+}
+
+fn describe_entry(entry: Entry) -> Text {
+  box = entry.bounds
+  "{box.width}x{box.height} at {box.left},{box.top}: {describe_counts(entry.counts)}"
 }
 
 fn describe_alignment(found: Revision) -> Text {
