@@ -31,6 +31,19 @@ fn read_sheet(file: cli.File) -> Bitmap {
   pbm.decode(bytes) catch damage { fail Trouble { message: "{file.text()}: {damage.message}" } }
 }
 
+fn open_output(options: Options) -> io.Folder {
+  folder = io.Folder.open_or_create(options.out.path())
+  for name in output.earlier_files(folder) {
+    for sheet in [options.before, options.after] {
+      if io.is_same_file(sheet.path(), "{options.out.path()}/{name}") {
+        fail Trouble { message: "{sheet.text()}: the report would replace this sheet" }
+      }
+    }
+  }
+
+  folder
+}
+
 // Returns the exit code.
 fn run(options: Options) -> u8 {
   settings = revision.Settings {
@@ -41,7 +54,7 @@ fn run(options: Options) -> u8 {
 
   found = revision.examine(read_sheet(options.before), read_sheet(options.after), settings)
   title = "Changes from {options.before.text()} to {options.after.text()}"
-  output.save(found, title, io.Folder.open_or_create(options.out.path()))
+  output.save(found, title, open_output(options))
   io.write_stdout(report.plain_text(found))
   if found.layout.clouds.is_empty() { 0 } else { 1 }
 }

@@ -1,5 +1,7 @@
 // These tests run the real main on a simulated machine.
-import server/scenarios { CommandResult, read_file, read_file_bytes, run_command }
+import server/scenarios {
+  CommandResult, check_concurrent, read_file, read_file_bytes, run_command, write_file,
+}
 import ./png_reader { read_png }
 import ./samples { to_pbm, with_dots }
 
@@ -85,5 +87,48 @@ test "each cloud has a close-up that's cut from the overlay, and is on the page"
     expect page.count("<li>") == 2
     expect page.contains("<p>48x48 at 208,64: 2 px added, 0 px removed</p>")
     expect page.contains(`<img src="cloud-002.png" alt="Cloud 2"`)
+  })
+}
+
+test "a new report removes the last one's close-ups, and nothing else" with scenarios {
+  with_tool(() => {
+    others = ["out/notes.txt", "out/cloud-1.png", "out/cloud-000.png", "out/001"]
+    expect run_command("a b -o out").exit_code == 1
+    for path in others { write_file(path, "mine") }
+    expect run_command("a a -o out").exit_code == 0
+    expect read_file_bytes("out/cloud-001.png") is none
+    for path in others { expect read_file(path) == "mine" }
+  })
+}
+
+test "a report never replaces a sheet" with scenarios {
+  with_tool(() => {
+    write_file("overlay.png", "P1 1 1 1")
+    stderr = "revcloud: overlay.png: the report would replace this sheet\n"
+    expect run_command("a overlay.png -o .") == CommandResult { exit_code: 2, stderr }
+    expect read_file("overlay.png") == "P1 1 1 1"
+  })
+}
+
+test "two runs into one folder take turns" with scenarios {
+  with_tool(() => check_concurrent("a b -o out", "a a -o out"))
+}
+
+fn report_in(folder: Str) -> List<List<u8>?> {
+  names = ["index.html", "overlay.png", "cloud-001.png", "cloud-002.png"]
+  names.map(name => read_file_bytes("{folder}/{name}"))
+}
+
+test "whatever fails, a page is only found with all of its own pictures" with scenarios {
+  with_tool(() => {
+    expect run_command("a b -o out").stdout.contains("2 clouds")
+    expect run_command("b a -t 81 -o wanted").stdout.contains("1 cloud:")
+    (earlier, wanted) = (report_in("out"), report_in("wanted"))
+
+    var exit_code = 0
+    simulate(() => { exit_code = run_command("b a -t 81 -o out").exit_code })
+    left = report_in("out")
+    expect exit_code != 0
+    expect left == wanted or (exit_code != 1 and (left == earlier or left[0] is none))
   })
 }

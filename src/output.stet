@@ -4,9 +4,19 @@ import ./report
 import ./revision { Revision }
 import ./bitmap
 
+// The page is removed first and saved last, so if it's there, every picture beside it is its own.
 pub fn save(found: Revision, title: Str, folder: io.Folder) {
+  _lock = folder.lock()
+  folder.remove(report.page_name)
+  for name in earlier_files(folder) { folder.remove(name, durable: false) }
   save_pictures(found, folder)
+  folder.sync()
   folder.save(report.page_name, report.page(found, title).text())
+}
+
+// Lists the files that `save` would remove or replace.
+pub fn earlier_files(folder: io.Folder) -> List<Text> {
+  folder.list_names().filter(name => report.is_own_name(name))
 }
 
 fn save_pictures(found: Revision, folder: io.Folder) {

@@ -27,6 +27,13 @@ pub fn entries(found: Revision) -> List<Entry> {
 
 pub fn close_up_name(number: Int) -> Text { "cloud-{number.zero_pad(3)}.png" }
 
+// Whether a report could have a file with just this name.
+pub fn is_own_name(name: Str) -> Bool {
+  if name == page_name or name == overlay_name { return true }
+  number = name.trim_prefix("cloud-").trim_suffix(".png").parse_digits(10) else return false
+  number > 0 and name == close_up_name(number)
+}
+
 pub fn plain_text(found: Revision) -> Text {
   list = entries(found).map(entry => "{entry.number}. {describe_entry(entry)}")
   (summary(found) + list).join("\n") + "\n"
