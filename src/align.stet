@@ -33,36 +33,66 @@ fn sort_key(sheet: Bitmap) -> (Int, Int, [u64]) { (sheet.width, sheet.height, sh
 
 // Returns the best few offsets for `moving`, with the best first.
 fn shortlist(moving: Bitmap, fixed: Bitmap, max_shift: Size, budget: Size) -> List<Offset> {
-  // Past these limits, the sheets wouldn't touch.
-  low = Offset { x: -min(max_shift, moving.width - 1), y: -min(max_shift, moving.height - 1) }
-  high = Offset { x: min(max_shift, fixed.width - 1), y: min(max_shift, fixed.height - 1) }
+  // Any further, and the sheets wouldn't touch.
+  allowed = Window {
+    low: Offset { x: -min(max_shift, moving.width - 1), y: -min(max_shift, moving.height - 1) },
+    high: Offset { x: min(max_shift, fixed.width - 1), y: min(max_shift, fixed.height - 1) },
+  }
 
-  // Starting a row costs about as much as comparing 16 words.
+  // Starting a row costs about as much as comparing 16 words. Nine offsets are always affordable,
+  // since refining a single one would try as many.
   words_per_offset = max(moving.height, fixed.height) * (max(moving.stride, fixed.stride) + 16)
-  offset_count = (high.x - low.x + 1) * (high.y - low.y + 1)
-  if offset_count <= max(budget / words_per_offset, 9) {
-    return best_of(moving, fixed, offsets_between(low, high))
+  if allowed.size() <= max(budget / words_per_offset, 9) {
+    return best_of(moving, fixed, allowed.offsets())
   }
 
   // Staying put is always a candidate, so aligning can't make the match worse.
-  var candidates: List<Offset> = [Offset {}]
-  for rough in shortlist(moving.halved(), fixed.halved(), max_shift.ceil_div(2), budget) {
-    near_low = Offset { x: max(2 * rough.x - 1, low.x), y: max(2 * rough.y - 1, low.y) }
-    near_high = Offset { x: min(2 * rough.x + 1, high.x), y: min(2 * rough.y + 1, high.y) }
-    for offset in offsets_between(near_low, near_high) { candidates.push_unique(offset) }
+  var candidates = Set.of([Offset {}])
+  for rough in shortlist(shrink(moving), shrink(fixed), max_shift.ceil_div(2), budget) {
+    candidates.extend(allowed.around(2 * rough.x, 2 * rough.y))
   }
 
-  best_of(moving, fixed, candidates)
+  // Speckle can blur the halved sheets and leave every candidate short of the mark, so the
+  // search goes on until the best offset has no better neighbor.
+  var best = best_of(moving, fixed, candidates.keys())
+  loop {
+    untried = allowed.around(best[0].x, best[0].y).filter(offset => not candidates.has(offset))
+    if untried.is_empty() { return best }
+    candidates.extend(untried)
+    best = best_of(moving, fixed, best + untried)
+  }
 }
 
-// Both ends are included.
-fn offsets_between(low: Offset, high: Offset) -> List<Offset> {
+// Halves a sheet. It keeps even the thinnest lines, unless that would turn most of the sheet black,
+// as it does with speckle or a dithered background, and so leave nothing to align by.
+fn shrink(sheet: Bitmap) -> Bitmap {
+  for quorum in 1..4 {
+    half = sheet.halved(quorum)
+    if 2 * half.count() <= half.width * half.height { return half }
+  }
+
+  sheet.halved(4)
+}
+
+// A range of offsets that includes both ends.
+data Window { low: Offset, high: Offset }
+
+fn Window.size(self) -> Int { (@high.x - @low.x + 1) * (@high.y - @low.y + 1) }
+
+fn Window.offsets(self) -> List<Offset> {
   var offsets = List<Offset>()
-  for x in low.x..=high.x {
-    for y in low.y..=high.y { offsets.push(Offset { x, y }) }
+  for x in @low.x..=@high.x {
+    for y in @low.y..=@high.y { offsets.push(Offset { x, y }) }
   }
 
   offsets
+}
+
+// Returns the window's offsets that are within one step of a point.
+fn Window.around(self, x: Int, y: Int) -> List<Offset> {
+  low = Offset { x: max(x - 1, @low.x), y: max(y - 1, @low.y) }
+  high = Offset { x: min(x + 1, @high.x), y: min(y + 1, @high.y) }
+  Window { low, high }.offsets()
 }
 
 // Keeps the offsets with the fewest mismatches. The shorter move wins a tie.

@@ -1,3 +1,4 @@
+import random
 import ./bitmap { Rect }
 import ./samples { Sketch, dots_of, drawing, slid, with_dots }
 
@@ -54,4 +55,35 @@ test "a tie is settled the same way from either side" {
 test "blank and equal sheets stay put" {
   expect find_offset(Bitmap.blank(320, 240), drawing(1), 1 << 50, budget: 100_000) == Offset {}
   expect find_offset(drawing(1), drawing(1), 1 << 50, budget: 100_000) == Offset {}
+}
+
+test "heavy speckle doesn't spoil the search by halving" {
+  var before = Bitmap.blank(320, 240), rng = random.new(each(1..6))
+  before.fill(Rect { left: 60, top: 50, width: 150, height: 30 })
+  before.fill(Rect { left: 60, top: 50, width: 30, height: 120 })
+  var after = slid(before, 13, -21)
+
+  speck = Rect { left: 0, top: 0, width: 1, height: 1 }
+  for _ in 0..40_000 {
+    before.fill(speck.moved(rng.below(320), rng.below(240)))
+    after.fill(speck.moved(rng.below(320), rng.below(240)))
+  }
+
+  // The speckle didn't slide with the drawing, so other offsets can beat the drawing's own shift.
+  found = find_offset(before, after, 40, budget: 100_000)
+  fewest = plain_mismatches(before, after, found)
+  expect fewest <= plain_mismatches(before, after, Offset { x: 13, y: -21 })
+  for x in found.x - 1..=found.x + 1 {
+    for y in found.y - 1..=found.y + 1 {
+      expect fewest <= plain_mismatches(before, after, Offset { x, y })
+    }
+  }
+}
+
+test "halving finds the shift of a sheet that's dithered all over" {
+  var rng = random.new(each(1..6))
+  texture = with_dots(400, 320, List.filled_by(70_000, _ => (rng.below(400), rng.below(320))))
+  view = Rect { left: 40, top: 40, width: 320, height: 240 }
+  expect find_offset(texture.crop(view), texture.crop(view.moved(-13, 21)), 40, budget: 100_000)
+    == Offset { x: 13, y: -21 }
 }

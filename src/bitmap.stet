@@ -103,24 +103,38 @@ pub fn Bitmap.crop(self, area: Rect) -> Bitmap {
   })
 }
 
-// Returns the picture at half its size. A pixel is set if any of the four that it replaces was, so
-// thin lines survive.
-pub fn Bitmap.halved(self) -> Bitmap {
+pub type Quorum = Int where 1 <= it <= 4
+
+// Returns the picture at half its size. A pixel is set if at least `quorum` of the four that it
+// replaces were.
+pub fn Bitmap.halved(self, quorum: Quorum) -> Bitmap {
+  blank_row = List.filled(@stride, u64(0))
   Bitmap.from_rows(@width.ceil_div(2), @height.ceil_div(2), (y, edit row) => {
     upper = @row(2 * y)
-    lower = @row(min(2 * y + 1, @height - 1))
+    lower = if 2 * y + 1 < @height { @row(2 * y + 1) } else { blank_row[..] }
     for i in 0..@stride {
-      row[i / 2] |= merge_pairs(upper[i] | lower[i]) << (32 - 32 * (i % 2))
+      row[i / 2] |= pack_even_bits(vote(upper[i], lower[i], quorum)) << (32 - 32 * (i % 2))
     }
   })
 }
 
-// Packs a word into its low half, with one bit for each pair.
-fn merge_pairs(word: u64) -> u64 {
-  claim result >> 32 == 0 by bits
-  claim every i in 0..32 { ((result >> i) & 1 == 1) == ((word >> (2 * i)) & 3 != 0) } by bits
+// Each even bit of the result says whether a block of two by two pixels has the quorum.
+inline fn vote(upper: u64, lower: u64, quorum: Quorum) -> u64 {
+  either = upper | lower
+  both = upper & lower
+  match quorum {
+    1 => either | (either >> 1)
+    2 => both | (both >> 1) | (either & (either >> 1))
+    3 => (both & (either >> 1)) | (either & (both >> 1))
+    else => both & (both >> 1)
+  }
+}
 
-  var packed = (word | (word >> 1)) & 0x5555_5555_5555_5555
+fn pack_even_bits(word: u64) -> u64 {
+  claim result >> 32 == 0 by bits
+  claim every i in 0..32 { (result >> i) & 1 == (word >> (2 * i)) & 1 } by bits
+
+  var packed = word & 0x5555_5555_5555_5555
   packed = (packed | (packed >> 1)) & 0x3333_3333_3333_3333
   packed = (packed | (packed >> 2)) & 0x0f0f_0f0f_0f0f_0f0f
   packed = (packed | (packed >> 4)) & 0x00ff_00ff_00ff_00ff

@@ -31,8 +31,19 @@ test "rectangles grow and join" {
     == Rect { left: -5, top: 2, width: 9, height: 10 }
 }
 
-test "halving keeps every dot" (sketch: Sketch) {
+test "halving with a quorum of one keeps every dot" (sketch: Sketch) {
   sheet = sketch.draw()
   dots = dots_of(sheet).map(((x, y)) => (x / 2, y / 2))
-  expect sheet.halved() == with_dots((sheet.width + 1) / 2, (sheet.height + 1) / 2, dots)
+  expect sheet.halved(1) == with_dots((sheet.width + 1) / 2, (sheet.height + 1) / 2, dots)
+}
+
+test "halving keeps the blocks that have the quorum" (sketch: Sketch, quorum: Quorum) {
+  sheet = sketch.draw()
+  half = sheet.halved(quorum)
+  for y in 0..half.height {
+    for x in 0..half.width {
+      votes = [0, 1, 2, 3].count(i => sheet.has(2 * x + i % 2, 2 * y + i / 2))
+      expect half.has(x, y) == (votes >= quorum)
+    }
+  }
 }
