@@ -19,6 +19,7 @@ test "a revised sheet" with scenarios {
       The old sheet was moved 3 px right and 2 px up.
       The new sheet starts at 48,50 on the overlay.
       2 clouds: 2 px added, 1 px removed.
+      Over a tenth of the ink changed. Check for skew, or try a larger --max-shift.
       1. 48x48 at 32,48: 0 px added, 1 px removed
       2. 48x48 at 208,64: 2 px added, 0 px removed
 

@@ -86,11 +86,17 @@ fn list_item(entry: Entry, canvas: Rect) -> Html {
 
 fn summary(found: Revision) -> List<Text> {
   cloud_count = found.layout.clouds.size.with_noun("cloud", "clouds")
-  [
+  var lines: List<Text> = [
     describe_alignment(found),
     "The new sheet starts at {found.new_sheet.left},{found.new_sheet.top} on the overlay.",
     "{cloud_count}: {describe_counts(found.totals)}.",
   ]
+
+  if found.is_poor_match {
+    lines.push("Over a tenth of the ink changed. Check for skew, or try a larger --max-shift.")
+  }
+
+  lines
 }
 
 fn describe_entry(entry: Entry) -> Text {

@@ -20,6 +20,7 @@ pub data Revision {
   comparison: Comparison,
   totals: Counts,
   layout: Layout,
+  is_poor_match: Bool,  // So much changed that the sheets may not be aligned.
 }
 
 pub fn examine(before: Bitmap, after: Bitmap, settings: Settings) -> Revision {
@@ -42,12 +43,14 @@ pub fn examine(before: Bitmap, after: Bitmap, settings: Settings) -> Revision {
   for cloud in layout.clouds { in_clouds.add(cloud.counts) }
   if in_clouds != totals { panic("a change is outside every cloud") }
 
+  is_poor_match = 10 * (totals.added + totals.removed) > before.count() + after.count()
   Revision {
     old_sheet: old_bounds.moved(-canvas.left, -canvas.top),
     new_sheet: after.bounds().moved(-canvas.left, -canvas.top),
     comparison,
     totals,
     layout,
+    is_poor_match,
   }
 }
 

@@ -1,7 +1,7 @@
 // These check the rules on the finished picture, against the sheets as they were given.
 import ./overlay { Paint }
 import ./png_reader { read_png }
-import ./samples { Sketch, dots_of, with_dots }
+import ./samples { Sketch, dots_of, drawing, slid, with_dots }
 
 fn picture_of(found: Revision) -> List<List<Paint>> {
   drawn = found.draw()
@@ -67,4 +67,10 @@ test "a change in any corner is ringed by a whole cloud" {
     expect line[..at].has(:cloud) and line[at..].has(:cloud)
     expect line.first() == :paper and line.last() == :paper
   }
+}
+
+test "a shift beyond the limit is reported as a poor match" {
+  (before, after) = (drawing(1), slid(drawing(1), 30, 30))
+  expect examine(before, after, Settings { tolerance: 2, max_shift: 10 }).is_poor_match
+  expect not examine(before, after, Settings { tolerance: 2, max_shift: 30 }).is_poor_match
 }
