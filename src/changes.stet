@@ -42,6 +42,11 @@ fn changed_bits(old_ink: u64, new_ink: u64, near_old: u64, near_new: u64) -> u64
   // Where the sheets agree, there's no change.
   claim result & ~(old_ink ^ new_ink) == 0 by bits
 
+  // Where they differ, there's a change unless the other sheet has ink nearby.
+  spec excused = (new_ink & near_old) | (old_ink & near_new)
+  claim (old_ink ^ new_ink) & ~excused & ~result == 0 by bits
+  claim result & excused == 0 by bits
+
   (new_ink & ~(old_ink | near_old)) | (old_ink & ~(new_ink | near_new))
 }
 
