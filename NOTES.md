@@ -14,3 +14,14 @@
 6. The list that I read is whole and belongs to one run: every cloud has its close-up, and none is left from an earlier run.
 
 ## Other rules
+- The tolerance is a straight-line distance, and ink at exactly that distance is within it.
+- Sheets may differ in size. Whatever a sheet doesn't reach is blank paper, so the other's ink there is a change.
+- No change is too small for a cloud. A lone speck of dust gets one, and thick dust merges into one cloud over the sheet.
+- Of the offsets that are tried and match equally well, the shortest move wins. Swapping the sheets gives the opposite move, and the same clouds.
+- A cloud follows the shape of its changes, and stays at least one arc's width from them. Changes less than three arcs apart always share a cloud.
+- A cloud absorbs a pocket that it surrounds, and any cloud in it, if the pocket is at most 400 square arcs. A larger pocket stays open, with a scalloped edge of its own, and the clouds in it keep their numbers.
+- Clouds are numbered by their top edges, and then from left to right.
+- The list's positions and sizes are in the overlay's pixels, and leave out the bulge of the arcs. The overlay has a margin of three arcs around both sheets.
+- If over a tenth of the two sheets' ink changed, the list warns that they may be misaligned.
+- A PBM file with a second page, or anything else after its last pixel apart from whitespace (or comments, in P1), is refused.
+- A run is refused if its report would replace one of its sheets. Two runs into one folder take turns.
