@@ -32,7 +32,7 @@ The sheets are PBM files at the same resolution, such as `pdftoppm -mono` makes 
 |-|-|-|
 | `-t`, `--tolerance N` | Ignore ink within N pixels of the other sheet's ink | 2 |
 | `--max-shift N` | Move the old sheet by at most N pixels along each axis | 256 |
-| `--arc N` | Make arcs N pixels wide, from 16 to 1024. Wider arcs make fewer, larger clouds | 1/300 of the short side |
+| `--arc N` | Make arcs N pixels wide, from 16 to 1024. Wider arcs make fewer, larger clouds | 1/300 of the short side, kept in that range |
 
 It exits with 0 if there are no changes, 1 if there are some, and 2 if it can't read or write a file, or an option is wrong.
 
