@@ -1,6 +1,7 @@
 import random
-import ./bitmap { Rect }
+import ./bitmap
 import ./samples { Sketch, dots_of, drawing, slid, with_dots }
+import ./rect { Rect }
 
 fn plain_mismatches(before: Bitmap, after: Bitmap, offset: Offset) -> Int {
   dots_of(before).count(((x, y)) => not after.has(x + offset.x, y + offset.y))

@@ -1,33 +1,7 @@
 // One-bit pictures, packed 64 pixels to a word. A word's highest bit is its leftmost pixel, as in
 // PBM and PNG. A picture is treated as lying on endless blank paper.
 import parallel
-
-pub data Rect { left: Int, top: Int, width: Size, height: Size }
-
-pub fn Rect.right(self) -> Int { @left + @width }
-pub fn Rect.bottom(self) -> Int { @top + @height }
-
-pub fn Rect.moved(self, right: Int, down: Int) -> Rect {
-  Rect { ..self, left: @left + right, top: @top + down }
-}
-
-pub fn Rect.grown(self, margin: Size) -> Rect {
-  Rect {
-    left: @left - margin,
-    top: @top - margin,
-    width: @width + 2 * margin,
-    height: @height + 2 * margin,
-  }
-}
-
-// Returns the smallest rectangle that holds both.
-pub fn Rect.union(self, other: Rect) -> Rect {
-  left = min(@left, other.left)
-  top = min(@top, other.top)
-  width = max(@right(), other.right()) - left
-  height = max(@bottom(), other.bottom()) - top
-  Rect { left, top, width, height }
-}
+import ./rect { Rect }
 
 // Each row takes `stride` words. Its bits past `width` are always clear, so whole words can be
 // counted and compared.

@@ -1,4 +1,5 @@
 import ./samples { Height, Sketch, Width, dots_of, with_dots }
+import ./rect { Rect }
 
 test "a filled area can cross words" {
   var sheet = Bitmap.blank(130, 2)
@@ -22,13 +23,6 @@ test "a crop has just the pixels in its area" (
   moved = dots_of(sheet).map(((x, y)) => (x - left, y - top))
   kept = moved.filter(((x, y)) => 0 <= x < width and 0 <= y < height)
   expect sheet.crop(Rect { left, top, width, height }) == with_dots(width, height, kept)
-}
-
-test "rectangles grow and join" {
-  small = Rect { left: 1, top: 2, width: 3, height: 4 }
-  expect small.grown(2) == Rect { left: -1, top: 0, width: 7, height: 8 }
-  expect small.union(Rect { left: -5, top: 3, width: 1, height: 9 })
-    == Rect { left: -5, top: 2, width: 9, height: 10 }
 }
 
 test "halving with a quorum of one keeps every dot" (sketch: Sketch) {

@@ -3,8 +3,9 @@
 // The canvas is cut into square cells, each as wide as one arc of an outline. A cloud is a
 // connected set of cells, so it follows the shape of its change, and a new diagonal cable doesn't
 // swallow half the sheet as a box would. Clouds that would touch are one set, and so are merged.
-import ./bitmap { Rect }
+import ./bitmap
 import ./changes { Comparison, Counts }
+import ./rect { Rect }
 
 // The width of an arc and of a cell, in pixels.
 pub type Arc = Int where min_arc <= it <= max_arc

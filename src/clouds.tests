@@ -1,5 +1,6 @@
 import ./bitmap { Bitmap }
 import ./samples { dots_of, scattered, with_dots }
+import ./rect { Rect }
 
 fn clouds_around(added: Bitmap) -> List<Cloud> {
   group(changes.compare(Bitmap.blank(added.width, added.height), added, 0), 16).clouds

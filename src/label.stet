@@ -1,7 +1,8 @@
 // Writes each cloud's number inside it, where the least ink is in the way.
-import ./bitmap { Bitmap, Rect }
+import ./bitmap { Bitmap }
 import ./changes { Comparison }
 import ./clouds { Cloud, Grid, Layout }
+import ./rect { Rect }
 
 const glyph_width = 5
 const glyph_height = 7

@@ -1,5 +1,6 @@
 import ./clouds { Cell }
 import ./samples { dots_of, with_dots }
+import ./rect { Rect }
 
 fn labels_for(before: Bitmap, after: Bitmap) -> (Layout, Bitmap) {
   sheets = changes.compare(before, after, 0)

@@ -2,7 +2,7 @@
 import io
 import ./report
 import ./revision { Revision }
-import ./bitmap
+import ./rect { Rect }
 
 // The page is removed first and saved last, so if it's there, every picture beside it is its own.
 pub fn save(found: Revision, title: Str, folder: io.Folder) {
@@ -21,7 +21,7 @@ pub fn earlier_files(folder: io.Folder) -> List<Text> {
 
 fn save_pictures(found: Revision, folder: io.Folder) {
   overlay = found.draw()
-  var areas: List<(Text, bitmap.Rect)> = [(report.overlay_name, overlay.bounds())]
+  var areas: List<(Text, Rect)> = [(report.overlay_name, overlay.bounds())]
   for entry in report.entries(found) {
     areas.push((report.close_up_name(entry.number), entry.close_up))
   }

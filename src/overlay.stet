@@ -2,9 +2,10 @@
 //
 // It's kept as three one-bit planes, which are the bits of each pixel's palette index. The two low
 // bits are the sheets' own ink, so nothing that's drawn later can erase it.
-import ./bitmap { Bitmap, Rect }
+import ./bitmap { Bitmap }
 import ./changes { Comparison }
 import ./png { Color }
+import ./rect { Rect }
 
 // In the order of their palette indexes. The pale colors are differences within the tolerance.
 pub table Paint | color: Color                              | meaning: Str {

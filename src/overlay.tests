@@ -1,5 +1,6 @@
 import ./png_reader { read_png }
 import ./samples { Sketch, Width }
+import ./rect { Rect }
 
 table plain_paint(is_old: Bool, is_new: Bool, is_changed: Bool, is_marked: Bool) -> Paint {
   true  | true  | _     | _     => :unchanged

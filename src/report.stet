@@ -1,9 +1,9 @@
 // The numbered list of clouds, as text for the terminal and as a page with the close-ups.
 import markup
-import ./bitmap { Rect }
 import ./changes { Counts }
 import ./overlay { Paint }
 import ./revision { Revision }
+import ./rect { Rect }
 
 pub const page_name = "index.html"
 pub const overlay_name = "overlay.png"

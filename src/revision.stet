@@ -1,11 +1,12 @@
 // Takes two sheets through every stage, from aligning them to drawing their clouds.
 import ./align
-import ./bitmap { Bitmap, Rect }
+import ./bitmap { Bitmap }
 import ./changes { Comparison, Counts }
 import ./clouds { Arc, Layout }
 import ./label
 import ./outline
 import ./overlay { Overlay }
+import ./rect { Rect }
 
 // By default this many arcs fit along a sheet's short side, which makes one about 3 mm wide on A0.
 const arcs_per_side = 300

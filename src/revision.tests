@@ -2,6 +2,7 @@
 import ./overlay { Paint }
 import ./png_reader { read_png }
 import ./samples { Sketch, dots_of, drawing, slid, with_dots }
+import ./rect { Rect }
 
 fn picture_of(found: Revision) -> List<List<Paint>> {
   drawn = found.draw()

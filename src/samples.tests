@@ -1,6 +1,10 @@
 // Pictures for the other tests.
 import random
-import ./bitmap { Bitmap, Rect }
+import ./band { Cutter }
+import ./sheet { Part, Sheet }
+import ./tile
+import ./bitmap { Bitmap }
+import ./rect { Rect }
 
 // These sizes give rows of up to four words.
 pub type Width = Int where 1 <= it <= 200
@@ -72,4 +76,35 @@ pub fn scattered(seed: u32) -> Bitmap {
   var rng = random.new(seed)
   count = rng.below(12)
   with_dots(300, 250, List.filled_by(count, _ => (51 + rng.below(198), 51 + rng.below(148))))
+}
+
+// Cuts a picture into tiles.
+pub fn tiled(picture: Bitmap) -> Sheet {
+  var cutter = Cutter(picture.width), part = Part()
+  for top in 0..picture.height by 8 {
+    var rows = List<u8>()
+    for y in top..min(top + 8, picture.height) {
+      bytes = picture.row(y).flat_map(word => word.be_bytes().list())
+      rows.extend(bytes[..picture.width.ceil_div(8)])
+    }
+
+    rows.grow_to(8 * picture.width.ceil_div(8), 0)
+    rows.grow_by(band.slack, 0xff)
+    part.add(cutter.cut(rows))
+  }
+
+  Sheet.join(picture.bounds(), [part])
+}
+
+// Lists a sheet's ink, in reading order. It panics at a blank tile, which a sheet never keeps.
+pub fn ink_of(sheet: Sheet) -> List<(Int, Int)> {
+  var dots = List<(Int, Int)>()
+  sheet.each_tile(sheet.bounds.grown(64), (left, top, pixels) => {
+    if pixels == 0 { panic("a tile is blank") }
+    for i in 0..64 {
+      if tile.has(pixels, i % 8, i / 8) { dots.push((left + i % 8, top + i / 8)) }
+    }
+  })
+
+  dots.sorted_by(((x, y)) => (y, x))
 }
