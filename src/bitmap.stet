@@ -2,6 +2,7 @@
 // PBM and PNG. A picture is treated as lying on endless blank paper.
 import parallel
 import ./rect { Rect }
+import ./sheet { Sheet }
 
 // Each row takes `stride` words. Its bits past `width` are always clear, so whole words can be
 // counted and compared.
@@ -30,6 +31,15 @@ pub fn Bitmap.from_rows(width: Size, height: Size, draw: pure fn(Int, edit [u64]
   })
 
   bitmap
+}
+
+// Returns all of a sheet, wherever it lies.
+pub fn Bitmap.of(sheet: Sheet) -> Bitmap {
+  Bitmap.from_rows(sheet.bounds.width, sheet.bounds.height, (y, edit row) => {
+    sheet.bands[y / 8].each_tile(0, 8 * row.size, (column, pixels) => {
+      row[column / 8] |= ((pixels >> (8 * (y % 8))) & 0xff) << (56 - 8 * (column % 8))
+    })
+  })
 }
 
 pub fn Bitmap.bounds(self) -> Rect { Rect { left: 0, top: 0, width: @width, height: @height } }

@@ -5,6 +5,7 @@ import io
 import system
 import ./bitmap { Bitmap }
 import ./clouds
+import ./input
 import ./output
 import ./pbm
 import ./report
@@ -27,8 +28,11 @@ Options is cli.Cli {
 type Trouble { message: Text }
 
 fn read_sheet(file: cli.File) -> Bitmap {
-  bytes = io.read(file.path())
-  pbm.decode(bytes) catch damage { fail Trouble { message: "{file.text()}: {damage.message}" } }
+  sheet = input.read_sheet(file.path()) catch pbm.Damaged(damage) {
+    fail Trouble { message: "{file.text()}: {damage.message}" }
+  }
+
+  Bitmap.of(sheet)
 }
 
 fn open_output(options: Options) -> io.Folder {

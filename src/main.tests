@@ -57,6 +57,18 @@ test "a sheet that can't be read is named" with scenarios {
   })
 }
 
+test "a raw sheet may have a long comment, or whitespace at its end, but no second page"
+    with scenarios {
+  with_tool(() => {
+    raw = read_file_bytes("a") else panic("the sheet is missing")
+    write_file("wordy", concat(["P4 #", "x".repeat(5000), raw[2..]]))
+    write_file("spaced", concat([raw, " \n"]))
+    write_file("twice", concat([raw, raw]))
+    expect run_command("wordy spaced -o out").exit_code == 0
+    expect run_command("a twice -o out").stderr.contains("twice: it goes on after its last pixel")
+  })
+}
+
 fn picture(path: Str) -> List<List<u8>> {
   read_png(read_file_bytes(path) else panic("the picture is missing"))
 }

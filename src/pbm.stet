@@ -1,5 +1,8 @@
 // Reads Netpbm's one-bit format, in both its raw (P4) and plain (P1) forms. A 1 is ink.
-import ./bitmap { Bitmap }
+import parallel
+import ./band { Cutter }
+import ./rect { Rect }
+import ./sheet { Part, Sheet }
 
 pub table Damaged | message: Str {
   not_pbm         | "it isn't a one-bit PBM picture (P1 or P4)"
@@ -13,7 +16,28 @@ const whitespace = ascii_set_where(c => c is ' ' | '\t'..='\r')
 const line_ends = ascii_set("\r\n")
 const digits = ascii_set("0123456789")
 
-pub fn decode(file: [u8]) -> Bitmap {
+// One core decodes this many rows at a time.
+const part_height = 256
+
+// It fetches about this many bytes of them at once, which stay in its cache.
+const fetch_size = 100_000
+
+// The pixels begin at `start` in the file.
+pub data Header { is_raw: Bool, width: Size, height: Size, start: Size }
+
+pub fn decode(file: [u8]) -> Sheet {
+  header = read_header(file)
+  raster = file[header.start..]
+  if not header.is_raw {
+    return header.decode_rows(pack_plain(raster, header.width, header.height))
+  }
+
+  check_ending(raster[header.raster_size(raster.size)..])
+  header.decode_rows(raster)
+}
+
+// If this succeeds on the start of a file, it gives the same answer as on all of it.
+pub fn read_header(file: [u8]) -> Header {
   is_raw = file.starts_with("P4")
   if not is_raw and not file.starts_with("P1") { fail Damaged.not_pbm }
 
@@ -26,8 +50,7 @@ pub fn decode(file: [u8]) -> Bitmap {
   separator = file.get(at) else fail Damaged.truncated
   if not whitespace.has(separator) { fail Damaged.bad_size }
 
-  raster = file[at + 1..]
-  if is_raw { decode_raw(raster, width, height) } else { decode_plain(raster, width, height) }
+  Header { is_raw, width, height, start: at + 1 }
 }
 
 fn read_size(file: [u8], edit at: Int) -> Size {
@@ -51,37 +74,63 @@ fn skip_blanks(file: [u8], edit at: Int) {
   }
 }
 
-fn decode_raw(raster: [u8], width: Size, height: Size) -> Bitmap {
-  row_size = width.ceil_div(8)
-  if height > raster.size / row_size { fail Damaged.truncated }
-
-  // A second page must not be skipped, or its changes would go unreported.
-  if raster.skip(height * row_size, whitespace) < raster.size { fail Damaged.extra_data }
-
-  Bitmap.from_rows(width, height, (y, edit row) => {
-    bytes = raster[y * row_size..(y + 1) * row_size]
-    whole_words = row_size / 8
-    for i in 0..whole_words { row[i] = bytes.load_be64(8 * i) }
-    for i, byte in bytes[8 * whole_words..] { row[whole_words] |= u64(byte) << (56 - 8 * i) }
-  })
+// Returns how many bytes the raw pixels take, if that's no more than the file has left.
+pub fn Header.raster_size(self, available: Int) -> Size {
+  row_size = @width.ceil_div(8)
+  if @height > available / row_size { fail Damaged.truncated }
+  @height * row_size
 }
 
-fn decode_plain(raster: [u8], width: Size, height: Size) -> Bitmap {
-  var pixels = List<Bool>(), at = 0
+// A second page must not be skipped, or its changes would go unreported.
+pub fn check_ending(rest: [u8]) {
+  if rest.skip(0, whitespace) < rest.size { fail Damaged.extra_data }
+}
+
+pub fn Header.bounds(self) -> Rect { Rect { left: 0, top: 0, width: @width, height: @height } }
+
+pub fn Header.part_count(self) -> Size { @height.ceil_div(part_height) }
+
+// `fetch` fills a buffer with raw pixels, from a position that's counted from the first of them.
+pub fn Header.decode_part<E>(self, number: Int, fetch: fn(Int, edit [u8]) fails E) -> Part {
+  row_size = @width.ceil_div(8)
+  (top, bottom) = (number * part_height, min((number + 1) * part_height, @height))
+  step = min(fetch_size.ceil_div(row_size), bottom - top).round_up(8)
+
+  var buffer = List.filled(step * row_size + band.slack, u8(0))
+  var cutter = Cutter(@width), part = Part()
+  for first in top..bottom by step {
+    rows = min(step, bottom - first)
+    fetch(first * row_size, edit buffer[..rows * row_size])
+    buffer[rows * row_size..rows.round_up(8) * row_size].fill(0)
+    for y in 0..rows by 8 { part.add(cutter.cut(buffer[y * row_size..])) }
+  }
+
+  part
+}
+
+fn Header.decode_rows(self, raster: [u8]) -> Sheet {
+  parts = parallel.filled_by(@part_count(), number => {
+    @decode_part(number, (at, edit buffer) => buffer.copy_from(raster[at..at + buffer.size]))
+  })
+
+  Sheet.join(@bounds(), parts)
+}
+
+// Turns plain pixels into raw ones.
+fn pack_plain(raster: [u8], width: Size, height: Size) -> List<u8> {
+  var packed = List<u8>(), at = 0
   skip_blanks(raster, edit at)
-  while pixels.size / width < height {
-    digit = raster.get(at) else fail Damaged.truncated
-    if digit is not '0' | '1' { fail Damaged.bad_pixel }
-    pixels.push(digit == '1')
-    at += 1
-    skip_blanks(raster, edit at)
+  for _ in 0..height {
+    for x in 0..width {
+      digit = raster.get(at) else fail Damaged.truncated
+      if digit is not '0' | '1' { fail Damaged.bad_pixel }
+      if x % 8 == 0 { packed.push(0) }
+      packed[packed.size - 1] |= (digit - '0') << (7 - x % 8)
+      at += 1
+      skip_blanks(raster, edit at)
+    }
   }
 
   if at < raster.size { fail Damaged.extra_data }
-
-  Bitmap.from_rows(width, height, (y, edit row) => {
-    for x in 0..width {
-      if pixels[y * width + x] { bitmap.set_span(edit row, x, x + 1) }
-    }
-  })
+  packed
 }

@@ -1,22 +1,28 @@
-import ./samples { Sketch, to_pbm, with_dots }
+import ./samples { Sketch, tiled, to_pbm, with_dots }
 
 test "a raw file reads back as the picture that it was made from" (sketch: Sketch) {
-  sheet = sketch.draw()
-  expect decode(to_pbm(sheet)) == sheet
+  picture = sketch.draw()
+  expect decode(to_pbm(picture)) == tiled(picture)
+}
+
+test "a large file is decoded in several parts and fetches" {
+  (width, height) = each((3, 521), (40_001, 27))
+  picture = with_dots(width, height, List.filled_by(height, y => (y * y * 61 % width, y)))
+  expect decode(to_pbm(picture)) == tiled(picture)
 }
 
 test "a plain file may have comments and any spacing" {
   expect decode("P1 # sheet 4\r\n3\t2\n1 0 0\n# next row\n011\n")
-    == with_dots(3, 2, [(0, 0), (1, 1), (2, 1)])
+    == tiled(with_dots(3, 2, [(0, 0), (1, 1), (2, 1)]))
 }
 
 test "raw pixels may look like whitespace or a comment" {
-  expect decode("P4 8 2\n #") == with_dots(8, 2, [(2, 0), (2, 1), (6, 1), (7, 1)])
-  expect decode("P4 8 1# size\n \n") == with_dots(8, 1, [(2, 0)])
+  expect decode("P4 8 2\n #") == tiled(with_dots(8, 2, [(2, 0), (2, 1), (6, 1), (7, 1)]))
+  expect decode("P4 8 1# size\n \n") == tiled(with_dots(8, 1, [(2, 0)]))
 }
 
 test "the bits that pad a row aren't ink" {
-  expect decode(concat(["P4 3 1\n", [u8(0xff)]])).count() == 3
+  expect decode(concat(["P4 3 1\n", [u8(0xff)]])).ink == 3
 }
 
 test "a damaged file is refused" {
@@ -42,5 +48,5 @@ test "no damage makes the reader panic" (is_raw: Bool, position: u8, new_byte: u
   index = Int(position) % file.size
   if new_byte is some(byte) { file[index] = byte } else { file.truncate(index) }
   sheet = decode(file) catch _ { return }
-  expect 1 <= sheet.width * sheet.height <= 8 * file.size
+  expect 1 <= sheet.bounds.width * sheet.bounds.height <= 8 * file.size
 }
