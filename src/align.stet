@@ -2,11 +2,9 @@
 //
 // Small sheets try every offset. Large ones are halved until that's affordable, and then the best
 // few offsets of each size are refined at the next size up.
-import parallel
-import ./bitmap { Bitmap }
-
-// Where the old sheet's top left corner lies on the new sheet.
-pub data Offset { x: Int = 0, y: Int = 0 }
+import ./mismatches
+import ./rect { Offset }
+import ./sheet { Sheet }
 
 // Roughly how many words may be compared in trying every offset.
 const default_budget = 1 << 28
@@ -14,34 +12,40 @@ const default_budget = 1 << 28
 // Halving blurs a sheet, so the best offset at a small size isn't always the true one.
 const shortlist_size = 8
 
-// The old sheet is moved by at most `max_shift` pixels along each axis.
+// Returns where the old sheet's top left corner lies on the new sheet. It's moved by at most
+// `max_shift` pixels along each axis.
 pub fn find_offset(
-  before: Bitmap,
-  after: Bitmap,
+  before: Sheet,
+  after: Sheet,
   max_shift: Size,
   budget: Size = default_budget,
 ) -> Offset {
   // A pair of sheets is always searched in the same order, so that swapping them gives exactly the
   // opposite offset, even where there's a tie.
-  if sort_key(before) <= sort_key(after) { return shortlist(before, after, max_shift, budget)[0] }
+  if not after.comes_before(before) { return shortlist(before, after, max_shift, budget)[0] }
 
   opposite = shortlist(after, before, max_shift, budget)[0]
   Offset { x: -opposite.x, y: -opposite.y }
 }
 
-fn sort_key(sheet: Bitmap) -> (Int, Int, [u64]) { (sheet.width, sheet.height, sheet.words[..]) }
-
 // Returns the best few offsets for `moving`, with the best first.
-fn shortlist(moving: Bitmap, fixed: Bitmap, max_shift: Size, budget: Size) -> List<Offset> {
+fn shortlist(moving: Sheet, fixed: Sheet, max_shift: Size, budget: Size) -> List<Offset> {
   // Any further, and the sheets wouldn't touch.
   allowed = Window {
-    low: Offset { x: -min(max_shift, moving.width - 1), y: -min(max_shift, moving.height - 1) },
-    high: Offset { x: min(max_shift, fixed.width - 1), y: min(max_shift, fixed.height - 1) },
+    low: Offset {
+      x: -min(max_shift, moving.bounds.width - 1),
+      y: -min(max_shift, moving.bounds.height - 1),
+    },
+    high: Offset {
+      x: min(max_shift, fixed.bounds.width - 1),
+      y: min(max_shift, fixed.bounds.height - 1),
+    },
   }
 
   // Starting a row costs about as much as comparing 16 words. Nine offsets are always affordable,
   // since refining a single one would try as many.
-  words_per_offset = max(moving.height, fixed.height) * (max(moving.stride, fixed.stride) + 16)
+  words_per_offset = max(moving.bounds.height, fixed.bounds.height)
+    * (max(moving.bounds.width, fixed.bounds.width).ceil_div(64) + 16)
   if allowed.size() <= max(budget / words_per_offset, 9) {
     return best_of(moving, fixed, allowed.offsets())
   }
@@ -65,10 +69,10 @@ fn shortlist(moving: Bitmap, fixed: Bitmap, max_shift: Size, budget: Size) -> Li
 
 // Halves a sheet. It keeps even the thinnest lines, unless that would turn most of the sheet black,
 // as it does with speckle or a dithered background, and so leave nothing to align by.
-fn shrink(sheet: Bitmap) -> Bitmap {
+fn shrink(sheet: Sheet) -> Sheet {
   for quorum in 1..4 {
     half = sheet.halved(quorum)
-    if 2 * half.count() <= half.width * half.height { return half }
+    if 2 * half.ink <= half.bounds.width * half.bounds.height { return half }
   }
 
   sheet.halved(4)
@@ -96,49 +100,10 @@ fn Window.around(self, x: Int, y: Int) -> List<Offset> {
 }
 
 // Keeps the offsets with the fewest mismatches. The shorter move wins a tie.
-fn best_of(moving: Bitmap, fixed: Bitmap, take offsets: List<Offset>) -> List<Offset> {
+fn best_of(moving: Sheet, fixed: Sheet, take offsets: List<Offset>) -> List<Offset> {
   offsets.sort_by_int(offset => offset.x)
-  mismatches = count_mismatches(moving, fixed, offsets)
+  counts = mismatches.count(moving, fixed, offsets)
   var ranking = List.filled_by(offsets.size, i => i)
-  ranking.sort_by(i => (mismatches[i], offsets[i].x.abs() + offsets[i].y.abs()))
+  ranking.sort_by(i => (counts[i], offsets[i].x.abs() + offsets[i].y.abs()))
   ranking.first_items(shortlist_size).map(i => offsets[i])
-}
-
-// For each offset, counts the pixels that are ink on just one sheet. That includes ink that has
-// slid off the other sheet, so nothing is gained by pushing a change over the edge.
-fn count_mismatches(moving: Bitmap, fixed: Bitmap, offsets: [Offset]) -> List<Int> {
-  shared_ink = parallel.fold(
-    moving.height,
-    16,
-    List.filled(offsets.size, 0),
-    (edit totals, y) => add_shared_ink(moving.row(y), y, fixed, offsets, edit totals),
-    (edit totals, take band) => {
-      for i, count in band { totals[i] += count }
-    },
-  )
-
-  all_ink = moving.count() + fixed.count()
-  shared_ink.map(count => all_ink - 2 * count)
-}
-
-// Tries row `y` at every offset while it's in the cache. Neighboring offsets with the same x share
-// one shifted copy of it.
-simd fn add_shared_ink(row: [u64], y: Int, fixed: Bitmap, offsets: [Offset], edit totals: [Int]) {
-  if row.all(word => word == 0) { return }
-
-  var shifted = List.filled(fixed.stride, u64(0))
-  for i, offset in offsets {
-    if i == 0 or offset.x != offsets[i - 1].x { bitmap.copy_pixels(row, -offset.x, edit shifted) }
-    if 0 <= y + offset.y < fixed.height {
-      totals[i] += count_shared(shifted, fixed.row(y + offset.y))
-    }
-  }
-}
-
-inline fn count_shared(first: [u64], second: [u64]) -> Int {
-  require first.size == second.size
-
-  var total = 0
-  for i in 0..first.size { total += (first[i] & second[i]).count_ones() }
-  total
 }

@@ -1,25 +1,24 @@
 import random
+import ./bitmap { Bitmap }
+import ./plain_align
 import ./bitmap
-import ./samples { Sketch, dots_of, drawing, slid, with_dots }
+import ./samples { Sketch, drawing, plain_mismatches, slid, tiled, with_dots }
 import ./rect { Rect }
 
-fn plain_mismatches(before: Bitmap, after: Bitmap, offset: Offset) -> Int {
-  dots_of(before).count(((x, y)) => not after.has(x + offset.x, y + offset.y))
-    + dots_of(after).count(((x, y)) => not before.has(x - offset.x, y - offset.y))
+fn offset_of(
+  before: Bitmap,
+  after: Bitmap,
+  max_shift: Size,
+  budget: Size = default_budget,
+) -> Offset {
+  find_offset(tiled(before), tiled(after), max_shift, budget)
 }
 
 type Shift = Int where -40 <= it <= 40
 
-test "counting by words agrees with counting by pixels" (first: Sketch, second: Sketch, x: i8) {
-  (before, after) = (first.draw(), second.draw())
-  offsets = [Offset { x, y: -2 }, Offset { x, y: 3 }, Offset { x: 64, y: 0 }]
-  expect count_mismatches(before, after, offsets)
-    == offsets.map(offset => plain_mismatches(before, after, offset))
-}
-
 test "small sheets get the best offset of all" (first: Sketch, second: Sketch) {
   (before, after) = (first.draw(), second.draw())
-  fewest = plain_mismatches(before, after, find_offset(before, after, 2))
+  fewest = plain_mismatches(before, after, offset_of(before, after, 2))
   for x in -2..=2 {
     for y in -2..=2 {
       expect fewest <= plain_mismatches(before, after, Offset { x, y })
@@ -31,7 +30,7 @@ test "halving finds the shift of a revised drawing" (seed: u32, x: Shift, y: Shi
   before = drawing(seed)
   var after = slid(before, x, y)
   after.fill(Rect { left: 150, top: 100, width: 12, height: 9 })
-  expect find_offset(before, after, 40, budget: 100_000) == Offset { x, y }
+  expect offset_of(before, after, 40, budget: 100_000) == Offset { x, y }
 }
 
 test "a search by halving is symmetric, within its limit, and no worse than staying put" (
@@ -40,8 +39,8 @@ test "a search by halving is symmetric, within its limit, and no worse than stay
   max_shift: u8,
 ) {
   (before, after) = (first.draw(), second.draw())
-  offset = find_offset(before, after, max_shift, budget: 0)
-  expect find_offset(after, before, max_shift, budget: 0) == Offset { x: -offset.x, y: -offset.y }
+  offset = offset_of(before, after, max_shift, budget: 0)
+  expect offset_of(after, before, max_shift, budget: 0) == Offset { x: -offset.x, y: -offset.y }
   expect offset.x.abs() <= max_shift and offset.y.abs() <= max_shift
   expect plain_mismatches(before, after, offset) <= plain_mismatches(before, after, Offset {})
 }
@@ -49,13 +48,13 @@ test "a search by halving is symmetric, within its limit, and no worse than stay
 test "a tie is settled the same way from either side" {
   one = with_dots(9, 1, [(4, 0)])
   two = with_dots(9, 1, [(2, 0), (6, 0)])
-  expect find_offset(one, two, 5) == Offset { x: -2 }
-  expect find_offset(two, one, 5) == Offset { x: 2 }
+  expect offset_of(one, two, 5) == Offset { x: -2 }
+  expect offset_of(two, one, 5) == Offset { x: 2 }
 }
 
 test "blank and equal sheets stay put" {
-  expect find_offset(Bitmap.blank(320, 240), drawing(1), 1 << 50, budget: 100_000) == Offset {}
-  expect find_offset(drawing(1), drawing(1), 1 << 50, budget: 100_000) == Offset {}
+  expect offset_of(Bitmap.blank(320, 240), drawing(1), 1 << 50, budget: 100_000) == Offset {}
+  expect offset_of(drawing(1), drawing(1), 1 << 50, budget: 100_000) == Offset {}
 }
 
 test "heavy speckle doesn't spoil the search by halving" {
@@ -71,7 +70,7 @@ test "heavy speckle doesn't spoil the search by halving" {
   }
 
   // The speckle didn't slide with the drawing, so other offsets can beat the drawing's own shift.
-  found = find_offset(before, after, 40, budget: 100_000)
+  found = offset_of(before, after, 40, budget: 100_000)
   fewest = plain_mismatches(before, after, found)
   expect fewest <= plain_mismatches(before, after, Offset { x: 13, y: -21 })
   for x in found.x - 1..=found.x + 1 {
@@ -85,6 +84,18 @@ test "halving finds the shift of a sheet that's dithered all over" {
   var rng = random.new(each(1..6))
   texture = with_dots(400, 320, List.filled_by(70_000, _ => (rng.below(400), rng.below(320))))
   view = Rect { left: 40, top: 40, width: 320, height: 240 }
-  expect find_offset(texture.crop(view), texture.crop(view.moved(-13, 21)), 40, budget: 100_000)
+  expect offset_of(texture.crop(view), texture.crop(view.moved(-13, 21)), 40, budget: 100_000)
     == Offset { x: 13, y: -21 }
+}
+
+test "the search finds the plain one's offset" (
+  first: Sketch,
+  second: Sketch,
+  max_shift: u8,
+  budget: u16,
+) {
+  for after in [second.draw(), Sketch { ..first, seed: second.seed }.draw()] {
+    expect offset_of(first.draw(), after, max_shift, budget)
+      == plain_align.find_offset(first.draw(), after, max_shift, budget)
+  }
 }

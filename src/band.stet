@@ -33,6 +33,29 @@ simd fn Band.select(groups: [Group], inked: [u64]) -> Band {
   Band { tiles, columns, laps }
 }
 
+// A band in which every tile has its place, to draw on.
+pub type Draft { groups: List<Group>, inked: List<u64> }
+
+pub fn Draft.new(width: Size) -> Draft {
+  count = width.ceil_div(64 * tile.side)
+  Draft { groups: List.filled(count, [u64(0); 64]), inked: List.filled(count, u64(0)) }
+}
+
+pub inline fn Draft.add(edit self, column: Size, pixels: u64) {
+  @groups[column / 64][column % 64] |= pixels
+}
+
+// Returns what was drawn, and leaves the draft blank.
+pub simd fn Draft.finish(edit self) -> Band {
+  for i, group in @groups { @inked[i] = masks.bitmask_x64(k => group[k] != 0) }
+  band = Band.select(@groups, @inked)
+  for i, mask in @inked {
+    if mask != 0 { @groups[i] = [u64(0); 64] }
+  }
+
+  band
+}
+
 // Turns rows of bytes, with eight pixels to a byte, into bands.
 pub type Cutter { width: Size, groups: List<Group>, inked: List<u64> }
 
@@ -111,4 +134,20 @@ inline fn count_below(columns: [u16], limit: Int) -> Int {
   if columns.is_empty() or limit <= columns[0] { return 0 }
   if limit > columns[columns.size - 1] { return columns.size }
   columns.partition_point(column => column < limit)
+}
+
+// Moves the band's pixels left by `shift`, and visits the ones that land in the columns `0..count`.
+// Each of its tiles becomes the right part of one column and the left part of the next, so `visit`
+// gets the second's column, from 0 to `count`, and both parts. A part may be blank, or lie one
+// column out of the range.
+pub inline fn Band.each_shifted(self, shift: Int, count: Size, visit: fn(Size, u64, u64)) {
+  (skip, rest) = (shift.floor_div(8), shift.floor_mod(8))
+  spill_mask = tile.columns_from(tile.side - rest)
+  @each_lap(skip, skip + count + 1, (base, columns, tiles) => {
+    first = base - skip
+    for i, column in columns {
+      turned = tiles[i].rotate_left(rest)
+      visit(first + column, turned.rotate_right(8) & spill_mask, turned & ~spill_mask)
+    }
+  })
 }

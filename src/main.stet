@@ -3,13 +3,13 @@
 import cli
 import io
 import system
-import ./bitmap { Bitmap }
 import ./clouds
 import ./input
 import ./output
 import ./pbm
 import ./report
 import ./revision
+import ./sheet { Sheet }
 
 // Aligns two revisions of a one-bit drawing (PBM files), and draws clouds around the real changes.
 data Options {
@@ -27,12 +27,10 @@ Options is cli.Cli {
 
 type Trouble { message: Text }
 
-fn read_sheet(file: cli.File) -> Bitmap {
-  sheet = input.read_sheet(file.path()) catch pbm.Damaged(damage) {
+fn read_sheet(file: cli.File) -> Sheet {
+  input.read_sheet(file.path()) catch pbm.Damaged(damage) {
     fail Trouble { message: "{file.text()}: {damage.message}" }
   }
-
-  Bitmap.of(sheet)
 }
 
 fn open_output(options: Options) -> io.Folder {

@@ -1,4 +1,6 @@
-// Rectangles of pixels.
+// Rectangles of pixels, and moves between them.
+
+pub data Offset { x: Int = 0, y: Int = 0 }
 
 pub data Rect { left: Int, top: Int, width: Size, height: Size }
 

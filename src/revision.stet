@@ -6,6 +6,7 @@ import ./clouds { Arc, Layout }
 import ./label
 import ./outline
 import ./overlay { Overlay }
+import ./sheet { Sheet }
 import ./rect { Rect }
 
 // By default this many arcs fit along a sheet's short side, which makes one about 3 mm wide on A0.
@@ -24,8 +25,9 @@ pub data Revision {
   is_poor_match: Bool,  // So much changed that the sheets may not be aligned.
 }
 
-pub fn examine(before: Bitmap, after: Bitmap, settings: Settings) -> Revision {
-  offset = align.find_offset(before, after, settings.max_shift)
+pub fn examine(old_sheet: Sheet, new_sheet: Sheet, settings: Settings) -> Revision {
+  offset = align.find_offset(old_sheet, new_sheet, settings.max_shift)
+  (before, after) = (Bitmap.of(old_sheet), Bitmap.of(new_sheet))
   old_bounds = before.bounds().moved(offset.x, offset.y)
   both_sheets = after.bounds().union(old_bounds)
   arc = settings.arc else default_arc(both_sheets)
@@ -44,7 +46,7 @@ pub fn examine(before: Bitmap, after: Bitmap, settings: Settings) -> Revision {
   for cloud in layout.clouds { in_clouds.add(cloud.counts) }
   if in_clouds != totals { panic("a change is outside every cloud") }
 
-  is_poor_match = 10 * (totals.added + totals.removed) > before.count() + after.count()
+  is_poor_match = 10 * (totals.added + totals.removed) > old_sheet.ink + new_sheet.ink
   Revision {
     old_sheet: old_bounds.moved(-canvas.left, -canvas.top),
     new_sheet: after.bounds().moved(-canvas.left, -canvas.top),

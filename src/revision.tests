@@ -1,8 +1,12 @@
 // These check the rules on the finished picture, against the sheets as they were given.
 import ./overlay { Paint }
 import ./png_reader { read_png }
-import ./samples { Sketch, dots_of, drawing, slid, with_dots }
+import ./samples { Sketch, dots_of, drawing, slid, tiled, with_dots }
 import ./rect { Rect }
+
+fn examine_pictures(before: Bitmap, after: Bitmap, settings: Settings) -> Revision {
+  examine(tiled(before), tiled(after), settings)
+}
 
 fn picture_of(found: Revision) -> List<List<Paint>> {
   drawn = found.draw()
@@ -25,7 +29,7 @@ test "all ink shows in its color, and each change is in a cloud" (
   tolerance: Tolerance,
 ) {
   (before, after) = (first.draw(), second.draw())
-  found = examine(before, after, Settings { tolerance, max_shift: 5 })
+  found = examine_pictures(before, after, Settings { tolerance, max_shift: 5 })
   picture = picture_of(found)
   old_ink = placed_ink(before, found.old_sheet)
   new_ink = placed_ink(after, found.new_sheet)
@@ -48,8 +52,8 @@ test "all ink shows in its color, and each change is in a cloud" (
 
 test "swapping the sheets swaps the counts of the same clouds" (first: Sketch, second: Sketch) {
   settings = Settings { tolerance: 1, max_shift: 9 }
-  forward = examine(first.draw(), second.draw(), settings)
-  backward = examine(second.draw(), first.draw(), settings)
+  forward = examine_pictures(first.draw(), second.draw(), settings)
+  backward = examine_pictures(second.draw(), first.draw(), settings)
   expect forward.layout.clouds.map(c => (copy c.cells, c.counts.added, c.counts.removed))
     == backward.layout.clouds.map(c => (copy c.cells, c.counts.removed, c.counts.added))
 }
@@ -58,7 +62,7 @@ test "a change in any corner is ringed by a whole cloud" {
   (side, arc) = (each(1, 32, 33), each(16, 31))
   (x, y) = (each(0, side - 1), each(0, side - 1))
   settings = Settings { tolerance: 2, max_shift: 9, arc }
-  found = examine(Bitmap.blank(side, side), with_dots(side, side, [(x, y)]), settings)
+  found = examine_pictures(Bitmap.blank(side, side), with_dots(side, side, [(x, y)]), settings)
   picture = picture_of(found)
 
   across = picture[found.new_sheet.top + y]
@@ -72,6 +76,6 @@ test "a change in any corner is ringed by a whole cloud" {
 
 test "a shift beyond the limit is reported as a poor match" {
   (before, after) = (drawing(1), slid(drawing(1), 30, 30))
-  expect examine(before, after, Settings { tolerance: 2, max_shift: 10 }).is_poor_match
-  expect not examine(before, after, Settings { tolerance: 2, max_shift: 30 }).is_poor_match
+  expect examine_pictures(before, after, Settings { tolerance: 2, max_shift: 10 }).is_poor_match
+  expect not examine_pictures(before, after, Settings { tolerance: 2, max_shift: 30 }).is_poor_match
 }

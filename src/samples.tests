@@ -4,7 +4,7 @@ import ./band { Cutter }
 import ./sheet { Part, Sheet }
 import ./tile
 import ./bitmap { Bitmap }
-import ./rect { Rect }
+import ./rect { Offset, Rect }
 
 // These sizes give rows of up to four words.
 pub type Width = Int where 1 <= it <= 200
@@ -107,4 +107,19 @@ pub fn ink_of(sheet: Sheet) -> List<(Int, Int)> {
   })
 
   dots.sorted_by(((x, y)) => (y, x))
+}
+
+pub fn plain_mismatches(before: Bitmap, after: Bitmap, offset: Offset) -> Int {
+  dots_of(before).count(((x, y)) => not after.has(x + offset.x, y + offset.y))
+    + dots_of(after).count(((x, y)) => not before.has(x - offset.x, y - offset.y))
+}
+
+// A sheet with a quarter of its pixels inked at random.
+pub fn speckled(width: Size, height: Size, seed: u32) -> Bitmap {
+  var rng = random.new(seed)
+  with_dots(
+    width,
+    height,
+    List.filled_by(width * height / 4, _ => (rng.below(width), rng.below(height))),
+  )
 }

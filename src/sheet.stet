@@ -1,6 +1,7 @@
 // One-bit pictures that are mostly blank, such as drawings. Only the tiles with ink take memory or
 // time. A sheet lies somewhere on endless blank paper, and positions are on that paper.
-import ./band { Band }
+import parallel
+import ./band { Band, Draft }
 import ./rect { Rect }
 import ./tile
 
@@ -28,6 +29,26 @@ pub fn Sheet.join(bounds: Rect, take parts: List<Part>) -> Sheet {
   Sheet { bounds, bands, ink }
 }
 
+// One core works on this many bands at a time.
+const bands_per_part = 32
+
+pub fn part_count(height: Size) -> Size { height.ceil_div(tile.side * bands_per_part) }
+
+// Returns a part's first band, and the one after its last.
+pub fn bands_of_part(number: Size, height: Size) -> (Size, Size) {
+  (number * bands_per_part, min((number + 1) * bands_per_part, height.ceil_div(tile.side)))
+}
+
+// Builds a sheet on all cores. `make` gets the bands that each part is to have.
+pub fn Sheet.build(bounds: Rect, make: pure fn(Size, Size) -> Part) -> Sheet {
+  parts = parallel.filled_by(part_count(bounds.height), number => {
+    (first, end) = bands_of_part(number, bounds.height)
+    make(first, end)
+  })
+
+  Sheet.join(bounds, parts)
+}
+
 // Visits the tiles that an area overlaps, with the position of each one's top left corner.
 pub inline fn Sheet.each_tile(self, area: Rect, visit: fn(Int, Int, u64)) {
   own = area.moved(-@bounds.left, -@bounds.top)
@@ -49,4 +70,67 @@ pub simd fn Sheet.count_in(self, area: Rect) -> Int {
   })
 
   total
+}
+
+// Returns the sheet at half its size. A pixel is set if at least `quorum` of the four that it
+// replaces were.
+pub fn Sheet.halved(self, quorum: tile.Quorum) -> Sheet {
+  bounds = Rect { ..@bounds, width: @bounds.width.ceil_div(2), height: @bounds.height.ceil_div(2) }
+  Sheet.build(bounds, (first, end) => {
+    var part = Part(), draft = Draft(bounds.width), quarters = List<u64>()
+    for index in first..end {
+      for i, band in @bands.chunk_up_to(index, 2) {
+        add_halved(band, quorum, i == 1, edit quarters, edit draft)
+      }
+
+      part.add(draft.finish())
+    }
+
+    part
+  })
+}
+
+// Shrinks a band into the upper or lower half of a draft. `quarters` is only scratch space.
+simd fn add_halved(
+  band: Band,
+  quorum: tile.Quorum,
+  is_lower: Bool,
+  edit quarters: List<u64>,
+  edit draft: Draft,
+) {
+  band.each_lap(0, Size.largest(), (base, columns, tiles) => {
+    quarters.grow_to(tiles.size, 0)
+    edit shrunk = quarters[..tiles.size]
+    drop = if is_lower { 32 } else { 0 }
+    for i in 0..tiles.size {
+      shrunk[i] = tile.halved(tiles[i], quorum) <<% (u64(drop) + 4 * (~u64(columns[i]) & 1))
+    }
+
+    for i, column in columns { draft.add(base / 2 + column / 2, shrunk[i]) }
+  })
+}
+
+// Orders sheets by their size, and then by the first pixel in reading order that differs.
+pub fn Sheet.comes_before(self, other: Sheet) -> Bool {
+  if @bounds.width != other.bounds.width { return @bounds.width < other.bounds.width }
+  if @bounds.height != other.bounds.height { return @bounds.height < other.bounds.height }
+
+  for index, band in @bands {
+    if band != other.bands[index] {
+      return rows_of(band, @bounds.width) < rows_of(other.bands[index], @bounds.width)
+    }
+  }
+
+  false
+}
+
+// Returns a band's eight rows, one after another.
+fn rows_of(band: Band, width: Size) -> List<u8> {
+  row_size = width.ceil_div(8)
+  var rows = List.filled(8 * row_size, u8(0))
+  band.each_tile(0, row_size, (column, pixels) => {
+    for y, byte in pixels.le_bytes() { rows[y * row_size + column] = byte }
+  })
+
+  rows
 }

@@ -1,5 +1,7 @@
-import ./samples { Height, Sketch, Width, dots_of, ink_of, tiled, with_dots }
+import ./samples { Height, Sketch, Width, dots_of, ink_of, speckled, tiled, with_dots }
 import ./rect { Rect }
+
+const lap = 8 << 16
 
 type Left = Int where -210 <= it <= 210
 type Top = Int where -12 <= it <= 12
@@ -11,7 +13,6 @@ test "tiles hold just a picture's ink" (sketch: Sketch) {
 }
 
 test "a sheet can be wider than 16 bits of columns" {
-  lap = 8 << 16
   dots = [(0, 0), (511, 0), (512, 0), (lap - 1, 0), (lap, 1), (3 * lap + 9, 1), (3 * lap, 8)]
   sheet = tiled(with_dots(3 * lap + 10, 9, dots))
   expect ink_of(sheet) == dots
@@ -27,4 +28,19 @@ test "an area's ink is counted" (
 ) {
   area = Rect { left, top, width, height }
   expect tiled(sketch.draw()).count_in(area) == sketch.draw().crop(area).count()
+}
+
+test "halving agrees with the plain version" (sketch: Sketch, quorum: tile.Quorum) {
+  expect tiled(sketch.draw()).halved(quorum) == tiled(sketch.draw().halved(quorum))
+}
+
+test "halving crosses parts and laps" {
+  picture =
+    each(speckled(9, 530, 1), with_dots(3 * lap, 2, [(lap - 1, 0), (lap + 2, 1), (2 * lap, 1)]))
+  expect tiled(picture).halved(1) == tiled(picture.halved(1))
+}
+
+test "sheets of one size are ordered by their rows" (sketch: Sketch, seed: u32) {
+  (first, second) = (sketch.draw(), Sketch { ..sketch, seed }.draw())
+  expect tiled(first).comes_before(tiled(second)) == (first.words < second.words)
 }

@@ -29,3 +29,47 @@ pub fn rows(top: Int, bottom: Int) -> u64 {
 
   rows_from(top.clamp(0, side)) & ~rows_from(bottom.clamp(0, side))
 }
+
+// Takes the pixels in `mask` from `first`, and the rest from `second`.
+pub inline fn blend(mask: u64, first: u64, second: u64) -> u64 {
+  ((first ^ second) & mask) ^ second
+}
+
+// Returns the tile that starts `shift` pixels into two tiles that are side by side.
+pub inline fn across(left: u64, right: u64, shift: Edge) -> u64 {
+  blend(columns_from(side - shift), right >> (side - shift), left <<% shift)
+}
+
+// Returns the tile that starts `shift` pixels down two tiles that are one above the other.
+pub inline fn down(upper: u64, lower: u64, shift: Edge) -> u64 {
+  blend(rows_from(shift), upper, lower).rotate_right(8 * shift)
+}
+
+pub type Quorum = Int where 1 <= it <= 4
+
+// Shrinks a tile into its top right quarter. A pixel is set if at least `quorum` of the four that
+// it replaces were.
+pub inline fn halved(pixels: u64, quorum: Quorum) -> u64 {
+  either = pixels | (pixels >> 8)
+  both = pixels & (pixels >> 8)
+  votes = match quorum {
+    1 => either | (either >> 1)
+    2 => both | (both >> 1) | (either & (either >> 1))
+    3 => (both & (either >> 1)) | (either & (both >> 1))
+    else => both & (both >> 1)
+  }
+
+  pack_votes(votes)
+}
+
+// Gathers the top right pixel of each block of two by two.
+inline fn pack_votes(votes: u64) -> u64 {
+  claim result & ~0x0f0f_0f0f == 0 by bits
+  claim every x in 0..4, y in 0..4 { has(result, 4 + x, y) == has(votes, 2 * x + 1, 2 * y) } by bits
+
+  var packed = votes & 0x0055_0055_0055_0055
+  packed = (packed | (packed >> 1)) & 0x0033_0033_0033_0033
+  packed = (packed | (packed >> 2)) & 0x000f_000f_000f_000f
+  packed = (packed | (packed >> 8)) & 0x0000_ffff_0000_ffff
+  (packed | (packed >> 16)) & 0xffff_ffff
+}
