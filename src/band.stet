@@ -8,6 +8,31 @@ const lap_size = 1 << 16
 // The tiles go from left to right. `laps` has the index at which each lap after the first begins.
 pub type Band { pub readonly tiles: List<u64> = [], columns: List<u16> = [], laps: List<Int> = [] }
 
+// Makes a band from its tiles and their columns, from left to right. Blank ones are left out.
+pub fn Band.filled_by(count: Size, tile_at: fn(Int) -> (Int, u64)) -> Band {
+  var band = Band {}
+  band.tiles.reserve_exact(count)
+  band.columns.reserve_exact(count)
+  for i in 0..count {
+    (column, pixels) = tile_at(i)
+    if pixels == 0 { continue }
+    band.laps.grow_to(column / lap_size, band.tiles.size)
+    band.tiles.push(pixels)
+    band.columns.push(u16.wrap(column))
+  }
+
+  band
+}
+
+pub fn Band.column_of(self, index: Int) -> Int {
+  @laps.count(start => start <= index) * lap_size + @columns[index]
+}
+
+// Keeps the pixels that are in the mask for their column.
+pub fn Band.masked(self, mask_at: fn(Int) -> u64) -> Band {
+  Band.filled_by(@tiles.size, i => (@column_of(i), @tiles[i] & mask_at(@column_of(i))))
+}
+
 // The tiles of 64 columns, which are searched for ink together.
 pub type Group = [u64; 64]
 

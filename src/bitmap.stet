@@ -33,12 +33,16 @@ pub fn Bitmap.from_rows(width: Size, height: Size, draw: pure fn(Int, edit [u64]
   bitmap
 }
 
-// Returns all of a sheet, wherever it lies.
-pub fn Bitmap.of(sheet: Sheet) -> Bitmap {
-  Bitmap.from_rows(sheet.bounds.width, sheet.bounds.height, (y, edit row) => {
-    sheet.bands[y / 8].each_tile(0, 8 * row.size, (column, pixels) => {
-      row[column / 8] |= ((pixels >> (8 * (y % 8))) & 0xff) << (56 - 8 * (column % 8))
-    })
+// Draws sheets on a canvas whose corner is at 0,0.
+pub fn Bitmap.of(canvas: Rect, sheets: [read Sheet]) -> Bitmap {
+  Bitmap.from_rows(canvas.width, canvas.height, (y, edit row) => {
+    for sheet in sheets {
+      sheet.paint(0, y, 8 * row.size, (number, pixels) => {
+        if 1 <= number <= 8 * row.size {
+          row[(number - 1) / 8] |= (pixels & 0xff) << (56 - 8 * ((number - 1) % 8))
+        }
+      })
+    }
   })
 }
 

@@ -1,7 +1,15 @@
 // Finds the real changes between two aligned sheets. A pixel of ink is a change if the other sheet
 // has no ink within the tolerance of it, measured in a straight line.
-import parallel
-import ./bitmap { Bitmap }
+import ./band { Band }
+import ./rect { Offset }
+import ./sheet { Part, Sheet }
+import ./tile
+import ./windows { Batch, Lanes, batch_size }
+
+// A window reaches this far past its tile on every side.
+const window_reach = 4
+
+type Radius = Int where 0 <= it <= window_reach
 
 // Changed pixels, by which sheet has the ink.
 pub data Counts { added: Int = 0, removed: Int = 0 }
@@ -11,110 +19,184 @@ pub fn Counts.add(edit self, other: Counts) {
   @removed += other.removed
 }
 
-// The three pictures are the same size.
-pub type Comparison {
-  pub readonly before: Bitmap,
-  pub readonly after: Bitmap,
-  pub readonly changed: Bitmap,
+pub data Comparison { before: Sheet, after: Sheet, added: Sheet, removed: Sheet }
+
+pub fn compare(take before: Sheet, take after: Sheet, tolerance: Size) -> Comparison {
+  added = far_ink(after, before, tolerance)
+  removed = far_ink(before, after, tolerance)
+  Comparison { before, after, added, removed }
 }
 
-pub fn compare(take before: Bitmap, take after: Bitmap, tolerance: Size) -> Comparison {
-  require before.bounds() == after.bounds()
+pub fn Comparison.totals(self) -> Counts { Counts { added: @added.ink, removed: @removed.ink } }
 
-  // No two pixels are further apart than this, so a larger tolerance would find the same changes.
-  reach = disc_reach(min(tolerance, before.width + before.height))
-  changed = Bitmap.from_rows(before.width, before.height, (y, edit row) => {
-    old_ink = before.row(y)
-    new_ink = after.row(y)
-    if old_ink == new_ink { return }
-
-    near_old = near_ink(before, y, reach)
-    near_new = near_ink(after, y, reach)
-    for i in 0..row.size {
-      row[i] = changed_bits(old_ink[i], new_ink[i], near_old[i], near_new[i])
-    }
-  })
-
-  Comparison { before, after, changed }
-}
-
-fn changed_bits(old_ink: u64, new_ink: u64, near_old: u64, near_new: u64) -> u64 {
-  // Where the sheets agree, there's no change.
-  claim result & ~(old_ink ^ new_ink) == 0 by bits
-
-  // Where they differ, there's a change unless the other sheet has ink nearby.
-  spec excused = (new_ink & near_old) | (old_ink & near_new)
-  claim (old_ink ^ new_ink) & ~excused & ~result == 0 by bits
-  claim result & excused == 0 by bits
-
-  (new_ink & ~(old_ink | near_old)) | (old_ink & ~(new_ink | near_new))
-}
-
-// Returns how far a disc reaches to each side, for each row from its middle outward.
-fn disc_reach(radius: Size) -> List<Int> {
-  List.filled_by(radius + 1, rows => (radius * radius - rows * rows).isqrt())
-}
-
-// Returns the pixels of row `y` that have ink within the disc that `reach` describes.
-//
-// It gathers rows from the middle outward, and widens all that it has so far before each new pair.
-// So a row ends up widened by its own reach, and the work grows with the radius and not the area.
-simd fn near_ink(sheet: Bitmap, y: Int, reach: [Int]) -> List<u64> {
-  var near = copy sheet.row(y), spare = List.filled(sheet.stride, u64(0))
-  for rows in 1..reach.size {
-    for _ in reach[rows]..reach[rows - 1] {
-      widen(near, edit spare)
-      swap(edit near, edit spare)
-    }
-
-    if y - rows >= 0 { merge(sheet.row(y - rows), edit near) }
-    if y + rows < sheet.height { merge(sheet.row(y + rows), edit near) }
-  }
-
-  near
-}
-
-// Spreads each pixel by one to the left and right.
-inline fn widen(row: [u64], edit wider: [u64]) {
-  require wider.size == row.size
-
-  for i in 0..row.size { wider[i] = row[i] | (row[i] <<% 1) | (row[i] >> 1) }
-  for i in 1..row.size { wider[i] |= row[i - 1] <<% 63 }
-  for i in 1..row.size { wider[i - 1] |= row[i] >> 63 }
-}
-
-inline fn merge(row: [u64], edit merged: [u64]) {
-  require merged.size == row.size
-
-  for i in 0..row.size { merged[i] |= row[i] }
-}
-
-// Counts the changes in one word, among the pixels in `mask`.
-pub fn Comparison.counts_in_word(self, index: Int, mask: u64) -> Counts {
-  changed = @changed.words[index] & mask
-  if changed == 0 { return Counts {} }
-  count_word(@before.words[index], @after.words[index], changed)
-}
-
-fn count_word(old_ink: u64, new_ink: u64, changed: u64) -> Counts {
-  Counts { added: (changed & new_ink).count_ones(), removed: (changed & old_ink).count_ones() }
-}
-
-pub proof fn swapping_swaps_the_counts(a: u64, b: u64, near_a: u64, near_b: u64) {
-  spec forward = count_word(a, b, changed_bits(a, b, near_a, near_b))
-  spec backward = count_word(b, a, changed_bits(b, a, near_b, near_a))
+pub proof fn swapping_swaps_the_counts(a: Sheet, b: Sheet, tolerance: Size) {
+  spec forward = compare(a, b, tolerance).totals()
+  spec backward = compare(b, a, tolerance).totals()
   claim forward.added == backward.removed and forward.removed == backward.added
 }
 
-pub fn Comparison.totals(self) -> Counts {
-  stride = @changed.stride
-  parallel.fold(
-    @changed.height,
-    16,
-    Counts {},
-    (edit totals, y) => {
-      for i in y * stride..(y + 1) * stride { totals.add(@counts_in_word(i, u64.max_value())) }
-    },
-    (edit totals, take band) => totals.add(band),
-  )
+// Returns the ink of a sheet that's further than the tolerance from all the ink of another.
+fn far_ink(sheet: Sheet, other: Sheet, tolerance: Size) -> Sheet {
+  Sheet.build(sheet.bounds, (first, end) => {
+    suspects = find_suspects(sheet, first, end, other, min(tolerance, window_reach))
+    var part = Part(), rest = suspects[..], start = 0
+    for index in first..end {
+      source = sheet.bands[index]
+      count = rest.partition_point(suspect => suspect.number < start + source.tiles.size)
+      band = Band.filled_by(count, i => (source.column_of(rest[i].number - start), rest[i].pixels))
+      part.add(look_further(band, sheet, index, other, tolerance))
+      rest = rest[count..]
+      start += source.tiles.size
+    }
+
+    part
+  })
+}
+
+// What's left of a tile's ink, with the tile's number in the reading order of its part.
+data Suspect { number: Int, pixels: u64 }
+
+fn find_suspects(
+  sheet: Sheet,
+  first: Size,
+  end: Size,
+  other: Sheet,
+  radius: Radius,
+) -> List<Suspect> {
+  var suspects = List<Suspect>(), number = 0
+  corner = Offset { x: -window_reach, y: -window_reach }
+  windows.each_batch(sheet, first, end, other, corner, batch => {
+    add_suspects(batch, radius, number, edit suspects)
+    number += batch.size
+  })
+
+  suspects
+}
+
+simd fn add_suspects(
+  batch: Batch,
+  radius: Radius,
+  first_number: Int,
+  edit suspects: List<Suspect>,
+) {
+  // Each radius gets its own copy of the loop, in which the disc is unrolled.
+  match radius {
+    0 => add_far_tiles(batch, 0, first_number, edit suspects)
+    1 => add_far_tiles(batch, 1, first_number, edit suspects)
+    2 => add_far_tiles(batch, 2, first_number, edit suspects)
+    3 => add_far_tiles(batch, 3, first_number, edit suspects)
+    else => add_far_tiles(batch, 4, first_number, edit suspects)
+  }
+}
+
+inline fn add_far_tiles(
+  batch: Batch,
+  radius: Radius,
+  first_number: Int,
+  edit suspects: List<Suspect>,
+) {
+  for group in 0..batch.size.ceil_div(8) {
+    var far = [u64(0); 8]
+    for k in 0..8 {
+      i = 8 * group + k
+      window = Window {
+        top_left: batch.top_left[i],
+        top_right: batch.top_right[i],
+        bottom_left: batch.bottom_left[i],
+        bottom_right: batch.bottom_right[i],
+      }
+
+      far[k] = far_pixels(batch.tiles[i], window, radius)
+    }
+
+    var any_far = u64(0)
+    for k in 0..8 { any_far |= far[k] }
+    if any_far == 0 { continue }
+    for k, pixels in far {
+      if pixels != 0 {
+        suspects.push(Suspect { number: first_number + 8 * group + k, pixels })
+      }
+    }
+  }
+}
+
+// The other sheet's 16 by 16 pixels, with a tile in the middle of them.
+data Window { top_left: u64, top_right: u64, bottom_left: u64, bottom_right: u64 }
+
+// Gathers the window's rows from the middle outward. Each column of the disc takes what has been
+// gathered by the time that it ends.
+inline fn far_pixels(ink: u64, window: Window, radius: Radius) -> u64 {
+  var left = u64(0), right = u64(0), near = u64(0)
+  for dy in 0..=window_reach {
+    if dy > radius { continue }
+    left |= tile.down(window.top_left, window.bottom_left, window_reach - dy)
+    left |= tile.down(window.top_left, window.bottom_left, window_reach + dy)
+    right |= tile.down(window.top_right, window.bottom_right, window_reach - dy)
+    right |= tile.down(window.top_right, window.bottom_right, window_reach + dy)
+    for dx in 0..=window_reach {
+      if dx * dx + dy * dy <= radius * radius < dx * dx + (dy + 1) * (dy + 1) {
+        near |= tile.across(left, right, window_reach - dx)
+          | tile.across(left, right, window_reach + dx)
+      }
+    }
+  }
+
+  ink & ~near
+}
+
+// Drops the suspects in a sheet's band that have ink within a tolerance that no window can hold.
+// Most go at a small radius, which is much quicker to search.
+fn look_further(
+  take suspects: Band,
+  sheet: Sheet,
+  index: Int,
+  other: Sheet,
+  tolerance: Size,
+) -> Band {
+  // No two pixels are further apart than this, so a larger tolerance would find the same changes.
+  both = sheet.bounds.union(other.bounds)
+  limit = min(tolerance, both.width + both.height)
+
+  var radius = window_reach
+  while radius < limit and not suspects.tiles.is_empty() {
+    radius = min(4 * radius, limit)
+    margin = radius.ceil_div(8)
+    first = max(suspects.column_of(0) - margin, (both.left - sheet.bounds.left).floor_div(8))
+    end = min(
+      suspects.column_of(suspects.tiles.size - 1) + 1 + margin,
+      (both.right() - sheet.bounds.left).ceil_div(8),
+    )
+
+    corner = Offset { x: sheet.bounds.left + 8 * first, y: sheet.bounds.top + 8 * index }
+    near = near_ink(other, corner, end - first, radius)
+    suspects = suspects.masked((column) => ~near[column - first + 1])
+  }
+
+  suspects
+}
+
+// Finds the pixels that have ink within `radius`, in `count` tiles side by side. It only looks at
+// the ink that's above and below them. The result has a spare tile at each end.
+//
+// It gathers rows from the middle outward, and widens all that it has so far before each new pair.
+// So a row ends up widened by its own reach, and the work grows with the radius and not the area.
+simd fn near_ink(sheet: Sheet, corner: Offset, count: Size, radius: Size) -> List<u64> {
+  var near = List.filled(count + 2, u64(0)), wider = copy near, reach = radius
+  for rows in 0..=radius {
+    while reach * reach + rows * rows > radius * radius {
+      for i in 1..=count {
+        wider[i] =
+          near[i] | tile.across(near[i - 1], near[i], 7) | tile.across(near[i], near[i + 1], 1)
+      }
+
+      swap(edit near, edit wider)
+      reach -= 1
+    }
+
+    for y in [corner.y - rows, corner.y + rows] {
+      sheet.paint(corner.x, y, count, (i, pixels) => { near[i] |= pixels })
+    }
+  }
+
+  near
 }

@@ -3,9 +3,10 @@
 // The canvas is cut into square cells, each as wide as one arc of an outline. A cloud is a
 // connected set of cells, so it follows the shape of its change, and a new diagonal cable doesn't
 // swallow half the sheet as a box would. Clouds that would touch are one set, and so are merged.
-import ./bitmap
 import ./changes { Comparison, Counts }
 import ./rect { Rect }
+import ./sheet { Sheet }
+import ./tile
 
 // The width of an arc and of a cell, in pixels.
 pub type Arc = Int where min_arc <= it <= max_arc
@@ -35,9 +36,9 @@ pub type Grid {
 // The clouds are in the reading order of their first cells, and are numbered from 1.
 pub data Layout { grid: Grid, clouds: List<Cloud> }
 
-pub fn group(comparison: Comparison, arc: Arc) -> Layout {
-  columns = comparison.changed.width.ceil_div(arc)
-  rows = comparison.changed.height.ceil_div(arc)
+// The canvas has its corner at 0,0.
+pub fn group(comparison: Comparison, width: Size, height: Size, arc: Arc) -> Layout {
+  (columns, rows) = (width.ceil_div(arc), height.ceil_div(arc))
   var grid = Grid { arc, columns, rows, covered: List.filled(columns * rows, false) }
 
   counts_by_cell = count_by_cell(comparison, grid)
@@ -58,18 +59,25 @@ pub fn group(comparison: Comparison, arc: Arc) -> Layout {
 }
 
 fn count_by_cell(comparison: Comparison, grid: Grid) -> List<Counts> {
-  changed = comparison.changed
   var counts = List.filled(grid.covered.size, Counts {})
-  counts.parallel_each((index, edit total) => {
-    area = grid.area_of(grid.cell_at(index))
-    bitmap.each_word_in_span(area.left, min(area.right(), changed.width), (word, mask) => {
-      for y in area.top..min(area.bottom(), changed.height) {
-        total.add(comparison.counts_in_word(y * changed.stride + word, mask))
-      }
-    })
+  counts.parallel_chunks(grid.columns, (start, edit row) => {
+    area = Rect { ..grid.area_of(grid.cell_at(start)), width: grid.columns * grid.arc }
+    each_count(comparison.added, area, (column, count) => { row[column].added += count })
+    each_count(comparison.removed, area, (column, count) => { row[column].removed += count })
   })
 
   counts
+}
+
+// Counts the ink in a row of cells, a tile at a time. A tile lies in one or two of them.
+inline fn each_count(sheet: Sheet, row: Rect, visit: fn(Int, Int)) {
+  arc = row.height
+  sheet.each_tile(row, (x, y, pixels) => {
+    in_row = pixels & tile.rows(row.top - y, row.bottom() - y)
+    in_first = in_row & tile.columns(0, arc - x % arc)
+    if in_first != 0 { visit(x / arc, in_first.count_ones()) }
+    if in_first != in_row { visit(x / arc + 1, (in_row ^ in_first).count_ones()) }
+  })
 }
 
 pub fn Grid.area_of(self, cell: Cell) -> Rect {

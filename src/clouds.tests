@@ -1,15 +1,15 @@
 import ./bitmap { Bitmap }
-import ./samples { dots_of, scattered, with_dots }
+import ./samples { dots_of, layout_of, scattered, with_dots }
 import ./rect { Rect }
 
 fn clouds_around(added: Bitmap) -> List<Cloud> {
-  group(changes.compare(Bitmap.blank(added.width, added.height), added, 0), 16).clouds
+  layout_of(Bitmap.blank(added.width, added.height), added, 16).clouds
 }
 
 test "each change is counted by one cloud, and is well inside it" (first: u32, second: u32) {
   arc = each(16, 17)
   (before, after) = (scattered(first), scattered(second))
-  clouds = group(changes.compare(before, after, 0), arc).clouds
+  clouds = layout_of(before, after, arc).clouds
 
   var expected = List.filled(clouds.size, Counts {})
   for (x, y) in dots_of(before) + dots_of(after) {

@@ -1,10 +1,10 @@
 import ./clouds { Cell }
-import ./samples { dots_of, with_dots }
+import ./samples { dots_of, tiled, with_dots }
 import ./rect { Rect }
 
 fn labels_for(before: Bitmap, after: Bitmap) -> (Layout, Bitmap) {
-  sheets = changes.compare(before, after, 0)
-  layout = clouds.group(sheets, 16)
+  sheets = changes.compare(tiled(before), tiled(after), 0)
+  layout = clouds.group(sheets, after.width, after.height, 16)
   var marks = Bitmap.blank(after.width, after.height)
   draw_all(layout, sheets, edit marks)
   (layout, marks)

@@ -1,8 +1,7 @@
-import ./changes
-import ./samples { dots_of, scattered, with_dots }
+import ./samples { dots_of, layout_of, scattered, with_dots }
 
 fn layout_for(added: Bitmap, arc: Arc) -> clouds.Layout {
-  clouds.group(changes.compare(Bitmap.blank(added.width, added.height), added, 0), arc)
+  layout_of(Bitmap.blank(added.width, added.height), added, arc)
 }
 
 // Pours paint that leaks even through a diagonal gap, and numbers the areas from 1. Each stroke is

@@ -18,21 +18,22 @@ pub table Paint | color: Color                              | meaning: Str {
   added         | Color { red: 0, green: 80, blue: 255 }    | "added"
 }
 
-pub type Overlay { before: read Bitmap, after: read Bitmap, accents: Bitmap }
+pub type Overlay { before: Bitmap, after: Bitmap, accents: Bitmap }
 
 // `marks` has the clouds' outlines and numbers.
 pub fn Overlay.new(comparison: Comparison, marks: Bitmap) -> Overlay {
-  from comparison
-
+  before = Bitmap.of(marks.bounds(), [comparison.before])
+  after = Bitmap.of(marks.bounds(), [comparison.after])
+  all_changes = Bitmap.of(marks.bounds(), [comparison.added, comparison.removed])
   accents = Bitmap.from_rows(marks.width, marks.height, (y, edit row) => {
-    (old_ink, new_ink) = (comparison.before.row(y), comparison.after.row(y))
-    (changed, marked) = (comparison.changed.row(y), marks.row(y))
+    (old_ink, new_ink) = (before.row(y), after.row(y))
+    (changed, marked) = (all_changes.row(y), marks.row(y))
     for i in 0..row.size {
       row[i] = accent_bits(old_ink[i] | new_ink[i], changed[i], marked[i])
     }
   })
 
-  Overlay { before: comparison.before, after: comparison.after, accents }
+  Overlay { before, after, accents }
 }
 
 // On ink, an accent means a change. On paper, it means a cloud's mark.

@@ -1,5 +1,5 @@
 import ./png_reader { read_png }
-import ./samples { Sketch, Width }
+import ./samples { Sketch, Width, ink_of, tiled }
 import ./rect { Rect }
 
 table plain_paint(is_old: Bool, is_new: Bool, is_changed: Bool, is_marked: Bool) -> Paint {
@@ -21,14 +21,15 @@ test "every pixel gets its color, and marks pass behind ink" (
   before = sketch.draw()
   after = Sketch { ..sketch, seed: seeds.0 }.draw()
   marks = Sketch { ..sketch, seed: seeds.1 }.draw()
-  comparison = changes.compare(before, after, 2)
+  comparison = changes.compare(tiled(before), tiled(after), 2)
+  changed = ink_of(comparison.added) + ink_of(comparison.removed)
 
   area = Rect { left, top: -1, width, height: sketch.height + 2 }
   rows = read_png(Overlay(comparison, marks).to_png(area))
   expect rows.size == area.height and rows[0].size == width
   for y in area.top..area.bottom() {
     for x in left..area.right() {
-      is_changed = comparison.changed.has(x, y)
+      is_changed = changed.has((x, y))
       expect Paint.all[rows[y - area.top][x - left]]
         == plain_paint(before.has(x, y), after.has(x, y), is_changed, marks.has(x, y))
     }

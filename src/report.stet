@@ -42,7 +42,7 @@ pub fn plain_text(found: Revision) -> Text {
 pub fn page(found: Revision, title: Str) -> Html {
   paragraphs = summary(found).map(paragraph)
   legend = Paint.all.filter(paint => paint != :paper).map(swatch)
-  items = entries(found).map(entry => list_item(entry, found.comparison.changed.bounds()))
+  items = entries(found).map(entry => list_item(entry, found.canvas))
   """
     <!doctype html>
     <html lang="en">
@@ -86,9 +86,10 @@ fn list_item(entry: Entry, canvas: Rect) -> Html {
 
 fn summary(found: Revision) -> List<Text> {
   cloud_count = found.layout.clouds.size.with_noun("cloud", "clouds")
+  new_sheet = found.comparison.after.bounds
   var lines: List<Text> = [
     describe_alignment(found),
-    "The new sheet starts at {found.new_sheet.left},{found.new_sheet.top} on the overlay.",
+    "The new sheet starts at {new_sheet.left},{new_sheet.top} on the overlay.",
     "{cloud_count}: {describe_counts(found.totals)}.",
   ]
 
@@ -105,8 +106,9 @@ fn describe_entry(entry: Entry) -> Text {
 }
 
 fn describe_alignment(found: Revision) -> Text {
-  right = found.old_sheet.left - found.new_sheet.left
-  down = found.old_sheet.top - found.new_sheet.top
+  (old_sheet, new_sheet) = (found.comparison.before.bounds, found.comparison.after.bounds)
+  right = old_sheet.left - new_sheet.left
+  down = old_sheet.top - new_sheet.top
   if right == 0 and down == 0 { return "The old sheet wasn't moved." }
 
   across = if right < 0 { "{-right} px left" } else { "{right} px right" }

@@ -1,6 +1,5 @@
 // Takes two sheets through every stage, from aligning them to drawing their clouds.
 import ./align
-import ./bitmap { Bitmap }
 import ./changes { Comparison, Counts }
 import ./clouds { Arc, Layout }
 import ./label
@@ -17,44 +16,35 @@ pub data Settings { tolerance: Size, max_shift: Size, arc: Arc? = none }
 
 // Positions are on a canvas that holds all of both sheets, with a margin for the clouds.
 pub data Revision {
-  old_sheet: Rect,
-  new_sheet: Rect,
+  canvas: Rect,
   comparison: Comparison,
   totals: Counts,
   layout: Layout,
   is_poor_match: Bool,  // So much changed that the sheets may not be aligned.
 }
 
-pub fn examine(old_sheet: Sheet, new_sheet: Sheet, settings: Settings) -> Revision {
-  offset = align.find_offset(old_sheet, new_sheet, settings.max_shift)
-  (before, after) = (Bitmap.of(old_sheet), Bitmap.of(new_sheet))
-  old_bounds = before.bounds().moved(offset.x, offset.y)
-  both_sheets = after.bounds().union(old_bounds)
+pub fn examine(take before: Sheet, take after: Sheet, settings: Settings) -> Revision {
+  offset = align.find_offset(before, after, settings.max_shift)
+  both_sheets = after.bounds.union(before.bounds.moved(offset.x, offset.y))
   arc = settings.arc else default_arc(both_sheets)
   canvas = both_sheets.grown(clouds.margin_cells * arc)
 
   comparison = changes.compare(
-    before.crop(canvas.moved(-offset.x, -offset.y)),
-    after.crop(canvas),
+    before.moved(offset.x - canvas.left, offset.y - canvas.top),
+    after.moved(-canvas.left, -canvas.top),
     settings.tolerance,
   )
   totals = comparison.totals()
-  layout = clouds.group(comparison, arc)
+  layout = clouds.group(comparison, canvas.width, canvas.height, arc)
 
   // A missed change is the worst mistake that this program could make, so it's checked on each run.
   var in_clouds = Counts {}
   for cloud in layout.clouds { in_clouds.add(cloud.counts) }
   if in_clouds != totals { panic("a change is outside every cloud") }
 
-  is_poor_match = 10 * (totals.added + totals.removed) > old_sheet.ink + new_sheet.ink
-  Revision {
-    old_sheet: old_bounds.moved(-canvas.left, -canvas.top),
-    new_sheet: after.bounds().moved(-canvas.left, -canvas.top),
-    comparison,
-    totals,
-    layout,
-    is_poor_match,
-  }
+  is_poor_match =
+    10 * (totals.added + totals.removed) > comparison.before.ink + comparison.after.ink
+  Revision { canvas: Rect { ..canvas, left: 0, top: 0 }, comparison, totals, layout, is_poor_match }
 }
 
 fn default_arc(sheet: Rect) -> Arc {
@@ -62,8 +52,7 @@ fn default_arc(sheet: Rect) -> Arc {
 }
 
 pub fn Revision.draw(self) -> Overlay {
-  canvas = @comparison.changed.bounds()
-  var marks = outline.draw(@layout.grid, canvas.width, canvas.height)
+  var marks = outline.draw(@layout.grid, @canvas.width, @canvas.height)
   label.draw_all(@layout, @comparison, edit marks)
   Overlay(@comparison, marks)
 }

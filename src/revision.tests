@@ -1,4 +1,5 @@
 // These check the rules on the finished picture, against the sheets as they were given.
+import ./bitmap { Bitmap }
 import ./overlay { Paint }
 import ./png_reader { read_png }
 import ./samples { Sketch, dots_of, drawing, slid, tiled, with_dots }
@@ -31,8 +32,8 @@ test "all ink shows in its color, and each change is in a cloud" (
   (before, after) = (first.draw(), second.draw())
   found = examine_pictures(before, after, Settings { tolerance, max_shift: 5 })
   picture = picture_of(found)
-  old_ink = placed_ink(before, found.old_sheet)
-  new_ink = placed_ink(after, found.new_sheet)
+  old_ink = placed_ink(before, found.comparison.before.bounds)
+  new_ink = placed_ink(after, found.comparison.after.bounds)
 
   var totals = Counts {}
   for (x, y) in old_ink.union(new_ink) {
@@ -65,8 +66,8 @@ test "a change in any corner is ringed by a whole cloud" {
   found = examine_pictures(Bitmap.blank(side, side), with_dots(side, side, [(x, y)]), settings)
   picture = picture_of(found)
 
-  across = picture[found.new_sheet.top + y]
-  down = picture.map(row => row[found.new_sheet.left + x])
+  across = picture[found.comparison.after.bounds.top + y]
+  down = picture.map(row => row[found.comparison.after.bounds.left + x])
   for line in [across[..], down[..]] {
     at = line.find(:added) else panic("the change isn't drawn")
     expect line[..at].has(:cloud) and line[at..].has(:cloud)

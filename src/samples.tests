@@ -1,6 +1,8 @@
 // Pictures for the other tests.
 import random
 import ./band { Cutter }
+import ./changes
+import ./clouds
 import ./sheet { Part, Sheet }
 import ./tile
 import ./bitmap { Bitmap }
@@ -122,4 +124,9 @@ pub fn speckled(width: Size, height: Size, seed: u32) -> Bitmap {
     height,
     List.filled_by(width * height / 4, _ => (rng.below(width), rng.below(height))),
   )
+}
+
+// Groups the changes between two pictures of the same size, with no tolerance.
+pub fn layout_of(before: Bitmap, after: Bitmap, arc: clouds.Arc) -> clouds.Layout {
+  clouds.group(changes.compare(tiled(before), tiled(after), 0), after.width, after.height, arc)
 }

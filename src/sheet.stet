@@ -49,6 +49,25 @@ pub fn Sheet.build(bounds: Rect, make: pure fn(Size, Size) -> Part) -> Sheet {
   Sheet.join(bounds, parts)
 }
 
+pub fn Sheet.moved(take self, right: Int, down: Int) -> Sheet {
+  @bounds = @bounds.moved(right, down)
+  self
+}
+
+// Draws eight rows from `top` down on `count` tiles side by side, the first of which starts at
+// `left`. `add` gets a tile's number, from 1, and some of its pixels. It also gets some for the
+// tiles just beyond each end, so that nothing has to be clipped.
+pub inline fn Sheet.paint(self, left: Int, top: Int, count: Size, add: fn(Size, u64)) {
+  (upper, shift) = ((top - @bounds.top).floor_div(8), (top - @bounds.top).floor_mod(8))
+  for index in max(upper, 0)..min(upper + 1 + Int(shift > 0), @bands.size) {
+    rows = if index == upper { tile.rows_from(shift) } else { ~tile.rows_from(shift) }
+    @bands[index].each_shifted(left - @bounds.left, count, (column, spilled, kept) => {
+      add(column, (spilled & rows).rotate_right(8 * shift))
+      add(column + 1, (kept & rows).rotate_right(8 * shift))
+    })
+  }
+}
+
 // Visits the tiles that an area overlaps, with the position of each one's top left corner.
 pub inline fn Sheet.each_tile(self, area: Rect, visit: fn(Int, Int, u64)) {
   own = area.moved(-@bounds.left, -@bounds.top)
