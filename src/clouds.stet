@@ -3,6 +3,7 @@
 // The canvas is cut into square cells, each as wide as one arc of an outline. A cloud is a
 // connected set of cells, so it follows the shape of its change, and a new diagonal cable doesn't
 // swallow half the sheet as a box would. Clouds that would touch are one set, and so are merged.
+import parallel
 import ./changes { Comparison, Counts }
 import ./rect { Rect }
 import ./sheet { Sheet }
@@ -41,32 +42,46 @@ pub fn group(comparison: Comparison, width: Size, height: Size, arc: Arc) -> Lay
   (columns, rows) = (width.ceil_div(arc), height.ceil_div(arc))
   var grid = Grid { arc, columns, rows, covered: List.filled(columns * rows, false) }
 
-  counts_by_cell = count_by_cell(comparison, grid)
-  for index, counts in counts_by_cell {
-    if counts != Counts {} { grid.cover_around(grid.cell_at(index)) }
+  changed = parallel.filled_by(rows, row => changed_cells(comparison, grid, row))
+  for row, cells in changed {
+    for (column, _) in cells { grid.cover_around(Cell { column, row }) }
   }
 
   grid.join_corners()
   grid.fill_pockets()
-
-  clouds = grid.regions(true).map(region => {
-    var counts = Counts {}
-    for index in region { counts.add(counts_by_cell[index]) }
-    Cloud { cells: region.sorted().map(index => grid.cell_at(index)), counts }
-  })
-
-  Layout { grid, clouds }
+  Layout { clouds: grid.regions(true).map(region => cloud_of(region, changed)), grid }
 }
 
-fn count_by_cell(comparison: Comparison, grid: Grid) -> List<Counts> {
-  var counts = List.filled(grid.covered.size, Counts {})
-  counts.parallel_chunks(grid.columns, (start, edit row) => {
-    area = Rect { ..grid.area_of(grid.cell_at(start)), width: grid.columns * grid.arc }
-    each_count(comparison.added, area, (column, count) => { row[column].added += count })
-    each_count(comparison.removed, area, (column, count) => { row[column].removed += count })
-  })
+// A row's cells that have changes, from left to right, by their columns.
+type ChangedCells = List<(Int, Counts)>
 
-  counts
+fn changed_cells(comparison: Comparison, grid: Grid, row: Int) -> ChangedCells {
+  area = Rect { ..grid.area_of(Cell { column: 0, row }), width: grid.columns * grid.arc }
+  var counts = List.filled(grid.columns, Counts {})
+  each_count(comparison.added, area, (column, count) => { counts[column].added += count })
+  each_count(comparison.removed, area, (column, count) => { counts[column].removed += count })
+
+  var changed = ChangedCells()
+  for column, total in counts {
+    if total != Counts {} { changed.push((column, total)) }
+  }
+
+  changed
+}
+
+fn cloud_of(region: [Run], changed: [ChangedCells]) -> Cloud {
+  var cloud = Cloud { cells: [], counts: Counts {} }
+  for run in region {
+    for column in run.start..run.end { cloud.cells.push(Cell { column, row: run.row }) }
+
+    in_row = changed[run.row]
+    for (column, counts) in in_row[in_row.partition_point(cell => cell.0 < run.start)..] {
+      if column >= run.end { break }
+      cloud.counts.add(counts)
+    }
+  }
+
+  cloud
 }
 
 // Counts the ink in a row of cells, a tile at a time. A tile lies in one or two of them.
@@ -95,9 +110,7 @@ pub fn Grid.is_covered(self, column: Int, row: Int) -> Bool {
   0 <= column < @columns and 0 <= row < @rows and @covered[row * @columns + column]
 }
 
-fn Grid.cell_at(self, index: Int) -> Cell {
-  Cell { column: index % @columns, row: index / @columns }
-}
+fn Grid.row(self, row: Int) -> edit [Bool] { @covered.chunk(row, @columns) }
 
 // The eight neighbors keep the outline at least an arc's width away from the change.
 fn Grid.cover_around(edit self, cell: Cell) {
@@ -115,6 +128,7 @@ fn Grid.join_corners(edit self) {
   while not is_settled {
     is_settled = true
     for row in 1..@rows {
+      if @row(row - 1) == @row(row) { continue }
       for column in 1..@columns {
         lower = row * @columns + column
         upper = lower - @columns
@@ -134,38 +148,62 @@ fn Grid.fill_pockets(edit self) {
   // The first region has the canvas's corner, so it's the open paper around every cloud.
   open_regions = @regions(false)
   for pocket in open_regions[1..] {
-    if pocket.size > largest_filled_pocket { continue }
-    for index in pocket { @covered[index] = true }
+    if pocket.sum(run => run.end - run.start) > largest_filled_pocket { continue }
+    for run in pocket { @row(run.row)[run.start..run.end].fill(true) }
   }
 }
 
+// The cells `start..end` of a row.
+data Run { row: Int, start: Int, end: Int }
+
 // Splits the cells that are covered, or those that aren't, into sets that are joined by their
-// sides. Each set is a list of indexes.
-fn Grid.regions(self, is_covered: Bool) -> List<List<Int>> {
-  var regions = List<List<Int>>(), is_left = @covered.map(state => state == is_covered)
-  for first in 0..is_left.size {
-    if not is_left[first] { continue }
-    is_left[first] = false
+// sides. The sets, and the runs in each, are in reading order.
+fn Grid.regions(self, is_covered: Bool) -> List<List<Run>> {
+  runs = @runs(is_covered)
 
-    var region: List<Int> = [first], visited = 0
-    while visited < region.size {
-      @each_neighbor(region[visited], neighbor => {
-        if replace(edit is_left[neighbor], false) { region.push(neighbor) }
-      })
-
-      visited += 1
+  // Each run links to an earlier one in its region, or to itself if it's the first.
+  var links = List.filled_by(runs.size, i => i), above = 0
+  for i, run in runs {
+    while (runs[above].row, runs[above].end) <= (run.row - 1, run.start) { above += 1 }
+    for other in above..i {
+      if runs[other].row == run.row or runs[other].start >= run.end { break }
+      (first, second) = (first_run(edit links, other), first_run(edit links, i))
+      links[max(first, second)] = min(first, second)
     }
+  }
 
-    regions.push(region)
+  var regions = List<List<Run>>(), region_of = List<Int>()
+  for i, run in runs {
+    if links[i] == i { regions.push([]) }
+    region_of.push(if links[i] == i { regions.size - 1 } else { region_of[links[i]] })
+    regions[region_of[i]].push(run)
   }
 
   regions
 }
 
-fn Grid.each_neighbor(self, index: Int, visit: fn(Int)) {
-  cell = @cell_at(index)
-  if cell.column > 0 { visit(index - 1) }
-  if cell.column < @columns - 1 { visit(index + 1) }
-  if cell.row > 0 { visit(index - @columns) }
-  if cell.row < @rows - 1 { visit(index + @columns) }
+// Follows the links to a region's first run, and shortens them on the way.
+fn first_run(edit links: [Int], start: Int) -> Int {
+  var at = start
+  while links[at] != at {
+    links[at] = links[links[at]]
+    at = links[at]
+  }
+
+  at
+}
+
+fn Grid.runs(self, is_covered: Bool) -> List<Run> {
+  var runs = List<Run>()
+  for row in 0..@rows {
+    cells = @row(row)
+    var end = 0
+    while cells[end..].find(is_covered) is some(gap) {
+      start = end + gap
+      end = start + (cells[start..].find(not is_covered) else cells.size - start)
+      runs.push(Run { row, start, end })
+    }
+  }
+
+  runs
 }

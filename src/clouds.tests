@@ -1,4 +1,6 @@
+import random
 import ./bitmap { Bitmap }
+import ./plain_clouds
 import ./samples { dots_of, layout_of, scattered, with_dots }
 import ./rect { Rect }
 
@@ -63,4 +65,11 @@ test "a small ring absorbs what's inside it, and a large one doesn't" {
 test "a diagonal doesn't absorb a change beside it" {
   dots = List.filled_by(300, i => (50 + i, 50 + i)) + [(340, 60)]
   expect clouds_around(with_dots(400, 400, dots)).map(cloud => cloud.counts.added) == [300, 1]
+}
+
+test "grouping by runs agrees with grouping by cells" (seed: u32, count: u8) {
+  var rng = random.new(seed)
+  cells = List.filled_by(count, _ => Cell { column: 3 + rng.below(44), row: 3 + rng.below(34) })
+  sheet = with_dots(50 * 16, 40 * 16, cells.map(cell => (16 * cell.column, 16 * cell.row)))
+  expect clouds_around(sheet).map(cloud => copy cloud.cells) == plain_clouds.group(50, 40, cells)
 }
