@@ -70,6 +70,15 @@ pub inline fn Draft.add(edit self, column: Size, pixels: u64) {
   @groups[column / 64][column % 64] |= pixels
 }
 
+// Inks or clears the pixels `left..right` in one of the band's rows.
+pub fn Draft.set_span(edit self, row: Int, left: Size, right: Size, is_ink: Bool) {
+  for column in left / 8..right.ceil_div(8) {
+    span = tile.columns(left - 8 * column, right - 8 * column) & tile.rows(row, row + 1)
+    edit pixels = @groups[column / 64][column % 64]
+    pixels = if is_ink { pixels | span } else { pixels & ~span }
+  }
+}
+
 // Returns what was drawn, and leaves the draft blank.
 pub simd fn Draft.finish(edit self) -> Band {
   for i, group in @groups { @inked[i] = masks.bitmask_x64(k => group[k] != 0) }

@@ -1,8 +1,10 @@
 // Writes each cloud's number inside it, where the least ink is in the way.
-import ./bitmap { Bitmap }
+import parallel
 import ./changes { Comparison }
 import ./clouds { Cloud, Grid, Layout }
+import ./marks { Marks }
 import ./rect { Rect }
+import ./sheet { Sheet }
 
 const glyph_width = 5
 const glyph_height = 7
@@ -22,25 +24,32 @@ const glyphs: [[u8; glyph_height]; 10] = [
   [0b01110, 0b10001, 0b10001, 0b01111, 0b00001, 0b00010, 0b01100],
 ]
 
-pub fn draw_all(layout: Layout, sheets: Comparison, edit marks: Bitmap) {
+pub fn draw_all(layout: Layout, sheets: Comparison, edit drawn: Marks) {
   arc = layout.grid.arc
-  for index, cloud in layout.clouds {
-    digits = "{index + 1}"
+  spots = parallel.filled_by(layout.clouds.size, index => {
+    length = "{index + 1}".size
+    scale = scale_for(length, arc)
+    width = (length * glyph_pitch - 1) * scale
+    clearest_spot(layout.clouds[index], layout.grid, sheets, width, glyph_height * scale)
+  })
 
-    // Every cloud has three cells side by side, so a label of that size fits inside it.
-    scale = min(arc / (glyph_height + 1), 3 * arc / (digits.size * glyph_pitch))
-    width = (digits.size * glyph_pitch - 1) * scale
-    spot = clearest_spot(cloud, layout.grid, sheets, width, glyph_height * scale)
+  // There are ten stamps for each length of number.
+  first = drawn.add_stamps(parallel.filled_by(10 * "{spots.size}".size, i => {
+    glyph_stamp(glyphs[i % 10], scale_for(i / 10 + 1, arc))
+  }))
+
+  for index, spot in spots {
+    digits = "{index + 1}"
+    pitch = glyph_pitch * scale_for(digits.size, arc)
     for i, digit in digits.bytes {
-      draw_glyph(
-        glyphs[digit - '0'],
-        spot.left + i * glyph_pitch * scale,
-        spot.top,
-        scale,
-        edit marks,
-      )
+      drawn.print(first + 10 * (digits.size - 1) + (digit - '0'), spot.left + i * pitch, spot.top)
     }
   }
+}
+
+// Every cloud has three cells side by side, so a label of that size fits inside it.
+fn scale_for(length: Int, arc: Int) -> Size {
+  min(arc / (glyph_height + 1), 3 * arc / (length * glyph_pitch))
 }
 
 fn clearest_spot(cloud: Cloud, grid: Grid, sheets: Comparison, width: Size, height: Size) -> Rect {
@@ -60,11 +69,12 @@ fn clearest_spot(cloud: Cloud, grid: Grid, sheets: Comparison, width: Size, heig
   best else panic("a cloud is at least three cells wide")
 }
 
-fn draw_glyph(rows: [u8], left: Int, top: Int, scale: Size, edit marks: Bitmap) {
-  dot = Rect { left, top, width: scale, height: scale }
-  for y, row in rows {
+fn glyph_stamp(rows: [u8], scale: Size) -> Sheet {
+  marks.new_stamp(glyph_width * scale, glyph_height * scale, (y, edit draft) => {
     for x in 0..glyph_width {
-      if (row >> (glyph_width - 1 - x)) & 1 == 1 { marks.fill(dot.moved(x * scale, y * scale)) }
+      if (rows[y / scale] >> (glyph_width - 1 - x)) & 1 == 1 {
+        draft.set_span(y % 8, x * scale, (x + 1) * scale, true)
+      }
     }
-  }
+  })
 }

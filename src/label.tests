@@ -1,3 +1,4 @@
+import ./bitmap { Bitmap }
 import ./clouds { Cell }
 import ./samples { dots_of, tiled, with_dots }
 import ./rect { Rect }
@@ -5,9 +6,9 @@ import ./rect { Rect }
 fn labels_for(before: Bitmap, after: Bitmap) -> (Layout, Bitmap) {
   sheets = changes.compare(tiled(before), tiled(after), 0)
   layout = clouds.group(sheets, after.width, after.height, 16)
-  var marks = Bitmap.blank(after.width, after.height)
-  draw_all(layout, sheets, edit marks)
-  (layout, marks)
+  var drawn = Marks(after.width, after.height)
+  draw_all(layout, sheets, edit drawn)
+  (layout, Bitmap.of(after.bounds(), [drawn.to_sheet()]))
 }
 
 test "a label moves out from behind ink" {

@@ -1,7 +1,16 @@
+import ./bitmap { Bitmap }
+import ./plain_outline
 import ./samples { dots_of, layout_of, scattered, with_dots }
 
 fn layout_for(added: Bitmap, arc: Arc) -> clouds.Layout {
   layout_of(Bitmap.blank(added.width, added.height), added, arc)
+}
+
+fn strokes_of(grid: Grid, width: Size, height: Size) -> Bitmap {
+  var drawn = Marks(width, height)
+  draw(grid, edit drawn)
+  strokes = drawn.to_sheet()
+  Bitmap.of(strokes.bounds, [strokes])
 }
 
 // Pours paint that leaks even through a diagonal gap, and numbers the areas from 1. Each stroke is
@@ -34,7 +43,7 @@ fn flood(strokes: Bitmap) -> List<Int> {
 test "each cloud has one closed outline of its own, with its changes inside" (seed: u32) {
   added = scattered(seed)
   layout = layout_for(added, 16 + seed % 2)
-  strokes = draw(layout.grid, added.width, added.height)
+  strokes = strokes_of(layout.grid, added.width, added.height)
   areas = flood(strokes)
 
   // There's the outside, and then a stroke and an inside for each cloud.
@@ -46,9 +55,18 @@ test "each cloud has one closed outline of its own, with its changes inside" (se
 
 test "an outline bulges at the middle of each cell, and dips between cells" {
   // The cloud's cells run from 80 to 200.
-  strokes = draw(layout_for(with_dots(280, 280, [(140, 140)]), 40).grid, 280, 280)
+  strokes = strokes_of(layout_for(with_dots(280, 280, [(140, 140)]), 40).grid, 280, 280)
   dots = dots_of(strokes)
   tops = [100, 120, 140, 160, 180].map(x => dots.first_where(dot => dot.0 == x)?.1)
   expect tops == [69, 75, 69, 75, 69]
   expect dots.all(((x, y)) => strokes.has(y, x) and strokes.has(279 - x, y))
+}
+
+type SmallArc = Int where 16 <= it <= 70
+
+test "stamps draw the same outlines as whole discs do" (seed: u32, arc: SmallArc) {
+  (width, height) = (300 * arc / 16, 250 * arc / 16)
+  dots = dots_of(scattered(seed)).map(((x, y)) => (x * arc / 16, y * arc / 16))
+  grid = layout_for(with_dots(width, height, dots), arc).grid
+  expect strokes_of(grid, width, height) == plain_outline.draw(grid, width, height)
 }

@@ -6,6 +6,7 @@ import ./bitmap { Bitmap }
 import ./changes { Comparison }
 import ./png { Color }
 import ./rect { Rect }
+import ./sheet { Sheet }
 
 // In the order of their palette indexes. The pale colors are differences within the tolerance.
 pub table Paint | color: Color                              | meaning: Str {
@@ -20,8 +21,9 @@ pub table Paint | color: Color                              | meaning: Str {
 
 pub type Overlay { before: Bitmap, after: Bitmap, accents: Bitmap }
 
-// `marks` has the clouds' outlines and numbers.
-pub fn Overlay.new(comparison: Comparison, marks: Bitmap) -> Overlay {
+// `marks_sheet` has the clouds' outlines and numbers.
+pub fn Overlay.new(comparison: Comparison, marks_sheet: Sheet) -> Overlay {
+  marks = Bitmap.of(marks_sheet.bounds, [marks_sheet])
   before = Bitmap.of(marks.bounds(), [comparison.before])
   after = Bitmap.of(marks.bounds(), [comparison.after])
   all_changes = Bitmap.of(marks.bounds(), [comparison.added, comparison.removed])

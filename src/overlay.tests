@@ -25,7 +25,7 @@ test "every pixel gets its color, and marks pass behind ink" (
   changed = ink_of(comparison.added) + ink_of(comparison.removed)
 
   area = Rect { left, top: -1, width, height: sketch.height + 2 }
-  rows = read_png(Overlay(comparison, marks).to_png(area))
+  rows = read_png(Overlay(comparison, tiled(marks)).to_png(area))
   expect rows.size == area.height and rows[0].size == width
   for y in area.top..area.bottom() {
     for x in left..area.right() {

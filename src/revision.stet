@@ -3,6 +3,7 @@ import ./align
 import ./changes { Comparison, Counts }
 import ./clouds { Arc, Layout }
 import ./label
+import ./marks { Marks }
 import ./outline
 import ./overlay { Overlay }
 import ./sheet { Sheet }
@@ -52,7 +53,8 @@ fn default_arc(sheet: Rect) -> Arc {
 }
 
 pub fn Revision.draw(self) -> Overlay {
-  var marks = outline.draw(@layout.grid, @canvas.width, @canvas.height)
-  label.draw_all(@layout, @comparison, edit marks)
-  Overlay(@comparison, marks)
+  var drawn = Marks(@canvas.width, @canvas.height)
+  outline.draw(@layout.grid, edit drawn)
+  label.draw_all(@layout, @comparison, edit drawn)
+  Overlay(@comparison, drawn.to_sheet())
 }

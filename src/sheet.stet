@@ -34,6 +34,8 @@ const bands_per_part = 32
 
 pub fn part_count(height: Size) -> Size { height.ceil_div(tile.side * bands_per_part) }
 
+pub fn part_of_row(y: Size) -> Size { y / (tile.side * bands_per_part) }
+
 // Returns a part's first band, and the one after its last.
 pub fn bands_of_part(number: Size, height: Size) -> (Size, Size) {
   (number * bands_per_part, min((number + 1) * bands_per_part, height.ceil_div(tile.side)))

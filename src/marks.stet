@@ -1,0 +1,67 @@
+// What's drawn over the sheets. The same few shapes come up again and again, so each is drawn once,
+// as a stamp, and then printed wherever it's needed.
+import ./band { Draft }
+import ./rect { Rect }
+import ./sheet { Part, Sheet }
+
+// Draws a stamp whose corner is at 0,0. `draw` gets each row's number, and the band that it's in.
+pub fn new_stamp(width: Size, height: Size, draw: pure fn(Int, edit Draft)) -> Sheet {
+  var part = Part(), draft = Draft(width)
+  for top in 0..height by 8 {
+    for y in top..min(top + 8, height) { draw(y, edit draft) }
+    part.add(draft.finish())
+  }
+
+  Sheet.join(Rect { left: 0, top: 0, width, height }, [part])
+}
+
+data Print { stamp: Int, area: Rect }
+
+// There's a list of prints for each part of the finished sheet.
+pub type Marks { canvas: Rect, stamps: List<Sheet> = [], prints: List<List<Print>> }
+
+// The canvas has its corner at 0,0.
+pub fn Marks.new(width: Size, height: Size) -> Marks {
+  canvas = Rect { left: 0, top: 0, width, height }
+  Marks { canvas, prints: List.filled(sheet.part_count(height), List<Print>()) }
+}
+
+// Returns the first stamp's number. The others' follow it.
+pub fn Marks.add_stamps(edit self, take stamps: List<Sheet>) -> Int {
+  first = @stamps.size
+  @stamps.append(stamps)
+  first
+}
+
+// The stamp's ink has to land on the canvas.
+pub fn Marks.print(edit self, stamp: Int, left: Size, top: Size) {
+  area = @stamps[stamp].bounds.moved(left, top)
+  for part in sheet.part_of_row(top)..sheet.part_count(min(area.bottom(), @canvas.height)) {
+    @prints[part].push(Print { stamp, area })
+  }
+}
+
+pub fn Marks.to_sheet(self) -> Sheet {
+  Sheet.build(@canvas, (first, end) => {
+    var part = Part(), draft = Draft(@canvas.width)
+    for top in 8 * first..8 * end by 8 {
+      for print in @prints[sheet.part_of_row(top)] {
+        if top - print.area.height < print.area.top < top + 8 {
+          print_band(@stamps[print.stamp], print.area, top, edit draft)
+        }
+      }
+
+      part.add(draft.finish())
+    }
+
+    part
+  })
+}
+
+simd fn print_band(stamp: Sheet, area: Rect, top: Int, edit draft: Draft) {
+  first = area.left / 8
+  count = area.right().ceil_div(8) - first
+  stamp.paint(8 * first - area.left, top - area.top, count, (number, pixels) => {
+    if pixels != 0 { draft.add(first + number - 1, pixels) }
+  })
+}
