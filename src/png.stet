@@ -8,7 +8,6 @@ pub data Color { red: u8, green: u8, blue: u8 }
 
 const signature: [u8] = [0x89, 'P', 'N', 'G', '\r', '\n', 0x1a, '\n']
 const band_height = 64
-const up_filter: u8 = 2  // Each byte is stored as its difference from the one above.
 
 // `paint` fills in a row with palette indexes, two to a byte, with the left one in the high half.
 pub fn encode(
@@ -45,25 +44,11 @@ fn filtered_rows(
   row_size: Size,
   paint: pure fn(Int, edit [u8]),
 ) -> List<u8> {
-  var above = List.filled(row_size, u8(0)), row = List.filled(row_size, u8(0))
-  if top > 0 { paint(top - 1, edit above) }
-
-  // Each row follows a byte that names its filter.
-  var filtered = List.filled((bottom - top) * (row_size + 1), up_filter)
-  for y in top..bottom {
-    paint(y, edit row)
-    start = (y - top) * (row_size + 1) + 1
-    subtract(row, above, edit filtered[start..start + row_size])
-    swap(edit row, edit above)
-  }
-
+  // Each row follows a zero, which says that it has no filter. A scan's edges are ragged, so the
+  // row above would predict little.
+  var filtered = List.filled((bottom - top) * (row_size + 1), u8(0))
+  for y in top..bottom { paint(y, edit filtered.chunk(y - top, row_size + 1)[1..]) }
   filtered
-}
-
-simd fn subtract(row: [u8], above: [u8], edit difference: [u8]) {
-  require above.size == row.size, difference.size == row.size
-
-  for i in 0..row.size { difference[i] = row[i] -% above[i] }
 }
 
 fn add_chunk(edit file: List<u8>, kind: Str, contents: [u8]) {

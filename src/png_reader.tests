@@ -11,6 +11,8 @@ const length_extras = [
   0, 0, 0, 0, 0, 0, 0, 0, 1, 1, 1, 1, 2, 2, 2, 2, 3, 3, 3, 3, 4, 4, 4, 4, 5, 5, 5, 5, 0,
 ]
 
+const size_order = [16, 17, 18, 0, 8, 7, 9, 6, 10, 5, 11, 4, 12, 3, 13, 2, 14, 1, 15]
+
 type Bits { bytes: [u8], at: Int }
 
 // Reads a number whose lowest bit comes first.
@@ -24,14 +26,40 @@ fn Bits.number(edit self, size: Int) -> Int {
   value
 }
 
-fn Bits.symbol(edit self) -> Int {
-  var code = 0
-  for _ in 0..7 { code = 2 * code + @number(1) }
-  if code <= 23 { return 256 + code }
-  code = 2 * code + @number(1)
-  if code <= 191 { return code - 48 }
-  if code <= 199 { return 280 + code - 192 }
-  144 + 2 * code + @number(1) - 400
+// For each size of code, the symbols that have it.
+type Alphabet = List<List<Int>>
+
+fn alphabet_of(sizes: [Int]) -> Alphabet {
+  if sizes.sum(size => if size == 0 { 0 } else { 1 << (15 - size) }) != 1 << 15 {
+    panic("a set of codes isn't complete")
+  }
+
+  var alphabet = List.filled(16, List<Int>())
+  for symbol, size in sizes { alphabet[size].push(symbol) }
+  alphabet
+}
+
+fn Bits.symbol(edit self, alphabet: Alphabet) -> Int {
+  var code = 0, first = 0
+  for symbols in alphabet[1..] {
+    code = 2 * code + @number(1)
+    if code - first < symbols.size { return symbols[code - first] }
+    first = 2 * (first + symbols.size)
+  }
+
+  panic("a code has no symbol")
+}
+
+// Reads the alphabets for literals and lengths, and for distances.
+fn Bits.alphabets(edit self) -> (Alphabet, Alphabet) {
+  literal_count = 257 + @number(5)
+  distance_count = 1 + @number(5)
+  var size_sizes = [0; 19]
+  for symbol in size_order[..4 + @number(4)] { size_sizes[symbol] = @number(3) }
+
+  size_alphabet = alphabet_of(size_sizes)
+  sizes = List.filled_by(literal_count + distance_count, _ => @symbol(size_alphabet))
+  (alphabet_of(sizes[..literal_count]), alphabet_of(sizes[literal_count..]))
 }
 
 pub fn inflate(stream: [u8]) -> List<u8> {
@@ -45,7 +73,8 @@ pub fn inflate(stream: [u8]) -> List<u8> {
         bits.at = bits.at.round_up(8)
         if bits.number(32) != 0xffff_0000 { panic("a stored block isn't empty") }
       }
-      1 => inflate_block(edit bits, edit output)
+      1 => if bits.number(7) != 0 { panic("a block with the fixed codes isn't empty") }
+      2 => inflate_block(edit bits, edit output)
       else => panic("a block is of an unexpected kind")
     }
   }
@@ -61,8 +90,9 @@ pub fn inflate(stream: [u8]) -> List<u8> {
 }
 
 fn inflate_block(edit bits: Bits, edit output: List<u8>) {
+  (literals, distances) = bits.alphabets()
   loop {
-    symbol = bits.symbol()
+    symbol = bits.symbol(literals)
     if symbol == 256 { return }
     if symbol < 256 {
       output.push(u8(symbol))
@@ -70,7 +100,7 @@ fn inflate_block(edit bits: Bits, edit output: List<u8>) {
     }
 
     length = length_bases[symbol - 257] + bits.number(length_extras[symbol - 257])
-    if bits.number(5) != 0 { panic("a distance isn't 1") }
+    if bits.symbol(distances) != 0 { panic("a distance isn't 1") }
     output.grow_by(length, output[output.size - 1])
   }
 }
@@ -87,11 +117,10 @@ pub fn read_png(file: [u8]) -> List<List<u8>> {
 
   (width, height) = (Int(file.load_be32(16)), Int(file.load_be32(20)))
   line = 1 + width.ceil_div(2)
-  var bytes = inflate(stream)
+  bytes = inflate(stream)
   if bytes.size != height * line { panic("the pixels don't match the header") }
-  for i in 0..bytes.size {
-    if i % line == 0 and bytes[i] != 2 { panic("a row has an unexpected filter") }
-    if i >= line { bytes[i] = bytes[i] +% bytes[i - line] }
+  for y in 0..height {
+    if bytes[y * line] != 0 { panic("a row has an unexpected filter") }
   }
 
   List.filled_by(height, y => {

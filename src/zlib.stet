@@ -1,12 +1,11 @@
 // Writes zlib streams (RFC 1950 and 1951) in pieces that can be compressed on separate cores.
 //
-// It only looks for runs of one byte, and uses the fixed Huffman codes. That suits a drawing, where
-// nearly every pixel equals the one above it.
+// It only looks for runs of one byte. That suits a drawing, which is mostly blank paper.
 import cursor/low_bits
+import ./huffman { Code, longest_run, shortest_run }
 
 const adler_modulus = 65521
-const shortest_run = 3
-const longest_run = 258
+const start_stored_block = Code { bits: 0b000, size: 3 }
 
 pub const header: [u8] = [0x78, 0x01]
 
@@ -27,19 +26,19 @@ fn Checksum.of_run(byte: u8, size: Int) -> Checksum {
 pub type Piece { pub readonly bytes: List<u8>, checksum: Checksum }
 
 pub fn compress(input: [u8]) -> Piece {
-  var writer = low_bits.Writer.new(), checksum = Checksum {}, at = 0
-  put(edit writer, start_fixed_block)
+  var writer = low_bits.Writer.append_to(huffman.block_start.bytes), checksum = Checksum {}, at = 0
+  put(edit writer, huffman.block_start.rest)
   while at < input.size {
     byte = input[at]
     run = if at > 0 and input[at - 1] == byte { run_length(input[at..], byte) } else { 1 }
     size = if run >= shortest_run { run } else { 1 }
-    put(edit writer, if size == 1 { literal_codes[byte] } else { run_codes[size - shortest_run] })
+    put(edit writer, if size == 1 { huffman.literal(byte) } else { huffman.run(size) })
     checksum.append(Checksum.of_run(byte, size))
     at += size
   }
 
   // An empty stored block brings the piece to the end of a byte.
-  put(edit writer, end_block)
+  put(edit writer, huffman.end_block)
   put(edit writer, start_stored_block)
   Piece { bytes: writer.finish() + [0, 0, 0xff, 0xff], checksum }
 }
@@ -65,35 +64,4 @@ fn run_length(input: [u8], byte: u8) -> Int {
   run
 }
 
-// Bits in the order that they're written, lowest first.
-data Code { bits: u32, size: Int }
-
-const start_fixed_block = Code { bits: 0b010, size: 3 }
-const start_stored_block = Code { bits: 0b000, size: 3 }
-const end_block = symbol_code(256)
-const literal_codes: List<Code> = List.filled_by(256, symbol_code)
-const run_codes: List<Code> = List.filled_by(256, i => run_code(shortest_run + i))
-
-// The fixed codes of RFC 1951, section 3.2.6.
-fn symbol_code(symbol: Int) -> Code {
-  (code, size) = match symbol {
-    0..=143 => (0x30 + symbol, 8)
-    144..=255 => (0x190 + symbol - 144, 9)
-    256..=279 => (symbol - 256, 7)
-    else => (0xc0 + symbol - 280, 8)
-  }
-
-  Code { bits: u32(code).reverse_bits() >> (32 - size), size }
-}
-
-// A length's symbol and extra bits (section 3.2.5), and then five zeros for a distance of 1.
-fn run_code(length: Int) -> Code {
-  excess = length - shortest_run
-  extra_size = if length == longest_run { 0 } else { max(u32(excess).bit_width() - 3, 0) }
-  extra = u32(excess % (1 << extra_size))
-  symbol = if length == longest_run { 285 } else { 257 + 4 * extra_size + (excess >> extra_size) }
-  code = symbol_code(symbol)
-  Code { bits: code.bits | (extra << code.size), size: code.size + extra_size + 5 }
-}
-
-fn put(edit writer: low_bits.Writer, code: Code) { writer.put(code.bits, code.size) }
+fn put(edit writer: low_bits.Writer, code: Code) { writer.put(Int(code.bits), code.size) }
