@@ -1,12 +1,16 @@
 // The colored picture of both sheets, their changes and the clouds.
 //
-// It's kept as three one-bit planes, which are the bits of each pixel's palette index. The two low
-// bits are the sheets' own ink, so nothing that's drawn later can erase it.
-import ./bitmap { Bitmap }
+// A pixel's palette index has three bits. The two low ones are the sheets' own ink, so nothing
+// that's drawn later can erase it.
+import masks
+import parallel
 import ./changes { Comparison }
 import ./png { Color }
 import ./rect { Rect }
 import ./sheet { Sheet }
+import ./strip { Strip }
+import ./tile
+import ./zlib
 
 // In the order of their palette indexes. The pale colors are differences within the tolerance.
 pub table Paint | color: Color                              | meaning: Str {
@@ -19,23 +23,97 @@ pub table Paint | color: Color                              | meaning: Str {
   added         | Color { red: 0, green: 80, blue: 255 }    | "added"
 }
 
-pub type Overlay { before: Bitmap, after: Bitmap, accents: Bitmap }
+// One core compresses about this many pixels at a time.
+const piece_size = 4_000_000
 
-// `marks_sheet` has the clouds' outlines and numbers.
-pub fn Overlay.new(comparison: Comparison, marks_sheet: Sheet) -> Overlay {
-  marks = Bitmap.of(marks_sheet.bounds, [marks_sheet])
-  before = Bitmap.of(marks.bounds(), [comparison.before])
-  after = Bitmap.of(marks.bounds(), [comparison.after])
-  all_changes = Bitmap.of(marks.bounds(), [comparison.added, comparison.removed])
-  accents = Bitmap.from_rows(marks.width, marks.height, (y, edit row) => {
-    (old_ink, new_ink) = (before.row(y), after.row(y))
-    (changed, marked) = (all_changes.row(y), marks.row(y))
-    for i in 0..row.size {
-      row[i] = accent_bits(old_ink[i] | new_ink[i], changed[i], marked[i])
+// `marks` has the clouds' outlines and numbers, and covers the canvas.
+pub data Overlay { comparison: read Comparison, marks: Sheet }
+
+pub fn Overlay.bounds(self) -> Rect { @marks.bounds }
+
+// Returns what a PNG of an area starts with. Its pieces come next.
+pub fn png_start(area: Rect) -> List<u8> {
+  png.start(area.width, area.height, Paint.all.map(paint => paint.color))
+}
+
+// Splits an area into bands of rows, one for each piece of its PNG.
+pub fn Overlay.split(self, area: Rect) -> List<Rect> {
+  var pieces = List<Rect>()
+  height = piece_size.ceil_div(area.width).round_up(8)
+  for start in @strip_top(area.top)..area.bottom() by height {
+    top = max(start, area.top)
+    pieces.push(Rect { ..area, top, height: min(start + height, area.bottom()) - top })
+  }
+
+  pieces
+}
+
+// Strips line up with the new sheet's bands, so that it only has to be shifted sideways.
+fn Overlay.strip_top(self, y: Int) -> Int { y - (y - @comparison.after.bounds.top).floor_mod(8) }
+
+// Any part of the area that's off the canvas is paper.
+pub fn Overlay.png_piece(self, area: Rect) -> png.Piece {
+  var easel = Easel(area.width), strip = Strip()
+  png.piece(area.width, area.height, (edit writer) => {
+    for top in @strip_top(area.top)..area.bottom() by 8 {
+      easel.paint(@comparison.before, area.left, top, :old_ink)
+      easel.paint(@comparison.after, area.left, top, :new_ink)
+      easel.paint(@comparison.added, area.left, top, :changed)
+      easel.paint(@comparison.removed, area.left, top, :changed)
+      easel.paint(@marks, area.left, top, :marks)
+      easel.move_to(edit strip)
+
+      strip.write(max(area.top - top, 0), min(area.bottom() - top, 8), edit writer, row => {
+        png.row_start(area.width, top + row - area.top)
+      })
     }
   })
+}
 
-  Overlay { before, after, accents }
+type Layer = old_ink | new_ink | changed | marks
+
+// Eight rows on which the layers are put together. Its first tile is just left of the picture, and
+// it goes on past the picture's right edge. `touched` has a 1 for each tile that may not be blank.
+type Easel { width: Size, tiles: List<[u64; 4]>, touched: List<u8> }
+
+fn Easel.new(width: Size) -> Easel {
+  count = width.ceil_div(8) + 2
+  Easel {
+    width,
+    tiles: List.filled(count, [u64(0); 4]),
+    touched: List.filled(count.round_up(64), u8(0)),
+  }
+}
+
+simd fn Easel.paint(edit self, sheet: Sheet, left: Int, top: Int, layer: Layer) {
+  edit tiles = @tiles[..]
+  edit touched = @touched[..tiles.size]
+  sheet.paint(left, top, tiles.size - 2, (number, pixels) => {
+    tiles[number][Int(layer)] |= pixels
+    touched[number] = 1
+  })
+}
+
+// Hands over the tiles that were painted, and leaves the easel blank.
+simd fn Easel.move_to(edit self, edit strip: Strip) {
+  last = @tiles.size - 2
+  for edit pixels in @tiles[last] { pixels &= tile.columns(0, @width - 8 * (last - 1)) }
+  for outside in [0, last + 1] {
+    @tiles[outside] = [0; 4]
+    @touched[outside] = 0
+  }
+
+  for first in 0..@touched.size by 64 {
+    edit touched = @touched[first..first + 64]
+    var left = masks.bitmask_x64(k => touched[k] != 0)
+    touched.fill(0)
+    while left != 0 {
+      number = first + masks.first_set_bit(left)
+      [old_ink, new_ink, changed, marks] = replace(edit @tiles[number], [0; 4])
+      strip.add(number - 1, old_ink, new_ink, accent_bits(old_ink | new_ink, changed, marks))
+      left = masks.clear_first_set_bit(left)
+    }
+  }
 }
 
 // On ink, an accent means a change. On paper, it means a cloud's mark.
@@ -49,47 +127,12 @@ fn accent_bits(ink: u64, changed: u64, marks: u64) -> u64 {
   changed | (marks & ~ink)
 }
 
-pub fn Overlay.bounds(self) -> Rect { @accents.bounds() }
-
-// Any part of the area that's off the canvas is paper.
 pub fn Overlay.to_png(self, area: Rect) -> List<u8> {
-  png.encode(area.width, area.height, Paint.all.map(paint => paint.color), (y, edit indexes) => {
-    old_ink = row_of(@before, area, y)
-    new_ink = row_of(@after, area, y)
-    accents = row_of(@accents, area, y)
-    indexes.fill(0)
-    for i in 0..accents.size {
-      if old_ink[i] | new_ink[i] | accents[i] == 0 { continue }
-      block = interleave(old_ink[i], new_ink[i], accents[i])
-      size = min(block.size, indexes.size - 32 * i)
-      indexes[32 * i..32 * i + size].copy_from(block[..size])
-    }
-  })
-}
-
-fn row_of(plane: Bitmap, area: Rect, y: Int) -> List<u64> {
-  var row = List.filled(area.width.ceil_div(64), u64(0))
-  if 0 <= area.top + y < plane.height {
-    bitmap.copy_pixels(plane.row(area.top + y), area.left, edit row)
+  var file = png_start(area), checksum = zlib.Checksum()
+  for piece in parallel.map(@split(area), rows => @png_piece(rows)) {
+    file.extend(piece.bytes)
+    checksum.append(piece.checksum)
   }
 
-  row
-}
-
-// Turns a word of each plane into 64 palette indexes, two to a byte.
-fn interleave(low: u64, middle: u64, high: u64) -> [u8; 32] {
-  var block = [u8(0); 32]
-  for i in 0..8 {
-    block.store_be32(4 * i, spread(low, i) | (spread(middle, i) << 1) | (spread(high, i) << 2))
-  }
-
-  block
-}
-
-// Takes a word's byte, counting from the left, and gives each of its pixels four bits.
-fn spread(word: u64, byte: Int) -> u32 {
-  var bits = u32((word >> (56 - 8 * byte)) & 0xff)
-  bits = (bits | (bits << 12)) & 0x000f_000f
-  bits = (bits | (bits << 6)) & 0x0303_0303
-  (bits | (bits << 3)) & 0x1111_1111
+  file + png.end(checksum)
 }

@@ -56,5 +56,5 @@ pub fn Revision.draw(self) -> Overlay {
   var drawn = Marks(@canvas.width, @canvas.height)
   outline.draw(@layout.grid, edit drawn)
   label.draw_all(@layout, @comparison, edit drawn)
-  Overlay(@comparison, drawn.to_sheet())
+  Overlay { comparison: @comparison, marks: drawn.to_sheet() }
 }

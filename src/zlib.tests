@@ -1,8 +1,28 @@
 import ./png_reader { inflate }
 
+fn compress(input: [u8]) -> (List<u8>, Checksum) {
+  var writer = Writer.append_to([]), at = 0
+  for run in input.chunks_by(byte => byte) {
+    if run[0] != 0 {
+      writer.put_byte(at, run[0])
+      writer.repeat(run[0], run.size - 1)
+    }
+
+    at += run.size
+  }
+
+  writer.finish(input.size)
+}
+
 fn stream_of(inputs: [List<u8>]) -> List<u8> {
-  pieces = inputs.map(input => compress(input))
-  concat([header, pieces.flat_map(piece => copy piece.bytes), trailer(pieces)])
+  var stream = copy header, checksum = Checksum()
+  for input in inputs {
+    (bytes, piece_checksum) = compress(input)
+    stream.extend(bytes)
+    checksum.append(piece_checksum)
+  }
+
+  stream + checksum.trailer()
 }
 
 test "pieces join into one stream" (inputs: List<List<u8>>) {
@@ -17,5 +37,20 @@ test "runs of every length" {
 }
 
 test "blank paper shrinks over a hundred times" {
-  expect compress(List.filled(100_000, u8(0))).bytes.size < 1000
+  expect compress(List.filled(100_000, u8(0))).0.size < 1000
+}
+
+test "phrases may be any distance apart" {
+  bytes: [u8; 4] = each([0, 0x33, 0, 0], [0x11, 0x22, 0x12, 0x21])
+  for first_gap in [0, 250, 510, 1270, 1520] {
+    positions = List.filled_by(30, i => i * (4 + first_gap) + i * i / 2)
+    var writer = Writer.append_to(copy header), input = List.filled(positions[29] + 9, u8(0))
+    for at in positions { input[at..at + 4].copy_from(bytes) }
+    writer.put_phrases((1 << 30) - 1, k => positions[k], _ => Phrase.of(bytes))
+
+    (stream, piece_checksum) = writer.finish(input.size)
+    var checksum = Checksum()
+    checksum.append(piece_checksum)
+    expect inflate(stream + checksum.trailer()) == input
+  }
 }
