@@ -103,6 +103,18 @@ test "each cloud has a close-up that's cut from the overlay, and is on the page"
   })
 }
 
+test "a picture that's saved in pieces is the same as one that's made whole" with scenarios {
+  with_tool(() => {
+    expect run_command("a b -o out --arc 900").exit_code == 1
+    sheets = ["a", "b"].map(name => pbm.decode(read_file_bytes(name) else panic("it's missing")))
+    settings = revision.Settings { tolerance: 2, max_shift: 256, arc: 900 }
+    found = revision.examine(sheets[0], sheets[1], settings)
+    drawn = found.draw()
+    expect drawn.split(drawn.bounds()).size == 8
+    expect read_file_bytes("out/overlay.png") == drawn.to_png(drawn.bounds())
+  })
+}
+
 test "a new report removes the last one's close-ups, and nothing else" with scenarios {
   with_tool(() => {
     others = ["out/notes.txt", "out/cloud-1.png", "out/cloud-000.png", "out/001"]
@@ -143,5 +155,22 @@ test "whatever fails, a page is only found with all of its own pictures" with sc
     left = report_in("out")
     expect exit_code != 0
     expect left == wanted or (exit_code != 1 and (left == earlier or left[0] is none))
+  })
+}
+
+test "whatever fails, a page is never found with part of a picture that's saved in pieces"
+    with scenarios {
+  with_tool(() => {
+    write_file("dot", "P1 1 1 1")
+    expect run_command("dot dot --arc 850 -o wanted").exit_code == 0
+
+    var exit_code = 1
+    simulate(() => {
+      exit_code = run_command("dot dot --arc 850 -o out").exit_code
+    })
+
+    left = report_in("out")
+    expect exit_code != 1
+    expect left == report_in("wanted") or (exit_code != 0 and left[0] is none)
   })
 }

@@ -1,8 +1,12 @@
 // Saves the overlay, the close-ups and the page that lists them.
+import cores
 import io
+import ./overlay { Overlay, png_start }
+import ./png
+import ./rect { Rect }
 import ./report
 import ./revision { Revision }
-import ./rect { Rect }
+import ./zlib { Checksum }
 
 // The page is removed first and saved last, so if it's there, every picture beside it is its own.
 pub fn save(found: Revision, title: Str, folder: io.Folder) {
@@ -19,6 +23,12 @@ pub fn earlier_files(folder: io.Folder) -> List<Text> {
   folder.list_names().filter(name => report.is_own_name(name))
 }
 
+// `pieces` has the area of each piece of its PNG.
+data Picture { name: Text, area: Rect, pieces: List<Rect> }
+
+// A picture with more pieces than this is shared among the cores. Each of the others goes to one.
+const most_pieces_for_one_core = 6
+
 fn save_pictures(found: Revision, folder: io.Folder) {
   overlay = found.draw()
   var areas: List<(Text, Rect)> = [(report.overlay_name, overlay.bounds())]
@@ -26,7 +36,50 @@ fn save_pictures(found: Revision, folder: io.Folder) {
     areas.push((report.close_up_name(entry.number), entry.close_up))
   }
 
+  var small = List<Picture>()
+  for (name, area) in areas {
+    picture = Picture { name, area, pieces: overlay.split(area) }
+    if picture.pieces.size <= most_pieces_for_one_core {
+      small.push(picture)
+    } else {
+      save_large(overlay, picture, folder)
+    }
+  }
+
+  // The largest go first, so that the cores finish together.
+  small.sort_by_int(picture => -picture.area.width * picture.area.height)
+  _ = cores.map(small, picture => save_small(overlay, picture, folder))
+
   // A dirty scan can have thousands of close-ups, so they're synced together.
-  for (name, area) in areas { folder.save(name, overlay.to_png(area), durable: false) }
   folder.sync_all(areas.map(((name, _)) => name))
+}
+
+fn save_small(overlay: Overlay, picture: Picture, folder: io.Folder) {
+  contents = overlay.to_png(picture.area)
+  file = folder.create_new(picture.name, replacing: none)
+  file.write_at(0, contents)
+  file.close()
+}
+
+data Progress { size: Int, checksum: Checksum }
+
+// Each piece is written as soon as those before it are, so the file is never held whole.
+fn save_large(overlay: Overlay, picture: Picture, folder: io.Folder) {
+  file = folder.create_new(picture.name, replacing: none)
+  start = png_start(picture.area)
+  file.write_at(0, start)
+  written = cores.fold(
+    picture.pieces,
+    :in_order,
+    Progress { size: start.size, checksum: Checksum() },
+    rows => overlay.png_piece(rows),
+    (edit progress, take piece) => {
+      file.write_at(progress.size, piece.bytes)
+      progress.size += piece.bytes.size
+      progress.checksum.append(piece.checksum)
+    },
+  )
+
+  file.write_at(written.size, png.end(written.checksum))
+  file.close()
 }

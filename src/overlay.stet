@@ -3,7 +3,6 @@
 // A pixel's palette index has three bits. The two low ones are the sheets' own ink, so nothing
 // that's drawn later can erase it.
 import masks
-import parallel
 import ./changes { Comparison }
 import ./png { Color }
 import ./rect { Rect }
@@ -31,6 +30,19 @@ pub data Overlay { comparison: read Comparison, marks: Sheet }
 
 pub fn Overlay.bounds(self) -> Rect { @marks.bounds }
 
+// Any part of the area that's off the canvas is paper.
+pub fn Overlay.to_png(self, area: Rect) -> List<u8> {
+  var file = png_start(area), checksum = zlib.Checksum()
+  for rows in @split(area) {
+    piece = @png_piece(rows)
+    file.extend(piece.bytes)
+    checksum.append(piece.checksum)
+  }
+
+  file.extend(png.end(checksum))
+  file
+}
+
 // Returns what a PNG of an area starts with. Its pieces come next.
 pub fn png_start(area: Rect) -> List<u8> {
   png.start(area.width, area.height, Paint.all.map(paint => paint.color))
@@ -51,7 +63,6 @@ pub fn Overlay.split(self, area: Rect) -> List<Rect> {
 // Strips line up with the new sheet's bands, so that it only has to be shifted sideways.
 fn Overlay.strip_top(self, y: Int) -> Int { y - (y - @comparison.after.bounds.top).floor_mod(8) }
 
-// Any part of the area that's off the canvas is paper.
 pub fn Overlay.png_piece(self, area: Rect) -> png.Piece {
   var easel = Easel(area.width), strip = Strip()
   png.piece(area.width, area.height, (edit writer) => {
@@ -125,14 +136,4 @@ fn accent_bits(ink: u64, changed: u64, marks: u64) -> u64 {
   claim result & marks & ~ink == marks & ~ink by bits
 
   changed | (marks & ~ink)
-}
-
-pub fn Overlay.to_png(self, area: Rect) -> List<u8> {
-  var file = png_start(area), checksum = zlib.Checksum()
-  for piece in parallel.map(@split(area), rows => @png_piece(rows)) {
-    file.extend(piece.bytes)
-    checksum.append(piece.checksum)
-  }
-
-  file + png.end(checksum)
 }
