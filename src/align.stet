@@ -22,14 +22,20 @@ pub fn find_offset(
 ) -> Offset {
   // A pair of sheets is always searched in the same order, so that swapping them gives exactly the
   // opposite offset, even where there's a tie.
-  if not after.comes_before(before) { return shortlist(before, after, max_shift, budget)[0] }
+  if not after.comes_before(before) { return shortlist(before, after, max_shift, budget, 1)[0] }
 
-  opposite = shortlist(after, before, max_shift, budget)[0]
+  opposite = shortlist(after, before, max_shift, budget, 1)[0]
   Offset { x: -opposite.x, y: -opposite.y }
 }
 
-// Returns the best few offsets for `moving`, with the best first.
-fn shortlist(moving: Sheet, fixed: Sheet, max_shift: Size, budget: Size) -> List<Offset> {
+// Returns the `wanted` best offsets for `moving`, with the best first.
+fn shortlist(
+  moving: Sheet,
+  fixed: Sheet,
+  max_shift: Size,
+  budget: Size,
+  wanted: Size,
+) -> List<Offset> {
   // Any further, and the sheets wouldn't touch.
   allowed = Window {
     low: Offset {
@@ -47,23 +53,23 @@ fn shortlist(moving: Sheet, fixed: Sheet, max_shift: Size, budget: Size) -> List
   words_per_offset = max(moving.bounds.height, fixed.bounds.height)
     * (max(moving.bounds.width, fixed.bounds.width).ceil_div(64) + 16)
   if allowed.size() <= max(budget / words_per_offset, 9) {
-    return best_of(moving, fixed, allowed.offsets())
+    return best_of(moving, fixed, allowed.offsets(), wanted)
   }
 
   // Staying put is always a candidate, so aligning can't make the match worse.
   var candidates = Set.of([Offset {}])
-  for rough in shortlist(shrink(moving), shrink(fixed), max_shift.ceil_div(2), budget) {
-    candidates.extend(allowed.around(2 * rough.x, 2 * rough.y))
-  }
+  rough_offsets =
+    shortlist(shrink(moving), shrink(fixed), max_shift.ceil_div(2), budget, shortlist_size)
+  for rough in rough_offsets { candidates.extend(allowed.around(2 * rough.x, 2 * rough.y)) }
 
   // Speckle can blur the halved sheets and leave every candidate short of the mark, so the
   // search goes on until the best offset has no better neighbor.
-  var best = best_of(moving, fixed, candidates.keys())
+  var best = best_of(moving, fixed, candidates.keys(), wanted)
   loop {
     untried = allowed.around(best[0].x, best[0].y).filter(offset => not candidates.has(offset))
     if untried.is_empty() { return best }
     candidates.extend(untried)
-    best = best_of(moving, fixed, best + untried)
+    best = best_of(moving, fixed, best + untried, wanted)
   }
 }
 
@@ -100,10 +106,10 @@ fn Window.around(self, x: Int, y: Int) -> List<Offset> {
 }
 
 // Keeps the offsets with the fewest mismatches. The shorter move wins a tie.
-fn best_of(moving: Sheet, fixed: Sheet, take offsets: List<Offset>) -> List<Offset> {
+fn best_of(moving: Sheet, fixed: Sheet, take offsets: List<Offset>, wanted: Size) -> List<Offset> {
   offsets.sort_by_int(offset => offset.x)
-  counts = mismatches.count(moving, fixed, offsets)
+  counts = mismatches.count(moving, fixed, offsets, wanted)
   var ranking = List.filled_by(offsets.size, i => i)
   ranking.sort_by(i => (counts[i], offsets[i].x.abs() + offsets[i].y.abs()))
-  ranking.first_items(shortlist_size).map(i => offsets[i])
+  ranking.first_items(wanted).map(i => offsets[i])
 }

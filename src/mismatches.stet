@@ -1,28 +1,94 @@
 // Counts the pixels that are ink on just one of two sheets, a word at a time, at many offsets.
 //
 // That includes ink that has slid off the other sheet, so nothing is gained by pushing a change
-// over the edge. It's all the ink less twice the ink that the sheets share, so only the moving
-// sheet's inked tiles have to be looked at.
+// over the edge. Wherever the moving sheet lies, the other has as many unmatched pixels as it does,
+// plus the difference in their ink. So only the moving sheet's inked tiles have to be looked at.
 import parallel
 import ./rect { Offset }
 import ./sheet { Sheet }
 import ./tile { Edge }
 import ./windows { Batch, Lanes, batch_size }
 
-pub fn count(moving: Sheet, fixed: Sheet, offsets: [Offset]) -> List<Int> {
-  clusters = clusters_of(offsets)
-  parts = sheet.part_count(moving.bounds.height)
-  shared_ink = parallel.filled_by(clusters.size * parts, job => {
-    count_shared(moving, job % parts, fixed, clusters[job / parts])
-  })
+// The moving sheet is counted in stripes, of at least a few bands each.
+const most_stripes = 64
+const least_bands_per_stripe = 8
 
-  var counts = List.filled(offsets.size, moving.ink + fixed.ink)
-  for job, totals in shared_ink {
-    for i, member in clusters[job / parts].members { counts[member.index] -= 2 * totals[i] }
+// The counts are exact for the `wanted` best offsets, and any that tie with the last of them. An
+// offset is given up once it can't be one of those, so its count may be low, but is above theirs.
+pub fn count(moving: Sheet, fixed: Sheet, offsets: [Offset], wanted: Size) -> List<Int> {
+  require wanted > 0
+
+  clusters = clusters_of(offsets)
+  stripes = scattered_stripes(moving.bands.size)
+  var tallies = List.filled(offsets.size, Tally { goal: stripes.size.ceil_div(8) })
+  while tallies.any(tally => tally.done < tally.goal) {
+    advance(moving, fixed, clusters, stripes, edit tallies)
+    set_goals(stripes.size, wanted, edit tallies)
   }
 
-  counts
+  tallies.map(tally => 2 * tally.unmatched + fixed.ink - moving.ink)
 }
+
+// How much of the moving sheet's ink an offset leaves unmatched in the first `done` stripes, and
+// how many stripes are to be done next time.
+data Tally { unmatched: Int = 0, done: Int = 0, goal: Int }
+
+// Returns the first band of each stripe and the one after its last. Any few stripes from the start
+// of the list are spread over the sheet, so they give a fair guess at the whole.
+fn scattered_stripes(bands: Size) -> List<(Size, Size)> {
+  count = min(bands.ceil_div(least_bands_per_stripe), most_stripes)
+  order = List.filled_by(count, i => i).sorted_by(i => u32(i + 1) *% 0x9e37_79b9)
+  order.map(i => (i * bands / count, (i + 1) * bands / count))
+}
+
+// Guesses the final count that an offset has to beat, and how far each one must go to exceed it. A
+// bad guess only costs time, since no goal moves just when the best are done and the rest are over.
+fn set_goals(stripes: Size, wanted: Size, edit tallies: [Tally]) {
+  guesses = tallies.map(tally => tally.unmatched * stripes / tally.done).sorted()
+  limit = guesses[min(wanted, guesses.size) - 1]
+  for edit tally in tallies {
+    if tally.unmatched > limit { continue }
+    needed = if tally.unmatched == 0 { stripes } else { tally.done * limit / tally.unmatched }
+    tally.goal = min(needed + needed / 8 + 1, stripes)
+  }
+}
+
+// Brings every tally up to its goal, on all cores.
+fn advance(
+  moving: Sheet,
+  fixed: Sheet,
+  clusters: [Cluster],
+  stripes: [(Size, Size)],
+  edit tallies: [Tally],
+) {
+  var jobs = List<(Int, Int)>()
+  for stripe in 0..stripes.size {
+    for i, cluster in clusters {
+      if cluster.members.any(member => tallies[member.index].needs(stripe)) {
+        jobs.push((stripe, i))
+      }
+    }
+  }
+
+  found = parallel.map(jobs, ((stripe, i)) => {
+    members = clusters[i].members.filter(member => tallies[member.index].needs(stripe))
+    (first, end) = stripes[stripe]
+    var totals = members.map(member => (member.index, 0)), scratch = Scratch {}
+    windows.each_batch(moving, first, end, fixed, clusters[i].corner, batch => {
+      add_unmatched(batch, members, edit scratch, edit totals)
+    })
+
+    totals
+  })
+
+  for totals in found {
+    for (index, unmatched) in totals { tallies[index].unmatched += unmatched }
+  }
+
+  for edit tally in tallies { tally.done = tally.goal }
+}
+
+fn Tally.needs(self, stripe: Int) -> Bool { @done <= stripe < @goal }
 
 // Offsets that are close enough to share windows, by rows from the top.
 data Cluster { corner: Offset, members: List<Member> }
@@ -61,17 +127,6 @@ fn close_groups(take items: List<Int>, key: fn(Int) -> Int) -> List<List<Int>> {
   groups
 }
 
-// Counts the shared ink in one part of the moving sheet, for each member of a cluster.
-fn count_shared(moving: Sheet, part: Size, fixed: Sheet, cluster: Cluster) -> List<Int> {
-  (first, end) = sheet.bands_of_part(part, moving.bounds.height)
-  var totals = List.filled(cluster.members.size, 0), scratch = Scratch {}
-  windows.each_batch(moving, first, end, fixed, cluster.corner, batch => {
-    add_shared(batch, cluster.members, edit scratch, edit totals)
-  })
-
-  totals
-}
-
 data Scratch {
   turned: [Lanes; 9] = [[0; batch_size]; 9],
   left: Lanes = [0; batch_size],
@@ -81,7 +136,12 @@ data Scratch {
 // A tile that's `x` pixels into its window has its left part on the window's left half, and the
 // rest on the right half. If its rows are rotated by `x`, each pixel is in the column that it meets
 // there. So the tiles are rotated once for each x, and the windows moved once for each y.
-simd fn add_shared(batch: Batch, members: [Member], edit scratch: Scratch, edit totals: [Int]) {
+simd fn add_unmatched(
+  batch: Batch,
+  members: [Member],
+  edit scratch: Scratch,
+  edit totals: [(Int, Int)],
+) {
   groups = batch.size.ceil_div(32)
   var is_turned = [false; 9]
   for i, member in members {
@@ -102,10 +162,10 @@ simd fn add_shared(batch: Batch, members: [Member], edit scratch: Scratch, edit 
     mask = tile.columns_from(x)
     var total = 0
     for k in 0..32 * groups {
-      total += (scratch.turned[x][k]
-        & tile.blend(mask, scratch.left[k], scratch.right[k])).count_ones()
+      met = tile.blend(mask, scratch.left[k], scratch.right[k])
+      total += (scratch.turned[x][k] & ~met).count_ones()
     }
 
-    totals[i] += total
+    totals[i].1 += total
   }
 }
