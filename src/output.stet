@@ -1,6 +1,7 @@
 // Saves the overlay, the close-ups and the page that lists them.
 import cores
 import io
+import tasks
 import ./overlay { Overlay, png_start }
 import ./png
 import ./rect { Rect }
@@ -29,6 +30,9 @@ data Picture { name: Text, area: Rect, pieces: List<Rect> }
 // A picture with more pieces than this is shared among the cores. Each of the others goes to one.
 const most_pieces_for_one_core = 6
 
+// A shorter round would end before the sync beside it.
+const least_pieces_in_round = 24
+
 fn save_pictures(found: Revision, folder: io.Folder) {
   overlay = found.draw()
   var areas: List<(Text, Rect)> = [(report.overlay_name, overlay.bounds())]
@@ -36,13 +40,13 @@ fn save_pictures(found: Revision, folder: io.Folder) {
     areas.push((report.close_up_name(entry.number), entry.close_up))
   }
 
-  var small = List<Picture>()
+  var small = List<Picture>(), large = List<Picture>()
   for (name, area) in areas {
     picture = Picture { name, area, pieces: overlay.split(area) }
     if picture.pieces.size <= most_pieces_for_one_core {
       small.push(picture)
     } else {
-      save_large(overlay, picture, folder)
+      large.push(picture)
     }
   }
 
@@ -50,8 +54,15 @@ fn save_pictures(found: Revision, folder: io.Folder) {
   small.sort_by_int(picture => -picture.area.width * picture.area.height)
   _ = cores.map(small, picture => save_small(overlay, picture, folder))
 
-  // A dirty scan can have thousands of close-ups, so they're synced together.
-  folder.sync_all(areas.map(((name, _)) => name))
+  // A dirty scan can have thousands of close-ups, so they're synced together. The cores go on
+  // while the disk is busy with that.
+  names = small.map(picture => copy picture.name)
+  _ = tasks.all(
+    () => {
+      for picture in large { save_large(overlay, picture, folder) }
+    },
+    () => folder.sync_all(names),
+  )
 }
 
 fn save_small(overlay: Overlay, picture: Picture, folder: io.Folder) {
@@ -63,23 +74,41 @@ fn save_small(overlay: Overlay, picture: Picture, folder: io.Folder) {
 
 data Progress { size: Int, checksum: Checksum }
 
-// Each piece is written as soon as those before it are, so the file is never held whole.
+// The file is never held whole. It's written in rounds, each of which does half of what's left
+// while the one before is synced, so there's little to wait for at the end.
 fn save_large(overlay: Overlay, picture: Picture, folder: io.Folder) {
   file = folder.create_new(picture.name, replacing: none)
   start = png_start(picture.area)
   file.write_at(0, start)
-  written = cores.fold(
-    picture.pieces,
+
+  var progress = Progress { size: start.size, checksum: Checksum() }, left = picture.pieces[..]
+  while not left.is_empty() {
+    round = left.first_items(max(left.size / 2, least_pieces_in_round))
+    is_first = left.size == picture.pieces.size
+    progress = tasks.all(
+      () => add_pieces(overlay, round, file, progress),
+      () => {
+        if not is_first { file.sync() }
+      },
+    ).0
+
+    left = left[round.size..]
+  }
+
+  file.write_at(progress.size, png.end(progress.checksum))
+  file.sync()
+}
+
+fn add_pieces(overlay: Overlay, areas: [Rect], file: io.File, before: Progress) -> Progress {
+  cores.fold(
+    areas,
     :in_order,
-    Progress { size: start.size, checksum: Checksum() },
-    rows => overlay.png_piece(rows),
+    before,
+    area => overlay.png_piece(area),
     (edit progress, take piece) => {
       file.write_at(progress.size, piece.bytes)
       progress.size += piece.bytes.size
       progress.checksum.append(piece.checksum)
     },
   )
-
-  file.write_at(written.size, png.end(written.checksum))
-  file.close()
 }
