@@ -1,8 +1,7 @@
 // Finds the real changes between two aligned sheets. A pixel of ink is a change if the other sheet
 // has no ink within the tolerance of it, measured in a straight line.
-import ./band { Band }
 import ./rect { Offset }
-import ./sheet { Part, Sheet }
+import ./sheet { Sheet }
 import ./tile
 import ./windows { Batch, Lanes, batch_size }
 
@@ -37,23 +36,21 @@ pub proof fn swapping_swaps_the_counts(a: Sheet, b: Sheet, tolerance: Size) {
 
 // Returns the ink of a sheet that's further than the tolerance from all the ink of another.
 fn far_ink(sheet: Sheet, other: Sheet, tolerance: Size) -> Sheet {
-  Sheet.build(sheet.bounds, (first, end) => {
+  Sheet.build(sheet.bounds, (first, end, edit part) => {
     suspects = find_suspects(sheet, first, end, other, min(tolerance, window_reach))
-    var part = Part(), rest = suspects[..], start = 0
+    var rest = suspects[..]
     for index in first..end {
-      source = sheet.bands[index]
-      count = rest.partition_point(suspect => suspect.number < start + source.tiles.size)
-      band = Band.filled_by(count, i => (source.column_of(rest[i].number - start), rest[i].pixels))
-      part.add(look_further(band, sheet, index, other, tolerance))
+      source = sheet.band(index)
+      count = rest.partition_point(suspect => suspect.number < source.end())
+      var tiles = rest[..count].map(suspect => (source.column_of(suspect.number), suspect.pixels))
+      look_further(edit tiles, sheet, index, other, tolerance)
+      part.add_tiles(tiles)
       rest = rest[count..]
-      start += source.tiles.size
     }
-
-    part
   })
 }
 
-// What's left of a tile's ink, with the tile's number in the reading order of its part.
+// What's left of a tile's ink, with the tile's index in its part.
 data Suspect { number: Int, pixels: u64 }
 
 fn find_suspects(
@@ -145,34 +142,33 @@ inline fn far_pixels(ink: u64, window: Window, radius: Radius) -> u64 {
 }
 
 // Drops the suspects in a sheet's band that have ink within a tolerance that no window can hold.
-// Most go at a small radius, which is much quicker to search.
+// Each is a tile with its column. Most go at a small radius, which is much quicker to search.
 fn look_further(
-  take suspects: Band,
+  edit suspects: List<(Int, u64)>,
   sheet: Sheet,
   index: Int,
   other: Sheet,
   tolerance: Size,
-) -> Band {
+) {
   // No two pixels are further apart than this, so a larger tolerance would find the same changes.
   both = sheet.bounds.union(other.bounds)
   limit = min(tolerance, both.width + both.height)
 
   var radius = window_reach
-  while radius < limit and not suspects.tiles.is_empty() {
+  while radius < limit and not suspects.is_empty() {
     radius = min(4 * radius, limit)
     margin = radius.ceil_div(8)
-    first = max(suspects.column_of(0) - margin, (both.left - sheet.bounds.left).floor_div(8))
+    first = max(suspects[0].0 - margin, (both.left - sheet.bounds.left).floor_div(8))
     end = min(
-      suspects.column_of(suspects.tiles.size - 1) + 1 + margin,
+      suspects[suspects.size - 1].0 + 1 + margin,
       (both.right() - sheet.bounds.left).ceil_div(8),
     )
 
     corner = Offset { x: sheet.bounds.left + 8 * first, y: sheet.bounds.top + 8 * index }
     near = near_ink(other, corner, end - first, radius)
-    suspects = suspects.masked((column) => ~near[column - first + 1])
+    for edit suspect in suspects { suspect.1 &= ~near[suspect.0 - first + 1] }
+    suspects.retain(((_, pixels)) => pixels != 0)
   }
-
-  suspects
 }
 
 // Finds the pixels that have ink within `radius`, in `count` tiles side by side. It only looks at

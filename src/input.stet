@@ -34,11 +34,14 @@ fn read_raw(file: io.File) -> Sheet? {
   end = header.start + header.raster_size(file.size() - header.start)
   file.read_with(at: end, rest => pbm.check_ending(rest))
 
-  parts = cores.map(List.filled_by(header.part_count(), number => number), number => {
-    header.decode_part(number, (at, edit buffer) => {
-      if file.read_at(header.start + at, edit buffer) < buffer.size { fail file.error(:changed) }
+  numbers = List.filled_by(sheet.part_count(header.height), number => number)
+  shares = cores.map(numbers, number => {
+    sheet.make_share(header.bounds(), number, (first_band, end_band, edit part) => {
+      header.decode_bands(first_band, end_band, edit part, (at, edit buffer) => {
+        if file.read_at(header.start + at, edit buffer) < buffer.size { fail file.error(:changed) }
+      })
     })
   })
 
-  Sheet.join(header.bounds(), parts)
+  Sheet.join(header.bounds(), shares)
 }

@@ -1,18 +1,18 @@
 // What's drawn over the sheets. The same few shapes come up again and again, so each is drawn once,
 // as a stamp, and then printed wherever it's needed.
-import ./band { Draft }
+import ./draft { Draft }
 import ./rect { Rect }
-import ./sheet { Part, Sheet }
+import ./sheet { Sheet }
 
 // Draws a stamp whose corner is at 0,0. `draw` gets each row's number, and the band that it's in.
 pub fn new_stamp(width: Size, height: Size, draw: pure fn(Int, edit Draft)) -> Sheet {
-  var part = Part(), draft = Draft(width)
-  for top in 0..height by 8 {
-    for y in top..min(top + 8, height) { draw(y, edit draft) }
-    part.add(draft.finish())
-  }
-
-  Sheet.join(Rect { left: 0, top: 0, width, height }, [part])
+  Sheet.build(Rect { left: 0, top: 0, width, height }, (first, end, edit part) => {
+    var draft = Draft(width)
+    for top in 8 * first..8 * end by 8 {
+      for y in top..min(top + 8, height) { draw(y, edit draft) }
+      draft.move_to(edit part)
+    }
+  })
 }
 
 data Print { stamp: Int, area: Rect }
@@ -42,8 +42,8 @@ pub fn Marks.print(edit self, stamp: Int, left: Size, top: Size) {
 }
 
 pub fn Marks.to_sheet(self) -> Sheet {
-  Sheet.build(@canvas, (first, end) => {
-    var part = Part(), draft = Draft(@canvas.width)
+  Sheet.build(@canvas, (first, end, edit part) => {
+    var draft = Draft(@canvas.width)
     for top in 8 * first..8 * end by 8 {
       for print in @prints[sheet.part_of_row(top)] {
         if top - print.area.height < print.area.top < top + 8 {
@@ -51,10 +51,8 @@ pub fn Marks.to_sheet(self) -> Sheet {
         }
       }
 
-      part.add(draft.finish())
+      draft.move_to(edit part)
     }
-
-    part
   })
 }
 

@@ -19,7 +19,7 @@ pub fn count(moving: Sheet, fixed: Sheet, offsets: [Offset], wanted: Size) -> Li
   require wanted > 0
 
   clusters = clusters_of(offsets)
-  stripes = scattered_stripes(moving.bands.size)
+  stripes = scattered_stripes(moving.band_count())
   var tallies = List.filled(offsets.size, Tally { goal: stripes.size.ceil_div(8) })
   while tallies.any(tally => tally.done < tally.goal) {
     advance(moving, fixed, clusters, stripes, edit tallies)

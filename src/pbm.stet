@@ -1,8 +1,8 @@
 // Reads Netpbm's one-bit format, in both its raw (P4) and plain (P1) forms. A 1 is ink.
-import parallel
-import ./band { Cutter }
+import ./band { Part }
+import ./draft { Cutter }
 import ./rect { Rect }
-import ./sheet { Part, Sheet }
+import ./sheet { Sheet }
 
 pub table Damaged | message: Str {
   not_pbm         | "it isn't a one-bit PBM picture (P1 or P4)"
@@ -16,10 +16,7 @@ const whitespace = ascii_set_where(c => c is ' ' | '\t'..='\r')
 const line_ends = ascii_set("\r\n")
 const digits = ascii_set("0123456789")
 
-// One core decodes this many rows at a time.
-const part_height = 256
-
-// It fetches about this many bytes of them at once, which stay in its cache.
+// A core fetches about this many bytes of pixels at once, which stay in its cache.
 const fetch_size = 100_000
 
 // The pixels begin at `start` in the file.
@@ -88,32 +85,34 @@ pub fn check_ending(rest: [u8]) {
 
 pub fn Header.bounds(self) -> Rect { Rect { left: 0, top: 0, width: @width, height: @height } }
 
-pub fn Header.part_count(self) -> Size { @height.ceil_div(part_height) }
-
-// `fetch` fills a buffer with raw pixels, from a position that's counted from the first of them.
-pub fn Header.decode_part<E>(self, number: Int, fetch: fn(Int, edit [u8]) fails E) -> Part {
+// Adds the bands `first..end` to a part. `fetch` fills a buffer with raw pixels, from a position
+// that's counted from the first of them.
+pub fn Header.decode_bands<E>(
+  self,
+  first: Size,
+  end: Size,
+  edit part: Part,
+  fetch: fn(Int, edit [u8]) fails E,
+) {
   row_size = @width.ceil_div(8)
-  (top, bottom) = (number * part_height, min((number + 1) * part_height, @height))
+  (top, bottom) = (8 * first, min(8 * end, @height))
   step = min(fetch_size.ceil_div(row_size), bottom - top).round_up(8)
 
-  var buffer = List.filled(step * row_size + band.slack, u8(0))
-  var cutter = Cutter(@width), part = Part()
-  for first in top..bottom by step {
-    rows = min(step, bottom - first)
-    fetch(first * row_size, edit buffer[..rows * row_size])
+  var buffer = List.filled(step * row_size + draft.slack, u8(0)), cutter = Cutter(@width)
+  for start in top..bottom by step {
+    rows = min(step, bottom - start)
+    fetch(start * row_size, edit buffer[..rows * row_size])
     buffer[rows * row_size..rows.round_up(8) * row_size].fill(0)
-    for y in 0..rows by 8 { part.add(cutter.cut(buffer[y * row_size..])) }
+    for y in 0..rows by 8 { cutter.cut(buffer[y * row_size..], edit part) }
   }
-
-  part
 }
 
 fn Header.decode_rows(self, raster: [u8]) -> Sheet {
-  parts = parallel.filled_by(@part_count(), number => {
-    @decode_part(number, (at, edit buffer) => buffer.copy_from(raster[at..at + buffer.size]))
+  Sheet.build(@bounds(), (first, end, edit part) => {
+    @decode_bands(first, end, edit part, (at, edit buffer) => {
+      buffer.copy_from(raster[at..at + buffer.size])
+    })
   })
-
-  Sheet.join(@bounds(), parts)
 }
 
 // Turns plain pixels into raw ones.

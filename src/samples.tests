@@ -1,9 +1,9 @@
 // Pictures for the other tests.
 import random
-import ./band { Cutter }
+import ./draft { Cutter }
 import ./changes
 import ./clouds
-import ./sheet { Part, Sheet }
+import ./sheet { Sheet }
 import ./tile
 import ./bitmap { Bitmap }
 import ./rect { Offset, Rect }
@@ -82,20 +82,20 @@ pub fn scattered(seed: u32) -> Bitmap {
 
 // Cuts a picture into tiles.
 pub fn tiled(picture: Bitmap) -> Sheet {
-  var cutter = Cutter(picture.width), part = Part()
-  for top in 0..picture.height by 8 {
-    var rows = List<u8>()
-    for y in top..min(top + 8, picture.height) {
-      bytes = picture.row(y).flat_map(word => word.be_bytes().list())
-      rows.extend(bytes[..picture.width.ceil_div(8)])
+  Sheet.build(picture.bounds(), (first, end, edit part) => {
+    var cutter = Cutter(picture.width)
+    for top in 8 * first..8 * end by 8 {
+      var rows = List<u8>()
+      for y in top..min(top + 8, picture.height) {
+        bytes = picture.row(y).flat_map(word => word.be_bytes().list())
+        rows.extend(bytes[..picture.width.ceil_div(8)])
+      }
+
+      rows.grow_to(8 * picture.width.ceil_div(8), 0)
+      rows.grow_by(draft.slack, 0xff)
+      cutter.cut(rows, edit part)
     }
-
-    rows.grow_to(8 * picture.width.ceil_div(8), 0)
-    rows.grow_by(band.slack, 0xff)
-    part.add(cutter.cut(rows))
-  }
-
-  Sheet.join(picture.bounds(), [part])
+  })
 }
 
 // Lists a sheet's ink, in reading order. It panics at a blank tile, which a sheet never keeps.

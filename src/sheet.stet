@@ -1,54 +1,49 @@
 // One-bit pictures that are mostly blank, such as drawings. Only the tiles with ink take memory or
 // time. A sheet lies somewhere on endless blank paper, and positions are on that paper.
 import parallel
-import ./band { Band, Draft }
+import ./band { Band, Part }
+import ./draft { Draft }
 import ./rect { Rect }
 import ./tile
 
 // The first tile's corner is the corner of `bounds`, and there's no ink outside them.
-pub type Sheet { pub readonly bounds: Rect, pub readonly bands: List<Band>, pub readonly ink: Int }
+pub type Sheet { pub readonly bounds: Rect, parts: List<Part>, pub readonly ink: Int }
 
-// Some bands in a row, which one core made.
-pub type Part { bands: List<Band> = [], ink: Int = 0 }
-
-pub fn Part.new() -> Part { Part {} }
-
-pub fn Part.add(edit self, take band: Band) {
-  @ink += band.count()
-  @bands.push(band)
-}
-
-pub fn Sheet.join(bounds: Rect, take parts: List<Part>) -> Sheet {
-  var bands = List<Band>(), ink = 0
-  bands.reserve_exact(bounds.height.ceil_div(tile.side))
-  for part in take parts {
-    ink += part.ink
-    bands.append(take part.bands)
-  }
-
-  Sheet { bounds, bands, ink }
-}
-
-// One core works on this many bands at a time.
+// Every part but the last has this many bands. One core makes each.
 const bands_per_part = 32
 
 pub fn part_count(height: Size) -> Size { height.ceil_div(tile.side * bands_per_part) }
 
 pub fn part_of_row(y: Size) -> Size { y / (tile.side * bands_per_part) }
 
-// Returns a part's first band, and the one after its last.
-pub fn bands_of_part(number: Size, height: Size) -> (Size, Size) {
-  (number * bands_per_part, min((number + 1) * bands_per_part, height.ceil_div(tile.side)))
+// A finished part, and how much ink it has.
+pub type Share { part: Part, ink: Int }
+
+// Makes one part of a sheet. `fill` adds the bands from the first number up to the second.
+pub fn make_share<E>(bounds: Rect, number: Size, fill: fn(Size, Size, edit Part) fails E) -> Share {
+  first = number * bands_per_part
+  var part = Part(bounds.width)
+  fill(first, min(first + bands_per_part, bounds.height.ceil_div(tile.side)), edit part)
+  part.close()
+  Share { ink: band.count_ink(part.tiles), part }
 }
 
-// Builds a sheet on all cores. `make` gets the bands that each part is to have.
-pub fn Sheet.build(bounds: Rect, make: pure fn(Size, Size) -> Part) -> Sheet {
-  parts = parallel.filled_by(part_count(bounds.height), number => {
-    (first, end) = bands_of_part(number, bounds.height)
-    make(first, end)
-  })
+pub fn Sheet.join(bounds: Rect, take shares: List<Share>) -> Sheet {
+  var sheet = Sheet { bounds, parts: [], ink: shares.sum(share => share.ink) }
+  for share in take shares { sheet.parts.push(take share.part) }
+  sheet
+}
 
-  Sheet.join(bounds, parts)
+// Builds a sheet on all cores.
+pub fn Sheet.build(bounds: Rect, fill: pure fn(Size, Size, edit Part)) -> Sheet {
+  shares = parallel.filled_by(part_count(bounds.height), number => make_share(bounds, number, fill))
+  Sheet.join(bounds, shares)
+}
+
+pub fn Sheet.band_count(self) -> Size { @bounds.height.ceil_div(tile.side) }
+
+pub inline fn Sheet.band(self, index: Size) -> Band {
+  @parts[index / bands_per_part].band(index % bands_per_part)
 }
 
 pub fn Sheet.moved(take self, right: Int, down: Int) -> Sheet {
@@ -61,9 +56,9 @@ pub fn Sheet.moved(take self, right: Int, down: Int) -> Sheet {
 // tiles just beyond each end, so that nothing has to be clipped.
 pub inline fn Sheet.paint(self, left: Int, top: Int, count: Size, add: fn(Size, u64)) {
   (upper, shift) = ((top - @bounds.top).floor_div(8), (top - @bounds.top).floor_mod(8))
-  for index in max(upper, 0)..min(upper + 1 + Int(shift > 0), @bands.size) {
+  for index in max(upper, 0)..min(upper + 1 + Int(shift > 0), @band_count()) {
     rows = if index == upper { tile.rows_from(shift) } else { ~tile.rows_from(shift) }
-    @bands[index].each_shifted(left - @bounds.left, count, (column, spilled, kept) => {
+    @band(index).each_shifted(left - @bounds.left, count, (column, spilled, kept) => {
       add(column, (spilled & rows).rotate_right(8 * shift))
       add(column + 1, (kept & rows).rotate_right(8 * shift))
     })
@@ -74,8 +69,8 @@ pub inline fn Sheet.paint(self, left: Int, top: Int, count: Size, add: fn(Size, 
 pub inline fn Sheet.each_tile(self, area: Rect, visit: fn(Int, Int, u64)) {
   own = area.moved(-@bounds.left, -@bounds.top)
   (from, to) = (own.left.floor_div(8), own.right().ceil_div(8))
-  for index in max(own.top.floor_div(8), 0)..min(own.bottom().ceil_div(8), @bands.size) {
-    @bands[index].each_tile(from, to, (column, pixels) => {
+  for index in max(own.top.floor_div(8), 0)..min(own.bottom().ceil_div(8), @band_count()) {
+    @band(index).each_tile(from, to, (column, pixels) => {
       visit(@bounds.left + 8 * column, @bounds.top + 8 * index, pixels)
     })
   }
@@ -97,37 +92,58 @@ pub simd fn Sheet.count_in(self, area: Rect) -> Int {
 // replaces were.
 pub fn Sheet.halved(self, quorum: tile.Quorum) -> Sheet {
   bounds = Rect { ..@bounds, width: @bounds.width.ceil_div(2), height: @bounds.height.ceil_div(2) }
-  Sheet.build(bounds, (first, end) => {
-    var part = Part(), draft = Draft(bounds.width), quarters = List<u64>()
-    for index in first..end {
-      for i, band in @bands.chunk_up_to(index, 2) {
-        add_halved(band, quorum, i == 1, edit quarters, edit draft)
-      }
-
-      part.add(draft.finish())
+  Sheet.build(bounds, (first, end, edit part) => {
+    var draft = Draft(bounds.width), quarters = List<u32>()
+    for index in 2 * first..min(2 * end, @band_count()) {
+      source = @band(index)
+      if index % bands_per_part == 0 { shrink_tiles(source.part, quorum, edit quarters) }
+      add_quarters(source, quarters, index % 2 == 1, edit draft)
+      if index % 2 == 1 or index + 1 == @band_count() { draft.move_to(edit part) }
     }
-
-    part
   })
 }
 
-// Shrinks a band into the upper or lower half of a draft. `quarters` is only scratch space.
-simd fn add_halved(
-  band: Band,
-  quorum: tile.Quorum,
-  is_lower: Bool,
-  edit quarters: List<u64>,
-  edit draft: Draft,
-) {
-  band.each_lap(0, Size.largest(), (base, columns, tiles) => {
-    quarters.grow_to(tiles.size, 0)
-    edit shrunk = quarters[..tiles.size]
-    drop = if is_lower { 32 } else { 0 }
-    for i in 0..tiles.size {
-      shrunk[i] = tile.halved(tiles[i], quorum) <<% (u64(drop) + 4 * (~u64(columns[i]) & 1))
+// Halves each of a part's tiles, into the left or right of four rows, as its column says.
+simd fn shrink_tiles(part: Part, quorum: tile.Quorum, edit quarters: List<u32>) {
+  quarters.grow_to(part.tiles.size, 0)
+
+  // Any drawing has a quorum of one, so that gets its own copy of the loop.
+  if quorum == 1 {
+    shrink_each(part.tiles, part.columns, 1, edit quarters[..part.tiles.size])
+  } else {
+    shrink_each(part.tiles, part.columns, quorum, edit quarters[..part.tiles.size])
+  }
+}
+
+inline fn shrink_each(tiles: [u64], columns: [u16], quorum: tile.Quorum, edit quarters: [u32]) {
+  require columns.size == tiles.size, quarters.size == tiles.size
+
+  var at: Size = 0
+  while at + 16 <= tiles.size {
+    var shrunk = [u32(0); 16]
+    for k in 0..16 {
+      shrunk[k] = quarter_of(tiles[at + k], columns[at + k], quorum)
     }
 
-    for i, column in columns { draft.add(base / 2 + column / 2, shrunk[i]) }
+    for k in 0..16 { quarters[at + k] = shrunk[k] }
+    at += 16
+  }
+
+  for i in at..tiles.size { quarters[i] = quarter_of(tiles[i], columns[i], quorum) }
+}
+
+inline fn quarter_of(pixels: u64, column: u16, quorum: tile.Quorum) -> u32 {
+  quarter = u32.wrap(tile.halved(pixels, quorum))
+  if column & 1 == 0 { quarter <<% 4 } else { quarter }
+}
+
+simd fn add_quarters(source: Band, quarters: [u32], is_lower: Bool, edit draft: Draft) {
+  drop = if is_lower { 32 } else { 0 }
+  source.each_lap(0, Size.largest(), (base, start, end) => {
+    shrunk = quarters[start..end]
+    for i, column in source.part.columns[start..end] {
+      draft.add((base + column) / 2, u64(shrunk[i]) << drop)
+    }
   })
 }
 
@@ -136,9 +152,12 @@ pub fn Sheet.comes_before(self, other: Sheet) -> Bool {
   if @bounds.width != other.bounds.width { return @bounds.width < other.bounds.width }
   if @bounds.height != other.bounds.height { return @bounds.height < other.bounds.height }
 
-  for index, band in @bands {
-    if band != other.bands[index] {
-      return rows_of(band, @bounds.width) < rows_of(other.bands[index], @bounds.width)
+  for number, part in @parts {
+    if part == other.parts[number] { continue }
+    for index in number * bands_per_part..@band_count() {
+      rows = rows_of(@band(index), @bounds.width)
+      other_rows = rows_of(other.band(index), @bounds.width)
+      if rows != other_rows { return rows < other_rows }
     }
   }
 
@@ -146,10 +165,10 @@ pub fn Sheet.comes_before(self, other: Sheet) -> Bool {
 }
 
 // Returns a band's eight rows, one after another.
-fn rows_of(band: Band, width: Size) -> List<u8> {
+fn rows_of(source: Band, width: Size) -> List<u8> {
   row_size = width.ceil_div(8)
   var rows = List.filled(8 * row_size, u8(0))
-  band.each_tile(0, row_size, (column, pixels) => {
+  source.each_tile(0, row_size, (column, pixels) => {
     for y, byte in pixels.le_bytes() { rows[y * row_size + column] = byte }
   })
 

@@ -43,7 +43,9 @@ pub fn each_batch(
   var batch = Batch {}, pairs: Pairs = [[0; 2 * batch_size]; 3]
   for index in first..end {
     spread(other, index + top.floor_div(8) + 2, left, edit lower)
-    sheet.bands[index].each_lap(0, columns, (base, lap_columns, tiles) => {
+    source = sheet.band(index)
+    source.each_lap(0, columns, (base, start, stop) => {
+      (lap_columns, tiles) = (source.part.columns[start..stop], source.part.tiles[start..stop])
       var done = 0
       while done < tiles.size {
         count = min(tiles.size - done, batch_size - batch.size)
@@ -74,8 +76,8 @@ pub fn each_batch(
 
 // Gives each tile of a band its place in a blank row, whose second tile starts at `left`.
 simd fn spread(sheet: Sheet, index: Int, left: Int, edit row: [u64]) {
-  band = sheet.bands.get(index) else return
-  band.each_shifted(left, row.size - 2, (column, spilled, kept) => {
+  if not 0 <= index < sheet.band_count() { return }
+  sheet.band(index).each_shifted(left, row.size - 2, (column, spilled, kept) => {
     row[column + 1] = kept
     row[column] |= spilled
   })
@@ -83,8 +85,9 @@ simd fn spread(sheet: Sheet, index: Int, left: Int, edit row: [u64]) {
 
 // Undoes `spread`, which is quicker than clearing the whole row.
 fn erase(sheet: Sheet, index: Int, left: Int, edit row: [u64]) {
-  band = sheet.bands.get(index) else return
-  band.each_shifted(left, row.size - 2, (column, _, _) => row[column..column + 2].fill(0))
+  if not 0 <= index < sheet.band_count() { return }
+  sheet.band(index)
+    .each_shifted(left, row.size - 2, (column, _, _) => row[column..column + 2].fill(0))
 }
 
 simd fn copy_pairs(

@@ -1,0 +1,77 @@
+// The two ways to make a band: by drawing on it, or by cutting it from rows of pixels.
+import masks
+import ./band { Group, Part }
+import ./tile
+
+// A band in which every tile has its place, to draw on.
+pub type Draft { groups: List<Group>, inked: List<u64> }
+
+pub fn Draft.new(width: Size) -> Draft {
+  count = width.ceil_div(64 * tile.side)
+  Draft { groups: List.filled(count, [u64(0); 64]), inked: List.filled(count, u64(0)) }
+}
+
+pub inline fn Draft.add(edit self, column: Size, pixels: u64) {
+  @groups[column / 64][column % 64] |= pixels
+}
+
+// Inks or clears the pixels `left..right` in one of the band's rows.
+pub fn Draft.set_span(edit self, row: Int, left: Size, right: Size, is_ink: Bool) {
+  for column in left / 8..right.ceil_div(8) {
+    span = tile.columns(left - 8 * column, right - 8 * column) & tile.rows(row, row + 1)
+    edit pixels = @groups[column / 64][column % 64]
+    pixels = if is_ink { pixels | span } else { pixels & ~span }
+  }
+}
+
+// Adds what was drawn to a part, and leaves the draft blank.
+pub simd fn Draft.move_to(edit self, edit part: Part) {
+  for i, group in @groups { @inked[i] = masks.bitmask_x64(k => group[k] != 0) }
+  part.add_groups(@groups, @inked)
+  for i, mask in @inked {
+    if mask != 0 { @groups[i] = [u64(0); 64] }
+  }
+}
+
+// Turns rows of bytes, with eight pixels to a byte, into bands.
+pub type Cutter { width: Size, groups: List<Group>, inked: List<u64> }
+
+// A cutter looks at this many bytes past its last row, and ignores what they hold.
+pub const slack = 64
+
+pub fn Cutter.new(width: Size) -> Cutter {
+  count = width.ceil_div(64 * tile.side)
+  Cutter { width, groups: List.filled(count, [u64(0); 64]), inked: List.filled(count, u64(0)) }
+}
+
+// `rows` starts with eight rows, each a whole number of bytes. Bits past the width aren't ink.
+pub fn Cutter.cut(edit self, rows: [u8], edit part: Part) {
+  row_size = @width.ceil_div(8)
+  gather_tiles(rows, row_size, edit @groups, edit @inked)
+
+  (group, k) = ((row_size - 1) / 64, (row_size - 1) % 64)
+  @groups[group][k] &= tile.columns(0, @width - 8 * (row_size - 1))
+  @inked[group] &= (u64(1) << k) - 1
+  @inked[group] |= u64(@groups[group][k] != 0) << k
+  part.add_groups(@groups, @inked)
+}
+
+simd fn gather_tiles(rows: [u8], row_size: Size, edit groups: [Group], edit inked: [u64]) {
+  require inked.size == groups.size, 7 * row_size + 64 * groups.size <= rows.size
+
+  for i in 0..groups.size {
+    var bytes = [[u8(0); 64]; 8], any_row = [u8(0); 64]
+    for y in 0..8 {
+      for k in 0..64 { bytes[y][k] = rows[y * row_size + 64 * i + k] }
+      for k in 0..64 { any_row[k] |= bytes[y][k] }
+    }
+
+    inked[i] = masks.bitmask_x64(k => any_row[k] != 0)
+    if inked[i] == 0 and i + 1 < groups.size { continue }
+    for k in 0..64 {
+      var pixels = u64(0)
+      for y in 0..8 { pixels |= u64(bytes[y][k]) << (8 * y) }
+      groups[i][k] = pixels
+    }
+  }
+}
