@@ -65,7 +65,7 @@ fn Overlay.strip_top(self, y: Int) -> Int { y - (y - @comparison.after.bounds.to
 
 pub fn Overlay.png_piece(self, area: Rect) -> png.Piece {
   var easel = Easel(area.width), strip = Strip()
-  png.piece(area.width, area.height, (edit writer) => {
+  png.piece(area.width, area.height, (edit writer, edit sums) => {
     for top in @strip_top(area.top)..area.bottom() by 8 {
       easel.paint(@comparison.before, area.left, top, :old_ink)
       easel.paint(@comparison.after, area.left, top, :new_ink)
@@ -74,9 +74,9 @@ pub fn Overlay.png_piece(self, area: Rect) -> png.Piece {
       easel.paint(@marks, area.left, top, :marks)
       easel.move_to(edit strip)
 
-      strip.write(max(area.top - top, 0), min(area.bottom() - top, 8), edit writer, row => {
-        png.row_start(area.width, top + row - area.top)
-      })
+      (first, end) = (max(area.top - top, 0), min(area.bottom() - top, 8))
+      start = png.row_start(area.width, top + first - area.top)
+      strip.write(first, end, start, png.row_size(area.width), edit writer, edit sums)
     }
   })
 }
@@ -88,18 +88,14 @@ type Layer = old_ink | new_ink | changed | marks
 type Easel { width: Size, tiles: List<[u64; 4]>, touched: List<u8> }
 
 fn Easel.new(width: Size) -> Easel {
-  count = width.ceil_div(8) + 2
-  Easel {
-    width,
-    tiles: List.filled(count, [u64(0); 4]),
-    touched: List.filled(count.round_up(64), u8(0)),
-  }
+  count = (width.ceil_div(8) + 2).round_up(64)
+  Easel { width, tiles: List.filled(count, [u64(0); 4]), touched: List.filled(count, u8(0)) }
 }
 
 simd fn Easel.paint(edit self, sheet: Sheet, left: Int, top: Int, layer: Layer) {
   edit tiles = @tiles[..]
   edit touched = @touched[..tiles.size]
-  sheet.paint(left, top, tiles.size - 2, (number, pixels) => {
+  sheet.paint(left, top, @width.ceil_div(8), (number, pixels) => {
     tiles[number][Int(layer)] |= pixels
     touched[number] = 1
   })
@@ -107,7 +103,7 @@ simd fn Easel.paint(edit self, sheet: Sheet, left: Int, top: Int, layer: Layer) 
 
 // Hands over the tiles that were painted, and leaves the easel blank.
 simd fn Easel.move_to(edit self, edit strip: Strip) {
-  last = @tiles.size - 2
+  last = @width.ceil_div(8)
   for edit pixels in @tiles[last] { pixels &= tile.columns(0, @width - 8 * (last - 1)) }
   for outside in [0, last + 1] {
     @tiles[outside] = [0; 4]
@@ -116,14 +112,18 @@ simd fn Easel.move_to(edit self, edit strip: Strip) {
 
   for first in 0..@touched.size by 64 {
     edit touched = @touched[first..first + 64]
-    var left = masks.bitmask_x64(k => touched[k] != 0)
+    mask = masks.bitmask_x64(k => touched[k] != 0)
+    if mask == 0 { continue }
     touched.fill(0)
-    while left != 0 {
-      number = first + masks.first_set_bit(left)
-      [old_ink, new_ink, changed, marks] = replace(edit @tiles[number], [0; 4])
-      strip.add(number - 1, old_ink, new_ink, accent_bits(old_ink | new_ink, changed, marks))
-      left = masks.clear_first_set_bit(left)
-    }
+
+    edit tiles = @tiles[first..first + 64]
+    strip.add_each(mask, first - 1, k => {
+      edit layers = tiles[k]
+      (old_ink, new_ink) = (layers[Int(Layer.old_ink)], layers[Int(Layer.new_ink)])
+      accents = accent_bits(old_ink | new_ink, layers[Int(Layer.changed)], layers[Int(Layer.marks)])
+      layers = [0; 4]
+      (old_ink, new_ink, accents)
+    })
   }
 }
 

@@ -1,7 +1,7 @@
 // Writes PNG pictures of up to 16 colors. A file is its start, a piece for each band of rows, and
 // its end. The pieces can be made on separate cores, and saved one by one.
 import crc
-import ./zlib { Checksum, Writer }
+import ./zlib { Checksum, Sums, Writer }
 
 pub data Color { red: u8, green: u8, blue: u8 }
 
@@ -22,22 +22,26 @@ pub fn start(width: Size, height: Size, palette: [Color]) -> List<u8> {
   file
 }
 
-// Returns where a row's palette indexes start in its piece. They go two to a byte, with the left
-// one in the high half. Each row follows a zero, which says that it has no filter. A scan's edges
-// are ragged, so the row above would predict little.
-pub fn row_start(width: Size, row: Size) -> zlib.Position { row * (1 + width.ceil_div(2)) + 1 }
+// A row's palette indexes go two to a byte, with the left one in the high half. They follow a zero,
+// which says that there's no filter. A scan's edges are ragged, so the row above would predict
+// little.
+pub fn row_size(width: Size) -> Size { 1 + width.ceil_div(2) }
+
+// Returns where a row's palette indexes start in its piece.
+pub fn row_start(width: Size, row: Size) -> zlib.Position { row * row_size(width) + 1 }
 
 pub data Piece { bytes: List<u8>, checksum: Checksum }
 
-// `paint` writes the bytes of `height` rows that aren't zero.
-pub fn piece(width: Size, height: Size, paint: fn(edit Writer)) -> Piece {
-  var writer = Writer.append_to(concat(["size", "IDAT"]))
-  paint(edit writer)
+// `paint` writes the bytes of `height` rows that aren't zero, and adds them to the sums.
+pub fn piece(width: Size, height: Size, paint: fn(edit Writer, edit Sums)) -> Piece {
+  var writer = Writer.append_to(concat(["size", "IDAT"])), sums = Sums()
+  paint(edit writer, edit sums)
 
-  var (bytes, checksum) = writer.finish(row_start(width, height) - 1)
+  size = height * row_size(width)
+  var bytes = writer.finish(size)
   bytes.store_be32(0, u32(bytes.size - 8))
   bytes.put_be32(crc.crc32(0, bytes[4..]))
-  Piece { bytes, checksum }
+  Piece { bytes, checksum: sums.checksum(size) }
 }
 
 // `checksum` has had each piece's appended to it.

@@ -8,13 +8,12 @@ test "a picture reads back, at odd widths and across bands" {
   var file = start(width, height, palette), checksum = Checksum()
   for top in 0..height by 64 {
     rows = min(64, height - top)
-    band = piece(width, rows, (edit writer) => {
+    band = piece(width, rows, (edit writer, edit sums) => {
       for y in top..top + rows {
         for i in 0..width.ceil_div(2) {
-          writer.put_byte(
-            row_start(width, y - top) + i,
-            16 * color_at(2 * i, y) + color_at(2 * i + 1, y),
-          )
+          byte = 16 * color_at(2 * i, y) + color_at(2 * i + 1, y)
+          writer.put_byte(row_start(width, y - top) + i, byte)
+          sums.add(row_start(width, y - top) + i, byte, 0)
         }
       }
     })

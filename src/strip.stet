@@ -3,12 +3,14 @@
 // A pixel's palette index has a bit from each of three planes: old ink, new ink and accents. One
 // row of a tile makes four bytes of the picture, and a table has the code for nearly all of those.
 import masks { Lane64 }
-import ./zlib { Phrase, Position, Writer }
+import ./zlib { Phrase, Position, Sums, Writer }
 
 // A row with no accents is found by its old and new ink. The table goes on with the rows whose
 // pixels all have accents and the same paint, which are found by their accents.
 const accented_keys = 1 << 16
 const key_count = accented_keys + 3 * 256
+
+type Key = u32 where it < key_count
 
 const phrases = List.filled_by(key_count, key => {
   (low, high) = (u8.wrap(key), u8.wrap(key >> 8))
@@ -35,11 +37,11 @@ type Plane = [u8; 8 + 512]
 // Up to 64 tiles. A mask has a bit for each of them, and there's one for each row.
 data Chunk {
   size: Int where 0 <= it <= 64 = 0,
-  columns: [u32; 64] = [0; 64],
+  offsets: [u32; 64] = [0; 64],  // Where each tile's four bytes are in a row.
   old_ink: Plane = [0; 520],
   new_ink: Plane = [0; 520],
   accents: Plane = [0; 520],
-  keys: [u32; 512] = [0; 512],
+  keys: [Key; 512] = [0; 512],
   painted: [u64; 8] = [0; 8],
   unlisted: [u64; 8] = [0; 8],  // The table doesn't have these.
   repeated: [u64; 8] = [0; 8],  // These have one paint all over, as does the tile just before.
@@ -50,17 +52,34 @@ pub type Strip { chunks: List<Chunk> = [], count: Size = 0 }
 
 pub fn Strip.new() -> Strip { Strip {} }
 
-// Adds tiles from left to right. `next` fills a chunk by calling `add`, which says if it has room.
-pub inline fn Strip.add(edit self, column: Size, old_ink: u64, new_ink: u64, accents: u64) {
-  if @count == 0 or @chunks[@count - 1].size == 64 { @start_chunk() }
+// Adds a tile for each bit of a mask, whose lowest bit is for `first_column`. Tiles have to come
+// from left to right. `planes_of` gives a tile's old ink, new ink and accents, and may be blank.
+pub inline fn Strip.add_each(
+  edit self,
+  mask: u64,
+  first_column: Int,
+  planes_of: fn(Lane64) -> (u64, u64, u64),
+) {
+  require -1 <= first_column < 1 << 29
 
-  edit chunk = @chunks[@count - 1]
-  at = chunk.size
-  chunk.columns[at] = u32(column)
-  chunk.old_ink.store_le64(8 + 8 * at, old_ink)
-  chunk.new_ink.store_le64(8 + 8 * at, new_ink)
-  chunk.accents.store_le64(8 + 8 * at, accents)
-  chunk.size += Int(old_ink | new_ink | accents != 0)
+  var left = mask
+  while left != 0 {
+    if @count == 0 or @chunks[@count - 1].size == 64 { @start_chunk() }
+    edit chunk = @chunks[@count - 1]
+    var at: Int = chunk.size
+    while left != 0 and at < 64 {
+      k = masks.first_set_bit(left)
+      (old_ink, new_ink, accents) = planes_of(k)
+      chunk.offsets[at] = u32(4 * (first_column + k))
+      chunk.old_ink.store_le64(8 + 8 * at, old_ink)
+      chunk.new_ink.store_le64(8 + 8 * at, new_ink)
+      chunk.accents.store_le64(8 + 8 * at, accents)
+      at += Int(old_ink | new_ink | accents != 0)
+      left = masks.clear_first_set_bit(left)
+    }
+
+    chunk.size = at
+  }
 }
 
 fn Strip.start_chunk(edit self) {
@@ -69,20 +88,77 @@ fn Strip.start_chunk(edit self) {
   @count += 1
 }
 
-// Writes the rows `first..end`, and empties the strip. `start_of` gives each row's position.
+// Writes the rows `first..end`, and empties the strip. The first of them goes at `start`, and each
+// is `row_size` bytes after the one before.
 pub fn Strip.write(
   edit self,
   first: Int,
   end: Int,
+  start: Position,
+  row_size: Int,
   edit writer: Writer,
-  start_of: fn(Int) -> Position,
+  edit sums: Sums,
 ) {
-  for edit chunk in @chunks[..@count] { chunk.classify() }
+  require 0 <= first <= end <= 8
+
+  for edit chunk in @chunks[..@count] {
+    chunk.classify()
+    (row_sums, row_moments) = chunk.add_up()
+    var sum = 0, moment = 0
+    for row in first..end {
+      sum += row_sums[row]
+      moment += row_moments[row] + (row - first) * row_size * row_sums[row]
+    }
+
+    sums.add(start, sum, moment)
+  }
+
   for row in first..end {
-    write_row(@chunks[..@count], row, start_of(row), edit writer)
+    write_row(@chunks[..@count], row, start + (row - first) * row_size, edit writer)
   }
 
   @count = 0
+}
+
+// What four pixels of the lowest plane add to their two bytes, and to just the second.
+type Share = u8 where it <= 0x22
+
+const both_bytes: [Share; 16] = [0, 1, 16, 17, 1, 2, 17, 18, 16, 17, 32, 33, 17, 18, 33, 34]
+const second_byte: [Share; 16] = [0, 1, 16, 17, 0, 1, 16, 17, 0, 1, 16, 17, 0, 1, 16, 17]
+
+inline fn share_of(shares: [Share; 16], old_ink: u8, new_ink: u8, accents: u8) -> u8 {
+  shares[old_ink & 15] + 2 * shares[new_ink & 15] + 4 * shares[accents & 15]
+}
+
+// For each row, adds up its bytes, and each byte times its offset.
+simd fn Chunk.add_up(self) -> ([Int; 8], [Int; 8]) {
+  var sums = [u16(0); 512], moments = [u16(0); 512]
+  for group in 0..@size.ceil_div(8) {
+    var left = [u8(0); 64], right = [u8(0); 64], odd = [u8(0); 64]
+    at = 64 * group
+    for k in 0..64 {
+      (old_ink, new_ink, accents) =
+        (@old_ink[8 + at + k], @new_ink[8 + at + k], @accents[8 + at + k])
+      left[k] = share_of(both_bytes, old_ink >> 4, new_ink >> 4, accents >> 4)
+      right[k] = share_of(both_bytes, old_ink, new_ink, accents)
+      odd[k] = share_of(second_byte, old_ink >> 4, new_ink >> 4, accents >> 4)
+        + share_of(second_byte, old_ink, new_ink, accents)
+    }
+
+    for k in 0..64 { sums[at + k] = u16(left[k]) + right[k] }
+    for k in 0..64 { moments[at + k] = u16(odd[k]) + 2 * u16(right[k]) }
+  }
+
+  var row_sums = [0; 8], row_moments = [0; 8]
+  for i in 0..@size {
+    for row in 0..8 {
+      sum = sums[8 * i + row]
+      row_sums[row] += sum
+      row_moments[row] += Int(u64(sum) * u64(@offsets[i])) + moments[8 * i + row]
+    }
+  }
+
+  (row_sums, row_moments)
 }
 
 // Works out the keys and the masks.
@@ -111,7 +187,9 @@ simd fn Chunk.classify(edit self) {
   }
 
   in_use = if @size == 64 { u64.max_value() } else { (u64(1) << @size) - 1 }
-  adjacent = masks.bitmask_x64(k => k > 0 and @columns[k] == @columns[max(k - 1, 0)] +% 1)
+  var before = [u32(0); 65]
+  for k in 0..64 { before[k + 1] = @offsets[k] }
+  adjacent = masks.bitmask_x64(k => @offsets[k] -% before[k] == 4) & ~1
   for row in 0..8 {
     @painted[row] = masks.bitmask_x64(k => painted[k] & (1 << row) != 0) & in_use
     @unlisted[row] = masks.bitmask_x64(k => unlisted[k] & (1 << row) != 0)
@@ -119,9 +197,9 @@ simd fn Chunk.classify(edit self) {
   }
 }
 
-inline fn key_of(old_ink: u8, new_ink: u8, accents: u8) -> u32 {
+inline fn key_of(old_ink: u8, new_ink: u8, accents: u8) -> Key {
   low = if accents == 0 { old_ink } else { accents }
-  high = if accents == 0 { new_ink } else { min(old_ink, 1) | (min(new_ink, 1) << 1) }
+  high = if accents == 0 { new_ink } else if old_ink != 0 { 1 } else { 2 * min(new_ink, 1) }
   u32(low) | (u32(high) << 8) | (u32(min(accents, 1)) << 16)
 }
 
@@ -148,7 +226,8 @@ simd fn write_row(chunks: [Chunk], row: Int, start: Position, edit writer: Write
       before_stop = (stops -% 1) & ~stops
       writer.put_phrases(
         left & before_stop,
-        k => start + 4 * chunk.columns[k],
+        start,
+        chunk.offsets,
         k => phrases[chunk.keys[8 * k + row]],
       )
 
@@ -177,7 +256,7 @@ fn write_exception(chunk: Chunk, row: Int, k: Lane64, start: Position, edit writ
   }
 
   for i, byte in bytes {
-    if byte != 0 { writer.put_byte(start + 4 * chunk.columns[k] + i, byte) }
+    if byte != 0 { writer.put_byte(start + chunk.offsets[k] + i, byte) }
   }
 
   u64(1) << k

@@ -10,6 +10,7 @@ const start_stored_block = Code { bits: 0b000, size: 3 }
 
 // With up to seven bits waiting, this many more fit in a word.
 const longest_code = 56
+const room_for_phrases = 64 * longest_code / 8
 
 pub const header: [u8] = [0x78, 0x01]
 
@@ -36,30 +37,32 @@ pub fn Checksum.trailer(self) -> List<u8> {
   bytes
 }
 
-// Four bytes with their code worked out, apart from the zeros at either end. What's left starts at
-// `start`, and `moment` adds up each of its bytes times its distance from there.
-pub type Phrase { bits: u32, size: u8, start: u8, length: u8, sum: u16, moment: u16 }
+// Adds up bytes, and each byte times its position, which is all that a checksum depends on.
+pub type Sums { sum: Int = 0, moment: Int = 0 }
+
+pub fn Sums.new() -> Sums { Sums {} }
+
+// Adds some bytes whose positions, in `moment`, are counted from `origin`.
+pub fn Sums.add(edit self, origin: Position, sum: Int, moment: Int) {
+  @sum = (@sum + sum) % adler_modulus
+  @moment = (@moment + origin * sum + moment) % adler_modulus
+}
+
+pub fn Sums.checksum(self, size: Position) -> Checksum {
+  Checksum { size, sum: @sum, sum_of_sums: (size * @sum - @moment).floor_mod(adler_modulus) }
+}
+
+// Four bytes with their code worked out. It leaves out the zeros before `start` and from `end` on.
+pub type Phrase { bits: u32, size: u8, start: u8, end: u8 }
 
 // The bytes must be common enough for their codes to fit in 32 bits.
 pub fn Phrase.of(bytes: [u8; 4]) -> Phrase {
   start = bytes.find_where(byte => byte != 0) else 0
   end = (bytes.find_last_where(byte => byte != 0) else 0) + 1
-  var code = Code {}, sum = 0, moment = 0
-  for i, byte in bytes[start..end] {
-    code = code.then(huffman.literal(byte))
-    sum += byte
-    moment += i * byte
-  }
-
+  var code = Code {}
+  for byte in bytes[start..end] { code = code.then(huffman.literal(byte)) }
   if code.size > 32 { panic("a phrase's code is too long") }
-  Phrase {
-    bits: u32(code.bits),
-    size: u8(code.size),
-    start: u8(start),
-    length: u8(end - start),
-    sum: u16(sum),
-    moment: u16(moment),
-  }
+  Phrase { bits: u32(code.bits), size: u8(code.size), start: u8(start), end: u8(end) }
 }
 
 // The codes for short stretches of zeros.
@@ -92,107 +95,104 @@ inline fn each_repeat_code(byte: u8, count: Size, visit: fn(Code)) {
 }
 
 // Compresses one piece. Bytes have to be given in order, and any that are passed over are zeros.
+// The caller adds up their sums, since it can do that many bytes at a time.
 pub type Writer {
   output: List<u8>,
-  used: Size,     // The rest of `output` is room to write in.
-  waiting: Code,  // These bits don't yet make a whole byte.
+  used: Size,  // The rest of `output` is room to write in.
+  waiting_bits: u64,
+  waiting_count: BitCount,
   position: Position = 0,
-  sum: Int = 0,
-  moment: Int = 0,  // This adds up each byte times its position.
 }
+
+// How many bits are waiting to make a whole byte.
+type BitCount = Int where 0 <= it < 8
 
 // The piece will follow what's in `output`.
 pub fn Writer.append_to(take output: List<u8>) -> Writer {
   output.extend(huffman.block_start.bytes)
-  Writer { used: output.size, output, waiting: huffman.block_start.rest }
+  rest = huffman.block_start.rest
+  Writer { used: output.size, output, waiting_bits: rest.bits, waiting_count: rest.size }
 }
 
 pub fn Writer.put_byte(edit self, position: Position, byte: u8) {
   @skip_to(position)
   @put(huffman.literal(byte))
-  @tally(byte, 1)
+  @position += 1
 }
 
 // `byte` has to be the last one that was written.
-pub fn Writer.repeat(edit self, byte: u8, count: Size) {
+pub simd fn Writer.repeat(edit self, byte: u8, count: Size) {
   @make_room(count / longest_run + 16)
   each_repeat_code(byte, count, code => @put_in_room(code))
-  @tally(byte, count)
+  @position += count
 }
 
-// Writes a phrase for each bit of a mask. `position_of` says where its four bytes start.
+// Writes a phrase for each bit of a mask. Its four bytes start at its offset from `origin`.
 pub inline fn Writer.put_phrases(
   edit self,
   mask: u64,
-  position_of: fn(Lane64) -> Position,
+  origin: Position,
+  offsets: [u32; 64],
   phrase_of: fn(Lane64) -> Phrase,
 ) {
   var left = mask
   while left != 0 {
-    @make_room(64 * 8)
-    edit output = @output[..]
-    var used = @used, bits = @waiting.bits, count = @waiting.size, written = @position
-    var sum = 0, moment = 0, start = written
+    @make_room(room_for_phrases)
+    edit output = @output[@used..@used + room_for_phrases + 8]
+    var used: Size = 0, bits = @waiting_bits, count: BitCount = @waiting_count
+    var written = @position - origin
     while left != 0 {
       k = masks.first_set_bit(left)
       phrase = phrase_of(k)
-      start = position_of(k) + phrase.start
-      gap = start - written
+      gap = Int(offsets[k]) + phrase.start - written
       if not 0 <= gap < gap_count { break }
       size = Int(gaps.sizes[gap]) + phrase.size
       if size > longest_code { break }
 
       bits |= (gaps.bits[gap] | (u64(phrase.bits) <<% gaps.sizes[gap])) <<% count
-      count += size
+      total = count + size
       output.store_le64(used, bits)
-      used += count >> 3
-      bits >>= count & 56
-      count &= 7
-
-      written = start + phrase.length
-      sum += phrase.sum
-      moment += start * phrase.sum + phrase.moment
+      used += total >> 3
+      bits >>= total & 56
+      count = total & 7
+      written = Int(offsets[k]) + phrase.end
       left = masks.clear_first_set_bit(left)
     }
 
-    (@used, @waiting, @position) = (used, Code { bits, size: count }, written)
-    @add_to_sums(sum, moment)
-    if left != 0 { @skip_to(start) }
+    (@used, @waiting_bits, @waiting_count) = (@used + used, bits, count)
+    @position = origin + written
+
+    // A long gap is written by itself.
+    if left != 0 {
+      k = masks.first_set_bit(left)
+      @skip_to(origin + offsets[k] + phrase_of(k).start)
+    }
   }
 }
 
-// Returns the output, and the checksum of a piece that has `size` bytes in all.
-pub fn Writer.finish(take self, size: Position) -> (List<u8>, Checksum) {
+// Returns the output, for a piece that has `size` bytes in all.
+pub fn Writer.finish(take self, size: Position) -> List<u8> {
   @skip_to(size)
 
   // An empty stored block brings the piece to the end of a byte.
   @put(huffman.end_block.then(start_stored_block))
-  @output.truncate(@used + Int(@waiting.size > 0))
+  @output.truncate(@used + Int(@waiting_count > 0))
   @output.extend([0, 0, 0xff, 0xff])
-
-  sum_of_sums = (size * @sum - @moment).floor_mod(adler_modulus)
-  (take @output, Checksum { size, sum: @sum, sum_of_sums })
+  take @output
 }
 
-fn Writer.skip_to(edit self, position: Position) {
+simd fn Writer.skip_to(edit self, position: Position) {
   require position >= @position
 
-  if position == @position { return }
-  @put(huffman.literal(0))
-  count = position - @position - 1
-  @make_room(count / longest_run + 16)
-  each_repeat_code(0, count, code => @put_in_room(code))
-  @position = position
-}
-
-fn Writer.tally(edit self, byte: u8, count: Size) {
-  @add_to_sums(count * byte, (count * @position + count * (count - 1) / 2) * byte)
-  @position += count
-}
-
-inline fn Writer.add_to_sums(edit self, sum: Int, moment: Int) {
-  @sum = (@sum + sum) % adler_modulus
-  @moment = (@moment + moment) % adler_modulus
+  if position - @position < gap_count {
+    gap = position - @position
+    @put(Code { bits: gaps.bits[gap], size: gaps.sizes[gap] })
+    @position = position
+  } else {
+    @put(huffman.literal(0))
+    @position += 1
+    @repeat(0, position - @position)
+  }
 }
 
 // Makes room for this many bytes, and for the word that's stored along with the last of them.
@@ -200,14 +200,14 @@ inline fn Writer.make_room(edit self, size: Size) {
   if @output.size < @used + size + 8 { @output.grow_to(@used + size + 4096, 0) }
 }
 
-fn Writer.put(edit self, code: Code) {
+inline fn Writer.put(edit self, code: Code) {
   @make_room(8)
   @put_in_room(code)
 }
 
 inline fn Writer.put_in_room(edit self, code: Code) {
-  all = @waiting.then(code)
+  all = Code { bits: @waiting_bits, size: @waiting_count }.then(code)
   @output.store_le64(@used, all.bits)
   @used += all.size >> 3
-  @waiting = Code { bits: all.bits >> (all.size & 56), size: all.size & 7 }
+  (@waiting_bits, @waiting_count) = (all.bits >> (all.size & 56), all.size & 7)
 }

@@ -1,6 +1,12 @@
 import ./png_reader { inflate }
 
-fn compress(input: [u8]) -> (List<u8>, Checksum) {
+fn checksum_of(input: [u8]) -> Checksum {
+  var sums = Sums()
+  for position, byte in input { sums.add(position, byte, 0) }
+  sums.checksum(input.size)
+}
+
+fn compress(input: [u8]) -> List<u8> {
   var writer = Writer.append_to([]), at = 0
   for run in input.chunks_by(byte => byte) {
     if run[0] != 0 {
@@ -17,9 +23,8 @@ fn compress(input: [u8]) -> (List<u8>, Checksum) {
 fn stream_of(inputs: [List<u8>]) -> List<u8> {
   var stream = copy header, checksum = Checksum()
   for input in inputs {
-    (bytes, piece_checksum) = compress(input)
-    stream.extend(bytes)
-    checksum.append(piece_checksum)
+    stream.extend(compress(input))
+    checksum.append(checksum_of(input))
   }
 
   stream + checksum.trailer()
@@ -37,7 +42,7 @@ test "runs of every length" {
 }
 
 test "blank paper shrinks over a hundred times" {
-  expect compress(List.filled(100_000, u8(0))).0.size < 1000
+  expect compress(List.filled(100_000, u8(0))).size < 1000
 }
 
 test "phrases may be any distance apart" {
@@ -46,11 +51,12 @@ test "phrases may be any distance apart" {
     positions = List.filled_by(30, i => i * (4 + first_gap) + i * i / 2)
     var writer = Writer.append_to(copy header), input = List.filled(positions[29] + 9, u8(0))
     for at in positions { input[at..at + 4].copy_from(bytes) }
-    writer.put_phrases((1 << 30) - 1, k => positions[k], _ => Phrase.of(bytes))
+    var offsets = [u32(0); 64]
+    for i, at in positions { offsets[i] = u32(at) }
+    writer.put_phrases((1 << 30) - 1, 0, offsets, _ => Phrase.of(bytes))
 
-    (stream, piece_checksum) = writer.finish(input.size)
     var checksum = Checksum()
-    checksum.append(piece_checksum)
-    expect inflate(stream + checksum.trailer()) == input
+    checksum.append(checksum_of(input))
+    expect inflate(writer.finish(input.size) + checksum.trailer()) == input
   }
 }
