@@ -6,6 +6,9 @@ import ./tile
 // A tile's column is stored in 16 bits, which start again from 0 after each lap.
 const lap_size = 1 << 16
 
+// A sheet doesn't fit in a core's cache, so a loop asks for the tile that's this far ahead.
+pub const read_ahead = 192
+
 // The tiles are in reading order. `starts` has the index at which each lap of each band begins, and
 // then the number of tiles.
 pub type Part {
@@ -111,23 +114,49 @@ inline fn count_below(columns: [u16], limit: Int) -> Size {
   columns.partition_point(column => column < limit)
 }
 
-// Visits each tile in the columns `from..to`, with its column.
+// Visits each tile in the columns `from..to`, with its column counted from `from`.
 pub inline fn Band.each_tile(self, from: Int, to: Int, visit: fn(Int, u64)) {
   @each_lap(from, to, (base, start, end) => {
-    tiles = @part.tiles[start..end]
-    for i, column in @part.columns[start..end] { visit(base + column, tiles[i]) }
+    (tiles, columns) = (@part.tiles[start..end], @part.columns[start..end])
+    first = i32(base - from)
+    for i, column in columns {
+      tiles.prefetch(i + read_ahead)
+      columns.prefetch(i + read_ahead)
+      visit(Int(first) + column, tiles[i])
+    }
   })
 }
 
 // Moves the band's pixels left by `shift`, and visits the ones that land in the columns `0..count`.
 // Each of its tiles becomes the right part of one column and the left part of the next, so `visit`
 // gets the second's column, from 0 to `count`, and both parts. A part may be blank, or lie one
-// column out of the range.
-pub inline fn Band.each_shifted(self, shift: Int, count: Size, visit: fn(Size, u64, u64)) {
+// column out of the range. Each is also rotated up by `lift` rows, and then cut down to `rows`.
+pub inline fn Band.each_shifted(
+  self,
+  shift: Int,
+  count: Size,
+  lift: Int,
+  rows: u64,
+  visit: fn(Int, u64, u64),
+) {
   (skip, rest) = (shift.floor_div(8), shift.floor_mod(8))
-  spill_mask = tile.columns_from(tile.side - rest)
+  spilled = tile.columns_from(tile.side - rest) & rows
+  kept = ~spilled & rows
+  turn = (rest - 8 * lift).floor_mod(64)
   @each_tile(skip, skip + count + 1, (column, pixels) => {
-    turned = pixels.rotate_left(rest)
-    visit(column - skip, turned.rotate_right(8) & spill_mask, turned & ~spill_mask)
+    turned = pixels.rotate_left(turn)
+    visit(column, turned.rotate_right(8) & spilled, turned & kept)
+  })
+}
+
+// Starts to fetch the band's columns from memory.
+pub fn Band.prefetch_columns(self) {
+  for i in @starts[0]..@end() by 32 { @part.columns.prefetch(i) }
+}
+
+// Starts to fetch the tiles in the columns `from..to`.
+pub fn Band.prefetch_tiles(self, from: Int, to: Int) {
+  @each_lap(from, to, (_, start, end) => {
+    for i in start..end + 7 by 8 { @part.tiles.prefetch(i) }
   })
 }

@@ -64,6 +64,11 @@ pub fn Overlay.split(self, area: Rect) -> List<Rect> {
 fn Overlay.strip_top(self, y: Int) -> Int { y - (y - @comparison.after.bounds.top).floor_mod(8) }
 
 pub fn Overlay.png_piece(self, area: Rect) -> png.Piece {
+  if 4 * area.width < @bounds().width {
+    @comparison.before.prefetch(area)
+    @comparison.after.prefetch(area)
+  }
+
   var easel = Easel(area.width), strip = Strip()
   png.piece(area.width, area.height, (edit writer, edit sums) => {
     for top in @strip_top(area.top)..area.bottom() by 8 {

@@ -54,26 +54,45 @@ pub fn Sheet.moved(take self, right: Int, down: Int) -> Sheet {
 // Draws eight rows from `top` down on `count` tiles side by side, the first of which starts at
 // `left`. `add` gets a tile's number, from 1, and some of its pixels. It also gets some for the
 // tiles just beyond each end, so that nothing has to be clipped.
-pub inline fn Sheet.paint(self, left: Int, top: Int, count: Size, add: fn(Size, u64)) {
+pub inline fn Sheet.paint(self, left: Int, top: Int, count: Size, add: fn(Int, u64)) {
   (upper, shift) = ((top - @bounds.top).floor_div(8), (top - @bounds.top).floor_mod(8))
   for index in max(upper, 0)..min(upper + 1 + Int(shift > 0), @band_count()) {
-    rows = if index == upper { tile.rows_from(shift) } else { ~tile.rows_from(shift) }
-    @band(index).each_shifted(left - @bounds.left, count, (column, spilled, kept) => {
-      add(column, (spilled & rows).rotate_right(8 * shift))
-      add(column + 1, (kept & rows).rotate_right(8 * shift))
+    from_lower = tile.rows_from(tile.side - shift)
+    rows = if index == upper { ~from_lower } else { from_lower }
+    @band(index).each_shifted(left - @bounds.left, count, shift, rows, (column, spilled, kept) => {
+      add(column, spilled)
+      add(column + 1, kept)
     })
+  }
+}
+
+// Starts to fetch an area's tiles from memory. A narrow area has a few in each band, which would
+// otherwise be waited for one after another.
+pub fn Sheet.prefetch(self, area: Rect) {
+  block = @tiles_in(area)
+  for index in block.top..min(block.top + 4, block.bottom()) { @band(index).prefetch_columns() }
+  for index in block.top..block.bottom() {
+    if index + 4 < block.bottom() { @band(index + 4).prefetch_columns() }
+    @band(index).prefetch_tiles(block.left, block.right())
   }
 }
 
 // Visits the tiles that an area overlaps, with the position of each one's top left corner.
 pub inline fn Sheet.each_tile(self, area: Rect, visit: fn(Int, Int, u64)) {
-  own = area.moved(-@bounds.left, -@bounds.top)
-  (from, to) = (own.left.floor_div(8), own.right().ceil_div(8))
-  for index in max(own.top.floor_div(8), 0)..min(own.bottom().ceil_div(8), @band_count()) {
-    @band(index).each_tile(from, to, (column, pixels) => {
-      visit(@bounds.left + 8 * column, @bounds.top + 8 * index, pixels)
+  block = @tiles_in(area)
+  for index in block.top..block.bottom() {
+    @band(index).each_tile(block.left, block.right(), (i, pixels) => {
+      visit(@bounds.left + 8 * (block.left + i), @bounds.top + 8 * index, pixels)
     })
   }
+}
+
+// Returns the columns that an area overlaps, and those of the sheet's bands that it does.
+fn Sheet.tiles_in(self, area: Rect) -> Rect {
+  own = area.moved(-@bounds.left, -@bounds.top)
+  (left, top) = (own.left.floor_div(8), own.top.floor_div(8).clamp(0, @band_count()))
+  bottom = own.bottom().ceil_div(8).clamp(top, @band_count())
+  Rect { left, top, width: own.right().ceil_div(8) - left, height: bottom - top }
 }
 
 // Counts the ink in an area.
@@ -126,6 +145,8 @@ inline fn shrink_each(tiles: [u64], columns: [u16], quorum: tile.Quorum, edit qu
     }
 
     for k in 0..16 { quarters[at + k] = shrunk[k] }
+    for k in [0, 8] { tiles.prefetch(at + k + 2 * band.read_ahead) }
+    columns.prefetch(at + 2 * band.read_ahead)
     at += 16
   }
 

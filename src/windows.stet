@@ -51,7 +51,15 @@ pub fn each_batch(
         count = min(tiles.size - done, batch_size - batch.size)
         batch.tiles[batch.size..batch.size + count].copy_from(tiles[done..done + count])
         rows = (upper[base + 1..], middle[base + 1..], lower[base + 1..])
-        copy_pairs(lap_columns[done..done + count], rows.0, rows.1, rows.2, batch.size, edit pairs)
+        copy_pairs(
+          tiles[done..],
+          lap_columns[done..done + count],
+          rows.0,
+          rows.1,
+          rows.2,
+          batch.size,
+          edit pairs,
+        )
         batch.size += count
         done += count
         if batch.size == batch_size {
@@ -77,20 +85,27 @@ pub fn each_batch(
 // Gives each tile of a band its place in a blank row, whose second tile starts at `left`.
 simd fn spread(sheet: Sheet, index: Int, left: Int, edit row: [u64]) {
   if not 0 <= index < sheet.band_count() { return }
-  sheet.band(index).each_shifted(left, row.size - 2, (column, spilled, kept) => {
-    row[column + 1] = kept
-    row[column] |= spilled
-  })
+  sheet.band(index)
+    .each_shifted(left, row.size - 2, 0, u64.max_value(), (column, spilled, kept) => {
+      row[column + 1] = kept
+      row[column] |= spilled
+    })
 }
 
 // Undoes `spread`, which is quicker than clearing the whole row.
 fn erase(sheet: Sheet, index: Int, left: Int, edit row: [u64]) {
   if not 0 <= index < sheet.band_count() { return }
-  sheet.band(index)
-    .each_shifted(left, row.size - 2, (column, _, _) => row[column..column + 2].fill(0))
+  sheet.band(index).each_shifted(
+    left,
+    row.size - 2,
+    0,
+    u64.max_value(),
+    (column, _, _) => row[column..column + 2].fill(0),
+  )
 }
 
 simd fn copy_pairs(
+  tiles: [u64],
   columns: [u16],
   upper: [u64],
   middle: [u64],
@@ -101,6 +116,8 @@ simd fn copy_pairs(
   require middle.size == upper.size, lower.size == upper.size, start + columns.size <= batch_size
 
   for i, column in columns {
+    tiles.prefetch(i + 2 * batch_size)
+    columns.prefetch(i + 2 * batch_size)
     (from, to) = (Int(column), 2 * (start + i))
     pairs[0][to..to + 2].copy_from(upper[from..from + 2])
     pairs[1][to..to + 2].copy_from(middle[from..from + 2])
