@@ -96,16 +96,23 @@ pub fn Band.column_of(self, index: Int) -> Int {
   @starts[1..].count(start => start <= index) * lap_size + @part.columns[index]
 }
 
-// Visits the tiles in the columns `from..to`, a lap at a time. `visit` gets the lap's first column,
-// and the range of the tiles' indexes in the part.
-pub inline fn Band.each_lap(self, from: Int, to: Int, visit: fn(Int, Size, Size)) {
-  for lap in 0..@starts.size - 1 {
-    (base, lap_start, lap_end) = (lap * lap_size, @starts[lap], @starts[lap + 1])
-    if lap_start == lap_end { continue }
-    columns = @part.columns[lap_start..lap_end]
-    (start, end) = (count_below(columns, from - base), count_below(columns, to - base))
-    if start < end { visit(base, lap_start + start, lap_start + end) }
-  }
+pub fn Band.laps(self) -> Size { @starts.size - 1 }
+
+// Some tiles of one lap, from `start` in their part. A tile's column is `first` plus its number in
+// `columns`.
+pub data Span { start: Size, first: i32, columns: [u16], tiles: [u64] }
+
+// Returns a lap's tiles in the columns `from..to`, with their columns counted from `from`.
+pub inline fn Band.span(self, lap: Size, from: Int, to: Int) -> Span? {
+  (base, lap_start, lap_end) = (lap * lap_size, @starts[lap], @starts[lap + 1])
+  if lap_start == lap_end { return none }
+
+  columns = @part.columns[lap_start..lap_end]
+  (start, end) = (count_below(columns, from - base), count_below(columns, to - base))
+  if start >= end { return none }
+
+  tiles = @part.tiles[lap_start + start..lap_start + end]
+  Span { start: lap_start + start, first: i32(base - from), columns: columns[start..end], tiles }
 }
 
 inline fn count_below(columns: [u16], limit: Int) -> Size {
@@ -114,49 +121,27 @@ inline fn count_below(columns: [u16], limit: Int) -> Size {
   columns.partition_point(column => column < limit)
 }
 
-// Visits each tile in the columns `from..to`, with its column counted from `from`.
-pub inline fn Band.each_tile(self, from: Int, to: Int, visit: fn(Int, u64)) {
-  @each_lap(from, to, (base, start, end) => {
-    (tiles, columns) = (@part.tiles[start..end], @part.columns[start..end])
-    first = i32(base - from)
-    for i, column in columns {
-      tiles.prefetch(i + read_ahead)
-      columns.prefetch(i + read_ahead)
-      visit(Int(first) + column, tiles[i])
-    }
-  })
+pub inline fn Band.each_span(self, from: Int, to: Int, visit: fn(Span)) {
+  for lap in 0..@laps() {
+    if @span(lap, from, to) is some(span) { visit(span) }
+  }
 }
 
-// Moves the band's pixels left by `shift`, and visits the ones that land in the columns `0..count`.
-// Each of its tiles becomes the right part of one column and the left part of the next, so `visit`
-// gets the second's column, from 0 to `count`, and both parts. A part may be blank, or lie one
-// column out of the range. Each is also rotated up by `lift` rows, and then cut down to `rows`.
-pub inline fn Band.each_shifted(
-  self,
-  shift: Int,
-  count: Size,
-  lift: Int,
-  rows: u64,
-  visit: fn(Int, u64, u64),
-) {
-  (skip, rest) = (shift.floor_div(8), shift.floor_mod(8))
-  spilled = tile.columns_from(tile.side - rest) & rows
-  kept = ~spilled & rows
-  turn = (rest - 8 * lift).floor_mod(64)
-  @each_tile(skip, skip + count + 1, (column, pixels) => {
-    turned = pixels.rotate_left(turn)
-    visit(column, turned.rotate_right(8) & spilled, turned & kept)
-  })
+pub inline fn Span.each_tile(self, visit: fn(Int, u64)) {
+  (first, tiles, columns) = (Int(@first), @tiles, @columns[..@tiles.size])
+  for i, column in columns {
+    tiles.prefetch(i + read_ahead)
+    columns.prefetch(i + read_ahead)
+    visit(first + column, tiles[i])
+  }
+}
+
+// Visits each tile in the columns `from..to`, with its column counted from `from`.
+pub inline fn Band.each_tile(self, from: Int, to: Int, visit: fn(Int, u64)) {
+  @each_span(from, to, span => span.each_tile(visit))
 }
 
 // Starts to fetch the band's columns from memory.
 pub fn Band.prefetch_columns(self) {
   for i in @starts[0]..@end() by 32 { @part.columns.prefetch(i) }
-}
-
-// Starts to fetch the tiles in the columns `from..to`.
-pub fn Band.prefetch_tiles(self, from: Int, to: Int) {
-  @each_lap(from, to, (_, start, end) => {
-    for i in start..end + 7 by 8 { @part.tiles.prefetch(i) }
-  })
 }

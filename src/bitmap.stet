@@ -3,6 +3,7 @@
 import parallel
 import ./rect { Rect }
 import ./sheet { Sheet }
+import ./tile
 
 // Each row takes `stride` words. Its bits past `width` are always clear, so whole words can be
 // counted and compared.
@@ -37,9 +38,9 @@ pub fn Bitmap.from_rows(width: Size, height: Size, draw: pure fn(Int, edit [u64]
 pub fn Bitmap.of(canvas: Rect, sheets: [read Sheet]) -> Bitmap {
   Bitmap.from_rows(canvas.width, canvas.height, (y, edit row) => {
     for sheet in sheets {
-      sheet.paint(0, y, 8 * row.size, (number, pixels) => {
-        if 1 <= number <= 8 * row.size {
-          row[(number - 1) / 8] |= (pixels & 0xff) << (56 - 8 * ((number - 1) % 8))
+      sheet.each_tile(Rect { ..canvas, top: y, height: 1 }, (left, top, pixels) => {
+        for x in max(left, 0)..min(left + 8, canvas.width) {
+          if tile.has(pixels, x - left, y - top) { set_span(edit row, x, x + 1) }
         }
       })
     }

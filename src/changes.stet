@@ -1,6 +1,7 @@
 // Finds the real changes between two aligned sheets. A pixel of ink is a change if the other sheet
 // has no ink within the tolerance of it, measured in a straight line.
-import ./rect { Offset }
+import ./cutout { Cutout }
+import ./rect { Offset, Rect }
 import ./sheet { Sheet }
 import ./tile
 import ./windows { Batch, Lanes, batch_size }
@@ -190,7 +191,8 @@ simd fn near_ink(sheet: Sheet, corner: Offset, count: Size, radius: Size) -> Lis
     }
 
     for y in [corner.y - rows, corner.y + rows] {
-      sheet.paint(corner.x, y, count, (i, pixels) => { near[i] |= pixels })
+      var cutout = Cutout(sheet, Rect { left: corner.x, top: y, width: 8 * count, height: 8 })
+      cutout.paint(y, (i, pixels) => { near[i] |= pixels })
     }
   }
 

@@ -1,5 +1,6 @@
 // What's drawn over the sheets. The same few shapes come up again and again, so each is drawn once,
 // as a stamp, and then printed wherever it's needed.
+import ./cutout { Cutout }
 import ./draft { Draft }
 import ./rect { Rect }
 import ./sheet { Sheet }
@@ -43,23 +44,39 @@ pub fn Marks.print(edit self, stamp: Int, left: Size, top: Size) {
 
 pub fn Marks.to_sheet(self) -> Sheet {
   Sheet.build(@canvas, (first, end, edit part) => {
+    prints = @prints[sheet.part_of_row(8 * first)]
+    var cutouts = List<Cutout>()
+    for print in prints {
+      (stamp, indent) = (@stamps[print.stamp], print.area.left % 8)
+      cutouts.push(Cutout(stamp, Rect {
+        ..stamp.bounds,
+        left: -indent,
+        width: indent + print.area.width,
+      }))
+    }
+
     var draft = Draft(@canvas.width)
     for top in 8 * first..8 * end by 8 {
-      for print in @prints[sheet.part_of_row(top)] {
-        if top - print.area.height < print.area.top < top + 8 {
-          print_band(@stamps[print.stamp], print.area, top, edit draft)
-        }
+      if print_band(prints, edit cutouts, top, edit draft) {
+        draft.move_to(edit part)
+      } else {
+        part.add_tiles([])
       }
-
-      draft.move_to(edit part)
     }
   })
 }
 
-simd fn print_band(stamp: Sheet, area: Rect, top: Int, edit draft: Draft) {
-  first = area.left / 8
-  count = area.right().ceil_div(8) - first
-  stamp.paint(8 * first - area.left, top - area.top, count, (number, pixels) => {
-    if pixels != 0 { draft.add(first + number - 1, pixels) }
-  })
+// Returns false if no print reaches the band.
+simd fn print_band(prints: [Print], edit cutouts: [Cutout], top: Int, edit draft: Draft) -> Bool {
+  var is_reached = false
+  for i, print in prints {
+    if not top - print.area.height < print.area.top < top + 8 { continue }
+    is_reached = true
+    first = print.area.left / 8 - 1
+    cutouts[i].paint(top - print.area.top, (number, pixels) => {
+      if pixels != 0 { draft.add(first + number, pixels) }
+    })
+  }
+
+  is_reached
 }

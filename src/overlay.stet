@@ -4,6 +4,7 @@
 // that's drawn later can erase it.
 import masks
 import ./changes { Comparison }
+import ./cutout { Cutout }
 import ./png { Color }
 import ./rect { Rect }
 import ./sheet { Sheet }
@@ -64,19 +65,18 @@ pub fn Overlay.split(self, area: Rect) -> List<Rect> {
 fn Overlay.strip_top(self, y: Int) -> Int { y - (y - @comparison.after.bounds.top).floor_mod(8) }
 
 pub fn Overlay.png_piece(self, area: Rect) -> png.Piece {
-  if 4 * area.width < @bounds().width {
-    @comparison.before.prefetch(area)
-    @comparison.after.prefetch(area)
-  }
+  var layers = [
+    (Layer.old_ink, Cutout(@comparison.before, area)),
+    (Layer.new_ink, Cutout(@comparison.after, area)),
+    (Layer.changed, Cutout(@comparison.added, area)),
+    (Layer.changed, Cutout(@comparison.removed, area)),
+    (Layer.marks, Cutout(@marks, area)),
+  ]
 
   var easel = Easel(area.width), strip = Strip()
   png.piece(area.width, area.height, (edit writer, edit sums) => {
     for top in @strip_top(area.top)..area.bottom() by 8 {
-      easel.paint(@comparison.before, area.left, top, :old_ink)
-      easel.paint(@comparison.after, area.left, top, :new_ink)
-      easel.paint(@comparison.added, area.left, top, :changed)
-      easel.paint(@comparison.removed, area.left, top, :changed)
-      easel.paint(@marks, area.left, top, :marks)
+      easel.paint(edit layers, top)
       easel.move_to(edit strip)
 
       (first, end) = (max(area.top - top, 0), min(area.bottom() - top, 8))
@@ -97,13 +97,16 @@ fn Easel.new(width: Size) -> Easel {
   Easel { width, tiles: List.filled(count, [u64(0); 4]), touched: List.filled(count, u8(0)) }
 }
 
-simd fn Easel.paint(edit self, sheet: Sheet, left: Int, top: Int, layer: Layer) {
+simd fn Easel.paint(edit self, edit layers: [(Layer, Cutout)], top: Int) {
   edit tiles = @tiles[..]
   edit touched = @touched[..tiles.size]
-  sheet.paint(left, top, @width.ceil_div(8), (number, pixels) => {
-    tiles[number][Int(layer)] |= pixels
-    touched[number] = 1
-  })
+  for edit layer in layers {
+    slot = Int(layer.0)
+    layer.1.paint(top, (number, pixels) => {
+      tiles[number][slot] |= pixels
+      touched[number] = 1
+    })
+  }
 }
 
 // Hands over the tiles that were painted, and leaves the easel blank.

@@ -51,32 +51,6 @@ pub fn Sheet.moved(take self, right: Int, down: Int) -> Sheet {
   self
 }
 
-// Draws eight rows from `top` down on `count` tiles side by side, the first of which starts at
-// `left`. `add` gets a tile's number, from 1, and some of its pixels. It also gets some for the
-// tiles just beyond each end, so that nothing has to be clipped.
-pub inline fn Sheet.paint(self, left: Int, top: Int, count: Size, add: fn(Int, u64)) {
-  (upper, shift) = ((top - @bounds.top).floor_div(8), (top - @bounds.top).floor_mod(8))
-  for index in max(upper, 0)..min(upper + 1 + Int(shift > 0), @band_count()) {
-    from_lower = tile.rows_from(tile.side - shift)
-    rows = if index == upper { ~from_lower } else { from_lower }
-    @band(index).each_shifted(left - @bounds.left, count, shift, rows, (column, spilled, kept) => {
-      add(column, spilled)
-      add(column + 1, kept)
-    })
-  }
-}
-
-// Starts to fetch an area's tiles from memory. A narrow area has a few in each band, which would
-// otherwise be waited for one after another.
-pub fn Sheet.prefetch(self, area: Rect) {
-  block = @tiles_in(area)
-  for index in block.top..min(block.top + 4, block.bottom()) { @band(index).prefetch_columns() }
-  for index in block.top..block.bottom() {
-    if index + 4 < block.bottom() { @band(index + 4).prefetch_columns() }
-    @band(index).prefetch_tiles(block.left, block.right())
-  }
-}
-
 // Visits the tiles that an area overlaps, with the position of each one's top left corner.
 pub inline fn Sheet.each_tile(self, area: Rect, visit: fn(Int, Int, u64)) {
   block = @tiles_in(area)
@@ -88,7 +62,7 @@ pub inline fn Sheet.each_tile(self, area: Rect, visit: fn(Int, Int, u64)) {
 }
 
 // Returns the columns that an area overlaps, and those of the sheet's bands that it does.
-fn Sheet.tiles_in(self, area: Rect) -> Rect {
+pub fn Sheet.tiles_in(self, area: Rect) -> Rect {
   own = area.moved(-@bounds.left, -@bounds.top)
   (left, top) = (own.left.floor_div(8), own.top.floor_div(8).clamp(0, @band_count()))
   bottom = own.bottom().ceil_div(8).clamp(top, @band_count())
@@ -160,11 +134,9 @@ inline fn quarter_of(pixels: u64, column: u16, quorum: tile.Quorum) -> u32 {
 
 simd fn add_quarters(source: Band, quarters: [u32], is_lower: Bool, edit draft: Draft) {
   drop = if is_lower { 32 } else { 0 }
-  source.each_lap(0, Size.largest(), (base, start, end) => {
-    shrunk = quarters[start..end]
-    for i, column in source.part.columns[start..end] {
-      draft.add((base + column) / 2, u64(shrunk[i]) << drop)
-    }
+  source.each_span(0, Size.largest(), span => {
+    (first, shrunk) = (Size(span.first) / 2, quarters[span.start..span.start + span.columns.size])
+    for i, column in span.columns { draft.add(first + column / 2, u64(shrunk[i]) << drop) }
   })
 }
 

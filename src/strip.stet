@@ -43,8 +43,8 @@ data Chunk {
   accents: Plane = [0; 520],
   keys: [Key; 512] = [0; 512],
   painted: [u64; 8] = [0; 8],
-  unlisted: [u64; 8] = [0; 8],  // The table doesn't have these.
-  repeated: [u64; 8] = [0; 8],  // These have one paint all over, as does the tile just before.
+  repeated: [u64; 8] = [0; 8],    // These have one paint all over, as does the tile just before.
+  exceptions: [u64; 8] = [0; 8],  // These start a long run, or aren't in the table.
 }
 
 // Chunks after the first `count` are only kept to be used again.
@@ -113,10 +113,7 @@ pub fn Strip.write(
     sums.add(start, sum, moment)
   }
 
-  for row in first..end {
-    write_row(@chunks[..@count], row, start + (row - first) * row_size, edit writer)
-  }
-
+  write_rows(@chunks[..@count], first, end, start, row_size, edit writer)
   @count = 0
 }
 
@@ -192,8 +189,13 @@ simd fn Chunk.classify(edit self) {
   adjacent = masks.bitmask_x64(k => @offsets[k] -% before[k] == 4) & ~1
   for row in 0..8 {
     @painted[row] = masks.bitmask_x64(k => painted[k] & (1 << row) != 0) & in_use
-    @unlisted[row] = masks.bitmask_x64(k => unlisted[k] & (1 << row) != 0)
-    @repeated[row] = masks.bitmask_x64(k => repeated[k] & (1 << row) != 0) & adjacent
+    @exceptions[row] = masks.bitmask_x64(k => unlisted[k] & (1 << row) != 0)
+    @repeated[row] = masks.bitmask_x64(k => repeated[k] & (1 << row) != 0)
+  }
+
+  for row in 0..8 {
+    @repeated[row] &= @painted[row] & adjacent
+    @exceptions[row] |= long_runs(@repeated[row])
   }
 }
 
@@ -214,26 +216,33 @@ inline fn unevenness(pixels: u8, before: u8) -> u8 {
   (pixels ^ before) | (if pixels == 0xff { 0 } else { pixels })
 }
 
-simd fn write_row(chunks: [Chunk], row: Int, start: Position, edit writer: Writer) {
-  require 0 <= row < 8
+simd fn write_rows(
+  chunks: [Chunk],
+  first: Int,
+  end: Int,
+  start: Position,
+  row_size: Int,
+  edit writer: Writer,
+) {
+  require 0 <= first <= end <= 8
 
-  for chunk in chunks {
-    var left = chunk.painted[row]
-    repeated = chunk.repeated[row] & left
-    exceptions = chunk.unlisted[row] | long_runs(repeated)
-    while left != 0 {
-      stops = exceptions & left
-      before_stop = (stops -% 1) & ~stops
-      writer.put_phrases(
-        left & before_stop,
-        start,
-        chunk.offsets,
-        k => phrases[chunk.keys[8 * k + row]],
-      )
-
-      if stops == 0 { break }
-      left &= ~before_stop
-      left &= ~write_exception(chunk, row, masks.first_set_bit(stops), start, edit writer)
+  for row in first..end {
+    origin: Position = start + (row - first) * row_size
+    for chunk in chunks {
+      var left = chunk.painted[row]
+      while left != 0 {
+        stops = chunk.exceptions[row] & left
+        before_stop = if stops == 0 { left } else { left & (stops - 1) & ~stops }
+        writer.put_phrases(
+          before_stop,
+          origin,
+          chunk.offsets,
+          k => phrases[chunk.keys[8 * k + row]],
+        )
+        if stops == 0 { break }
+        left &= ~(before_stop
+          | write_exception(chunk, row, masks.first_set_bit(stops), origin, edit writer))
+      }
     }
   }
 }
@@ -249,7 +258,7 @@ inline fn long_runs(mask: u64) -> u64 {
 fn write_exception(chunk: Chunk, row: Int, k: Lane64, start: Position, edit writer: Writer) -> u64 {
   at = 8 + 8 * k + row
   bytes = indexes_of(chunk.old_ink[at], chunk.new_ink[at], chunk.accents[at])
-  count = (~((chunk.repeated[row] & chunk.painted[row]) >> k)).trailing_zeros()
+  count = (~(chunk.repeated[row] >> k)).trailing_zeros()
   if count > 0 {
     writer.repeat(bytes[0], 4 * count)
     return ((u64(1) << count) - 1) << k

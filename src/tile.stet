@@ -45,6 +45,23 @@ pub inline fn down(upper: u64, lower: u64, shift: Edge) -> u64 {
   blend(rows_from(shift), upper, lower).rotate_right(8 * shift)
 }
 
+// Moves a tile left by less than its side, and up or down, and keeps what lands in its own rows.
+pub type Shift { turn: Int where 0 <= it < 64, spilled: u64, kept: u64 }
+
+pub inline fn Shift.new(left: Int, up: Int) -> Shift {
+  require 0 <= left < side, -side <= up < side
+
+  landing = if up >= 0 { ~rows_from(side - up) } else { rows_from(-up) }
+  spilled = columns_from(side - left) & landing
+  Shift { turn: (left - 8 * up).floor_mod(64), spilled, kept: ~spilled & landing }
+}
+
+// Returns what moved onto the tile to the left, and what stayed on this one.
+pub inline fn Shift.apply(self, pixels: u64) -> (u64, u64) {
+  turned = pixels.rotate_left(@turn)
+  (turned.rotate_right(8) & @spilled, turned & @kept)
+}
+
 pub type Quorum = Int where 1 <= it <= 4
 
 // Shrinks a tile into its top right quarter. A pixel is set if at least `quorum` of the four that

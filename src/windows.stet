@@ -43,9 +43,8 @@ pub fn each_batch(
   var batch = Batch {}, pairs: Pairs = [[0; 2 * batch_size]; 3]
   for index in first..end {
     spread(other, index + top.floor_div(8) + 2, left, edit lower)
-    source = sheet.band(index)
-    source.each_lap(0, columns, (base, start, stop) => {
-      (lap_columns, tiles) = (source.part.columns[start..stop], source.part.tiles[start..stop])
+    sheet.band(index).each_span(0, columns, span => {
+      (base, lap_columns, tiles) = (Int(span.first), span.columns, span.tiles)
       var done = 0
       while done < tiles.size {
         count = min(tiles.size - done, batch_size - batch.size)
@@ -85,23 +84,22 @@ pub fn each_batch(
 // Gives each tile of a band its place in a blank row, whose second tile starts at `left`.
 simd fn spread(sheet: Sheet, index: Int, left: Int, edit row: [u64]) {
   if not 0 <= index < sheet.band_count() { return }
-  sheet.band(index)
-    .each_shifted(left, row.size - 2, 0, u64.max_value(), (column, spilled, kept) => {
-      row[column + 1] = kept
-      row[column] |= spilled
-    })
+  (skip, shift) = (left.floor_div(8), tile.Shift(left.floor_mod(8), 0))
+  sheet.band(index).each_tile(skip, skip + row.size - 1, (column, pixels) => {
+    (spilled, kept) = shift.apply(pixels)
+    row[column + 1] = kept
+    row[column] |= spilled
+  })
 }
 
 // Undoes `spread`, which is quicker than clearing the whole row.
 fn erase(sheet: Sheet, index: Int, left: Int, edit row: [u64]) {
   if not 0 <= index < sheet.band_count() { return }
-  sheet.band(index).each_shifted(
-    left,
-    row.size - 2,
-    0,
-    u64.max_value(),
-    (column, _, _) => row[column..column + 2].fill(0),
-  )
+  skip = left.floor_div(8)
+  sheet.band(index).each_span(skip, skip + row.size - 1, span => {
+    first = Int(span.first)
+    for column in span.columns { row[first + column..first + column + 2].fill(0) }
+  })
 }
 
 simd fn copy_pairs(
