@@ -30,9 +30,6 @@ data Picture { name: Text, area: Rect, pieces: List<Rect> }
 // A picture with more pieces than this is shared among the cores. Each of the others goes to one.
 const most_pieces_for_one_core = 6
 
-// A shorter round would end before the sync beside it.
-const least_pieces_in_round = 24
-
 fn save_pictures(found: Revision, folder: io.Folder) {
   overlay = found.draw()
   var areas: List<(Text, Rect)> = [(report.overlay_name, overlay.bounds())]
@@ -72,38 +69,40 @@ fn save_small(overlay: Overlay, picture: Picture, folder: io.Folder) {
   file.close()
 }
 
-data Progress { size: Int, checksum: Checksum }
+shared port Writing = Flag { finish, is_finished }
 
-// The file is never held whole. It's written in rounds, each of which does half of what's left
-// while the one before is synced, so there's little to wait for at the end.
+type Flag { is_set: Bool = false }
+
+fn Flag.finish(edit self) { @is_set = true }
+fn Flag.is_finished(self) -> Bool { @is_set }
+
+// The file is synced over and over while it's written, so there's little to wait for at the end.
 fn save_large(overlay: Overlay, picture: Picture, folder: io.Folder) {
   file = folder.create_new(picture.name, replacing: none)
-  start = png_start(picture.area)
-  file.write_at(0, start)
-
-  var progress = Progress { size: start.size, checksum: Checksum() }, left = picture.pieces[..]
-  while not left.is_empty() {
-    round = left.first_items(max(left.size / 2, least_pieces_in_round))
-    is_first = left.size == picture.pieces.size
-    progress = tasks.all(
-      () => add_pieces(overlay, round, file, progress),
+  with Writing = Flag {} {
+    _ = tasks.all(
       () => {
-        if not is_first { file.sync() }
+        write_pieces(overlay, picture, file)
+        Writing.finish()
+        file.sync()
       },
-    ).0
-
-    left = left[round.size..]
+      () => {
+        while tasks.sleep(1ms) is :woke and not Writing.is_finished() { file.sync() }
+      },
+    )
   }
-
-  file.write_at(progress.size, png.end(progress.checksum))
-  file.sync()
 }
 
-fn add_pieces(overlay: Overlay, areas: [Rect], file: io.File, before: Progress) -> Progress {
-  cores.fold(
-    areas,
+data Progress { size: Int, checksum: Checksum }
+
+// Each piece is written as soon as those before it are, so the file is never held whole.
+fn write_pieces(overlay: Overlay, picture: Picture, file: io.File) {
+  start = png_start(picture.area)
+  file.write_at(0, start)
+  written = cores.fold(
+    picture.pieces,
     :in_order,
-    before,
+    Progress { size: start.size, checksum: Checksum() },
     area => overlay.png_piece(area),
     (edit progress, take piece) => {
       file.write_at(progress.size, piece.bytes)
@@ -111,4 +110,6 @@ fn add_pieces(overlay: Overlay, areas: [Rect], file: io.File, before: Progress) 
       progress.checksum.append(piece.checksum)
     },
   )
+
+  file.write_at(written.size, png.end(written.checksum))
 }
