@@ -35,9 +35,12 @@ fn read_sheet(file: cli.File) -> Sheet {
 
 fn open_output(options: Options) -> io.Folder {
   folder = io.Folder.open_or_create(options.out.path())
+  sheets = [options.before, options.after]
+  stats = sheets.map(sheet => io.stat(sheet.path()))
   for name in output.earlier_files(folder) {
-    for sheet in [options.before, options.after] {
-      if io.is_same_file(sheet.path(), "{options.out.path()}/{name}") {
+    earlier = io.stat("{options.out.path()}/{name}") else continue
+    for i, sheet in sheets {
+      if stats[i] is some(stat) and stat.is_same_file(earlier) {
         fail Trouble { message: "{sheet.text()}: the report would replace this sheet" }
       }
     }

@@ -13,7 +13,9 @@ import ./zlib { Checksum }
 pub fn save(found: Revision, title: Str, folder: io.Folder) {
   _lock = folder.lock()
   folder.remove(report.page_name)
-  for name in earlier_files(folder) { folder.remove(name, durable: false) }
+
+  // Each removal may wait for the disk. The overlay's takes longest, and its name comes last.
+  _ = cores.map(earlier_files(folder).reversed(), name => folder.remove(name, durable: false))
   save_pictures(found, folder)
   folder.sync()
   folder.save(report.page_name, report.page(found, title).text())
