@@ -7,7 +7,7 @@ import parallel
 import ./rect { Offset }
 import ./sheet { Sheet }
 import ./tile { Edge }
-import ./windows { Batch, Lanes, batch_size }
+import ./windows { Batch, batch_size }
 
 // The moving sheet is counted in stripes, of at least a few bands each.
 const most_stripes = 64
@@ -127,10 +127,13 @@ fn close_groups(take items: List<Int>, key: fn(Int) -> Int) -> List<List<Int>> {
   groups
 }
 
+// These words are kept as bytes, since AVX2 can only count a vector's bits in lanes of that size.
+type Rows = [u8; 8 * batch_size]
+
 data Scratch {
-  turned: [Lanes; 9] = [[0; batch_size]; 9],
-  left: Lanes = [0; batch_size],
-  right: Lanes = [0; batch_size],
+  turned: [Rows; 9] = [[0; 8 * batch_size]; 9],
+  left: Rows = [0; 8 * batch_size],
+  right: Rows = [0; 8 * batch_size],
 }
 
 // A tile that's `x` pixels into its window has its left part on the window's left half, and the
@@ -142,30 +145,49 @@ simd fn add_unmatched(
   edit scratch: Scratch,
   edit totals: [(Int, Int)],
 ) {
-  groups = batch.size.ceil_div(32)
+  blocks = batch.size.ceil_div(64)
   var is_turned = [false; 9]
   for i, member in members {
     (x, y) = (member.x, member.y)
     if not replace(edit is_turned[x], true) {
-      for k in 0..32 * groups {
-        scratch.turned[x][k] = tile.across(batch.tiles[k], batch.tiles[k], tile.side - x)
+      for k in 0..64 * blocks {
+        scratch.turned[x].store_le64(
+          8 * k,
+          tile.across(batch.tiles[k], batch.tiles[k], tile.side - x),
+        )
       }
     }
 
     if i == 0 or y != members[i - 1].y {
-      for k in 0..32 * groups {
-        scratch.left[k] = tile.down(batch.top_left[k], batch.bottom_left[k], y)
-        scratch.right[k] = tile.down(batch.top_right[k], batch.bottom_right[k], y)
+      for k in 0..64 * blocks {
+        scratch.left.store_le64(8 * k, tile.down(batch.top_left[k], batch.bottom_left[k], y))
+        scratch.right.store_le64(8 * k, tile.down(batch.top_right[k], batch.bottom_right[k], y))
       }
     }
 
-    mask = tile.columns_from(x)
-    var total = 0
-    for k in 0..32 * groups {
-      met = tile.blend(mask, scratch.left[k], scratch.right[k])
-      total += (scratch.turned[x][k] & ~met).count_ones()
+    totals[i].1 += count_unmet(scratch, x, blocks)
+  }
+}
+
+// Counts the turned tiles' pixels that meet no ink, in blocks of 64 tiles.
+inline fn count_unmet(scratch: Scratch, x: Edge, blocks: Int) -> Int {
+  on_left = u8(0xff >> x)
+  var lanes = [u16(0); 32]
+  for block in 0..blocks {
+    var counts = [u8(0); 64]
+    for group in 0..8 {
+      at = 512 * block + 64 * group
+      for k in 0..64 {
+        (left, right) = (scratch.left[at + k], scratch.right[at + k])
+        met = ((left ^ right) & on_left) ^ right
+        counts[k] += u8((scratch.turned[x][at + k] & ~met).count_ones())
+      }
     }
 
-    totals[i].1 += total
+    for k in 0..32 { lanes[k] += u16(counts[2 * k]) + counts[2 * k + 1] }
   }
+
+  var total: u16 = 0
+  for k in 0..32 { total += lanes[k] }
+  total
 }
