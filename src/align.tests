@@ -99,3 +99,15 @@ test "the search finds the plain one's offset" (
       == plain_align.find_offset(first.draw(), after, max_shift, budget)
   }
 }
+
+test "the search finds the plain one's offset on sheets of several stripes" (
+  seeds: (u32, u32),
+  x: Shift,
+  y: Shift,
+) {
+  before = drawing(seeds.0)
+  for after in [slid(before, x, y), drawing(seeds.1)] {
+    expect offset_of(before, after, 30, 100_000)
+      == plain_align.find_offset(before, after, 30, 100_000)
+  }
+}

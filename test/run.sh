@@ -24,6 +24,12 @@ expect_exit 0 "$PROGRAM" old.pbm old.pbm -o report
 expect_exit 1 "$PROGRAM" old.pbm new.pbm -o report
 expect_text out '1 px added, 0 px removed'
 
+# A raw sheet in a pipe can't be read in parts.
+mkfifo pipe
+printf 'P4 9 1 \300\200' > pipe &
+expect_exit 1 "$PROGRAM" old.pbm pipe -o report
+expect_text out '1 px added, 0 px removed'
+
 expect_exit 2 "$PROGRAM" old.pbm missing -o report
 expect_text err 'no such file or folder'
 

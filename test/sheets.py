@@ -1,5 +1,5 @@
 #!/usr/bin/env python3
-"""Runs the built program, $PROGRAM, on a small bridge drawing and on an A0 one at 600 dpi."""
+"""Runs the built program, $PROGRAM, on a small bridge drawing, and on A0 sheets at 600 dpi."""
 import os
 import re
 import struct
@@ -7,6 +7,7 @@ import subprocess
 import zlib
 
 import bridge
+import details
 
 
 def compare(old, new):
@@ -49,3 +50,13 @@ for size in [(2000, 1414), (28087, 19866)]:
 
     backward = compare("new.pbm", "old.pbm")
     assert counts(backward) == [(removed, added) for added, removed in counts(forward)], backward
+
+# A sheet that's full of details has ragged edges, dust and hundreds of clouds.
+right, down = details.write_pair(["old.pbm", "new.pbm"], seed=1, specks=300)
+forward = compare("old.pbm", "new.pbm")
+assert f"moved {right} px right and {down} px down." in forward, forward
+assert "\n526 clouds: 126416 px added, 84618 px removed.\n" in forward, forward
+assert len(os.listdir("report")) == 526 + 2
+for name in os.listdir("report"):
+    if name != "index.html":
+        check_png(f"report/{name}")
