@@ -22,18 +22,16 @@ pub fn Counts.add(edit self, other: Counts) {
 pub data Comparison { before: Sheet, after: Sheet, added: Sheet, removed: Sheet }
 
 pub fn compare(take before: Sheet, take after: Sheet, tolerance: Size) -> Comparison {
+  // Both sheets are treated alike, so swapping them swaps what's added and what's removed.
+  claim result.added == far_ink(after, before, tolerance)
+  claim result.removed == far_ink(before, after, tolerance)
+
   added = far_ink(after, before, tolerance)
   removed = far_ink(before, after, tolerance)
   Comparison { before, after, added, removed }
 }
 
 pub fn Comparison.totals(self) -> Counts { Counts { added: @added.ink, removed: @removed.ink } }
-
-pub proof fn swapping_swaps_the_counts(a: Sheet, b: Sheet, tolerance: Size) {
-  spec forward = compare(a, b, tolerance).totals()
-  spec backward = compare(b, a, tolerance).totals()
-  claim forward.added == backward.removed and forward.removed == backward.added
-}
 
 // Returns the ink of a sheet that's further than the tolerance from all the ink of another.
 fn far_ink(sheet: Sheet, other: Sheet, tolerance: Size) -> Sheet {
@@ -121,9 +119,26 @@ inline fn add_far_tiles(
 // The other sheet's 16 by 16 pixels, with a tile in the middle of them.
 data Window { top_left: u64, top_right: u64, bottom_left: u64, bottom_right: u64 }
 
+spec fn Window.has(self, x: Int, y: Int) -> Bool {
+  left = if y < 8 { @top_left } else { @bottom_left }
+  right = if y < 8 { @top_right } else { @bottom_right }
+  tile.has(if x < 8 { left } else { right }, x % 8, y % 8)
+}
+
+spec fn Window.has_ink_near(self, x: Int, y: Int, radius: Int) -> Bool {
+  not every dx in -4..=4, dy in -4..=4 {
+    dx * dx + dy * dy > radius * radius or not @has(x + dx, y + dy)
+  }
+}
+
 // Gathers the window's rows from the middle outward. Each column of the disc takes what has been
 // gathered by the time that it ends.
 inline fn far_pixels(ink: u64, window: Window, radius: Radius) -> u64 {
+  tested claim every x in 0..8, y in 0..8 {
+    tile.has(result, x, y)
+      == (tile.has(ink, x, y) and not window.has_ink_near(x + 4, y + 4, radius))
+  }
+
   var left = u64(0), right = u64(0), near = u64(0)
   for dy in 0..=window_reach {
     if dy > radius { continue }
