@@ -24,4 +24,5 @@
 - The list's positions and sizes are in the overlay's pixels, and leave out the bulge of the arcs. The overlay has a margin of three arcs around both sheets.
 - If over a tenth of the two sheets' ink changed, the list warns that they may be misaligned.
 - A PBM file with a second page, or anything else after its last pixel apart from whitespace (or comments, in P1), is refused.
+- A run that's cut short leaves no list, and may leave part of a picture. The next run into that folder removes it.
 - A run is refused if its report would replace one of its sheets. Two runs into one folder take turns.

@@ -36,19 +36,18 @@ The sheets are PBM files at the same resolution, such as `pdftoppm -mono` makes 
 
 It exits with 0 if there are no changes, 1 if there are some, and 2 if it can't read or write a file, or an option is wrong.
 
-On four cores, the sample bridge on A0 at 600 dpi (558 million pixels) takes about 0.4 s and 350 MB, and at 1200 dpi 1.3 s and 1.4 GB. With enough dust for 24,000 clouds, the 600 dpi pair takes 3 s.
+On four cores, a pair of A0 scans that are full of details takes about 0.06 s and 35 MB at 600 dpi (558 million pixels), and 0.14 s and 90 MB at 1200 dpi, once the files are in the page cache. A few hundred specks of dust add about 40% to the time, and enough for 25,000 clouds takes 0.7 s at 600 dpi. Only the tiles of 8 by 8 pixels that have ink are kept, so time and memory mostly follow the ink: two all-black sheets at 600 dpi take 0.3 s and 240 MB. `python3 slow/load.py tmp/load tmp/revcloud` draws twelve such pairs of scans, which take 2.5 GB, and times them.
 
 ## How sure it is
 
-**Proved,** for each word of 64 pixels:
-- A pixel is a change just when the sheets differ there and the other sheet has no ink nearby. Finding the nearby ink is only tested.
-- Swapping the sheets swaps the added and removed counts. Adding them up over a sheet is only tested.
-- An outline or a number never alters the bits that choose the color of ink. Turning those bits into a PNG is only tested.
+**Proved:**
+- Added and removed ink are found by the same code, with the sheets swapped. That it finds the right ink, and that aligning and counting treat the sheets alike too, are only tested.
+- In each tile, an outline or a number never alters the bits that choose the color of ink. Filling the tiles and turning those bits into a PNG are only tested.
 
 It's also proved that arcs of every width have a radius large enough to enclose their square of the sheet, and too small to reach arcs two squares away. Choosing the squares and drawing the arcs are only tested.
 
 **Checked on every run:** the changes inside the clouds add up to all the changes on the sheet.
 
-**Only tested,** mostly against pixel-by-pixel models: that outlines are closed and never touch, aligning, reading PBM, writing PNG, and that a crash or a second run can't leave a list beside the wrong pictures.
+**Only tested,** mostly against pixel-by-pixel models and the plain versions in the tests: that a pixel of ink is a change just when the other sheet has none within the tolerance, that outlines are closed and never touch, aligning, reading PBM, writing PNG, and that a crash or a second run can't leave a list beside the wrong pictures.
 
 On all but small sheets, aligning goes from coarse to fine, and isn't certain to find the best offset. The rules above hold for the offset that it prints. It doesn't turn or scale a sheet.
