@@ -33,6 +33,13 @@ pub fn compare(take before: Sheet, take after: Sheet, tolerance: Size) -> Compar
 
 pub fn Comparison.totals(self) -> Counts { Counts { added: @added.ink, removed: @removed.ink } }
 
+pub proof fn swapping_swaps_the_counts(a: Sheet, b: Sheet, tolerance: Size) {
+  claim if compare(a, b, tolerance) returns forward and compare(b, a, tolerance) returns backward {
+    forward.totals().added == backward.totals().removed
+      and forward.totals().removed == backward.totals().added
+  }
+}
+
 // Returns the ink of a sheet that's further than the tolerance from all the ink of another.
 fn far_ink(sheet: Sheet, other: Sheet, tolerance: Size) -> Sheet {
   Sheet.build(sheet.bounds, (first, end, edit part) => {
@@ -120,33 +127,37 @@ inline fn add_far_tiles(
 data Window { top_left: u64, top_right: u64, bottom_left: u64, bottom_right: u64 }
 
 spec fn Window.has(self, x: Int, y: Int) -> Bool {
-  left = if y < 8 { @top_left } else { @bottom_left }
-  right = if y < 8 { @top_right } else { @bottom_right }
-  tile.has(if x < 8 { left } else { right }, x % 8, y % 8)
+  tile.is_ink(@top_left, x, y)
+    or tile.is_ink(@top_right, x - 8, y)
+    or tile.is_ink(@bottom_left, x, y - 8)
+    or tile.is_ink(@bottom_right, x - 8, y - 8)
 }
 
 spec fn Window.has_ink_near(self, x: Int, y: Int, radius: Int) -> Bool {
-  not every dx in -4..=4, dy in -4..=4 {
+  not every dx in -4..5, dy in -4..5 {
     dx * dx + dy * dy > radius * radius or not @has(x + dx, y + dy)
   }
 }
 
+inline fn far_pixels(ink: u64, window: Window, radius: Radius) -> u64 {
+  claim every x in 0..8, y in 0..8 {
+    tile.is_ink(result, x, y)
+      == (tile.is_ink(ink, x, y) and not window.has_ink_near(x + 4, y + 4, radius))
+  } by bits
+
+  ink & ~near_pixels(window, radius)
+}
+
 // Gathers the window's rows from the middle outward. Each column of the disc takes what has been
 // gathered by the time that it ends.
-inline fn far_pixels(ink: u64, window: Window, radius: Radius) -> u64 {
-  tested claim every x in 0..8, y in 0..8 {
-    tile.has(result, x, y)
-      == (tile.has(ink, x, y) and not window.has_ink_near(x + 4, y + 4, radius))
-  }
-
+inline fn near_pixels(window: Window, radius: Radius) -> u64 {
   var left = u64(0), right = u64(0), near = u64(0)
-  for dy in 0..=window_reach {
-    if dy > radius { continue }
+  for dy in 0..window_reach + 1 {
     left |= tile.down(window.top_left, window.bottom_left, window_reach - dy)
     left |= tile.down(window.top_left, window.bottom_left, window_reach + dy)
     right |= tile.down(window.top_right, window.bottom_right, window_reach - dy)
     right |= tile.down(window.top_right, window.bottom_right, window_reach + dy)
-    for dx in 0..=window_reach {
+    for dx in 0..window_reach + 1 {
       if dx * dx + dy * dy <= radius * radius < dx * dx + (dy + 1) * (dy + 1) {
         near |= tile.across(left, right, window_reach - dx)
           | tile.across(left, right, window_reach + dx)
@@ -154,7 +165,7 @@ inline fn far_pixels(ink: u64, window: Window, radius: Radius) -> u64 {
     }
   }
 
-  ink & ~near
+  near
 }
 
 // Drops the suspects in a sheet's band that have ink within a tolerance that no window can hold.

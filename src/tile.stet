@@ -10,6 +10,12 @@ const each_row: u64 = 0x0101_0101_0101_0101
 
 pub inline fn has(pixels: u64, x: Int, y: Int) -> Bool { (pixels >> (8 * y + 7 - x)) & 1 == 1 }
 
+// Whether a pixel is ink, for proofs. All around a tile is blank paper.
+pub spec fn is_ink(pixels: u64, x: Int, y: Int) -> Bool {
+  opaque
+  0 <= x < 8 and 0 <= y < 8 and (pixels >> (8 * y + 7 - x)) & 1 == 1
+}
+
 // Returns a mask of the columns from `left` on.
 pub inline fn columns_from(left: Edge) -> u64 { (u64(0xff) >> left) * each_row }
 
@@ -37,11 +43,19 @@ pub inline fn blend(mask: u64, first: u64, second: u64) -> u64 {
 
 // Returns the tile that starts `shift` pixels into two tiles that are side by side.
 pub inline fn across(left: u64, right: u64, shift: Edge) -> u64 {
+  claim every x in 0..8, y in 0..8 {
+    is_ink(result, x, y) == (is_ink(left, x + shift, y) or is_ink(right, x + shift - 8, y))
+  } by bits
+
   blend(columns_from(side - shift), right >> (side - shift), left <<% shift)
 }
 
 // Returns the tile that starts `shift` pixels down two tiles that are one above the other.
 pub inline fn down(upper: u64, lower: u64, shift: Edge) -> u64 {
+  claim every x in 0..8, y in 0..8 {
+    is_ink(result, x, y) == (is_ink(upper, x, y + shift) or is_ink(lower, x, y + shift - 8))
+  } by bits
+
   blend(rows_from(shift), upper, lower).rotate_right(8 * shift)
 }
 
