@@ -8,45 +8,130 @@ import ./tile
 
 // The first tile's corner is the corner of `bounds`, and there's no ink outside them.
 pub type Sheet { pub readonly bounds: Rect, parts: List<Part>, pub readonly ink: Int }
+  claim @parts.size == @bounds.height.ceil_div(part_height)
+  claim every number in 0..@parts.size {
+    is_part_of(@parts[number], @bounds.width, @bounds.height, number)
+  }
+  claim @ink == @parts.sum(part => ink_in(part))
 
 // Every part but the last has this many bands. One core makes each.
-const bands_per_part = 32
+pub const bands_per_part = 32
+const part_height = tile.side * bands_per_part
 
-pub fn part_count(height: Size) -> Size { height.ceil_div(tile.side * bands_per_part) }
+spec fn is_part_of(part: Part, width: Int, height: Int, number: Int) -> Bool {
+  part.fits(width, min(height - number * part_height, part_height))
+}
 
-pub fn part_of_row(y: Size) -> Size { y / (tile.side * bands_per_part) }
+spec fn ink_in(part: Part) -> Int { part.tiles.sum(pixels => pixels.count_ones()) }
 
-// A finished part, and how much ink it has.
-pub type Share { part: Part, ink: Int }
+// Lists a band's tiles, with their columns.
+pub spec fn Sheet.listed(self, index: Int) -> [(Int, u64)] {
+  opaque
+
+  claim band.are_within(result, @bounds.width, @bounds.height - 8 * index)
+  claim if not 0 <= index < @bounds.height.ceil_div(8) { result.size == 0 }
+
+  if not 0 <= index < @bounds.height.ceil_div(8) { return [] }
+  @parts[index / bands_per_part].listed(index % bands_per_part)
+}
+
+// Whether a sheet has ink at a place on the paper. The claims about pictures are in these terms.
+pub spec fn Sheet.has(self, x: Int, y: Int) -> Bool {
+  opaque
+
+  claim if result { @bounds.holds(x, y) }
+
+  down = y - @bounds.top
+  band.has(@listed(down.floor_div(8)), x - @bounds.left, down.floor_mod(8))
+}
+
+pub fn part_count(height: Size) -> Size { height.ceil_div(part_height) }
+
+pub fn part_of_row(y: Size) -> Size { y / part_height }
+
+// A finished part of a sheet, and how much ink it has.
+pub type Share { bounds: Rect, number: Size, pub readonly part: Part, ink: Int }
+  claim is_part_of(@part, @bounds.width, @bounds.height, @number), @ink == ink_in(@part)
 
 // Makes one part of a sheet. `fill` adds the bands from the first number up to the second.
-pub fn make_share<E>(bounds: Rect, number: Size, fill: fn(Size, Size, edit Part) fails E) -> Share {
+pub inline fn make_share<E>(
+  bounds: Rect,
+  number: Size,
+  fill: fn(Size, Size, edit Part) fails E,
+) -> Share {
   first = number * bands_per_part
   var part = Part(bounds.width)
   fill(first, min(first + bands_per_part, bounds.height.ceil_div(tile.side)), edit part)
+  Share(bounds, number, part)
+}
+
+fn Share.new(bounds: Rect, number: Size, take part: Part) -> Share {
+  claim identical(result.part, part)
+
+  if not part.is_within(bounds.width, min(bounds.height - number * part_height, part_height)) {
+    panic("there's ink outside a sheet")
+  }
+
   part.close()
-  Share { ink: band.count_ink(part.tiles), part }
+  Share { bounds, number, ink: band.count_ink(part.tiles), part }
 }
 
 pub fn Sheet.join(bounds: Rect, take shares: List<Share>) -> Sheet {
-  var sheet = Sheet { bounds, parts: [], ink: shares.sum(share => share.ink) }
-  for share in take shares { sheet.parts.push(take share.part) }
-  sheet
+  require shares.size == part_count(bounds.height)
+  require every number, share in shares { share.bounds == bounds and share.number == number }
+  claim result.bounds == bounds
+  claim every index in 0..bounds.height.ceil_div(8) {
+    result.listed(index) == shares[index / bands_per_part].part.listed(index % bands_per_part)
+  }
+
+  var parts = List<Part>(), ink = 0
+  for done, share in take shares {
+    invariant parts.size == done, ink == parts.sum(part => ink_in(part))
+    invariant every number in 0..done { identical(parts[number], (old shares)[number].part) }
+
+    ink += share.ink
+    parts.push(take share.part)
+  }
+
+  Sheet { bounds, parts, ink }
 }
 
 // Builds a sheet on all cores.
-pub fn Sheet.build(bounds: Rect, fill: pure fn(Size, Size, edit Part)) -> Sheet {
+pub inline fn Sheet.build(bounds: Rect, fill: pure fn(Size, Size, edit Part)) -> Sheet {
   shares = parallel.filled_by(part_count(bounds.height), number => make_share(bounds, number, fill))
   Sheet.join(bounds, shares)
 }
 
 pub fn Sheet.band_count(self) -> Size { @bounds.height.ceil_div(tile.side) }
 
+// Returns the index in its part of a band's first tile.
+pub spec fn Sheet.start_of(self, index: Int) -> Int {
+  opaque
+  if not 0 <= index < @bounds.height.ceil_div(8) { return 0 }
+  @parts[index / bands_per_part].start_of(index % bands_per_part)
+}
+
 pub inline fn Sheet.band(self, index: Size) -> Band {
-  @parts[index / bands_per_part].band(index % bands_per_part)
+  claim if index < @band_count() {
+    result.listed() == @listed(index)
+      and result.laps() == @bounds.width.ceil_div(8 * band.lap_size)
+      and result.start() == @start_of(index)
+      and result.end() == @start_of(index) + @listed(index).size
+      and (if index % bands_per_part == 0 { result.start() == 0 })
+      and (if (index + 1) % bands_per_part != 0 and index + 1 < @band_count() {
+        result.end() == @start_of(index + 1)
+      })
+  }
+
+  found = @parts[index / bands_per_part].band(index % bands_per_part)
+  proof band.tiles_are_in_order(found)
+  found
 }
 
 pub fn Sheet.moved(take self, right: Int, down: Int) -> Sheet {
+  claim result.bounds == @bounds.moved(right, down), result.ink == @ink
+  claim every x: Int, y: Int { result.has(x + right, y + down) == @has(x, y) }
+
   @bounds = @bounds.moved(right, down)
   self
 }

@@ -13,6 +13,9 @@ pub inline fn has(pixels: u64, x: Int, y: Int) -> Bool { (pixels >> (8 * y + 7 -
 // Whether a pixel is ink, for proofs. All around a tile is blank paper.
 pub spec fn is_ink(pixels: u64, x: Int, y: Int) -> Bool {
   opaque
+
+  claim if result { 0 <= x < 8 and 0 <= y < 8 and pixels != 0 }
+
   0 <= x < 8 and 0 <= y < 8 and (pixels >> (8 * y + 7 - x)) & 1 == 1
 }
 
@@ -34,6 +37,19 @@ pub fn rows(top: Int, bottom: Int) -> u64 {
   claim every x in 0..8, y in 0..8 { has(result, x, y) == (top <= y < bottom) } by bits
 
   rows_from(top.clamp(0, side)) & ~rows_from(bottom.clamp(0, side))
+}
+
+// Whether all of a tile's ink is left of `right` and above `bottom`.
+pub spec fn is_within(pixels: u64, right: Int, bottom: Int) -> Bool {
+  every x in 0..8, y in 0..8 {
+    if is_ink(pixels, x, y) { x < right and y < bottom }
+  }
+}
+
+pub fn fits(pixels: u64, right: Int, bottom: Int) -> Bool {
+  claim if result { is_within(pixels, right, bottom) } by bits
+
+  pixels & ~(columns(0, right) & rows(0, bottom)) == 0
 }
 
 // Takes the pixels in `mask` from `first`, and the rest from `second`.
