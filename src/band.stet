@@ -254,6 +254,12 @@ pub spec fn is_among(column: Int, from: Int, to: Int, first_lap: Int, end_lap: I
 
 // Returns a lap's tiles in the columns `from..to`, with their columns counted from `from`.
 pub inline fn Band.span(self, lap: Size, from: Int, to: Int) -> Span? {
+  claim every x: Int, y: Int {
+    (result is some(span) and has(span.listed(), x, y))
+      == (is_among(from + x.floor_div(8), from, to, lap, lap + 1)
+        and has(@listed(), 8 * from + x, y))
+  }
+
   spec all = @listed()
   claim if result is some(span) {
     skipped = span.start - @start()
@@ -281,7 +287,15 @@ pub inline fn Band.span(self, lap: Size, from: Int, to: Int) -> Span? {
   if start >= end { return none }
 
   tiles = @part.tiles[lap_start + start..lap_start + end]
-  Span { start: lap_start + start, first: i32(base - from), columns: columns[start..end], tiles }
+  span = Span {
+    start: lap_start + start,
+    first: i32(base - from),
+    columns: columns[start..end],
+    tiles,
+  }
+
+  proof a_run_has_its_ink(all, span.listed(), span.start - @start(), from, to, lap)
+  span
 }
 
 inline fn count_below(columns: [u16], limit: Int) -> Size {
@@ -299,18 +313,19 @@ pub inline fn Band.each_span(self, from: Int, to: Int, visit: fn(Span)) {
   }
 }
 
-pub inline fn Span.each_tile(self, visit: fn(Int, u64)) {
+// Visits each tile, with its index in the span and its column.
+pub inline fn Span.each_tile(self, visit: fn(Int, Int, u64)) {
   (first, tiles, columns) = (Int(@first), @tiles, @columns[..@tiles.size])
   for i, column in columns {
     tiles.prefetch(i + read_ahead)
     columns.prefetch(i + read_ahead)
-    visit(first + column, tiles[i])
+    visit(i, first + column, tiles[i])
   }
 }
 
 // Visits each tile in the columns `from..to`, with its column counted from `from`.
 pub inline fn Band.each_tile(self, from: Int, to: Int, visit: fn(Int, u64)) {
-  @each_span(from, to, span => span.each_tile(visit))
+  @each_span(from, to, span => span.each_tile((_, column, pixels) => visit(column, pixels)))
 }
 
 // Starts to fetch the band's columns from memory.

@@ -3,6 +3,7 @@
 import ./cutout { Cutout }
 import ./rect { Offset, Rect }
 import ./sheet { Sheet }
+import ./surface { Row }
 import ./tile
 import ./windows { Batch, Lanes, batch_size }
 
@@ -204,12 +205,13 @@ fn look_further(
 // It gathers rows from the middle outward, and widens all that it has so far before each new pair.
 // So a row ends up widened by its own reach, and the work grows with the radius and not the area.
 simd fn near_ink(sheet: Sheet, corner: Offset, count: Size, radius: Size) -> List<u64> {
-  var near = List.filled(count + 2, u64(0)), wider = copy near, reach = radius
+  var near = Row.blank(count + 2), wider = copy near, reach = radius
   for rows in 0..=radius {
     while reach * reach + rows * rows > radius * radius {
       for i in 1..=count {
-        wider[i] =
-          near[i] | tile.across(near[i - 1], near[i], 7) | tile.across(near[i], near[i + 1], 1)
+        wider.tiles[i] = near.tiles[i]
+          | tile.across(near.tiles[i - 1], near.tiles[i], 7)
+          | tile.across(near.tiles[i], near.tiles[i + 1], 1)
       }
 
       swap(edit near, edit wider)
@@ -218,9 +220,9 @@ simd fn near_ink(sheet: Sheet, corner: Offset, count: Size, radius: Size) -> Lis
 
     for y in [corner.y - rows, corner.y + rows] {
       var cutout = Cutout(sheet, Rect { left: corner.x, top: y, width: 8 * count, height: 8 })
-      cutout.paint(y, (i, pixels) => { near[i] |= pixels })
+      cutout.paint(y, 1, edit near)
     }
   }
 
-  near
+  near.tiles
 }

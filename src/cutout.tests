@@ -1,17 +1,19 @@
 import ./samples { Height, Sketch, Width, dots_of, ink_of, tiled, with_dots }
+import ./surface { Row }
 
 // Paints an area strip by strip, and lists the ink that lands in it, in reading order.
 fn painted(sheet: Sheet, area: Rect) -> List<(Int, Int)> {
   var cutout = Cutout(sheet, area), dots = List<(Int, Int)>()
   for top in area.top..area.bottom() by 8 {
-    cutout.paint(top, (number, pixels) => {
-      if not 0 <= number <= area.width.ceil_div(8) + 1 { panic("a tile is out of range") }
+    var row = Row.blank(area.width.ceil_div(8) + 2)  // A tile that's out of range would panic.
+    cutout.paint(top, 1, edit row)
+    for number, pixels in row.tiles {
       for i in 0..64 {
         if tile.has(pixels, i % 8, i / 8) {
           dots.push((area.left + 8 * (number - 1) + i % 8, top + i / 8))
         }
       }
-    })
+    }
   }
 
   within(dots, area).sorted_by(((x, y)) => (y, x))

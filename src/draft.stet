@@ -1,6 +1,7 @@
 // The two ways to make a band: by drawing on it, or by cutting it from rows of pixels.
 import masks
 import ./band { Group, Part }
+import ./surface { Surface }
 import ./tile
 
 // A band in which every tile has its place, to draw on.
@@ -11,8 +12,21 @@ pub fn Draft.new(width: Size) -> Draft {
   Draft { groups: List.filled(count, [u64(0); 64]), inked: List.filled(count, u64(0)) }
 }
 
-pub inline fn Draft.add(edit self, column: Size, pixels: u64) {
+pub inline fn Draft.add_tile(edit self, column: Size, pixels: u64) {
   @groups[column / 64][column % 64] |= pixels
+}
+
+pub Draft is Surface {
+  spec fn tile_at(self, column: Int) -> u64 {
+    if 0 <= column < 64 * @groups.size { @groups[column / 64][column % 64] } else { 0 }
+  }
+
+  spec fn is_like(self, earlier: Draft) -> Bool { @groups.size == earlier.groups.size }
+
+  // A blank tile may be off either end.
+  inline fn add(edit self, column: Int, pixels: u64) {
+    if pixels != 0 { @add_tile(column, pixels) }
+  }
 }
 
 // Inks or clears the pixels `left..right` in one of the band's rows.

@@ -72,10 +72,7 @@ simd fn print_band(prints: [Print], edit cutouts: [Cutout], top: Int, edit draft
   for i, print in prints {
     if not top - print.area.height < print.area.top < top + 8 { continue }
     is_reached = true
-    first = print.area.left / 8 - 1
-    cutouts[i].paint(top - print.area.top, (number, pixels) => {
-      if pixels != 0 { draft.add(first + number, pixels) }
-    })
+    cutouts[i].paint(top - print.area.top, print.area.left / 8, edit draft)
   }
 
   is_reached

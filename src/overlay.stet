@@ -9,6 +9,7 @@ import ./png { Color }
 import ./rect { Rect }
 import ./sheet { Sheet }
 import ./strip { Strip }
+import ./surface { Surface }
 import ./tile
 import ./zlib
 
@@ -90,22 +91,40 @@ type Layer = old_ink | new_ink | changed | marks
 
 // Eight rows on which the layers are put together. Its first tile is just left of the picture, and
 // it goes on past the picture's right edge. `touched` has a 1 for each tile that may not be blank.
-type Easel { width: Size, tiles: List<[u64; 4]>, touched: List<u8> }
+type Easel { width: Size, tiles: List<[u64; 4]>, touched: List<u8>, layer: Layer = :old_ink }
 
 fn Easel.new(width: Size) -> Easel {
   count = (width.ceil_div(8) + 2).round_up(64)
   Easel { width, tiles: List.filled(count, [u64(0); 4]), touched: List.filled(count, u8(0)) }
 }
 
+// An easel is painted one layer at a time.
+Easel is Surface {
+  spec fn tile_at(self, number: Int) -> u64 { @tile_in(Int(@layer), number) }
+
+  spec fn is_like(self, earlier: Easel) -> Bool {
+    @width == earlier.width
+      and @layer == earlier.layer
+      and @tiles.size == earlier.tiles.size
+      and every slot in 0..4, number in 0..@tiles.size {
+        slot == Int(@layer) or @tiles[number][slot] == earlier.tiles[number][slot]
+      }
+  }
+
+  inline fn add(edit self, number: Int, pixels: u64) {
+    @tiles[number][Int(@layer)] |= pixels
+    @touched[number] = 1
+  }
+}
+
+spec fn Easel.tile_in(self, slot: Int, number: Int) -> u64 {
+  if 0 <= number < @tiles.size and 0 <= slot < 4 { @tiles[number][slot] } else { 0 }
+}
+
 simd fn Easel.paint(edit self, edit layers: [(Layer, Cutout)], top: Int) {
-  edit tiles = @tiles[..]
-  edit touched = @touched[..tiles.size]
   for edit layer in layers {
-    slot = Int(layer.0)
-    layer.1.paint(top, (number, pixels) => {
-      tiles[number][slot] |= pixels
-      touched[number] = 1
-    })
+    @layer = layer.0
+    layer.1.paint(top, 1, edit self)
   }
 }
 

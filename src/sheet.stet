@@ -221,7 +221,7 @@ simd fn add_quarters(source: Band, quarters: [u32], is_lower: Bool, edit draft: 
   drop = if is_lower { 32 } else { 0 }
   source.each_span(0, Size.largest(), span => {
     (first, shrunk) = (Size(span.first) / 2, quarters[span.start..span.start + span.columns.size])
-    for i, column in span.columns { draft.add(first + column / 2, u64(shrunk[i]) << drop) }
+    for i, column in span.columns { draft.add_tile(first + column / 2, u64(shrunk[i]) << drop) }
   })
 }
 

@@ -19,6 +19,12 @@ pub spec fn is_ink(pixels: u64, x: Int, y: Int) -> Bool {
   0 <= x < 8 and 0 <= y < 8 and (pixels >> (8 * y + 7 - x)) & 1 == 1
 }
 
+pub proof fn ink_adds_up(a: u64, b: u64) {
+  claim every x in 0..8, y in 0..8 {
+    is_ink(a | b, x, y) == (is_ink(a, x, y) or is_ink(b, x, y))
+  } by bits
+}
+
 // Returns a mask of the columns from `left` on.
 pub inline fn columns_from(left: Edge) -> u64 { (u64(0xff) >> left) * each_row }
 
@@ -83,13 +89,24 @@ pub inline fn Shift.new(left: Int, up: Int) -> Shift {
 
   landing = if up >= 0 { ~rows_from(side - up) } else { rows_from(-up) }
   spilled = columns_from(side - left) & landing
-  Shift { turn: (left - 8 * up).floor_mod(64), spilled, kept: ~spilled & landing }
+  Shift { turn: (64 + left - 8 * up) & 63, spilled, kept: ~spilled & landing }
 }
 
 // Returns what moved onto the tile to the left, and what stayed on this one.
 pub inline fn Shift.apply(self, pixels: u64) -> (u64, u64) {
   turned = pixels.rotate_left(@turn)
   (turned.rotate_right(8) & @spilled, turned & @kept)
+}
+
+pub proof fn a_shift_moves_each_pixel(pixels: u64, left: Edge, up: i8) {
+  require left < side, -side <= up < side
+  claim every x in 0..8, y in 0..8 {
+    is_ink(Shift(left, up).apply(pixels).0, x, y) == is_ink(pixels, x + left - 8, y + up)
+  } by bits
+
+  claim every x in 0..8, y in 0..8 {
+    is_ink(Shift(left, up).apply(pixels).1, x, y) == is_ink(pixels, x + left, y + up)
+  } by bits
 }
 
 pub type Quorum = Int where 1 <= it <= 4

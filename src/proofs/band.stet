@@ -172,3 +172,33 @@ proof fn chosen_tiles_have_the_ink(tiles: [(Int, u64)], groups: [Group], inked: 
     has(tiles, x, y) == tile.is_ink(chosen_tile(groups, inked, x / 8), x % 8, y)
   }
 }
+
+pub proof fn one_more_tile(tiles: [(Int, u64)], done: Int) {
+  require 0 <= done < tiles.size
+  claim every x: Int, y: Int {
+    has(tiles[..done + 1], x, y)
+      == (has(tiles[..done], x, y) or tile.is_ink(tiles[done].1, x - 8 * tiles[done].0, y))
+  }
+}
+
+proof fn a_run_has_its_ink(
+  all: [(Int, u64)],
+  run: [(Int, u64)],
+  skipped: Int,
+  from: Int,
+  to: Int,
+  lap: Int,
+) {
+  require 0 <= skipped <= all.size - run.size
+  require every i in 0..run.size { run[i] == (all[skipped + i].0 - from, all[skipped + i].1) }
+  require every i in 0..all.size {
+    is_among(all[i].0, from, to, lap, lap + 1) == (skipped <= i < skipped + run.size)
+  }
+
+  claim every x: Int, y: Int {
+    has(run, x, y)
+      == (is_among(from + x.floor_div(8), from, to, lap, lap + 1) and has(all, 8 * from + x, y))
+  }
+
+  prove every i in skipped..skipped + run.size { run[i - skipped] == (all[i].0 - from, all[i].1) }
+}
