@@ -263,7 +263,7 @@ pub inline fn Band.span(self, lap: Size, from: Int, to: Int) -> Span? {
   spec all = @listed()
   claim if result is some(span) {
     skipped = span.start - @start()
-    span.columns.size == span.tiles.size
+    0 < span.columns.size == span.tiles.size
       and 0 <= skipped <= all.size - span.tiles.size
       and span.first == lap * lap_size - from
       and (every i in 0..span.tiles.size {

@@ -67,11 +67,10 @@ fn find_suspects(
   other: Sheet,
   radius: Radius,
 ) -> List<Suspect> {
-  var suspects = List<Suspect>(), number = 0
+  var suspects = List<Suspect>()
   corner = Offset { x: -window_reach, y: -window_reach }
-  windows.each_batch(sheet, first, end, other, corner, batch => {
+  windows.each_batch(sheet, first, end, other, corner, (number, batch) => {
     add_suspects(batch, radius, number, edit suspects)
-    number += batch.size
   })
 
   suspects

@@ -74,7 +74,7 @@ fn advance(
     members = clusters[i].members.filter(member => tallies[member.index].needs(stripe))
     (first, end) = stripes[stripe]
     var totals = members.map(member => (member.index, 0)), scratch = Scratch {}
-    windows.each_batch(moving, first, end, fixed, clusters[i].corner, batch => {
+    windows.each_batch(moving, first, end, fixed, clusters[i].corner, (_, batch) => {
       add_unmatched(batch, members, edit scratch, edit totals)
     })
 

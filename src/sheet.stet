@@ -45,6 +45,43 @@ pub spec fn Sheet.has(self, x: Int, y: Int) -> Bool {
   band.has(@listed(down.floor_div(8)), x - @bounds.left, down.floor_mod(8))
 }
 
+// Whether a tile has just the sheet's 8 by 8 pixels from a corner, which may be anywhere.
+pub spec fn Sheet.shows(self, pixels: u64, left: Int, top: Int) -> Bool {
+  opaque
+  every x in 0..8, y in 0..8 { tile.is_ink(pixels, x, y) == @has(left + x, top + y) }
+}
+
+// A tile, with its corner's place on the paper.
+pub spec data Placed { left: Int, top: Int, pixels: u64 }
+
+// Lists the tiles of the bands `first..end`, in reading order.
+pub spec fn Sheet.placed(self, first: Int, end: Int) -> [Placed] {
+  decreases end - first
+
+  if end <= first { return [] }
+  @placed(first, end - 1) + @listed(end - 1).map(found => @place(end - 1, found))
+}
+
+pub spec fn Sheet.place(self, index: Int, found: (Int, u64)) -> Placed {
+  Placed { left: @bounds.left + 8 * found.0, top: @bounds.top + 8 * index, pixels: found.1 }
+}
+
+pub proof fn a_band_follows_those_above(sheet: Sheet, first: Int, index: Int, end: Int) {
+  require first <= index < end
+
+  spec above = sheet.placed(first, index).size
+  claim above + sheet.listed(index).size
+    == sheet.placed(first, index + 1).size
+    <= sheet.placed(first, end).size
+  claim every i in 0..sheet.listed(index).size {
+    sheet.placed(first, end)[above + i] == sheet.place(index, sheet.listed(index)[i])
+  }
+
+  decreases end - first
+
+  if index + 1 < end { a_band_follows_those_above(sheet, first, index, end - 1) }
+}
+
 pub fn part_count(height: Size) -> Size { height.ceil_div(part_height) }
 
 pub fn part_of_row(y: Size) -> Size { y / part_height }

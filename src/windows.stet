@@ -1,7 +1,11 @@
 // Pairs each inked tile of a sheet with a window of 16 by 16 pixels on another sheet. They come in
 // batches, so that vector code can work on many at once, and never on blank paper.
+part proofs/windows
+
+import ./band { Span }
 import ./rect { Offset }
-import ./sheet { Sheet }
+import ./sheet { Placed, Sheet, a_band_follows_those_above }
+import ./surface { Row }
 import ./tile
 
 // A batch and the work on it fit in a core's first cache.
@@ -19,87 +23,234 @@ pub data Batch {
   bottom_right: Lanes = [0; batch_size],
 }
 
+// Whether a batch has the tiles from `number` on, each with the window that's `offset` from it.
+pub spec fn Batch.is_right(
+  self,
+  tiles: [Placed],
+  number: Int,
+  other: Sheet,
+  offset: Offset,
+) -> Bool {
+  opaque
+  0 <= number <= tiles.size - @size
+    and (every k in @size..batch_size { @tiles[k] == 0 })
+    and every k in 0..@size {
+      @tiles[k] == tiles[number + k].pixels and @has_window(k, tiles[number + k], other, offset)
+    }
+}
+
+pub spec fn Batch.has_window(self, k: Int, placed: Placed, other: Sheet, offset: Offset) -> Bool {
+  (left, top) = (placed.left + offset.x, placed.top + offset.y)
+  0 <= k < batch_size
+    and other.shows(@top_left[k], left, top)
+    and other.shows(@top_right[k], left + 8, top)
+    and other.shows(@bottom_left[k], left, top + 8)
+    and other.shows(@bottom_right[k], left + 8, top + 8)
+}
+
 // Any 16 rows are in three bands. These are two tiles side by side from each, for each window.
 type Pairs = [[u64; 2 * batch_size]; 3]
 
 // Visits the tiles of the bands `first..end`. Each window's corner is `offset` from its tile's.
+// `visit` also gets the number of tiles in the earlier batches.
 pub fn each_batch(
   sheet: Sheet,
   first: Size,
   end: Size,
   other: Sheet,
   offset: Offset,
-  visit: fn(Batch),
+  visit: fn(Int, Batch),
 ) {
+  require first <= end <= sheet.band_count()
+
   left = sheet.bounds.left + offset.x - other.bounds.left
   top = sheet.bounds.top + offset.y - other.bounds.top
+  (bands_down, shift) = (top.floor_div(8), top.floor_mod(8))
   columns = sheet.bounds.width.ceil_div(8)
 
   // These hold the three bands of the other sheet that the next windows are in.
-  var upper = List.filled(columns + 3, u64(0)), middle = copy upper, lower = copy upper
-  spread(other, first + top.floor_div(8), left, edit upper)
-  spread(other, first + top.floor_div(8) + 1, left, edit middle)
+  var upper = Row.blank(columns + 3), middle = copy upper, lower = copy upper
+  spread(other, first + bands_down, left, edit upper)
+  spread(other, first + bands_down + 1, left, edit middle)
 
-  var batch = Batch {}, pairs: Pairs = [[0; 2 * batch_size]; 3]
+  spec tiles = sheet.placed(first, end)
+  var batch = Batch {}, pairs: Pairs = [[0; 2 * batch_size]; 3], number = 0
   for index in first..end {
-    spread(other, index + top.floor_div(8) + 2, left, edit lower)
-    sheet.band(index).each_span(0, columns, span => {
-      (base, lap_columns, tiles) = (Int(span.first), span.columns, span.tiles)
-      var done = 0
-      while done < tiles.size {
-        count = min(tiles.size - done, batch_size - batch.size)
-        batch.tiles[batch.size..batch.size + count].copy_from(tiles[done..done + count])
-        rows = (upper[base + 1..], middle[base + 1..], lower[base + 1..])
-        copy_pairs(
-          tiles[done..],
-          lap_columns[done..done + count],
-          rows.0,
-          rows.1,
-          rows.2,
-          batch.size,
-          edit pairs,
+    invariant upper.tiles.size == columns + 3,
+      middle.tiles.size == columns + 3,
+      lower.tiles.size == columns + 3
+    invariant is_spread(upper, other, index + bands_down, left)
+    invariant is_spread(middle, other, index + bands_down + 1, left), is_blank(lower)
+    invariant batch.size < batch_size, number + batch.size == sheet.placed(first, index).size
+    invariant is_gathered(batch, pairs, tiles, number, other, offset, shift)
+
+    spread(other, index + bands_down + 2, left, edit lower)
+    source = sheet.band(index)
+    spec above = sheet.placed(first, index).size
+    proof a_band_follows_those_above(sheet, first, index, end)
+    for lap in 0..source.laps() {
+      invariant batch.size < batch_size,
+        is_gathered(batch, pairs, tiles, number, other, offset, shift)
+      invariant is_start_of_lap(sheet.listed(index), lap, number + batch.size - above)
+
+      found = source.span(lap, 0, columns)
+      proof laps_follow_on(
+        sheet.listed(index),
+        columns,
+        lap,
+        number + batch.size - above,
+        found,
+        source.start(),
+      )
+      span = found else continue
+      spec before = number + batch.size
+      base = Int(span.first)
+      rows = (upper.tiles[base + 1..], middle.tiles[base + 1..], lower.tiles[base + 1..])
+      prove are_ready(span, rows.0, rows.1, rows.2, tiles, before, other, offset, shift) by {
+        rows_are_ready(
+          sheet,
+          index,
+          span,
+          before - above,
+          upper,
+          middle,
+          lower,
+          tiles,
+          above,
+          other,
+          offset,
         )
-        batch.size += count
+      }
+
+      var done = 0
+      while done < span.tiles.size {
+        invariant 0 <= done <= span.tiles.size, number + batch.size == before + done
+        invariant batch.size < batch_size,
+          is_gathered(batch, pairs, tiles, number, other, offset, shift)
+
+        spec (earlier, earlier_pairs) = (batch, pairs)
+        count = min(span.tiles.size - done, batch_size - batch.size)
+        batch.gather(span, done, count, rows.0, rows.1, rows.2, edit pairs)
+        proof more_are_gathered(
+          earlier, earlier_pairs, batch, pairs, span, done, rows.0, rows.1, rows.2, tiles, number,
+          other, offset, shift,
+        )
         done += count
         if batch.size == batch_size {
-          batch.cut_windows(pairs, top.floor_mod(8))
-          visit(batch)
+          spec gathered = batch
+          batch.cut_windows(pairs, shift)
+          proof windows_are_right(gathered, batch, pairs, tiles, number, other, offset, shift)
+          visit(number, batch)
+          number += batch.size
           batch.size = 0
         }
       }
-    })
+    }
 
-    erase(other, index + top.floor_div(8), left, edit upper)
+    erase(other, index + bands_down, left, edit upper)
     swap(edit upper, edit middle)
     swap(edit middle, edit lower)
   }
 
   if batch.size > 0 {
+    spec gathered = batch
     batch.tiles[batch.size..].fill(0)
-    batch.cut_windows(pairs, top.floor_mod(8))
-    visit(batch)
+    batch.cut_windows(pairs, shift)
+    proof windows_are_right(gathered, batch, pairs, tiles, number, other, offset, shift)
+    visit(number, batch)
+    number += batch.size
   }
+
+  prove number == tiles.size
 }
 
 // Gives each tile of a band its place in a blank row, whose second tile starts at `left`.
-simd fn spread(sheet: Sheet, index: Int, left: Int, edit row: [u64]) {
+simd fn spread(sheet: Sheet, index: Int, left: Int, edit row: Row) {
+  proved require is_blank(row)
+  claim row.tiles.size == old row.tiles.size, is_spread(row, sheet, index, left)
+
   if not 0 <= index < sheet.band_count() { return }
-  (skip, shift) = (left.floor_div(8), tile.Shift(left.floor_mod(8), 0))
-  sheet.band(index).each_tile(skip, skip + row.size - 1, (column, pixels) => {
-    (spilled, kept) = shift.apply(pixels)
-    row[column + 1] = kept
-    row[column] |= spilled
-  })
+  (source, skip, size) = (sheet.band(index), left.floor_div(8), row.tiles.size)
+  for lap in 0..source.laps() {
+    invariant row.tiles.size == size
+    invariant every number in 0..size, x in 0..8, y in 0..8 {
+      at = left + 8 * (number - 1) + x
+      tile.is_ink(row.tiles[number], x, y)
+        == (band.is_among(at.floor_div(8), skip, skip + size - 1, 0, lap)
+          and band.has(sheet.listed(index), at, y))
+    }
+
+    span = source.span(lap, skip, skip + size - 1) else continue
+    surface.paint(span, left.floor_mod(8), 0, 1, edit row)
+  }
 }
 
 // Undoes `spread`, which is quicker than clearing the whole row.
-fn erase(sheet: Sheet, index: Int, left: Int, edit row: [u64]) {
+fn erase(sheet: Sheet, index: Int, left: Int, edit row: Row) {
+  proved require is_spread(row, sheet, index, left)
+  claim row.tiles.size == old row.tiles.size, is_blank(row)
+
   if not 0 <= index < sheet.band_count() { return }
-  skip = left.floor_div(8)
-  sheet.band(index).each_span(skip, skip + row.size - 1, span => {
-    first = Int(span.first)
-    for column in span.columns { row[first + column..first + column + 2].fill(0) }
-  })
+  (source, skip, size) = (sheet.band(index), left.floor_div(8), row.tiles.size)
+  for lap in 0..source.laps() {
+    invariant row.tiles.size == size
+    invariant every number in 0..size, x in 0..8, y in 0..8 {
+      at = left + 8 * (number - 1) + x
+      if tile.is_ink(row.tiles[number], x, y) {
+        band.is_among(at.floor_div(8), skip, skip + size - 1, lap, source.laps())
+          and band.has(sheet.listed(index), at, y)
+      }
+    }
+
+    span = source.span(lap, skip, skip + size - 1) else continue
+    erase_span(span, left.floor_mod(8), edit row.tiles)
+  }
+}
+
+inline fn erase_span(span: Span, _shift: Int, edit row: [u64]) {
+  claim every number in 0..row.size { row[number] == 0 or row[number] == (old row)[number] }
+  claim every number in 0..row.size, x in 0..8, y in 0..8 {
+    if 0 <= _shift < 8 and band.has(span.listed(), 8 * (number - 1) + x + _shift, y) {
+      row[number] == 0
+    }
+  }
+
+  first = Int(span.first)
+  for done, column in span.columns {
+    invariant every number in 0..row.size { row[number] == 0 or row[number] == (old row)[number] }
+    invariant every i in 0..done, number in 0..row.size {
+      if 0 <= number - first - span.columns[i] < 2 { row[number] == 0 }
+    }
+
+    row[first + column..first + column + 2].fill(0)
+  }
+}
+
+// Adds `count` of a span's tiles, from `start` on.
+inline fn Batch.gather(
+  edit self,
+  span: Span,
+  start: Size,
+  count: Size,
+  upper: [u64],
+  middle: [u64],
+  lower: [u64],
+  edit pairs: Pairs,
+) {
+  claim @size == old @size + count
+  claim is_added(old self, old pairs, self, pairs, span, start, upper, middle, lower)
+
+  @tiles[@size..@size + count].copy_from(span.tiles[start..start + count])
+  copy_pairs(
+    span.tiles[start..],
+    span.columns[start..start + count],
+    upper,
+    middle,
+    lower,
+    @size,
+    edit pairs,
+  )
+  @size += count
 }
 
 simd fn copy_pairs(
@@ -112,8 +263,17 @@ simd fn copy_pairs(
   edit pairs: Pairs,
 ) {
   require middle.size == upper.size, lower.size == upper.size, start + columns.size <= batch_size
+  claim keep_first(pairs, old pairs, start)
+  claim every i in 0..columns.size {
+    are_copied(pairs, start + i, upper, middle, lower, columns[i])
+  }
 
   for i, column in columns {
+    invariant keep_first(pairs, old pairs, start)
+    invariant every j in 0..i {
+      are_copied(pairs, start + j, upper, middle, lower, columns[j])
+    }
+
     tiles.prefetch(i + 2 * batch_size)
     columns.prefetch(i + 2 * batch_size)
     (from, to) = (Int(column), 2 * (start + i))
@@ -124,7 +284,12 @@ simd fn copy_pairs(
 }
 
 simd fn Batch.cut_windows(edit self, pairs: Pairs, shift: tile.Edge) {
+  claim @size == old @size, @tiles == old @tiles
+  claim every k in 0..batch_size { is_cut(self, pairs, k, shift) }
+
   for group in 0..batch_size / 8 {
+    invariant every k in 0..8 * group { is_cut(self, pairs, k, shift) }
+
     var top = [u64(0); 16], bottom = [u64(0); 16]
     at = 16 * group
     for k in 0..16 {
