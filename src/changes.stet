@@ -1,11 +1,14 @@
 // Finds the real changes between two aligned sheets. A pixel of ink is a change if the other sheet
 // has no ink within the tolerance of it, measured in a straight line.
+part proofs/changes
+
+import ./band { Band, Part }
 import ./cutout { Cutout }
 import ./rect { Offset, Rect }
-import ./sheet { Sheet }
+import ./sheet { Placed, Sheet, a_band_follows_those_above, bands_per_part }
 import ./surface { Row }
 import ./tile
-import ./windows { Batch, Lanes, batch_size }
+import ./windows { Batch, batch_size }
 
 // A window reaches this far past its tile on every side.
 const window_reach = 4
@@ -20,12 +23,37 @@ pub fn Counts.add(edit self, other: Counts) {
   @removed += other.removed
 }
 
+pub spec fn is_within(right: Int, down: Int, distance: Int) -> Bool {
+  opaque
+  right * right + down * down <= distance * distance
+}
+
+pub spec fn has_ink_near(sheet: Sheet, x: Int, y: Int, distance: Int) -> Bool {
+  opaque
+  box = sheet.bounds
+  any u in box.left..box.left + box.width, v in box.top..box.top + box.height {
+    sheet.has(u, v) and is_within(u - x, v - y, distance)
+  }
+}
+
+// This is the rule for which pixels are changes.
+pub spec fn is_change(sheet: Sheet, other: Sheet, x: Int, y: Int, tolerance: Int) -> Bool {
+  sheet.has(x, y) and not has_ink_near(other, x, y, tolerance)
+}
+
 pub data Comparison { before: Sheet, after: Sheet, added: Sheet, removed: Sheet }
 
 pub fn compare(take before: Sheet, take after: Sheet, tolerance: Size) -> Comparison {
-  // Both sheets are treated alike, so swapping them swaps what's added and what's removed.
-  claim result.added == far_ink(after, before, tolerance)
-  claim result.removed == far_ink(before, after, tolerance)
+  claim identical(result.before, before), identical(result.after, after)
+
+  // A pixel is added or removed just if the other sheet has no ink within the tolerance.
+  claim every x: Int, y: Int {
+    result.added.has(x, y) == is_change(after, before, x, y, tolerance)
+  }
+
+  claim every x: Int, y: Int {
+    result.removed.has(x, y) == is_change(before, after, x, y, tolerance)
+  }
 
   added = far_ink(after, before, tolerance)
   removed = far_ink(before, after, tolerance)
@@ -43,22 +71,81 @@ pub proof fn swapping_swaps_the_counts(a: Sheet, b: Sheet, tolerance: Size) {
 
 // Returns the ink of a sheet that's further than the tolerance from all the ink of another.
 fn far_ink(sheet: Sheet, other: Sheet, tolerance: Size) -> Sheet {
-  Sheet.build(sheet.bounds, (first, end, edit part) => {
-    suspects = find_suspects(sheet, first, end, other, min(tolerance, window_reach))
-    var rest = suspects[..]
-    for index in first..end {
-      source = sheet.band(index)
-      count = rest.partition_point(suspect => suspect.number < source.end())
-      var tiles = rest[..count].map(suspect => (source.column_of(suspect.number), suspect.pixels))
-      look_further(edit tiles, sheet, index, other, tolerance)
-      part.add_tiles(tiles)
-      rest = rest[count..]
-    }
+  claim result.bounds == sheet.bounds
+  claim every x: Int, y: Int { result.has(x, y) == is_change(sheet, other, x, y, tolerance) }
+
+  far = Sheet.build(sheet.bounds, (first, end, edit part) => {
+    add_far_bands(sheet, first, end, other, tolerance, edit part)
   })
+
+  prove every index in 0..sheet.band_count() {
+    are_far(far.listed(index), sheet, index, other, tolerance)
+  }
+
+  proof far_bands_make_a_sheet(far, sheet, other, tolerance)
+  far
+}
+
+// Fills one part.
+fn add_far_bands(
+  sheet: Sheet,
+  first: Size,
+  end: Size,
+  other: Sheet,
+  tolerance: Size,
+  edit part: Part,
+) {
+  require first % bands_per_part == 0,
+    first <= end <= min(first + bands_per_part, sheet.band_count())
+  require part.band_count == 0, part.laps_per_band == sheet.bounds.width.ceil_div(8 * band.lap_size)
+  claim every i in 0..end - first { are_far(part.listed(i), sheet, first + i, other, tolerance) }
+
+  radius = min(tolerance, window_reach)
+  suspects = find_suspects(sheet, first, end, other, radius)
+  spec laps = part.laps_per_band
+  for index in first..end {
+    invariant part.band_count == index - first, part.laps_per_band == laps
+    invariant every i in 0..index - first {
+      are_far(part.listed(i), sheet, first + i, other, tolerance)
+    }
+
+    invariant sheet.placed(first, index).size == sheet.start_of(index)
+      or index == end
+      or index == first
+
+    source = sheet.band(index)
+    var tiles = suspects_in(suspects, source)
+    proof a_band_follows_those_above(sheet, first, index, end)
+    proof suspects_are_far(
+      suspects,
+      tiles,
+      sheet.placed(first, end),
+      source.start(),
+      sheet,
+      index,
+      other,
+      radius,
+    )
+    look_further(edit tiles, sheet, index, other, tolerance)
+    part.add_tiles(tiles)
+  }
 }
 
 // What's left of a tile's ink, with the tile's index in its part.
 data Suspect { number: Int, pixels: u64 }
+
+// Returns a band's suspects, with their columns.
+fn suspects_in(suspects: [Suspect], source: Band) -> List<(Int, u64)> {
+  proved require are_numbered(suspects, Int.max_value())
+  claim are_picked(result, suspects, source.listed(), source.start())
+
+  start = suspects.partition_point(suspect => suspect.number < source.start())
+  end = suspects.partition_point(suspect => suspect.number < source.end())
+  tiles = suspects[start..end].map(suspect => (source.column_of(suspect.number), suspect.pixels))
+  proof band.tiles_are_in_order(source)
+  proof a_run_is_picked(tiles, suspects, start, end, source.listed(), source.start())
+  tiles
+}
 
 fn find_suspects(
   sheet: Sheet,
@@ -67,10 +154,17 @@ fn find_suspects(
   other: Sheet,
   radius: Radius,
 ) -> List<Suspect> {
+  spec tiles = sheet.placed(first, end)
+  claim are_suspects(result, tiles, tiles.size, other, radius)
+
   var suspects = List<Suspect>()
   corner = Offset { x: -window_reach, y: -window_reach }
   windows.each_batch(sheet, first, end, other, corner, (number, batch) => {
+    invariant are_suspects(suspects, tiles, number, other, radius)
+
+    spec earlier = suspects
     add_suspects(batch, radius, number, edit suspects)
+    proof more_are_suspects(earlier, suspects, batch, tiles, number, other, radius)
   })
 
   suspects
@@ -82,6 +176,8 @@ simd fn add_suspects(
   first_number: Int,
   edit suspects: List<Suspect>,
 ) {
+  claim are_added(suspects, old suspects, batch, batch.size, radius, first_number)
+
   // Each radius gets its own copy of the loop, in which the disc is unrolled.
   match radius {
     0 => add_far_tiles(batch, 0, first_number, edit suspects)
@@ -98,24 +194,47 @@ inline fn add_far_tiles(
   first_number: Int,
   edit suspects: List<Suspect>,
 ) {
+  claim are_added(suspects, old suspects, batch, batch.size, radius, first_number)
+
   for group in 0..batch.size.ceil_div(8) {
+    invariant are_added(
+      suspects,
+      old suspects,
+      batch,
+      min(8 * group, batch.size),
+      radius,
+      first_number,
+    )
+
     var far = [u64(0); 8]
     for k in 0..8 {
-      i = 8 * group + k
-      window = Window {
-        top_left: batch.top_left[i],
-        top_right: batch.top_right[i],
-        bottom_left: batch.bottom_left[i],
-        bottom_right: batch.bottom_right[i],
-      }
+      invariant every j in 0..k { is_far_part(far[j], batch, 8 * group + j, radius) }
 
-      far[k] = far_pixels(batch.tiles[i], window, radius)
+      i = 8 * group + k
+      far[k] = far_pixels(batch.tiles[i], window_in(batch, i), radius)
+      proof far_pixels_are_the_far_part(far[k], batch, i, radius)
     }
 
     var any_far = u64(0)
-    for k in 0..8 { any_far |= far[k] }
+    for k in 0..8 {
+      invariant if any_far == 0 {
+        every j in 0..k { far[j] == 0 }
+      }
+
+      any_far |= far[k]
+    }
+
     if any_far == 0 { continue }
     for k, pixels in far {
+      invariant are_added(
+        suspects,
+        old suspects,
+        batch,
+        min(8 * group + k, batch.size),
+        radius,
+        first_number,
+      )
+
       if pixels != 0 {
         suspects.push(Suspect { number: first_number + 8 * group + k, pixels })
       }
@@ -125,6 +244,15 @@ inline fn add_far_tiles(
 
 // The other sheet's 16 by 16 pixels, with a tile in the middle of them.
 data Window { top_left: u64, top_right: u64, bottom_left: u64, bottom_right: u64 }
+
+inline fn window_in(batch: Batch, k: Int) -> Window {
+  Window {
+    top_left: batch.top_left[k],
+    top_right: batch.top_right[k],
+    bottom_left: batch.bottom_left[k],
+    bottom_right: batch.bottom_right[k],
+  }
+}
 
 spec fn Window.has(self, x: Int, y: Int) -> Bool {
   tile.is_ink(@top_left, x, y)
@@ -144,6 +272,8 @@ inline fn far_pixels(ink: u64, window: Window, radius: Radius) -> u64 {
     tile.is_ink(result, x, y)
       == (tile.is_ink(ink, x, y) and not window.has_ink_near(x + 4, y + 4, radius))
   } by bits
+
+  claim if ink == 0 { result == 0 }
 
   ink & ~near_pixels(window, radius)
 }
@@ -177,25 +307,62 @@ fn look_further(
   other: Sheet,
   tolerance: Size,
 ) {
+  proved require are_far(suspects, sheet, index, other, min(tolerance, window_reach))
+  claim are_far(suspects, sheet, index, other, tolerance)
+
   // No two pixels are further apart than this, so a larger tolerance would find the same changes.
   both = sheet.bounds.union(other.bounds)
   limit = min(tolerance, both.width + both.height)
 
   var radius = window_reach
   while radius < limit and not suspects.is_empty() {
-    radius = min(4 * radius, limit)
-    margin = radius.ceil_div(8)
-    first = max(suspects[0].0 - margin, (both.left - sheet.bounds.left).floor_div(8))
-    end = min(
-      suspects[suspects.size - 1].0 + 1 + margin,
-      (both.right() - sheet.bounds.left).ceil_div(8),
-    )
+    invariant radius >= window_reach, are_far(suspects, sheet, index, other, min(radius, tolerance))
 
-    corner = Offset { x: sheet.bounds.left + 8 * first, y: sheet.bounds.top + 8 * index }
-    near = near_ink(other, corner, end - first, radius)
-    for edit suspect in suspects { suspect.1 &= ~near[suspect.0 - first + 1] }
-    suspects.retain(((_, pixels)) => pixels != 0)
+    spec (earlier, smaller) = (suspects, radius)
+    radius = min(4 * radius, limit)
+    drop_near(edit suspects, sheet.bounds.left, sheet.bounds.top + 8 * index, other, both, radius)
+    proof fewer_are_far(earlier, suspects, sheet, index, other, smaller, radius)
   }
+
+  proof no_more_are_near(suspects, sheet, index, other, both, min(radius, tolerance), tolerance)
+}
+
+// Clears the pixels that have ink within `radius`, in a band whose corner is at `left`, `top`.
+fn drop_near(
+  edit suspects: List<(Int, u64)>,
+  left: Int,
+  top: Int,
+  other: Sheet,
+  both: Rect,
+  radius: Size,
+) {
+  proved require both.left <= left,
+    band.are_in_order(suspects, (both.left + both.width - left).ceil_div(8))
+  proved require both.left <= other.bounds.left,
+    other.bounds.left + other.bounds.width <= both.left + both.width
+  claim are_thinned(suspects, old suspects, left, top, other, radius)
+
+  margin = radius.ceil_div(8)
+  first = max(suspects[0].0 - margin, (both.left - left).floor_div(8))
+  end = min(suspects[suspects.size - 1].0 + 1 + margin, (both.right() - left).ceil_div(8))
+  corner = Offset { x: left + 8 * first, y: top }
+
+  near = near_ink(other, corner, end - first, radius)
+  for i in 0..suspects.size {
+    invariant suspects.size == old suspects.size
+    invariant every j in i..suspects.size { suspects[j] == (old suspects)[j] }
+    invariant every j in 0..i {
+      is_thinned(suspects[j], (old suspects)[j], left, top, other, radius)
+    }
+
+    proof a_tile_is_thinned(suspects[i].0, suspects[i].1, near, left, corner, first, other, radius)
+    suspects[i].1 &= ~near.tiles[suspects[i].0 - first + 1]
+  }
+
+  spec thinned = suspects
+  suspects.retain(suspect => suspect.1 != 0)
+  proof blank_tiles_can_go(thinned, Size.largest())
+  proof all_are_thinned(suspects, thinned, old suspects, left, top, other, radius)
 }
 
 // Finds the pixels that have ink within `radius`, in `count` tiles side by side. It only looks at
@@ -203,25 +370,62 @@ fn look_further(
 //
 // It gathers rows from the middle outward, and widens all that it has so far before each new pair.
 // So a row ends up widened by its own reach, and the work grows with the radius and not the area.
-simd fn near_ink(sheet: Sheet, corner: Offset, count: Size, radius: Size) -> List<u64> {
-  var near = Row.blank(count + 2), wider = copy near, reach = radius
-  for rows in 0..=radius {
-    while reach * reach + rows * rows > radius * radius {
-      for i in 1..=count {
-        wider.tiles[i] = near.tiles[i]
-          | tile.across(near.tiles[i - 1], near.tiles[i], 7)
-          | tile.across(near.tiles[i], near.tiles[i + 1], 1)
-      }
+simd fn near_ink(sheet: Sheet, corner: Offset, count: Size, radius: Size) -> Row {
+  claim result.tiles.size == count + 2
+  claim has_gathered(result, sheet, corner, Disc { radius, rows: radius + 1, reach: 0 })
 
+  var near = Row.blank(count + 2), wider = copy near, reach: Size = radius
+  proof nothing_is_gathered(near, sheet, corner, Disc { radius, rows: 0, reach })
+  for rows in 0..radius + 1 {
+    spec disc = Disc { radius, rows, reach }
+
+    invariant near.tiles.size == count + 2, wider.tiles.size == count + 2, disc.is_begun()
+    invariant has_gathered(near, sheet, corner, disc), has_only_reached(wider, sheet, corner, disc)
+
+    while reach * reach + rows * rows > radius * radius {
+      spec so_far = Disc { radius, rows, reach }
+
+      invariant near.tiles.size == count + 2, wider.tiles.size == count + 2, so_far.is_begun()
+      invariant has_gathered(near, sheet, corner, so_far),
+        has_only_reached(wider, sheet, corner, so_far)
+
+      spec (stale, narrow) = (wider, Disc { radius, rows, reach })
+      proof the_reach_shrinks(narrow)
+      widen(near.tiles, edit wider.tiles)
+      proof widening_gathers(near, stale, wider, sheet, corner, narrow)
       swap(edit near, edit wider)
       reach -= 1
     }
 
-    for y in [corner.y - rows, corner.y + rows] {
-      var cutout = Cutout(sheet, Rect { left: corner.x, top: y, width: 8 * count, height: 8 })
-      cutout.paint(y, 1, edit near)
-    }
+    spec (without, shorter) = (near, Disc { radius, rows, reach })
+    add_rows(sheet, corner.x, corner.y - rows, edit near)
+    spec with_upper = near
+    add_rows(sheet, corner.x, corner.y + rows, edit near)
+    proof the_rows_grow(shorter)
+    proof adding_rows_gathers(without, with_upper, near, wider, sheet, corner, shorter)
   }
 
-  near.tiles
+  near
+}
+
+inline fn widen(tiles: [u64], edit wider: [u64]) {
+  require wider.size == tiles.size, tiles.size >= 2
+  claim is_widened(wider, tiles),
+    wider[0] == old wider[0],
+    wider[wider.size - 1] == old wider[wider.size - 1]
+
+  for i in 1..tiles.size - 1 { wider[i] = widened(tiles[i - 1], tiles[i], tiles[i + 1]) }
+}
+
+inline fn widened(left: u64, pixels: u64, right: u64) -> u64 {
+  pixels | tile.across(left, pixels, 7) | tile.across(pixels, right, 1)
+}
+
+// Adds eight of a sheet's rows, from `top` down, with `left` on the second tile.
+inline fn add_rows(sheet: Sheet, left: Int, top: Int, edit row: Row) {
+  claim has_added_rows(row, old row, sheet, left, top)
+
+  area = Rect { left, top, width: 8 * (row.tiles.size - 2), height: 8 }
+  var cutout = Cutout(sheet, area)
+  cutout.paint(top, 1, edit row)
 }

@@ -80,7 +80,7 @@ spec fn are_cut(spans: [(Int, Span)], sheet: Sheet, block: Rect, index: Int, lap
 // left edge goes on the tile `first`. The tiles just beyond each end get some pixels too, so that
 // nothing has to be clipped.
 pub inline fn Cutout.paint<S: Surface>(edit self, top: Int, first: Size, edit target: S) {
-  require @passed == 0 or @spans[@passed - 1].0 <= top - 8
+  require top + 8 <= Int.max_value(), @passed == 0 or @spans[@passed - 1].0 <= top - 8
   claim target.is_like(old target)
   claim identical(self, Cutout { ..old self, passed: @passed })
   claim every number: Size {

@@ -1,0 +1,898 @@
+// Why the suspects, and what's left of them, are just the changes.
+part of changes
+
+proof fn nearer_is_within(
+  right: Int,
+  down: Int,
+  distance: Int,
+  less_right: Int,
+  less_down: Int,
+  more: Int,
+) {
+  require less_right.abs() <= right.abs(), less_down.abs() <= down.abs(), 0 <= distance <= more
+  claim if is_within(right, down, distance) { is_within(less_right, less_down, more) }
+
+  squares_grow(less_right, right)
+  squares_grow(less_down, down)
+  squares_grow(distance, more)
+}
+
+proof fn squares_grow(a: Int, b: Int) { claim (a.abs() <= b.abs()) == (a * a <= b * b) }
+
+proof fn a_disc_is_in_its_square(right: Int, down: Int, distance: Int) {
+  require distance >= 0
+
+  about is_within(right, down, distance)
+  claim if is_within(right, down, distance) { right.abs() <= distance and down.abs() <= distance }
+
+  squares_grow(right, distance)
+  squares_grow(down, distance)
+}
+
+proof fn near_stays_near(sheet: Sheet, x: Int, y: Int, distance: Int, more: Int) {
+  require 0 <= distance <= more
+  claim if has_ink_near(sheet, x, y, distance) { has_ink_near(sheet, x, y, more) }
+
+  spec box = sheet.bounds
+  prove every u in box.left..box.left + box.width, v in box.top..box.top + box.height {
+    if is_within(u - x, v - y, distance) { is_within(u - x, v - y, more) }
+  } by {
+    nearer_is_within(u - x, v - y, distance, u - x, v - y, more)
+  }
+}
+
+// Whether these tiles have just the changes in one of a sheet's bands.
+spec fn are_far(
+  tiles: [(Int, u64)],
+  sheet: Sheet,
+  index: Int,
+  other: Sheet,
+  tolerance: Int,
+) -> Bool {
+  opaque
+
+  claim if result { band.are_in_order(tiles, sheet.bounds.width.ceil_div(8)) }
+
+  band.are_in_order(tiles, sheet.bounds.width.ceil_div(8))
+    and every x in 0..sheet.bounds.width, y in 0..8 {
+      band.has(tiles, x, y) == is_change(
+        sheet,
+        other,
+        sheet.bounds.left + x,
+        sheet.bounds.top + 8 * index + y,
+        tolerance,
+      )
+    }
+}
+
+proof fn far_bands_make_a_sheet(far: Sheet, sheet: Sheet, other: Sheet, tolerance: Int) {
+  require far.bounds == sheet.bounds
+  require every index in 0..sheet.band_count() {
+    are_far(far.listed(index), sheet, index, other, tolerance)
+  }
+
+  claim every x: Int, y: Int { far.has(x, y) == is_change(sheet, other, x, y, tolerance) } by {
+    if sheet.bounds.holds(x, y) {
+      spec index = (y - sheet.bounds.top) / 8
+      unfold are_far(far.listed(index), sheet, index, other, tolerance)
+      unfold far.has(x, y)
+    }
+  }
+}
+
+// The first search, in windows.
+
+spec fn are_numbered(suspects: [Suspect], end: Int) -> Bool {
+  (every i in 0..suspects.size { 0 <= suspects[i].number < end })
+    and every j in 0..suspects.size, i in 0..j { suspects[i].number < suspects[j].number }
+}
+
+spec fn is_suspected(suspects: [Suspect], number: Int, x: Int, y: Int) -> Bool {
+  any i in 0..suspects.size {
+    suspects[i].number == number and tile.is_ink(suspects[i].pixels, x, y)
+  }
+}
+
+// Whether these have just the far pixels of the first `count` tiles.
+spec fn are_suspects(
+  suspects: [Suspect],
+  tiles: [Placed],
+  count: Int,
+  other: Sheet,
+  radius: Int,
+) -> Bool {
+  opaque
+
+  claim if result { count >= 0 and are_numbered(suspects, count) }
+  claim if count == 0 and suspects.size == 0 { result }
+
+  0 <= count <= tiles.size
+    and are_numbered(suspects, count)
+    and every number in 0..count, x in 0..8, y in 0..8 {
+      placed = tiles[number]
+      is_suspected(suspects, number, x, y)
+        == (tile.is_ink(placed.pixels, x, y)
+          and not has_ink_near(other, placed.left + x, placed.top + y, radius))
+    }
+}
+
+// Whether these are the pixels of a batch's tile that have no ink near them in its window.
+spec fn is_far_part(pixels: u64, batch: Batch, k: Int, radius: Int) -> Bool {
+  opaque
+
+  claim if result { 0 <= k < batch_size and (batch.tiles[k] != 0 or pixels == 0) }
+
+  0 <= k < batch_size and (batch.tiles[k] != 0 or pixels == 0) and every x in 0..8, y in 0..8 {
+    tile.is_ink(pixels, x, y)
+      == (tile.is_ink(batch.tiles[k], x, y)
+        and not window_in(batch, k).has_ink_near(x + 4, y + 4, radius))
+  }
+}
+
+proof fn far_pixels_are_the_far_part(pixels: u64, batch: Batch, k: Int, radius: Radius) {
+  require 0 <= k < batch_size, pixels == far_pixels(batch.tiles[k], window_in(batch, k), radius)
+  claim is_far_part(pixels, batch, k, radius)
+}
+
+// Whether these are the earlier suspects, and then those among a batch's first `count` tiles.
+// It asks nothing if the batch isn't padded with blank tiles, or doesn't follow the earlier ones.
+spec fn are_added(
+  suspects: [Suspect],
+  earlier: [Suspect],
+  batch: Batch,
+  count: Int,
+  radius: Int,
+  first: Int,
+) -> Bool {
+  is_padded = every k in batch.size..batch_size { batch.tiles[k] == 0 }
+  if not (is_padded and first >= 0 and are_numbered(earlier, first)) { return true }
+  are_numbered(suspects, first + count)
+    and suspects.size >= earlier.size
+    and (every i in 0..earlier.size { suspects[i] == earlier[i] })
+    and (every i in earlier.size..suspects.size {
+      is_far_part(suspects[i].pixels, batch, suspects[i].number - first, radius)
+    })
+    and every k in 0..count {
+      is_far_part(0, batch, k, radius)
+        or any i in earlier.size..suspects.size { suspects[i].number == first + k }
+    }
+}
+
+proof fn a_window_has_all_that_is_near(
+  window: Window,
+  other: Sheet,
+  left: Int,
+  top: Int,
+  x: Int,
+  y: Int,
+  radius: Radius,
+) {
+  require other.shows(window.top_left, left, top), other.shows(window.top_right, left + 8, top)
+  require other.shows(window.bottom_left, left, top + 8),
+    other.shows(window.bottom_right, left + 8, top + 8)
+  require 4 <= x < 12, 4 <= y < 12
+  claim window.has_ink_near(x, y, radius) == has_ink_near(other, left + x, top + y, radius)
+
+  prove every u in 0..16, v in 0..16 { window.has(u, v) == other.has(left + u, top + v) }
+  prove every dx in -4..5, dy in -4..5 {
+    if window.has(x + dx, y + dy) and dx * dx + dy * dy <= radius * radius {
+      has_ink_near(other, left + x, top + y, radius)
+    }
+  } by {
+    prove is_within(dx, dy, radius), other.has(left + x + dx, top + y + dy)
+    unfold has_ink_near(other, left + x, top + y, radius)
+  }
+
+  spec box = other.bounds
+  prove every u in box.left..box.left + box.width, v in box.top..box.top + box.height {
+    if other.has(u, v) and is_within(u - left - x, v - top - y, radius) {
+      window.has_ink_near(x, y, radius)
+    }
+  } by {
+    prove window.has(u - left, v - top)
+    unfold is_within(u - left - x, v - top - y, radius)
+  }
+}
+
+proof fn more_are_suspects(
+  earlier: [Suspect],
+  suspects: [Suspect],
+  batch: Batch,
+  tiles: [Placed],
+  first: Int,
+  other: Sheet,
+  radius: Radius,
+) {
+  spec corner = Offset { x: -window_reach, y: -window_reach }
+
+  require are_suspects(earlier, tiles, first, other, radius),
+    batch.is_right(tiles, first, other, corner)
+  require are_added(suspects, earlier, batch, batch.size, radius, first)
+
+  claim are_suspects(suspects, tiles, first + batch.size, other, radius)
+
+  unfold are_suspects(earlier, tiles, first, other, radius)
+  unfold batch.is_right(tiles, first, other, corner)
+  prove every number in 0..first, x in 0..8, y in 0..8 {
+    is_suspected(suspects, number, x, y) == is_suspected(earlier, number, x, y)
+  }
+
+  prove every number in first..first + batch.size, x in 0..8, y in 0..8 {
+    placed = tiles[number]
+    is_suspected(suspects, number, x, y)
+      == (tile.is_ink(placed.pixels, x, y)
+        and not has_ink_near(other, placed.left + x, placed.top + y, radius))
+  } by {
+    spec k = number - first
+    prove batch.has_window(k, tiles[number], other, corner), batch.tiles[k] == tiles[number].pixels
+    a_window_has_all_that_is_near(
+      window_in(batch, k),
+      other,
+      tiles[number].left - 4,
+      tiles[number].top - 4,
+      x + 4,
+      y + 4,
+      radius,
+    )
+    if suspects.first_where(suspect => suspect.number == number) is some(suspect) {
+      prove is_far_part(suspect.pixels, batch, k, radius)
+      prove is_suspected(suspects, number, x, y) == tile.is_ink(suspect.pixels, x, y)
+      unfold is_far_part(suspect.pixels, batch, k, radius)
+    } else {
+      prove is_far_part(0, batch, k, radius), not is_suspected(suspects, number, x, y)
+      unfold is_far_part(0, batch, k, radius)
+    }
+  }
+}
+
+// Whether these tiles are the suspects of a band, whose own tiles are numbered from `first`.
+spec fn are_picked(
+  tiles: [(Int, u64)],
+  suspects: [Suspect],
+  all: [(Int, u64)],
+  first: Int,
+) -> Bool {
+  opaque
+  (every j in 0..tiles.size, i in 0..j { tiles[i].0 < tiles[j].0 })
+    and (every i in 0..tiles.size {
+      any k in 0..all.size { all[k].0 == tiles[i].0 }
+    })
+    and every x in 0..1 << 56, y in 0..8 {
+      band.has(tiles, x, y)
+        == any k in 0..all.size { is_suspected(suspects, first + k, x - 8 * all[k].0, y) }
+    }
+}
+
+proof fn a_run_is_picked(
+  tiles: [(Int, u64)],
+  suspects: [Suspect],
+  start: Int,
+  end: Int,
+  all: [(Int, u64)],
+  first: Int,
+) {
+  require every j in 0..all.size, i in 0..j { all[i].0 < all[j].0 }
+  require every j in 0..suspects.size, i in 0..j { suspects[i].number < suspects[j].number }
+  require 0 <= start <= end <= suspects.size, tiles.size == end - start
+  require every i in 0..suspects.size {
+    (start <= i < end) == (0 <= suspects[i].number - first < all.size)
+  }
+
+  require every i in 0..tiles.size {
+    tiles[i] == (all[suspects[start + i].number - first].0, suspects[start + i].pixels)
+  }
+
+  claim are_picked(tiles, suspects, all, first)
+
+  prove every i in start..end {
+    tiles[i - start] == (all[suspects[i].number - first].0, suspects[i].pixels)
+  }
+
+  prove every x in 0..1 << 56, y in 0..8 {
+    band.has(tiles, x, y)
+      == any k in 0..all.size { is_suspected(suspects, first + k, x - 8 * all[k].0, y) }
+  }
+}
+
+proof fn suspects_are_far(
+  suspects: [Suspect],
+  tiles: [(Int, u64)],
+  placed: [Placed],
+  first: Int,
+  sheet: Sheet,
+  index: Int,
+  other: Sheet,
+  radius: Int,
+) {
+  spec all = sheet.listed(index)
+
+  require are_suspects(suspects, placed, placed.size, other, radius),
+    are_picked(tiles, suspects, all, first)
+  require 0 <= first <= placed.size - all.size
+  require every i in 0..all.size { placed[first + i] == sheet.place(index, all[i]) }
+
+  claim are_far(tiles, sheet, index, other, radius)
+
+  spec (left, top) = (sheet.bounds.left, sheet.bounds.top + 8 * index)
+  unfold are_picked(tiles, suspects, all, first)
+  prove every x in 0..sheet.bounds.width, y in 0..8 {
+    band.has(tiles, x, y) == is_change(sheet, other, left + x, top + y, radius)
+  } by {
+    prove sheet.has(left + x, top + y) == band.has(all, x, y)
+    prove every k in 0..all.size {
+      is_suspected(suspects, first + k, x - 8 * all[k].0, y)
+        == (tile.is_ink(all[k].1, x - 8 * all[k].0, y)
+          and not has_ink_near(other, left + x, top + y, radius))
+    } by {
+      unfold are_suspects(suspects, placed, placed.size, other, radius)
+    }
+  }
+}
+
+// The wider searches.
+
+// Whether a tile is an earlier one, without the pixels that have ink near them.
+spec fn is_thinned(
+  now: (Int, u64),
+  earlier: (Int, u64),
+  left: Int,
+  top: Int,
+  other: Sheet,
+  radius: Int,
+) -> Bool {
+  opaque
+
+  claim if result { now.0 == earlier.0 }
+
+  now.0 == earlier.0 and every x in 0..8, y in 0..8 {
+    tile.is_ink(now.1, x, y)
+      == (tile.is_ink(earlier.1, x, y)
+        and not has_ink_near(other, left + 8 * now.0 + x, top + y, radius))
+  }
+}
+
+spec fn are_thinned(
+  tiles: [(Int, u64)],
+  earlier: [(Int, u64)],
+  left: Int,
+  top: Int,
+  other: Sheet,
+  radius: Int,
+) -> Bool {
+  opaque
+  band.are_in_order(tiles, (earlier.last()?.0 else 0) + 1) and every x in 0..1 << 56, y in 0..8 {
+    band.has(tiles, x, y)
+      == (band.has(earlier, x, y) and not has_ink_near(other, left + x, top + y, radius))
+  }
+}
+
+proof fn blank_tiles_can_go(tiles: [(Int, u64)], end: Int) {
+  require band.are_in_order(tiles, end)
+
+  spec kept = tiles.filter(suspect => suspect.1 != 0)
+  claim every j in 0..kept.size, i in 0..j { kept[i].0 < kept[j].0 }
+  claim every i in 0..kept.size {
+    any k in 0..tiles.size { tiles[k] == kept[i] }
+  }
+
+  claim every k in 0..tiles.size {
+    tiles[k].1 == 0 or any i in 0..kept.size { kept[i] == tiles[k] }
+  }
+}
+
+proof fn all_are_thinned(
+  tiles: [(Int, u64)],
+  thinned: [(Int, u64)],
+  earlier: [(Int, u64)],
+  left: Int,
+  top: Int,
+  other: Sheet,
+  radius: Int,
+) {
+  require band.are_in_order(earlier, Size.largest()), thinned.size == earlier.size
+  require every j in 0..thinned.size {
+    is_thinned(thinned[j], earlier[j], left, top, other, radius)
+  }
+
+  require every j in 0..tiles.size, i in 0..j { tiles[i].0 < tiles[j].0 }
+  require every i in 0..tiles.size {
+    any k in 0..thinned.size { thinned[k] == tiles[i] }
+  }
+
+  require every k in 0..thinned.size {
+    thinned[k].1 == 0 or any i in 0..tiles.size { tiles[i] == thinned[k] }
+  }
+
+  claim are_thinned(tiles, earlier, left, top, other, radius)
+
+  prove every x in 0..1 << 56, y in 0..8 {
+    band.has(tiles, x, y)
+      == (band.has(earlier, x, y) and not has_ink_near(other, left + x, top + y, radius))
+  } by {
+    prove band.has(tiles, x, y) == band.has(thinned, x, y)
+    prove every k in 0..thinned.size {
+      tile.is_ink(thinned[k].1, x - 8 * thinned[k].0, y)
+        == (tile.is_ink(earlier[k].1, x - 8 * earlier[k].0, y)
+          and not has_ink_near(other, left + x, top + y, radius))
+    } by {
+      unfold is_thinned(thinned[k], earlier[k], left, top, other, radius)
+    }
+  }
+}
+
+proof fn fewer_are_far(
+  earlier: [(Int, u64)],
+  tiles: [(Int, u64)],
+  sheet: Sheet,
+  index: Int,
+  other: Sheet,
+  smaller: Int,
+  radius: Int,
+) {
+  spec (left, top) = (sheet.bounds.left, sheet.bounds.top + 8 * index)
+
+  require are_far(earlier, sheet, index, other, smaller), 0 <= smaller <= radius, earlier.size > 0
+  require are_thinned(tiles, earlier, left, top, other, radius)
+
+  claim are_far(tiles, sheet, index, other, radius)
+
+  unfold are_far(earlier, sheet, index, other, smaller)
+  unfold are_thinned(tiles, earlier, left, top, other, radius)
+  prove every x in 0..sheet.bounds.width, y in 0..8 {
+    band.has(tiles, x, y) == is_change(sheet, other, left + x, top + y, radius)
+  } by {
+    near_stays_near(other, left + x, top + y, smaller, radius)
+  }
+}
+
+spec fn covers(outer: Rect, inner: Rect) -> Bool {
+  outer.left <= inner.left
+    and inner.left + inner.width <= outer.left + outer.width
+    and outer.top <= inner.top
+    and inner.top + inner.height <= outer.top + outer.height
+}
+
+proof fn a_corner_is_within(width: Int, height: Int) {
+  require width >= 0, height >= 0
+  claim is_within(width, height, width + height)
+}
+
+proof fn no_more_are_near(
+  tiles: [(Int, u64)],
+  sheet: Sheet,
+  index: Int,
+  other: Sheet,
+  both: Rect,
+  radius: Int,
+  tolerance: Int,
+) {
+  require are_far(tiles, sheet, index, other, radius), 0 <= radius <= tolerance
+  require covers(both, sheet.bounds), covers(both, other.bounds)
+  require tiles.size == 0 or radius >= min(tolerance, both.width + both.height)
+  claim are_far(tiles, sheet, index, other, tolerance)
+
+  spec (left, top, box) = (sheet.bounds.left, sheet.bounds.top + 8 * index, other.bounds)
+  unfold are_far(tiles, sheet, index, other, radius)
+  prove every x in 0..sheet.bounds.width, y in 0..8 {
+    band.has(tiles, x, y) == is_change(sheet, other, left + x, top + y, tolerance)
+  } by {
+    near_stays_near(other, left + x, top + y, radius, tolerance)
+    if radius >= both.width + both.height and sheet.has(left + x, top + y) {
+      a_corner_is_within(both.width, both.height)
+      prove every u in box.left..box.left + box.width, v in box.top..box.top + box.height {
+        is_within(u - left - x, v - top - y, radius)
+      } by {
+        nearer_is_within(
+          both.width,
+          both.height,
+          both.width + both.height,
+          u - left - x,
+          v - top - y,
+          radius,
+        )
+      }
+
+      unfold has_ink_near(other, left + x, top + y, radius)
+      unfold has_ink_near(other, left + x, top + y, tolerance)
+    }
+  }
+}
+
+// The part of a disc that `near_ink` has covered: the rows less than `rows` from its middle, each
+// short by `reach` at both ends.
+spec data Disc { radius: Int, rows: Int, reach: Int }
+
+spec fn Disc.has(self, right: Int, down: Int) -> Bool {
+  down.abs() < @rows and is_within(right.abs() + @reach, down.abs(), @radius)
+}
+
+// Whether each row so far has its middle, and the next would have no more than that.
+spec fn Disc.is_begun(self) -> Bool {
+  @reach >= 0
+    and @rows >= 0
+    and @radius >= 0
+    and (@rows == 0 or is_within(@reach, @rows - 1, @radius))
+    and not is_within(@reach + 1, @rows, @radius)
+    and (@rows <= @radius or @reach == 0)
+}
+
+proof fn the_reach_shrinks(disc: Disc) {
+  require disc.is_begun(), disc.rows <= disc.radius
+  require disc.reach * disc.reach + disc.rows * disc.rows > disc.radius * disc.radius
+  claim Disc { ..disc, reach: disc.reach - 1 }.is_begun()
+
+  squares_grow(disc.rows, disc.radius)
+  prove disc.reach > 0
+  nearer_is_within(
+    disc.reach,
+    disc.rows - 1,
+    disc.radius,
+    disc.reach - 1,
+    disc.rows - 1,
+    disc.radius,
+  )
+}
+
+proof fn the_rows_grow(disc: Disc) {
+  require disc.is_begun(), disc.rows <= disc.radius
+  require disc.reach * disc.reach + disc.rows * disc.rows <= disc.radius * disc.radius
+  claim is_within(disc.reach, disc.rows, disc.radius),
+    Disc { ..disc, rows: disc.rows + 1 }.is_begun()
+
+  squares_grow(disc.reach, 0)
+  nearer_is_within(
+    disc.reach + 1,
+    disc.rows + 1,
+    disc.radius,
+    disc.reach + 1,
+    disc.rows,
+    disc.radius,
+  )
+}
+
+// Whether the disc around a pixel has any ink in the columns `left..right`.
+spec fn is_reached(sheet: Sheet, x: Int, y: Int, disc: Disc, left: Int, right: Int) -> Bool {
+  opaque
+  any u in left..right, v in y - disc.rows..y + disc.rows {
+    sheet.has(u, v) and disc.has(u - x, v - y)
+  }
+}
+
+spec fn has_only_reached(row: Row, sheet: Sheet, corner: Offset, disc: Disc) -> Bool {
+  opaque
+  (left, right) = (sheet.bounds.left, sheet.bounds.left + sheet.bounds.width)
+  every number in 0..row.tiles.size, x in 0..8, y in 0..8 {
+    if tile.is_ink(row.tiles[number], x, y) {
+      is_reached(sheet, corner.x + 8 * (number - 1) + x, corner.y + y, disc, left, right)
+    }
+  }
+}
+
+spec fn has_all_reached(row: Row, sheet: Sheet, corner: Offset, disc: Disc) -> Bool {
+  opaque
+  right = corner.x + 8 * (row.tiles.size - 2)
+  every number in 1..row.tiles.size - 1, x in 0..8, y in 0..8 {
+    if is_reached(sheet, corner.x + 8 * (number - 1) + x, corner.y + y, disc, corner.x, right) {
+      tile.is_ink(row.tiles[number], x, y)
+    }
+  }
+}
+
+spec fn has_gathered(row: Row, sheet: Sheet, corner: Offset, disc: Disc) -> Bool {
+  has_only_reached(row, sheet, corner, disc) and has_all_reached(row, sheet, corner, disc)
+}
+
+proof fn nothing_is_gathered(row: Row, sheet: Sheet, corner: Offset, disc: Disc) {
+  require disc.rows == 0,
+    disc.reach == disc.radius >= 0,
+    every i in 0..row.tiles.size { row.tiles[i] == 0 }
+  claim has_gathered(row, sheet, corner, disc), disc.is_begun()
+}
+
+spec fn is_widened(wider: [u64], tiles: [u64]) -> Bool {
+  wider.size == tiles.size
+    and every i in 1..tiles.size - 1 { wider[i] == widened(tiles[i - 1], tiles[i], tiles[i + 1]) }
+}
+
+proof fn widening_adds_both_sides(left: u64, pixels: u64, right: u64) {
+  claim every x in 0..8, y in 0..8 {
+    tile.is_ink(widened(left, pixels, right), x, y)
+      == (tile.is_ink(pixels, x - 1, y)
+        or tile.is_ink(pixels, x, y)
+        or tile.is_ink(pixels, x + 1, y)
+        or tile.is_ink(left, x + 7, y)
+        or tile.is_ink(right, x - 7, y))
+  } by bits
+}
+
+proof fn a_wider_disc_has_its_neighbors(
+  sheet: Sheet,
+  from: Int,
+  x: Int,
+  y: Int,
+  disc: Disc,
+  left: Int,
+  right: Int,
+) {
+  require disc.is_begun(), disc.reach > 0, (from - x).abs() <= 1
+
+  spec wide = Disc { ..disc, reach: disc.reach - 1 }
+  claim if is_reached(sheet, from, y, disc, left, right) {
+    is_reached(sheet, x, y, wide, left, right)
+  }
+
+  prove every u in left..right, v in y - disc.rows..y + disc.rows {
+    if disc.has(u - from, v - y) { wide.has(u - x, v - y) }
+  } by {
+    nearer_is_within(
+      (u - from).abs() + disc.reach,
+      (v - y).abs(),
+      disc.radius,
+      (u - x).abs() + wide.reach,
+      (v - y).abs(),
+      disc.radius,
+    )
+  }
+}
+
+proof fn a_wider_disc_has_no_more(sheet: Sheet, x: Int, y: Int, disc: Disc, left: Int, right: Int) {
+  require disc.is_begun(), disc.reach > 0
+
+  spec wide = Disc { ..disc, reach: disc.reach - 1 }
+  claim if is_reached(sheet, x, y, wide, left, right) {
+    is_reached(sheet, x, y, disc, left, right)
+      or (x > left and is_reached(sheet, x - 1, y, disc, left, right))
+      or (x + 1 < right and is_reached(sheet, x + 1, y, disc, left, right))
+  }
+
+  prove every u in left..right, v in y - disc.rows..y + disc.rows {
+    if wide.has(u - x, v - y) { disc.has(u - x - (u - x).sign(), v - y) }
+  } by {
+    nearer_is_within(disc.reach, disc.rows - 1, disc.radius, disc.reach, (v - y).abs(), disc.radius)
+  }
+}
+
+proof fn widening_gathers(
+  near: Row,
+  stale: Row,
+  wider: Row,
+  sheet: Sheet,
+  corner: Offset,
+  disc: Disc,
+) {
+  spec (last, wide) = (near.tiles.size - 1, Disc { ..disc, reach: disc.reach - 1 })
+
+  require disc.is_begun(), disc.reach > 0, last > 0, stale.tiles.size == last + 1
+  require has_gathered(near, sheet, corner, disc), has_only_reached(stale, sheet, corner, disc)
+  require is_widened(wider.tiles, near.tiles),
+    wider.tiles[0] == stale.tiles[0],
+    wider.tiles[last] == stale.tiles[last]
+
+  claim has_gathered(wider, sheet, corner, wide), has_only_reached(near, sheet, corner, wide)
+
+  spec (left, right) = (sheet.bounds.left, sheet.bounds.left + sheet.bounds.width)
+  prove every number in 0..last + 1, x in 0..8, y in 0..8 {
+    if tile.is_ink(wider.tiles[number], x, y) or tile.is_ink(near.tiles[number], x, y) {
+      is_reached(sheet, corner.x + 8 * (number - 1) + x, corner.y + y, wide, left, right)
+    }
+  } by {
+    spec at = corner.x + 8 * (number - 1) + x
+    unfold has_only_reached(near, sheet, corner, disc)
+    unfold has_only_reached(stale, sheet, corner, disc)
+    a_wider_disc_has_its_neighbors(sheet, at - 1, at, corner.y + y, disc, left, right)
+    a_wider_disc_has_its_neighbors(sheet, at, at, corner.y + y, disc, left, right)
+    a_wider_disc_has_its_neighbors(sheet, at + 1, at, corner.y + y, disc, left, right)
+    if 0 < number < last {
+      widening_adds_both_sides(near.tiles[number - 1], near.tiles[number], near.tiles[number + 1])
+    }
+  }
+
+  spec end = corner.x + 8 * (last - 1)
+  prove every number in 1..last, x in 0..8, y in 0..8 {
+    if is_reached(sheet, corner.x + 8 * (number - 1) + x, corner.y + y, wide, corner.x, end) {
+      tile.is_ink(wider.tiles[number], x, y)
+    }
+  } by {
+    unfold has_all_reached(near, sheet, corner, disc)
+    a_wider_disc_has_no_more(
+      sheet,
+      corner.x + 8 * (number - 1) + x,
+      corner.y + y,
+      disc,
+      corner.x,
+      end,
+    )
+    widening_adds_both_sides(near.tiles[number - 1], near.tiles[number], near.tiles[number + 1])
+  }
+}
+
+// Whether a row has gained all of a sheet's ink on its inner tiles, and nothing that isn't ink.
+spec fn has_added_rows(row: Row, earlier: Row, sheet: Sheet, left: Int, top: Int) -> Bool {
+  opaque
+
+  claim if result { row.tiles.size == earlier.tiles.size }
+
+  row.tiles.size == earlier.tiles.size and every number in 0..row.tiles.size, x in 0..8, y in 0..8 {
+    (has, had) = (tile.is_ink(row.tiles[number], x, y), tile.is_ink(earlier.tiles[number], x, y))
+    if has or 0 < number < row.tiles.size - 1 {
+      has == (had or sheet.has(left + 8 * (number - 1) + x, top + y))
+    }
+  }
+}
+
+proof fn a_taller_disc_has_two_more(
+  sheet: Sheet,
+  x: Int,
+  y: Int,
+  disc: Disc,
+  left: Int,
+  right: Int,
+) {
+  require disc.is_begun(), is_within(disc.reach, disc.rows, disc.radius)
+
+  spec tall = Disc { ..disc, rows: disc.rows + 1 }
+  claim is_reached(sheet, x, y, tall, left, right)
+    == (is_reached(sheet, x, y, disc, left, right)
+      or (left <= x < right and (sheet.has(x, y - disc.rows) or sheet.has(x, y + disc.rows))))
+
+  prove every u in left..right {
+    is_within((u - x).abs() + disc.reach, disc.rows, disc.radius) == (u == x)
+  } by {
+    if u != x {
+      nearer_is_within(
+        (u - x).abs() + disc.reach,
+        disc.rows,
+        disc.radius,
+        disc.reach + 1,
+        disc.rows,
+        disc.radius,
+      )
+    }
+  }
+
+  unfold is_reached(sheet, x, y, tall, left, right)
+  unfold is_reached(sheet, x, y, disc, left, right)
+}
+
+proof fn adding_rows_gathers(
+  without: Row,
+  with_upper: Row,
+  near: Row,
+  stale: Row,
+  sheet: Sheet,
+  corner: Offset,
+  disc: Disc,
+) {
+  spec (size, tall) = (near.tiles.size, Disc { ..disc, rows: disc.rows + 1 })
+
+  require disc.is_begun(), is_within(disc.reach, disc.rows, disc.radius), stale.tiles.size == size
+  require has_gathered(without, sheet, corner, disc), has_only_reached(stale, sheet, corner, disc)
+  require has_added_rows(with_upper, without, sheet, corner.x, corner.y - disc.rows)
+  require has_added_rows(near, with_upper, sheet, corner.x, corner.y + disc.rows)
+
+  claim has_gathered(near, sheet, corner, tall), has_only_reached(stale, sheet, corner, tall)
+
+  unfold has_added_rows(with_upper, without, sheet, corner.x, corner.y - disc.rows)
+  unfold has_added_rows(near, with_upper, sheet, corner.x, corner.y + disc.rows)
+  spec (left, right) = (sheet.bounds.left, sheet.bounds.left + sheet.bounds.width)
+  prove every number in 0..size, x in 0..8, y in 0..8 {
+    if tile.is_ink(near.tiles[number], x, y) or tile.is_ink(stale.tiles[number], x, y) {
+      is_reached(sheet, corner.x + 8 * (number - 1) + x, corner.y + y, tall, left, right)
+    }
+  } by {
+    unfold has_only_reached(without, sheet, corner, disc)
+    unfold has_only_reached(stale, sheet, corner, disc)
+    a_taller_disc_has_two_more(
+      sheet,
+      corner.x + 8 * (number - 1) + x,
+      corner.y + y,
+      disc,
+      left,
+      right,
+    )
+  }
+
+  spec end = corner.x + 8 * (size - 2)
+  prove every number in 1..size - 1, x in 0..8, y in 0..8 {
+    if is_reached(sheet, corner.x + 8 * (number - 1) + x, corner.y + y, tall, corner.x, end) {
+      tile.is_ink(near.tiles[number], x, y)
+    }
+  } by {
+    unfold has_all_reached(without, sheet, corner, disc)
+    a_taller_disc_has_two_more(
+      sheet,
+      corner.x + 8 * (number - 1) + x,
+      corner.y + y,
+      disc,
+      corner.x,
+      end,
+    )
+  }
+}
+
+proof fn a_whole_disc_reaches_what_is_near(
+  sheet: Sheet,
+  x: Int,
+  y: Int,
+  radius: Int,
+  left: Int,
+  right: Int,
+) {
+  require radius >= 0, left <= max(x - radius, sheet.bounds.left)
+  require right >= min(x + radius + 1, sheet.bounds.left + sheet.bounds.width)
+
+  spec disc = Disc { radius, rows: radius + 1, reach: 0 }
+  claim is_reached(sheet, x, y, disc, left, right) == has_ink_near(sheet, x, y, radius)
+
+  spec box = sheet.bounds
+  prove every u in box.left..box.left + box.width, v in box.top..box.top + box.height {
+    disc.has(u - x, v - y) == is_within(u - x, v - y, radius)
+  } by {
+    nearer_is_within(u - x, v - y, radius, (u - x).abs(), (v - y).abs(), radius)
+    nearer_is_within((u - x).abs(), (v - y).abs(), radius, u - x, v - y, radius)
+  }
+
+  unfold is_reached(sheet, x, y, disc, left, right)
+  unfold has_ink_near(sheet, x, y, radius)
+}
+
+proof fn clearing_takes_ink_away(pixels: u64, cleared: u64) {
+  claim every x in 0..8, y in 0..8 {
+    tile.is_ink(pixels & ~cleared, x, y)
+      == (tile.is_ink(pixels, x, y) and not tile.is_ink(cleared, x, y))
+  } by bits
+}
+
+proof fn a_tile_is_thinned(
+  column: Int,
+  pixels: u64,
+  near: Row,
+  left: Int,
+  corner: Offset,
+  first: Int,
+  other: Sheet,
+  radius: Int,
+) {
+  spec (number, box) = (column - first + 1, other.bounds)
+  spec end = corner.x + 8 * (near.tiles.size - 2)
+
+  require radius >= 0, corner.x == left + 8 * first, 0 < number < near.tiles.size - 1
+  require has_gathered(near, other, corner, Disc { radius, rows: radius + 1, reach: 0 })
+  require corner.x <= max(left + 8 * column - radius, box.left)
+  require end >= min(left + 8 * column + 8 + radius, box.left + box.width)
+
+  claim is_thinned(
+    (column, pixels & ~near.tiles[number]),
+    (column, pixels),
+    left,
+    corner.y,
+    other,
+    radius,
+  )
+
+  spec disc = Disc { radius, rows: radius + 1, reach: 0 }
+  clearing_takes_ink_away(pixels, near.tiles[number])
+  prove every x in 0..8, y in 0..8 {
+    tile.is_ink(near.tiles[number], x, y)
+      == has_ink_near(other, left + 8 * column + x, corner.y + y, radius)
+  } by {
+    unfold has_only_reached(near, other, corner, disc)
+    unfold has_all_reached(near, other, corner, disc)
+    a_whole_disc_reaches_what_is_near(
+      other,
+      left + 8 * column + x,
+      corner.y + y,
+      radius,
+      corner.x,
+      end,
+    )
+    a_whole_disc_reaches_what_is_near(
+      other,
+      left + 8 * column + x,
+      corner.y + y,
+      radius,
+      box.left,
+      box.left + box.width,
+    )
+  }
+}
