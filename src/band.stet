@@ -52,6 +52,20 @@ pub spec fn Part.listed(self, index: Int) -> [(Int, u64)] {
   }
 }
 
+// A part's tiles are those of its bands, end to end.
+pub proof fn a_band_adds_its_ink(part: Part, index: Int) {
+  require 0 <= index < part.band_count
+
+  spec (start, end) = (part.start_of(index), part.start_of(index + 1))
+  claim 0 <= start <= end <= part.tiles.size, index + 1 < part.band_count or end == part.tiles.size
+  claim part.tiles[..end].sum(pixels => pixels.count_ones())
+    == part.tiles[..start].sum(pixels => pixels.count_ones())
+      + part.listed(index).sum(found => found.1.count_ones())
+
+  prove 0 <= index * part.laps_per_band <= (index + 1) * part.laps_per_band < part.starts.size
+  prove part.listed(index).map(found => found.1) == part.tiles[start..end]
+}
+
 // Whether this is an earlier part with one more band.
 pub spec fn Part.follows(self, earlier: Part) -> Bool {
   @laps_per_band == earlier.laps_per_band

@@ -5,7 +5,7 @@ part proofs/changes
 import ./band { Band, Part }
 import ./cutout { Cutout }
 import ./rect { Offset, Rect }
-import ./sheet { Placed, Sheet, a_band_follows_those_above, bands_per_part }
+import ./sheet { Placed, Sheet, a_band_follows_those_above, bands_per_part, ink_counts_the_pixels }
 import ./surface { Row }
 import ./tile
 import ./windows { Batch, batch_size }
@@ -41,6 +41,10 @@ pub spec fn is_change(sheet: Sheet, other: Sheet, x: Int, y: Int, tolerance: Int
   sheet.has(x, y) and not has_ink_near(other, x, y, tolerance)
 }
 
+pub spec fn count_changes(sheet: Sheet, other: Sheet, tolerance: Int) -> Int {
+  sheet.bounds.count((x, y) => is_change(sheet, other, x, y, tolerance))
+}
+
 pub data Comparison { before: Sheet, after: Sheet, added: Sheet, removed: Sheet }
 
 pub fn compare(take before: Sheet, take after: Sheet, tolerance: Size) -> Comparison {
@@ -54,6 +58,10 @@ pub fn compare(take before: Sheet, take after: Sheet, tolerance: Size) -> Compar
   claim every x: Int, y: Int {
     result.removed.has(x, y) == is_change(before, after, x, y, tolerance)
   }
+
+  // The counts are the numbers of those pixels.
+  claim result.totals().added == count_changes(after, before, tolerance)
+  claim result.totals().removed == count_changes(before, after, tolerance)
 
   added = far_ink(after, before, tolerance)
   removed = far_ink(before, after, tolerance)
@@ -73,6 +81,7 @@ pub proof fn swapping_swaps_the_counts(a: Sheet, b: Sheet, tolerance: Size) {
 fn far_ink(sheet: Sheet, other: Sheet, tolerance: Size) -> Sheet {
   claim result.bounds == sheet.bounds
   claim every x: Int, y: Int { result.has(x, y) == is_change(sheet, other, x, y, tolerance) }
+  claim result.ink == count_changes(sheet, other, tolerance)
 
   far = Sheet.build(sheet.bounds, (first, end, edit part) => {
     add_far_bands(sheet, first, end, other, tolerance, edit part)
@@ -83,6 +92,7 @@ fn far_ink(sheet: Sheet, other: Sheet, tolerance: Size) -> Sheet {
   }
 
   proof far_bands_make_a_sheet(far, sheet, other, tolerance)
+  proof changes_are_counted(far, sheet, other, tolerance)
   far
 }
 

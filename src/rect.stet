@@ -11,6 +11,11 @@ pub spec fn Rect.holds(self, x: Int, y: Int) -> Bool {
   @left <= x < @left + @width and @top <= y < @top + @height
 }
 
+// Counts the pixels that pass a test.
+pub spec fn Rect.count(self, passes: fn(Int, Int) -> Bool) -> Int {
+  range_list(0, @height).sum(y => range_list(0, @width).count(x => passes(@left + x, @top + y)))
+}
+
 pub fn Rect.moved(self, right: Int, down: Int) -> Rect {
   Rect { ..self, left: @left + right, top: @top + down }
 }

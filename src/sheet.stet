@@ -1,5 +1,7 @@
 // One-bit pictures that are mostly blank, such as drawings. Only the tiles with ink take memory or
 // time. A sheet lies somewhere on endless blank paper, and positions are on that paper.
+part proofs/sheet
+
 import parallel
 import ./band { Band, Part }
 import ./draft { Draft }
@@ -43,6 +45,13 @@ pub spec fn Sheet.has(self, x: Int, y: Int) -> Bool {
 
   down = y - @bounds.top
   band.has(@listed(down.floor_div(8)), x - @bounds.left, down.floor_mod(8))
+}
+
+pub proof fn ink_counts_the_pixels(sheet: Sheet) {
+  claim sheet.ink == sheet.bounds.count((x, y) => sheet.has(x, y))
+
+  parts_add_up(sheet, sheet.parts.size)
+  no_ink_is_below(sheet, 8 * sheet.bounds.height.ceil_div(8))
 }
 
 // Whether a tile has just the sheet's 8 by 8 pixels from a corner, which may be anywhere.

@@ -71,13 +71,29 @@ proof fn far_bands_make_a_sheet(far: Sheet, sheet: Sheet, other: Sheet, toleranc
     are_far(far.listed(index), sheet, index, other, tolerance)
   }
 
-  claim every x: Int, y: Int { far.has(x, y) == is_change(sheet, other, x, y, tolerance) } by {
+  claim every x in sheet.bounds.left..sheet.bounds.left + sheet.bounds.width, y in sheet.bounds.top
+      ..sheet.bounds.top + sheet.bounds.height {
+    far.has(x, y) == is_change(sheet, other, x, y, tolerance)
+  } by {
     if sheet.bounds.holds(x, y) {
       spec index = (y - sheet.bounds.top) / 8
       unfold are_far(far.listed(index), sheet, index, other, tolerance)
       unfold far.has(x, y)
     }
   }
+}
+
+proof fn changes_are_counted(far: Sheet, sheet: Sheet, other: Sheet, tolerance: Int) {
+  spec box = sheet.bounds
+
+  require far.bounds == box
+  require every x in box.left..box.left + box.width, y in box.top..box.top + box.height {
+    far.has(x, y) == is_change(sheet, other, x, y, tolerance)
+  }
+
+  claim far.ink == count_changes(sheet, other, tolerance)
+
+  ink_counts_the_pixels(far)
 }
 
 // The first search, in windows.
