@@ -251,6 +251,20 @@ pub fn Band.column_of(self, index: Int) -> Int {
   @starts[1..].count(start => start <= index) * lap_size + @part.columns[index]
 }
 
+pub fn Band.size(self) -> Size {
+  claim result == @listed().size
+
+  proof tiles_are_in_order(self)
+  @end() - @start()
+}
+
+// Returns one of the band's tiles, counted from its first, with its column.
+pub inline fn Band.tile(self, i: Size) -> (Int, u64) {
+  claim if i < @listed().size { result == @listed()[i] }
+
+  (@column_of(@start() + i), @part.tiles[@start() + i])
+}
+
 pub fn Band.laps(self) -> Size { @starts.size - 1 }
 
 // Some tiles of one lap, from `start` in their part. A tile's column is `first` plus its number in

@@ -68,6 +68,10 @@ pub fn compare(take before: Sheet, take after: Sheet, tolerance: Size) -> Compar
   Comparison { before, after, added, removed }
 }
 
+pub spec fn Comparison.has_change(self, x: Int, y: Int) -> Bool {
+  @added.has(x, y) or @removed.has(x, y)
+}
+
 pub fn Comparison.totals(self) -> Counts { Counts { added: @added.ink, removed: @removed.ink } }
 
 pub proof fn swapping_swaps_the_counts(a: Sheet, b: Sheet, tolerance: Size) {

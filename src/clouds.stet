@@ -3,7 +3,10 @@
 // The canvas is cut into square cells, each as wide as one arc of an outline. A cloud is a
 // connected set of cells, so it follows the shape of its change, and a new diagonal cable doesn't
 // swallow half the sheet as a box would. Clouds that would touch are one set, and so are merged.
+part proofs/clouds
+
 import parallel
+import ./band { Band }
 import ./changes { Comparison, Counts }
 import ./rect { Rect }
 import ./sheet { Sheet }
@@ -33,37 +36,76 @@ pub type Grid {
   pub readonly rows: Size,
   covered: List<Bool>,
 }
+  claim @covered.size == @columns * @rows
+
+pub spec fn Grid.has(self, column: Int, row: Int) -> Bool {
+  opaque
+
+  claim if result { 0 <= column < @columns and 0 <= row < @rows }
+
+  0 <= column < @columns and 0 <= row < @rows and @covered[row * @columns + column]
+}
+
+// Whether a cell is covered, and so are the eight around it.
+pub spec fn Grid.surrounds(self, column: Int, row: Int) -> Bool {
+  every c in column - 1..column + 2, r in row - 1..row + 2 { @has(c, r) }
+}
+
+// Whether this is an earlier grid, perhaps with more of its cells covered.
+spec fn Grid.extends(self, earlier: Grid) -> Bool {
+  @arc == earlier.arc
+    and @columns == earlier.columns
+    and @rows == earlier.rows
+    and every column in 0..@columns, row in 0..@rows {
+      if earlier.has(column, row) { @has(column, row) }
+    }
+}
 
 // The clouds are in the reading order of their first cells, and are numbered from 1.
 pub data Layout { grid: Grid, clouds: List<Cloud> }
 
 // The canvas has its corner at 0,0.
 pub fn group(comparison: Comparison, width: Size, height: Size, arc: Arc) -> Layout {
+  require every changes in [comparison.added.bounds, comparison.removed.bounds] {
+    Rect { left: 0, top: 0, width, height }.covers(changes)
+  }
+
+  claim result.grid.arc == arc
+  claim result.grid.columns == width.ceil_div(arc), result.grid.rows == height.ceil_div(arc)
+
+  // Every change is in a covered cell, and at least one more is between it and any open cell.
+  claim every x: Int, y: Int {
+    if comparison.has_change(x, y) { result.grid.surrounds(x / arc, y / arc) }
+  }
+
   (columns, rows) = (width.ceil_div(arc), height.ceil_div(arc))
   var grid = Grid { arc, columns, rows, covered: List.filled(columns * rows, false) }
 
-  changed = parallel.filled_by(rows, row => changed_cells(comparison, grid, row))
-  for row, cells in changed {
-    for (column, _) in cells { grid.cover_around(Cell { column, row }) }
-  }
-
+  changed = parallel.filled_by(rows, row => changed_cells(comparison, columns, arc, row))
+  prove every row in 0..rows { lists_changes(changed[row], comparison, arc, row) }
+  grid.cover_changes(changed)
+  spec least = grid
   grid.join_corners()
   grid.fill_pockets()
+  proof changes_are_surrounded(comparison, changed, least, grid, height)
   Layout { clouds: grid.regions(true).map(region => cloud_of(region, changed)), grid }
 }
 
 // A row's cells that have changes, from left to right, by their columns.
 type ChangedCells = List<(Int, Counts)>
 
-fn changed_cells(comparison: Comparison, grid: Grid, row: Int) -> ChangedCells {
-  area = Rect { ..grid.area_of(Cell { column: 0, row }), width: grid.columns * grid.arc }
-  var counts = List.filled(grid.columns, Counts {})
-  each_count(comparison.added, area, (column, count) => { counts[column].added += count })
-  each_count(comparison.removed, area, (column, count) => { counts[column].removed += count })
+fn changed_cells(comparison: Comparison, columns: Size, arc: Arc, row: Int) -> ChangedCells {
+  claim lists_changes(result, comparison, arc, row)
+
+  added = count_by_cell(comparison.added, columns, arc, row * arc)
+  removed = count_by_cell(comparison.removed, columns, arc, row * arc)
 
   var changed = ChangedCells()
-  for column, total in counts {
-    if total != Counts {} { changed.push((column, total)) }
+  for column in 0..columns {
+    invariant every c in 0..column { added[c] + removed[c] == 0 or lists(changed, c) }
+
+    counts = Counts { added: added[column], removed: removed[column] }
+    if counts != Counts {} { changed.push((column, counts)) }
   }
 
   changed
@@ -84,15 +126,85 @@ fn cloud_of(region: [Run], changed: [ChangedCells]) -> Cloud {
   cloud
 }
 
-// Counts the ink in a row of cells, a tile at a time. A tile lies in one or two of them.
-inline fn each_count(sheet: Sheet, row: Rect, visit: fn(Int, Int)) {
-  arc = row.height
-  sheet.each_tile(row, (x, y, pixels) => {
-    in_row = pixels & tile.rows(row.top - y, row.bottom() - y)
-    in_first = in_row & tile.columns(0, arc - x % arc)
-    if in_first != 0 { visit(x / arc, in_first.count_ones()) }
-    if in_first != in_row { visit(x / arc + 1, (in_row ^ in_first).count_ones()) }
-  })
+// Counts the ink in each of a row of cells, which starts at `top`.
+fn count_by_cell(sheet: Sheet, columns: Size, arc: Arc, top: Int) -> List<Size> {
+  require sheet.bounds.left >= 0
+  claim result.size == columns
+  claim every x: Int, y: Int {
+    if sheet.has(x, y) and top <= y < top + arc { is_counted(result, x, arc) }
+  }
+
+  var counts = List.filled(columns, Size(0))
+  block = sheet.tiles_in(Rect { ..sheet.bounds, top, height: arc })
+  for index in block.top..block.bottom() {
+    invariant counts.size == columns
+    invariant every x: Int, y: Int {
+      if sheet.has(x, y) and top <= y < min(top + arc, sheet.bounds.top + 8 * index) {
+        is_counted(counts, x, arc)
+      }
+    }
+
+    source = sheet.band(index)
+    count_band(source, sheet.bounds.left, top - sheet.bounds.top - 8 * index, arc, edit counts)
+  }
+
+  counts
+}
+
+// Counts the ink in `arc` rows from `top`. The band's first column is at `left`.
+inline fn count_band(source: Band, left: Size, top: Int, arc: Arc, edit counts: [Size]) {
+  claim every column in 0..counts.size { counts[column] >= (old counts)[column] }
+  claim every x: Int, y: Int {
+    if band.has(source.listed(), x, y) and top <= y < top + arc {
+      is_counted(counts, left + x, arc)
+    }
+  }
+
+  proof band.tiles_are_in_order(source)
+  for i in 0..source.size() {
+    invariant every column in 0..counts.size { counts[column] >= (old counts)[column] }
+    invariant every k in 0..i, x in 0..8, y in 0..8 {
+      (column, pixels) = source.listed()[k]
+      if tile.is_ink(pixels, x, y) and top <= y < top + arc {
+        is_counted(counts, left + 8 * column + x, arc)
+      }
+    }
+
+    (column, pixels) = source.tile(i)
+    count_tile(pixels, left + 8 * column, top, arc, edit counts)
+  }
+}
+
+// A tile lies in one or two cells.
+inline fn count_tile(pixels: u64, left: Size, top: Int, arc: Arc, edit counts: [Size]) {
+  claim every column in 0..counts.size { counts[column] >= (old counts)[column] }
+  claim every x in 0..8, y in 0..8 {
+    if tile.is_ink(pixels, x, y) and top <= y < top + arc { is_counted(counts, left + x, arc) }
+  }
+
+  (in_first, in_second) = split_tile(pixels, arc - left % arc, top, top + arc)
+  prove every x in 0..8 { (left + x) / arc == left / arc + Int(x >= arc - left % arc) }
+  if in_first != 0 { counts[left / arc] += ink_in(in_first) }
+  if in_second != 0 { counts[left / arc + 1] += ink_in(in_second) }
+}
+
+inline fn ink_in(pixels: u64) -> Int {
+  claim (result > 0) == (pixels != 0) by bits
+
+  pixels.count_ones()
+}
+
+// Returns a tile's ink in the rows `top..bottom`: what's left of `edge`, and the rest.
+inline fn split_tile(pixels: u64, edge: Int, top: Int, bottom: Int) -> (u64, u64) {
+  claim every x in 0..8, y in 0..8 {
+    if tile.is_ink(pixels, x, y) and top <= y < bottom {
+      if x < edge { result.0 != 0 } else { result.1 != 0 }
+    }
+  } by bits
+
+  in_rows = pixels & tile.rows(top, bottom)
+  in_first = in_rows & tile.columns(0, edge)
+  (in_first, in_rows ^ in_first)
 }
 
 pub fn Grid.area_of(self, cell: Cell) -> Rect {
@@ -107,54 +219,126 @@ pub fn Grid.bounds_of(self, cloud: Cloud) -> Rect {
 }
 
 pub fn Grid.is_covered(self, column: Int, row: Int) -> Bool {
+  claim result == @has(column, row)
+
   0 <= column < @columns and 0 <= row < @rows and @covered[row * @columns + column]
 }
 
-fn Grid.row(self, row: Int) -> edit [Bool] { @covered.chunk(row, @columns) }
+fn Grid.row(self, row: Int) -> [Bool] {
+  require 0 <= row < @rows
+  claim result.size == @columns, every column in 0..@columns { result[column] == @has(column, row) }
+
+  @covered.chunk(row, @columns)
+}
+
+fn Grid.cover(edit self, run: Run) {
+  require 0 <= run.row < @rows, 0 <= run.start <= run.end <= @columns
+  claim @extends(old self)
+  claim every column in 0..@columns, row in 0..@rows {
+    @has(column, row) == ((old self).has(column, row) or run.has(column, row))
+  }
+
+  first = run.row * @columns
+  prove every column in 0..@columns, row in 0..@rows {
+    (first + run.start <= row * @columns + column < first + run.end) == run.has(column, row)
+  }
+
+  @covered[first + run.start..first + run.end].fill(true)
+}
+
+fn Grid.cover_changes(edit self, changed: [ChangedCells]) {
+  claim @extends(old self), covers_rows(self, changed, changed.size)
+
+  for row, cells in changed {
+    invariant @extends(old self), covers_rows(self, changed, row)
+
+    for done, (column, _) in cells {
+      invariant @extends(old self), covers_rows(self, changed, row)
+      invariant every i in 0..done { @surrounds(cells[i].0, row) }
+
+      @cover_around(column, row)
+    }
+  }
+}
 
 // The eight neighbors keep the outline at least an arc's width away from the change.
-fn Grid.cover_around(edit self, cell: Cell) {
-  require 1 <= cell.column < @columns - 1
+fn Grid.cover_around(edit self, column: Int, row: Int) {
+  claim @extends(old self), @surrounds(column, row)
 
-  for row in cell.row - 1..=cell.row + 1 {
-    for column in cell.column - 1..=cell.column + 1 { @covered[row * @columns + column] = true }
-  }
+  (start, end) = (column - 1, column + 2)
+  @cover(Run { row: row - 1, start, end })
+  @cover(Run { row, start, end })
+  @cover(Run { row: row + 1, start, end })
 }
 
 // Where two covered cells meet only at a corner, their arcs would cross. Covering the other two
 // cells at that corner merges them. That can make another such corner, so it's repeated.
 fn Grid.join_corners(edit self) {
-  var is_settled = false
-  while not is_settled {
-    is_settled = true
+  claim @extends(old self), @has_no_corners(@rows)
+
+  loop {
+    invariant @extends(old self)
+
+    var is_settled = true
     for row in 1..@rows {
-      if @row(row - 1) == @row(row) { continue }
-      for column in 1..@columns {
-        lower = row * @columns + column
-        upper = lower - @columns
-        is_checkered = @covered[upper - 1] != @covered[upper]
-          and @covered[upper - 1] == @covered[lower]
-          and @covered[upper] == @covered[lower - 1]
-        if is_checkered {
-          for index in [upper - 1, upper, lower - 1, lower] { @covered[index] = true }
-          is_settled = false
-        }
+      invariant @extends(old self), not is_settled or @has_no_corners(row)
+
+      var from = 1
+      while find_corner(@row(row - 1), @row(row), from) is some(column) {
+        invariant @extends(old self), not is_settled or (from == 1 and @has_no_corners(row))
+
+        @cover(Run { row: row - 1, start: column - 1, end: column + 1 })
+        @cover(Run { row, start: column - 1, end: column + 1 })
+        (from, is_settled) = (column + 1, false)
       }
     }
+
+    if is_settled { return }
   }
 }
 
+// Finds the next column whose cells are like a checkerboard with those just before them.
+fn find_corner(upper: [Bool], lower: [Bool], from: Int) -> Int? {
+  require upper.size == lower.size, from >= 1
+  claim if result is none {
+    every i in from..upper.size {
+      not is_checkered(upper[i - 1], upper[i], lower[i - 1], lower[i])
+    }
+  }
+
+  if upper == lower { return none }
+  for i in from..upper.size {
+    if is_checkered(upper[i - 1], upper[i], lower[i - 1], lower[i]) { return i }
+  }
+
+  none
+}
+
+fn is_checkered(top_left: Bool, top_right: Bool, bottom_left: Bool, bottom_right: Bool) -> Bool {
+  top_left != top_right and top_left == bottom_right and top_right == bottom_left
+}
+
 fn Grid.fill_pockets(edit self) {
+  claim @extends(old self)
+
   // The first region has the canvas's corner, so it's the open paper around every cloud.
   open_regions = @regions(false)
   for pocket in open_regions[1..] {
+    invariant @extends(old self)
+
     if pocket.sum(run => run.end - run.start) > largest_filled_pocket { continue }
-    for run in pocket { @row(run.row)[run.start..run.end].fill(true) }
+    for run in pocket {
+      invariant @extends(old self)
+
+      @cover(run)
+    }
   }
 }
 
 // The cells `start..end` of a row.
 data Run { row: Int, start: Int, end: Int }
+
+spec fn Run.has(self, column: Int, row: Int) -> Bool { row == @row and @start <= column < @end }
 
 // Splits the cells that are covered, or those that aren't, into sets that are joined by their
 // sides. The sets, and the runs in each, are in reading order.

@@ -11,6 +11,13 @@ pub spec fn Rect.holds(self, x: Int, y: Int) -> Bool {
   @left <= x < @left + @width and @top <= y < @top + @height
 }
 
+pub fn Rect.covers(self, inner: Rect) -> Bool {
+  @left <= inner.left
+    and inner.right() <= @right()
+    and @top <= inner.top
+    and inner.bottom() <= @bottom()
+}
+
 // Counts the pixels that pass a test.
 pub spec fn Rect.count(self, passes: fn(Int, Int) -> Bool) -> Int {
   range_list(0, @height).sum(y => range_list(0, @width).count(x => passes(@left + x, @top + y)))
