@@ -61,8 +61,24 @@ spec fn Grid.extends(self, earlier: Grid) -> Bool {
     }
 }
 
+pub spec fn Cloud.has(self, column: Int, row: Int) -> Bool {
+  any i in 0..@cells.size { @cells[i].column == column and @cells[i].row == row }
+}
+
 // The clouds are in the reading order of their first cells, and are numbered from 1.
-pub data Layout { grid: Grid, clouds: List<Cloud> }
+pub type Layout { pub readonly grid: Grid, pub readonly clouds: List<Cloud> }
+  // The clouds have the covered cells, and no others.
+  claim every column: Int, row: Int {
+    @grid.has(column, row) == any i in 0..@clouds.size { @clouds[i].has(column, row) }
+  }
+  // No two clouds share a cell or touch, even at a corner.
+  claim every j in 0..@clouds.size, i in 0..j { are_apart(@clouds[i], @clouds[j]) }
+
+pub spec fn are_apart(first: Cloud, second: Cloud) -> Bool {
+  every a in first.cells, b in second.cells {
+    (a.column - b.column).abs() >= 2 or (a.row - b.row).abs() >= 2
+  }
+}
 
 // The canvas has its corner at 0,0.
 pub fn group(comparison: Comparison, width: Size, height: Size, arc: Arc) -> Layout {
@@ -88,7 +104,11 @@ pub fn group(comparison: Comparison, width: Size, height: Size, arc: Arc) -> Lay
   grid.join_corners()
   grid.fill_pockets()
   proof changes_are_surrounded(comparison, changed, least, grid, height)
-  Layout { clouds: grid.regions(true).map(region => cloud_of(region, changed)), grid }
+
+  regions = grid.regions(true)
+  clouds = regions.map(region => cloud_of(region, changed))
+  proof regions_make_clouds(clouds, regions, grid)
+  Layout { clouds, grid }
 }
 
 // A row's cells that have changes, from left to right, by their columns.
@@ -112,18 +132,34 @@ fn changed_cells(comparison: Comparison, columns: Size, arc: Arc, row: Int) -> C
 }
 
 fn cloud_of(region: [Run], changed: [ChangedCells]) -> Cloud {
-  var cloud = Cloud { cells: [], counts: Counts {} }
-  for run in region {
-    for column in run.start..run.end { cloud.cells.push(Cell { column, row: run.row }) }
+  claim is_made_of(result, region)
 
-    in_row = changed[run.row]
-    for (column, counts) in in_row[in_row.partition_point(cell => cell.0 < run.start)..] {
-      if column >= run.end { break }
-      cloud.counts.add(counts)
+  var cloud = Cloud { cells: [], counts: Counts {} }
+  for done, run in region {
+    invariant every c: Int, r: Int { cloud.has(c, r) == holds(region[..done], c, r) }
+
+    for column in run.start..run.end {
+      invariant every c: Int, r: Int {
+        cloud.has(c, r) == (holds(region[..done], c, r) or (run.has(c, r) and c < column))
+      }
+
+      cloud.cells.push(Cell { column, row: run.row })
     }
+
+    cloud.counts.add(counts_in(run, changed[run.row]))
   }
 
   cloud
+}
+
+fn counts_in(run: Run, cells: ChangedCells) -> Counts {
+  var total = Counts {}
+  for (column, counts) in cells[cells.partition_point(cell => cell.0 < run.start)..] {
+    if column >= run.end { break }
+    total.add(counts)
+  }
+
+  total
 }
 
 // Counts the ink in each of a row of cells, which starts at `top`.
@@ -318,20 +354,37 @@ fn is_checkered(top_left: Bool, top_right: Bool, bottom_left: Bool, bottom_right
   top_left != top_right and top_left == bottom_right and top_right == bottom_left
 }
 
+// Each pocket is filled whole, so this makes no new corners.
 fn Grid.fill_pockets(edit self) {
   claim @extends(old self)
+  claim if (old self).has_no_corners(@rows) { @has_no_corners(@rows) }
 
   // The first region has the canvas's corner, so it's the open paper around every cloud.
   open_regions = @regions(false)
-  for pocket in open_regions[1..] {
-    invariant @extends(old self)
+  for i in 1..open_regions.size {
+    invariant @extends(old self), fills_evenly(self, old self)
 
+    pocket = open_regions[i]
     if pocket.sum(run => run.end - run.start) > largest_filled_pocket { continue }
-    for run in pocket {
-      invariant @extends(old self)
+    spec unfilled = self
+    @cover_all(pocket)
+    proof a_pocket_is_filled_evenly(self, unfilled, old self, open_regions, i)
+  }
+}
 
-      @cover(run)
+fn Grid.cover_all(edit self, region: [Run]) {
+  claim @extends(old self)
+  claim every column in 0..@columns, row in 0..@rows {
+    @has(column, row) == ((old self).has(column, row) or holds(region, column, row))
+  }
+
+  for done, run in region {
+    invariant @extends(old self)
+    invariant every column in 0..@columns, row in 0..@rows {
+      @has(column, row) == ((old self).has(column, row) or holds(region[..done], column, row))
     }
+
+    @cover(run)
   }
 }
 
@@ -343,34 +396,100 @@ spec fn Run.has(self, column: Int, row: Int) -> Bool { row == @row and @start <=
 // Splits the cells that are covered, or those that aren't, into sets that are joined by their
 // sides. The sets, and the runs in each, are in reading order.
 fn Grid.regions(self, is_covered: Bool) -> List<List<Run>> {
-  runs = @runs(is_covered)
+  claim are_regions(result, self, is_covered)
 
-  // Each run links to an earlier one in its region, or to itself if it's the first.
-  var links = List.filled_by(runs.size, i => i), above = 0
-  for i, run in runs {
-    while (runs[above].row, runs[above].end) <= (run.row - 1, run.start) { above += 1 }
-    for other in above..i {
-      if runs[other].row == run.row or runs[other].start >= run.end { break }
-      (first, second) = (first_run(edit links, other), first_run(edit links, i))
-      links[max(first, second)] = min(first, second)
-    }
-  }
+  runs = @runs(is_covered)
+  links = link_runs(runs)
 
   var regions = List<List<Run>>(), region_of = List<Int>()
   for i, run in runs {
+    invariant region_of.size == i, are_sorted_into(regions, runs, region_of)
+    invariant every k in 0..i { region_of[k] == region_of[root(links, k)] }
+
+    spec (earlier, earlier_of) = (regions, region_of)
     if links[i] == i { regions.push([]) }
     region_of.push(if links[i] == i { regions.size - 1 } else { region_of[links[i]] })
     regions[region_of[i]].push(run)
+    prove every k in 0..earlier.size, j in 0..earlier[k].size { regions[k][j] == earlier[k][j] }
+    prove regions[region_of[i]][regions[region_of[i]].size - 1] == run
   }
 
+  proof sorted_runs_are_regions(regions, runs, region_of, self, is_covered)
   regions
+}
+
+// Links each run to an earlier one in its region, or to itself if it's the first.
+fn link_runs(runs: [Run]) -> List<Int> {
+  proved require are_in_order(runs)
+  claim result.size == runs.size, point_back(result), are_linked(result, runs, runs.size)
+
+  var links = List.filled_by(runs.size, i => i), above = 0
+  for i, run in runs {
+    invariant links.size == runs.size, point_back(links), are_linked(links, runs, i)
+    invariant 0 <= above <= i, i == runs.size or every k in 0..above { is_passed(runs[k], runs[i]) }
+
+    while is_passed(runs[above], run) {
+      invariant 0 <= above <= i, every k in 0..above { is_passed(runs[k], run) }
+
+      above += 1
+    }
+
+    for other in above..i {
+      invariant links.size == runs.size, point_back(links), are_linked(links, runs, i)
+      invariant every k in above..other { root(links, k) == root(links, i) }
+
+      if runs[other].row == run.row or runs[other].start >= run.end { break }
+      join(edit links, other, i)
+    }
+
+    prove every k in 0..i {
+      if is_on_top(runs[k], run) { root(links, k) == root(links, i) }
+    }
+  }
+
+  links
+}
+
+// Whether a run comes before all those that are on top of a later one.
+fn is_passed(run: Run, later: Run) -> Bool { (run.row + 1, run.end) <= (later.row, later.start) }
+
+// Puts two runs in one region.
+fn join(edit links: [Int], a: Int, b: Int) {
+  proved require point_back(links)
+  claim point_back(links), root(links, a) == root(links, b)
+  claim every i in 0..links.size, j in 0..links.size {
+    if root(old links, i) == root(old links, j) { root(links, i) == root(links, j) }
+  }
+
+  (first, second) = (first_run(edit links, a), first_run(edit links, b))
+  spec apart = links
+  links[max(first, second)] = min(first, second)
+  prove every i in 0..links.size {
+    root(links, i)
+      == if root(apart, i) == max(first, second) { min(first, second) } else { root(apart, i) }
+  } by {
+    a_link_joins_two_roots(apart, links, max(first, second), min(first, second), i)
+  }
 }
 
 // Follows the links to a region's first run, and shortens them on the way.
 fn first_run(edit links: [Int], start: Int) -> Int {
+  proved require point_back(links)
+  claim point_back(links), 0 <= start < links.size, result == root(old links, start)
+  claim every i in 0..links.size { root(links, i) == root(old links, i) }
+
   var at = start
   while links[at] != at {
+    invariant point_back(links), root(links, at) == root(old links, start)
+    invariant at == start or 0 <= at < start < links.size
+    invariant every i in 0..links.size { root(links, i) == root(old links, i) }
+
+    spec longer = links
     links[at] = links[links[at]]
+    prove every i in 0..links.size { root(links, i) == root(longer, i) } by {
+      a_shortcut_keeps_the_roots(longer, links, at, i)
+    }
+
     at = links[at]
   }
 
@@ -378,14 +497,34 @@ fn first_run(edit links: [Int], start: Int) -> Int {
 }
 
 fn Grid.runs(self, is_covered: Bool) -> List<Run> {
+  claim are_runs(result, self, is_covered, @rows, 0)
+
   var runs = List<Run>()
   for row in 0..@rows {
+    invariant are_runs(runs, self, is_covered, row, 0)
+
     cells = @row(row)
     var end = 0
     while cells[end..].find(is_covered) is some(gap) {
+      invariant 0 <= end <= cells.size, are_runs(runs, self, is_covered, row, end)
+      invariant end == 0 or end == cells.size or cells[end] != is_covered
+
+      spec (earlier, from) = (runs, end)
       start = end + gap
       end = start + (cells[start..].find(not is_covered) else cells.size - start)
       runs.push(Run { row, start, end })
+      prove every column in from..end {
+        (@has(column, row) == is_covered) == (column >= start)
+      } by {
+        prove cells[column] == cells[from..][column - from]
+        if column >= start { prove cells[column] == cells[start..][column - start] }
+      }
+
+      proof one_more_run(earlier, Run { row, start, end }, from, self, is_covered)
+    }
+
+    prove every column in end..cells.size { @has(column, row) != is_covered } by {
+      prove cells[column] == cells[end..][column - end]
     }
   }
 
