@@ -82,7 +82,7 @@ spec fn are_cut(spans: [(Int, Span)], sheet: Sheet, block: Rect, index: Int, lap
 pub inline fn Cutout.paint<S: Surface>(edit self, top: Int, first: Size, edit target: S) {
   require top + 8 <= Int.max_value(), @passed == 0 or @spans[@passed - 1].0 <= top - 8
   claim target.is_like(old target)
-  claim identical(self, Cutout { ..old self, passed: @passed })
+  claim every x: Int, y: Int { @has(x, y) == (old self).has(x, y) }
   claim every number: Size {
     every x in 0..8, y in 0..8 {
       tile.is_ink(target.tile_at(number), x, y)

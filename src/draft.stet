@@ -7,7 +7,19 @@ import ./tile
 // A band in which every tile has its place, to draw on.
 pub type Draft { groups: List<Group>, inked: List<u64> }
 
+pub spec fn Draft.width(self) -> Int { 64 * tile.side * @groups.size }
+
+pub spec fn Draft.has(self, x: Int, y: Int) -> Bool {
+  tile.is_ink(@tile_at(x.floor_div(8)), x.floor_mod(8), y)
+}
+
+pub spec fn Draft.is_blank(self) -> Bool {
+  every column in 0..64 * @groups.size { @tile_at(column) == 0 }
+}
+
 pub fn Draft.new(width: Size) -> Draft {
+  claim result.is_blank(), result.width() >= width
+
   count = width.ceil_div(64 * tile.side)
   Draft { groups: List.filled(count, [u64(0); 64]), inked: List.filled(count, u64(0)) }
 }
@@ -40,9 +52,26 @@ pub fn Draft.set_span(edit self, row: Int, left: Size, right: Size, is_ink: Bool
 
 // Adds what was drawn to a part, and leaves the draft blank.
 pub simd fn Draft.move_to(edit self, edit part: Part) {
-  for i, group in @groups { @inked[i] = masks.bitmask_x64(k => group[k] != 0) }
+  claim @width() == old @width(), @is_blank(), part.follows(old part)
+  claim every x in 0..@width(), y in 0..8 {
+    band.has(part.listed(old part.band_count), x, y) == (old self).has(x, y)
+  }
+
+  for i, group in @groups {
+    invariant @inked.size == old @inked.size
+    invariant i <= @inked.size,
+      every j in 0..i, k in 0..64 { has_bit(@inked[j], k) == (@groups[j][k] != 0) }
+
+    @inked[i] = masks.bitmask_x64(k => group[k] != 0)
+  }
+
   part.add_groups(@groups, @inked)
   for i, mask in @inked {
+    invariant @groups.size == old @groups.size
+    invariant every j in 0..@groups.size, k in 0..64 {
+      @groups[j][k] == if j < i { 0 } else { (old @groups)[j][k] }
+    }
+
     if mask != 0 { @groups[i] = [u64(0); 64] }
   }
 }

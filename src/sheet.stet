@@ -18,7 +18,7 @@ pub type Sheet { pub readonly bounds: Rect, parts: List<Part>, pub readonly ink:
 
 // Every part but the last has this many bands. One core makes each.
 pub const bands_per_part = 32
-const part_height = tile.side * bands_per_part
+pub const part_height = tile.side * bands_per_part
 
 spec fn is_part_of(part: Part, width: Int, height: Int, number: Int) -> Bool {
   part.fits(width, min(height - number * part_height, part_height))
