@@ -4,6 +4,7 @@ part proofs/changes
 
 import ./band { Band, Part }
 import ./cutout { Cutout }
+import ./distance { is_within, nearer_is_within, squares_grow }
 import ./rect { Offset, Rect }
 import ./sheet { Placed, Sheet, a_band_follows_those_above, bands_per_part, ink_counts_the_pixels }
 import ./surface { Row }
@@ -21,11 +22,6 @@ pub data Counts { added: Int = 0, removed: Int = 0 }
 pub fn Counts.add(edit self, other: Counts) {
   @added += other.added
   @removed += other.removed
-}
-
-pub spec fn is_within(right: Int, down: Int, distance: Int) -> Bool {
-  opaque
-  right * right + down * down <= distance * distance
 }
 
 pub spec fn has_ink_near(sheet: Sheet, x: Int, y: Int, distance: Int) -> Bool {

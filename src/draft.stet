@@ -43,10 +43,24 @@ pub Draft is Surface {
 
 // Inks or clears the pixels `left..right` in one of the band's rows.
 pub fn Draft.set_span(edit self, row: Int, left: Size, right: Size, is_ink: Bool) {
+  claim @width() == old @width()
+  claim every x in 0..@width(), y in 0..8 {
+    @has(x, y) == if y == row and left <= x < right { is_ink } else { (old self).has(x, y) }
+  }
+
   for column in left / 8..right.ceil_div(8) {
-    span = tile.columns(left - 8 * column, right - 8 * column) & tile.rows(row, row + 1)
+    invariant @width() == old @width()
+    invariant every x in 0..@width(), y in 0..8 {
+      @has(x, y)
+        == if y == row and left <= x < min(right, 8 * column) {
+          is_ink
+        } else {
+          (old self).has(x, y)
+        }
+    }
+
     edit pixels = @groups[column / 64][column % 64]
-    pixels = if is_ink { pixels | span } else { pixels & ~span }
+    pixels = tile.with_span(pixels, row, left - 8 * column, right - 8 * column, is_ink)
   }
 }
 

@@ -63,6 +63,17 @@ pub inline fn blend(mask: u64, first: u64, second: u64) -> u64 {
   ((first ^ second) & mask) ^ second
 }
 
+// Inks or clears the pixels `left..right` in one row.
+pub inline fn with_span(pixels: u64, row: Int, left: Int, right: Int, is_set: Bool) -> u64 {
+  claim every x in 0..8, y in 0..8 {
+    is_ink(result, x, y)
+      == if y == row and left <= x < right { is_set } else { is_ink(pixels, x, y) }
+  } by bits
+
+  span = columns(left, right) & rows(row, row + 1)
+  if is_set { pixels | span } else { pixels & ~span }
+}
+
 // Returns the tile that starts `shift` pixels into two tiles that are side by side.
 pub inline fn across(left: u64, right: u64, shift: Edge) -> u64 {
   claim every x in 0..8, y in 0..8 {

@@ -1,34 +1,6 @@
 // Why the suspects, and what's left of them, are just the changes.
 part of changes
 
-proof fn nearer_is_within(
-  right: Int,
-  down: Int,
-  distance: Int,
-  less_right: Int,
-  less_down: Int,
-  more: Int,
-) {
-  require less_right.abs() <= right.abs(), less_down.abs() <= down.abs(), 0 <= distance <= more
-  claim if is_within(right, down, distance) { is_within(less_right, less_down, more) }
-
-  squares_grow(less_right, right)
-  squares_grow(less_down, down)
-  squares_grow(distance, more)
-}
-
-proof fn squares_grow(a: Int, b: Int) { claim (a.abs() <= b.abs()) == (a * a <= b * b) }
-
-proof fn a_disc_is_in_its_square(right: Int, down: Int, distance: Int) {
-  require distance >= 0
-
-  about is_within(right, down, distance)
-  claim if is_within(right, down, distance) { right.abs() <= distance and down.abs() <= distance }
-
-  squares_grow(right, distance)
-  squares_grow(down, distance)
-}
-
 proof fn near_stays_near(sheet: Sheet, x: Int, y: Int, distance: Int, more: Int) {
   require 0 <= distance <= more
   claim if has_ink_near(sheet, x, y, distance) { has_ink_near(sheet, x, y, more) }
