@@ -41,27 +41,48 @@ pub spec fn count_changes(sheet: Sheet, other: Sheet, tolerance: Int) -> Int {
   sheet.bounds.count((x, y) => is_change(sheet, other, x, y, tolerance))
 }
 
-pub data Comparison { before: Sheet, after: Sheet, added: Sheet, removed: Sheet }
-
-pub fn compare(take before: Sheet, take after: Sheet, tolerance: Size) -> Comparison {
-  claim identical(result.before, before), identical(result.after, after)
-
+pub type Comparison {
+  pub readonly before: Sheet,
+  pub readonly after: Sheet,
+  pub readonly tolerance: Size,
+  pub readonly added: Sheet,
+  pub readonly removed: Sheet,
+}
   // A pixel is added or removed just if the other sheet has no ink within the tolerance.
   claim every x: Int, y: Int {
-    result.added.has(x, y) == is_change(after, before, x, y, tolerance)
+    @added.has(x, y) == is_change(@after, @before, x, y, @tolerance)
   }
-
   claim every x: Int, y: Int {
-    result.removed.has(x, y) == is_change(before, after, x, y, tolerance)
+    @removed.has(x, y) == is_change(@before, @after, x, y, @tolerance)
   }
 
-  // The counts are the numbers of those pixels.
+pub fn compare(take before: Sheet, take after: Sheet, tolerance: Size) -> Comparison {
+  claim identical(result.before, before),
+    identical(result.after, after),
+    result.tolerance == tolerance
+
+  // The counts are the numbers of changed pixels.
   claim result.totals().added == count_changes(after, before, tolerance)
   claim result.totals().removed == count_changes(before, after, tolerance)
 
   added = far_ink(after, before, tolerance)
   removed = far_ink(before, after, tolerance)
-  Comparison { before, after, added, removed }
+  Comparison { before, after, tolerance, added, removed }
+}
+
+// Ink that both sheets have is never a change, and nor is paper.
+pub proof fn a_change_is_ink_of_one_sheet(
+  sheet: Sheet,
+  other: Sheet,
+  x: Int,
+  y: Int,
+  tolerance: Size,
+) {
+  claim if is_change(sheet, other, x, y, tolerance) { sheet.has(x, y) and not other.has(x, y) }
+
+  prove is_within(0, 0, tolerance)
+
+  unfold has_ink_near(other, x, y, tolerance)
 }
 
 pub spec fn Comparison.has_change(self, x: Int, y: Int) -> Bool {

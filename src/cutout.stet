@@ -23,6 +23,7 @@ spec fn have(spans: [(Int, Span)], count: Int, x: Int, y: Int) -> Bool {
 
 // Whether there's ink at a pixel, whose x is counted from the area's left.
 pub spec fn Cutout.has(self, x: Int, y: Int) -> Bool {
+  opaque
   have(@spans, @spans.size, x + @left_shift, y)
 }
 

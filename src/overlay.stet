@@ -2,15 +2,13 @@
 //
 // A pixel's palette index has three bits. The two low ones are the sheets' own ink, so nothing
 // that's drawn later can erase it.
-import masks
 import ./changes { Comparison }
 import ./cutout { Cutout }
+import ./easel { Easel }
 import ./png { Color }
 import ./rect { Rect }
 import ./sheet { Sheet }
 import ./strip { Strip }
-import ./surface { Surface }
-import ./tile
 import ./zlib
 
 // In the order of their palette indexes. The pale colors are differences within the tolerance.
@@ -29,6 +27,24 @@ const piece_size = 4_000_000
 
 // `marks` has the clouds' outlines and numbers, and covers the canvas.
 pub data Overlay { comparison: read Comparison, marks: Sheet }
+
+// This is what each pixel is to look like.
+pub spec fn Overlay.paint_at(self, x: Int, y: Int) -> Paint {
+  (is_old, is_new) = (@comparison.before.has(x, y), @comparison.after.has(x, y))
+  if @comparison.added.has(x, y) { return :added }
+  if @comparison.removed.has(x, y) { return :removed }
+  if is_old and is_new { return :unchanged }
+  if is_old { return :old_only }
+  if is_new { return :new_only }
+  if @marks.has(x, y) { :cloud } else { :paper }
+}
+
+// Whatever is marked, ink keeps its color, which is never that of paper or of a cloud.
+pub proof fn marks_never_hide_ink(first: Overlay, second: Overlay, x: Int, y: Int) {
+  require identical(first.comparison, second.comparison)
+  require first.comparison.before.has(x, y) or first.comparison.after.has(x, y)
+  claim first.paint_at(x, y) == second.paint_at(x, y), first.paint_at(x, y) is not :paper | :cloud
+}
 
 pub fn Overlay.bounds(self) -> Rect { @marks.bounds }
 
@@ -66,101 +82,107 @@ pub fn Overlay.split(self, area: Rect) -> List<Rect> {
 fn Overlay.strip_top(self, y: Int) -> Int { y - (y - @comparison.after.bounds.top).floor_mod(8) }
 
 pub fn Overlay.png_piece(self, area: Rect) -> png.Piece {
-  var layers = [
-    (Layer.old_ink, Cutout(@comparison.before, area)),
-    (Layer.new_ink, Cutout(@comparison.after, area)),
-    (Layer.changed, Cutout(@comparison.added, area)),
-    (Layer.changed, Cutout(@comparison.removed, area)),
-    (Layer.marks, Cutout(@marks, area)),
-  ]
-
-  var easel = Easel(area.width), strip = Strip()
+  var cutouts = Cutouts(self, area), easel = Easel(area.width), strip = Strip()
   png.piece(area.width, area.height, (edit writer, edit sums) => {
     for top in @strip_top(area.top)..area.bottom() by 8 {
-      easel.paint(edit layers, top)
-      easel.move_to(edit strip)
+      invariant cutouts.are_cut_from(self, area),
+        easel.width == area.width,
+        easel.is_blank(),
+        strip.count == 0
 
-      (first, end) = (max(area.top - top, 0), min(area.bottom() - top, 8))
-      start = png.row_start(area.width, top + first - area.top)
-      strip.write(first, end, start, png.row_size(area.width), edit writer, edit sums)
+      @paint_strip(area, top, edit cutouts, edit easel, edit strip)
+      @write_strip(area, top, edit strip, edit writer, edit sums)
     }
   })
 }
 
-type Layer = old_ink | new_ink | changed | marks
-
-// Eight rows on which the layers are put together. Its first tile is just left of the picture, and
-// it goes on past the picture's right edge. `touched` has a 1 for each tile that may not be blank.
-type Easel { width: Size, tiles: List<[u64; 4]>, touched: List<u8>, layer: Layer = :old_ink }
-
-fn Easel.new(width: Size) -> Easel {
-  count = (width.ceil_div(8) + 2).round_up(64)
-  Easel { width, tiles: List.filled(count, [u64(0); 4]), touched: List.filled(count, u8(0)) }
-}
-
-// An easel is painted one layer at a time.
-Easel is Surface {
-  spec fn tile_at(self, number: Int) -> u64 { @tile_in(Int(@layer), number) }
-
-  spec fn is_like(self, earlier: Easel) -> Bool {
-    @width == earlier.width
-      and @layer == earlier.layer
-      and @tiles.size == earlier.tiles.size
-      and every slot in 0..4, number in 0..@tiles.size {
-        slot == Int(@layer) or @tiles[number][slot] == earlier.tiles[number][slot]
-      }
-  }
-
-  inline fn add(edit self, number: Int, pixels: u64) {
-    @tiles[number][Int(@layer)] |= pixels
-    @touched[number] = 1
+// Whether a strip has the right paint for each of an area's pixels in the eight rows from `top`.
+spec fn Overlay.is_shown_by(self, strip: Strip, area: Rect, top: Int) -> Bool {
+  opaque
+  every x in 0..area.width, y in 0..8 {
+    if area.holds(area.left + x, top + y) {
+      strip.shows(x, y, Int(@paint_at(area.left + x, top + y)))
+    }
   }
 }
 
-spec fn Easel.tile_in(self, slot: Int, number: Int) -> u64 {
-  if 0 <= number < @tiles.size and 0 <= slot < 4 { @tiles[number][slot] } else { 0 }
+// Every pixel of every picture goes through here.
+fn Overlay.write_strip(
+  self,
+  area: Rect,
+  top: Int,
+  edit strip: Strip,
+  edit writer: zlib.Writer,
+  edit sums: zlib.Sums,
+) {
+  proved require @is_shown_by(strip, area, top)
+  claim strip.count == 0
+
+  (first, end) = (max(area.top - top, 0), min(area.bottom() - top, 8))
+  start = png.row_start(area.width, top + first - area.top)
+  strip.write(first, end, start, png.row_size(area.width), edit writer, edit sums)
 }
 
-simd fn Easel.paint(edit self, edit layers: [(Layer, Cutout)], top: Int) {
-  for edit layer in layers {
-    @layer = layer.0
-    layer.1.paint(top, 1, edit self)
+data Cutouts { before: Cutout, after: Cutout, added: Cutout, removed: Cutout, marks: Cutout }
+
+spec fn Cutouts.are_cut_from(self, overlay: Overlay, area: Rect) -> Bool {
+  sheets = overlay.comparison
+  @before.is_cut_from(sheets.before, area)
+    and @after.is_cut_from(sheets.after, area)
+    and @added.is_cut_from(sheets.added, area)
+    and @removed.is_cut_from(sheets.removed, area)
+    and @marks.is_cut_from(overlay.marks, area)
+}
+
+fn Cutouts.new(overlay: Overlay, area: Rect) -> Cutouts {
+  from overlay
+  claim result.are_cut_from(overlay, area)
+
+  Cutouts {
+    before: Cutout(overlay.comparison.before, area),
+    after: Cutout(overlay.comparison.after, area),
+    added: Cutout(overlay.comparison.added, area),
+    removed: Cutout(overlay.comparison.removed, area),
+    marks: Cutout(overlay.marks, area),
   }
 }
 
-// Hands over the tiles that were painted, and leaves the easel blank.
-simd fn Easel.move_to(edit self, edit strip: Strip) {
-  last = @width.ceil_div(8)
-  for edit pixels in @tiles[last] { pixels &= tile.columns(0, @width - 8 * (last - 1)) }
-  for outside in [0, last + 1] {
-    @tiles[outside] = [0; 4]
-    @touched[outside] = 0
+fn Overlay.paint_strip(
+  self,
+  area: Rect,
+  top: Int,
+  edit cutouts: Cutouts,
+  edit easel: Easel,
+  edit strip: Strip,
+) {
+  proved require cutouts.are_cut_from(self, area),
+    easel.width == area.width,
+    easel.is_blank(),
+    strip.count == 0
+  require area.left + area.width <= Int.max_value(), area.top + area.height <= Int.max_value()
+  claim cutouts.are_cut_from(self, area), easel.width == area.width, easel.is_blank()
+  claim @is_shown_by(strip, area, top)
+
+  easel.paint(:old_ink, edit cutouts.before, top)
+  easel.paint(:new_ink, edit cutouts.after, top)
+  easel.paint(:changed, edit cutouts.added, top)
+  easel.paint(:changed, edit cutouts.removed, top)
+  easel.paint(:marks, edit cutouts.marks, top)
+  spec painted = easel
+  easel.move_to(edit strip)
+
+  prove every x in 0..area.width, y in 0..8 {
+    if area.holds(area.left + x, top + y) {
+      strip.shows(x, y, Int(@paint_at(area.left + x, top + y)))
+    }
+  } by {
+    spec (sheets, u, v) = (@comparison, area.left + x, top + y)
+    prove painted.has(:old_ink, x, y) == sheets.before.has(u, v)
+    prove painted.has(:new_ink, x, y) == sheets.after.has(u, v)
+    prove painted.has(:changed, x, y) == sheets.has_change(u, v)
+    prove painted.has(:marks, x, y) == @marks.has(u, v)
+    changes.a_change_is_ink_of_one_sheet(sheets.after, sheets.before, u, v, sheets.tolerance)
+    changes.a_change_is_ink_of_one_sheet(sheets.before, sheets.after, u, v, sheets.tolerance)
+    prove painted.index_at(x, y) == Int(@paint_at(u, v))
   }
-
-  for first in 0..@touched.size by 64 {
-    edit touched = @touched[first..first + 64]
-    mask = masks.bitmask_x64(k => touched[k] != 0)
-    if mask == 0 { continue }
-    touched.fill(0)
-
-    edit tiles = @tiles[first..first + 64]
-    strip.add_each(mask, first - 1, k => {
-      edit layers = tiles[k]
-      (old_ink, new_ink) = (layers[Int(Layer.old_ink)], layers[Int(Layer.new_ink)])
-      accents = accent_bits(old_ink | new_ink, layers[Int(Layer.changed)], layers[Int(Layer.marks)])
-      layers = [0; 4]
-      (old_ink, new_ink, accents)
-    })
-  }
-}
-
-// On ink, an accent means a change. On paper, it means a cloud's mark.
-fn accent_bits(ink: u64, changed: u64, marks: u64) -> u64 {
-  // A mark never alters the color of ink.
-  claim result & ink == changed & ink by bits
-
-  // It shows wherever there's no ink.
-  claim result & marks & ~ink == marks & ~ink by bits
-
-  changed | (marks & ~ink)
 }

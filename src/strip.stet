@@ -3,6 +3,7 @@
 // A pixel's palette index has a bit from each of three planes: old ink, new ink and accents. One
 // row of a tile makes four bytes of the picture, and a table has the code for nearly all of those.
 import masks { Lane64 }
+import ./tile
 import ./zlib { Phrase, Position, Sums, Writer }
 
 // A row with no accents is found by its old and new ink. The table goes on with the rows whose
@@ -12,15 +13,45 @@ const key_count = accented_keys + 3 * 256
 
 type Key = u32 where it < key_count
 
-const phrases = List.filled_by(key_count, key => {
+const phrases = List.filled_by(key_count, key => Phrase.of(row_with_key(Key(key))))
+
+fn row_with_key(key: Key) -> [u8; 4] {
   (low, high) = (u8.wrap(key), u8.wrap(key >> 8))
-  if key < accented_keys { return Phrase.of(indexes_of(low, high, 0)) }
-  Phrase.of(indexes_of(if high == 1 { low } else { 0 }, if high == 2 { low } else { 0 }, low))
-})
+  if key < accented_keys { return indexes_of(low, high, 0) }
+  indexes_of(if high == 1 { low } else { 0 }, if high == 2 { low } else { 0 }, low)
+}
+
+// A tile's old ink, new ink and accents.
+pub type Planes = (u64, u64, u64)
+
+// Returns a pixel's palette index.
+pub spec fn index_in(planes: Planes, x: Int, y: Int) -> Int {
+  Int(tile.is_ink(planes.0, x, y))
+    + 2 * Int(tile.is_ink(planes.1, x, y))
+    + 4 * Int(tile.is_ink(planes.2, x, y))
+}
 
 // Turns eight pixels of each plane into their palette indexes, two to a byte.
 fn indexes_of(old_ink: u8, new_ink: u8, accents: u8) -> [u8; 4] {
   (spread(old_ink) | (spread(new_ink) << 1) | (spread(accents) << 2)).be_bytes()
+}
+
+// The four bytes that a tile's row makes have its pixels' palette indexes, as a PNG packs them.
+pub proof fn a_row_has_its_indexes(planes: Planes) {
+  claim every x in 0..8, y in 0..8 {
+    bytes = indexes_of(
+      u8.wrap(planes.0 >> (8 * y)),
+      u8.wrap(planes.1 >> (8 * y)),
+      u8.wrap(planes.2 >> (8 * y)),
+    )
+    (if x % 2 == 0 { bytes[x / 2] >> 4 } else { bytes[x / 2] & 15 }) == index_in(planes, x, y)
+  } by bits
+}
+
+// A row that's looked up in the table is found there.
+pub proof fn a_key_finds_its_row(old_ink: u8, new_ink: u8, accents: u8) {
+  require not is_unlisted(old_ink, new_ink, accents)
+  claim row_with_key(key_of(old_ink, new_ink, accents)) == indexes_of(old_ink, new_ink, accents)
 }
 
 // Gives each of a byte's pixels four bits.
@@ -47,42 +78,122 @@ data Chunk {
   exceptions: [u64; 8] = [0; 8],  // These start a long run, or aren't in the table.
 }
 
+spec fn Chunk.planes(self, k: Lane64) -> Planes {
+  (@old_ink.load_le64(8 + 8 * k), @new_ink.load_le64(8 + 8 * k), @accents.load_le64(8 + 8 * k))
+}
+
+spec fn Chunk.has(self, column: Int, planes: Planes) -> Bool {
+  any k in 0..@size { @offsets[k] == 4 * column and @planes(k) == planes }
+}
+
+// Adds a tile, unless it's blank.
+inline fn Chunk.add(edit self, column: Int, planes: Planes) {
+  require @size < 64
+  claim every c: Int, p: Planes {
+    @has(c, p) == ((old self).has(c, p) or (c == column and p == planes and p != blank))
+  }
+
+  at = @size
+  @offsets[at] = u32(4 * column)
+  @old_ink.store_le64(8 + 8 * at, planes.0)
+  @new_ink.store_le64(8 + 8 * at, planes.1)
+  @accents.store_le64(8 + 8 * at, planes.2)
+  prove @planes(at) == planes, every k in 0..at { @planes(k) == (old self).planes(k) }
+  @size = at + Int(planes.0 | planes.1 | planes.2 != 0)
+}
+
+pub const blank: Planes = (0, 0, 0)
+
 // Chunks after the first `count` are only kept to be used again.
-pub type Strip { chunks: List<Chunk> = [], count: Size = 0 }
+pub type Strip { chunks: List<Chunk> = [], pub readonly count: Size = 0 }
+  claim @count <= @chunks.size
+
+// Whether one of its tiles is in this column, and has these planes.
+pub spec fn Strip.has(self, column: Int, planes: Planes) -> Bool {
+  any i in 0..@count { @chunks[i].has(column, planes) }
+}
+
+// Whether a pixel has this palette index and no other. Where there's no tile, it's 0.
+pub spec fn Strip.shows(self, x: Int, y: Int, index: Int) -> Bool {
+  opaque
+  (every planes: Planes {
+    if @has(x / 8, planes) { index_in(planes, x % 8, y) == index }
+  }) and (index == 0 or any planes: Planes { @has(x / 8, planes) })
+}
 
 pub fn Strip.new() -> Strip { Strip {} }
 
-// Adds a tile for each bit of a mask, whose lowest bit is for `first_column`. Tiles have to come
-// from left to right. `planes_of` gives a tile's old ink, new ink and accents, and may be blank.
-pub inline fn Strip.add_each(
+// Takes a tile for each bit of a mask, whose lowest bit is for `first_column`, and leaves its
+// layers blank. Tiles have to come from left to right. `planes_of` may give a blank tile.
+pub inline fn Strip.take_each(
   edit self,
   mask: u64,
   first_column: Int,
-  planes_of: fn(Lane64) -> (u64, u64, u64),
+  edit tiles: [[u64; 4]],
+  planes_of: pure fn([u64; 4]) -> Planes,
 ) {
-  require -1 <= first_column < 1 << 29
+  require -1 <= first_column < 1 << 29, tiles.size == 64
+  claim every k in 0..64 {
+    tiles[k] == if has_bit(mask, k) { [0; 4] } else { (old tiles)[k] }
+  }
+
+  claim every column: Int, planes: Planes {
+    k = column - first_column
+    @has(column, planes)
+      == ((old self).has(column, planes)
+        or (0 <= k < 64
+          and has_bit(mask, k)
+          and planes != blank
+          and planes == planes_of((old tiles)[k])))
+  }
 
   var left = mask
   while left != 0 {
-    if @count == 0 or @chunks[@count - 1].size == 64 { @start_chunk() }
-    edit chunk = @chunks[@count - 1]
-    var at: Int = chunk.size
-    while left != 0 and at < 64 {
-      k = masks.first_set_bit(left)
-      (old_ink, new_ink, accents) = planes_of(k)
-      chunk.offsets[at] = u32(4 * (first_column + k))
-      chunk.old_ink.store_le64(8 + 8 * at, old_ink)
-      chunk.new_ink.store_le64(8 + 8 * at, new_ink)
-      chunk.accents.store_le64(8 + 8 * at, accents)
-      at += Int(old_ink | new_ink | accents != 0)
-      left = masks.clear_first_set_bit(left)
+    invariant @count <= @chunks.size, every k in 0..64 { has_bit(mask, k) or not has_bit(left, k) }
+    invariant every k in 0..64 {
+      tiles[k] == if is_taken(mask, left, k) { [0; 4] } else { (old tiles)[k] }
     }
 
-    chunk.size = at
+    invariant every column: Int, planes: Planes {
+      k = column - first_column
+      @has(column, planes)
+        == ((old self).has(column, planes)
+          or (is_taken(mask, left, k) and planes != blank and planes == planes_of((old tiles)[k])))
+    }
+
+    if @count == 0 or @chunks[@count - 1].size == 64 { @start_chunk() }
+    spec (started, waiting) = (self, left)
+    edit chunk = @chunks[@count - 1]
+    while left != 0 and chunk.size < 64 {
+      invariant every k in 0..64 { has_bit(waiting, k) or not has_bit(left, k) }
+      invariant every k in 0..64 {
+        tiles[k] == if is_taken(mask, left, k) { [0; 4] } else { (old tiles)[k] }
+      }
+
+      invariant every column: Int, planes: Planes {
+        k = column - first_column
+        chunk.has(column, planes)
+          == (started.chunks[started.count - 1].has(column, planes)
+            or (is_taken(waiting, left, k)
+              and planes != blank
+              and planes == planes_of((old tiles)[k])))
+      }
+
+      k = masks.first_set_bit(left)
+      chunk.add(first_column + k, planes_of(replace(edit tiles[k], [0; 4])))
+      left = masks.clear_first_set_bit(left)
+    }
   }
 }
 
+spec fn is_taken(mask: u64, left: u64, k: Int) -> Bool {
+  0 <= k < 64 and has_bit(mask, k) and not has_bit(left, k)
+}
+
 fn Strip.start_chunk(edit self) {
+  claim @count > 0,
+    every column: Int, planes: Planes { @has(column, planes) == (old self).has(column, planes) }
+
   if @count == @chunks.size { @chunks.push(Chunk {}) }
   @chunks[@count].size = 0
   @count += 1
@@ -100,6 +211,7 @@ pub fn Strip.write(
   edit sums: Sums,
 ) {
   require 0 <= first <= end <= 8
+  claim @count == 0
 
   for edit chunk in @chunks[..@count] {
     chunk.classify()

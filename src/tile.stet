@@ -63,6 +63,17 @@ pub inline fn blend(mask: u64, first: u64, second: u64) -> u64 {
   ((first ^ second) & mask) ^ second
 }
 
+// Keeps the ink that's left of `right`.
+pub inline fn left_of(pixels: u64, right: Int) -> u64 {
+  claim every x in 0..8, y in 0..8 {
+    is_ink(result, x, y) == (is_ink(pixels, x, y) and x < right)
+  } by bits
+
+  claim if pixels == 0 { result == 0 }
+
+  pixels & columns(0, right)
+}
+
 // Inks or clears the pixels `left..right` in one row.
 pub inline fn with_span(pixels: u64, row: Int, left: Int, right: Int, is_set: Bool) -> u64 {
   claim every x in 0..8, y in 0..8 {
