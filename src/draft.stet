@@ -90,45 +90,153 @@ pub simd fn Draft.move_to(edit self, edit part: Part) {
   }
 }
 
+// Whether a pixel is set in rows of bytes, which have eight pixels each, from the highest bit down.
+pub spec fn is_set(rows: [u8], width: Int, x: Int, y: Int) -> Bool {
+  opaque
+  0 <= x < width and y >= 0 and has_pixel(rows.get(y * width.ceil_div(8) + x / 8) else 0, x % 8)
+}
+
+pub spec fn has_pixel(byte: u8, x: Int) -> Bool { 0 <= x < 8 and (byte >> (7 - x)) & 1 == 1 }
+
 // Turns rows of bytes, with eight pixels to a byte, into bands.
-pub type Cutter { width: Size, groups: List<Group>, inked: List<u64> }
+pub type Cutter { pub readonly width: Size, groups: List<Group>, inked: List<u64> }
+  claim @groups.size == @width.ceil_div(64 * tile.side), @inked.size == @groups.size
 
 // A cutter looks at this many bytes past its last row, and ignores what they hold.
 pub const slack = 64
 
 pub fn Cutter.new(width: Size) -> Cutter {
+  claim result.width == width
+
   count = width.ceil_div(64 * tile.side)
   Cutter { width, groups: List.filled(count, [u64(0); 64]), inked: List.filled(count, u64(0)) }
 }
 
 // `rows` starts with eight rows, each a whole number of bytes. Bits past the width aren't ink.
 pub fn Cutter.cut(edit self, rows: [u8], edit part: Part) {
+  require @width > 0
+  claim @width == old @width, part.follows(old part)
+  claim every x in 0..@width, y in 0..8 {
+    band.has(part.listed(old part.band_count), x, y) == is_set(rows, @width, x, y)
+  }
+
   row_size = @width.ceil_div(8)
   gather_tiles(rows, row_size, edit @groups, edit @inked)
 
+  spec (groups, inked) = (@groups, @inked)
   (group, k) = ((row_size - 1) / 64, (row_size - 1) % 64)
-  @groups[group][k] &= tile.columns(0, @width - 8 * (row_size - 1))
-  @inked[group] &= (u64(1) << k) - 1
-  @inked[group] |= u64(@groups[group][k] != 0) << k
+  last = tile.left_of(@groups[group][k], @width - 8 * (row_size - 1))
+  @groups[group][k] = last
+  @inked[group] = ending_at(@inked[group], k, last != 0)
+  prove every x in 0..@width, y in 0..8 {
+    tile.is_ink(band.chosen_tile(@groups, @inked, x / 8), x % 8, y) == is_set(rows, @width, x, y)
+  } by {
+    prove is_gathered(groups[x / 512], inked[x / 512], x / 512 == group, rows, row_size, x / 512)
+    prove tile.is_ink(band.chosen_tile(@groups, @inked, x / 8), x % 8, y)
+      == has_pixel(byte_at(rows, row_size, x / 8, y), x % 8)
+  }
+
   part.add_groups(@groups, @inked)
+}
+
+// Keeps a mask's bits below `k`, and sets that one or not.
+inline fn ending_at(mask: u64, k: masks.Lane64, is_on: Bool) -> u64 {
+  claim every i in 0..64 {
+    has_bit(result, i) == if i == k { is_on } else { i < k and has_bit(mask, i) }
+  } by bits
+
+  (mask & ((u64(1) << k) - 1)) | (u64(is_on) << k)
+}
+
+spec fn byte_at(rows: [u8], row_size: Int, column: Int, y: Int) -> u8 {
+  rows.get(y * row_size + column) else 0
+}
+
+// Whether a mask has a bit for each of a group's tiles with ink, and those tiles are right. If the
+// group `is_whole`, so are the others.
+spec fn is_gathered(
+  group: Group,
+  mask: u64,
+  is_whole: Bool,
+  rows: [u8],
+  row_size: Int,
+  number: Int,
+) -> Bool {
+  every k in 0..64, x in 0..8, y in 0..8 {
+    is_ink = has_pixel(byte_at(rows, row_size, 64 * number + k, y), x)
+    (has_bit(mask, k) or not is_ink)
+      and if has_bit(mask, k) or is_whole { tile.is_ink(group[k], x, y) == is_ink } else { true }
+  }
 }
 
 simd fn gather_tiles(rows: [u8], row_size: Size, edit groups: [Group], edit inked: [u64]) {
   require inked.size == groups.size, 7 * row_size + 64 * groups.size <= rows.size
+  claim every i in 0..groups.size {
+    is_gathered(groups[i], inked[i], i + 1 == groups.size, rows, row_size, i)
+  }
 
   for i in 0..groups.size {
-    var bytes = [[u8(0); 64]; 8], any_row = [u8(0); 64]
-    for y in 0..8 {
-      for k in 0..64 { bytes[y][k] = rows[y * row_size + 64 * i + k] }
-      for k in 0..64 { any_row[k] |= bytes[y][k] }
+    invariant every j in 0..i {
+      is_gathered(groups[j], inked[j], j + 1 == groups.size, rows, row_size, j)
     }
 
-    inked[i] = masks.bitmask_x64(k => any_row[k] != 0)
-    if inked[i] == 0 and i + 1 < groups.size { continue }
-    for k in 0..64 {
-      var pixels = u64(0)
-      for y in 0..8 { pixels |= u64(bytes[y][k]) << (8 * y) }
-      groups[i][k] = pixels
-    }
+    is_last = i + 1 == groups.size
+    inked[i] = gather_group(rows, row_size, i, is_last, edit groups[i])
   }
+}
+
+// Returns a mask of the tiles that have ink. If none has, the group needn't be filled in.
+inline fn gather_group(
+  rows: [u8],
+  row_size: Size,
+  number: Size,
+  is_whole: Bool,
+  edit group: Group,
+) -> u64 {
+  require 7 * row_size + 64 * number + 64 <= rows.size
+  claim is_gathered(group, result, is_whole, rows, row_size, number)
+
+  var bytes = [[u8(0); 64]; 8], any_row = [u8(0); 64]
+  for y in 0..8 {
+    invariant every row in 0..y, k in 0..64 {
+      bytes[row][k] == byte_at(rows, row_size, 64 * number + k, row)
+        and (any_row[k] != 0 or bytes[row][k] == 0)
+    }
+
+    for k in 0..64 { bytes[y][k] = rows[y * row_size + 64 * number + k] }
+    for k in 0..64 { any_row[k] |= bytes[y][k] }
+  }
+
+  mask = masks.bitmask_x64(k => any_row[k] != 0)
+  if mask == 0 and not is_whole { return mask }
+  for k in 0..64 {
+    invariant every j in 0..k, x in 0..8, y in 0..8 {
+      tile.is_ink(group[j], x, y) == has_pixel(bytes[y][j], x)
+    }
+
+    group[k] = tile_of([
+      bytes[0][k],
+      bytes[1][k],
+      bytes[2][k],
+      bytes[3][k],
+      bytes[4][k],
+      bytes[5][k],
+      bytes[6][k],
+      bytes[7][k],
+    ])
+  }
+
+  mask
+}
+
+inline fn tile_of(rows: [u8; 8]) -> u64 {
+  claim every x in 0..8, y in 0..8 { tile.is_ink(result, x, y) == has_pixel(rows[y], x) } by bits
+
+  stack_rows(rows)
+}
+
+inline fn stack_rows(rows: [u8; 8]) -> u64 {
+  var pixels = u64(0)
+  for y in 0..8 { pixels |= u64(rows[y]) << (8 * y) }
+  pixels
 }

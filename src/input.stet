@@ -1,7 +1,8 @@
 // Reads sheets from files.
 import cores
 import io
-import ./pbm
+import ./band { Part }
+import ./pbm { Header }
 import ./sheet { Sheet }
 
 // This is enough for any header that has no long comments.
@@ -34,14 +35,92 @@ fn read_raw(file: io.File) -> Sheet? {
   end = header.start + header.raster_size(file.size() - header.start)
   file.read_with(at: end, rest => pbm.check_ending(rest))
 
-  numbers = List.filled_by(sheet.part_count(header.height), number => number)
-  shares = cores.map(numbers, number => {
-    sheet.make_share(header.bounds(), number, (first_band, end_band, edit part) => {
-      header.decode_bands(first_band, end_band, edit part, (at, edit buffer) => {
-        if file.read_at(header.start + at, edit buffer) < buffer.size { fail file.error(:changed) }
-      })
-    })
-  })
+  read_pixels(file, header)
+}
 
-  Sheet.join(header.bounds(), shares)
+fn read_pixels(file: io.File, header: Header) -> Sheet {
+  claim never uses files except [files.read]
+
+  // No ink is lost, moved or made up, if nothing changes the file meanwhile.
+  claim every contents: List<u8> {
+    if succeeds and io.holds(file.name, contents) {
+      header.is_read_from(result, header.pixels_in(contents))
+    }
+  }
+
+  numbers = List.filled_by(sheet.part_count(header.height), number => number)
+  shares = cores.map(numbers, number => read_share(file, header, number))
+  prove every contents: List<u8> {
+    if io.holds(file.name, contents) {
+      every number in 0..shares.size { is_share(shares[number], header, number, contents) }
+    }
+  }
+
+  joined = Sheet.join(header.bounds(), shares)
+  prove every contents: List<u8> {
+    if io.holds(file.name, contents) { header.is_read_from(joined, header.pixels_in(contents)) }
+  } by {
+    pbm.bands_make_a_sheet(header, joined, header.pixels_in(contents))
+  }
+
+  joined
+}
+
+spec fn is_share(share: sheet.Share, header: Header, number: Int, contents: [u8]) -> Bool {
+  first = number * sheet.bands_per_part
+  header.has_bands(
+    share.part,
+    first,
+    min(first + sheet.bands_per_part, header.height.ceil_div(8)),
+    header.pixels_in(contents),
+  )
+}
+
+fn read_share(file: io.File, header: Header, number: Size) -> sheet.Share {
+  claim never uses files except [files.read]
+  claim every contents: List<u8> {
+    if succeeds and io.holds(file.name, contents) { is_share(result, header, number, contents) }
+  }
+
+  sheet.make_share(
+    header.bounds(),
+    number,
+    (first, end, edit part) => read_bands(file, header, first, end, edit part),
+  )
+}
+
+// Fills one part.
+fn read_bands(file: io.File, header: Header, first: Size, end: Size, edit part: Part) {
+  require part.band_count == 0, first <= end <= header.height.ceil_div(8)
+  claim never uses files except [files.read]
+  claim every contents: List<u8> {
+    if succeeds and io.holds(file.name, contents) {
+      header.has_bands(part, first, end, header.pixels_in(contents))
+    }
+  }
+
+  var fetch = header.new_fetch(end - first), next = first
+  while next < end {
+    invariant first <= next <= end, part.band_count == next - first
+    invariant every contents: List<u8> {
+      if io.holds(file.name, contents) {
+        header.has_bands(part, first, next, header.pixels_in(contents))
+      }
+    }
+
+    stop = min(next + fetch.bands, end)
+    (start, size) = (header.start_of(next), header.start_of(stop) - header.start_of(next))
+    if file.read_at(header.start + start, edit fetch.buffer[..size]) < size {
+      fail file.error(:changed)
+    }
+
+    prove every contents: List<u8> {
+      if io.holds(file.name, contents) {
+        pbm.is_fetched(fetch.buffer, header.pixels_in(contents), start, size)
+      }
+    }
+
+    header.cut_bands(next, stop, edit fetch, edit part)
+    next = stop
+  }
 }

@@ -1,6 +1,6 @@
 // Reads Netpbm's one-bit format, in both its raw (P4) and plain (P1) forms. A 1 is ink.
 import ./band { Part }
-import ./draft { Cutter }
+import ./draft { Cutter, is_set }
 import ./rect { Rect }
 import ./sheet { Sheet }
 
@@ -23,6 +23,11 @@ const fetch_size = 100_000
 pub data Header { is_raw: Bool, width: Size, height: Size, start: Size }
 
 pub fn decode(file: [u8]) -> Sheet {
+  // No ink of a raw file is lost, moved or made up.
+  claim if succeeds and read_header(file) returns header and header.is_raw {
+    header.is_read_from(result, header.pixels_in(file))
+  }
+
   header = read_header(file)
   raster = file[header.start..]
   if not header.is_raw {
@@ -85,34 +90,170 @@ pub fn check_ending(rest: [u8]) {
 
 pub fn Header.bounds(self) -> Rect { Rect { left: 0, top: 0, width: @width, height: @height } }
 
-// Adds the bands `first..end` to a part. `fetch` fills a buffer with raw pixels, from a position
-// that's counted from the first of them.
-pub fn Header.decode_bands<E>(
-  self,
-  first: Size,
-  end: Size,
-  edit part: Part,
-  fetch: fn(Int, edit [u8]) fails E,
-) {
-  row_size = @width.ceil_div(8)
-  (top, bottom) = (8 * first, min(8 * end, @height))
-  step = min(fetch_size.ceil_div(row_size), bottom - top).round_up(8)
+pub spec fn Header.pixels_in(self, file: [u8]) -> [u8] { file[min(@start, file.size)..] }
 
-  var buffer = List.filled(step * row_size + draft.slack, u8(0)), cutter = Cutter(@width)
-  for start in top..bottom by step {
-    rows = min(step, bottom - start)
-    fetch(start * row_size, edit buffer[..rows * row_size])
-    buffer[rows * row_size..rows.round_up(8) * row_size].fill(0)
-    for y in 0..rows by 8 { cutter.cut(buffer[y * row_size..], edit part) }
+// Whether a sheet has just the pixels that are set in the raw rows.
+pub spec fn Header.is_read_from(self, sheet: Sheet, raster: [u8]) -> Bool {
+  sheet.bounds == @bounds()
+    and every x in 0..@width, y in 0..@height { sheet.has(x, y) == is_set(raster, @width, x, y) }
+}
+
+// Whether a part has the bands `first..end` of the raw rows.
+pub spec fn Header.has_bands(self, part: Part, first: Int, end: Int, raster: [u8]) -> Bool {
+  every i in 0..end - first { @is_band(part.listed(i), first + i, raster) }
+}
+
+pub spec fn Header.is_band(self, tiles: [(Int, u64)], index: Int, raster: [u8]) -> Bool {
+  opaque
+  every x in 0..@width, y in 0..min(@height - 8 * index, 8) {
+    band.has(tiles, x, y) == is_set(raster, @width, x, 8 * index + y)
+  }
+}
+
+pub proof fn bands_make_a_sheet(header: Header, sheet: Sheet, raster: [u8]) {
+  require sheet.bounds == header.bounds()
+  require every index in 0..sheet.band_count() {
+    header.is_band(sheet.listed(index), index, raster)
+  }
+
+  claim header.is_read_from(sheet, raster)
+
+  prove every x in 0..header.width, y in 0..header.height {
+    sheet.has(x, y) == is_set(raster, header.width, x, y)
+  } by {
+    unfold header.is_band(sheet.listed(y / 8), y / 8, raster)
+    unfold sheet.has(x, y)
+  }
+}
+
+// A few bands' raw rows, on their way from a file to a part.
+pub data Fetch { bands: Size, buffer: List<u8>, cutter: Cutter }
+
+// Makes room to fetch no more than `most_bands` at a time.
+pub fn Header.new_fetch(self, most_bands: Size) -> Fetch {
+  claim result.cutter.width == @width
+
+  row_size = @width.ceil_div(8)
+  bands = min(fetch_size.ceil_div(8 * row_size), most_bands)
+  Fetch {
+    bands,
+    buffer: List.filled(8 * bands * row_size + draft.slack, u8(0)),
+    cutter: Cutter(@width),
+  }
+}
+
+// Returns where a band starts in the raw pixels, or their size if it's past the last.
+pub fn Header.start_of(self, index: Size) -> Size { min(8 * index, @height) * @width.ceil_div(8) }
+
+// Adds the bands `first..end` to a part. Their raw rows are at the start of the buffer.
+pub fn Header.cut_bands(self, first: Size, end: Size, edit fetch: Fetch, edit part: Part) {
+  require first <= end <= @height.ceil_div(8), fetch.cutter.width == @width
+  spec start = @start_of(first)
+  spec size = @start_of(end) - start
+  claim fetch.cutter.width == @width, fetch.bands == old fetch.bands
+  claim part.band_count == old part.band_count + end - first
+  claim every i in 0..old part.band_count { part.listed(i) == (old part).listed(i) }
+  claim every raster: List<u8> {
+    if is_fetched(old fetch.buffer, raster, start, size) {
+      every index in first..end {
+        @is_band(part.listed(old part.band_count + index - first), index, raster)
+      }
+    }
+  }
+
+  band_size = 8 * @width.ceil_div(8)
+  fetch.buffer[@start_of(end) - @start_of(first)..(end - first) * band_size].fill(0)
+  for index in first..end {
+    invariant fetch.cutter.width == @width, part.band_count == old part.band_count + index - first
+    invariant every i in 0..old part.band_count { part.listed(i) == (old part).listed(i) }
+    invariant every raster: List<u8> {
+      if is_fetched(old fetch.buffer, raster, start, size) {
+        every i in first..index {
+          @is_band(part.listed(old part.band_count + i - first), i, raster)
+        }
+      }
+    }
+
+    rows = fetch.buffer[(index - first) * band_size..]
+    fetch.cutter.cut(rows, edit part)
+    prove every raster: List<u8> {
+      if is_fetched(old fetch.buffer, raster, start, size) {
+        @is_band(part.listed(part.band_count - 1), index, raster)
+      }
+    } by {
+      a_band_is_cut(self, part.listed(part.band_count - 1), fetch.buffer, raster, first, index, end)
+    }
+  }
+}
+
+// Whether a buffer starts with `size` bytes of the raw pixels, from `start` on.
+pub spec fn is_fetched(buffer: [u8], raster: [u8], start: Int, size: Int) -> Bool {
+  0 <= size <= buffer.size and every i in 0..size { raster.get(start + i) == buffer[i] }
+}
+
+proof fn a_band_is_cut(
+  header: Header,
+  tiles: [(Int, u64)],
+  buffer: [u8],
+  raster: [u8],
+  first: Size,
+  index: Size,
+  end: Size,
+) {
+  spec (width, row_size) = (header.width, header.width.ceil_div(8))
+  spec skipped = (index - first) * (8 * row_size)
+
+  require first <= index < end <= header.height.ceil_div(8), 0 <= skipped <= buffer.size
+  require is_fetched(
+    buffer,
+    raster,
+    8 * first * row_size,
+    min(8 * end, header.height) * row_size - 8 * first * row_size,
+  )
+  require every x in 0..width, y in 0..8 {
+    band.has(tiles, x, y) == is_set(buffer[skipped..], width, x, y)
+  }
+
+  claim header.is_band(tiles, index, raster)
+
+  prove every x in 0..width, y in 0..min(header.height - 8 * index, 8) {
+    is_set(buffer[skipped..], width, x, y) == is_set(raster, width, x, 8 * index + y)
+  } by {
+    spec at = skipped + y * row_size + x / 8
+    prove (8 * index + y + 1) * row_size <= min(8 * end, header.height) * row_size
+    prove 0 <= at, buffer[at] == raster[8 * first * row_size + at]
+    unfold is_set(buffer[skipped..], width, x, y)
+    unfold is_set(raster, width, x, 8 * index + y)
   }
 }
 
 fn Header.decode_rows(self, raster: [u8]) -> Sheet {
-  Sheet.build(@bounds(), (first, end, edit part) => {
-    @decode_bands(first, end, edit part, (at, edit buffer) => {
-      buffer.copy_from(raster[at..at + buffer.size])
-    })
-  })
+  claim @is_read_from(result, raster)
+
+  decoded =
+    Sheet.build(@bounds(), (first, end, edit part) => @copy_bands(raster, first, end, edit part))
+  proof bands_make_a_sheet(self, decoded, raster)
+  decoded
+}
+
+// Fills one part.
+fn Header.copy_bands(self, raster: [u8], first: Size, end: Size, edit part: Part) {
+  require part.band_count == 0, first <= end
+  claim @has_bands(part, first, end, raster)
+
+  var fetch = @new_fetch(end - first), next = first
+  while next < end {
+    invariant first <= next <= end,
+      part.band_count == next - first,
+      @has_bands(part, first, next, raster)
+
+    stop = min(next + fetch.bands, end)
+    rows = raster[@start_of(next)..@start_of(stop)]
+    fetch.buffer[..rows.size].copy_from(rows)
+    prove is_fetched(fetch.buffer, raster, @start_of(next), rows.size)
+    @cut_bands(next, stop, edit fetch, edit part)
+    next = stop
+  }
 }
 
 // Turns plain pixels into raw ones.
