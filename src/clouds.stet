@@ -249,8 +249,20 @@ pub fn Grid.area_of(self, cell: Cell) -> Rect {
 
 // Returns the box around a cloud's cells. Its arcs bulge a little past that.
 pub fn Grid.bounds_of(self, cloud: Cloud) -> Rect {
+  claim every x: Int, y: Int {
+    if cloud.has(x.floor_div(@arc), y.floor_div(@arc)) { result.holds(x, y) }
+  }
+
   var bounds = @area_of(cloud.cells[0])
-  for cell in cloud.cells { bounds = bounds.union(@area_of(cell)) }
+  for done, cell in cloud.cells {
+    invariant every i in 0..done {
+      (left, top) = (cloud.cells[i].column * @arc, cloud.cells[i].row * @arc)
+      bounds.holds(left, top) and bounds.holds(left + @arc - 1, top + @arc - 1)
+    }
+
+    bounds = bounds.union(@area_of(cell))
+  }
+
   bounds
 }
 

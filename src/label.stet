@@ -25,6 +25,8 @@ const glyphs: [[u8; glyph_height]; 10] = [
 ]
 
 pub fn draw_all(layout: Layout, sheets: Comparison, edit drawn: Marks) {
+  claim drawn.keeps(old drawn)
+
   arc = layout.grid.arc
   spots = parallel.filled_by(layout.clouds.size, index => {
     length = "{index + 1}".size
@@ -39,9 +41,13 @@ pub fn draw_all(layout: Layout, sheets: Comparison, edit drawn: Marks) {
   }))
 
   for index, spot in spots {
+    invariant drawn.keeps(old drawn)
+
     digits = "{index + 1}"
     pitch = glyph_pitch * scale_for(digits.size, arc)
     for i, digit in digits.bytes {
+      invariant drawn.keeps(old drawn)
+
       drawn.print(first + 10 * (digits.size - 1) + (digit - '0'), spot.left + i * pitch, spot.top)
     }
   }

@@ -52,6 +52,13 @@ pub spec fn Marks.has(self, x: Int, y: Int) -> Bool {
   @prints.get(y.floor_div(part_height)) is some(prints) and have(prints, prints.size, @stamps, x, y)
 }
 
+// Whether none of the earlier marks has gone.
+pub spec fn Marks.keeps(self, earlier: Marks) -> Bool {
+  @canvas == earlier.canvas and every x: Int, y: Int {
+    if earlier.has(x, y) { @has(x, y) }
+  }
+}
+
 // The canvas has its corner at 0,0.
 pub fn Marks.new(width: Size, height: Size) -> Marks {
   claim result.canvas == Rect { left: 0, top: 0, width, height }

@@ -11,7 +11,16 @@ pub spec fn Rect.holds(self, x: Int, y: Int) -> Bool {
   @left <= x < @left + @width and @top <= y < @top + @height
 }
 
+pub spec fn is_inside(inner: Rect, outer: Rect) -> Bool {
+  outer.left <= inner.left
+    and inner.left + inner.width <= outer.left + outer.width
+    and outer.top <= inner.top
+    and inner.top + inner.height <= outer.top + outer.height
+}
+
 pub fn Rect.covers(self, inner: Rect) -> Bool {
+  claim result == is_inside(inner, self)
+
   @left <= inner.left
     and inner.right() <= @right()
     and @top <= inner.top

@@ -16,6 +16,15 @@ const style: Html = embed "style.html"
 pub data Entry { number: Int, bounds: Rect, close_up: Rect, counts: Counts }
 
 pub fn entries(found: Revision) -> List<Entry> {
+  claim result.size == found.layout.clouds.size, every i, entry in result { entry.number == i + 1 }
+
+  // Every change is in a box on the list, and in its close-up.
+  claim every x: Int, y: Int {
+    if found.comparison.has_change(x, y) {
+      any entry in result { entry.bounds.holds(x, y) and entry.close_up.holds(x, y) }
+    }
+  }
+
   grid = found.layout.grid
   List.filled_by(found.layout.clouds.size, index => {
     cloud = found.layout.clouds[index]

@@ -1,6 +1,6 @@
 // Takes two sheets through every stage, from aligning them to drawing their clouds.
 import ./align
-import ./changes { Comparison, Counts }
+import ./changes { Comparison, Counts, count_changes }
 import ./clouds { Arc, Layout }
 import ./label
 import ./marks { Marks }
@@ -16,15 +16,46 @@ const arcs_per_side = 300
 pub data Settings { tolerance: Size, max_shift: Size, arc: Arc? = none }
 
 // Positions are on a canvas that holds all of both sheets, with a margin for the clouds.
-pub data Revision {
-  canvas: Rect,
-  comparison: Comparison,
-  totals: Counts,
-  layout: Layout,
-  is_poor_match: Bool,  // So much changed that the sheets may not be aligned.
+pub type Revision {
+  pub readonly canvas: Rect,
+  pub readonly comparison: Comparison,
+  pub readonly totals: Counts,
+  pub readonly layout: Layout,
+  pub readonly is_poor_match: Bool,  // So much changed that the sheets may not be aligned.
+}
+  // Every change is in a cloud's cells, and inside an outline.
+  claim every x: Int, y: Int {
+    if @comparison.has_change(x, y) { is_clouded(@layout, x, y) }
+  }
+  // Both sheets are wholly on the canvas.
+  claim @canvas.left == 0, @canvas.top == 0
+  claim rect.is_inside(@comparison.before.bounds, @canvas),
+    rect.is_inside(@comparison.after.bounds, @canvas)
+
+pub spec fn is_clouded(layout: Layout, x: Int, y: Int) -> Bool {
+  (column, row) = (x.floor_div(layout.grid.arc), y.floor_div(layout.grid.arc))
+  outline.is_inside(layout.grid, x, y)
+    and layout.grid.surrounds(column, row)
+    and any cloud in layout.clouds { cloud.has(column, row) }
+}
+
+// Whether a sheet is another one, moved to its own place.
+spec fn is_moved(placed: Sheet, given: Sheet) -> Bool {
+  (right, down) = (placed.bounds.left - given.bounds.left, placed.bounds.top - given.bounds.top)
+  placed.bounds.width == given.bounds.width
+    and placed.bounds.height == given.bounds.height
+    and every x: Int, y: Int { placed.has(x + right, y + down) == given.has(x, y) }
 }
 
 pub fn examine(take before: Sheet, take after: Sheet, settings: Settings) -> Revision {
+  claim is_moved(result.comparison.before, before),
+    is_moved(result.comparison.after, after),
+    result.comparison.tolerance == settings.tolerance
+  claim result.totals.added
+    == count_changes(result.comparison.after, result.comparison.before, settings.tolerance)
+  claim result.totals.removed
+    == count_changes(result.comparison.before, result.comparison.after, settings.tolerance)
+
   offset = align.find_offset(before, after, settings.max_shift)
   both_sheets = after.bounds.union(before.bounds.moved(offset.x, offset.y))
   arc = settings.arc else default_arc(both_sheets)
@@ -37,11 +68,18 @@ pub fn examine(take before: Sheet, take after: Sheet, settings: Settings) -> Rev
   )
   totals = comparison.totals()
   layout = clouds.group(comparison, canvas.width, canvas.height, arc)
+  prove every x: Int, y: Int {
+    if comparison.has_change(x, y) { is_clouded(layout, x, y) }
+  } by {
+    outline.a_disc_holds_its_cell(layout.grid, x, y)
+    prove layout.grid.has(x / arc, y / arc)
+  }
 
-  // A missed change is the worst mistake that this program could make, so it's checked on each run.
+  // It's proved that each change is in a cloud, but not that the cloud counts it, so that's
+  // checked.
   var in_clouds = Counts {}
   for cloud in layout.clouds { in_clouds.add(cloud.counts) }
-  if in_clouds != totals { panic("a change is outside every cloud") }
+  if in_clouds != totals { panic("the clouds' counts don't add up") }
 
   is_poor_match =
     10 * (totals.added + totals.removed) > comparison.before.ink + comparison.after.ink
@@ -53,6 +91,13 @@ fn default_arc(sheet: Rect) -> Arc {
 }
 
 pub fn Revision.draw(self) -> Overlay {
+  claim identical(result.comparison, @comparison), result.marks.bounds == @canvas
+
+  // All of every outline is among the marks.
+  claim every x: Int, y: Int {
+    if outline.is_on(@layout.grid, x, y) { result.marks.has(x, y) }
+  }
+
   var drawn = Marks(@canvas.width, @canvas.height)
   outline.draw(@layout.grid, edit drawn)
   label.draw_all(@layout, @comparison, edit drawn)

@@ -433,13 +433,6 @@ proof fn fewer_are_far(
   }
 }
 
-spec fn covers(outer: Rect, inner: Rect) -> Bool {
-  outer.left <= inner.left
-    and inner.left + inner.width <= outer.left + outer.width
-    and outer.top <= inner.top
-    and inner.top + inner.height <= outer.top + outer.height
-}
-
 proof fn a_corner_is_within(width: Int, height: Int) {
   require width >= 0, height >= 0
   claim is_within(width, height, width + height)
@@ -455,7 +448,7 @@ proof fn no_more_are_near(
   tolerance: Int,
 ) {
   require are_far(tiles, sheet, index, other, radius), 0 <= radius <= tolerance
-  require covers(both, sheet.bounds), covers(both, other.bounds)
+  require rect.is_inside(sheet.bounds, both), rect.is_inside(other.bounds, both)
   require tiles.size == 0 or radius >= min(tolerance, both.width + both.height)
   claim are_far(tiles, sheet, index, other, tolerance)
 
