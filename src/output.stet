@@ -11,6 +11,15 @@ import ./zlib { Checksum }
 
 // The page is removed first and saved last, so if it's there, every picture beside it is its own.
 pub fn save(found: Revision, title: Str, folder: io.Folder) {
+  claim before earlier_files(_) {
+    io.Folder.lock returned _ and io.Folder.remove(_, report.page_name) returned _
+  }
+
+  claim before save_pictures(_, _) { earlier_files returned _ }
+  claim before io.Folder.save(_, _, _) {
+    save_pictures returned _ and after save_pictures(_, _) returned _ { io.Folder.sync returned _ }
+  }
+
   _lock = folder.lock()
   folder.remove(report.page_name)
 
