@@ -2,16 +2,15 @@
 """Runs the built program, $PROGRAM, on a small bridge drawing, and on A0 sheets at 600 dpi."""
 import os
 import re
-import struct
 import subprocess
-import zlib
 
 import bridge
 import details
+import pixels
 
 
-def compare(old, new):
-    command = [os.environ["PROGRAM"], old, new, "-o", "report"]
+def compare(old, new, *options):
+    command = [os.environ["PROGRAM"], old, new, "-o", "report", *options]
     result = subprocess.run(command, capture_output=True, text=True, timeout=60)
     assert result.returncode == 1, result
     return result.stdout
@@ -23,19 +22,8 @@ def counts(listing):
 
 def check_png(path):
     """Has Python's zlib, which shares no code with the program, unpack a picture."""
-    with open(path, "rb") as file:
-        png = file.read()
-    assert png.startswith(b"\x89PNG\r\n\x1a\n"), path
-    width, height = struct.unpack_from(">II", png, 16)
-
-    stream, unpacked, at = zlib.decompressobj(), 0, 8
-    while at < len(png):
-        end = at + 8 + struct.unpack_from(">I", png, at)[0]
-        assert zlib.crc32(png[at + 4 : end]) == struct.unpack_from(">I", png, end)[0], path
-        if png[at + 4 : at + 8] == b"IDAT":
-            unpacked += len(stream.decompress(png[at + 8 : end]))
-        at = end + 4
-    assert stream.eof and unpacked == height * (1 + (width + 1) // 2), path
+    for _ in pixels.read_png(path)[3]:
+        pass
 
 
 for size in [(2000, 1414), (28087, 19866)]:
@@ -51,6 +39,12 @@ for size in [(2000, 1414), (28087, 19866)]:
     backward = compare("new.pbm", "old.pbm")
     assert counts(backward) == [(removed, added) for added, removed in counts(forward)], backward
 
+# The widest of these tolerances needs more than one search beyond a window.
+bridge.write_pair()
+for tolerance in [0, 1, 4, 5, 17]:
+    listing = compare("old.pbm", "new.pbm", "-t", str(tolerance))
+    pixels.check_overlay("old.pbm", "new.pbm", "report/overlay.png", listing, tolerance)
+
 # A sheet that's full of details has ragged edges, dust and hundreds of clouds.
 right, down = details.write_pair(["old.pbm", "new.pbm"], seed=1, specks=300)
 forward = compare("old.pbm", "new.pbm")
@@ -60,3 +54,4 @@ assert len(os.listdir("report")) == 526 + 2
 for name in os.listdir("report"):
     if name != "index.html":
         check_png(f"report/{name}")
+pixels.check_overlay("old.pbm", "new.pbm", "report/overlay.png", forward, 2)
