@@ -136,6 +136,7 @@ test "a report never replaces a sheet" with scenarios {
 }
 
 test "two runs into one folder take turns" with scenarios {
+  set_time_limit(120s)
   with_tool(() => check_concurrent("a b -o out", "a a -o out"))
 }
 

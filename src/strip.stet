@@ -82,24 +82,25 @@ spec fn Chunk.planes(self, k: Lane64) -> Planes {
   (@old_ink.load_le64(8 + 8 * k), @new_ink.load_le64(8 + 8 * k), @accents.load_le64(8 + 8 * k))
 }
 
-spec fn Chunk.has(self, column: Int, planes: Planes) -> Bool {
-  any k in 0..@size { @offsets[k] == 4 * column and @planes(k) == planes }
+// Whether any of the first `count` tiles is in this column, and has these planes.
+spec fn Chunk.has(self, count: Int, column: Int, planes: Planes) -> Bool {
+  any k in 0..min(count, 64) { @offsets[k] == 4 * column and @planes(k) == planes }
 }
 
-// Adds a tile, unless it's blank.
-inline fn Chunk.add(edit self, column: Int, planes: Planes) {
-  require @size < 64
+// Puts a tile after the first `count`, and returns the new count, which leaves out a blank one.
+inline fn Chunk.put(edit self, count: Lane64, column: Int, planes: Planes) -> Int {
+  claim count <= result <= count + 1
   claim every c: Int, p: Planes {
-    @has(c, p) == ((old self).has(c, p) or (c == column and p == planes and p != blank))
+    @has(result, c, p)
+      == ((old self).has(count, c, p) or (c == column and p == planes and p != blank))
   }
 
-  at = @size
-  @offsets[at] = u32(4 * column)
-  @old_ink.store_le64(8 + 8 * at, planes.0)
-  @new_ink.store_le64(8 + 8 * at, planes.1)
-  @accents.store_le64(8 + 8 * at, planes.2)
-  prove @planes(at) == planes, every k in 0..at { @planes(k) == (old self).planes(k) }
-  @size = at + Int(planes.0 | planes.1 | planes.2 != 0)
+  @offsets[count] = u32(4 * column)
+  @old_ink.store_le64(8 + 8 * count, planes.0)
+  @new_ink.store_le64(8 + 8 * count, planes.1)
+  @accents.store_le64(8 + 8 * count, planes.2)
+  prove @planes(count) == planes, every k in 0..count { @planes(k) == (old self).planes(k) }
+  count + Int(planes.0 | planes.1 | planes.2 != 0)
 }
 
 pub const blank: Planes = (0, 0, 0)
@@ -110,7 +111,7 @@ pub type Strip { chunks: List<Chunk> = [], pub readonly count: Size = 0 }
 
 // Whether one of its tiles is in this column, and has these planes.
 pub spec fn Strip.has(self, column: Int, planes: Planes) -> Bool {
-  any i in 0..@count { @chunks[i].has(column, planes) }
+  any i in 0..@count { @chunks[i].has(@chunks[i].size, column, planes) }
 }
 
 // Whether a pixel has this palette index and no other. Where there's no tile, it's 0.
@@ -162,9 +163,10 @@ pub inline fn Strip.take_each(
     }
 
     if @count == 0 or @chunks[@count - 1].size == 64 { @start_chunk() }
-    spec (started, waiting) = (self, left)
+    spec (started, waiting) = (@chunks[@count - 1], left)
     edit chunk = @chunks[@count - 1]
-    while left != 0 and chunk.size < 64 {
+    var at: Int = chunk.size
+    while left != 0 and at < 64 {
       invariant every k in 0..64 { has_bit(waiting, k) or not has_bit(left, k) }
       invariant every k in 0..64 {
         tiles[k] == if is_taken(mask, left, k) { [0; 4] } else { (old tiles)[k] }
@@ -172,17 +174,20 @@ pub inline fn Strip.take_each(
 
       invariant every column: Int, planes: Planes {
         k = column - first_column
-        chunk.has(column, planes)
-          == (started.chunks[started.count - 1].has(column, planes)
+        chunk.has(at, column, planes)
+          == (started.has(started.size, column, planes)
             or (is_taken(waiting, left, k)
               and planes != blank
               and planes == planes_of((old tiles)[k])))
       }
 
       k = masks.first_set_bit(left)
-      chunk.add(first_column + k, planes_of(replace(edit tiles[k], [0; 4])))
+      at = chunk.put(at, first_column + k, planes_of(tiles[k]))
+      tiles[k] = [0; 4]
       left = masks.clear_first_set_bit(left)
     }
+
+    chunk.size = at
   }
 }
 
