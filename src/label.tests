@@ -3,9 +3,9 @@ import ./clouds { Cell }
 import ./samples { dots_of, tiled, with_dots }
 import ./rect { Rect }
 
-fn labels_for(before: Bitmap, after: Bitmap) -> (Layout, Bitmap) {
+fn labels_for(before: Bitmap, after: Bitmap, arc: clouds.Arc = 16) -> (Layout, Bitmap) {
   sheets = changes.compare(tiled(before), tiled(after), 0)
-  layout = clouds.group(sheets, after.width, after.height, 16)
+  layout = clouds.group(sheets, after.width, after.height, arc)
   var drawn = Marks(after.width, after.height)
   draw_all(layout, sheets, edit drawn)
   (layout, Bitmap.of(after.bounds(), [drawn.to_sheet()]))
@@ -33,4 +33,41 @@ test "labels of up to three digits stay inside their own clouds" {
 
   expect by_cloud.size == 121 and by_cloud.sum() == marks.count()
   expect by_cloud[111 - 1] == 3 * by_cloud[0]
+}
+
+// Lists the pixels of a number whose corner is at 0,0, in reading order.
+fn plain_number(number: Int, scale: Int) -> List<(Int, Int)> {
+  var dots = List<(Int, Int)>()
+  for y in 0..7 * scale {
+    for i, digit in "{number}".bytes {
+      for x in 0..5 * scale {
+        if (glyphs[digit - '0'][y / scale] >> (4 - x / scale)) & 1 == 1 {
+          dots.push((6 * scale * i + x, y))
+        }
+      }
+    }
+  }
+
+  dots
+}
+
+fn from_first(dots: [(Int, Int)]) -> List<(Int, Int)> {
+  dots.map(((x, y)) => (x - dots[0].0, y - dots[0].1))
+}
+
+test "each cloud shows its own number, and nothing is written outside the clouds" {
+  arc = each(16, 23, 40)
+  dots = List.filled_by(12, i => ((3 + 4 * (i % 4)) * arc, (3 + 4 * (i / 4)) * arc))
+  after = with_dots(19 * arc, 15 * arc, dots)
+  (layout, marks) = labels_for(Bitmap.blank(after.width, after.height), after, arc)
+
+  expect layout.clouds.size == 12
+  var total = 0
+  for i, cloud in layout.clouds {
+    written = dots_of(marks.crop(layout.grid.bounds_of(cloud)))
+    expect from_first(written) == from_first(plain_number(i + 1, arc / 8))
+    total += written.size
+  }
+
+  expect total == marks.count()
 }

@@ -1,3 +1,5 @@
+import sim
+import tasks
 import ./bitmap { Bitmap }
 import ./plain_outline
 import ./samples { dots_of, layout_of, scattered, with_dots }
@@ -69,4 +71,14 @@ test "stamps draw the same outlines as whole discs do" (seed: u32, arc: SmallArc
   dots = dots_of(scattered(seed)).map(((x, y)) => (x * arc / 16, y * arc / 16))
   grid = layout_for(with_dots(width, height, dots), arc).grid
   expect strokes_of(grid, width, height) == plain_outline.draw(grid, width, height)
+}
+
+test "an outline that wouldn't fit on the canvas is never drawn in part" {
+  fitting = layout_for(with_dots(80, 80, [(40, 40)]), 16).grid
+  expect strokes_of(fitting, 80, 80).count() > 0
+
+  sim.allow_panics(1)
+  dot = each((24, 40), (40, 24), (56, 40), (40, 56))
+  grid = layout_for(with_dots(80, 80, [dot]), 16).grid
+  expect tasks.isolated(() => strokes_of(grid, 80, 80).count()) fails tasks.StopReport { .. }
 }

@@ -1,3 +1,5 @@
+import sim
+import tasks
 import ./samples { Height, Sketch, Width, dots_of, ink_of, speckled, tiled, with_dots }
 import ./rect { Rect }
 
@@ -43,4 +45,20 @@ test "halving crosses parts and laps" {
 test "sheets of one size are ordered by their rows" (sketch: Sketch, seed: u32) {
   (first, second) = (sketch.draw(), Sketch { ..sketch, seed }.draw())
   expect tiled(first).comes_before(tiled(second)) == (first.words < second.words)
+}
+
+// Builds a sheet of 13 by 13 pixels, with one tile in its lower band.
+fn with_lower_tile(column: Int, pixels: u64) -> Sheet {
+  Sheet.build(Rect { left: 0, top: 0, width: 13, height: 13 }, (_, _, edit part) => {
+    part.add_tiles([])
+    part.add_tiles([(column, pixels)])
+  })
+}
+
+test "a sheet can have ink up to its edges, but not past them" {
+  expect ink_of(with_lower_tile(1, u64(0x08) << 32)) == [(12, 12)]
+
+  sim.allow_panics(1)
+  (column, pixels) = each((1, u64(0x04) << 32), (0, u64(0x08) << 40), (2, u64(0x80)))
+  expect tasks.isolated(() => with_lower_tile(column, pixels).ink) fails tasks.StopReport { .. }
 }
