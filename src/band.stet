@@ -62,7 +62,6 @@ pub proof fn a_band_adds_its_ink(part: Part, index: Int) {
     == part.tiles[..start].sum(pixels => pixels.count_ones())
       + part.listed(index).sum(found => found.1.count_ones())
 
-  prove 0 <= index * part.laps_per_band <= (index + 1) * part.laps_per_band < part.starts.size
   prove part.listed(index).map(found => found.1) == part.tiles[start..end]
 }
 
@@ -101,7 +100,6 @@ pub fn Part.add_tiles(edit self, tiles: [(Int, u64)]) {
 
   @starts.grow_to(first_lap + 1 + @laps_per_band, @tiles.size)
   @band_count += 1
-  prove is_filling(before, @starts, @columns, @tiles, tiles)
   proof filling_keeps_laps(before, @starts, @columns, @tiles, tiles)
   proof filling_adds_a_band(before, self, tiles)
 }
@@ -254,7 +252,6 @@ pub fn Band.column_of(self, index: Int) -> Int {
 pub fn Band.size(self) -> Size {
   claim result == @listed().size
 
-  proof tiles_are_in_order(self)
   @end() - @start()
 }
 

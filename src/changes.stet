@@ -4,7 +4,7 @@ part proofs/changes
 
 import ./band { Band, Part }
 import ./cutout { Cutout }
-import ./distance { is_within, nearer_is_within, squares_grow }
+import ./distance { is_within, nearer_is_within }
 import ./rect { Offset, Rect }
 import ./sheet { Placed, Sheet, a_band_follows_those_above, bands_per_part, ink_counts_the_pixels }
 import ./surface { Row }
@@ -79,10 +79,6 @@ pub proof fn a_change_is_ink_of_one_sheet(
   tolerance: Size,
 ) {
   claim if is_change(sheet, other, x, y, tolerance) { sheet.has(x, y) and not other.has(x, y) }
-
-  prove is_within(0, 0, tolerance)
-
-  unfold has_ink_near(other, x, y, tolerance)
 }
 
 pub spec fn Comparison.has_change(self, x: Int, y: Int) -> Bool {
@@ -112,7 +108,6 @@ fn far_ink(sheet: Sheet, other: Sheet, tolerance: Size) -> Sheet {
     are_far(far.listed(index), sheet, index, other, tolerance)
   }
 
-  proof far_bands_make_a_sheet(far, sheet, other, tolerance)
   proof changes_are_counted(far, sheet, other, tolerance)
   far
 }
@@ -174,7 +169,6 @@ fn suspects_in(suspects: [Suspect], source: Band) -> List<(Int, u64)> {
   end = suspects.partition_point(suspect => suspect.number < source.end())
   tiles = suspects[start..end].map(suspect => (source.column_of(suspect.number), suspect.pixels))
   proof band.tiles_are_in_order(source)
-  proof a_run_is_picked(tiles, suspects, start, end, source.listed(), source.start())
   tiles
 }
 
@@ -228,22 +222,10 @@ inline fn add_far_tiles(
   claim are_added(suspects, old suspects, batch, batch.size, radius, first_number)
 
   for group in 0..batch.size.ceil_div(8) {
-    invariant are_added(
-      suspects,
-      old suspects,
-      batch,
-      min(8 * group, batch.size),
-      radius,
-      first_number,
-    )
-
     var far = [u64(0); 8]
     for k in 0..8 {
-      invariant every j in 0..k { is_far_part(far[j], batch, 8 * group + j, radius) }
-
       i = 8 * group + k
       far[k] = far_pixels(batch.tiles[i], window_in(batch, i), radius)
-      proof far_pixels_are_the_far_part(far[k], batch, i, radius)
     }
 
     var any_far = u64(0)
@@ -347,12 +329,11 @@ fn look_further(
 
   var radius = window_reach
   while radius < limit and not suspects.is_empty() {
-    invariant radius >= window_reach, are_far(suspects, sheet, index, other, min(radius, tolerance))
+    // The suspects are what would be the changes, if the tolerance were the radius so far.
+    invariant are_far(suspects, sheet, index, other, min(radius, tolerance))
 
-    spec (earlier, smaller) = (suspects, radius)
     radius = min(4 * radius, limit)
     drop_near(edit suspects, sheet.bounds.left, sheet.bounds.top + 8 * index, other, both, radius)
-    proof fewer_are_far(earlier, suspects, sheet, index, other, smaller, radius)
   }
 
   proof no_more_are_near(suspects, sheet, index, other, both, min(radius, tolerance), tolerance)
@@ -380,19 +361,12 @@ fn drop_near(
 
   near = near_ink(other, corner, end - first, radius)
   for i in 0..suspects.size {
-    invariant suspects.size == old suspects.size
-    invariant every j in i..suspects.size { suspects[j] == (old suspects)[j] }
-    invariant every j in 0..i {
-      is_thinned(suspects[j], (old suspects)[j], left, top, other, radius)
-    }
-
     proof a_tile_is_thinned(suspects[i].0, suspects[i].1, near, left, corner, first, other, radius)
     suspects[i].1 &= ~near.tiles[suspects[i].0 - first + 1]
   }
 
   spec thinned = suspects
   suspects.retain(suspect => suspect.1 != 0)
-  proof blank_tiles_can_go(thinned, Size.largest())
   proof all_are_thinned(suspects, thinned, old suspects, left, top, other, radius)
 }
 
@@ -406,20 +380,11 @@ simd fn near_ink(sheet: Sheet, corner: Offset, count: Size, radius: Size) -> Row
   claim has_gathered(result, sheet, corner, Disc { radius, rows: radius + 1, reach: 0 })
 
   var near = Row.blank(count + 2), wider = copy near, reach: Size = radius
-  proof nothing_is_gathered(near, sheet, corner, Disc { radius, rows: 0, reach })
   for rows in 0..radius + 1 {
-    spec disc = Disc { radius, rows, reach }
-
-    invariant near.tiles.size == count + 2, wider.tiles.size == count + 2, disc.is_begun()
-    invariant has_gathered(near, sheet, corner, disc), has_only_reached(wider, sheet, corner, disc)
+    // A pixel is set if there's ink in the part of its disc that has been covered so far.
+    invariant has_gathered(near, sheet, corner, Disc { radius, rows, reach })
 
     while reach * reach + rows * rows > radius * radius {
-      spec so_far = Disc { radius, rows, reach }
-
-      invariant near.tiles.size == count + 2, wider.tiles.size == count + 2, so_far.is_begun()
-      invariant has_gathered(near, sheet, corner, so_far),
-        has_only_reached(wider, sheet, corner, so_far)
-
       spec (stale, narrow) = (wider, Disc { radius, rows, reach })
       proof the_reach_shrinks(narrow)
       widen(near.tiles, edit wider.tiles)

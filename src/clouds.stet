@@ -136,8 +136,6 @@ fn cloud_of(region: [Run], changed: [ChangedCells]) -> Cloud {
 
   var cloud = Cloud { cells: [], counts: Counts {} }
   for done, run in region {
-    invariant every c: Int, r: Int { cloud.has(c, r) == holds(region[..done], c, r) }
-
     for column in run.start..run.end {
       invariant every c: Int, r: Int {
         cloud.has(c, r) == (holds(region[..done], c, r) or (run.has(c, r) and c < column))
@@ -196,7 +194,6 @@ inline fn count_band(source: Band, left: Size, top: Int, arc: Arc, edit counts: 
     }
   }
 
-  proof band.tiles_are_in_order(source)
   for i in 0..source.size() {
     invariant every column in 0..counts.size { counts[column] >= (old counts)[column] }
     invariant every k in 0..i, x in 0..8, y in 0..8 {
@@ -287,10 +284,6 @@ fn Grid.cover(edit self, run: Run) {
   }
 
   first = run.row * @columns
-  prove every column in 0..@columns, row in 0..@rows {
-    (first + run.start <= row * @columns + column < first + run.end) == run.has(column, row)
-  }
-
   @covered[first + run.start..first + run.end].fill(true)
 }
 
@@ -298,11 +291,8 @@ fn Grid.cover_changes(edit self, changed: [ChangedCells]) {
   claim @extends(old self), covers_rows(self, changed, changed.size)
 
   for row, cells in changed {
-    invariant @extends(old self), covers_rows(self, changed, row)
-
-    for done, (column, _) in cells {
+    for (column, _) in cells {
       invariant @extends(old self), covers_rows(self, changed, row)
-      invariant every i in 0..done { @surrounds(cells[i].0, row) }
 
       @cover_around(column, row)
     }
@@ -325,11 +315,10 @@ fn Grid.join_corners(edit self) {
   claim @extends(old self), @has_no_corners(@rows)
 
   loop {
-    invariant @extends(old self)
-
     var is_settled = true
     for row in 1..@rows {
-      invariant @extends(old self), not is_settled or @has_no_corners(row)
+      // A pass that has changed nothing has seen no corner.
+      invariant not is_settled or @has_no_corners(row)
 
       var from = 1
       while find_corner(@row(row - 1), @row(row), from) is some(column) {
@@ -374,7 +363,8 @@ fn Grid.fill_pockets(edit self) {
   // The first region has the canvas's corner, so it's the open paper around every cloud.
   open_regions = @regions(false)
   for i in 1..open_regions.size {
-    invariant @extends(old self), fills_evenly(self, old self)
+    // Open cells that share a side are filled together or not at all.
+    invariant fills_evenly(self, old self)
 
     pocket = open_regions[i]
     if pocket.sum(run => run.end - run.start) > largest_filled_pocket { continue }
@@ -390,14 +380,7 @@ fn Grid.cover_all(edit self, region: [Run]) {
     @has(column, row) == ((old self).has(column, row) or holds(region, column, row))
   }
 
-  for done, run in region {
-    invariant @extends(old self)
-    invariant every column in 0..@columns, row in 0..@rows {
-      @has(column, row) == ((old self).has(column, row) or holds(region[..done], column, row))
-    }
-
-    @cover(run)
-  }
+  for run in region { @cover(run) }
 }
 
 // The cells `start..end` of a row.
@@ -437,14 +420,9 @@ fn link_runs(runs: [Run]) -> List<Int> {
 
   var links = List.filled_by(runs.size, i => i), above = 0
   for i, run in runs {
-    invariant links.size == runs.size, point_back(links), are_linked(links, runs, i)
     invariant 0 <= above <= i, i == runs.size or every k in 0..above { is_passed(runs[k], runs[i]) }
 
-    while is_passed(runs[above], run) {
-      invariant 0 <= above <= i, every k in 0..above { is_passed(runs[k], run) }
-
-      above += 1
-    }
+    while is_passed(runs[above], run) { above += 1 }
 
     for other in above..i {
       invariant links.size == runs.size, point_back(links), are_linked(links, runs, i)
@@ -452,10 +430,6 @@ fn link_runs(runs: [Run]) -> List<Int> {
 
       if runs[other].row == run.row or runs[other].start >= run.end { break }
       join(edit links, other, i)
-    }
-
-    prove every k in 0..i {
-      if is_on_top(runs[k], run) { root(links, k) == root(links, i) }
     }
   }
 
@@ -479,8 +453,6 @@ fn join(edit links: [Int], a: Int, b: Int) {
   prove every i in 0..links.size {
     root(links, i)
       == if root(apart, i) == max(first, second) { min(first, second) } else { root(apart, i) }
-  } by {
-    a_link_joins_two_roots(apart, links, max(first, second), min(first, second), i)
   }
 }
 
@@ -493,8 +465,6 @@ fn first_run(edit links: [Int], start: Int) -> Int {
   var at = start
   while links[at] != at {
     invariant point_back(links), root(links, at) == root(old links, start)
-    invariant at == start or 0 <= at < start < links.size
-    invariant every i in 0..links.size { root(links, i) == root(old links, i) }
 
     spec longer = links
     links[at] = links[links[at]]
@@ -513,30 +483,15 @@ fn Grid.runs(self, is_covered: Bool) -> List<Run> {
 
   var runs = List<Run>()
   for row in 0..@rows {
-    invariant are_runs(runs, self, is_covered, row, 0)
-
     cells = @row(row)
     var end = 0
     while cells[end..].find(is_covered) is some(gap) {
       invariant 0 <= end <= cells.size, are_runs(runs, self, is_covered, row, end)
       invariant end == 0 or end == cells.size or cells[end] != is_covered
 
-      spec (earlier, from) = (runs, end)
       start = end + gap
       end = start + (cells[start..].find(not is_covered) else cells.size - start)
       runs.push(Run { row, start, end })
-      prove every column in from..end {
-        (@has(column, row) == is_covered) == (column >= start)
-      } by {
-        prove cells[column] == cells[from..][column - from]
-        if column >= start { prove cells[column] == cells[start..][column - start] }
-      }
-
-      proof one_more_run(earlier, Run { row, start, end }, from, self, is_covered)
-    }
-
-    prove every column in end..cells.size { @has(column, row) != is_covered } by {
-      prove cells[column] == cells[end..][column - end]
     }
   }
 

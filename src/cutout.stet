@@ -92,14 +92,9 @@ pub inline fn Cutout.paint<S: Surface>(edit self, top: Int, first: Size, edit ta
     }
   }
 
-  while @passed < @spans.size and @spans[@passed].0 <= top - 8 {
-    invariant @passed <= @spans.size, every i in 0..@passed { @spans[i].0 <= top - 8 }
-
-    @passed += 1
-  }
+  while @passed < @spans.size and @spans[@passed].0 <= top - 8 { @passed += 1 }
 
   for done in @passed..@spans.size {
-    invariant target.is_like(old target)
     invariant every number: Size {
       every x in 0..8, y in 0..8 {
         tile.is_ink(target.tile_at(number), x, y)

@@ -17,8 +17,6 @@ pub proof fn nearer_is_within(
   claim if is_within(right, down, distance) { is_within(less_right, less_down, more) }
 
   squares_grow(less_right, right)
-  squares_grow(less_down, down)
-  squares_grow(distance, more)
 }
 
 pub proof fn squares_grow(a: Int, b: Int) { claim (a.abs() <= b.abs()) == (a * a <= b * b) }
@@ -28,7 +26,4 @@ pub proof fn a_disc_is_in_its_square(right: Int, down: Int, distance: Int) {
 
   about is_within(right, down, distance)
   claim if is_within(right, down, distance) { right.abs() <= distance and down.abs() <= distance }
-
-  squares_grow(right, distance)
-  squares_grow(down, distance)
 }

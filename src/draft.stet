@@ -49,7 +49,6 @@ pub fn Draft.set_span(edit self, row: Int, left: Size, right: Size, is_ink: Bool
   }
 
   for column in left / 8..right.ceil_div(8) {
-    invariant @width() == old @width()
     invariant every x in 0..@width(), y in 0..8 {
       @has(x, y)
         == if y == row and left <= x < min(right, 8 * column) {
@@ -72,7 +71,6 @@ pub simd fn Draft.move_to(edit self, edit part: Part) {
   }
 
   for i, group in @groups {
-    invariant @inked.size == old @inked.size
     invariant i <= @inked.size,
       every j in 0..i, k in 0..64 { has_bit(@inked[j], k) == (@groups[j][k] != 0) }
 
@@ -81,11 +79,6 @@ pub simd fn Draft.move_to(edit self, edit part: Part) {
 
   part.add_groups(@groups, @inked)
   for i, mask in @inked {
-    invariant @groups.size == old @groups.size
-    invariant every j in 0..@groups.size, k in 0..64 {
-      @groups[j][k] == if j < i { 0 } else { (old @groups)[j][k] }
-    }
-
     if mask != 0 { @groups[i] = [u64(0); 64] }
   }
 }
@@ -176,10 +169,6 @@ simd fn gather_tiles(rows: [u8], row_size: Size, edit groups: [Group], edit inke
   }
 
   for i in 0..groups.size {
-    invariant every j in 0..i {
-      is_gathered(groups[j], inked[j], j + 1 == groups.size, rows, row_size, j)
-    }
-
     is_last = i + 1 == groups.size
     inked[i] = gather_group(rows, row_size, i, is_last, edit groups[i])
   }
@@ -210,10 +199,6 @@ inline fn gather_group(
   mask = masks.bitmask_x64(k => any_row[k] != 0)
   if mask == 0 and not is_whole { return mask }
   for k in 0..64 {
-    invariant every j in 0..k, x in 0..8, y in 0..8 {
-      tile.is_ink(group[j], x, y) == has_pixel(bytes[y][j], x)
-    }
-
     group[k] = tile_of([
       bytes[0][k],
       bytes[1][k],

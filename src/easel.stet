@@ -89,9 +89,6 @@ pub simd fn Easel.move_to(edit self, edit strip: Strip) {
   @trim()
   spec trimmed = self
   for group in 0..@touched.size / 64 {
-    invariant @width == trimmed.width,
-      @tiles.size == trimmed.tiles.size,
-      @touched.size == @tiles.size
     invariant every number in 0..@tiles.size {
       if number < 64 * group {
         @tiles[number] == [0; 4]
@@ -105,7 +102,6 @@ pub simd fn Easel.move_to(edit self, edit strip: Strip) {
     first = 64 * group
     edit touched = @touched[first..first + 64]
     mask = masks.bitmask_x64(k => touched[k] != 0)
-    prove every k in 0..64 { has_bit(mask, k) or trimmed.tiles[first + k] == [0; 4] }
     if mask == 0 { continue }
     touched.fill(0)
     strip.take_each(mask, first - 1, edit @tiles[first..first + 64], planes_of)
@@ -115,7 +111,6 @@ pub simd fn Easel.move_to(edit self, edit strip: Strip) {
     spec planes = planes_of(trimmed.tiles[x / 8 + 1])
     planes_have_the_index(trimmed.tiles[x / 8 + 1])
     prove index_in(planes, x % 8, y) == trimmed.index_at(x, y) == (old self).index_at(x, y)
-    prove planes == blank or strip.has(x / 8, planes)
   }
 }
 

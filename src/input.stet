@@ -114,12 +114,6 @@ fn read_bands(file: io.File, header: Header, first: Size, end: Size, edit part: 
       fail file.error(:changed)
     }
 
-    prove every contents: List<u8> {
-      if io.holds(file.name, contents) {
-        pbm.is_fetched(fetch.buffer, header.pixels_in(contents), start, size)
-      }
-    }
-
     header.cut_bands(next, stop, edit fetch, edit part)
     next = stop
   }

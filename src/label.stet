@@ -46,8 +46,6 @@ pub fn draw_all(layout: Layout, sheets: Comparison, edit drawn: Marks) {
     digits = "{index + 1}"
     pitch = glyph_pitch * scale_for(digits.size, arc)
     for i, digit in digits.bytes {
-      invariant drawn.keeps(old drawn)
-
       drawn.print(first + 10 * (digits.size - 1) + (digit - '0'), spot.left + i * pitch, spot.top)
     }
   }

@@ -89,25 +89,13 @@ pub fn Marks.print(edit self, stamp: Size, left: Size, top: Size) {
 
   print = Print { stamp, area: @stamps[stamp].bounds.moved(left, top) }
   (first, end) = (sheet.part_of_row(top), sheet.part_count(print.area.bottom()))
-  for part in first..end {
-    invariant @prints.size == old @prints.size
-    invariant every i in 0..@prints.size {
-      @prints[i] == if first <= i < part { (old @prints)[i] + [print] } else { (old @prints)[i] }
-    }
-
-    @prints[part].push(print)
-  }
+  for part in first..end { @prints[part].push(print) }
 }
 
 pub fn Marks.to_sheet(self) -> Sheet {
   claim result.bounds == @canvas, every x: Int, y: Int { result.has(x, y) == @has(x, y) }
 
   printed = Sheet.build(@canvas, (first, end, edit part) => @add_bands(first, end, edit part))
-  prove every index in 0..printed.band_count() { @is_band(printed.listed(index), index) }
-  prove every x in 0..@canvas.width, y in 0..@canvas.height { printed.has(x, y) == @has(x, y) } by {
-    unfold @is_band(printed.listed(y / 8), y / 8)
-    unfold printed.has(x, y)
-  }
 
   printed
 }
@@ -186,13 +174,6 @@ simd fn print_band(
 
   var is_reached = false
   for i, print in prints {
-    invariant are_cut_out(cutouts, prints, stamps),
-      draft.width() == old draft.width(),
-      is_reached or draft.is_blank()
-    invariant every x in 0..min(draft.width(), 1 << 56), y in 0..8 {
-      draft.has(x, y) == have(prints, i, stamps, x, top + y)
-    }
-
     if not top - print.area.height < print.area.top < top + 8 { continue }
     is_reached = true
     cutouts[i].paint(top - print.area.top, print.area.left / 8, edit draft)

@@ -84,8 +84,6 @@ pub proof fn every_stroke_has_a_cloud(layout: Layout, x: Int, y: Int) {
     if is_in_disc(grid.arc, column, row, inner_radius(grid.arc), x, y) {
       is_in_disc(grid.arc, column, row, outer_radius(grid.arc), x, y)
     }
-  } by {
-    a_step_stays_in_the_stroke(grid.arc, column, row, x, y, x, y)
   }
 }
 
@@ -104,13 +102,10 @@ pub proof fn strokes_stay_apart(
   spec (first, second, arc) = (layout.clouds[i], layout.clouds[j], layout.grid.arc)
   claim not (belongs_to(first, arc, x, y) and belongs_to(second, arc, next_x, next_y))
 
-  prove clouds.are_apart(first, second)
   prove every a in first.cells, b in second.cells {
     not (is_in_disc(arc, a.column, a.row, outer_radius(arc), x, y)
       and is_in_disc(arc, b.column, b.row, outer_radius(arc), next_x, next_y))
   } by {
-    a_disc_stays_near(arc, a.column, a.row, outer_radius(arc), x, y)
-    a_disc_stays_near(arc, b.column, b.row, outer_radius(arc), next_x, next_y)
     cells_are_an_arc_wide(arc, a.column, b.column)
     cells_are_an_arc_wide(arc, a.row, b.row)
   }
@@ -138,7 +133,6 @@ pub fn draw(grid: Grid, edit drawn: Marks) {
   borders = parallel.filled_by(grid.rows + 2, i => border_cells(grid, i - 1))
   stamps = add_stamps(borders, grid.arc, edit drawn)
   for i, cells in borders {
-    invariant drawn.canvas == old drawn.canvas, are_stamps(stamps, drawn.stamps, grid.arc)
     invariant every x: Int, y: Int {
       drawn.has(x, y)
         == ((old drawn).has(x, y) or (is_on(grid, x, y) and y.floor_div(grid.arc) < i - 1))
@@ -147,12 +141,6 @@ pub fn draw(grid: Grid, edit drawn: Marks) {
     }
 
     draw_row(grid, i - 1, cells, stamps, edit drawn)
-  }
-
-  prove every x: Int, y: Int {
-    if is_on(grid, x, y) { y.floor_div(grid.arc) <= grid.rows }
-  } by {
-    strokes_are_in_borders(grid, x, y)
   }
 }
 
@@ -169,11 +157,7 @@ fn add_stamps(borders: [List<Border>], arc: Arc, edit drawn: Marks) -> List<Int?
   shapes = List<Surroundings>.filled_by(1 << 9, shape => shape).filter(shape => is_needed[shape])
   first = drawn.add_stamps(parallel.map(shapes, shape => stroke_in_cell(shape, arc)))
   var numbers = List<Int?>.filled(1 << 9, none)
-  for i, shape in shapes {
-    invariant are_stamps(numbers, drawn.stamps, arc)
-
-    numbers[shape] = first + i
-  }
+  for i, shape in shapes { numbers[shape] = first + i }
 
   numbers
 }
@@ -188,7 +172,6 @@ fn draw_row(grid: Grid, row: Int, cells: [Border], stamps: [Int?], edit drawn: M
   }
 
   for done, cell in cells {
-    invariant drawn.canvas == old drawn.canvas, identical(drawn.stamps, old drawn.stamps)
     invariant every x: Int, y: Int {
       drawn.has(x, y)
         == ((old drawn).has(x, y)
@@ -254,7 +237,6 @@ fn stroke_in_cell(shape: Surroundings, arc: Arc) -> Sheet {
 
   prove every x in 0..arc, y in 0..arc { stamp.has(x, y) == is_stroke(shape, arc, x, y) } by {
     unfold is_stroke_band(stamp.listed(y / 8), shape, arc, y / 8)
-    unfold stamp.has(x, y)
   }
 
   stamp
@@ -267,7 +249,6 @@ fn add_stroke_bands(shape: Surroundings, arc: Arc, first: Size, end: Size, edit 
   var draft = Draft(arc)
   for index in first..end {
     invariant draft.is_blank(), draft.width() >= arc, part.band_count == index - first
-    invariant every i in 0..index - first { is_stroke_band(part.listed(i), shape, arc, first + i) }
 
     for row in 0..(arc - 8 * index).clamp(0, 8) {
       invariant draft.width() >= arc
@@ -306,7 +287,6 @@ fn set_discs(
   }
 
   for bit in 0..9 {
-    invariant draft.width() == old draft.width()
     invariant every x in 0..arc, y in 0..8 {
       draft.has(x, y)
         == if y == row and is_in_shape(shape, bit, arc, radius, x, 8 * index + y) {

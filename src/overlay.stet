@@ -85,11 +85,6 @@ pub fn Overlay.png_piece(self, area: Rect) -> png.Piece {
   var cutouts = Cutouts(self, area), easel = Easel(area.width), strip = Strip()
   png.piece(area.width, area.height, (edit writer, edit sums) => {
     for top in @strip_top(area.top)..area.bottom() by 8 {
-      invariant cutouts.are_cut_from(self, area),
-        easel.width == area.width,
-        easel.is_blank(),
-        strip.count == 0
-
       @paint_strip(area, top, edit cutouts, edit easel, edit strip)
       @write_strip(area, top, edit strip, edit writer, edit sums)
     }
@@ -177,12 +172,8 @@ fn Overlay.paint_strip(
     }
   } by {
     spec (sheets, u, v) = (@comparison, area.left + x, top + y)
-    prove painted.has(:old_ink, x, y) == sheets.before.has(u, v)
-    prove painted.has(:new_ink, x, y) == sheets.after.has(u, v)
-    prove painted.has(:changed, x, y) == sheets.has_change(u, v)
     prove painted.has(:marks, x, y) == @marks.has(u, v)
     changes.a_change_is_ink_of_one_sheet(sheets.after, sheets.before, u, v, sheets.tolerance)
     changes.a_change_is_ink_of_one_sheet(sheets.before, sheets.after, u, v, sheets.tolerance)
-    prove painted.index_at(x, y) == Int(@paint_at(u, v))
   }
 }

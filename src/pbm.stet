@@ -117,13 +117,6 @@ pub proof fn bands_make_a_sheet(header: Header, sheet: Sheet, raster: [u8]) {
   }
 
   claim header.is_read_from(sheet, raster)
-
-  prove every x in 0..header.width, y in 0..header.height {
-    sheet.has(x, y) == is_set(raster, header.width, x, y)
-  } by {
-    unfold header.is_band(sheet.listed(y / 8), y / 8, raster)
-    unfold sheet.has(x, y)
-  }
 }
 
 // A few bands' raw rows, on their way from a file to a part.
@@ -165,7 +158,6 @@ pub fn Header.cut_bands(self, first: Size, end: Size, edit fetch: Fetch, edit pa
   fetch.buffer[@start_of(end) - @start_of(first)..(end - first) * band_size].fill(0)
   for index in first..end {
     invariant fetch.cutter.width == @width, part.band_count == old part.band_count + index - first
-    invariant every i in 0..old part.band_count { part.listed(i) == (old part).listed(i) }
     invariant every raster: List<u8> {
       if is_fetched(old fetch.buffer, raster, start, size) {
         every i in first..index {
@@ -215,16 +207,6 @@ proof fn a_band_is_cut(
   }
 
   claim header.is_band(tiles, index, raster)
-
-  prove every x in 0..width, y in 0..min(header.height - 8 * index, 8) {
-    is_set(buffer[skipped..], width, x, y) == is_set(raster, width, x, 8 * index + y)
-  } by {
-    spec at = skipped + y * row_size + x / 8
-    prove (8 * index + y + 1) * row_size <= min(8 * end, header.height) * row_size
-    prove 0 <= at, buffer[at] == raster[8 * first * row_size + at]
-    unfold is_set(buffer[skipped..], width, x, y)
-    unfold is_set(raster, width, x, 8 * index + y)
-  }
 }
 
 fn Header.decode_rows(self, raster: [u8]) -> Sheet {
@@ -250,7 +232,6 @@ fn Header.copy_bands(self, raster: [u8], first: Size, end: Size, edit part: Part
     stop = min(next + fetch.bands, end)
     rows = raster[@start_of(next)..@start_of(stop)]
     fetch.buffer[..rows.size].copy_from(rows)
-    prove is_fetched(fetch.buffer, raster, @start_of(next), rows.size)
     @cut_bands(next, stop, edit fetch, edit part)
     next = stop
   }

@@ -132,7 +132,6 @@ pub fn Sheet.join(bounds: Rect, take shares: List<Share>) -> Sheet {
 
   var parts = List<Part>(), ink = 0
   for done, share in take shares {
-    invariant parts.size == done, ink == parts.sum(part => ink_in(part))
     invariant every number in 0..done { identical(parts[number], (old shares)[number].part) }
 
     ink += share.ink

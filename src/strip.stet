@@ -168,9 +168,6 @@ pub inline fn Strip.take_each(
     var at: Int = chunk.size
     while left != 0 and at < 64 {
       invariant every k in 0..64 { has_bit(waiting, k) or not has_bit(left, k) }
-      invariant every k in 0..64 {
-        tiles[k] == if is_taken(mask, left, k) { [0; 4] } else { (old tiles)[k] }
-      }
 
       invariant every column: Int, planes: Planes {
         k = column - first_column

@@ -26,8 +26,6 @@ pub inline fn paint<S: Surface>(span: Span, left: Int, up: Int, first: Size, edi
 
   shift = Shift(left, up)
   span.each_tile((done, column, pixels) => {
-    invariant surface.is_like(old surface)
-    invariant 0 <= done <= span.listed().size
     invariant every number: Size {
       every x in 0..8, y in 0..8 {
         tile.is_ink(surface.tile_at(number), x, y)

@@ -158,10 +158,8 @@ pub fn each_batch(
     batch.cut_windows(pairs, shift)
     proof windows_are_right(gathered, batch, pairs, tiles, number, other, offset, shift)
     visit(number, batch)
-    number += batch.size
+    number += batch.size  // A caller's invariant then covers the last batch too.
   }
-
-  prove number == tiles.size
 }
 
 // Gives each tile of a band its place in a blank row, whose second tile starts at `left`.
@@ -203,21 +201,19 @@ fn erase(sheet: Sheet, index: Int, left: Int, edit row: Row) {
     }
 
     span = source.span(lap, skip, skip + size - 1) else continue
-    erase_span(span, left.floor_mod(8), edit row.tiles)
+    erase_span(span, edit row.tiles)
   }
 }
 
-inline fn erase_span(span: Span, _shift: Int, edit row: [u64]) {
+// Clears each tile that a span's ink could have been painted on.
+inline fn erase_span(span: Span, edit row: [u64]) {
   claim every number in 0..row.size { row[number] == 0 or row[number] == (old row)[number] }
-  claim every number in 0..row.size, x in 0..8, y in 0..8 {
-    if 0 <= _shift < 8 and band.has(span.listed(), 8 * (number - 1) + x + _shift, y) {
-      row[number] == 0
-    }
+  claim every number in 0..row.size, x in 0..15, y in 0..8 {
+    if band.has(span.listed(), 8 * (number - 1) + x, y) { row[number] == 0 }
   }
 
   first = Int(span.first)
   for done, column in span.columns {
-    invariant every number in 0..row.size { row[number] == 0 or row[number] == (old row)[number] }
     invariant every i in 0..done, number in 0..row.size {
       if 0 <= number - first - span.columns[i] < 2 { row[number] == 0 }
     }
@@ -269,11 +265,6 @@ simd fn copy_pairs(
   }
 
   for i, column in columns {
-    invariant keep_first(pairs, old pairs, start)
-    invariant every j in 0..i {
-      are_copied(pairs, start + j, upper, middle, lower, columns[j])
-    }
-
     tiles.prefetch(i + 2 * batch_size)
     columns.prefetch(i + 2 * batch_size)
     (from, to) = (Int(column), 2 * (start + i))
@@ -288,8 +279,6 @@ simd fn Batch.cut_windows(edit self, pairs: Pairs, shift: tile.Edge) {
   claim every k in 0..batch_size { is_cut(self, pairs, k, shift) }
 
   for group in 0..batch_size / 8 {
-    invariant every k in 0..8 * group { is_cut(self, pairs, k, shift) }
-
     var top = [u64(0); 16], bottom = [u64(0); 16]
     at = 16 * group
     for k in 0..16 {

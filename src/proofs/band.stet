@@ -26,23 +26,12 @@ spec fn list_of(starts: [Size], columns: [u16], tiles: [u64]) -> [(Int, u64)] {
   range_list(start, end).map(i => (lap_of(starts, i) * lap_size + columns[i], tiles[i]))
 }
 
-proof fn count_splits(starts: [Size], index: Int) {
-  require every j in 0..starts.size, i in 0..j { starts[i] <= starts[j] }
-  claim every lap in 0..starts.size {
-    (starts[lap] <= index) == (lap < starts.count(start => start <= index))
-  }
-
-  if starts.size > 0 { count_splits(starts[..starts.size - 1], index) }
-}
-
 proof fn lap_is_found(starts: [Size], index: Int) {
   require every j in 0..starts.size, i in 0..j { starts[i] <= starts[j] }
   require starts.size > 0, starts[0] <= index < starts[starts.size - 1]
 
   spec lap = lap_of(starts, index)
   claim 0 <= lap < starts.size - 1, starts[lap] <= index < starts[lap + 1]
-
-  count_splits(starts[1..], index)
 }
 
 proof fn lap_has_its_tiles(band: Band, lap: Int) {
@@ -66,14 +55,9 @@ pub proof fn tiles_are_in_order(band: Band) {
   claim are_in_order(band.listed(), band.laps() * lap_size)
 
   spec (all, start) = (band.listed(), band.starts[0])
-  prove all.size == band.end() - start
-  prove every i in 0..all.size { 0 <= all[i].0 < band.laps() * lap_size } by {
-    lap_is_found(band.starts, start + i)
-  }
 
   prove every j in 0..all.size, i in 0..j { all[i].0 < all[j].0 } by {
     lap_is_found(band.starts, start + i)
-    lap_is_found(band.starts, start + j)
   }
 }
 
@@ -117,18 +101,6 @@ proof fn filling_keeps_laps(
       prove added[starts[j] - size].0 >= (j - first_lap) * lap_size
     }
   }
-
-  prove every lap in 0..first_lap { rises(columns, starts[lap], starts[lap + 1]) } by {
-    prove rises(part.columns, part.starts[lap], part.starts[lap + 1])
-  }
-
-  prove every lap in first_lap..starts.size - 1, j in starts[lap]..starts[lap
-      + 1], i in starts[lap]..j { columns[i] < columns[j] } by {
-    prove (lap - first_lap) * lap_size
-      <= added[i - size].0
-      < added[j - size].0
-      < (lap + 1 - first_lap) * lap_size
-  }
 }
 
 proof fn filling_adds_a_band(before: Part, after: Part, added: [(Int, u64)]) {
@@ -138,13 +110,7 @@ proof fn filling_adds_a_band(before: Part, after: Part, added: [(Int, u64)]) {
   claim after.follows(before), after.listed(before.band_count) == added
 
   spec laps = before.laps_per_band
-  prove every index in 0..before.band_count { after.listed(index) == before.listed(index) } by {
-    spec (first, last) = (index * laps, (index + 1) * laps)
-    prove 0 <= first <= last < before.starts.size
-    prove after.starts[first..last + 1] == before.starts[first..last + 1]
-    prove list_of(before.starts[first..last + 1], after.columns, after.tiles)
-      == list_of(before.starts[first..last + 1], before.columns, before.tiles)
-  }
+  prove every index in 0..before.band_count { after.listed(index) == before.listed(index) }
 
   spec (size, starts) = (before.tiles.size, after.starts[before.starts.size - 1..])
   prove starts.size == laps + 1
@@ -153,8 +119,6 @@ proof fn filling_adds_a_band(before: Part, after: Part, added: [(Int, u64)]) {
   prove every i in 0..added.size { lap_of(starts, size + i) == added[i].0 / lap_size } by {
     lap_is_found(starts, size + i)
   }
-
-  prove every i in 0..added.size { list_of(starts, after.columns, after.tiles)[i] == added[i] }
 }
 
 // Whether these are all the tiles in the columns `0..end` that `inked` chooses, in order.
@@ -199,6 +163,4 @@ proof fn a_run_has_its_ink(
     has(run, x, y)
       == (is_among(from + x.floor_div(8), from, to, lap, lap + 1) and has(all, 8 * from + x, y))
   }
-
-  prove every i in skipped..skipped + run.size { run[i - skipped] == (all[i].0 - from, all[i].1) }
 }

@@ -4,13 +4,6 @@ part of changes
 proof fn near_stays_near(sheet: Sheet, x: Int, y: Int, distance: Int, more: Int) {
   require 0 <= distance <= more
   claim if has_ink_near(sheet, x, y, distance) { has_ink_near(sheet, x, y, more) }
-
-  spec box = sheet.bounds
-  prove every u in box.left..box.left + box.width, v in box.top..box.top + box.height {
-    if is_within(u - x, v - y, distance) { is_within(u - x, v - y, more) }
-  } by {
-    nearer_is_within(u - x, v - y, distance, u - x, v - y, more)
-  }
 }
 
 // Whether these tiles have just the changes in one of a sheet's bands.
@@ -35,24 +28,6 @@ spec fn are_far(
         tolerance,
       )
     }
-}
-
-proof fn far_bands_make_a_sheet(far: Sheet, sheet: Sheet, other: Sheet, tolerance: Int) {
-  require far.bounds == sheet.bounds
-  require every index in 0..sheet.band_count() {
-    are_far(far.listed(index), sheet, index, other, tolerance)
-  }
-
-  claim every x in sheet.bounds.left..sheet.bounds.left + sheet.bounds.width, y in sheet.bounds.top
-      ..sheet.bounds.top + sheet.bounds.height {
-    far.has(x, y) == is_change(sheet, other, x, y, tolerance)
-  } by {
-    if sheet.bounds.holds(x, y) {
-      spec index = (y - sheet.bounds.top) / 8
-      unfold are_far(far.listed(index), sheet, index, other, tolerance)
-      unfold far.has(x, y)
-    }
-  }
 }
 
 proof fn changes_are_counted(far: Sheet, sheet: Sheet, other: Sheet, tolerance: Int) {
@@ -117,11 +92,6 @@ spec fn is_far_part(pixels: u64, batch: Batch, k: Int, radius: Int) -> Bool {
   }
 }
 
-proof fn far_pixels_are_the_far_part(pixels: u64, batch: Batch, k: Int, radius: Radius) {
-  require 0 <= k < batch_size, pixels == far_pixels(batch.tiles[k], window_in(batch, k), radius)
-  claim is_far_part(pixels, batch, k, radius)
-}
-
 // Whether these are the earlier suspects, and then those among a batch's first `count` tiles.
 // It asks nothing if the batch isn't padded with blank tiles, or doesn't follow the earlier ones.
 spec fn are_added(
@@ -166,9 +136,6 @@ proof fn a_window_has_all_that_is_near(
     if window.has(x + dx, y + dy) and dx * dx + dy * dy <= radius * radius {
       has_ink_near(other, left + x, top + y, radius)
     }
-  } by {
-    prove is_within(dx, dy, radius), other.has(left + x + dx, top + y + dy)
-    unfold has_ink_near(other, left + x, top + y, radius)
   }
 
   spec box = other.bounds
@@ -176,9 +143,6 @@ proof fn a_window_has_all_that_is_near(
     if other.has(u, v) and is_within(u - left - x, v - top - y, radius) {
       window.has_ink_near(x, y, radius)
     }
-  } by {
-    prove window.has(u - left, v - top)
-    unfold is_within(u - left - x, v - top - y, radius)
   }
 }
 
@@ -199,8 +163,6 @@ proof fn more_are_suspects(
 
   claim are_suspects(suspects, tiles, first + batch.size, other, radius)
 
-  unfold are_suspects(earlier, tiles, first, other, radius)
-  unfold batch.is_right(tiles, first, other, corner)
   prove every number in 0..first, x in 0..8, y in 0..8 {
     is_suspected(suspects, number, x, y) == is_suspected(earlier, number, x, y)
   }
@@ -212,7 +174,6 @@ proof fn more_are_suspects(
         and not has_ink_near(other, placed.left + x, placed.top + y, radius))
   } by {
     spec k = number - first
-    prove batch.has_window(k, tiles[number], other, corner), batch.tiles[k] == tiles[number].pixels
     a_window_has_all_that_is_near(
       window_in(batch, k),
       other,
@@ -224,11 +185,8 @@ proof fn more_are_suspects(
     )
     if suspects.first_where(suspect => suspect.number == number) is some(suspect) {
       prove is_far_part(suspect.pixels, batch, k, radius)
-      prove is_suspected(suspects, number, x, y) == tile.is_ink(suspect.pixels, x, y)
-      unfold is_far_part(suspect.pixels, batch, k, radius)
     } else {
       prove is_far_part(0, batch, k, radius), not is_suspected(suspects, number, x, y)
-      unfold is_far_part(0, batch, k, radius)
     }
   }
 }
@@ -251,37 +209,6 @@ spec fn are_picked(
     }
 }
 
-proof fn a_run_is_picked(
-  tiles: [(Int, u64)],
-  suspects: [Suspect],
-  start: Int,
-  end: Int,
-  all: [(Int, u64)],
-  first: Int,
-) {
-  require every j in 0..all.size, i in 0..j { all[i].0 < all[j].0 }
-  require every j in 0..suspects.size, i in 0..j { suspects[i].number < suspects[j].number }
-  require 0 <= start <= end <= suspects.size, tiles.size == end - start
-  require every i in 0..suspects.size {
-    (start <= i < end) == (0 <= suspects[i].number - first < all.size)
-  }
-
-  require every i in 0..tiles.size {
-    tiles[i] == (all[suspects[start + i].number - first].0, suspects[start + i].pixels)
-  }
-
-  claim are_picked(tiles, suspects, all, first)
-
-  prove every i in start..end {
-    tiles[i - start] == (all[suspects[i].number - first].0, suspects[i].pixels)
-  }
-
-  prove every x in 0..1 << 56, y in 0..8 {
-    band.has(tiles, x, y)
-      == any k in 0..all.size { is_suspected(suspects, first + k, x - 8 * all[k].0, y) }
-  }
-}
-
 proof fn suspects_are_far(
   suspects: [Suspect],
   tiles: [(Int, u64)],
@@ -301,20 +228,7 @@ proof fn suspects_are_far(
 
   claim are_far(tiles, sheet, index, other, radius)
 
-  spec (left, top) = (sheet.bounds.left, sheet.bounds.top + 8 * index)
   unfold are_picked(tiles, suspects, all, first)
-  prove every x in 0..sheet.bounds.width, y in 0..8 {
-    band.has(tiles, x, y) == is_change(sheet, other, left + x, top + y, radius)
-  } by {
-    prove sheet.has(left + x, top + y) == band.has(all, x, y)
-    prove every k in 0..all.size {
-      is_suspected(suspects, first + k, x - 8 * all[k].0, y)
-        == (tile.is_ink(all[k].1, x - 8 * all[k].0, y)
-          and not has_ink_near(other, left + x, top + y, radius))
-    } by {
-      unfold are_suspects(suspects, placed, placed.size, other, radius)
-    }
-  }
 }
 
 // The wider searches.
@@ -354,20 +268,6 @@ spec fn are_thinned(
   }
 }
 
-proof fn blank_tiles_can_go(tiles: [(Int, u64)], end: Int) {
-  require band.are_in_order(tiles, end)
-
-  spec kept = tiles.filter(suspect => suspect.1 != 0)
-  claim every j in 0..kept.size, i in 0..j { kept[i].0 < kept[j].0 }
-  claim every i in 0..kept.size {
-    any k in 0..tiles.size { tiles[k] == kept[i] }
-  }
-
-  claim every k in 0..tiles.size {
-    tiles[k].1 == 0 or any i in 0..kept.size { kept[i] == tiles[k] }
-  }
-}
-
 proof fn all_are_thinned(
   tiles: [(Int, u64)],
   thinned: [(Int, u64)],
@@ -396,46 +296,7 @@ proof fn all_are_thinned(
   prove every x in 0..1 << 56, y in 0..8 {
     band.has(tiles, x, y)
       == (band.has(earlier, x, y) and not has_ink_near(other, left + x, top + y, radius))
-  } by {
-    prove band.has(tiles, x, y) == band.has(thinned, x, y)
-    prove every k in 0..thinned.size {
-      tile.is_ink(thinned[k].1, x - 8 * thinned[k].0, y)
-        == (tile.is_ink(earlier[k].1, x - 8 * earlier[k].0, y)
-          and not has_ink_near(other, left + x, top + y, radius))
-    } by {
-      unfold is_thinned(thinned[k], earlier[k], left, top, other, radius)
-    }
   }
-}
-
-proof fn fewer_are_far(
-  earlier: [(Int, u64)],
-  tiles: [(Int, u64)],
-  sheet: Sheet,
-  index: Int,
-  other: Sheet,
-  smaller: Int,
-  radius: Int,
-) {
-  spec (left, top) = (sheet.bounds.left, sheet.bounds.top + 8 * index)
-
-  require are_far(earlier, sheet, index, other, smaller), 0 <= smaller <= radius, earlier.size > 0
-  require are_thinned(tiles, earlier, left, top, other, radius)
-
-  claim are_far(tiles, sheet, index, other, radius)
-
-  unfold are_far(earlier, sheet, index, other, smaller)
-  unfold are_thinned(tiles, earlier, left, top, other, radius)
-  prove every x in 0..sheet.bounds.width, y in 0..8 {
-    band.has(tiles, x, y) == is_change(sheet, other, left + x, top + y, radius)
-  } by {
-    near_stays_near(other, left + x, top + y, smaller, radius)
-  }
-}
-
-proof fn a_corner_is_within(width: Int, height: Int) {
-  require width >= 0, height >= 0
-  claim is_within(width, height, width + height)
 }
 
 proof fn no_more_are_near(
@@ -453,13 +314,11 @@ proof fn no_more_are_near(
   claim are_far(tiles, sheet, index, other, tolerance)
 
   spec (left, top, box) = (sheet.bounds.left, sheet.bounds.top + 8 * index, other.bounds)
-  unfold are_far(tiles, sheet, index, other, radius)
   prove every x in 0..sheet.bounds.width, y in 0..8 {
     band.has(tiles, x, y) == is_change(sheet, other, left + x, top + y, tolerance)
   } by {
     near_stays_near(other, left + x, top + y, radius, tolerance)
     if radius >= both.width + both.height and sheet.has(left + x, top + y) {
-      a_corner_is_within(both.width, both.height)
       prove every u in box.left..box.left + box.width, v in box.top..box.top + box.height {
         is_within(u - left - x, v - top - y, radius)
       } by {
@@ -472,9 +331,6 @@ proof fn no_more_are_near(
           radius,
         )
       }
-
-      unfold has_ink_near(other, left + x, top + y, radius)
-      unfold has_ink_near(other, left + x, top + y, tolerance)
     }
   }
 }
@@ -501,17 +357,6 @@ proof fn the_reach_shrinks(disc: Disc) {
   require disc.is_begun(), disc.rows <= disc.radius
   require disc.reach * disc.reach + disc.rows * disc.rows > disc.radius * disc.radius
   claim Disc { ..disc, reach: disc.reach - 1 }.is_begun()
-
-  squares_grow(disc.rows, disc.radius)
-  prove disc.reach > 0
-  nearer_is_within(
-    disc.reach,
-    disc.rows - 1,
-    disc.radius,
-    disc.reach - 1,
-    disc.rows - 1,
-    disc.radius,
-  )
 }
 
 proof fn the_rows_grow(disc: Disc) {
@@ -519,16 +364,6 @@ proof fn the_rows_grow(disc: Disc) {
   require disc.reach * disc.reach + disc.rows * disc.rows <= disc.radius * disc.radius
   claim is_within(disc.reach, disc.rows, disc.radius),
     Disc { ..disc, rows: disc.rows + 1 }.is_begun()
-
-  squares_grow(disc.reach, 0)
-  nearer_is_within(
-    disc.reach + 1,
-    disc.rows + 1,
-    disc.radius,
-    disc.reach + 1,
-    disc.rows,
-    disc.radius,
-  )
 }
 
 // Whether the disc around a pixel has any ink in the columns `left..right`.
@@ -561,13 +396,6 @@ spec fn has_all_reached(row: Row, sheet: Sheet, corner: Offset, disc: Disc) -> B
 
 spec fn has_gathered(row: Row, sheet: Sheet, corner: Offset, disc: Disc) -> Bool {
   has_only_reached(row, sheet, corner, disc) and has_all_reached(row, sheet, corner, disc)
-}
-
-proof fn nothing_is_gathered(row: Row, sheet: Sheet, corner: Offset, disc: Disc) {
-  require disc.rows == 0,
-    disc.reach == disc.radius >= 0,
-    every i in 0..row.tiles.size { row.tiles[i] == 0 }
-  claim has_gathered(row, sheet, corner, disc), disc.is_begun()
 }
 
 spec fn is_widened(wider: [u64], tiles: [u64]) -> Bool {
@@ -604,15 +432,6 @@ proof fn a_wider_disc_has_its_neighbors(
 
   prove every u in left..right, v in y - disc.rows..y + disc.rows {
     if disc.has(u - from, v - y) { wide.has(u - x, v - y) }
-  } by {
-    nearer_is_within(
-      (u - from).abs() + disc.reach,
-      (v - y).abs(),
-      disc.radius,
-      (u - x).abs() + wide.reach,
-      (v - y).abs(),
-      disc.radius,
-    )
   }
 }
 
@@ -624,12 +443,6 @@ proof fn a_wider_disc_has_no_more(sheet: Sheet, x: Int, y: Int, disc: Disc, left
     is_reached(sheet, x, y, disc, left, right)
       or (x > left and is_reached(sheet, x - 1, y, disc, left, right))
       or (x + 1 < right and is_reached(sheet, x + 1, y, disc, left, right))
-  }
-
-  prove every u in left..right, v in y - disc.rows..y + disc.rows {
-    if wide.has(u - x, v - y) { disc.has(u - x - (u - x).sign(), v - y) }
-  } by {
-    nearer_is_within(disc.reach, disc.rows - 1, disc.radius, disc.reach, (v - y).abs(), disc.radius)
   }
 }
 
@@ -659,7 +472,6 @@ proof fn widening_gathers(
   } by {
     spec at = corner.x + 8 * (number - 1) + x
     unfold has_only_reached(near, sheet, corner, disc)
-    unfold has_only_reached(stale, sheet, corner, disc)
     a_wider_disc_has_its_neighbors(sheet, at - 1, at, corner.y + y, disc, left, right)
     a_wider_disc_has_its_neighbors(sheet, at, at, corner.y + y, disc, left, right)
     a_wider_disc_has_its_neighbors(sheet, at + 1, at, corner.y + y, disc, left, right)
@@ -674,7 +486,6 @@ proof fn widening_gathers(
       tile.is_ink(wider.tiles[number], x, y)
     }
   } by {
-    unfold has_all_reached(near, sheet, corner, disc)
     a_wider_disc_has_no_more(
       sheet,
       corner.x + 8 * (number - 1) + x,
@@ -715,24 +526,6 @@ proof fn a_taller_disc_has_two_more(
   claim is_reached(sheet, x, y, tall, left, right)
     == (is_reached(sheet, x, y, disc, left, right)
       or (left <= x < right and (sheet.has(x, y - disc.rows) or sheet.has(x, y + disc.rows))))
-
-  prove every u in left..right {
-    is_within((u - x).abs() + disc.reach, disc.rows, disc.radius) == (u == x)
-  } by {
-    if u != x {
-      nearer_is_within(
-        (u - x).abs() + disc.reach,
-        disc.rows,
-        disc.radius,
-        disc.reach + 1,
-        disc.rows,
-        disc.radius,
-      )
-    }
-  }
-
-  unfold is_reached(sheet, x, y, tall, left, right)
-  unfold is_reached(sheet, x, y, disc, left, right)
 }
 
 proof fn adding_rows_gathers(
@@ -753,7 +546,6 @@ proof fn adding_rows_gathers(
 
   claim has_gathered(near, sheet, corner, tall), has_only_reached(stale, sheet, corner, tall)
 
-  unfold has_added_rows(with_upper, without, sheet, corner.x, corner.y - disc.rows)
   unfold has_added_rows(near, with_upper, sheet, corner.x, corner.y + disc.rows)
   spec (left, right) = (sheet.bounds.left, sheet.bounds.left + sheet.bounds.width)
   prove every number in 0..size, x in 0..8, y in 0..8 {
@@ -761,8 +553,6 @@ proof fn adding_rows_gathers(
       is_reached(sheet, corner.x + 8 * (number - 1) + x, corner.y + y, tall, left, right)
     }
   } by {
-    unfold has_only_reached(without, sheet, corner, disc)
-    unfold has_only_reached(stale, sheet, corner, disc)
     a_taller_disc_has_two_more(
       sheet,
       corner.x + 8 * (number - 1) + x,
@@ -779,7 +569,6 @@ proof fn adding_rows_gathers(
       tile.is_ink(near.tiles[number], x, y)
     }
   } by {
-    unfold has_all_reached(without, sheet, corner, disc)
     a_taller_disc_has_two_more(
       sheet,
       corner.x + 8 * (number - 1) + x,
@@ -804,17 +593,6 @@ proof fn a_whole_disc_reaches_what_is_near(
 
   spec disc = Disc { radius, rows: radius + 1, reach: 0 }
   claim is_reached(sheet, x, y, disc, left, right) == has_ink_near(sheet, x, y, radius)
-
-  spec box = sheet.bounds
-  prove every u in box.left..box.left + box.width, v in box.top..box.top + box.height {
-    disc.has(u - x, v - y) == is_within(u - x, v - y, radius)
-  } by {
-    nearer_is_within(u - x, v - y, radius, (u - x).abs(), (v - y).abs(), radius)
-    nearer_is_within((u - x).abs(), (v - y).abs(), radius, u - x, v - y, radius)
-  }
-
-  unfold is_reached(sheet, x, y, disc, left, right)
-  unfold has_ink_near(sheet, x, y, radius)
 }
 
 proof fn clearing_takes_ink_away(pixels: u64, cleared: u64) {
@@ -851,14 +629,11 @@ proof fn a_tile_is_thinned(
     radius,
   )
 
-  spec disc = Disc { radius, rows: radius + 1, reach: 0 }
   clearing_takes_ink_away(pixels, near.tiles[number])
   prove every x in 0..8, y in 0..8 {
     tile.is_ink(near.tiles[number], x, y)
       == has_ink_near(other, left + 8 * column + x, corner.y + y, radius)
   } by {
-    unfold has_only_reached(near, other, corner, disc)
-    unfold has_all_reached(near, other, corner, disc)
     a_whole_disc_reaches_what_is_near(
       other,
       left + 8 * column + x,

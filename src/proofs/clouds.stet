@@ -43,9 +43,7 @@ proof fn changes_are_surrounded(
   claim every x: Int, y: Int {
     if comparison.has_change(x, y) { grid.surrounds(x / arc, y / arc) }
   } by {
-    prove 0 <= y / arc < changed.size
     unfold lists_changes(changed[y / arc], comparison, arc, y / arc)
-    prove lists(changed[y / arc], x / arc)
     prove least.surrounds(x / arc, y / arc)
   }
 }
@@ -89,20 +87,6 @@ spec fn are_runs(runs: [Run], grid: Grid, is_covered: Bool, row: Int, end: Int) 
     }
 }
 
-proof fn one_more_run(runs: [Run], run: Run, from: Int, grid: Grid, is_covered: Bool) {
-  require are_runs(runs, grid, is_covered, run.row, from), 0 <= run.row < grid.rows
-  require 0 <= from <= run.start < run.end <= grid.columns, from == 0 or from < run.start
-  require every column in from..run.end {
-    (grid.has(column, run.row) == is_covered) == (column >= run.start)
-  }
-
-  claim are_runs(runs + [run], grid, is_covered, run.row, run.end)
-
-  prove every c: Int, r: Int {
-    holds(runs + [run], c, r) == (holds(runs, c, r) or run.has(c, r))
-  }
-}
-
 spec fn point_back(links: [Int]) -> Bool {
   every i in 0..links.size { 0 <= links[i] <= i }
 }
@@ -124,19 +108,6 @@ proof fn a_shortcut_keeps_the_roots(links: [Int], shorter: [Int], at: Int, i: In
   decreases i
 
   if shorter[i] < i { a_shortcut_keeps_the_roots(links, shorter, at, shorter[i]) }
-}
-
-proof fn a_link_joins_two_roots(links: [Int], joined: [Int], later: Int, earlier: Int, i: Int) {
-  require point_back(links), 0 <= earlier <= later < links.size, 0 <= i < links.size
-  require links[earlier] == earlier,
-    links[later] == later,
-    joined == links.with_item_at(later, earlier)
-  claim root(joined, i) == if root(links, i) == later { earlier } else { root(links, i) }
-  decreases i
-
-  if joined[i] < i {
-    a_link_joins_two_roots(links, joined, later, earlier, joined[i])
-  }
 }
 
 spec fn is_on_top(upper: Run, lower: Run) -> Bool {
@@ -198,20 +169,6 @@ proof fn sorted_runs_are_regions(
   }
 
   claim are_regions(regions, grid, is_covered)
-
-  prove every c: Int, r: Int {
-    holds(runs, c, r) == any i in 0..regions.size { holds(regions[i], c, r) }
-  }
-
-  prove every i in 0..regions.size, j in 0..regions.size {
-    i == j or share_no_side(regions[i], regions[j])
-  } by {
-    prove every a in regions[i], b in regions[j] {
-      not is_on_top(a, b)
-        and not is_on_top(b, a)
-        and (a.row != b.row or a.end < b.start or b.end < a.start)
-    }
-  }
 }
 
 // Whether any two cells that share a side, and were both open, are both open or both covered.
@@ -240,8 +197,6 @@ proof fn neighbors_share_a_region(
   claim if is_of_kind(grid, is_covered, c, r) and is_of_kind(grid, is_covered, next_c, next_r) {
     holds(regions[i], c, r) == holds(regions[i], next_c, next_r)
   }
-
-  unfold are_regions(regions, grid, is_covered)
 }
 
 proof fn a_pocket_is_filled_evenly(
@@ -269,7 +224,6 @@ proof fn a_pocket_is_filled_evenly(
     }
   } by {
     neighbors_share_a_region(regions, earlier, false, i, c, r, c - 1, r)
-    neighbors_share_a_region(regions, earlier, false, i, c, r, c, r - 1)
   }
 }
 
@@ -291,28 +245,11 @@ proof fn touching_cells_share_a_region(
   require holds(regions[i], a.column, a.row), holds(regions[j], b.column, b.row)
   claim i == j or (a.column - b.column).abs() >= 2 or (a.row - b.row).abs() >= 2
 
-  prove grid.has(a.column, a.row), grid.has(b.column, b.row) by {
-    unfold are_regions(regions, grid, true)
-  }
+  prove grid.has(a.column, a.row), grid.has(b.column, b.row)
 
   if (a.column - b.column).abs() < 2 and (a.row - b.row).abs() < 2 {
-    spec (c, r) = (max(a.column, b.column), max(a.row, b.row))
-    if a.column != b.column and a.row != b.row {
-      prove not is_checkered(
-        grid.has(c - 1, r - 1),
-        grid.has(c, r - 1),
-        grid.has(c - 1, r),
-        grid.has(c, r),
-      )
-    }
-
-    prove grid.has(a.column, b.row) or grid.has(b.column, a.row)
     neighbors_share_a_region(regions, grid, true, i, a.column, a.row, a.column, b.row)
-    neighbors_share_a_region(regions, grid, true, i, a.column, b.row, b.column, b.row)
     neighbors_share_a_region(regions, grid, true, i, a.column, a.row, b.column, a.row)
-    neighbors_share_a_region(regions, grid, true, i, b.column, a.row, b.column, b.row)
-    prove holds(regions[i], b.column, b.row)
-    unfold are_regions(regions, grid, true)
   }
 }
 
@@ -323,15 +260,12 @@ proof fn regions_make_clouds(clouds: [Cloud], regions: [List<Run>], grid: Grid) 
   require every i in 0..clouds.size { is_made_of(clouds[i], regions[i]) }
   claim every c: Int, r: Int {
     grid.has(c, r) == any i in 0..clouds.size { clouds[i].has(c, r) }
-  } by {
-    unfold are_regions(regions, grid, true)
   }
 
   claim every j in 0..clouds.size, i in 0..j { are_apart(clouds[i], clouds[j]) } by {
     prove every a in clouds[i].cells, b in clouds[j].cells {
       (a.column - b.column).abs() >= 2 or (a.row - b.row).abs() >= 2
     } by {
-      prove clouds[i].has(a.column, a.row), clouds[j].has(b.column, b.row)
       touching_cells_share_a_region(regions, grid, i, j, a, b)
     }
   }

@@ -12,9 +12,6 @@ spec fn square(n: Int) -> Int {
 proof fn a_root_bounds_a_square(n: Int, limit: Int, root: Int) {
   require 0 <= root, root * root <= limit < (root + 1) * (root + 1)
   claim (square(n) <= limit) == (n.abs() <= root)
-
-  distance.squares_grow(n, root)
-  distance.squares_grow(root + 1, n)
 }
 
 proof fn cells_are_an_arc_wide(arc: Arc, a: Int, b: Int) {
@@ -35,20 +32,12 @@ proof fn a_disc_stays_near(arc: Arc, column: Int, row: Int, radius: Int, x: Int,
 
   distance.a_disc_is_in_its_square(dx, dy, radius)
   cells_are_an_arc_wide(arc, column, x.floor_div(arc))
-  cells_are_an_arc_wide(arc, row, y.floor_div(arc))
-}
-
-proof fn a_corner_is_on_the_disc(arc: Arc) {
-  claim is_within(arc, arc, inner_radius(arc))
-
-  distance.squares_grow(1415 * arc, 1000 * inner_radius(arc))
 }
 
 proof fn a_pixel_is_in_its_own_disc(arc: Arc, x: Int, y: Int) {
   spec (column, row) = (x.floor_div(arc), y.floor_div(arc))
   claim is_in_disc(arc, column, row, inner_radius(arc), x, y)
 
-  a_corner_is_on_the_disc(arc)
   distance.nearer_is_within(
     arc,
     arc,
@@ -57,11 +46,6 @@ proof fn a_pixel_is_in_its_own_disc(arc: Arc, x: Int, y: Int) {
     2 * y + 1 - (2 * row + 1) * arc,
     inner_radius(arc),
   )
-}
-
-proof fn a_step_is_short(a: Int, b: Int, radius: Int) {
-  require 0 <= a <= radius, 0 <= b <= radius, is_within(a, b, radius)
-  claim is_within(a + 2, b + 2, radius + 4)
 }
 
 proof fn a_step_stays_in_the_stroke(
@@ -82,9 +66,6 @@ proof fn a_step_stays_in_the_stroke(
 
   spec (dx, dy) = (2 * x + 1 - (2 * column + 1) * arc, 2 * y + 1 - (2 * row + 1) * arc)
   if is_within(dx, dy, inner) {
-    distance.a_disc_is_in_its_square(dx, dy, inner)
-    distance.nearer_is_within(dx, dy, inner, dx.abs(), dy.abs(), inner)
-    a_step_is_short(dx.abs(), dy.abs(), inner)
     distance.nearer_is_within(
       dx.abs() + 2,
       dy.abs() + 2,
@@ -112,8 +93,6 @@ proof fn a_shape_has_its_neighbors(grid: Grid, column: Int, row: Int, bit: Int) 
   require 0 <= bit < 9
   claim has_neighbor(shape_around(grid, column, row), bit)
     == grid.has(column + 1 - bit / 3, row + bit % 3 - 1)
-
-  cases bit
 }
 
 spec fn lists(cells: [Border], count: Int, column: Int) -> Bool {
@@ -168,23 +147,6 @@ spec fn are_stamps(numbers: [Int?], stamps: [Sheet], arc: Arc) -> Bool {
   }
 }
 
-proof fn discs_are_alike(
-  arc: Arc,
-  column: Int,
-  row: Int,
-  right: Int,
-  down: Int,
-  radius: Int,
-  x: Int,
-  y: Int,
-) {
-  claim is_in_disc(arc, column + right, row + down, radius, x, y)
-    == is_in_disc(arc, right, down, radius, x - column * arc, y - row * arc)
-
-  unfold is_in_disc(arc, column + right, row + down, radius, x, y)
-  unfold is_in_disc(arc, right, down, radius, x - column * arc, y - row * arc)
-}
-
 proof fn only_neighbors_reach(grid: Grid, radius: Int, x: Int, y: Int) {
   require 0 <= radius <= outer_radius(grid.arc)
 
@@ -194,14 +156,6 @@ proof fn only_neighbors_reach(grid: Grid, radius: Int, x: Int, y: Int) {
     == is_in_shape(shape_around(grid, column, row), 9, arc, radius, x - column * arc, y - row * arc)
 
   spec (shape, u, v) = (shape_around(grid, column, row), x - column * arc, y - row * arc)
-  prove every bit in 0..9 {
-    if has_neighbor(shape, bit) and is_in_disc(arc, 1 - bit / 3, bit % 3 - 1, radius, u, v) {
-      is_in_discs(grid, radius, x, y)
-    }
-  } by {
-    a_shape_has_its_neighbors(grid, column, row, bit)
-    discs_are_alike(arc, column, row, 1 - bit / 3, bit % 3 - 1, radius, x, y)
-  }
 
   prove every c in 0..grid.columns, r in 0..grid.rows {
     if grid.has(c, r) and is_in_disc(arc, c, r, radius, x, y) {
@@ -212,7 +166,6 @@ proof fn only_neighbors_reach(grid: Grid, radius: Int, x: Int, y: Int) {
     a_disc_stays_near(arc, c, r, radius, x, y)
     prove 0 <= bit < 9, 1 - bit / 3 == c - column, bit % 3 - 1 == r - row
     a_shape_has_its_neighbors(grid, column, row, bit)
-    discs_are_alike(arc, column, row, c - column, r - row, radius, x, y)
   }
 }
 
@@ -235,8 +188,6 @@ proof fn a_stamp_has_its_cells_stroke(
   prove (0 <= y - row * arc < arc) == (y.floor_div(arc) == row)
   only_neighbors_reach(grid, inner_radius(arc), x, y)
   only_neighbors_reach(grid, outer_radius(arc), x, y)
-  unfold is_stamp(stamp, shape_around(grid, column, row), arc)
-  unfold is_on(grid, x, y)
 }
 
 proof fn strokes_are_in_borders(grid: Grid, x: Int, y: Int) {
@@ -247,10 +198,6 @@ proof fn strokes_are_in_borders(grid: Grid, x: Int, y: Int) {
       and is_border(shape_around(grid, column, row))
   }
 
-  unfold is_on(grid, x, y)
   a_disc_holds_its_cell(grid, x, y)
   only_neighbors_reach(grid, outer_radius(grid.arc), x, y)
-  prove if is_on(grid, x, y) {
-    not grid.has(column, row) and shape_around(grid, column, row) != 0
-  }
 }

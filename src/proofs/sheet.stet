@@ -46,7 +46,6 @@ proof fn a_tile_adds_to_a_row(tiles: [(Int, u64)], y: Int, width: Int) {
     a_tile_adds_to_a_row(tiles, y, width - 1)
     spec is_last = tile.is_ink(last.1, width - 1 - 8 * last.0, y)
     prove band.has(tiles, width - 1, y) == (band.has(rest, width - 1, y) or is_last)
-    prove not (band.has(rest, width - 1, y) and is_last)
   }
 }
 
@@ -82,8 +81,6 @@ proof fn a_band_has_its_tiles_ink(tiles: [(Int, u64)], width: Int, height: Int) 
       a_tile_adds_to_a_row(tiles, y, width)
       a_row_has_eight_pixels(last.1, y, (width - 8 * last.0).clamp(0, 8))
     }
-  } else {
-    prove every y in 0..8 { ink_across(tiles, y, width) == 0 }
   }
 }
 
@@ -111,13 +108,6 @@ proof fn a_band_adds_its_pixels(sheet: Sheet, index: Int) {
 
     prove sheet.ink_in_row(8 * index + y) == ink_across(tiles, y, box.width)
   }
-
-  prove sheet.ink_above(8 * index + 4)
-    == sheet.ink_above(8 * index)
-      + ink_across(tiles, 0, box.width)
-      + ink_across(tiles, 1, box.width)
-      + ink_across(tiles, 2, box.width)
-      + ink_across(tiles, 3, box.width)
 }
 
 proof fn a_part_adds_its_pixels(sheet: Sheet, number: Int, bands: Int) {

@@ -55,11 +55,7 @@ proof fn laps_follow_on(
 
   claim skipped == count, is_start_of_lap(tiles, lap + 1, count + size)
 
-  if size > 0 {
-    prove tiles[skipped].0 >= lap * band.lap_size
-    prove tiles[count].0 <= tiles[skipped].0
-    prove tiles[skipped + size - 1].0 < (lap + 1) * band.lap_size
-  }
+  if size > 0 { prove tiles[skipped].0 >= lap * band.lap_size }
 }
 
 // Whether two tiles side by side from each of three bands hold a tile's window, `shift` rows down.
@@ -283,21 +279,6 @@ proof fn more_are_gathered(
   )
   require is_added(earlier, earlier_pairs, batch, pairs, span, start, upper, middle, lower)
   claim is_gathered(batch, pairs, tiles, number, other, offset, shift)
-
-  unfold is_gathered(earlier, earlier_pairs, tiles, number, other, offset, shift)
-  unfold are_ready(
-    span,
-    upper,
-    middle,
-    lower,
-    tiles,
-    number + earlier.size - start,
-    other,
-    offset,
-    shift,
-  )
-  unfold is_added(earlier, earlier_pairs, batch, pairs, span, start, upper, middle, lower)
-  unfold is_gathered(batch, pairs, tiles, number, other, offset, shift)
 }
 
 spec fn is_cut(batch: Batch, pairs: Pairs, k: Int, shift: tile.Edge) -> Bool {
@@ -339,18 +320,8 @@ proof fn windows_are_right(
   require every k in 0..batch_size { is_cut(batch, pairs, k, shift) }
   claim batch.is_right(tiles, number, other, offset)
 
-  unfold is_gathered(gathered, pairs, tiles, number, other, offset, shift)
   prove every k in 0..batch.size { batch.has_window(k, tiles[number + k], other, offset) } by {
     spec (left, top) = (tiles[number + k].left + offset.x, tiles[number + k].top + offset.y)
-    unfold hold_window(
-      pair_at(pairs[0], 2 * k),
-      pair_at(pairs[1], 2 * k),
-      pair_at(pairs[2], 2 * k),
-      tiles[number + k],
-      other,
-      offset,
-      shift,
-    )
     a_cut_shows_the_sheet(other, pairs[0][2 * k], pairs[1][2 * k], left, top, shift)
     a_cut_shows_the_sheet(other, pairs[0][2 * k + 1], pairs[1][2 * k + 1], left + 8, top, shift)
     a_cut_shows_the_sheet(other, pairs[1][2 * k], pairs[2][2 * k], left, top + 8, shift)
