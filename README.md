@@ -40,14 +40,21 @@ On four cores, a pair of A0 scans that are full of details takes about 0.06 s an
 
 ## How sure it is
 
-**Proved:**
-- Added and removed ink are found by the same code, with the sheets swapped. That it finds the right ink, and that aligning and counting treat the sheets alike too, are only tested.
-- In each tile, an outline or a number never alters the bits that choose the color of ink. Filling the tiles and turning those bits into a PNG are only tested.
+**Proved,** for every run that doesn't panic. The claims are beside the code, and the longer reasons are in src/proofs/.
 
-It's also proved that arcs of every width have a radius large enough to enclose their square of the sheet, and too small to reach arcs two squares away. Choosing the squares and drawing the arcs are only tested.
+| What's proved | Where | Where the proof stops |
+|-|-|-|
+| A raw (P4) sheet is cut into tiles with no ink lost, moved or made up. | `pbm.decode`, `input.read_pixels` | It takes the header as it was read, and supposes that the file doesn't change meanwhile. Reading headers and plain (P1) pixels is only tested. |
+| A pixel of ink is a change just when the other sheet has no ink within the tolerance, however large that is. The totals are the numbers of those pixels. | `Comparison`, `compare`, `examine` | It holds wherever the old sheet was moved to. Choosing that move is only tested. |
+| Swapping two aligned sheets swaps the added and removed totals. | `swapping_swaps_the_counts` | That aligning then makes the opposite move, and that the clouds are the same, are only tested. |
+| Every change is in one of a cloud's squares, and the eight around that are clouded too. It's inside an outline, and in the areas of a listed box and its close-up. | `Revision`, `report.entries` | One cloud over everything would satisfy this. That clouds are no larger than NOTES.md says, their order, each one's own counts and the list's text are only tested. |
+| No two clouds' squares touch, even at a corner, and nor do their outlines. | `Layout`, `strokes_stay_apart` | |
+| The outlines that are drawn are just the strokes around the discs of those squares, and have no gap that even a diagonal step could pass. | `outline.draw`, `outlines_are_closed`, `Revision.draw` | The numbers are proved to erase no outline. What they say and where they go are only tested. |
+| Each pixel of an overlay or a close-up has the right paint when it's handed over to be compressed, and no outline or number alters the paint of ink. | `Overlay.write_strip`, `marks_never_hide_ink` | Packing a tile's row into four bytes, and its key in the table of codes, are proved by themselves. That every row is handed over once, compressing, and the palette's colors are only tested. |
+| The folder is locked and its list removed before any picture is touched. The new list is saved only after the pictures are, and after the folder is synced. | `output.save` | That each picture is whole and synced, and that no earlier one is left, are only tested. |
 
-**Checked on every run:** the changes inside the clouds add up to all the changes on the sheet.
+**Checked on every run,** with a panic (exit code 101) if it's false: the clouds' own counts add up to the totals, no sheet has ink outside its edges, and every outline and number fits on the overlay.
 
-**Only tested,** mostly against pixel-by-pixel models and the plain versions in the tests: that a pixel of ink is a change just when the other sheet has none within the tolerance, that outlines are closed and never touch, aligning, reading PBM, writing PNG, and that a crash or a second run can't leave a list beside the wrong pictures.
+**Only tested:** all that the last column names, the options and exit codes, and that a crash or a second run can't leave a list beside the wrong pictures. The tests mostly compare with pixel-by-pixel models and plain versions. test/pixels.py also decodes a full A0 overlay in Python, works out the changes again, and checks the color of all its ink.
 
 On all but small sheets, aligning goes from coarse to fine, and isn't certain to find the best offset. The rules above hold for the offset that it prints. It doesn't turn or scale a sheet.
