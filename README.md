@@ -50,8 +50,8 @@ On four cores, a pair of A0 scans that are full of details takes about 0.06 s an
 | Every change is in one of a cloud's squares, and the eight around that are clouded too. It's inside an outline, and in the areas of a listed box and its close-up. | `Revision`, `report.entries` | One cloud over everything would satisfy this. That clouds are no larger than NOTES.md says, their order, each one's own counts and the list's text are only tested. |
 | No two clouds' squares touch, even at a corner, and nor do their outlines. | `Layout`, `strokes_stay_apart` | |
 | The outlines that are drawn are just the strokes around the discs of those squares, and have no gap that even a diagonal step could pass. | `outline.draw`, `outlines_are_closed`, `Revision.draw` | The numbers are proved to erase no outline. What they say and where they go are only tested. |
-| Each pixel of an overlay or a close-up has the right paint when it's handed over to be compressed, and no outline or number alters the paint of ink. | `Overlay.write_strip`, `marks_never_hide_ink` | Packing a tile's row into four bytes, and its key in the table of codes, are proved by themselves. That every row is handed over once, compressing, and the palette's colors are only tested. |
-| The folder is locked and its list removed before any picture is touched. The new list is saved only after the pictures are, and after the folder is synced. | `output.save` | That each picture is whole and synced, and that no earlier one is left, are only tested. |
+| Each pixel of an overlay or a close-up has the right paint when it's handed over to be compressed, and no outline or number alters the paint of ink. | `Overlay.write_strip`, `marks_never_hide_ink` | Packing a tile's row into four bytes, and its key in the table of codes, are proved by themselves. That every row is written once and in its place, compressing, and the palette's colors are only tested. |
+| The folder is locked and its list removed before earlier pictures are looked for or new ones are saved. The new list is saved only after the pictures are, and after the folder is synced. | `output.save` | That each picture is whole and synced, and that no earlier one is left, are only tested. |
 
 **Checked on every run,** with a panic (exit code 101) if it's false: the clouds' own counts add up to the totals, no sheet has ink outside its edges, and every outline and number fits on the overlay.
 
