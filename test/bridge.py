@@ -48,6 +48,14 @@ class Sheet:
         angles = (i * math.tau / 16 for i in range(16))
         self.polygon([(x + radius * math.cos(a), y + radius * math.sin(a)) for a in angles])
 
+    def hatch(self, left, top, right, bottom, spacing):
+        """Fills a box with thin diagonal lines, which are `spacing` pixels apart."""
+        left, top, right, bottom = (round(n * self.unit) for n in (left, top, right, bottom))
+        lines = "11".ljust(spacing, "0") * (right // spacing + 2)
+        for y in range(top, bottom):
+            run = int(lines[-y % spacing :][: right - left], 2)
+            self.rows[y + self.shift[1]] |= run << (8 * self.row_bytes - right - self.shift[0])
+
     def save(self, name):
         with open(name, "wb") as file:
             file.write(b"P4\n%d %d\n" % (self.width, self.height))
@@ -87,12 +95,14 @@ def draw_details(sheet, revised):
         sheet.polygon([(735, 654), (751, 654), (743, 641)])  # The title block gets a revision mark.
 
 
-def write_pair(width=2000, height=1414):
+def write_pair(width=2000, height=1414, hatch_spacing=None):
     for name, revised in [("old.pbm", False), ("new.pbm", True)]:
         sheet = Sheet(width, height, SHIFT if revised else (0, 0))
         sheet.box(40, 40, 960, 660, 1.5)
         draw_elevation(sheet, revised)
         draw_details(sheet, revised)
+        if hatch_spacing:
+            sheet.hatch(60, 60, 940, 640, hatch_spacing)
         sheet.save(name)
 
 

@@ -45,6 +45,12 @@ for tolerance in [0, 1, 4, 5, 17]:
     listing = compare("old.pbm", "new.pbm", "-t", str(tolerance))
     pixels.check_overlay("old.pbm", "new.pbm", "report/overlay.png", listing, tolerance)
 
+# A hatch matches itself at many offsets, and only one of them matches the bridge too.
+for spacing in [12, 18, 30]:
+    bridge.write_pair(7016, 4961, spacing)
+    listing = compare("old.pbm", "new.pbm")
+    assert "moved 37 px right and 21 px up." in listing and "\n5 clouds:" in listing, listing
+
 # A sheet that's full of details has ragged edges, dust and hundreds of clouds.
 right, down = details.write_pair(["old.pbm", "new.pbm"], seed=1, specks=300)
 forward = compare("old.pbm", "new.pbm")
