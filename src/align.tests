@@ -111,3 +111,46 @@ test "the search finds the plain one's offset on sheets of several stripes" (
       == plain_align.find_offset(before, after, 30, 100_000)
   }
 }
+
+type Pattern = rising_hatch | falling_hatch | cross_hatch | rows | columns | grid | dots
+type Spacing = Int where 6 <= it <= 40
+
+fn Pattern.has(self, spacing: Spacing, x: Int, y: Int) -> Bool {
+  (is_rising, is_falling) = ((x + y) % spacing < 2, (x - y).floor_mod(spacing) < 2)
+  (is_row, is_column) = (y % spacing < 2, x % spacing < 2)
+  match self {
+    :rising_hatch => is_rising
+    :falling_hatch => is_falling
+    :cross_hatch => is_rising or is_falling
+    :rows => is_row
+    :columns => is_column
+    :grid => is_row or is_column
+    :dots => is_row and is_column
+  }
+}
+
+// A drawing with a pattern behind all of it but its border.
+fn patterned(seed: u32, pattern: Pattern, spacing: Spacing) -> Bitmap {
+  var sheet = drawing(seed)
+  for top in 40..200 {
+    for left in 40..280 {
+      if pattern.has(spacing, left, top) { sheet.fill(Rect { left, top, width: 1, height: 1 }) }
+    }
+  }
+
+  sheet
+}
+
+test "the shift of a revised drawing is found, whatever pattern is behind it" (
+  seed: u32,
+  spacing: Spacing,
+  x: Shift,
+  y: Shift,
+) {
+  for pattern in Pattern.all {
+    before = patterned(seed, pattern, spacing)
+    var after = slid(before, x, y)
+    after.fill(Rect { left: 150, top: 100, width: 12, height: 9 })
+    expect offset_of(before, after, 40, budget: 100_000) == Offset { x, y }
+  }
+}
