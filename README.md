@@ -57,4 +57,4 @@ On four cores, a pair of A0 scans that are full of details takes about 0.06 s an
 
 **Only tested:** all that the last column names, the options and exit codes, and that a crash or a second run can't leave a list beside the wrong pictures. The tests mostly compare with pixel-by-pixel models and plain versions. test/pixels.py also decodes a full A0 overlay in Python, works out the changes again, and checks the color of all its ink.
 
-On all but small sheets, aligning goes from coarse to fine, and isn't certain to find the best offset. The rules above hold for the offset that it prints. It doesn't turn or scale a sheet.
+On all but small sheets, aligning goes from coarse to fine. It then tries some of the worst matched spots at every offset nearby, so that a hatch or a grid isn't lined up with the wrong lines. It's still not certain to find the best offset. The rules above hold for the offset that it prints. It doesn't turn or scale a sheet.

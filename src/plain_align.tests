@@ -1,6 +1,7 @@
 // The search that src/align.stet has to agree with. It counts every offset in full, on bitmaps.
 import ./bitmap { Bitmap }
-import ./rect { Offset }
+import ./plain_probes
+import ./rect { Offset, Rect }
 
 const default_budget = 1 << 28
 
@@ -12,22 +13,49 @@ pub fn find_offset(
   max_shift: Size,
   budget: Size = default_budget,
 ) -> Offset {
-  if sort_key(before) <= sort_key(after) { return shortlist(before, after, max_shift, budget)[0] }
+  if sort_key(before) <= sort_key(after) { return search(before, after, max_shift, budget) }
 
-  opposite = shortlist(after, before, max_shift, budget)[0]
+  opposite = search(after, before, max_shift, budget)
   Offset { x: -opposite.x, y: -opposite.y }
 }
 
 fn sort_key(sheet: Bitmap) -> (Int, Int, [u64]) { (sheet.width, sheet.height, sheet.words[..]) }
 
-fn shortlist(moving: Bitmap, fixed: Bitmap, max_shift: Size, budget: Size) -> List<Offset> {
-  allowed = Window {
+// The probes are tried at every offset, so this is only for shifts of up to 1024.
+fn search(moving: Bitmap, fixed: Bitmap, max_shift: Size, budget: Size) -> Offset {
+  allowed = allowed_offsets(moving, fixed, max_shift)
+  var best = shortlist(moving, fixed, max_shift, budget)[0]
+  if can_try_all(moving, fixed, allowed, budget) { return best }
+
+  (width, height) = (allowed.high.x - allowed.low.x + 1, allowed.high.y - allowed.low.y + 1)
+  area = Rect { left: allowed.low.x, top: allowed.low.y, width, height }
+  loop {
+    var candidates = Set.of([best])
+    for hint in plain_probes.suggest(moving, fixed, best, area, shortlist_size) {
+      candidates.extend(allowed.around(hint.x, hint.y))
+    }
+
+    better = refine(moving, fixed, allowed, candidates)[0]
+    if better == best { return best }
+    best = better
+  }
+}
+
+fn allowed_offsets(moving: Bitmap, fixed: Bitmap, max_shift: Size) -> Window {
+  Window {
     low: Offset { x: -min(max_shift, moving.width - 1), y: -min(max_shift, moving.height - 1) },
     high: Offset { x: min(max_shift, fixed.width - 1), y: min(max_shift, fixed.height - 1) },
   }
+}
 
+fn can_try_all(moving: Bitmap, fixed: Bitmap, allowed: Window, budget: Size) -> Bool {
   words_per_offset = max(moving.height, fixed.height) * (max(moving.stride, fixed.stride) + 16)
-  if allowed.size() <= max(budget / words_per_offset, 9) {
+  allowed.size() <= max(budget / words_per_offset, 9)
+}
+
+fn shortlist(moving: Bitmap, fixed: Bitmap, max_shift: Size, budget: Size) -> List<Offset> {
+  allowed = allowed_offsets(moving, fixed, max_shift)
+  if can_try_all(moving, fixed, allowed, budget) {
     return best_of(moving, fixed, allowed.offsets())
   }
 
@@ -36,6 +64,15 @@ fn shortlist(moving: Bitmap, fixed: Bitmap, max_shift: Size, budget: Size) -> Li
     candidates.extend(allowed.around(2 * rough.x, 2 * rough.y))
   }
 
+  refine(moving, fixed, allowed, candidates)
+}
+
+fn refine(
+  moving: Bitmap,
+  fixed: Bitmap,
+  allowed: Window,
+  take candidates: Set<Offset>,
+) -> List<Offset> {
   var best = best_of(moving, fixed, candidates.keys())
   loop {
     untried = allowed.around(best[0].x, best[0].y).filter(offset => not candidates.has(offset))
