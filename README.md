@@ -22,10 +22,10 @@ It prints:
     4. 240x64 at 1104,1216: 440 px added, 385 px removed
     5. 80x64 at 1536,1312: 274 px added, 0 px removed
 
-The sheets are PBM files at the same resolution, such as `pdftoppm -mono` makes from a PDF. The folder gets these files, in place of an earlier run's:
+The sheets are PBM files at the same resolution, such as `pdftoppm -mono` makes from a PDF. Give the report a folder of its own, since any file there with one of these names is removed, whoever made it:
 
 - `overlay.png` is the whole sheet. Added ink is blue, removed ink is red, unchanged ink is gray, and clouds are orange. Differences within the tolerance are pale blue or pale red, and aren't counted.
-- `cloud-001.png` and so on are the close-ups, at full resolution.
+- `cloud-001.png` and so on, up to any number, are the close-ups, at full resolution.
 - `index.html` is the numbered list, with each close-up and a map of where it is. It's saved last, so a folder without it is unfinished.
 
 | Option | Meaning | Default |
@@ -33,6 +33,8 @@ The sheets are PBM files at the same resolution, such as `pdftoppm -mono` makes 
 | `-t`, `--tolerance N` | Ignore ink within N pixels of the other sheet's ink | 2 |
 | `--max-shift N` | Move the old sheet by at most N pixels along each axis | 256 |
 | `--arc N` | Make arcs N pixels wide, from 16 to 1024. Wider arcs make fewer, larger clouds | 1/300 of the short side, kept in that range |
+
+Gray shading is made of dots, which the tolerance takes for matching ink. So a change that's drawn over shading or a fine hatch may get no cloud, unless you use `-t 0`.
 
 It exits with 0 if there are no changes, 1 if there are some, and 2 if it can't read or write a file, or an option is wrong.
 
@@ -49,9 +51,9 @@ On four cores, a pair of A0 scans that are full of details takes about 0.06 s an
 | Swapping two aligned sheets swaps the added and removed totals. | `swapping_swaps_the_counts` | That aligning then makes the opposite move, and that the clouds are the same, are only tested. |
 | Every change is in one of a cloud's squares, and the eight around that are clouded too. It's inside an outline, and in the areas of a listed box and its close-up. | `Revision`, `report.entries` | One cloud over everything would satisfy this. That clouds are no larger than NOTES.md says, their order, each one's own counts and the list's text are only tested. |
 | No two clouds' squares touch, even at a corner, and nor do their outlines. | `Layout`, `strokes_stay_apart` | |
-| The outlines that are drawn are just the strokes around the discs of those squares, and have no gap that even a diagonal step could pass. | `outline.draw`, `outlines_are_closed`, `Revision.draw` | The numbers are proved to erase no outline. What they say and where they go are only tested. |
+| The outlines that are drawn are just the strokes around the discs of those squares, and have no gap that even a diagonal step could pass. | `outline.draw`, `outlines_are_closed`, `Revision.draw` | Outlines and numbers pass behind ink, so solid ink can hide them altogether. The numbers are proved to erase no outline. What they say and where they go are only tested. |
 | Each pixel of an overlay or a close-up has the right paint when it's handed over to be compressed, and no outline or number alters the paint of ink. | `Overlay.write_strip`, `marks_never_hide_ink` | Packing a tile's row into four bytes, and its key in the table of codes, are proved by themselves. That every row is written once and in its place, compressing, and the palette's colors are only tested. |
-| The folder is locked and its list removed before earlier pictures are looked for or new ones are saved. The new list is saved only after the pictures are, and after the folder is synced. | `output.save` | That each picture is whole and synced, and that no earlier one is left, are only tested. |
+| The folder is locked and its list removed before earlier pictures are looked for or new ones are saved. The new list is saved only after the pictures are, and after the folder is synced. | `output.save` | That the lock is held to the end, that each picture is whole and synced, and that no earlier one is left, are only tested. |
 
 **Checked on every run,** with a panic (exit code 101) if it's false: the clouds' own counts add up to the totals, no sheet has ink outside its edges, and every outline and number fits on the overlay.
 
