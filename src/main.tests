@@ -1,6 +1,6 @@
 // These tests run the real main on a simulated machine.
 import server/scenarios {
-  CommandResult, check_concurrent, read_file, read_file_bytes, run_command, write_file,
+  CommandResult, check_concurrent, main_host, read_file, read_file_bytes, run_command, write_file,
 }
 import ./png_reader { read_png }
 import ./samples { to_pbm, with_dots }
@@ -173,5 +173,47 @@ test "whatever fails, a page is never found with part of a picture that's saved 
     left = report_in("out")
     expect exit_code != 1
     expect left == report_in("wanted") or (exit_code != 0 and left[0] is none)
+  })
+}
+
+// Returns all the machine's files, with their contents.
+fn all_files() -> Map<Text, List<u8>> { main_host().edit_disk(disk => copy disk.files) }
+
+fn expect_refusal(command: Str, names: [Str]) {
+  before = all_files()
+  result = run_command(command)
+  expect result.exit_code == 2 and result.stdout == ""
+  for name in names { expect result.stderr.contains(name) }
+  expect all_files() == before
+}
+
+fn with_small_sheets(scene: fn()) {
+  files: List<(Str, [u8])> = [("old.pbm", "P1 9 1 110000000\n"), ("new.pbm", "P1 9 1 110000001\n")]
+  scenarios.run(main, autostart: false, files: files, scene)
+}
+
+test "a folder that has my own page is refused" with scenarios {
+  with_small_sheets(() => {
+    write_file("report/index.html", "My own page\n")
+    expect_refusal("old.pbm new.pbm -o report", ["index.html"])
+    write_file("report/cloud-20270108.png", "My photo\n")
+    expect_refusal("old.pbm new.pbm -o report", ["index.html", "cloud-20270108.png"])
+  })
+}
+
+test "a report is replaced until I add a file with a report's name" with scenarios {
+  with_small_sheets(() => {
+    stdout = """
+      The old sheet wasn't moved.
+      The new sheet starts at 48,48 on the overlay.
+      0 clouds: 0 px added, 0 px removed.
+
+      """
+    write_file("report/notes.txt", "My notes\n")
+    expect run_command("old.pbm old.pbm -o report") == CommandResult { stdout }
+    expect run_command("new.pbm new.pbm -o report") == CommandResult { stdout }
+    write_file("report/cloud-20270108.png", "My photo\n")
+    expect_refusal("old.pbm new.pbm -o report", ["cloud-20270108.png"])
+    expect read_file("report/notes.txt") == "My notes\n"
   })
 }
