@@ -1,7 +1,9 @@
 // These tests run the real main on a simulated machine.
 import server/scenarios {
-  CommandResult, check_concurrent, main_host, read_file, read_file_bytes, run_command, write_file,
+  CommandResult, check_concurrent, main_host, read_file, read_file_bytes, remove_file, run_command,
+  write_file,
 }
+import sim
 import ./png_reader { read_png }
 import ./samples { to_pbm, with_dots }
 
@@ -215,5 +217,105 @@ test "a report is replaced until I add a file with a report's name" with scenari
     write_file("report/cloud-20270108.png", "My photo\n")
     expect_refusal("old.pbm new.pbm -o report", ["cloud-20270108.png"])
     expect read_file("report/notes.txt") == "My notes\n"
+  })
+}
+
+table Name | path: Str                | is_reserved: Bool {
+  page     | "out/index.html"         | true
+  overlay  | "out/overlay.png"        | true
+  close_up | "out/cloud-002.png"      | true
+  photo    | "out/cloud-20270108.png" | true
+  notes    | "out/notes.txt"          | false
+}
+
+// A run makes fewer file operations than this.
+const most_operations = 200
+
+type Operation = Int where 1 <= it <= most_operations
+
+type Step =
+  | run(has_clouds: Bool, killed_at: Operation?)
+  | add(Name)  // A new file of mine takes the name, even from a report's.
+  | edit_in_place(Name)
+  | remove(Name)
+
+type Steps = List<Step> where it.size <= 8
+
+fn run_until_killed(command: Str, operation: Int) -> CommandResult {
+  sim.pause_at_file_operation(operation, 1m, () => run_command(command), _ => main_host().kill()).0
+}
+
+test "whatever I do between runs, just my files are refused, and they keep their bytes" (
+  steps: Steps,
+) with scenarios {
+  set_time_limit(120s)
+  with_tool(() => {
+    var mine = Set<Name>()
+    for step in steps + [Step.run(true, none)] {
+      match step {
+        :run(has_clouds, killed_at) => {
+          command = if has_clouds { "a b -o out" } else { "a a -o out" }
+          in_the_way = mine.keys().filter(name => name.is_reserved).map(name => name.path)
+          if killed_at is some(operation) {
+            _ = run_until_killed(command, operation)
+          } else if in_the_way.is_empty() {
+            expect run_command(command).exit_code == Int(has_clouds)
+          } else {
+            expect_refusal(command, in_the_way)
+          }
+        }
+        :add(name) => {
+          remove_file(name.path)
+          write_file(name.path, "mine")
+          mine.add(name)
+        }
+        :edit_in_place(name) => if read_file_bytes(name.path) is not none {
+          edit_in_place(name.path)
+        }
+        :remove(name) => {
+          remove_file(name.path)
+          _ = mine.swap_remove(name)
+        }
+      }
+
+      for name in mine { expect read_file(name.path) == "mine" }
+    }
+  })
+}
+
+fn edit_in_place(path: Str) {
+  main_host().run_function(() => io.open_to_write(system.any_path(path)).write_at(0, "mine"))
+}
+
+test "a file that I add while a run is under way is kept" with scenarios {
+  set_time_limit(120s)
+  with_small_sheets(() => {
+    operation = each(1..=most_operations)
+    (result, was_added) = sim.pause_at_file_operation(
+      operation,
+      1m,
+      () => run_command("old.pbm new.pbm -o out"),
+      _ => {
+        is_free = read_file("out/index.html") is none
+        if is_free { write_file("out/index.html", "mine") }
+        is_free
+      },
+    )
+
+    if operation == most_operations { expect was_added is none }
+    if was_added == true {
+      expect read_file("out/index.html") == "mine"
+      expect result.exit_code == 2 and result.stdout == "" and result.stderr.contains("index.html")
+    }
+  })
+}
+
+test "whatever fails, the next run into that folder works" with scenarios {
+  with_tool(() => {
+    expect run_command("a b -o out").exit_code == 1
+    expect run_command("a a -o wanted").exit_code == 0
+    simulate(() => { _ = run_command("b a -t 81 -o out") })
+    expect run_command("a a -o out").exit_code == 0
+    expect report_in("out") == report_in("wanted")
   })
 }
