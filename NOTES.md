@@ -4,7 +4,6 @@
 - **What is "matching ink"?** It's taken to be ink on the other sheet, so a hairline that moved by no more than the tolerance is ignored. If it meant only ink that both sheets have at the same pixel, that hairline would get a cloud.
 - **Should a change on gray shading get a cloud?** Today it doesn't. A solid block that's added over dots of 12% gray is all within 2 pixels of old ink, so the run finds no change and exits with 0. That's what the spec's tolerance says. The alternative is to also cloud any place where the amount of ink changed a lot, which would be an exception to rule 2.
 - **How should a cloud show on solid ink?** Outlines and numbers pass behind ink, so a change deep in a black area is colored and listed, but has no cloud to see. The alternative is an eighth color, for ink that an outline crosses.
-- **May a report remove files that it didn't make?** It goes by names alone, so `-o .` replaces your own index.html, and deletes a cloud-2024.png. The alternative is to mark a report's folder, and refuse an unmarked one that has such files.
 - **Should aligning also turn or scale a sheet?** It only slides one, by whole pixels. A skewed scan gets more clouds than it deserves, and has to be straightened first.
 - **Which file formats?** The spec names none. Sheets are read as PBM, and pictures are written as PNG.
 
@@ -15,6 +14,7 @@
 4. A cloud's outline or number never hides ink of either sheet.
 5. If I swap the sheets, the added and removed counts swap exactly.
 6. The list that I read is whole and belongs to one run: every cloud has its close-up, and none is left from an earlier run.
+7. A run never replaces or removes a file that no run put there.
 
 ## Other rules
 - The tolerance is a straight-line distance, and ink at exactly that distance is within it.
@@ -27,6 +27,7 @@
 - The list's positions and sizes are in the overlay's pixels, and leave out the bulge of the arcs. The overlay has a margin of three arcs around both sheets.
 - If over a tenth of the two sheets' ink changed, the list warns that they may be misaligned.
 - A PBM file with a second page, or anything else after its last pixel apart from whitespace (or comments, in P1), is refused.
-- A run that fails or is stopped before it starts saving leaves the earlier report as it was. One that's cut short while saving leaves no list, and may leave part of a picture, which the next run into that folder removes.
+- A run that fails or is stopped before it starts saving leaves the earlier report as it was. One that's cut short while saving leaves no list, and may leave some of the pictures, which the next run into that folder removes.
 - A run is refused if its report would replace one of its sheets. Two runs into one folder take turns.
-- A run is refused if a sheet, or a file with a report's name, is a link inside the report's folder that leads out of it.
+- If I take one of the new report's names while a run is saving, my file stays, and the run exits with 2 and leaves no list.
+- A run is refused if a sheet is a link inside the report's folder that leads out of it.

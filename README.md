@@ -22,11 +22,17 @@ It prints:
     4. 240x64 at 1104,1216: 440 px added, 385 px removed
     5. 80x64 at 1536,1312: 274 px added, 0 px removed
 
-The sheets are PBM files at the same resolution, such as `pdftoppm -mono` makes from a PDF. Give the report a folder of its own, since any file there with one of these names is removed, whoever made it:
+The sheets are PBM files at the same resolution, such as `pdftoppm -mono` makes from a PDF. A report has these files:
 
 - `overlay.png` is the whole sheet. Added ink is blue, removed ink is red, unchanged ink is gray, and clouds are orange. Differences within the tolerance are pale blue or pale red, and aren't counted.
 - `cloud-001.png` and so on, up to any number, are the close-ups, at full resolution.
 - `index.html` is the numbered list, with each close-up and a map of where it is. It's saved last, so a folder without it is unfinished.
+
+A run replaces the folder's earlier report, even one that was cut short. If anything there has one of those names and no run put it there, the run names it, changes nothing and exits with 2. Other names are left alone.
+
+- The hidden subfolder `.revcloud` is the program's record, with a hard link to each of the report's files. Keep nothing of your own in it.
+- A report's file that you edit in place still counts as the report's, so the next run replaces it. If your editor saves a new file over it, as `sed -i` does, that file is yours. So is any edited file on a disk with no hard links, such as FAT, where the record holds copies.
+- Reports that were made before the program kept a record are refused, and a copy of a report may be. Remove their files, or choose another folder.
 
 | Option | Meaning | Default |
 |-|-|-|
@@ -53,7 +59,8 @@ On four cores, a pair of A0 scans that are full of details takes about 0.06 s an
 | No two clouds' squares touch, even at a corner, and nor do their outlines. | `Layout`, `strokes_stay_apart` | |
 | The outlines that are drawn are just the strokes around the discs of those squares, and have no gap that even a diagonal step could pass. | `outline.draw`, `outlines_are_closed`, `Revision.draw` | Outlines and numbers pass behind ink, so solid ink can hide them altogether. The numbers are proved to erase no outline. What they say and where they go are only tested. |
 | Each pixel of an overlay or a close-up has the right paint when it's handed over to be compressed, and no outline or number alters the paint of ink. | `Overlay.write_strip`, `marks_never_hide_ink` | Packing a tile's row into four bytes, and its key in the table of codes, are proved by themselves. That every row is written once and in its place, compressing, and the palette's colors are only tested. |
-| The folder is locked and its list removed before earlier pictures are looked for or new ones are saved. The new list is saved only after the pictures are, and after the folder is synced. | `output.save` | That the lock is held to the end, that each picture is whole and synced, and that no earlier one is left, are only tested. |
+| The folder is locked and checked for other people's files before the earlier report is removed, and its list goes first. The new list appears only after the pictures have, and after the folder is synced. | `output.save`, `output.remove_report` | That the lock is held to the end, that each picture is whole and synced, and that no earlier one is left, are only tested. |
+| Saving only makes files by calls that fail if the name is taken. It removes one from the report only when its latest look at the record says that a run put it there. | `output.save`, `record.withdraw` | That the record answers rightly, and that emptying it removes nothing else, are only tested. A file that replaces a report's in the instant between that look and the removal would be lost. |
 
 **Checked on every run,** with a panic (exit code 101) if it's false: the clouds' own counts add up to the totals, no sheet has ink outside its edges, and every outline and number fits on the overlay.
 

@@ -38,7 +38,7 @@ fn open_output(options: Options) -> io.Folder {
   sheets = [options.before, options.after]
   stats = sheets.map(sheet => io.stat(sheet.path()))
   for name in output.earlier_files(folder) {
-    earlier = io.stat("{options.out.path()}/{name}") else continue
+    earlier = folder.stat(name) else continue
     for i, sheet in sheets {
       if stats[i] is some(stat) and stat.is_same_file(earlier) {
         fail Trouble { message: "{sheet.text()}: the report would replace this sheet" }
@@ -64,11 +64,20 @@ fn run(options: Options) -> u8 {
   if found.layout.clouds.is_empty() { 0 } else { 1 }
 }
 
+fn refuse(others: output.InTheWay) -> u8 {
+  for path in others.paths {
+    io.print_error("revcloud: {path}: it has a report's name, but no run is known to have made it")
+  }
+
+  io.report(2, "revcloud: nothing was changed. Move what's named above, or choose another folder.")
+}
+
 fn main() -> u8 {
   options = cli.read<Options>("revcloud") catch e { return cli.report(e) }
   run(options) catch failure {
     match failure {
       Trouble(trouble) => io.report(2, "revcloud: {system.unquoted_line(trouble.message)}")
+      output.InTheWay(others) => refuse(others)
       io.Error(e) => io.report(2, "revcloud: {e}")
     }
   }

@@ -1,9 +1,6 @@
 // These tests run the real main on a simulated machine.
-import server/scenarios {
-  CommandResult, check_concurrent, main_host, read_file, read_file_bytes, remove_file, run_command,
-  write_file,
-}
 import sim
+import server/scenarios { CommandResult, check_concurrent, main_host, run_command, write_file }
 import ./png_reader { read_png }
 import ./samples { to_pbm, with_dots }
 
@@ -13,6 +10,19 @@ fn with_tool(scene: fn()) {
   b = to_pbm(with_dots(200, 40, [(93, 8), (98, 18), (113, 12), (190, 30), (191, 30)]))
   files: List<(Str, [u8])> = [("a", a[..]), ("b", b[..]), ("short", a[..100])]
   scenarios.run(main, autostart: false, files: files, scene)
+}
+
+// The scenarios' own calls only know a file by one of its names, and a report's files have two.
+fn read_file_bytes(path: Str) -> List<u8>? {
+  main_host().run_function(() => {
+    some(io.read(system.any_path(path))) catch io.Error { reason: :missing, .. } { none }
+  })
+}
+
+fn read_file(path: Str) -> Text? { (try read_file_bytes(path)).into_text() }
+
+fn remove_file(path: Str) {
+  main_host().run_function(() => io.remove(system.any_path(path)))
 }
 
 test "a revised sheet" with scenarios {
@@ -178,8 +188,12 @@ test "whatever fails, a page is never found with part of a picture that's saved 
   })
 }
 
-// Returns all the machine's files, with their contents.
-fn all_files() -> Map<Text, List<u8>> { main_host().edit_disk(disk => copy disk.files) }
+// Returns all the machine's files and folders, with the files' contents.
+fn all_files() -> List<(Text, List<u8>?)> {
+  main_host().run_function(() => io.walk(".", _ => true)).map(entry => {
+    (copy entry.name, if entry.stat.kind == :file { read_file_bytes(entry.name) } else { none })
+  })
+}
 
 fn expect_refusal(command: Str, names: [Str]) {
   before = all_files()
@@ -247,9 +261,11 @@ fn run_until_killed(command: Str, operation: Int) -> CommandResult {
 
 test "whatever I do between runs, just my files are refused, and they keep their bytes" (
   steps: Steps,
+  has_links: Bool,
 ) with scenarios {
   set_time_limit(120s)
   with_tool(() => {
+    main_host().edit_disk(disk => { disk.supports_links = has_links })
     var mine = Set<Name>()
     for step in steps + [Step.run(true, none)] {
       match step {
@@ -271,6 +287,7 @@ test "whatever I do between runs, just my files are refused, and they keep their
         }
         :edit_in_place(name) => if read_file_bytes(name.path) is not none {
           edit_in_place(name.path)
+          if not has_links { mine.add(name) }
         }
         :remove(name) => {
           remove_file(name.path)
@@ -284,7 +301,11 @@ test "whatever I do between runs, just my files are refused, and they keep their
 }
 
 fn edit_in_place(path: Str) {
-  main_host().run_function(() => io.open_to_write(system.any_path(path)).write_at(0, "mine"))
+  main_host().run_function(() => {
+    file = io.open_to_write(system.any_path(path))
+    file.resize(0)
+    file.add("mine")
+  })
 }
 
 test "a file that I add while a run is under way is kept" with scenarios {
@@ -311,11 +332,36 @@ test "a file that I add while a run is under way is kept" with scenarios {
 }
 
 test "whatever fails, the next run into that folder works" with scenarios {
+  set_time_limit(120s)
   with_tool(() => {
+    has_links = each(true, false)
+    main_host().edit_disk(disk => { disk.supports_links = has_links })
     expect run_command("a b -o out").exit_code == 1
     expect run_command("a a -o wanted").exit_code == 0
     simulate(() => { _ = run_command("b a -t 81 -o out") })
     expect run_command("a a -o out").exit_code == 0
     expect report_in("out") == report_in("wanted")
+  })
+}
+
+test "my Index.html is in the way just if the disk ignores case" with scenarios {
+  with_tool(() => {
+    ignores_case = each(true, false)
+    main_host().edit_disk(disk => { disk.ignores_case = ignores_case })
+    write_file("out/Index.html", "mine")
+    for _ in 0..2 {
+      if ignores_case {
+        expect_refusal("a b -o out", ["index.html"])
+      } else {
+        expect run_command("a b -o out").exit_code == 1 and read_file("out/Index.html") == "mine"
+      }
+    }
+  })
+}
+
+test "my file is kept even if it has the record's name" with scenarios {
+  with_tool(() => {
+    write_file("out/.revcloud", "mine")
+    expect_refusal("a b -o out", [".revcloud"])
   })
 }

@@ -1,38 +1,106 @@
 // Saves the overlay, the close-ups and the page that lists them.
 import cores
+import file_details
 import io
 import tasks
 import ./overlay { Overlay, png_start }
 import ./png
+import ./record
 import ./rect { Rect }
 import ./report
 import ./revision { Revision }
 import ./zlib { Checksum }
 
-// The page is removed first and saved last, so if it's there, every picture beside it is its own.
-pub fn save(found: Revision, title: Str, folder: io.Folder) {
-  claim before earlier_files(_) {
-    io.Folder.lock returned _ and io.Folder.remove(_, report.page_name) returned _
-  }
+// These have a report's names, but no run put them there.
+pub data InTheWay { paths: List<Text> }
 
-  claim before save_pictures(_, _) { earlier_files returned _ }
-  claim before io.Folder.save(_, _, _) {
+// The page is removed first and comes last, so if it's there, every picture beside it is its own.
+pub fn save(found: Revision, title: Str, folder: io.Folder) {
+  claim before earlier_files(_) { io.Folder.lock returned _ }
+  claim before remove_report(_, _) { refuse_others returned _ }
+  claim before record.renew(_) { remove_report returned _ }
+  claim before save_pictures(_, _) { record.renew returned _ }
+  claim before publish_pictures(_, _) {
     save_pictures returned _ and after save_pictures(_, _) returned _ { io.Folder.sync returned _ }
   }
 
-  _lock = folder.lock()
-  folder.remove(report.page_name)
+  claim before publish_page(_) {
+    publish_pictures returned _
+      and after publish_pictures(_, _) returned _ { io.Folder.sync returned _ }
+  }
 
-  // Each removal may wait for the disk. The overlay's takes longest, and its name comes last.
-  _ = cores.map(earlier_files(folder).reversed(), name => folder.remove(name, durable: false))
-  save_pictures(found, folder)
+  // Nothing is ever replaced, and only the record removes anything.
+  claim never uses files except [
+    files.read,
+    io.Folder.lock,
+    io.Folder.make_folders,
+    io.Folder.create_new,
+    io.Folder.save_new,
+    io.Folder.rename_new,
+    file_details.make_hard_link_in,
+    io.File.write_at,
+    io.File.close,
+    io.File.sync,
+    io.Folder.sync,
+    io.Folder.sync_all,
+    record.withdraw,
+    record.renew,
+  ]
+
+  _lock = folder.lock()
+  earlier = earlier_files(folder)
+  refuse_others(folder, earlier)
+  remove_report(folder, earlier)
+
+  drafts = record.renew(folder)
+  pictures = save_pictures(found, drafts)
+  drafts.save_new(report.page_name, report.page(found, title).text())
+  drafts.sync()
+
+  publish_pictures(folder, pictures)
   folder.sync()
-  folder.save(report.page_name, report.page(found, title).text())
+  publish_page(folder)
 }
 
-// Lists the files that `save` would remove or replace.
+// Lists those of a report's names that are taken. On some disks, Index.html takes index.html.
 pub fn earlier_files(folder: io.Folder) -> List<Text> {
-  folder.list_names().filter(name => report.is_own_name(name))
+  var taken = Set<Text>()
+  for listed in folder.list_names() {
+    name = listed.lower_ascii()
+    if report.is_own_name(name) and (name == listed or folder.exists(name)) { taken.add(name) }
+  }
+
+  taken.keys()
+}
+
+fn refuse_others(folder: io.Folder, names: [Text]) {
+  claim never uses files except [files.read]
+
+  others = names.filter(name => not record.is_from_a_run(folder, name))
+  if not others.is_empty() {
+    fail InTheWay { paths: others.map(name => folder.name_of(name)) }
+  }
+}
+
+fn remove_report(folder: io.Folder, names: [Text]) {
+  claim before record.withdraw(_, name) {
+    name == report.page_name
+      or (record.withdraw(_, report.page_name) returned _ and io.Folder.sync returned _)
+  }
+
+  if names.is_empty() { return }
+  record.withdraw(folder, report.page_name)
+  folder.sync()
+  for name in names { record.withdraw(folder, name) }
+}
+
+fn publish_pictures(folder: io.Folder, names: [Text]) {
+  for name in names { record.publish(folder, name) }
+}
+
+fn publish_page(folder: io.Folder) {
+  record.publish(folder, report.page_name)
+  folder.sync()
 }
 
 // `pieces` has the area of each piece of its PNG.
@@ -41,7 +109,8 @@ data Picture { name: Text, area: Rect, pieces: List<Rect> }
 // A picture with more pieces than this is shared among the cores. Each of the others goes to one.
 const most_pieces_for_one_core = 6
 
-fn save_pictures(found: Revision, folder: io.Folder) {
+// Returns their names.
+fn save_pictures(found: Revision, folder: io.Folder) -> List<Text> {
   overlay = found.draw()
   var areas: List<(Text, Rect)> = [(report.overlay_name, overlay.bounds())]
   for entry in report.entries(found) {
@@ -71,6 +140,8 @@ fn save_pictures(found: Revision, folder: io.Folder) {
     },
     () => folder.sync_all(names),
   )
+
+  areas.map(((name, _)) => copy name)
 }
 
 fn save_small(overlay: Overlay, picture: Picture, folder: io.Folder) {

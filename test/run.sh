@@ -30,6 +30,17 @@ printf 'P4 9 1 \300\200' > pipe &
 expect_exit 1 "$PROGRAM" old.pbm pipe -o report
 expect_text out '1 px added, 0 px removed'
 
+# A real disk may give a new file the inode of the one that was just removed.
+for make in touch mkdir mkfifo 'ln -s ../old.pbm' 'ln -s nowhere' 'ln -s .revcloud/overlay.png'; do
+  rm report/overlay.png
+  $make report/overlay.png
+  expect_exit 2 "$PROGRAM" old.pbm new.pbm -o report
+  expect_text err "report/overlay.png: it has a report's name"
+  rm -r report/overlay.png
+  echo 'Checked by me' >> report/index.html
+  expect_exit 1 "$PROGRAM" old.pbm new.pbm -o report
+done
+
 expect_exit 2 "$PROGRAM" old.pbm missing -o report
 expect_text err 'no such file or folder'
 

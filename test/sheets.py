@@ -32,7 +32,7 @@ for size in [(2000, 1414), (28087, 19866)]:
     assert "moved 37 px right and 21 px up." in forward and "\n5 clouds:" in forward, forward
 
     pictures = ["overlay.png"] + [f"cloud-00{number}.png" for number in range(1, 6)]
-    assert sorted(os.listdir("report")) == sorted(pictures + ["index.html"])
+    assert sorted(os.listdir("report")) == sorted(pictures + ["index.html", ".revcloud"])
     for name in pictures:
         check_png(f"report/{name}")
 
@@ -56,8 +56,8 @@ right, down = details.write_pair(["old.pbm", "new.pbm"], seed=1, specks=300)
 forward = compare("old.pbm", "new.pbm")
 assert f"moved {right} px right and {down} px down." in forward, forward
 assert "\n526 clouds: 126416 px added, 84618 px removed.\n" in forward, forward
-assert len(os.listdir("report")) == 526 + 2
+assert len(os.listdir("report")) == 526 + 3
 for name in os.listdir("report"):
-    if name != "index.html":
+    if name not in ("index.html", ".revcloud"):
         check_png(f"report/{name}")
 pixels.check_overlay("old.pbm", "new.pbm", "report/overlay.png", forward, 2)
