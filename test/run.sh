@@ -41,6 +41,11 @@ for make in touch mkdir mkfifo 'ln -s ../old.pbm' 'ln -s nowhere' 'ln -s .revclo
   expect_exit 1 "$PROGRAM" old.pbm new.pbm -o report
 done
 
+# Only the built program is held to the limits in package.stet, which judge where a link leads.
+ln -s ../old.pbm report/old.pbm
+expect_exit 1 "$PROGRAM" report/old.pbm new.pbm -o report
+expect_text out '1 px added, 0 px removed'
+
 expect_exit 2 "$PROGRAM" old.pbm missing -o report
 expect_text err 'no such file or folder'
 
