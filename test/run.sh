@@ -43,8 +43,19 @@ done
 
 # Only the built program is held to the limits in package.stet, which judge where a link leads.
 ln -s ../old.pbm report/old.pbm
-expect_exit 1 "$PROGRAM" report/old.pbm new.pbm -o report
-expect_text out '1 px added, 0 px removed'
+ln -s "$PWD/old.pbm" report/absolute.pbm
+ln -s old.pbm report/chained.pbm
+ln -s .. report/above
+ln -s report/old.pbm through.pbm
+ln -s report linked
+for sheet in report/*.pbm report/above/old.pbm through.pbm linked/old.pbm; do
+  for folder in report linked "$PWD/report/"; do
+    expect_exit 1 "$PROGRAM" "$sheet" new.pbm -o "$folder"
+    expect_text out '1 px added, 0 px removed'
+    expect_exit 1 "$PROGRAM" new.pbm "$sheet" -o "$folder"
+    expect_text out '0 px added, 1 px removed'
+  done
+done
 
 expect_exit 2 "$PROGRAM" old.pbm missing -o report
 expect_text err 'no such file or folder'
