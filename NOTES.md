@@ -30,4 +30,4 @@
 - A run that fails or is stopped before it starts saving leaves the earlier report as it was. One that's cut short while saving leaves no list, and may leave some of the pictures, which the next run into that folder removes.
 - A run is refused if its report would replace one of its sheets. Two runs into one folder take turns.
 - If I take one of the new report's names while a run is saving, my file stays, and the run exits with 2 and leaves no list.
-- A run is refused if a sheet is a link inside the report's folder that leads out of it.
+- A sheet may be a link, even one that leads out of the report's folder. A link or a folder with a report's name is never a run's, so it's refused.
