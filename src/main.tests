@@ -1,7 +1,9 @@
 // These tests run the real main on a simulated machine.
 import sim
 import server/scenarios { CommandResult, check_concurrent, main_host, run_command, write_file }
+import ./bitmap { Bitmap }
 import ./png_reader { read_png }
+import ./rect { Rect }
 import ./samples { to_pbm, with_dots }
 
 // From a to b, three dots slide 3 right and 2 up, one dot goes, and two come far from it.
@@ -363,5 +365,63 @@ test "my file is kept even if it has the record's name" with scenarios {
   with_tool(() => {
     write_file("out/.revcloud", "mine")
     expect_refusal("a b -o out", [".revcloud"])
+  })
+}
+
+// Returns a sheet with a patch of 12% gray, and some solid blocks.
+fn gray_sheet(blocks: [Rect]) -> List<u8> {
+  var picture = Bitmap.blank(80, 64)
+  for top in 8..56 by 2 {
+    for left in 8 + top % 4..64 by 4 { picture.fill(Rect { left, top, width: 1, height: 1 }) }
+  }
+
+  for block in blocks { picture.fill(block) }
+  to_pbm(picture)
+}
+
+// The bar is next to the one square that's shaded, and the speck is clear of the gray.
+fn with_gray_sheets(scene: fn()) {
+  scenarios.run(main, autostart: false, () => {
+    write_file("gray", gray_sheet([]))
+    write_file("block", gray_sheet([Rect { left: 24, top: 24, width: 20, height: 12 }]))
+    write_file("bar", gray_sheet([Rect { left: 54, top: 20, width: 2, height: 16 }]))
+    write_file("speck", gray_sheet([Rect { left: 75, top: 30, width: 1, height: 1 }]))
+    scene()
+  })
+}
+
+fn unmoved(exit_code: Int, lines: [Str]) -> CommandResult {
+  start = "The old sheet wasn't moved.\nThe new sheet starts at 48,48 on the overlay.\n"
+  CommandResult { exit_code, stdout: start + lines.join("\n") + "\n" }
+}
+
+test "a block that's drawn over shading is listed" with scenarios {
+  with_gray_sheets(() => {
+    expect run_command("gray block -o out --max-shift 0") == unmoved(1, [
+      "0 clouds: 0 px added, 0 px removed.",
+      "Shading 96x96 at 32,32 may hide a change: 210 px added, 0 px removed",
+    ])
+  })
+}
+
+test "shading comes after the clouds, and doesn't count what they do" with scenarios {
+  with_gray_sheets(() => {
+    expect run_command("bar speck -o out --max-shift 0") == unmoved(1, [
+      "1 cloud: 1 px added, 0 px removed.",
+      "1. 48x48 at 96,48: 1 px added, 0 px removed",
+      "Shading 96x96 at 32,32 may hide a change: 0 px added, 28 px removed",
+    ])
+  })
+}
+
+test "shading isn't listed if nothing was ignored" with scenarios {
+  with_gray_sheets(() => {
+    expect run_command("gray gray -o out --max-shift 0")
+      == unmoved(0, ["0 clouds: 0 px added, 0 px removed."])
+    expect run_command("gray block -o out --max-shift 0 -t 0") == unmoved(1, [
+      "1 cloud: 210 px added, 0 px removed.",
+      "Over a tenth of the ink changed. Check for skew, or try a larger --max-shift.",
+      "1. 64x64 at 48,48: 210 px added, 0 px removed",
+    ])
   })
 }
