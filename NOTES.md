@@ -2,7 +2,6 @@
 
 ## Open questions
 - **What is "matching ink"?** It's taken to be ink on the other sheet, so a hairline that moved by no more than the tolerance is ignored. If it meant only ink that both sheets have at the same pixel, that hairline would get a cloud.
-- **Should a change on gray shading get a cloud?** Today it doesn't. A solid block that's added over dots of 12% gray is all within 2 pixels of old ink, so the run finds no change and exits with 0. That's what the spec's tolerance says. The alternative is to also cloud any place where the amount of ink changed a lot, which would be an exception to rule 2.
 - **How should a cloud show on solid ink?** Outlines and numbers pass behind ink, so a change deep in a black area is colored and listed, but has no cloud to see. The alternative is an eighth color, for ink that an outline crosses.
 - **Should aligning also turn or scale a sheet?** It only slides one, by whole pixels. A skewed scan gets more clouds than it deserves, and has to be straightened first.
 - **Which file formats?** The spec names none. Sheets are read as PBM, and pictures are written as PNG.
@@ -15,6 +14,8 @@
 5. If I swap the sheets, the added and removed counts swap exactly.
 6. The list that I read is whole and belongs to one run: every cloud has its close-up, and none is left from an earlier run.
 7. A run never replaces or removes a file that no run put there.
+8. Every differing pixel in or next to a shaded square is counted, by a cloud or by a listed area.
+9. If I swap the sheets, the same areas are listed, with their counts swapped.
 
 ## Other rules
 - The tolerance is a straight-line distance, and ink at exactly that distance is within it.
@@ -24,6 +25,7 @@
 - A cloud follows the shape of its changes, and stays at least one arc's width from them. Changes less than three arcs apart always share a cloud.
 - A cloud absorbs a pocket that it surrounds, and any cloud in it, if the pocket is at most 400 square arcs. A larger pocket stays open, with a scalloped edge of its own, and the clouds in it keep their numbers.
 - Clouds are numbered by their top edges, and then from left to right.
+- If two shaded areas have the same top and left edges, the one whose top row starts further left comes first.
 - The list's positions and sizes are in the overlay's pixels, and leave out the bulge of the arcs. The overlay has a margin of three arcs around both sheets.
 - If over a tenth of the two sheets' ink changed, the list warns that they may be misaligned.
 - A PBM file with a second page, or anything else after its last pixel apart from whitespace (or comments, in P1), is refused.

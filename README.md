@@ -24,7 +24,7 @@ It prints:
 
 The sheets are PBM files at the same resolution, such as `pdftoppm -mono` makes from a PDF. A report has these files:
 
-- `overlay.png` is the whole sheet. Added ink is blue, removed ink is red, unchanged ink is gray, and clouds are orange. Differences within the tolerance are pale blue or pale red, and aren't counted.
+- `overlay.png` is the whole sheet. Added ink is blue, removed ink is red, unchanged ink is gray, and clouds are orange. Differences within the tolerance are pale blue or pale red, and aren't in the totals.
 - `cloud-001.png` and so on, up to any number, are the close-ups, at full resolution.
 - `index.html` is the numbered list, with each close-up and a map of where it is. It's saved last, so a folder without it is unfinished.
 
@@ -40,9 +40,13 @@ A run replaces the folder's earlier report, even one that was cut short. If anyt
 | `--max-shift N` | Move the old sheet by at most N pixels along each axis | 256 |
 | `--arc N` | Make arcs N pixels wide, from 16 to 1024. Wider arcs make fewer, larger clouds | 1/300 of the short side, kept in that range |
 
-Gray shading is made of dots, which the tolerance takes for matching ink. So a change that's drawn over shading or a fine hatch may get no cloud, unless you use `-t 0`.
+Gray shading is made of dots, which the tolerance takes for matching ink. So a change that's drawn over shading or a fine hatch may get no cloud, unless you use `-t 0`. After the clouds, the list says where that may have happened:
 
-It exits with 0 if there are no changes, 1 if there are some, and 2 if it can't read or write a file, or an option is wrong.
+    Shading 96x96 at 32,32 may hide a change: 210 px added, 0 px removed
+
+The overlay is cut into squares of 32x32 pixels from its top left corner. A square is shaded if, on either sheet, each of its sixteen 8x8 blocks has both ink and paper, and all its pixels are within the tolerance of that sheet's ink. Shaded squares and the eight around each form one area where they touch, even at a corner. An area is listed if it has differing pixels that the tolerance ignored, and its counts are just those. **Shading that fills no whole square isn't noticed.**
+
+It exits with 0 if it lists nothing, 1 if it lists a cloud or a shaded area, and 2 if it can't read or write a file, a file is in the report's way, or an option is wrong.
 
 On four cores, a pair of A0 scans that are full of details takes about 0.06 s and 35 MB at 600 dpi (558 million pixels), and 0.14 s and 90 MB at 1200 dpi, once the files are in the page cache. A few hundred specks of dust add about 40% to the time, and enough for 25,000 clouds takes 0.7 s at 600 dpi. Only the tiles of 8 by 8 pixels that have ink are kept, so time and memory mostly follow the ink: two all-black sheets at 600 dpi take 0.3 s and 240 MB. `python3 slow/load.py tmp/load tmp/revcloud` draws twelve such pairs of scans, which take 2.5 GB, and times them.
 

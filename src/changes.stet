@@ -370,6 +370,14 @@ fn drop_near(
   proof all_are_thinned(suspects, thinned, old suspects, left, top, other, radius)
 }
 
+// Finds the pixels that have ink within `radius`, in `count` tiles that go from 0,`top` right
+// across the sheet. The result has a spare tile at each end.
+pub fn pixels_near(sheet: Sheet, top: Int, count: Size, radius: Size) -> Row {
+  require 0 <= sheet.bounds.left, sheet.bounds.right() <= 8 * count
+
+  near_ink(sheet, Offset { y: top }, count, radius)
+}
+
 // Finds the pixels that have ink within `radius`, in `count` tiles side by side. It only looks at
 // the ink that's above and below them. The result has a spare tile at each end.
 //

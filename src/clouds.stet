@@ -111,8 +111,24 @@ pub fn group(comparison: Comparison, width: Size, height: Size, arc: Arc) -> Lay
   Layout { clouds, grid }
 }
 
+// Covers some cells, which are listed by their columns for each row, and the eight around each.
+pub fn Grid.around(cells: [List<Int>], columns: Size, side: Arc) -> Grid {
+  rows = cells.size
+  var grid = Grid { arc: side, columns, rows, covered: List.filled(columns * rows, false) }
+  for row, listed in cells {
+    for column in listed { grid.cover_around(column, row) }
+  }
+
+  grid
+}
+
+// Splits the covered cells into sets that touch, even at a corner, and adds up each one's counts.
+pub fn Grid.clusters(self, changed: [ChangedCells]) -> List<Cloud> {
+  @regions(true, reach: 1).map(region => cloud_of(region, changed))
+}
+
 // A row's cells that have changes, from left to right, by their columns.
-type ChangedCells = List<(Int, Counts)>
+pub type ChangedCells = List<(Int, Counts)>
 
 fn changed_cells(comparison: Comparison, columns: Size, arc: Arc, row: Int) -> ChangedCells {
   claim lists_changes(result, comparison, arc, row)
@@ -388,13 +404,16 @@ data Run { row: Int, start: Int, end: Int }
 
 spec fn Run.has(self, column: Int, row: Int) -> Bool { row == @row and @start <= column < @end }
 
-// Splits the cells that are covered, or those that aren't, into sets that are joined by their
-// sides. The sets, and the runs in each, are in reading order.
-fn Grid.regions(self, is_covered: Bool) -> List<List<Run>> {
+// With 0, cells are joined by their sides. With 1, they're joined by their corners too.
+type Reach = Int where 0 <= it <= 1
+
+// Splits the cells that are covered, or those that aren't, into sets that are joined. The sets, and
+// the runs in each, are in reading order.
+fn Grid.regions(self, is_covered: Bool, reach: Reach = 0) -> List<List<Run>> {
   claim are_regions(result, self, is_covered)
 
   runs = @runs(is_covered)
-  links = link_runs(runs)
+  links = link_runs(runs, reach)
 
   var regions = List<List<Run>>(), region_of = List<Int>()
   for i, run in runs {
@@ -414,7 +433,7 @@ fn Grid.regions(self, is_covered: Bool) -> List<List<Run>> {
 }
 
 // Links each run to an earlier one in its region, or to itself if it's the first.
-fn link_runs(runs: [Run]) -> List<Int> {
+fn link_runs(runs: [Run], reach: Reach) -> List<Int> {
   proved require are_in_order(runs)
   claim result.size == runs.size, point_back(result), are_linked(result, runs, runs.size)
 
@@ -422,13 +441,14 @@ fn link_runs(runs: [Run]) -> List<Int> {
   for i, run in runs {
     invariant 0 <= above <= i, i == runs.size or every k in 0..above { is_passed(runs[k], runs[i]) }
 
-    while is_passed(runs[above], run) { above += 1 }
+    wider = Run { ..run, start: run.start - reach, end: run.end + reach }
+    while is_passed(runs[above], wider) { above += 1 }
 
     for other in above..i {
       invariant links.size == runs.size, point_back(links), are_linked(links, runs, i)
       invariant every k in above..other { root(links, k) == root(links, i) }
 
-      if runs[other].row == run.row or runs[other].start >= run.end { break }
+      if runs[other].row == run.row or runs[other].start >= wider.end { break }
       join(edit links, other, i)
     }
   }

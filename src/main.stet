@@ -1,5 +1,5 @@
-// The command. As with diff, it exits with 0 if nothing changed, 1 if something did, and 2 if it
-// couldn't finish.
+// The command. As with diff, it exits with 0 if nothing changed, 1 if something did or shading may
+// hide that it did, and 2 if it couldn't finish.
 import cli
 import io
 import system
@@ -61,7 +61,7 @@ fn run(options: Options) -> u8 {
   title = "Changes from {options.before.text()} to {options.after.text()}"
   output.save(found, title, open_output(options))
   io.write_stdout(report.plain_text(found))
-  if found.layout.clouds.is_empty() { 0 } else { 1 }
+  if found.layout.clouds.is_empty() and found.shaded_areas.is_empty() { 0 } else { 1 }
 }
 
 fn refuse(others: output.InTheWay) -> u8 {

@@ -34,6 +34,14 @@ pub fn entries(found: Revision) -> List<Entry> {
   })
 }
 
+// An area's box already has a square's width of the drawing around its shading.
+pub fn shading_entries(found: Revision) -> List<Entry> {
+  List.filled_by(found.shaded_areas.size, index => {
+    area = found.shaded_areas[index]
+    Entry { number: index + 1, bounds: area.bounds, close_up: area.bounds, counts: area.counts }
+  })
+}
+
 pub fn close_up_name(number: Int) -> Text { "cloud-{number.zero_pad(3)}.png" }
 
 // Whether a report could have a file with just this name.
@@ -45,7 +53,7 @@ pub fn is_own_name(name: Str) -> Bool {
 
 pub fn plain_text(found: Revision) -> Text {
   list = entries(found).map(entry => "{entry.number}. {describe_entry(entry)}")
-  (summary(found) + list).join("\n") + "\n"
+  (summary(found) + list + shading_entries(found).map(describe_shading)).join("\n") + "\n"
 }
 
 pub fn page(found: Revision, title: Str) -> Html {
@@ -110,9 +118,14 @@ fn summary(found: Revision) -> List<Text> {
 }
 
 fn describe_entry(entry: Entry) -> Text {
-  box = entry.bounds
-  "{box.width}x{box.height} at {box.left},{box.top}: {describe_counts(entry.counts)}"
+  "{describe_box(entry.bounds)}: {describe_counts(entry.counts)}"
 }
+
+fn describe_shading(entry: Entry) -> Text {
+  "Shading {describe_box(entry.bounds)} may hide a change: {describe_counts(entry.counts)}"
+}
+
+fn describe_box(box: Rect) -> Text { "{box.width}x{box.height} at {box.left},{box.top}" }
 
 fn describe_alignment(found: Revision) -> Text {
   (old_sheet, new_sheet) = (found.comparison.before.bounds, found.comparison.after.bounds)

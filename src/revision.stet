@@ -6,6 +6,7 @@ import ./label
 import ./marks { Marks }
 import ./outline
 import ./overlay { Overlay }
+import ./shading
 import ./sheet { Sheet }
 import ./rect { Rect }
 
@@ -21,6 +22,7 @@ pub type Revision {
   pub readonly comparison: Comparison,
   pub readonly totals: Counts,
   pub readonly layout: Layout,
+  pub readonly shaded_areas: List<shading.Area>,
   pub readonly is_poor_match: Bool,  // So much changed that the sheets may not be aligned.
 }
   // Every change is in a cloud's cells, and inside an outline.
@@ -81,9 +83,17 @@ pub fn examine(take before: Sheet, take after: Sheet, settings: Settings) -> Rev
   for cloud in layout.clouds { in_clouds.add(cloud.counts) }
   if in_clouds != totals { panic("the clouds' counts don't add up") }
 
+  shaded_areas = shading.find_areas(comparison, canvas.width, canvas.height)
   is_poor_match =
     10 * (totals.added + totals.removed) > comparison.before.ink + comparison.after.ink
-  Revision { canvas: Rect { ..canvas, left: 0, top: 0 }, comparison, totals, layout, is_poor_match }
+  Revision {
+    canvas: Rect { ..canvas, left: 0, top: 0 },
+    comparison,
+    totals,
+    layout,
+    shaded_areas,
+    is_poor_match,
+  }
 }
 
 fn default_arc(sheet: Rect) -> Arc {

@@ -72,6 +72,29 @@ test "the list has the areas of a plain model" (
   expect listed_lines(found) == plain_lines(found)
 }
 
+test "swapping the sheets swaps the counts of the same areas" (
+  first: u32,
+  second: u32,
+  tolerance: Tolerance,
+) {
+  (before, after) = (tiled(patchwork(first)), tiled(patchwork(second)))
+  settings = Settings { tolerance, max_shift: 9 }
+  forward = examine(before, after, settings).shaded_areas
+  backward = examine(after, before, settings).shaded_areas
+  expect forward.map(area => (area.bounds, area.counts.added, area.counts.removed))
+    == backward.map(area => (area.bounds, area.counts.removed, area.counts.added))
+}
+
+test "a dot in each block is shading once the tolerance reaches the far corner" {
+  var before = Bitmap.blank(32, 32), after = Bitmap.blank(32, 32)
+  add_dots(edit before, after.bounds(), 8, 8)
+  after.fill(before.bounds())
+  tolerance = each(9, 10, 11, 1 << 50)
+  found = examine(tiled(before), tiled(after), Settings { tolerance, max_shift: 0, arc: 32 })
+  expect found.shaded_areas.map(area => area.counts.added)
+    == if tolerance == 9 { [] } else { [32 * 32 - 16] }
+}
+
 type Place = Int where 0 <= it < 14
 
 // Shades just the squares in these columns and rows, and adds a pixel to each that has `true`.
