@@ -12,7 +12,7 @@
 3. No two clouds overlap. Those that would are one cloud, with one number.
 4. A cloud's outline or number never hides ink of either sheet.
 5. If I swap the sheets, the added and removed counts swap exactly.
-6. The list that I read is whole and belongs to one run: every cloud has its close-up, and none is left from an earlier run.
+6. The list that I read is whole and belongs to one run: every cloud and listed area has its close-up, and none is left from an earlier run.
 7. A run never replaces or removes a file that no run put there.
 8. Every differing pixel in or next to a shaded square is counted, by a cloud or by a listed area.
 9. If I swap the sheets, the same areas are listed, with their counts swapped.
@@ -26,6 +26,7 @@
 - A cloud absorbs a pocket that it surrounds, and any cloud in it, if the pocket is at most 400 square arcs. A larger pocket stays open, with a scalloped edge of its own, and the clouds in it keep their numbers.
 - Clouds are numbered by their top edges, and then from left to right.
 - If two shaded areas have the same top and left edges, the one whose top row starts further left comes first.
+- A shaded area's close-up shows just its box.
 - The list's positions and sizes are in the overlay's pixels, and leave out the bulge of the arcs. The overlay has a margin of three arcs around both sheets.
 - If over a tenth of the two sheets' ink changed, the list warns that they may be misaligned.
 - A PBM file with a second page, or anything else after its last pixel apart from whitespace (or comments, in P1), is refused.

@@ -26,7 +26,8 @@ The sheets are PBM files at the same resolution, such as `pdftoppm -mono` makes 
 
 - `overlay.png` is the whole sheet. Added ink is blue, removed ink is red, unchanged ink is gray, and clouds are orange. Differences within the tolerance are pale blue or pale red, and aren't in the totals.
 - `cloud-001.png` and so on, up to any number, are the close-ups, at full resolution.
-- `index.html` is the numbered list, with each close-up and a map of where it is. It's saved last, so a folder without it is unfinished.
+- `shading-001.png` and so on are the close-ups of the shaded areas that may hide a change.
+- `index.html` lists the clouds and then those areas, with each close-up and a map of where it is. It's saved last, so a folder without it is unfinished.
 
 A run replaces the folder's earlier report, even one that was cut short. If anything there has one of those names and no run put it there, the run names it, changes nothing and exits with 2. Other names are left alone.
 

@@ -131,7 +131,10 @@ test "a picture that's saved in pieces is the same as one that's made whole" wit
 
 test "a new report removes the last one's close-ups, and nothing else" with scenarios {
   with_tool(() => {
-    others = ["out/notes.txt", "out/cloud-1.png", "out/cloud-000.png", "out/001"]
+    others = [
+      "out/notes.txt", "out/cloud-1.png", "out/cloud-000.png", "out/001", "out/shading-1.png",
+      "out/sheet-001.png",
+    ]
     expect run_command("a b -o out").exit_code == 1
     for path in others { write_file(path, "mine") }
     expect run_command("a a -o out").exit_code == 0
@@ -241,6 +244,7 @@ table Name | path: Str                | is_reserved: Bool {
   overlay  | "out/overlay.png"        | true
   close_up | "out/cloud-002.png"      | true
   photo    | "out/cloud-20270108.png" | true
+  shading  | "out/shading-001.png"    | true
   notes    | "out/notes.txt"          | false
 }
 
@@ -423,5 +427,32 @@ test "shading isn't listed if nothing was ignored" with scenarios {
       "Over a tenth of the ink changed. Check for skew, or try a larger --max-shift.",
       "1. 64x64 at 48,48: 210 px added, 0 px removed",
     ])
+  })
+}
+
+test "a shaded area is on the page after the clouds, with a map and a close-up of its box"
+    with scenarios {
+  with_gray_sheets(() => {
+    expect run_command("bar speck -o out --max-shift 0").exit_code == 1
+    expect picture("out/shading-001.png")
+      == picture("out/overlay.png")[32..128].map(row => copy row[32..128])
+
+    page = read_file("out/index.html") else panic("the page is missing")
+    (_, some(rest)) = page.cut_text(`alt="Cloud 1"`) else panic("the cloud is missing")
+    expect rest.count("<li>") == 1
+    expect rest.contains(
+      "<p>Shading 96x96 at 32,32 may hide a change: 0 px added, 28 px removed</p>"
+    )
+    expect rest.contains(`<rect x="32" y="32" width="96" height="96"/>`)
+    expect rest.contains(`<img src="shading-001.png" alt="Shading 1"`)
+  })
+}
+
+test "a new report removes the last one's close-ups of shading" with scenarios {
+  with_gray_sheets(() => {
+    expect run_command("gray block -o out").exit_code == 1
+    expect read_file_bytes("out/shading-001.png") is not none
+    expect run_command("gray gray -o out").exit_code == 0
+    expect not all_files().any(((name, _)) => name.contains("shading"))
   })
 }

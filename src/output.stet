@@ -113,8 +113,8 @@ const most_pieces_for_one_core = 6
 fn save_pictures(found: Revision, folder: io.Folder) -> List<Text> {
   overlay = found.draw()
   var areas: List<(Text, Rect)> = [(report.overlay_name, overlay.bounds())]
-  for entry in report.entries(found) {
-    areas.push((report.close_up_name(entry.number), entry.close_up))
+  for entry in report.entries(found) + report.shading_entries(found) {
+    areas.push((report.close_up_name(entry.kind, entry.number), entry.close_up))
   }
 
   var small = List<Picture>(), large = List<Picture>()

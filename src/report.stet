@@ -1,4 +1,4 @@
-// The numbered list of clouds, as text for the terminal and as a page with the close-ups.
+// The list of clouds and shaded areas, as text for the terminal and as a page with the close-ups.
 import markup
 import ./changes { Counts }
 import ./overlay { Paint }
@@ -13,7 +13,12 @@ const context_arcs = 4
 
 const style: Html = embed "style.html"
 
-pub data Entry { number: Int, bounds: Rect, close_up: Rect, counts: Counts }
+pub table Kind | title: Str {
+  cloud        | "Cloud"
+  shading      | "Shading"
+}
+
+pub data Entry { kind: Kind, number: Int, bounds: Rect, close_up: Rect, counts: Counts }
 
 pub fn entries(found: Revision) -> List<Entry> {
   claim result.size == found.layout.clouds.size, every i, entry in result { entry.number == i + 1 }
@@ -30,7 +35,7 @@ pub fn entries(found: Revision) -> List<Entry> {
     cloud = found.layout.clouds[index]
     bounds = grid.bounds_of(cloud)
     close_up = bounds.grown(context_arcs * grid.arc)
-    Entry { number: index + 1, bounds, close_up, counts: cloud.counts }
+    Entry { kind: :cloud, number: index + 1, bounds, close_up, counts: cloud.counts }
   })
 }
 
@@ -38,22 +43,29 @@ pub fn entries(found: Revision) -> List<Entry> {
 pub fn shading_entries(found: Revision) -> List<Entry> {
   List.filled_by(found.shaded_areas.size, index => {
     area = found.shaded_areas[index]
-    Entry { number: index + 1, bounds: area.bounds, close_up: area.bounds, counts: area.counts }
+    Entry {
+      kind: :shading,
+      number: index + 1,
+      bounds: area.bounds,
+      close_up: area.bounds,
+      counts: area.counts,
+    }
   })
 }
 
-pub fn close_up_name(number: Int) -> Text { "cloud-{number.zero_pad(3)}.png" }
+pub fn close_up_name(kind: Kind, number: Int) -> Text { "{kind.name}-{number.zero_pad(3)}.png" }
 
 // Whether a report could have a file with just this name.
 pub fn is_own_name(name: Str) -> Bool {
   if name == page_name or name == overlay_name { return true }
-  number = name.trim_prefix("cloud-").trim_suffix(".png").parse_digits(10) else return false
-  number > 0 and name == close_up_name(number)
+  (_, some(ending)) = name.cut('-') else return false
+  number = ending.trim_suffix(".png").parse_digits(10) else return false
+  number > 0 and Kind.all.any(kind => name == close_up_name(kind, number))
 }
 
 pub fn plain_text(found: Revision) -> Text {
   list = entries(found).map(entry => "{entry.number}. {describe_entry(entry)}")
-  (summary(found) + list + shading_entries(found).map(describe_shading)).join("\n") + "\n"
+  (summary(found) + list + shading_entries(found).map(describe_entry)).join("\n") + "\n"
 }
 
 pub fn page(found: Revision, title: Str) -> Html {
@@ -70,10 +82,16 @@ pub fn page(found: Revision, title: Str) -> Html {
     {paragraphs}
     <p><a href="{overlay_name}">The whole overlay</a></p>
     <p class="legend">{legend}</p>
-    <ol>{items}</ol>
+    <ol>{items}</ol>{shading_list(found)}
     </html>
 
     """
+}
+
+// It has no numbers, which would be taken for those of the clouds on the overlay.
+fn shading_list(found: Revision) -> Html {
+  items = shading_entries(found).map(entry => list_item(entry, found.canvas))
+  if items.is_empty() { "" } else { "\n<ul>{items}</ul>" }
 }
 
 fn paragraph(text: Text) -> Html { "<p>{text}</p>" }
@@ -87,7 +105,7 @@ fn swatch(paint: Paint) -> Html {
 
 // The small map beside each close-up shows where it is on the sheet.
 fn list_item(entry: Entry, canvas: Rect) -> Html {
-  name = close_up_name(entry.number)
+  name = close_up_name(entry.kind, entry.number)
   box = entry.bounds
   """
 
@@ -96,7 +114,7 @@ fn list_item(entry: Entry, canvas: Rect) -> Html {
       <svg class="map" viewBox="0 0 {canvas.width} {canvas.height}">
         <rect x="{box.left}" y="{box.top}" width="{box.width}" height="{box.height}"/>
       </svg>
-      <a href="{name}"><img src="{name}" alt="Cloud {entry.number}" loading="lazy"></a>
+      <a href="{name}"><img src="{name}" alt="{entry.kind.title} {entry.number}" loading="lazy"></a>
     </li>
     """
 }
@@ -118,14 +136,13 @@ fn summary(found: Revision) -> List<Text> {
 }
 
 fn describe_entry(entry: Entry) -> Text {
-  "{describe_box(entry.bounds)}: {describe_counts(entry.counts)}"
+  box = entry.bounds
+  place = "{box.width}x{box.height} at {box.left},{box.top}"
+  match entry.kind {
+    :cloud => "{place}: {describe_counts(entry.counts)}"
+    :shading => "Shading {place} may hide a change: {describe_counts(entry.counts)}"
+  }
 }
-
-fn describe_shading(entry: Entry) -> Text {
-  "Shading {describe_box(entry.bounds)} may hide a change: {describe_counts(entry.counts)}"
-}
-
-fn describe_box(box: Rect) -> Text { "{box.width}x{box.height} at {box.left},{box.top}" }
 
 fn describe_alignment(found: Revision) -> Text {
   (old_sheet, new_sheet) = (found.comparison.before.bounds, found.comparison.after.bounds)
