@@ -52,25 +52,34 @@ def placed_rows(path, left, top, canvas_width):
         }
 
 
-def far_ink(sheet, other, y, tolerance):
-    near = 0
-    for dy in range(-tolerance, tolerance + 1):
-        row = other.get(y + dy, 0)
-        for dx in range(math.isqrt(tolerance**2 - dy**2) + 1):
-            near |= row << dx | row >> dx
-    return sheet.get(y, 0) & ~near
-
-
-def check_overlay(old_path, new_path, overlay_path, listing, tolerance):
-    """All ink has its own color, and each change is in a box that's on the list."""
-    width, _, palette, rows = read_png(overlay_path)
+def placed_pair(old_path, new_path, listing, width):
     left, top = map(int, re.search(r"starts at (\d+),(\d+)", listing).groups())
     moves = {way: int(far) for far, way in re.findall(r"(\d+) px (left|right|up|down)", listing)}
     right = moves.get("right", 0) - moves.get("left", 0)
     down = moves.get("down", 0) - moves.get("up", 0)
     old = placed_rows(old_path, left + right, top + down, width)
     new = placed_rows(new_path, left, top, width)
-    boxes = [list(map(int, box)) for box in re.findall(r"(\d+)x(\d+) at (\d+),(\d+)", listing)]
+    return old, new
+
+
+def near_ink(sheet, y, tolerance):
+    near = 0
+    for dy in range(-tolerance, tolerance + 1):
+        row = sheet.get(y + dy, 0)
+        for dx in range(math.isqrt(tolerance**2 - dy**2) + 1):
+            near |= row << dx | row >> dx
+    return near
+
+
+def far_ink(sheet, other, y, tolerance):
+    return sheet.get(y, 0) & ~near_ink(other, y, tolerance)
+
+
+def check_overlay(old_path, new_path, overlay_path, listing, tolerance):
+    """All ink has its own color, and each change is in a box that's on the list."""
+    width, _, palette, rows = read_png(overlay_path)
+    old, new = placed_pair(old_path, new_path, listing, width)
+    boxes = [list(map(int, box)) for box in re.findall(r"(\d+)x(\d+) at (\d+),(\d+):", listing)]
 
     def table_for(*colors):
         bits = bytes(b"01"[color in colors] for color in palette)

@@ -7,6 +7,7 @@ import subprocess
 import bridge
 import details
 import pixels
+import shading
 
 
 def compare(old, new, *options):
@@ -61,3 +62,14 @@ for name in os.listdir("report"):
     if name not in ("index.html", ".revcloud"):
         check_png(f"report/{name}")
 pixels.check_overlay("old.pbm", "new.pbm", "report/overlay.png", forward, 2)
+
+# At this tolerance, some of that sheet's details count as shading.
+listing = compare("old.pbm", "new.pbm", "-t", "5")
+assert listing.count("Shading") > 1, listing
+shading.check_list("old.pbm", "new.pbm", "report/overlay.png", listing, 5)
+
+# A solid block on a sheet that's gray all over gets no cloud, but all that it adds is counted.
+shading.write_gray_pair(28087, 19866)
+listing = compare("old.pbm", "new.pbm")
+assert "\n0 clouds:" in listing and counts(listing) == [("0", "0"), ("52500", "0")], listing
+check_png("report/shading-001.png")
