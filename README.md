@@ -61,6 +61,7 @@ On four cores, a pair of A0 scans that are full of details takes about 0.06 s an
 | A pixel of ink is a change just when the other sheet has no ink within the tolerance, however large that is. The totals are the numbers of those pixels. | `Comparison`, `compare`, `examine` | It holds wherever the old sheet was moved to. Choosing that move is only tested. |
 | Swapping two aligned sheets swaps the added and removed totals. | `swapping_swaps_the_counts` | That aligning then makes the opposite move, and that the clouds are the same, are only tested. |
 | Every change is in one of a cloud's squares, and the eight around that are clouded too. It's inside an outline, and in the areas of a listed box and its close-up. | `Revision`, `report.entries` | One cloud over everything would satisfy this. That clouds are no larger than NOTES.md says, their order, each one's own counts and the list's text are only tested. |
+| Every differing pixel that the tolerance ignored, in or next to a shaded square, is in a listed area's box and its close-up. | `shading.find_areas`, `report.shading_entries` | One area over everything would satisfy this. That the areas are just those described above, their counts, their order, that swapping the sheets gives the same ones, and the list's text are only tested. |
 | No two clouds' squares touch, even at a corner, and nor do their outlines. | `Layout`, `strokes_stay_apart` | |
 | The outlines that are drawn are just the strokes around the discs of those squares, and have no gap that even a diagonal step could pass. | `outline.draw`, `outlines_are_closed`, `Revision.draw` | Outlines and numbers pass behind ink, so solid ink can hide them altogether. The numbers are proved to erase no outline. What they say and where they go are only tested. |
 | Each pixel of an overlay or a close-up has the right paint when it's handed over to be compressed, and no outline or number alters the paint of ink. | `Overlay.write_strip`, `marks_never_hide_ink` | Packing a tile's row into four bytes, and its key in the table of codes, are proved by themselves. That every row is written once and in its place, compressing, and the palette's colors are only tested. |
@@ -69,6 +70,6 @@ On four cores, a pair of A0 scans that are full of details takes about 0.06 s an
 
 **Checked on every run,** with a panic (exit code 101) if it's false: the clouds' own counts add up to the totals, no sheet has ink outside its edges, and every outline and number fits on the overlay.
 
-**Only tested:** all that the last column names, the options and exit codes, and that a crash or a second run can't leave a list beside the wrong pictures. The tests mostly compare with pixel-by-pixel models and plain versions. test/pixels.py also decodes a full A0 overlay in Python, works out the changes again, and checks the color of all its ink.
+**Only tested:** all that the last column names, the options and exit codes, and that a crash or a second run can't leave a list beside the wrong pictures. The tests mostly compare with pixel-by-pixel models and plain versions. test/pixels.py also decodes a full A0 overlay in Python, works out the changes again, and checks the color of all its ink. test/shading.py works out its shaded areas again.
 
 On all but small sheets, aligning goes from coarse to fine. It then tries some of the worst matched spots at every offset nearby, so that a hatch or a grid isn't lined up with the wrong lines. It's still not certain to find the best offset. The rules above hold for the offset that it prints. It doesn't turn or scale a sheet.

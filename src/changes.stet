@@ -374,8 +374,28 @@ fn drop_near(
 // across the sheet. The result has a spare tile at each end.
 pub fn pixels_near(sheet: Sheet, top: Int, count: Size, radius: Size) -> Row {
   require 0 <= sheet.bounds.left, sheet.bounds.right() <= 8 * count
+  claim result.tiles.size == count + 2
+  claim every i in 0..count, x in 0..8, y in 0..8 {
+    tile.is_ink(result.tiles[i + 1], x, y) == has_ink_near(sheet, 8 * i + x, top + y, radius)
+  }
 
-  near_ink(sheet, Offset { y: top }, count, radius)
+  near = near_ink(sheet, Offset { y: top }, count, radius)
+  prove every i in 0..count, x in 0..8, y in 0..8 {
+    tile.is_ink(near.tiles[i + 1], x, y) == has_ink_near(sheet, 8 * i + x, top + y, radius)
+  } by {
+    spec box = sheet.bounds
+    a_whole_disc_reaches_what_is_near(sheet, 8 * i + x, top + y, radius, 0, 8 * count)
+    a_whole_disc_reaches_what_is_near(
+      sheet,
+      8 * i + x,
+      top + y,
+      radius,
+      box.left,
+      box.left + box.width,
+    )
+  }
+
+  near
 }
 
 // Finds the pixels that have ink within `radius`, in `count` tiles side by side. It only looks at

@@ -113,6 +113,9 @@ pub fn group(comparison: Comparison, width: Size, height: Size, arc: Arc) -> Lay
 
 // Covers some cells, which are listed by their columns for each row, and the eight around each.
 pub fn Grid.around(cells: [List<Int>], columns: Size, side: Arc) -> Grid {
+  claim result.arc == side, result.columns == columns, result.rows == cells.size
+  claim every row in 0..cells.size, i in 0..cells[row].size { result.surrounds(cells[row][i], row) }
+
   rows = cells.size
   var grid = Grid { arc: side, columns, rows, covered: List.filled(columns * rows, false) }
   for row, listed in cells {
@@ -122,13 +125,18 @@ pub fn Grid.around(cells: [List<Int>], columns: Size, side: Arc) -> Grid {
   grid
 }
 
-// Splits the covered cells into sets that touch, even at a corner, and adds up each one's counts.
-pub fn Grid.clusters(self, changed: [ChangedCells]) -> List<Cloud> {
-  @regions(true, reach: 1).map(region => cloud_of(region, changed))
+// Splits the covered cells into sets that touch, even at a corner. They have no counts yet.
+pub fn Grid.clusters(self) -> List<Cloud> {
+  claim every column: Int, row: Int {
+    @has(column, row) == any cluster in result { cluster.has(column, row) }
+  }
+
+  unchanged = List.filled(@rows, ChangedCells())
+  @regions(true, reach: 1).map(region => cloud_of(region, unchanged))
 }
 
 // A row's cells that have changes, from left to right, by their columns.
-pub type ChangedCells = List<(Int, Counts)>
+type ChangedCells = List<(Int, Counts)>
 
 fn changed_cells(comparison: Comparison, columns: Size, arc: Arc, row: Int) -> ChangedCells {
   claim lists_changes(result, comparison, arc, row)

@@ -4,6 +4,7 @@ import ./changes { Counts }
 import ./overlay { Paint }
 import ./revision { Revision }
 import ./rect { Rect }
+import ./shading
 
 pub const page_name = "index.html"
 pub const overlay_name = "overlay.png"
@@ -41,6 +42,13 @@ pub fn entries(found: Revision) -> List<Entry> {
 
 // An area's box already has a square's width of the drawing around its shading.
 pub fn shading_entries(found: Revision) -> List<Entry> {
+  // Every difference that shading may hide is in a box on the list, and in its close-up.
+  claim every x: Int, y: Int {
+    if shading.may_be_hidden(found.comparison, x, y) {
+      any entry in result { entry.bounds.holds(x, y) and entry.close_up.holds(x, y) }
+    }
+  }
+
   List.filled_by(found.shaded_areas.size, index => {
     area = found.shaded_areas[index]
     Entry {

@@ -29,6 +29,12 @@ pub type Revision {
   claim every x: Int, y: Int {
     if @comparison.has_change(x, y) { is_clouded(@layout, x, y) }
   }
+  // Every difference that shading may hide is in a listed area.
+  claim every x: Int, y: Int {
+    if shading.may_be_hidden(@comparison, x, y) {
+      any area in @shaded_areas { area.bounds.holds(x, y) }
+    }
+  }
   // Both sheets are wholly on the canvas.
   claim @canvas.left == 0, @canvas.top == 0
   claim rect.is_inside(@comparison.before.bounds, @canvas),

@@ -3,18 +3,60 @@
 // Every pixel of gray shading is within the tolerance of one of its dots, so nothing that's drawn
 // over it gets a cloud. The canvas is cut into squares of four by four blocks, each of them a tile.
 // An area is a connected set of shaded squares and their neighbors.
+part proofs/shading
+
 import parallel
 import ./changes { Comparison, Counts }
-import ./clouds { ChangedCells, Grid }
+import ./clouds { Cloud, Grid }
 import ./cutout { Cutout }
+import ./distance
 import ./rect { Rect }
 import ./sheet { Sheet }
 import ./surface { Row }
+import ./tile
 
 const side = 32
 
 // No two pixels of a block are further apart than this.
 const block_diagonal = 10
+
+// Whether the block with this corner has both ink and paper.
+spec fn is_mixed(sheet: Sheet, left: Int, top: Int) -> Bool {
+  opaque
+  (any x in 0..8, y in 0..8 { sheet.has(left + x, top + y) })
+    and any x in 0..8, y in 0..8 { not sheet.has(left + x, top + y) }
+}
+
+// Whether all of the block with this corner is within the tolerance of the sheet's ink.
+spec fn is_all_near(sheet: Sheet, left: Int, top: Int, tolerance: Int) -> Bool {
+  opaque
+  every x in 0..8, y in 0..8 { changes.has_ink_near(sheet, left + x, top + y, tolerance) }
+}
+
+spec fn shades(sheet: Sheet, column: Int, row: Int, tolerance: Int) -> Bool {
+  opaque
+  every band in 4 * row..4 * row + 4, i in 4 * column..4 * column + 4 {
+    is_mixed(sheet, 8 * i, 8 * band) and is_all_near(sheet, 8 * i, 8 * band, tolerance)
+  }
+}
+
+// This is the rule for which squares are shaded.
+spec fn is_shaded(sheets: Comparison, column: Int, row: Int) -> Bool {
+  shades(sheets.before, column, row, sheets.tolerance)
+    or shades(sheets.after, column, row, sheets.tolerance)
+}
+
+spec fn is_ignored(sheets: Comparison, x: Int, y: Int) -> Bool {
+  sheets.before.has(x, y) != sheets.after.has(x, y) and not sheets.has_change(x, y)
+}
+
+// Whether a pixel differs, was ignored, and is in or next to a shaded square.
+pub spec fn may_be_hidden(sheets: Comparison, x: Int, y: Int) -> Bool {
+  opaque
+  (column, row) = (x.floor_div(32), y.floor_div(32))
+  is_ignored(sheets, x, y)
+    and any c in column - 1..column + 2, r in row - 1..row + 2 { is_shaded(sheets, c, r) }
+}
 
 // The counts are of the differing pixels that the tolerance ignored.
 pub data Area { bounds: Rect, counts: Counts }
@@ -22,6 +64,16 @@ pub data Area { bounds: Rect, counts: Counts }
 // Lists the areas that have such pixels, by their top edges and then their left ones. The canvas
 // has its corner at 0,0.
 pub fn find_areas(comparison: Comparison, width: Size, height: Size) -> List<Area> {
+  require every bounds in [comparison.before.bounds, comparison.after.bounds] {
+    Rect { left: 0, top: 0, width, height }.covers(bounds)
+  }
+
+  claim every x: Int, y: Int {
+    if may_be_hidden(comparison, x, y) {
+      any area in result { area.bounds.holds(x, y) }
+    }
+  }
+
   (columns, rows) = (width.ceil_div(side), height.ceil_div(side))
   shaded = parallel.filled_by(rows, row => {
     shaded_columns(comparison.before, columns, row, comparison.tolerance)
@@ -30,8 +82,20 @@ pub fn find_areas(comparison: Comparison, width: Size, height: Size) -> List<Are
 
   grid = Grid.around(shaded, columns, side)
   ignored = parallel.filled_by(rows, row => count_ignored(comparison, grid, row))
-  areas = grid.clusters(ignored)
-    .map(cluster => Area { bounds: grid.bounds_of(cluster), counts: cluster.counts })
+  prove every row in 0..rows {
+    are_counts(ignored[row]) and counts_covered(ignored[row], comparison, grid, row)
+  }
+
+  areas = grid.clusters().map(cluster => area_of(cluster, grid, ignored))
+  prove every x: Int, y: Int {
+    if may_be_hidden(comparison, x, y) {
+      any area in areas { area.bounds.holds(x, y) and total(area.counts) > 0 }
+    }
+  } by {
+    a_hidden_pixel_is_covered(comparison, shaded, grid, x, y)
+    prove is_counted(ignored, x.floor_div(side), y.floor_div(side))
+  }
+
   areas
     .filter(area => area.counts != Counts {})
     .sorted_by(area => (area.bounds.top, area.bounds.left))
@@ -39,9 +103,18 @@ pub fn find_areas(comparison: Comparison, width: Size, height: Size) -> List<Are
 
 // Lists the squares of a row that one sheet shades.
 fn shaded_columns(sheet: Sheet, columns: Size, row: Int, tolerance: Size) -> List<Int> {
+  claim every column in 0..columns {
+    if shades(sheet, column, row, tolerance) { result.has(column) }
+  }
+
   var shaded = List.filled_by(columns, column => column)
   for band in 4 * row..4 * row + 4 {
+    invariant every column in 0..columns {
+      if shades(sheet, column, row, tolerance) { shaded.has(column) }
+    }
+
     ink = blocks_of(sheet, columns, band)
+    proof shaded_blocks_are_mixed(ink, sheet, columns, row, band, tolerance)
     shaded.retain(
       column => in_square(ink, column).all(block => block != 0 and block != u64.max_value())
     )
@@ -50,7 +123,12 @@ fn shaded_columns(sheet: Sheet, columns: Size, row: Int, tolerance: Size) -> Lis
 
   // Each block has ink by now, so a tolerance of its diagonal already reaches all of it.
   for band in 4 * row..4 * row + 4 {
+    invariant every column in 0..columns {
+      if shades(sheet, column, row, tolerance) { shaded.has(column) }
+    }
+
     near = changes.pixels_near(sheet, 8 * band, 4 * columns, min(tolerance, block_diagonal))
+    proof shaded_blocks_are_reached(near, sheet, columns, row, band, tolerance)
     shaded.retain(column => in_square(near, column).all(block => block == u64.max_value()))
     if shaded.is_empty() { return shaded }
   }
@@ -58,40 +136,83 @@ fn shaded_columns(sheet: Sheet, columns: Size, row: Int, tolerance: Size) -> Lis
   shaded
 }
 
-// Counts what the tolerance ignored in each of a row's covered squares.
-fn count_ignored(comparison: Comparison, grid: Grid, row: Int) -> ChangedCells {
-  var squares = ChangedCells()
-  for column in 0..grid.columns {
-    if grid.is_covered(column, row) { squares.push((column, Counts {})) }
-  }
+fn area_of(cluster: Cloud, grid: Grid, ignored: [List<Counts>]) -> Area {
+  proved require every counts in ignored { are_counts(counts) }
+  claim is_area_of(result, cluster, grid.arc, ignored)
 
-  if squares.is_empty() { return squares }
-  for band in 4 * row..4 * row + 4 {
-    before = blocks_of(comparison.before, grid.columns, band)
-    after = blocks_of(comparison.after, grid.columns, band)
-    added = blocks_of(comparison.added, grid.columns, band)
-    removed = blocks_of(comparison.removed, grid.columns, band)
-    for edit square in squares {
-      square.1.added += count_unmatched(after, before, added, square.0)
-      square.1.removed += count_unmatched(before, after, removed, square.0)
+  var counts = Counts {}
+  for done, cell in cluster.cells {
+    invariant counts.added >= 0, counts.removed >= 0
+    invariant every i in 0..done {
+      if is_counted(ignored, cluster.cells[i].column, cluster.cells[i].row) { total(counts) > 0 }
     }
+
+    counts.add(ignored[cell.row][cell.column])
   }
 
-  squares
+  Area { bounds: grid.bounds_of(cluster), counts }
 }
 
-// Counts the ink in four blocks that isn't the other sheet's too, and isn't a change.
-fn count_unmatched(ink: Row, other: Row, changed: Row, column: Int) -> Int {
-  var total = 0
-  for i in 4 * column + 1..4 * column + 5 {
-    total += (ink.tiles[i] & ~other.tiles[i] & ~changed.tiles[i]).count_ones()
+// Counts what the tolerance ignored in each of a row's squares, unless none of them is covered.
+fn count_ignored(comparison: Comparison, grid: Grid, row: Int) -> List<Counts> {
+  claim are_counts(result), counts_covered(result, comparison, grid, row)
+
+  is_open = every column in 0..grid.columns { not grid.is_covered(column, row) }
+  if is_open { return [] }
+
+  var counts = List.filled(grid.columns, Counts {})
+  for band in 4 * row..4 * row + 4 {
+    invariant counts.size == grid.columns,
+      are_counts(counts),
+      counts_ignored(counts, comparison, side * row, 8 * band)
+
+    add_ignored(comparison, band, edit counts)
   }
 
-  total
+  counts
+}
+
+// Adds one row of blocks to the counts of their squares.
+fn add_ignored(comparison: Comparison, band: Int, edit counts: [Counts]) {
+  proved require are_counts(counts)
+  claim are_counts(counts), counts_ignored(counts, comparison, 8 * band, 8 * band + 8)
+  claim every i in 0..counts.size { total(counts[i]) >= total((old counts)[i]) }
+
+  before = blocks_of(comparison.before, counts.size, band)
+  after = blocks_of(comparison.after, counts.size, band)
+  added = blocks_of(comparison.added, counts.size, band)
+  removed = blocks_of(comparison.removed, counts.size, band)
+  for i in 0..4 * counts.size {
+    invariant are_counts(counts),
+      every k in 0..counts.size { total(counts[k]) >= total((old counts)[k]) }
+    invariant every x in 0..8 * i, y in 8 * band..8 * band + 8 {
+      if is_ignored(comparison, x, y) { total(counts[x / side]) > 0 }
+    }
+
+    at = i + 1
+    counts[i / 4].add(
+      ignored_in(before.tiles[at], after.tiles[at], added.tiles[at], removed.tiles[at])
+    )
+  }
+}
+
+fn ignored_in(before: u64, after: u64, added: u64, removed: u64) -> Counts {
+  claim result.added >= 0, result.removed >= 0
+  claim every x in 0..8, y in 0..8 {
+    total(result) > 0
+      or tile.is_ink(before, x, y) == tile.is_ink(after, x, y)
+      or tile.is_ink(added, x, y)
+      or tile.is_ink(removed, x, y)
+  } by bits
+
+  ignored = (before ^ after) & ~(added | removed)
+  Counts { added: (ignored & after).count_ones(), removed: (ignored & before).count_ones() }
 }
 
 // Returns a sheet's ink in one row of blocks, with a spare tile at each end.
 fn blocks_of(sheet: Sheet, columns: Size, band: Int) -> Row {
+  claim shows_band(result, sheet, columns, band)
+
   area = Rect { left: 0, top: 8 * band, width: side * columns, height: 8 }
   var blocks = Row.blank(4 * columns + 2), cutout = Cutout(sheet, area)
   cutout.paint(area.top, 1, edit blocks)

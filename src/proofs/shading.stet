@@ -1,0 +1,132 @@
+// Why every difference that shading may hide is in a listed area.
+part of shading
+
+spec fn shows_band(blocks: Row, sheet: Sheet, columns: Int, band: Int) -> Bool {
+  blocks.tiles.size == 4 * columns + 2 and every i in 0..4 * columns, x in 0..8, y in 0..8 {
+    tile.is_ink(blocks.tiles[i + 1], x, y) == sheet.has(8 * i + x, 8 * band + y)
+  }
+}
+
+proof fn a_solid_tile_is_all_ink(pixels: u64) {
+  claim (pixels == u64.max_value())
+    == every x in 0..8, y in 0..8 { tile.is_ink(pixels, x, y) } by bits
+}
+
+proof fn shaded_blocks_are_mixed(
+  ink: Row,
+  sheet: Sheet,
+  columns: Int,
+  row: Int,
+  band: Int,
+  tolerance: Int,
+) {
+  require shows_band(ink, sheet, columns, band), 4 * row <= band < 4 * row + 4
+  claim every column in 0..columns, i in 4 * column..4 * column + 4 {
+    if shades(sheet, column, row, tolerance) {
+      ink.tiles[i + 1] != 0 and ink.tiles[i + 1] != u64.max_value()
+    }
+  } by {
+    prove is_mixed(sheet, 8 * i, 8 * band)
+    a_solid_tile_is_all_ink(ink.tiles[i + 1])
+  }
+}
+
+proof fn a_diagonal_reaches_a_whole_block(sheet: Sheet, left: Int, top: Int) {
+  claim if is_mixed(sheet, left, top) { is_all_near(sheet, left, top, block_diagonal) }
+
+  prove every right in -7..8, down in -7..8 { distance.is_within(right, down, block_diagonal) }
+}
+
+proof fn shaded_blocks_are_reached(
+  near: Row,
+  sheet: Sheet,
+  columns: Int,
+  row: Int,
+  band: Int,
+  tolerance: Int,
+) {
+  spec radius = min(tolerance, block_diagonal)
+
+  require near.tiles.size == 4 * columns + 2, 4 * row <= band < 4 * row + 4
+  require every i in 0..4 * columns, x in 0..8, y in 0..8 {
+    tile.is_ink(near.tiles[i + 1], x, y)
+      == changes.has_ink_near(sheet, 8 * i + x, 8 * band + y, radius)
+  }
+
+  claim every column in 0..columns, i in 4 * column..4 * column + 4 {
+    if shades(sheet, column, row, tolerance) { near.tiles[i + 1] == u64.max_value() }
+  } by {
+    a_diagonal_reaches_a_whole_block(sheet, 8 * i, 8 * band)
+    prove is_all_near(sheet, 8 * i, 8 * band, radius)
+    a_solid_tile_is_all_ink(near.tiles[i + 1])
+  }
+}
+
+proof fn a_hidden_pixel_is_covered(
+  sheets: Comparison,
+  shaded: [List<Int>],
+  grid: Grid,
+  x: Int,
+  y: Int,
+) {
+  require every box in [sheets.before.bounds, sheets.after.bounds] {
+    box.left >= 0
+      and box.top >= 0
+      and box.left + box.width <= side * grid.columns
+      and box.top + box.height <= side * shaded.size
+  }
+
+  require every row in 0..shaded.size, column in 0..grid.columns {
+    if is_shaded(sheets, column, row) { shaded[row].has(column) }
+  }
+
+  require every row in 0..shaded.size, i in 0..shaded[row].size {
+    grid.surrounds(shaded[row][i], row)
+  }
+
+  claim if may_be_hidden(sheets, x, y) {
+    is_ignored(sheets, x, y) and grid.has(x.floor_div(side), y.floor_div(side))
+  }
+
+  prove every column: Int, row: Int {
+    if is_shaded(sheets, column, row) { grid.surrounds(column, row) }
+  } by {
+    prove is_mixed(sheets.before, side * column, side * row)
+      or is_mixed(sheets.after, side * column, side * row)
+    prove 0 <= column < grid.columns, 0 <= row < shaded.size
+  }
+}
+
+spec fn total(counts: Counts) -> Int { counts.added + counts.removed }
+
+spec fn are_counts(counts: [Counts]) -> Bool {
+  every i in 0..counts.size { counts[i].added >= 0 and counts[i].removed >= 0 }
+}
+
+// Whether each square has a count if it has an ignored pixel in the rows `top..bottom`.
+spec fn counts_ignored(counts: [Counts], sheets: Comparison, top: Int, bottom: Int) -> Bool {
+  every x in 0..side * counts.size, y in top..bottom {
+    if is_ignored(sheets, x, y) { total(counts[x / side]) > 0 }
+  }
+}
+
+// Whether each of a row's covered squares has a count if it has an ignored pixel.
+spec fn counts_covered(counts: [Counts], sheets: Comparison, grid: Grid, row: Int) -> Bool {
+  (every column in 0..grid.columns { not grid.has(column, row) })
+    or (counts.size == grid.columns
+      and counts_ignored(counts, sheets, side * row, side * row + side))
+}
+
+spec fn is_counted(ignored: [List<Counts>], column: Int, row: Int) -> Bool {
+  0 <= row < ignored.size and 0 <= column < ignored[row].size and total(ignored[row][column]) > 0
+}
+
+// Whether an area holds all of a cluster's squares, and has a count if any of them does.
+spec fn is_area_of(area: Area, cluster: Cloud, arc: clouds.Arc, ignored: [List<Counts>]) -> Bool {
+  every x: Int, y: Int {
+    (column, row) = (x.floor_div(arc), y.floor_div(arc))
+    if cluster.has(column, row) {
+      area.bounds.holds(x, y) and (total(area.counts) > 0 or not is_counted(ignored, column, row))
+    }
+  }
+}
