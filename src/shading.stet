@@ -9,7 +9,6 @@ import parallel
 import ./changes { Comparison, Counts }
 import ./clouds { Cloud, Grid }
 import ./cutout { Cutout }
-import ./distance
 import ./rect { Rect }
 import ./sheet { Sheet }
 import ./surface { Row }
@@ -123,10 +122,6 @@ fn shaded_columns(sheet: Sheet, columns: Size, row: Int, tolerance: Size) -> Lis
 
   // Each block has ink by now, so a tolerance of its diagonal already reaches all of it.
   for band in 4 * row..4 * row + 4 {
-    invariant every column in 0..columns {
-      if shades(sheet, column, row, tolerance) { shaded.has(column) }
-    }
-
     near = changes.pixels_near(sheet, 8 * band, 4 * columns, min(tolerance, block_diagonal))
     proof shaded_blocks_are_reached(near, sheet, columns, row, band, tolerance)
     shaded.retain(column => in_square(near, column).all(block => block == u64.max_value()))

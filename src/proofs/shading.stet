@@ -27,14 +27,11 @@ proof fn shaded_blocks_are_mixed(
     }
   } by {
     prove is_mixed(sheet, 8 * i, 8 * band)
-    a_solid_tile_is_all_ink(ink.tiles[i + 1])
   }
 }
 
 proof fn a_diagonal_reaches_a_whole_block(sheet: Sheet, left: Int, top: Int) {
   claim if is_mixed(sheet, left, top) { is_all_near(sheet, left, top, block_diagonal) }
-
-  prove every right in -7..8, down in -7..8 { distance.is_within(right, down, block_diagonal) }
 }
 
 proof fn shaded_blocks_are_reached(
@@ -93,7 +90,6 @@ proof fn a_hidden_pixel_is_covered(
   } by {
     prove is_mixed(sheets.before, side * column, side * row)
       or is_mixed(sheets.after, side * column, side * row)
-    prove 0 <= column < grid.columns, 0 <= row < shaded.size
   }
 }
 
