@@ -121,8 +121,10 @@ fn shaded_columns(sheet: Sheet, columns: Size, row: Int, tolerance: Size) -> Lis
   }
 
   // Each block has ink by now, so a tolerance of its diagonal already reaches all of it.
+  if tolerance >= block_diagonal { return shaded }
+
   for band in 4 * row..4 * row + 4 {
-    near = changes.pixels_near(sheet, 8 * band, 4 * columns, min(tolerance, block_diagonal))
+    near = changes.pixels_near(sheet, 8 * band, 4 * columns, tolerance)
     proof shaded_blocks_are_reached(near, sheet, columns, row, band, tolerance)
     shaded.retain(column => in_square(near, column).all(block => block == u64.max_value()))
     if shaded.is_empty() { return shaded }

@@ -30,10 +30,6 @@ proof fn shaded_blocks_are_mixed(
   }
 }
 
-proof fn a_diagonal_reaches_a_whole_block(sheet: Sheet, left: Int, top: Int) {
-  claim if is_mixed(sheet, left, top) { is_all_near(sheet, left, top, block_diagonal) }
-}
-
 proof fn shaded_blocks_are_reached(
   near: Row,
   sheet: Sheet,
@@ -42,19 +38,16 @@ proof fn shaded_blocks_are_reached(
   band: Int,
   tolerance: Int,
 ) {
-  spec radius = min(tolerance, block_diagonal)
-
   require near.tiles.size == 4 * columns + 2, 4 * row <= band < 4 * row + 4
   require every i in 0..4 * columns, x in 0..8, y in 0..8 {
     tile.is_ink(near.tiles[i + 1], x, y)
-      == changes.has_ink_near(sheet, 8 * i + x, 8 * band + y, radius)
+      == changes.has_ink_near(sheet, 8 * i + x, 8 * band + y, tolerance)
   }
 
   claim every column in 0..columns, i in 4 * column..4 * column + 4 {
     if shades(sheet, column, row, tolerance) { near.tiles[i + 1] == u64.max_value() }
   } by {
-    a_diagonal_reaches_a_whole_block(sheet, 8 * i, 8 * band)
-    prove is_all_near(sheet, 8 * i, 8 * band, radius)
+    prove is_all_near(sheet, 8 * i, 8 * band, tolerance)
     a_solid_tile_is_all_ink(near.tiles[i + 1])
   }
 }
