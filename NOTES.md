@@ -1,10 +1,7 @@
 # Notes
 
 ## Open questions
-- **What is "matching ink"?** It's taken to be ink on the other sheet, so a hairline that moved by no more than the tolerance is ignored. If it meant only ink that both sheets have at the same pixel, that hairline would get a cloud.
-- **How should a cloud show on solid ink?** Outlines and numbers pass behind ink, so a change deep in a black area is colored and listed, but has no cloud to see. The alternative is an eighth color, for ink that an outline crosses.
-- **Should aligning also turn or scale a sheet?** It only slides one, by whole pixels. A skewed scan gets more clouds than it deserves, and has to be straightened first.
-- **Which file formats?** The spec names none. Sheets are read as PBM, and pictures are written as PNG.
+None.
 
 ## Rules that must always hold
 1. No change gets past me: every pixel that differs beyond the tolerance is inside a cloud, even at the sheet's edge or where only one sheet reaches.
@@ -18,6 +15,7 @@
 9. If I swap the sheets, the same areas are listed, with their counts swapped.
 
 ## Other rules
+- Matching ink is any ink on the other sheet, so a hairline that moved by no more than the tolerance is ignored.
 - The tolerance is a straight-line distance, and ink at exactly that distance is within it.
 - Sheets may differ in size. Whatever a sheet doesn't reach is blank paper, so the other's ink there is a change.
 - No change is too small for a cloud. A lone speck of dust gets one, and thick dust merges into one cloud over the sheet.

@@ -49,7 +49,7 @@ The overlay is cut into squares of 32x32 pixels from its top left corner. A squa
 
 It exits with 0 if it lists nothing, 1 if it lists a cloud or a shaded area, and 2 if it can't read or write a file, a file is in the report's way, or an option is wrong.
 
-On four cores, a pair of A0 scans that are full of details takes about 0.06 s and 35 MB at 600 dpi (558 million pixels), and 0.14 s and 90 MB at 1200 dpi, once the files are in the page cache. A few hundred specks of dust add about 40% to the time, and enough for 25,000 clouds takes 0.7 s at 600 dpi. Only the tiles of 8 by 8 pixels that have ink are kept, so time and memory mostly follow the ink: two all-black sheets at 600 dpi take 0.3 s and 240 MB. `python3 slow/load.py tmp/load tmp/revcloud` draws twelve such pairs of scans, which take 2.5 GB, and times them.
+On four cores, a pair of A0 scans that are full of details takes about 0.07 s and 36 MB at 600 dpi (558 million pixels), and 0.15 s and 94 MB at 1200 dpi, once the files are in the page cache. A few hundred specks of dust add about 40% to the time, and enough for 25,000 clouds takes 1 s at 600 dpi. Only the tiles of 8 by 8 pixels that have ink are kept, so time and memory mostly follow the ink: two all-black sheets at 600 dpi take 0.3 s and 240 MB, and two that are gray all over take 0.7 s. `python3 slow/load.py tmp/load tmp/revcloud` draws twelve such pairs of scans, which take 2.5 GB, and times them.
 
 ## How sure it is
 
@@ -65,7 +65,7 @@ On four cores, a pair of A0 scans that are full of details takes about 0.06 s an
 | No two clouds' squares touch, even at a corner, and nor do their outlines. | `Layout`, `strokes_stay_apart` | |
 | The outlines that are drawn are just the strokes around the discs of those squares, and have no gap that even a diagonal step could pass. | `outline.draw`, `outlines_are_closed`, `Revision.draw` | Outlines and numbers pass behind ink, so solid ink can hide them altogether. The numbers are proved to erase no outline. What they say and where they go are only tested. |
 | Each pixel of an overlay or a close-up has the right paint when it's handed over to be compressed, and no outline or number alters the paint of ink. | `Overlay.write_strip`, `marks_never_hide_ink` | Packing a tile's row into four bytes, and its key in the table of codes, are proved by themselves. That every row is written once and in its place, compressing, and the palette's colors are only tested. |
-| The folder is locked and checked for other people's files before the earlier report is removed, and its list goes first. The new list appears only after the pictures have, and after the folder is synced. | `output.save`, `output.remove_report` | That the lock is held to the end, that each picture is whole and synced, and that no earlier one is left, are only tested. |
+| The folder is locked and checked for other people's files before the earlier report is removed, and its list goes first. The new list appears only after the pictures have, and after the folder is synced. | `output.save`, `output.remove_report` | What the check refuses, that the lock is held to the end, that each picture is whole and synced, and that no earlier one is left, are only tested. |
 | Saving only makes files by calls that fail if the name is taken. It removes one from the report only when its latest look at the record says that a run put it there. | `output.save`, `record.withdraw` | That the record answers rightly, and that emptying it removes nothing else, are only tested. A file that replaces a report's in the instant between that look and the removal would be lost. |
 
 **Checked on every run,** with a panic (exit code 101) if it's false: the clouds' own counts add up to the totals, no sheet has ink outside its edges, and every outline and number fits on the overlay.
