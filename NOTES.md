@@ -1,18 +1,23 @@
 # Notes
 
 ## Open questions
-None.
+1. Pins may not make a sheet's "longer side over five times what it was". I measure the longer side of the redrawn sheet's box, so a turn or a shear counts toward it. Is that what's meant?
+2. `--fit` looks as far as `--max-shift`, but a sheet that's turned moves further in some places than in others. I take the move along each axis where it's least, so the sheet may turn about any of its points. With rough pins, it's in the pixels of the sheet that they'd redraw.
 
 ## Rules that must always hold
 1. No change gets past me: every pixel that differs beyond the tolerance is inside a cloud, even at the sheet's edge or where only one sheet reaches.
 2. Scanner noise doesn't waste my time: ink within the tolerance of the other sheet's ink is never counted as a change.
 3. No two clouds overlap. Those that would are one cloud, with one number.
 4. A cloud's outline or number never hides ink of either sheet.
-5. If I swap the sheets, the added and removed counts swap exactly.
+5. If I swap the sheets, and each pin's halves, I get the same clouds, and the added and removed counts swap exactly, with `--fit` too.
 6. The list that I read is whole and belongs to one run: every cloud and listed area has its close-up, and none is left from an earlier run.
 7. A run never replaces or removes a file that no run put there.
 8. Every differing pixel in or next to a shaded square is counted, by a cloud or by a listed area.
-9. If I swap the sheets, the same areas are listed, with their counts swapped.
+9. If I swap the sheets, and each pin's halves, the same areas are listed, with their counts swapped.
+10. Redrawing a sheet loses no ink, not even a lone speck. A redrawn pixel is ink just if its center maps back into ink, or an ink pixel's center maps into it. The rules above then hold for the redrawn sheet and the kept one.
+11. Pins are met exactly, and the options that the list prints give the same report again.
+12. `--fit` never makes the match worse: its pins are only used if they leave fewer differing pixels.
+13. A run reads only the two sheets and the report's folder.
 
 ## Other rules
 - Matching ink is any ink on the other sheet, so a hairline that moved by no more than the tolerance is ignored.
@@ -26,7 +31,10 @@ None.
 - If two shaded areas have the same top and left edges, the one whose top row starts further left comes first.
 - A shaded area's close-up shows just its box.
 - The list's positions and sizes are in the overlay's pixels, and leave out the bulge of the arcs. The overlay has a margin of three arcs around both sheets.
-- If over a tenth of the two sheets' ink changed, the list warns that they may be misaligned.
+- If over a tenth of the two sheets' ink changed, the list suggests `--fit`, `--pin` or a larger `--max-shift`. A redrawn sheet's ink is counted as it was redrawn.
+- A pin's number is digits, and then perhaps a point and one more digit. So `.5`, `5.`, `+5` and `1.50` are malformed.
+- Any pin has a sheet redrawn, even one that moves it by whole pixels or not at all. `--max-shift` then only matters to `--fit`.
+- If `--fit` has no pins of mine and its own aren't used, nothing is redrawn, so the default tolerance stays 2.
 - A PBM file with a second page, or anything else after its last pixel apart from whitespace (or comments, in P1), is refused.
 - A run that fails or is stopped before it starts saving leaves the earlier report as it was. One that's cut short while saving leaves no list, and may leave some of the pictures, which the next run into that folder removes.
 - A run is refused if its report would replace one of its sheets. Two runs into one folder take turns.
