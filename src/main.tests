@@ -33,7 +33,7 @@ test "a revised sheet" with scenarios {
       The old sheet was moved 3 px right and 2 px up.
       The new sheet starts at 48,50 on the overlay.
       2 clouds: 2 px added, 1 px removed.
-      Over a tenth of the ink changed. Check for skew, or try a larger --max-shift.
+      Over a tenth of the ink changed. Try --fit, --pin or a larger --max-shift.
       1. 48x48 at 32,48: 0 px added, 1 px removed
       2. 48x48 at 208,64: 2 px added, 0 px removed
 
@@ -424,7 +424,7 @@ test "shading isn't listed if nothing was ignored" with scenarios {
       == unmoved(0, ["0 clouds: 0 px added, 0 px removed."])
     expect run_command("gray block -o out --max-shift 0 -t 0") == unmoved(1, [
       "1 cloud: 210 px added, 0 px removed.",
-      "Over a tenth of the ink changed. Check for skew, or try a larger --max-shift.",
+      "Over a tenth of the ink changed. Try --fit, --pin or a larger --max-shift.",
       "1. 64x64 at 48,48: 210 px added, 0 px removed",
     ])
   })

@@ -137,7 +137,7 @@ fn summary(found: Revision) -> List<Text> {
   ]
 
   if found.is_poor_match {
-    lines.push("Over a tenth of the ink changed. Check for skew, or try a larger --max-shift.")
+    lines.push("Over a tenth of the ink changed. Try --fit, --pin or a larger --max-shift.")
   }
 
   lines
