@@ -67,6 +67,7 @@ On four cores, a pair of A0 scans that are full of details takes about 0.07 s an
 | Each pixel of an overlay or a close-up has the right paint when it's handed over to be compressed, and no outline or number alters the paint of ink. | `Overlay.write_strip`, `marks_never_hide_ink` | Packing a tile's row into four bytes, and its key in the table of codes, are proved by themselves. That every row is written once and in its place, compressing, and the palette's colors are only tested. |
 | The folder is locked and checked for other people's files before the earlier report is removed, and its list goes first. The new list appears only after the pictures have, and after the folder is synced. | `output.save`, `output.remove_report` | What the check refuses, that the lock is held to the end, that each picture is whole and synced, and that no earlier one is left, are only tested. |
 | Saving only makes files by calls that fail if the name is taken. It removes one from the report only when its latest look at the record says that a run put it there. | `output.save`, `record.withdraw` | That the record answers rightly, and that emptying it removes nothing else, are only tested. A file that replaces a report's in the instant between that look and the removal would be lost. |
+| The only paths that a run opens, reads or looks at are the two sheets and the report's folder, as the command line names them. All else goes through the open sheet or folder. | The top of src/main.stet | The gate checks this, and not the running program, whose limits allow any read so that a sheet can be a link. It trusts std's open folders to follow no link and to let no path out. |
 
 **Checked on every run,** with a panic (exit code 101) if it's false: the clouds' own counts add up to the totals, no sheet has ink outside its edges, and every outline and number fits on the overlay.
 

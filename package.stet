@@ -3,5 +3,6 @@ stet 55 sha384:26ddffcae810c9e652173bd82c143449b901fbec22662ef3d37be99e9c436ea6b
 // All that this program may access. If its code needs more, stet check says what to add.
 limits src/main.stet
   // With just $1 and $2, a sheet couldn't be a link that leads out of the report's folder.
+  // The claims at the top of src/main.stet hold the program to those three instead.
   may read anything
   may edit $--out

@@ -1,6 +1,7 @@
 // The command. As with diff, it exits with 0 if nothing changed, 1 if something did or shading may
 // hide that it did, and 2 if it couldn't finish.
 import cli
+import file_details
 import io
 import system
 import ./clouds
@@ -23,6 +24,51 @@ data Options {
 
 Options is cli.Cli {
   before as "OLD", after as "NEW", out as "-o --out FOLDER", tolerance as "-t --tolerance"
+}
+
+// The limits have to allow any read, for the sake of linked sheets. So these claims say that only
+// the two sheets and the report's folder are ever opened or looked at by their paths.
+claim before io.open(path) { is_sheet(path) }
+claim before io.read(path) { is_sheet(path) }
+claim before io.stat(path) { is_sheet(path) }
+
+claim before io.Folder.open_or_create(path) {
+  any cli.read<Options> returned options { identical(path, options.out.path()) }
+}
+
+// The rest work on what's already open, and a folder's calls can't lead out of it.
+claim never uses files except [
+  io.open,
+  io.read,
+  io.stat,
+  io.Folder.open_or_create,
+  io.File.close,
+  io.File.fail_if_changed,
+  io.File.read_at,
+  io.File.read_with,
+  io.File.size,
+  io.File.sync,
+  io.File.write_at,
+  io.Folder.create_new,
+  io.Folder.exists,
+  io.Folder.list_names,
+  io.Folder.lock,
+  io.Folder.make_folders,
+  io.Folder.read,
+  io.Folder.remove,
+  io.Folder.rename_new,
+  io.Folder.save_new,
+  io.Folder.stat,
+  io.Folder.subfolder,
+  io.Folder.sync,
+  io.Folder.sync_all,
+  file_details.make_hard_link_in,
+]
+
+spec fn is_sheet(path: Path) -> Bool {
+  any cli.read<Options> returned options {
+    identical(path, options.before.path()) or identical(path, options.after.path())
+  }
 }
 
 type Trouble { message: Text }
