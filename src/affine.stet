@@ -49,3 +49,56 @@ pub fn Affine.box_around(self, area: Rect) -> Rect {
   ((left, right), (top, bottom)) = (@x.span(area), @y.span(area))
   Rect { left: Int(left), top: Int(top), width: Int(right - left), height: Int(bottom - top) }
 }
+
+// A coordinate in pixels. It's `whole`, plus `rest` over ten times its axis's divisor.
+data Mixed { whole: Int, rest: i128 }
+
+inline fn Axis.mixed(self, numerator: i128) -> Mixed {
+  whole = numerator.floor_div(10 * @divisor)
+  Mixed { whole: Int(whole), rest: numerator - whole * (10 * @divisor) }
+}
+
+inline fn Mixed.plus(self, step: Mixed, one: i128) -> Mixed {
+  carries = @rest >= one - step.rest
+  Mixed {
+    whole: @whole + step.whole + Int(carries),
+    rest: if carries { @rest - (one - step.rest) } else { @rest + step.rest },
+  }
+}
+
+// An axis, with how much it changes from one pixel to the next.
+data Steps { axis: Axis, one: i128, right: Mixed, down: Mixed }
+
+fn Steps.new(axis: Axis) -> Steps {
+  Steps {
+    axis,
+    one: 10 * axis.divisor,
+    right: axis.mixed(10 * axis.across),
+    down: axis.mixed(10 * axis.down),
+  }
+}
+
+inline fn Steps.start(self, x: Int, y: Int) -> Mixed {
+  @axis.mixed(@axis.across * (10 * x + 5) + @axis.down * (10 * y + 5) + @axis.start)
+}
+
+// Follows a map from pixel to pixel by adding, which is much quicker than dividing for each one.
+pub type Walker { x: Steps, y: Steps }
+
+pub fn Walker.new(map: Affine) -> Walker { Walker { x: Steps(map.x), y: Steps(map.y) } }
+
+// Visits an area's pixels in reading order, each with the pixel that its center lands in.
+pub inline fn Walker.each_center(self, area: Rect, visit: fn(Int, Int, Int, Int)) {
+  var row_u = @x.start(area.left, area.top), row_v = @y.start(area.left, area.top)
+  for y in area.top..area.bottom() {
+    var u = row_u, v = row_v
+    for x in area.left..area.right() {
+      visit(x, y, u.whole, v.whole)
+      u = u.plus(@x.right, @x.one)
+      v = v.plus(@y.right, @y.one)
+    }
+
+    row_u = row_u.plus(@x.down, @x.one)
+    row_v = row_v.plus(@y.down, @y.one)
+  }
+}

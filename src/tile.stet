@@ -85,6 +85,13 @@ pub inline fn with_span(pixels: u64, row: Int, left: Int, right: Int, is_set: Bo
   if is_set { pixels | span } else { pixels & ~span }
 }
 
+// Inks one pixel, or leaves it as it was.
+pub inline fn with_dot(pixels: u64, column: Int, row: Int, is_set: Bool) -> u64 {
+  require 0 <= column < side, 0 <= row < side
+
+  pixels | (u64(is_set) << (8 * row + 7 - column))
+}
+
 // Returns the tile that starts `shift` pixels into two tiles that are side by side.
 pub inline fn across(left: u64, right: u64, shift: Edge) -> u64 {
   claim every x in 0..8, y in 0..8 {
