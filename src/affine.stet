@@ -50,6 +50,18 @@ pub fn Affine.box_around(self, area: Rect) -> Rect {
   Rect { left: Int(left), top: Int(top), width: Int(right - left), height: Int(bottom - top) }
 }
 
+// Returns how far a sheet's top edge is turned clockwise, from -180 to 180 degrees.
+pub fn Affine.turn(self) -> F64 { @y.rates().0.atan2(@x.rates().0).to_degrees() }
+
+// Returns how many times longer a sheet's top edge and its left edge become.
+pub fn Affine.scales(self) -> (F64, F64) {
+  (x, y) = (@x.rates(), @y.rates())
+  (x.0.hypot(y.0), x.1.hypot(y.1))
+}
+
+// Returns how much the coordinate grows for each pixel across, and for each pixel down.
+pub fn Axis.rates(self) -> (F64, F64) { (F64(@across) / F64(@divisor), F64(@down) / F64(@divisor)) }
+
 // A coordinate in pixels. It's `whole`, plus `rest` over ten times its axis's divisor.
 data Mixed { whole: Int, rest: i128 }
 

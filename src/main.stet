@@ -8,6 +8,7 @@ import ./clouds
 import ./input
 import ./output
 import ./pbm
+import ./pins { Pin, Warp }
 import ./report
 import ./revision
 import ./sheet { Sheet }
@@ -16,14 +17,19 @@ import ./sheet { Sheet }
 data Options {
   before: cli.File,
   after: cli.File,
-  out: cli.File,          // the folder for the overlay, the close-ups and their list
-  tolerance: Size = 2,    // ignore ink within N pixels of the other sheet's ink
+  out: cli.File,  // the folder for the overlay, the close-ups and their list
+  tolerance: Size?,  // ignore ink within N pixels of the other sheet's ink (2, or 3 if redrawn)
   max_shift: Size = 256,  // move the old sheet by at most N pixels along each axis
-  arc: clouds.Arc?,       // make a cloud's arcs N pixels wide, and not in proportion to the sheet
+  arc: clouds.Arc?,  // make a cloud's arcs N pixels wide, and not in proportion to the sheet
+  pins: List<Pin>,  // match a point on the old sheet with one on the new, up to three times
 }
 
 Options is cli.Cli {
-  before as "OLD", after as "NEW", out as "-o --out FOLDER", tolerance as "-t --tolerance"
+  before as "OLD",
+  after as "NEW",
+  out as "-o --out FOLDER",
+  tolerance as "-t --tolerance",
+  pins as "--pin X,Y:X,Y"
 }
 
 // The limits have to allow any read, for the sake of linked sheets. So these claims say that only
@@ -97,13 +103,19 @@ fn open_output(options: Options) -> io.Folder {
 
 // Returns the exit code.
 fn run(options: Options) -> u8 {
+  (before, after) = (read_sheet(options.before), read_sheet(options.after))
   settings = revision.Settings {
     tolerance: options.tolerance,
     max_shift: options.max_shift,
     arc: options.arc,
+    pinned: if options.pins.is_empty() {
+      none
+    } else {
+      Warp(options.pins, before.bounds, after.bounds)
+    },
   }
 
-  found = revision.examine(read_sheet(options.before), read_sheet(options.after), settings)
+  found = revision.examine(before, after, settings)
   title = "Changes from {options.before.text()} to {options.after.text()}"
   output.save(found, title, open_output(options))
   io.write_stdout(report.plain_text(found))
@@ -123,6 +135,8 @@ fn main() -> u8 {
   run(options) catch failure {
     match failure {
       Trouble(trouble) => io.report(2, "revcloud: {system.unquoted_line(trouble.message)}")
+      pins.Refused(reason) =>
+        io.report(2, "revcloud: --pin: {system.unquoted_line(reason.message)}")
       output.InTheWay(others) => refuse(others)
       io.Error(e) => io.report(2, "revcloud: {e}")
     }

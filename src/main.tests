@@ -456,3 +456,156 @@ test "a new report removes the last one's close-ups of shading" with scenarios {
     expect not all_files().any(((name, _)) => name.contains("shading"))
   })
 }
+
+// Each block is its left, top, width and height.
+fn sheet_with(width: Size, height: Size, blocks: [(Int, Int, Int, Int)]) -> List<u8> {
+  var picture = Bitmap.blank(width, height)
+  for block in blocks {
+    picture.fill(Rect { left: block.0, top: block.1, width: block.2, height: block.3 })
+  }
+
+  to_pbm(picture)
+}
+
+// The sheets show the letter F. The sideways one has three specks too, and the large one a blot.
+fn with_letters(scene: fn()) {
+  scenarios.run(main, autostart: false, () => {
+    write_file("letter", sheet_with(30, 20, [(2, 2, 20, 1), (2, 3, 1, 13), (3, 8, 8, 1)]))
+    write_file("slid", sheet_with(30, 20, [(5, 4, 20, 1), (5, 5, 1, 13), (6, 10, 8, 1)]))
+    write_file("sideways", sheet_with(20, 30, [
+      (4, 2, 14, 1),
+      (11, 3, 1, 8),
+      (17, 3, 1, 19),
+      (5, 6, 1, 1),
+      (14, 18, 1, 1),
+      (4, 25, 1, 1),
+    ]))
+    write_file("large", sheet_with(60, 40, [
+      (4, 4, 40, 2),
+      (4, 6, 2, 26),
+      (6, 16, 16, 2),
+      (50, 30, 3, 3),
+    ]))
+    scene()
+  })
+}
+
+test "two pins turn a sideways print, whichever sheet comes first" with scenarios {
+  with_letters(() => {
+    forward = """
+      The old sheet was turned 90.00 degrees clockwise, and scaled to 100.00% across and 100.00% down.
+      To repeat this: --pin 0,0:20,0 --pin 30,0:20,30 -t 3
+      The new sheet starts at 48,48 on the overlay.
+      1 cloud: 2 px added, 0 px removed.
+      1. 48x64 at 32,32: 2 px added, 0 px removed
+
+      """
+    expect run_command("letter sideways -o out --pin 0,0:20,0 --pin 30,0:20,30")
+      == CommandResult { exit_code: 1, stdout: forward }
+
+    page = read_file("out/index.html") else panic("the page is missing")
+    expect page.contains("</h1>\n" + forward.lines()[..4].map(line => "<p>{line}</p>").join(""))
+
+    backward = """
+      The new sheet was turned 90.00 degrees clockwise, and scaled to 100.00% across and 100.00% down.
+      To repeat this: --pin 20,0:0,0 --pin 20,30:30,0 -t 3
+      The old sheet starts at 48,48 on the overlay.
+      1 cloud: 0 px added, 2 px removed.
+      1. 48x64 at 32,32: 0 px added, 2 px removed
+
+      """
+    expect run_command("sideways letter -o out --pin 20,0:0,0 --pin 20,30:30,0")
+      == CommandResult { exit_code: 1, stdout: backward }
+  })
+}
+
+test "a half-size print is redrawn onto the full-size one" with scenarios {
+  with_letters(() => {
+    stdout = """
+      The new sheet was turned 0.00 degrees clockwise, and scaled to 200.00% across and 200.00% down.
+      To repeat this: --pin 0,0:0,0 --pin 60,40:30,20 -t 0
+      The old sheet starts at 48,48 on the overlay.
+      1 cloud: 0 px added, 9 px removed.
+      1. 48x64 at 80,48: 0 px added, 9 px removed
+
+      """
+    expect run_command("large letter -o out --pin 0,0:0,0 --pin 60,40:30,20 -t 0")
+      == CommandResult { exit_code: 1, stdout }
+  })
+}
+
+test "three pins stretch and shear a sheet" with scenarios {
+  with_letters(() => {
+    write_file("bars", sheet_with(12, 6, [(0, 0, 1, 6), (4, 0, 1, 6), (11, 0, 1, 6)]))
+    write_file("blank", sheet_with(8, 20, []))
+    stdout = """
+      The old sheet was turned 0.00 degrees clockwise, and scaled to 50.00% across and 301.04% down.
+      To repeat this: --pin 0,0:0.5,1 --pin 12,0:6.5,1 --pin 0,6:2,19 -t 0
+      The new sheet starts at 48,48 on the overlay.
+      1 cloud: 0 px added, 34 px removed.
+      Over a tenth of the ink changed. Try --fit, --pin or a larger --max-shift.
+      1. 48x64 at 32,32: 0 px added, 34 px removed
+
+      """
+    expect run_command("bars blank -o out --pin 0,0:0.5,1 --pin 12,0:6.5,1 --pin 0,6:2.0,19 -t 0")
+      == CommandResult { exit_code: 1, stdout }
+  })
+}
+
+test "a speck that's turned off the kept sheet still gets its cloud" with scenarios {
+  with_letters(() => {
+    write_file("speck", sheet_with(20, 10, [(19, 8, 1, 1)]))
+    write_file("blank", sheet_with(12, 12, []))
+    stdout = """
+      The old sheet was turned 36.87 degrees counterclockwise, and scaled to 100.00% across and 100.00% down.
+      To repeat this: --pin 0,0:2.3,10 --pin 10,0:10.3,4 -t 3
+      The new sheet starts at 48,50 on the overlay.
+      1 cloud: 0 px added, 1 px removed.
+      Over a tenth of the ink changed. Try --fit, --pin or a larger --max-shift.
+      1. 48x48 at 48,32: 0 px added, 1 px removed
+
+      """
+    expect run_command("speck blank -o out --pin 0,0:2.3,10 --pin 10,0:10.3,4")
+      == CommandResult { exit_code: 1, stdout }
+  })
+}
+
+test "one pin moves a sheet, and it doesn't slide afterwards" with scenarios {
+  with_letters(() => {
+    expect run_command("letter slid -o out --pin 2,2:5,4 -t 0").exit_code == 0
+    expect run_command("letter slid -o out --pin 2,2:5,3 -t 0").exit_code == 1
+  })
+}
+
+test "a turn that rounds to 0.00 or 180.00 is clockwise" with scenarios {
+  with_letters(() => {
+    write_file("long", sheet_with(2000, 1, []))
+    (pins, turn) = each(
+      ("0,0:0,0.1 --pin 2000,0:2000,0", "0.00 degrees clockwise"),
+      ("0,0:0,0.2 --pin 2000,0:2000,0", "0.01 degrees counterclockwise"),
+      ("0,0:2000,0.1 --pin 2000,0:0,0", "180.00 degrees clockwise"),
+      ("0,0:2000,0.2 --pin 2000,0:0,0", "179.99 degrees counterclockwise"),
+    )
+    expect run_command("long long -o out --pin {pins}").stdout
+      .contains("old sheet was turned {turn}")
+  })
+}
+
+test "bad pins are named, and nothing is changed" with scenarios {
+  with_letters(() => {
+    pins = each(
+      "0,0:30,0 --pin 30,0:0,0 --pin 0,20:30,20",
+      "0,0:0,0 --pin 2,0:10.1,0",
+      "0,0:0,0 --pin 9,0:9,0 --pin 0,9:0,9 --pin 9,9:9,9",
+      "0,0:0,0 --pin 1,1:9,0 --pin 2,2:0,9",
+      "0,0:0,0 --pin 0,0:1,1",
+      "0,20.1:0,0",
+      "-1,0:0,0",
+      "1.25,0:0,0",
+      "",
+    )
+    expect_refusal("letter slid -o out --pin {pins}", ["--pin"])
+    expect run_command("letter slid -o out").exit_code == 0
+    expect_refusal("letter slid -o out --pin {pins}", ["--pin"])
+  })
+}

@@ -2,6 +2,7 @@
 import markup
 import ./changes { Counts }
 import ./overlay { Paint }
+import ./pins { Warp }
 import ./revision { Revision }
 import ./rect { Rect }
 import ./shading
@@ -129,13 +130,8 @@ fn list_item(entry: Entry, canvas: Rect) -> Html {
 
 fn summary(found: Revision) -> List<Text> {
   cloud_count = found.layout.clouds.size.with_noun("cloud", "clouds")
-  new_sheet = found.comparison.after.bounds
-  var lines: List<Text> = [
-    describe_alignment(found),
-    "The new sheet starts at {new_sheet.left},{new_sheet.top} on the overlay.",
-    "{cloud_count}: {describe_counts(found.totals)}.",
-  ]
-
+  var lines = describe_placement(found)
+  lines.push("{cloud_count}: {describe_counts(found.totals)}.")
   if found.is_poor_match {
     lines.push("Over a tenth of the ink changed. Try --fit, --pin or a larger --max-shift.")
   }
@@ -150,6 +146,35 @@ fn describe_entry(entry: Entry) -> Text {
     :cloud => "{place}: {describe_counts(entry.counts)}"
     :shading => "Shading {place} may hide a change: {describe_counts(entry.counts)}"
   }
+}
+
+fn describe_placement(found: Revision) -> List<Text> {
+  (old_sheet, new_sheet) = (found.comparison.before.bounds, found.comparison.after.bounds)
+  warp = found.warp else return [describe_alignment(found), describe_start("new", new_sheet)]
+  options = warp.pins.map(pin => "--pin {pin}").join(" ")
+  [
+    describe_warp(warp),
+    "To repeat this: {options} -t {found.comparison.tolerance}",
+    if warp.redraws_old {
+      describe_start("new", new_sheet)
+    } else {
+      describe_start("old", old_sheet)
+    },
+  ]
+}
+
+fn describe_start(age: Str, sheet: Rect) -> Text {
+  "The {age} sheet starts at {sheet.left},{sheet.top} on the overlay."
+}
+
+fn describe_warp(warp: Warp) -> Text {
+  age = if warp.redraws_old { "old" } else { "new" }
+  turn = warp.forward.turn()
+  degrees = turn.abs().to_fixed(2)
+  way = if turn > 0.0 or degrees is "0.00" | "180.00" { "clockwise" } else { "counterclockwise" }
+  (across, down) = warp.forward.scales()
+  scales = "{(100.0 * across).to_fixed(2)}% across and {(100.0 * down).to_fixed(2)}% down"
+  "The {age} sheet was turned {degrees} degrees {way}, and scaled to {scales}."
 }
 
 fn describe_alignment(found: Revision) -> Text {

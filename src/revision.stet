@@ -1,11 +1,12 @@
 // Takes two sheets through every stage, from aligning them to drawing their clouds.
-import ./align
 import ./changes { Comparison, Counts, count_changes }
 import ./clouds { Arc, Layout }
 import ./label
 import ./marks { Marks }
 import ./outline
 import ./overlay { Overlay }
+import ./pins { Warp }
+import ./placement
 import ./shading
 import ./sheet { Sheet }
 import ./rect { Rect }
@@ -14,11 +15,17 @@ import ./rect { Rect }
 const arcs_per_side = 300
 
 // Distances are in pixels.
-pub data Settings { tolerance: Size, max_shift: Size, arc: Arc? = none }
+pub data Settings { tolerance: Size?, max_shift: Size, arc: Arc? = none, pinned: Warp? = none }
+
+// Redrawing shifts ink slightly.
+fn default_tolerance(is_redrawn: Bool) -> Size {
+  if is_redrawn { 3 } else { 2 }
+}
 
 // Positions are on a canvas that holds all of both sheets, with a margin for the clouds.
 pub type Revision {
   pub readonly canvas: Rect,
+  pub readonly warp: Warp?,  // This is none if neither sheet was redrawn.
   pub readonly comparison: Comparison,
   pub readonly totals: Counts,
   pub readonly layout: Layout,
@@ -56,23 +63,28 @@ spec fn is_moved(placed: Sheet, given: Sheet) -> Bool {
 }
 
 pub fn examine(take before: Sheet, take after: Sheet, settings: Settings) -> Revision {
-  claim is_moved(result.comparison.before, before),
-    is_moved(result.comparison.after, after),
-    result.comparison.tolerance == settings.tolerance
-  claim result.totals.added
-    == count_changes(result.comparison.after, result.comparison.before, settings.tolerance)
-  claim result.totals.removed
-    == count_changes(result.comparison.before, result.comparison.after, settings.tolerance)
+  claim if settings.pinned is none {
+    is_moved(result.comparison.before, before) and is_moved(result.comparison.after, after)
+  }
 
-  offset = align.find_offset(before, after, settings.max_shift)
-  both_sheets = after.bounds.union(before.bounds.moved(offset.x, offset.y))
+  claim result.comparison.tolerance
+    == (settings.tolerance else if result.warp is none { 2 } else { 3 })
+  claim result.totals.added
+    == count_changes(result.comparison.after, result.comparison.before, result.comparison.tolerance)
+  claim result.totals.removed
+    == count_changes(result.comparison.before, result.comparison.after, result.comparison.tolerance)
+
+  chosen = placement.choose(before, after, settings.pinned, settings.max_shift)
+  warp = chosen.warp()
+  (old_sheet, new_sheet) = chosen.apply(before, after)
+  both_sheets = new_sheet.bounds.union(old_sheet.bounds)
   arc = settings.arc else default_arc(both_sheets)
   canvas = both_sheets.grown(clouds.margin_cells * arc)
 
   comparison = changes.compare(
-    before.moved(offset.x - canvas.left, offset.y - canvas.top),
-    after.moved(-canvas.left, -canvas.top),
-    settings.tolerance,
+    old_sheet.moved(-canvas.left, -canvas.top),
+    new_sheet.moved(-canvas.left, -canvas.top),
+    settings.tolerance else default_tolerance(warp is not none),
   )
   totals = comparison.totals()
   layout = clouds.group(comparison, canvas.width, canvas.height, arc)
@@ -94,6 +106,7 @@ pub fn examine(take before: Sheet, take after: Sheet, settings: Settings) -> Rev
     10 * (totals.added + totals.removed) > comparison.before.ink + comparison.after.ink
   Revision {
     canvas: Rect { ..canvas, left: 0, top: 0 },
+    warp,
     comparison,
     totals,
     layout,

@@ -1,8 +1,10 @@
 // These check the rules on the finished picture, against the sheets as they were given.
 import ./bitmap { Bitmap }
 import ./overlay { Paint }
+import ./pins { some_warp }
+import ./plain_redraw { plain_redraw }
 import ./png_reader { read_png }
-import ./samples { Sketch, dots_of, drawing, slid, tiled, with_dots }
+import ./samples { Sketch, dots_of, drawing, slid, speckled, tiled, with_dots }
 import ./rect { Rect }
 
 fn examine_pictures(before: Bitmap, after: Bitmap, settings: Settings) -> Revision {
@@ -31,10 +33,12 @@ test "all ink shows in its color, and each change is in a cloud" (
 ) {
   (before, after) = (first.draw(), second.draw())
   found = examine_pictures(before, after, Settings { tolerance, max_shift: 5 })
-  picture = picture_of(found)
   old_ink = placed_ink(before, found.comparison.before.bounds)
-  new_ink = placed_ink(after, found.comparison.after.bounds)
+  expect_ink(found, old_ink, placed_ink(after, found.comparison.after.bounds), tolerance)
+}
 
+fn expect_ink(found: Revision, old_ink: Set<(Int, Int)>, new_ink: Set<(Int, Int)>, tolerance: Int) {
+  picture = picture_of(found)
   var totals = Counts {}
   for (x, y) in old_ink.union(new_ink) {
     if not is_near(old_ink, x, y, tolerance) {
@@ -51,12 +55,51 @@ test "all ink shows in its color, and each change is in a cloud" (
   expect found.totals == totals
 }
 
+test "with pins too, all ink shows in its color, and each change is in a cloud" (seed: u32) {
+  (before, after) = (Sketch { width: 30, height: 9, seed }, Sketch { width: 20, height: 24, seed })
+  warp = some_warp(before.draw().bounds(), after.draw().bounds(), seed)
+  settings = Settings { tolerance: none, max_shift: 5, pinned: warp }
+  found = examine_pictures(before.draw(), after.draw(), settings)
+
+  on_old = warp.pins.map(pin => (pin.before.x, pin.before.y))
+  on_new = warp.pins.map(pin => (pin.after.x, pin.after.y))
+  if warp.redraws_old {
+    kept = found.comparison.after.bounds
+    ink = plain_redraw(before.draw(), on_old, on_new).1
+      .map(((x, y)) => (x + kept.left, y + kept.top))
+    expect_ink(found, Set.of(ink), placed_ink(after.draw(), kept), 3)
+  } else {
+    kept = found.comparison.before.bounds
+    ink = plain_redraw(after.draw(), on_new, on_old).1
+      .map(((x, y)) => (x + kept.left, y + kept.top))
+    expect_ink(found, placed_ink(before.draw(), kept), Set.of(ink), 3)
+  }
+}
+
+// Expects the same clouds and shaded areas, with their counts swapped.
+fn expect_swapped(forward: Revision, backward: Revision) {
+  expect forward.layout.clouds.map(c => (copy c.cells, c.counts.added, c.counts.removed))
+    == backward.layout.clouds.map(c => (copy c.cells, c.counts.removed, c.counts.added))
+  expect forward.shaded_areas.map(area => (area.bounds, area.counts.added, area.counts.removed))
+    == backward.shaded_areas.map(area => (area.bounds, area.counts.removed, area.counts.added))
+}
+
+test "swapping the sheets and each pin's halves swaps the counts of the same clouds and areas" (
+  seed: u32,
+) {
+  (first, second) = (speckled(50, 40, seed), Sketch { width: 60, height: 24, seed }.draw())
+  warp = some_warp(first.bounds(), second.bounds(), seed)
+  swapped = Warp(warp.pins.map(pin => pin.swapped()), second.bounds(), first.bounds())
+  expect_swapped(
+    examine_pictures(first, second, Settings { tolerance: 4, max_shift: 9, pinned: warp }),
+    examine_pictures(second, first, Settings { tolerance: 4, max_shift: 9, pinned: swapped }),
+  )
+}
+
 test "swapping the sheets swaps the counts of the same clouds" (first: Sketch, second: Sketch) {
   settings = Settings { tolerance: 1, max_shift: 9 }
   forward = examine_pictures(first.draw(), second.draw(), settings)
-  backward = examine_pictures(second.draw(), first.draw(), settings)
-  expect forward.layout.clouds.map(c => (copy c.cells, c.counts.added, c.counts.removed))
-    == backward.layout.clouds.map(c => (copy c.cells, c.counts.removed, c.counts.added))
+  expect_swapped(forward, examine_pictures(second.draw(), first.draw(), settings))
 }
 
 test "a change in any corner is ringed by a whole cloud" {

@@ -1,0 +1,31 @@
+// Decides how two sheets are laid on one another.
+import ./align
+import ./pins { Warp }
+import ./rect { Offset }
+import ./redraw { redraw }
+import ./sheet { Sheet }
+
+pub type Placement =
+  | slid(Offset)          // The old sheet is moved by whole pixels.
+  | redrawn(Warp, Sheet)  // This takes the place of the sheet that the warp names.
+
+pub fn choose(before: Sheet, after: Sheet, pinned: Warp?, max_shift: Size) -> Placement {
+  warp = pinned else return :slid(align.find_offset(before, after, max_shift))
+  by_pins(before, after, warp)
+}
+
+fn by_pins(before: Sheet, after: Sheet, warp: Warp) -> Placement {
+  :redrawn(warp, redraw(if warp.redraws_old { before } else { after }, warp))
+}
+
+pub fn Placement.warp(self) -> Warp? {
+  if self is :redrawn(warp, _) { warp } else { none }
+}
+
+// Returns the old sheet and the new one, on the same paper.
+pub fn Placement.apply(take self, take before: Sheet, take after: Sheet) -> (Sheet, Sheet) {
+  match take self {
+    :slid(offset) => (before.moved(offset.x, offset.y), after)
+    :redrawn(warp, sheet) => if warp.redraws_old { (sheet, after) } else { (before, sheet) }
+  }
+}
