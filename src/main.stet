@@ -22,6 +22,7 @@ data Options {
   max_shift: Size = 256,  // move the old sheet by at most N pixels along each axis
   arc: clouds.Arc?,  // make a cloud's arcs N pixels wide, and not in proportion to the sheet
   pins: List<Pin>,  // match a point on the old sheet with one on the new, up to three times
+  fit: Bool,  // find three pins, starting from the sheets as they lie or from rough pins
 }
 
 Options is cli.Cli {
@@ -108,6 +109,7 @@ fn run(options: Options) -> u8 {
     tolerance: options.tolerance,
     max_shift: options.max_shift,
     arc: options.arc,
+    fits: options.fit,
     pinned: if options.pins.is_empty() {
       none
     } else {

@@ -4,7 +4,7 @@ import server/scenarios { CommandResult, check_concurrent, main_host, run_comman
 import ./bitmap { Bitmap }
 import ./png_reader { read_png }
 import ./rect { Rect }
-import ./samples { to_pbm, with_dots }
+import ./samples { Skew, drawing, scanned, to_pbm, with_dots }
 
 // From a to b, three dots slide 3 right and 2 up, one dot goes, and two come far from it.
 fn with_tool(scene: fn()) {
@@ -607,5 +607,38 @@ test "bad pins are named, and nothing is changed" with scenarios {
     expect_refusal("letter slid -o out --pin {pins}", ["--pin"])
     expect run_command("letter slid -o out").exit_code == 0
     expect_refusal("letter slid -o out --pin {pins}", ["--pin"])
+  })
+}
+
+test "a fit that's no better than sliding isn't used" with scenarios {
+  with_letters(() => {
+    stdout = """
+      The old sheet was moved 3 px right and 2 px down.
+      The new sheet starts at 48,48 on the overlay.
+      0 clouds: 0 px added, 0 px removed.
+
+      """
+    expect run_command("letter slid -o out --fit") == CommandResult { stdout }
+  })
+}
+
+test "a fit finds just the real change, and the options that it prints repeat it" with scenarios {
+  set_time_limit(120s)
+  with_letters(() => {
+    var scan = scanned(drawing(1), Skew { degrees: -1.9, across: 1.008, down: 1.004, right: 5.0 })
+    scan.fill(Rect { left: 9, top: 9, width: 3, height: 2 })
+    write_file("drawing", to_pbm(drawing(1)))
+    write_file("scan", to_pbm(scan))
+
+    rough = each("", " --pin 100,100:102,103")
+    fitted = run_command("drawing scan -o out --max-shift 20 --fit{rough}")
+    [first, second, _, totals, _] = fitted.stdout.lines() else panic("the list is the wrong length")
+    expect first.starts_with("The old sheet was turned 1.") and first.contains("counterclockwise")
+    expect second.count("--pin") == 3 and second.ends_with(" -t 3")
+    expect totals == "1 cloud: 6 px added, 0 px removed."
+
+    options = second.trim_prefix("To repeat this: ")
+    expect run_command("drawing scan -o again {options}") == fitted
+    expect report_in("again") == report_in("out")
   })
 }

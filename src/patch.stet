@@ -5,7 +5,6 @@
 import masks
 import ./pose { Pose }
 import ./sheet { Sheet }
-import ./tile
 
 // A patch is this many cells across. It stands for the core in its middle.
 const side = 32
@@ -54,11 +53,20 @@ simd fn Picture.add_sheet(edit self, sheet: Sheet, to_cells: Pose) {
   })
 }
 
+// The pixels of a tile whose column, or whose row, has each bit set.
+const columns_with_bit: [u64; 3] = [
+  0x5555_5555_5555_5555, 0x3333_3333_3333_3333, 0x0f0f_0f0f_0f0f_0f0f,
+]
+
+const rows_with_bit: [u64; 3] = [
+  0xff00_ff00_ff00_ff00, 0xffff_0000_ffff_0000, 0xffff_ffff_0000_0000,
+]
+
 inline fn center_of_ink(pixels: u64) -> (F64, F64) {
   var across = 0, down = 0
-  for edge in 1..8 {
-    across += (pixels & tile.columns_from(edge)).count_ones()
-    down += (pixels & tile.rows_from(edge)).count_ones()
+  for bit in 0..3 {
+    across += (pixels & columns_with_bit[bit]).count_ones() << bit
+    down += (pixels & rows_with_bit[bit]).count_ones() << bit
   }
 
   count = F64(pixels.count_ones())

@@ -1,5 +1,7 @@
 // Decides how two sheets are laid on one another.
 import ./align
+import ./fit
+import ./mismatches
 import ./pins { Warp }
 import ./rect { Offset }
 import ./redraw { redraw }
@@ -9,9 +11,36 @@ pub type Placement =
   | slid(Offset)          // The old sheet is moved by whole pixels.
   | redrawn(Warp, Sheet)  // This takes the place of the sheet that the warp names.
 
-pub fn choose(before: Sheet, after: Sheet, pinned: Warp?, max_shift: Size) -> Placement {
-  warp = pinned else return :slid(align.find_offset(before, after, max_shift))
-  by_pins(before, after, warp)
+pub fn choose(
+  before: Sheet,
+  after: Sheet,
+  pinned: Warp?,
+  fits: Bool,
+  max_shift: Size,
+) -> Placement {
+  unfitted = if pinned is some(warp) {
+    by_pins(before, after, warp)
+  } else {
+    Placement.slid(align.find_offset(before, after, max_shift))
+  }
+
+  if not fits { return unfitted }
+  warp = fit.find_warp(before, after, pinned, max_shift) else return unfitted
+  fitted = by_pins(before, after, warp)
+  if fitted.mismatches(before, after) < unfitted.mismatches(before, after) {
+    fitted
+  } else {
+    unfitted
+  }
+}
+
+// Counts the pixels that differ, before any tolerance.
+fn Placement.mismatches(self, before: Sheet, after: Sheet) -> Int {
+  match self {
+    :slid(offset) => mismatches.count(before, after, [offset], 1)[0]
+    :redrawn(warp, sheet) =>
+      mismatches.count(sheet, if warp.redraws_old { after } else { before }, [Offset {}], 1)[0]
+  }
 }
 
 fn by_pins(before: Sheet, after: Sheet, warp: Warp) -> Placement {

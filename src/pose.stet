@@ -12,6 +12,14 @@ fn Slope.of_axis(axis: Axis) -> Slope {
 
 pub inline fn Slope.at(self, x: F64, y: F64) -> F64 { @across * x + @down * y + @start }
 
+pub fn Slope.plus(self, other: Slope, times: F64) -> Slope {
+  Slope {
+    across: @across + times * other.across,
+    down: @down + times * other.down,
+    start: @start + times * other.start,
+  }
+}
+
 fn Slope.after(self, first: Pose) -> Slope {
   Slope {
     across: @across * first.x.across + @down * first.y.across,

@@ -15,7 +15,13 @@ import ./rect { Rect }
 const arcs_per_side = 300
 
 // Distances are in pixels.
-pub data Settings { tolerance: Size?, max_shift: Size, arc: Arc? = none, pinned: Warp? = none }
+pub data Settings {
+  tolerance: Size?,
+  max_shift: Size,
+  arc: Arc? = none,
+  pinned: Warp? = none,
+  fits: Bool = false,
+}
 
 // Redrawing shifts ink slightly.
 fn default_tolerance(is_redrawn: Bool) -> Size {
@@ -63,10 +69,11 @@ spec fn is_moved(placed: Sheet, given: Sheet) -> Bool {
 }
 
 pub fn examine(take before: Sheet, take after: Sheet, settings: Settings) -> Revision {
-  claim if settings.pinned is none {
+  claim if result.warp is none {
     is_moved(result.comparison.before, before) and is_moved(result.comparison.after, after)
   }
 
+  claim if not settings.fits { result.warp == settings.pinned }
   claim result.comparison.tolerance
     == (settings.tolerance else if result.warp is none { 2 } else { 3 })
   claim result.totals.added
@@ -74,7 +81,7 @@ pub fn examine(take before: Sheet, take after: Sheet, settings: Settings) -> Rev
   claim result.totals.removed
     == count_changes(result.comparison.before, result.comparison.after, result.comparison.tolerance)
 
-  chosen = placement.choose(before, after, settings.pinned, settings.max_shift)
+  chosen = placement.choose(before, after, settings.pinned, settings.fits, settings.max_shift)
   warp = chosen.warp()
   (old_sheet, new_sheet) = chosen.apply(before, after)
   both_sheets = new_sheet.bounds.union(old_sheet.bounds)

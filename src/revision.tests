@@ -1,10 +1,14 @@
 // These check the rules on the finished picture, against the sheets as they were given.
+import random
 import ./bitmap { Bitmap }
 import ./overlay { Paint }
-import ./pins { some_warp }
+import ./pins { pins_of, some_warp }
 import ./plain_redraw { plain_redraw }
 import ./png_reader { read_png }
-import ./samples { Sketch, dots_of, drawing, slid, speckled, tiled, with_dots }
+import ./samples {
+  Sketch, Skew, dots_of, drawing, ink_of, scanned, slid, speckled, tiled, with_dots,
+}
+import ./report
 import ./rect { Rect }
 
 fn examine_pictures(before: Bitmap, after: Bitmap, settings: Settings) -> Revision {
@@ -122,4 +126,52 @@ test "a shift beyond the limit is reported as a poor match" {
   (before, after) = (drawing(1), slid(drawing(1), 30, 30))
   expect examine_pictures(before, after, Settings { tolerance: 2, max_shift: 10 }).is_poor_match
   expect not examine_pictures(before, after, Settings { tolerance: 2, max_shift: 30 }).is_poor_match
+}
+
+// Returns a small sheet and one that's like it, which may be too small or too blank to fit.
+fn rescanned(sketch: Sketch, seed: u32) -> (Bitmap, Bitmap) {
+  var rng = random.new(seed)
+  skew = Skew { degrees: 4.0 * rng.float() - 2.0, right: 4.0 * rng.float(), lower: rng.float() }
+  (sketch.draw(), scanned(sketch.draw(), skew))
+}
+
+// Returns no pins, pins that move nothing, or any pins at all.
+fn rough_pins(sheet: Rect, seed: u32) -> Warp? {
+  match seed % 3 {
+    0 => none
+    1 => Warp(pins_of("1,1:1,1"), sheet, sheet)
+    else => some_warp(sheet, sheet, seed)
+  }
+}
+
+fn differing_pixels(found: Revision) -> Int {
+  (before, after) =
+    (Set.of(ink_of(found.comparison.before)), Set.of(ink_of(found.comparison.after)))
+  before.difference(after).size + after.difference(before).size
+}
+
+test "fitting leaves fewer differing pixels, or changes nothing" (sketch: Sketch, seed: u32) {
+  set_time_limit(120s)
+  (before, after) = rescanned(sketch, seed)
+  settings = Settings { tolerance: none, max_shift: 5, pinned: rough_pins(before.bounds(), seed) }
+  unfitted = examine_pictures(before, after, settings)
+  fitted = examine_pictures(before, after, Settings { ..settings, fits: true })
+  if differing_pixels(fitted) >= differing_pixels(unfitted) {
+    expect report.plain_text(fitted) == report.plain_text(unfitted)
+  }
+}
+
+test "swapping swaps the counts of the same clouds, with fitting too" (sketch: Sketch, seed: u32) {
+  set_time_limit(120s)
+  (first, second) = rescanned(sketch, seed)
+  pinned = rough_pins(first.bounds(), seed)
+  swapped = pinned.map(warp => {
+    Warp(warp.pins.map(pin => pin.swapped()), second.bounds(), first.bounds())
+  })
+
+  settings = Settings { tolerance: 0, max_shift: 5, fits: true }
+  expect_swapped(
+    examine_pictures(first, second, Settings { ..settings, pinned }),
+    examine_pictures(second, first, Settings { ..settings, pinned: swapped }),
+  )
 }

@@ -130,3 +130,31 @@ pub fn speckled(width: Size, height: Size, seed: u32) -> Bitmap {
 pub fn layout_of(before: Bitmap, after: Bitmap, arc: clouds.Arc) -> clouds.Layout {
   clouds.group(changes.compare(tiled(before), tiled(after), 0), after.width, after.height, arc)
 }
+
+// How a scan differs from its drawing. It's stretched, and turned clockwise about its middle.
+pub data Skew {
+  degrees: F64 = 0.0,
+  across: F64 = 1.0,
+  down: F64 = 1.0,
+  right: F64 = 0.0,
+  lower: F64 = 0.0,
+}
+
+// Returns the place on a drawing that a point of its scan shows.
+pub fn Skew.origin(self, x: F64, y: F64, sheet: Rect) -> (F64, F64) {
+  (middle_x, middle_y) = (F64(sheet.width) / 2.0, F64(sheet.height) / 2.0)
+  (u, v) = (x - middle_x - @right, y - middle_y - @lower)
+  (sin, cos) = (@degrees.to_radians().sin(), @degrees.to_radians().cos())
+  (middle_x + (u * cos + v * sin) / @across, middle_y + (v * cos - u * sin) / @down)
+}
+
+pub fn scanned(picture: Bitmap, skew: Skew) -> Bitmap {
+  Bitmap.from_rows(picture.width, picture.height, (y, edit row) => {
+    for x in 0..picture.width {
+      (u, v) = skew.origin(F64(x) + 0.5, F64(y) + 0.5, picture.bounds())
+      if picture.has(u.floor().to_int_clamped(-1, 9999), v.floor().to_int_clamped(-1, 9999)) {
+        bitmap.set_span(edit row, x, x + 1)
+      }
+    }
+  })
+}
