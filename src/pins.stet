@@ -59,10 +59,20 @@ pub type Warp {
   pub readonly forward: Affine,  // from the redrawn sheet to the kept one
   pub readonly backward: Affine,
 }
+  claim @backward.undoes(@forward), @forward.undoes(@backward)
+  // Every pin is met exactly.
+  claim every pin in @pins {
+    if @redraws_old {
+      @forward.takes(pin.before, pin.after)
+    } else {
+      @forward.takes(pin.after, pin.before)
+    }
+  }
 
 // `before` and `after` are the sheets' bounds.
 pub fn Warp.new(pins: [Pin], before: Rect, after: Rect) -> Warp {
   require not pins.is_empty()
+  claim if succeeds { result.pins == pins }
 
   if pins.size > most_pins { fail Refused.too_many }
   (old_points, new_points) = (pins.map(pin => pin.before), pins.map(pin => pin.after))
@@ -72,8 +82,7 @@ pub fn Warp.new(pins: [Pin], before: Rect, after: Rect) -> Warp {
 
   redraws_old = old_area.abs() < new_area.abs()
     or (old_area == new_area and numbers_of(old_points) <= numbers_of(new_points))
-  (from, to) = (clockwise(on_old), clockwise(on_new))
-  (to_new, to_old) = (Affine.through(from, to), Affine.through(to, from))
+  (to_new, to_old) = affine.between(clockwise(on_old), clockwise(on_new))
   (forward, backward) = if redraws_old { (to_new, to_old) } else { (to_old, to_new) }
   if grows_too_much(if redraws_old { before } else { after }, forward) { fail Refused.too_large }
 

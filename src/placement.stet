@@ -4,12 +4,20 @@ import ./fit
 import ./mismatches
 import ./pins { Warp }
 import ./rect { Offset }
-import ./redraw { redraw }
+import ./redraw { is_redrawn_ink, redraw }
 import ./sheet { Sheet }
 
 pub type Placement =
   | slid(Offset)          // The old sheet is moved by whole pixels.
   | redrawn(Warp, Sheet)  // This takes the place of the sheet that the warp names.
+
+// Whether any sheet that it holds is truly one of these two, redrawn.
+pub spec fn Placement.is_of(self, before: Sheet, after: Sheet) -> Bool {
+  if self is :redrawn(warp, sheet) {
+    given = if warp.redraws_old { before } else { after }
+    every x: Int, y: Int { sheet.has(x, y) == is_redrawn_ink(given, warp, x, y) }
+  }
+}
 
 pub fn choose(
   before: Sheet,
@@ -18,6 +26,8 @@ pub fn choose(
   fits: Bool,
   max_shift: Size,
 ) -> Placement {
+  claim result.is_of(before, after), fits or result.warp() == pinned
+
   unfitted = if pinned is some(warp) {
     by_pins(before, after, warp)
   } else {

@@ -7,6 +7,7 @@ import ./outline
 import ./overlay { Overlay }
 import ./pins { Warp }
 import ./placement
+import ./redraw { is_redrawn_ink }
 import ./shading
 import ./sheet { Sheet }
 import ./rect { Rect }
@@ -68,9 +69,28 @@ spec fn is_moved(placed: Sheet, given: Sheet) -> Bool {
     and every x: Int, y: Int { placed.has(x + right, y + down) == given.has(x, y) }
 }
 
+// Whether a sheet is another one, redrawn onto a sheet that was then moved from `kept` to `placed`.
+spec fn is_redrawn(redrawn: Sheet, given: Sheet, warp: Warp, kept: Rect, placed: Rect) -> Bool {
+  (right, down) = (placed.left - kept.left, placed.top - kept.top)
+  every x: Int, y: Int {
+    redrawn.has(x + right, y + down) == is_redrawn_ink(given, warp, x, y)
+  }
+}
+
 pub fn examine(take before: Sheet, take after: Sheet, settings: Settings) -> Revision {
   claim if result.warp is none {
     is_moved(result.comparison.before, before) and is_moved(result.comparison.after, after)
+  }
+
+  claim if result.warp is some(warp) {
+    (old_sheet, new_sheet) = (result.comparison.before, result.comparison.after)
+    if warp.redraws_old {
+      is_moved(new_sheet, after)
+        and is_redrawn(old_sheet, before, warp, after.bounds, new_sheet.bounds)
+    } else {
+      is_moved(old_sheet, before)
+        and is_redrawn(new_sheet, after, warp, before.bounds, old_sheet.bounds)
+    }
   }
 
   claim if not settings.fits { result.warp == settings.pinned }

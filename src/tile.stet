@@ -88,6 +88,9 @@ pub inline fn with_span(pixels: u64, row: Int, left: Int, right: Int, is_set: Bo
 // Inks one pixel, or leaves it as it was.
 pub inline fn with_dot(pixels: u64, column: Int, row: Int, is_set: Bool) -> u64 {
   require 0 <= column < side, 0 <= row < side
+  claim every x in 0..8, y in 0..8 {
+    is_ink(result, x, y) == (is_ink(pixels, x, y) or (is_set and x == column and y == row))
+  } by bits
 
   pixels | (u64(is_set) << (8 * row + 7 - column))
 }
