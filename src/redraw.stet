@@ -68,7 +68,6 @@ pub fn redraw(sheet: Sheet, warp: Warp) -> Sheet {
     }
   } by {
     affine.centers_land_in_the_box(warp.forward, warp.backward, sheet.bounds, bounds, x, y)
-    prove is_redrawn_ink(sheet, warp, warp.forward.x.pixel(x, y), warp.forward.y.pixel(x, y))
   }
 
   redrawn
@@ -99,9 +98,6 @@ fn add_bands(source: Source, warp: Warp, bounds: Rect, first: Size, end: Size, e
   spec laps = part.laps_per_band
   for index in first..end {
     invariant part.band_count == index - first, part.laps_per_band == laps
-    invariant every i in 0..index - first {
-      is_band(part.listed(i), source.sheet, warp, bounds, first + i, bounds.width)
-    }
 
     part.add_tiles(redraw_band(source, warp, bounds, index))
   }
@@ -260,11 +256,7 @@ fn Source.may_have_ink(self, area: Rect) -> Bool {
     if box.holds(x, y) { not @sheet.has(x, y) }
   } by {
     spec (across, down) = (x - box.left, y - box.top)
-    prove top <= down / 8 < bottom and left <= across / 8 < right
     prove @rows[down / 8].tiles[across / 8 + 1] == 0
-    prove is_spread(@rows[down / 8], @sheet, down / 8)
-    prove tile.is_ink(@rows[down / 8].tiles[across / 8 + 1], across % 8, down % 8)
-      == @sheet.has(x, y)
   }
 
   false

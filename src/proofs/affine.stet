@@ -18,19 +18,18 @@ proof fn a_point_lands_between_corners(axis: Axis, area: Rect, x: Int, y: Int, s
 proof fn a_share_is_between(rate: Int, part: Int, whole: Int, scale: Int) {
   require 0 <= part <= whole * scale, whole >= 0, scale > 0
   claim min(rate * whole, 0) * scale <= rate * part <= max(rate * whole, 0) * scale
-
-  cases rate >= 0
 }
 
 proof fn a_center_lands_in_the_span(axis: Axis, area: Rect, first: Int, end: Int, x: Int, y: Int) {
   require axis.spans(area, first, end), area.holds(x, y), axis.across != 0 or axis.down != 0
   claim first <= axis.pixel(x, y) < end
 
+  // The pixel's four corners land in the span, and not all at one place, so its center falls short
+  // of the far edge.
   a_point_lands_between_corners(axis, area, 10 * x, 10 * y, 1)
   a_point_lands_between_corners(axis, area, 10 * x + 10, 10 * y, 1)
   a_point_lands_between_corners(axis, area, 10 * x, 10 * y + 10, 1)
   a_point_lands_between_corners(axis, area, 10 * x + 10, 10 * y + 10, 1)
-  prove axis.least(area) <= axis.at(10 * x + 5, 10 * y + 5) < axis.most(area)
 }
 
 pub proof fn centers_land_in_the_box(
@@ -43,8 +42,6 @@ pub proof fn centers_land_in_the_box(
 ) {
   require map.undoes(opposite), map.is_around(box, area), area.holds(x, y)
   claim box.holds(map.x.pixel(x, y), map.y.pixel(x, y))
-
-  prove map.x.divisor * opposite.x.divisor > 0 and map.y.divisor * opposite.x.divisor > 0
 
   a_center_lands_in_the_span(map.x, area, box.left, box.left + box.width, x, y)
   a_center_lands_in_the_span(map.y, area, box.top, box.top + box.height, x, y)
@@ -67,7 +64,6 @@ proof fn a_center_comes_from_the_span(
   claim first <= pixel < end
 
   a_point_lands_between_corners(axis, area, x, y, scale)
-  prove axis.least(area) <= axis.divisor * (10 * pixel + 5) <= axis.most(area)
 }
 
 pub proof fn centers_come_from_the_box(
