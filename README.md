@@ -1,6 +1,6 @@
 # revcloud
 
-Finds every real change between two revisions of a one-bit drawing, whether or not the drafter flagged it. It slides the old sheet onto the new one, ignores ink that's close to the other sheet's ink, and draws a numbered revision cloud around each group of what's left.
+Finds every real change between two revisions of a one-bit drawing, whether or not the drafter flagged it. It slides the old sheet onto the new one, or turns and stretches one to fit, ignores ink that's close to the other sheet's ink, and draws a numbered revision cloud around each group of what's left.
 
 ## Running it
 
@@ -22,7 +22,7 @@ It prints:
     4. 240x64 at 1104,1216: 440 px added, 385 px removed
     5. 80x64 at 1536,1312: 274 px added, 0 px removed
 
-The sheets are PBM files at the same resolution, such as `pdftoppm -mono` makes from a PDF. A report has these files:
+The sheets are PBM files, at the same resolution unless you pin them, such as `pdftoppm -mono` makes from a PDF. A report has these files:
 
 - `overlay.png` is the whole sheet. Added ink is blue, removed ink is red, unchanged ink is gray, and clouds are orange. Differences within the tolerance are pale blue or pale red, and aren't in the totals.
 - `cloud-001.png` and so on, up to any number, are the close-ups, at full resolution.
@@ -37,9 +37,11 @@ A run replaces the folder's earlier report, even one that was cut short. If anyt
 
 | Option | Meaning | Default |
 |-|-|-|
-| `-t`, `--tolerance N` | Ignore ink within N pixels of the other sheet's ink | 2 |
+| `-t`, `--tolerance N` | Ignore ink within N pixels of the other sheet's ink | 2, or 3 if a sheet is redrawn |
 | `--max-shift N` | Move the old sheet by at most N pixels along each axis | 256 |
 | `--arc N` | Make arcs N pixels wide, from 16 to 1024. Wider arcs make fewer, larger clouds | 1/300 of the short side, kept in that range |
+| `--pin X,Y:X,Y` | Match a point on the old sheet with one on the new, up to three times | |
+| `--fit` | Find three pins, starting from the sheets as they lie or from rough pins | |
 
 Gray shading is made of dots, which the tolerance takes for matching ink. So a change that's drawn over shading or a fine hatch may get no cloud, unless you use `-t 0`. After the clouds, the list says where that may have happened:
 
@@ -51,6 +53,42 @@ It exits with 0 if it lists nothing, 1 if it lists a cloud or a shaded area, and
 
 On four cores, a pair of A0 scans that are full of details takes about 0.07 s and 36 MB at 600 dpi (558 million pixels), and 0.15 s and 94 MB at 1200 dpi, once the files are in the page cache. A few hundred specks of dust add about 40% to the time, and enough for 25,000 clouds takes 1 s at 600 dpi. Only the tiles of 8 by 8 pixels that have ink are kept, so time and memory mostly follow the ink: two all-black sheets at 600 dpi take 0.3 s and 240 MB, and two that are gray all over take 0.7 s. `python3 slow/load.py tmp/load tmp/revcloud` draws twelve such pairs of scans, which take 2.5 GB, and times them.
 
+## Scans that are turned or stretched
+
+For a scan that's slightly skewed or stretched, add `--fit`. For a half-size or sideways print, give two rough pins as well. Here the new sheet is both:
+
+    ./revcloud old.pbm print.pbm -o report --fit --pin 0,0:707,0 --pin 2000,0:707,1000
+
+When a sheet is redrawn, the list and the page begin like this:
+
+    The new sheet was turned 89.14 degrees counterclockwise, and scaled to 200.01% across and 200.02% down.
+    To repeat this: --pin 52.8,1370.9:25,31 --pin 73.2,7:707,31 --pin 1990.8,1399.9:25,1000 -t 3
+    The old sheet starts at 58,48 on the overlay.
+
+That's the turn of the redrawn sheet's top edge, and the scales of its top and left edges. The second line's options, in place of `--fit` and your pins, give the same report.
+
+### Pins
+
+A point is in pixels from its sheet's top left corner, with one decimal at most, so the first pixel's center is 0.5,0.5. One pin moves a sheet, two also turn it and scale it evenly, and three also stretch and shear it. They're met exactly, with no sliding afterwards.
+
+- The sheet whose area the pins enlarge is redrawn onto the other, which is kept. At equal areas, it's the one whose pin numbers are smaller at the first difference, or else the old one. Distances and counts are then in the kept sheet's pixels.
+- A redrawn pixel is ink if its center maps back into ink, or an ink pixel's center maps into it. A point on a boundary belongs to the pixel rightward or below. The redrawn sheet is the smallest box of whole pixels around its corners, so nothing is cropped.
+- A run exits with 2 and changes nothing for a malformed pin, a fourth, a point off its sheet, points on one sheet that coincide or are three in line, or pins that mirror a sheet or make that box's longer side over five times the sheet's.
+
+### Fitting
+
+**Fitting absorbs a real overall stretch.** If the whole drawing was really made up to about 1% longer, or was turned a little, it gets no clouds. The list's first line is then the only sign, so read it.
+
+If the pins that it finds don't leave fewer differing pixels, before any tolerance, the answer is just as without `--fit`. It's a search, and it can miss:
+
+- It looks as far as 2 degrees, 1% along each axis and `--max-shift` from where it starts, and a little past the first two (about 2.1 degrees and 1.25%). The shift is taken where the sheet moves least, and with rough pins it's in the pixels of the sheet that they'd redraw. Beyond that reach it may settle on wrong pins that match slightly better than none.
+- It needs detail that both sheets have, spread over them. A drawing that fills a tenth of the sheet's width lines up well, but the far corners may be more than a pixel out. A sheet that's mostly redrawn, or has little but a hatch or a grid, may be lined up wrongly. A larger `--max-shift` makes the first look coarser.
+- One set of pins covers the whole sheet, so it can't follow a fold, a curl or a scanner whose speed wavers.
+
+A miss hides no difference beyond the tolerance, but gives many false clouds, and usually the warning that over a tenth of the ink changed. Then give rough pins, or exact ones.
+
+On four cores, fitting a detailed A0 pair takes about 0.7 s and 110 MB at 600 dpi, and 1.7 s and 360 MB at 1200 dpi. A hatch or gray all over takes about 3 s at 600 dpi. On made-up A0 scans that were turned and stretched up to the limits, the corners were mostly within 0.2 px of their true places, and within 0.8 px where one scan's lines were much heavier. Pins alone take 0.5 s, or 5 s to enlarge an A0 sheet five times.
+
 ## How sure it is
 
 **Proved,** for every run that doesn't panic. The claims are beside the code, and the longer reasons are in src/proofs/.
@@ -58,8 +96,10 @@ On four cores, a pair of A0 scans that are full of details takes about 0.07 s an
 | What's proved | Where | Where the proof stops |
 |-|-|-|
 | A raw (P4) sheet is cut into tiles with no ink lost, moved or made up. | `pbm.decode`, `input.read_pixels` | It takes the header as it was read, and supposes that the file doesn't change meanwhile. Reading headers and plain (P1) pixels is only tested. |
-| A pixel of ink is a change just when the other sheet has no ink within the tolerance, however large that is. The totals are the numbers of those pixels. | `Comparison`, `compare`, `examine` | It holds wherever the old sheet was moved to. Choosing that move is only tested. |
-| Swapping two aligned sheets swaps the added and removed totals. | `swapping_swaps_the_counts` | That aligning then makes the opposite move, and that the clouds are the same, are only tested. |
+| The map that redraws a sheet takes each pin's point exactly to its partner, and the map back undoes it. | `Warp` | Reading pins, which are refused, which sheet is redrawn, and that one or two pins don't stretch or shear it, are only tested. |
+| A redrawn pixel is ink just if its center maps back into ink, or an ink pixel's center maps into it. So no ink is lost or cropped. That sheet is the one that's compared, and the other is only moved. | `redraw`, `examine` | It holds for any pins. That the box is the smallest, the list's first lines, and all of how `--fit` finds and chooses pins are only tested. |
+| A pixel of ink is a change just when the other sheet has no ink within the tolerance, however large that is. The totals are the numbers of those pixels. | `Comparison`, `compare`, `examine` | It holds wherever the old sheet was moved to, and for a redrawn sheet's ink as it was redrawn. Choosing that move is only tested. |
+| Swapping two aligned sheets swaps the added and removed totals. | `swapping_swaps_the_counts` | That aligning then makes the opposite move, that swapped pins or `--fit` redraw the same sheet in the same way, and that the clouds are the same, are only tested. |
 | Every change is in one of a cloud's squares, and the eight around that are clouded too. It's inside an outline, and in the areas of a listed box and its close-up. | `Revision`, `report.entries` | One cloud over everything would satisfy this. That clouds are no larger than NOTES.md says, their order, each one's own counts and the list's text are only tested. |
 | Every differing pixel that the tolerance ignored, in or next to a shaded square, is in a listed area's box and its close-up. | `shading.find_areas`, `report.shading_entries` | One area over everything would satisfy this. That the areas are just those described above, their counts, their order, that swapping the sheets gives the same ones, and the list's text are only tested. |
 | No two clouds' squares touch, even at a corner, and nor do their outlines. | `Layout`, `strokes_stay_apart` | |
@@ -71,6 +111,6 @@ On four cores, a pair of A0 scans that are full of details takes about 0.07 s an
 
 **Checked on every run,** with a panic (exit code 101) if it's false: the clouds' own counts add up to the totals, no sheet has ink outside its edges, and every outline and number fits on the overlay.
 
-**Only tested:** all that the last column names, the options and exit codes, and that a crash or a second run can't leave a list beside the wrong pictures. The tests mostly compare with pixel-by-pixel models and plain versions. test/pixels.py also decodes a full A0 overlay in Python, works out the changes again, and checks the color of all its ink. test/shading.py works out its shaded areas again.
+**Only tested:** all that the last column names, the options and exit codes, and that a crash or a second run can't leave a list beside the wrong pictures. The tests mostly compare with pixel-by-pixel models and plain versions. test/pixels.py also decodes a full A0 overlay in Python, works out the changes again, and checks the color of all its ink. test/shading.py works out its shaded areas again. test/fit.py fits A0 scans whose true corners it knows, and works out some redrawn rows again.
 
-On all but small sheets, aligning goes from coarse to fine. It then tries some of the worst matched spots at every offset nearby, so that a hatch or a grid isn't lined up with the wrong lines. It's still not certain to find the best offset. The rules above hold for the offset that it prints. It doesn't turn or scale a sheet.
+On all but small sheets, aligning goes from coarse to fine. It then tries some of the worst matched spots at every offset nearby, so that a hatch or a grid isn't lined up with the wrong lines. It's still not certain to find the best offset. The rules above hold for the offset that it prints. Without `--fit` or `--pin`, it doesn't turn or scale a sheet.
