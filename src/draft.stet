@@ -107,7 +107,7 @@ pub fn Cutter.new(width: Size) -> Cutter {
 
 // `rows` starts with eight rows, each a whole number of bytes. Bits past the width aren't ink.
 pub fn Cutter.cut(edit self, rows: [u8], edit part: Part) {
-  require @width > 0
+  require @width > 0, rows.size >= 8 * @width.ceil_div(8) + slack
   claim @width == old @width, part.follows(old part)
   claim every x in 0..@width, y in 0..8 {
     band.has(part.listed(old part.band_count), x, y) == is_set(rows, @width, x, y)
