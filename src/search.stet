@@ -186,11 +186,9 @@ fn Survey.peaks(self, turn: F64) -> List<Guess> {
   var peaks = List<Guess>()
   for i, guess in tried {
     (column, row) = (i % width, i / width)
-    is_peak = every v in max(row - 1, 0)..min(row + 2, width), u in max(column - 1, 0)..min(
-      column + 2,
-      width,
-    ) {
-      tried[v * width + u].score <= guess.score
+    (left, right) = (max(column - 1, 0), min(column + 2, width))
+    is_peak = every line in max(row - 1, 0)..min(row + 2, width) {
+      tried[line * width..][left..right].all(other => other.score <= guess.score)
     }
 
     if is_peak and guess.score > 0.0 { peaks.push(guess) }
