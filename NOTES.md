@@ -1,8 +1,7 @@
 # Notes
 
 ## Open questions
-1. Pins may not make a sheet's "longer side over five times what it was". I measure the longer side of the redrawn sheet's box, so a turn or a shear counts toward it. Is that what's meant?
-2. `--fit` looks as far as `--max-shift`, but a sheet that's turned moves further in some places than in others. I take the move along each axis where it's least, so the sheet may turn about any of its points. With rough pins, it's in the pixels of the sheet that they'd redraw.
+1. With `--boxes`, a cloud's box may overlap or touch another's, though the clouds themselves didn't. No two clouds may overlap, so I make them one cloud, with the box around both, and so on until none touch. The list can then have fewer and larger boxes than without `--boxes`, and a change to the sheet's frame gives one cloud over everything. Is that what's wanted?
 
 ## Rules that must always hold
 1. No change gets past me: every pixel that differs beyond the tolerance is inside a cloud, even at the sheet's edge or where only one sheet reaches.
@@ -18,6 +17,8 @@
 11. Pins are met exactly, and the options that the list prints give the same report again.
 12. `--fit` never makes the match worse: its pins are only used if they leave fewer differing pixels.
 13. A run reads only the two sheets and the report's folder.
+14. With `--boxes`, every cloud's outline is one closed rectangle of arcs, around the box that the list gives.
+15. The lining up, the added and removed totals and the shaded areas are the same with and without `--boxes`.
 
 ## Other rules
 - Matching ink is any ink on the other sheet, so a hairline that moved by no more than the tolerance is ignored.
@@ -25,9 +26,10 @@
 - Sheets may differ in size. Whatever a sheet doesn't reach is blank paper, so the other's ink there is a change.
 - No change is too small for a cloud. A lone speck of dust gets one, and thick dust merges into one cloud over the sheet.
 - Of the offsets that are tried and match equally well, the shortest move wins. Swapping the sheets gives the opposite move, and the same clouds.
-- A cloud follows the shape of its changes, and stays at least one arc's width from them. Changes less than three arcs apart always share a cloud.
-- A cloud absorbs a pocket that it surrounds, and any cloud in it, if the pocket is at most 400 square arcs. A larger pocket stays open, with a scalloped edge of its own, and the clouds in it keep their numbers.
-- Clouds are numbered by their top edges, and then from left to right.
+- A cloud follows the shape of its changes, unless I give `--boxes`, and stays at least one arc's width from them. Changes less than three arcs apart always share a cloud.
+- A cloud absorbs a pocket that it surrounds, and any cloud in it, if the pocket is at most 400 square arcs. Without `--boxes`, a larger pocket stays open, with a scalloped edge of its own, and the clouds in it keep their numbers.
+- With `--boxes`, clouds whose boxes would overlap or touch, even at a corner, are one cloud. Boxes that are an arc's width apart stay apart, and none is larger than that takes.
+- Clouds are numbered by their top edges, and then from left to right. With `--boxes`, those are the edges of the finished boxes.
 - If two shaded areas have the same top and left edges, the one whose top row starts further left comes first.
 - A shaded area's close-up shows just its box.
 - The list's positions and sizes are in the overlay's pixels, and leave out the bulge of the arcs. The overlay has a margin of three arcs around both sheets.
