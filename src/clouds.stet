@@ -3,6 +3,7 @@
 // The canvas is cut into square cells, each as wide as one arc of an outline. A cloud is a
 // connected set of cells, so it follows the shape of its change, and a new diagonal cable doesn't
 // swallow half the sheet as a box would. Clouds that would touch are one set, and so are merged.
+// On request, clouds are filled out to boxes after all, and those that then touch are merged too.
 part proofs/clouds
 
 import parallel
@@ -66,7 +67,11 @@ pub spec fn Cloud.has(self, column: Int, row: Int) -> Bool {
 }
 
 // The clouds are in the reading order of their first cells, and are numbered from 1.
-pub type Layout { pub readonly grid: Grid, pub readonly clouds: List<Cloud> }
+pub type Layout {
+  pub readonly grid: Grid,
+  pub readonly clouds: List<Cloud>,
+  pub readonly is_boxed: Bool,
+}
   // The clouds have the covered cells, and no others.
   claim every column: Int, row: Int {
     @grid.has(column, row) == any i in 0..@clouds.size { @clouds[i].has(column, row) }
@@ -81,7 +86,13 @@ pub spec fn are_apart(first: Cloud, second: Cloud) -> Bool {
 }
 
 // The canvas has its corner at 0,0.
-pub fn group(comparison: Comparison, width: Size, height: Size, arc: Arc) -> Layout {
+pub fn group(
+  comparison: Comparison,
+  width: Size,
+  height: Size,
+  arc: Arc,
+  is_boxed: Bool = false,
+) -> Layout {
   require every changes in [comparison.added.bounds, comparison.removed.bounds] {
     Rect { left: 0, top: 0, width, height }.covers(changes)
   }
@@ -101,14 +112,19 @@ pub fn group(comparison: Comparison, width: Size, height: Size, arc: Arc) -> Lay
   prove every row in 0..rows { lists_changes(changed[row], comparison, arc, row) }
   grid.cover_changes(changed)
   spec least = grid
-  grid.join_corners()
-  grid.fill_pockets()
+  if is_boxed {
+    grid.fill_notches()
+  } else {
+    grid.join_corners()
+    grid.fill_pockets()
+  }
+
   proof changes_are_surrounded(comparison, changed, least, grid, height)
 
   regions = grid.regions(true)
   clouds = regions.map(region => cloud_of(region, changed))
   proof regions_make_clouds(clouds, regions, grid)
-  Layout { clouds, grid }
+  Layout { clouds, grid, is_boxed }
 }
 
 // Covers some cells, which are listed by their columns for each row, and the eight around each.
@@ -405,6 +421,40 @@ fn Grid.cover_all(edit self, region: [Run]) {
   }
 
   for run in region { @cover(run) }
+}
+
+// Covers the cells around every notch, and around those that this makes, which leaves rectangles
+// that don't touch. One box can swallow hundreds of others in turn, so this follows the notches
+// and doesn't go over the whole grid again for each.
+fn Grid.fill_notches(edit self) {
+  var notches = List<Cell>()
+  for row in 1..@rows {
+    @find_notches(Run { row, start: 1, end: @columns }, edit notches)
+  }
+
+  while notches.pop() is some(notch) {
+    (column, row) = (notch.column, notch.row)
+    if not @is_notch(column, row) { continue }
+    @cover(Run { row: row - 1, start: column - 1, end: column + 1 })
+    @cover(Run { row, start: column - 1, end: column + 1 })
+    for near in row - 1..row + 2 {
+      @find_notches(Run { row: near, start: column - 1, end: column + 2 }, edit notches)
+    }
+  }
+}
+
+fn Grid.find_notches(self, run: Run, edit notches: List<Cell>) {
+  for column in run.start..run.end {
+    if @is_notch(column, run.row) { notches.push(Cell { column, row: run.row }) }
+  }
+}
+
+// Looks at the four cells around a cell's top left corner. There's a notch if two opposite ones are
+// covered, and the other two aren't both.
+fn Grid.is_notch(self, column: Int, row: Int) -> Bool {
+  falls = @is_covered(column - 1, row - 1) and @is_covered(column, row)
+  rises = @is_covered(column - 1, row) and @is_covered(column, row - 1)
+  falls != rises
 }
 
 // The cells `start..end` of a row.

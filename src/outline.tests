@@ -4,8 +4,8 @@ import ./bitmap { Bitmap }
 import ./plain_outline
 import ./samples { dots_of, layout_of, scattered, with_dots }
 
-fn layout_for(added: Bitmap, arc: Arc) -> clouds.Layout {
-  layout_of(Bitmap.blank(added.width, added.height), added, arc)
+fn layout_for(added: Bitmap, arc: Arc, is_boxed: Bool = false) -> clouds.Layout {
+  layout_of(Bitmap.blank(added.width, added.height), added, arc, is_boxed)
 }
 
 fn strokes_of(grid: Grid, width: Size, height: Size) -> Bitmap {
@@ -44,7 +44,7 @@ fn flood(strokes: Bitmap) -> List<Int> {
 
 test "each cloud has one closed outline of its own, with its changes inside" (seed: u32) {
   added = scattered(seed)
-  layout = layout_for(added, 16 + seed % 2)
+  layout = layout_for(added, 16 + seed % 2, is_boxed: each(false, true))
   strokes = strokes_of(layout.grid, added.width, added.height)
   areas = flood(strokes)
 

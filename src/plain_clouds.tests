@@ -12,6 +12,44 @@ pub fn group(columns: Size, rows: Size, changed: [Cell]) -> List<List<Cell>> {
   grid.regions(true).map(region => region.sorted().map(index => grid.cell_at(index)))
 }
 
+// It has the cells at its edges.
+data Bounds { left: Int, top: Int, right: Int, bottom: Int }
+
+// Fills each cloud out to its box, and merges two that touch until none do.
+pub fn boxed(clouds: [List<Cell>]) -> List<List<Cell>> {
+  var boxes = List<Bounds>()
+  for cells in clouds {
+    var box = bounds_of(cells)
+    while boxes.find_where(other => other.touches(box)) is some(i) {
+      box = bounds_of(box.cells() + boxes.remove(i).cells())
+    }
+
+    boxes.push(box)
+  }
+
+  boxes.sorted_by(box => (box.top, box.left)).map(box => box.cells())
+}
+
+fn bounds_of(cells: [Cell]) -> Bounds {
+  (columns, rows) = (cells.map(cell => cell.column).sorted(), cells.map(cell => cell.row).sorted())
+  last = cells.size - 1
+  Bounds { left: columns[0], top: rows[0], right: columns[last], bottom: rows[last] }
+}
+
+fn Bounds.touches(self, other: Bounds) -> Bool {
+  max(@left, other.left) <= min(@right, other.right) + 1
+    and max(@top, other.top) <= min(@bottom, other.bottom) + 1
+}
+
+fn Bounds.cells(self) -> List<Cell> {
+  var cells = List<Cell>()
+  for row in @top..=@bottom {
+    for column in @left..=@right { cells.push(Cell { column, row }) }
+  }
+
+  cells
+}
+
 fn PlainGrid.cell_at(self, index: Int) -> Cell {
   Cell { column: index % @columns, row: index / @columns }
 }

@@ -127,8 +127,14 @@ pub fn speckled(width: Size, height: Size, seed: u32) -> Bitmap {
 }
 
 // Groups the changes between two pictures of the same size, with no tolerance.
-pub fn layout_of(before: Bitmap, after: Bitmap, arc: clouds.Arc) -> clouds.Layout {
-  clouds.group(changes.compare(tiled(before), tiled(after), 0), after.width, after.height, arc)
+pub fn layout_of(
+  before: Bitmap,
+  after: Bitmap,
+  arc: clouds.Arc,
+  is_boxed: Bool = false,
+) -> clouds.Layout {
+  comparison = changes.compare(tiled(before), tiled(after), 0)
+  clouds.group(comparison, after.width, after.height, arc, is_boxed)
 }
 
 // How a scan differs from its drawing. It's stretched, and turned clockwise about its middle.
