@@ -21,6 +21,7 @@ data Options {
   tolerance: Size?,  // ignore ink within N pixels of the other sheet's ink (2, or 3 if redrawn)
   max_shift: Size = 256,  // move the old sheet by at most N pixels along each axis
   arc: clouds.Arc?,  // make a cloud's arcs N pixels wide, and not in proportion to the sheet
+  boxes: Bool,  // draw each cloud as a rectangle, and merge those that then touch
   pins: List<Pin>,  // match a point on the old sheet with one on the new, up to three times
   fit: Bool,  // find three pins, starting from the sheets as they lie or from rough pins
 }
@@ -109,6 +110,7 @@ fn run(options: Options) -> u8 {
     tolerance: options.tolerance,
     max_shift: options.max_shift,
     arc: options.arc,
+    is_boxed: options.boxes,
     fits: options.fit,
     pinned: if options.pins.is_empty() {
       none

@@ -129,7 +129,8 @@ fn list_item(entry: Entry, canvas: Rect) -> Html {
 }
 
 fn summary(found: Revision) -> List<Text> {
-  cloud_count = found.layout.clouds.size.with_noun("cloud", "clouds")
+  noun = if found.layout.is_boxed { "rectangular cloud" } else { "cloud" }
+  cloud_count = found.layout.clouds.size.with_noun(noun, "{noun}s")
   var lines = describe_placement(found)
   lines.push("{cloud_count}: {describe_counts(found.totals)}.")
   if found.is_poor_match {

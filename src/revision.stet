@@ -20,6 +20,7 @@ pub data Settings {
   tolerance: Size?,
   max_shift: Size,
   arc: Arc? = none,
+  is_boxed: Bool = false,
   pinned: Warp? = none,
   fits: Bool = false,
 }
@@ -114,7 +115,7 @@ pub fn examine(take before: Sheet, take after: Sheet, settings: Settings) -> Rev
     settings.tolerance else default_tolerance(warp is not none),
   )
   totals = comparison.totals()
-  layout = clouds.group(comparison, canvas.width, canvas.height, arc)
+  layout = clouds.group(comparison, canvas.width, canvas.height, arc, settings.is_boxed)
   prove every x: Int, y: Int {
     if comparison.has_change(x, y) { is_clouded(layout, x, y) }
   } by {

@@ -3,10 +3,11 @@ import random
 import ./bitmap { Bitmap }
 import ./overlay { Paint }
 import ./pins { pins_of, some_warp }
+import ./plain_clouds
 import ./plain_redraw { plain_redraw }
 import ./png_reader { read_png }
 import ./samples {
-  Sketch, Skew, dots_of, drawing, ink_of, scanned, slid, speckled, tiled, with_dots,
+  Sketch, Skew, dots_of, drawing, ink_of, scanned, scattered, slid, speckled, tiled, with_dots,
 }
 import ./report
 import ./rect { Rect }
@@ -36,7 +37,8 @@ test "all ink shows in its color, and each change is in a cloud" (
   tolerance: Tolerance,
 ) {
   (before, after) = (first.draw(), second.draw())
-  found = examine_pictures(before, after, Settings { tolerance, max_shift: 5 })
+  settings = Settings { tolerance, max_shift: 5, is_boxed: each(false, true) }
+  found = examine_pictures(before, after, settings)
   old_ink = placed_ink(before, found.comparison.before.bounds)
   expect_ink(found, old_ink, placed_ink(after, found.comparison.after.bounds), tolerance)
 }
@@ -101,7 +103,7 @@ test "swapping the sheets and each pin's halves swaps the counts of the same clo
 }
 
 test "swapping the sheets swaps the counts of the same clouds" (first: Sketch, second: Sketch) {
-  settings = Settings { tolerance: 1, max_shift: 9 }
+  settings = Settings { tolerance: 1, max_shift: 9, is_boxed: each(false, true) }
   forward = examine_pictures(first.draw(), second.draw(), settings)
   expect_swapped(forward, examine_pictures(second.draw(), first.draw(), settings))
 }
@@ -109,7 +111,7 @@ test "swapping the sheets swaps the counts of the same clouds" (first: Sketch, s
 test "a change in any corner is ringed by a whole cloud" {
   (side, arc) = (each(1, 32, 33), each(16, 31))
   (x, y) = (each(0, side - 1), each(0, side - 1))
-  settings = Settings { tolerance: 2, max_shift: 9, arc }
+  settings = Settings { tolerance: 2, max_shift: 9, arc, is_boxed: each(false, true) }
   found = examine_pictures(Bitmap.blank(side, side), with_dots(side, side, [(x, y)]), settings)
   picture = picture_of(found)
 
@@ -174,4 +176,34 @@ test "swapping swaps the counts of the same clouds, with fitting too" (sketch: S
     examine_pictures(first, second, Settings { ..settings, pinned }),
     examine_pictures(second, first, Settings { ..settings, pinned: swapped }),
   )
+}
+
+test "boxes leave the lining up, the totals and the shaded areas as they were" (seed: u32) {
+  set_time_limit(120s)
+  before = speckled(100, 70, seed).crop(scattered(seed).bounds())
+  var after = scanned(before, Skew { degrees: F64(seed % 2), right: 3.0 })
+  for (left, top) in dots_of(scattered(seed)) {
+    after.fill(Rect { left, top, width: 9, height: 2 })
+  }
+
+  settings = Settings {
+    tolerance: 3,
+    max_shift: 5,
+    pinned: rough_pins(before.bounds(), seed),
+    fits: seed % 5 == 0,
+  }
+
+  plain = examine_pictures(before, after, settings)
+  boxed = examine_pictures(before, after, Settings { ..settings, is_boxed: true })
+  expect boxed.layout.clouds.map(cloud => copy cloud.cells)
+    == plain_clouds.boxed(plain.layout.clouds.map(cloud => copy cloud.cells))
+  expect apart_from_clouds(boxed) == apart_from_clouds(plain)
+}
+
+// Returns the list's lines without the numbered ones, and without the number of clouds.
+fn apart_from_clouds(found: Revision) -> List<Text> {
+  report.plain_text(found).lines().filter_map(line => {
+    if not line[0].is_digit() { return some(Text(line)) }
+    if line.contains("cloud") { Text(try line.cut(':').1) } else { none }
+  })
 }
