@@ -4,7 +4,7 @@
 // connected set of cells, so it follows the shape of its change, and a new diagonal cable doesn't
 // swallow half the sheet as a box would. Clouds that would touch are one set, and so are merged.
 // On request, clouds are filled out to boxes after all, and those that then touch are merged too.
-part proofs/clouds
+part proofs/clouds, proofs/boxes
 
 import parallel
 import ./band { Band }
@@ -66,6 +66,15 @@ pub spec fn Cloud.has(self, column: Int, row: Int) -> Bool {
   any i in 0..@cells.size { @cells[i].column == column and @cells[i].row == row }
 }
 
+// Whether a cloud has every cell that's between its outermost ones, and so is a solid rectangle.
+pub spec fn Cloud.fills_its_box(self) -> Bool {
+  every left in @cells, right in @cells, top in @cells, bottom in @cells {
+    every column in left.column..right.column + 1, row in top.row..bottom.row + 1 {
+      @has(column, row)
+    }
+  }
+}
+
 // The clouds are in the reading order of their first cells, and are numbered from 1.
 pub type Layout {
   pub readonly grid: Grid,
@@ -78,6 +87,9 @@ pub type Layout {
   }
   // No two clouds share a cell or touch, even at a corner.
   claim every j in 0..@clouds.size, i in 0..j { are_apart(@clouds[i], @clouds[j]) }
+  claim if @is_boxed {
+    every cloud in @clouds { cloud.fills_its_box() }
+  }
 
 pub spec fn are_apart(first: Cloud, second: Cloud) -> Bool {
   every a in first.cells, b in second.cells {
@@ -97,7 +109,7 @@ pub fn group(
     Rect { left: 0, top: 0, width, height }.covers(changes)
   }
 
-  claim result.grid.arc == arc
+  claim result.grid.arc == arc, result.is_boxed == is_boxed
   claim result.grid.columns == width.ceil_div(arc), result.grid.rows == height.ceil_div(arc)
 
   // Every change is in a covered cell, and at least one more is between it and any open cell.
@@ -124,6 +136,14 @@ pub fn group(
   regions = grid.regions(true)
   clouds = regions.map(region => cloud_of(region, changed))
   proof regions_make_clouds(clouds, regions, grid)
+  prove if is_boxed {
+    every i in 0..clouds.size { clouds[i].fills_its_box() }
+  } by {
+    prove every i in 0..clouds.size { clouds[i].fills_its_box() } by {
+      a_stack_fills_its_box(clouds[i], regions, grid, i)
+    }
+  }
+
   Layout { clouds, grid, is_boxed }
 }
 
@@ -290,8 +310,15 @@ pub fn Grid.bounds_of(self, cloud: Cloud) -> Rect {
     if cloud.has(x.floor_div(@arc), y.floor_div(@arc)) { result.holds(x, y) }
   }
 
+  claim if cloud.fills_its_box() {
+    every x: Int, y: Int {
+      if result.holds(x, y) { cloud.has(x.floor_div(@arc), y.floor_div(@arc)) }
+    }
+  }
+
   var bounds = @area_of(cloud.cells[0])
   for done, cell in cloud.cells {
+    invariant is_tight(bounds, cloud, @arc)
     invariant every i in 0..done {
       (left, top) = (cloud.cells[i].column * @arc, cloud.cells[i].row * @arc)
       bounds.holds(left, top) and bounds.holds(left + @arc - 1, top + @arc - 1)
@@ -299,6 +326,8 @@ pub fn Grid.bounds_of(self, cloud: Cloud) -> Rect {
 
     bounds = bounds.union(@area_of(cell))
   }
+
+  proof a_tight_box_is_filled(bounds, cloud, @arc)
 
   bounds
 }
@@ -427,23 +456,46 @@ fn Grid.cover_all(edit self, region: [Run]) {
 // that don't touch. One box can swallow hundreds of others in turn, so this follows the notches
 // and doesn't go over the whole grid again for each.
 fn Grid.fill_notches(edit self) {
+  claim @extends(old self), @has_no_notches(), @has_no_corners(@rows)
+
   var notches = List<Cell>()
   for row in 1..@rows {
+    invariant every c: Int, r: Int {
+      if r < row and @has_notch(c, r) { lists_cell(notches, c, r) }
+    }
+
     @find_notches(Run { row, start: 1, end: @columns }, edit notches)
   }
 
   while notches.pop() is some(notch) {
+    invariant @extends(old self)
+    invariant every c: Int, r: Int {
+      if @has_notch(c, r) { lists_cell(notches, c, r) }
+    }
+
     (column, row) = (notch.column, notch.row)
     if not @is_notch(column, row) { continue }
     @cover(Run { row: row - 1, start: column - 1, end: column + 1 })
     @cover(Run { row, start: column - 1, end: column + 1 })
     for near in row - 1..row + 2 {
+      invariant every c: Int, r: Int {
+        if @has_notch(c, r) {
+          lists_cell(notches, c, r) or (near <= r < row + 2 and column - 1 <= c < column + 2)
+        }
+      }
+
       @find_notches(Run { row: near, start: column - 1, end: column + 2 }, edit notches)
     }
   }
 }
 
 fn Grid.find_notches(self, run: Run, edit notches: List<Cell>) {
+  claim every c: Int, r: Int {
+    if lists_cell(old notches, c, r) or (run.has(c, r) and @has_notch(c, r)) {
+      lists_cell(notches, c, r)
+    }
+  }
+
   for column in run.start..run.end {
     if @is_notch(column, run.row) { notches.push(Cell { column, row: run.row }) }
   }
@@ -452,6 +504,8 @@ fn Grid.find_notches(self, run: Run, edit notches: List<Cell>) {
 // Looks at the four cells around a cell's top left corner. There's a notch if two opposite ones are
 // covered, and the other two aren't both.
 fn Grid.is_notch(self, column: Int, row: Int) -> Bool {
+  claim result == @has_notch(column, row)
+
   falls = @is_covered(column - 1, row - 1) and @is_covered(column, row)
   rises = @is_covered(column - 1, row) and @is_covered(column, row - 1)
   falls != rises
@@ -469,6 +523,7 @@ type Reach = Int where 0 <= it <= 1
 // the runs in each, are in reading order.
 fn Grid.regions(self, is_covered: Bool, reach: Reach = 0) -> List<List<Run>> {
   claim are_regions(result, self, is_covered)
+  claim if is_covered and reach == 0 and @has_no_notches() { are_stacks(result, self) }
 
   runs = @runs(is_covered)
   links = link_runs(runs, reach)
@@ -477,6 +532,7 @@ fn Grid.regions(self, is_covered: Bool, reach: Reach = 0) -> List<List<Run>> {
   for i, run in runs {
     invariant region_of.size == i, are_sorted_into(regions, runs, region_of)
     invariant every k in 0..i { region_of[k] == region_of[root(links, k)] }
+    invariant every k in 0..i { regions[region_of[k]].first() == runs[root(links, k)] }
 
     spec (earlier, earlier_of) = (regions, region_of)
     if links[i] == i { regions.push([]) }
@@ -487,6 +543,11 @@ fn Grid.regions(self, is_covered: Bool, reach: Reach = 0) -> List<List<Run>> {
   }
 
   proof sorted_runs_are_regions(regions, runs, region_of, self, is_covered)
+  prove if is_covered and reach == 0 and @has_no_notches() { are_stacks(regions, self) } by {
+    runs_are_aligned(runs, self)
+    linked_runs_are_stacks(regions, runs, region_of, links, self)
+  }
+
   regions
 }
 
@@ -494,10 +555,12 @@ fn Grid.regions(self, is_covered: Bool, reach: Reach = 0) -> List<List<Run>> {
 fn link_runs(runs: [Run], reach: Reach) -> List<Int> {
   proved require are_in_order(runs)
   claim result.size == runs.size, point_back(result), are_linked(result, runs, runs.size)
+  claim if reach == 0 and are_aligned(runs) { links_stacks(result, runs) }
 
   var links = List.filled_by(runs.size, i => i), above = 0
   for i, run in runs {
     invariant 0 <= above <= i, i == runs.size or every k in 0..above { is_passed(runs[k], runs[i]) }
+    invariant if reach == 0 and are_aligned(runs) { links_stacks(links, runs) }
 
     wider = Run { ..run, start: run.start - reach, end: run.end + reach }
     while is_passed(runs[above], wider) { above += 1 }
@@ -505,9 +568,14 @@ fn link_runs(runs: [Run], reach: Reach) -> List<Int> {
     for other in above..i {
       invariant links.size == runs.size, point_back(links), are_linked(links, runs, i)
       invariant every k in above..other { root(links, k) == root(links, i) }
+      invariant if reach == 0 and are_aligned(runs) { links_stacks(links, runs) }
 
       if runs[other].row == run.row or runs[other].start >= wider.end { break }
+      spec apart = links
       join(edit links, other, i)
+      prove if reach == 0 and are_aligned(runs) { links_stacks(links, runs) } by {
+        joined_stacks_are_one(links, apart, runs, other, i)
+      }
     }
   }
 
@@ -520,7 +588,7 @@ fn is_passed(run: Run, later: Run) -> Bool { (run.row + 1, run.end) <= (later.ro
 // Puts two runs in one region.
 fn join(edit links: [Int], a: Int, b: Int) {
   proved require point_back(links)
-  claim point_back(links), root(links, a) == root(links, b)
+  claim point_back(links), root(links, a) == root(links, b), joins_no_others(links, old links, a, b)
   claim every i in 0..links.size, j in 0..links.size {
     if root(old links, i) == root(old links, j) { root(links, i) == root(links, j) }
   }

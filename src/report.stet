@@ -32,6 +32,14 @@ pub fn entries(found: Revision) -> List<Entry> {
     }
   }
 
+  // A rectangular cloud's cells are just its box on the list.
+  claim if found.layout.is_boxed {
+    every i in 0..result.size, x: Int, y: Int {
+      arc = found.layout.grid.arc
+      result[i].bounds.holds(x, y) == found.layout.clouds[i].has(x.floor_div(arc), y.floor_div(arc))
+    }
+  }
+
   grid = found.layout.grid
   List.filled_by(found.layout.clouds.size, index => {
     cloud = found.layout.clouds[index]

@@ -94,6 +94,7 @@ pub fn examine(take before: Sheet, take after: Sheet, settings: Settings) -> Rev
     }
   }
 
+  claim result.layout.is_boxed == settings.is_boxed
   claim if not settings.fits { result.warp == settings.pinned }
   claim result.comparison.tolerance
     == (settings.tolerance else if result.warp is none { 2 } else { 3 })
