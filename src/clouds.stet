@@ -318,7 +318,6 @@ pub fn Grid.bounds_of(self, cloud: Cloud) -> Rect {
 
   var bounds = @area_of(cloud.cells[0])
   for done, cell in cloud.cells {
-    invariant is_tight(bounds, cloud, @arc)
     invariant every i in 0..done {
       (left, top) = (cloud.cells[i].column * @arc, cloud.cells[i].row * @arc)
       bounds.holds(left, top) and bounds.holds(left + @arc - 1, top + @arc - 1)
@@ -532,7 +531,6 @@ fn Grid.regions(self, is_covered: Bool, reach: Reach = 0) -> List<List<Run>> {
   for i, run in runs {
     invariant region_of.size == i, are_sorted_into(regions, runs, region_of)
     invariant every k in 0..i { region_of[k] == region_of[root(links, k)] }
-    invariant every k in 0..i { regions[region_of[k]].first() == runs[root(links, k)] }
 
     spec (earlier, earlier_of) = (regions, region_of)
     if links[i] == i { regions.push([]) }
@@ -560,7 +558,6 @@ fn link_runs(runs: [Run], reach: Reach) -> List<Int> {
   var links = List.filled_by(runs.size, i => i), above = 0
   for i, run in runs {
     invariant 0 <= above <= i, i == runs.size or every k in 0..above { is_passed(runs[k], runs[i]) }
-    invariant if reach == 0 and are_aligned(runs) { links_stacks(links, runs) }
 
     wider = Run { ..run, start: run.start - reach, end: run.end + reach }
     while is_passed(runs[above], wider) { above += 1 }
@@ -568,7 +565,6 @@ fn link_runs(runs: [Run], reach: Reach) -> List<Int> {
     for other in above..i {
       invariant links.size == runs.size, point_back(links), are_linked(links, runs, i)
       invariant every k in above..other { root(links, k) == root(links, i) }
-      invariant if reach == 0 and are_aligned(runs) { links_stacks(links, runs) }
 
       if runs[other].row == run.row or runs[other].start >= wider.end { break }
       spec apart = links

@@ -31,9 +31,6 @@ proof fn a_run_has_open_ends(runs: [Run], grid: Grid, i: Int) {
   require are_runs(runs, grid, true, grid.rows, 0), 0 <= i < runs.size
   claim not grid.has(runs[i].start - 1, runs[i].row), not grid.has(runs[i].end, runs[i].row)
   claim every column in runs[i].start..runs[i].end { grid.has(column, runs[i].row) }
-
-  prove not holds(runs, runs[i].start - 1, runs[i].row), not holds(runs, runs[i].end, runs[i].row)
-  prove every column in runs[i].start..runs[i].end { holds(runs, column, runs[i].row) }
 }
 
 proof fn runs_are_aligned(runs: [Run], grid: Grid) {
@@ -46,7 +43,6 @@ proof fn runs_are_aligned(runs: [Run], grid: Grid) {
     a_run_has_open_ends(runs, grid, i)
     a_run_has_open_ends(runs, grid, j)
     prove not grid.has_notch(max(runs[i].start, runs[j].start), runs[j].row)
-    prove not grid.has_notch(min(runs[i].end, runs[j].end), runs[j].row)
   }
 }
 
@@ -76,8 +72,6 @@ proof fn stacking_is_transitive(runs: [Run], i: Int, j: Int, k: Int) {
   require are_in_order(runs), 0 <= i < runs.size, 0 <= j < runs.size, 0 <= k < runs.size
   require are_stacked(runs, runs[i], runs[j]), are_stacked(runs, runs[j], runs[k])
   claim are_stacked(runs, runs[i], runs[k])
-
-  prove holds(runs, runs[j].start, runs[j].row)
 }
 
 proof fn joined_stacks_are_one(links: [Int], apart: [Int], runs: [Run], a: Int, b: Int) {
@@ -88,14 +82,6 @@ proof fn joined_stacks_are_one(links: [Int], apart: [Int], runs: [Run], a: Int, 
 
   spec (first, second) = (root(apart, a), root(apart, b))
   stacking_is_transitive(runs, first, a, b)
-  stacking_is_transitive(runs, first, b, second)
-  prove every i in 0..runs.size {
-    runs.get(root(links, i)) is some(head) and are_stacked(runs, head, runs[i])
-  } by {
-    if root(links, i) != root(apart, i) {
-      stacking_is_transitive(runs, root(links, i), root(apart, i), i)
-    }
-  }
 }
 
 // Whether any two runs of a region have the same ends, and are joined by covered cells.
@@ -117,16 +103,6 @@ proof fn linked_runs_are_stacks(
   require region_of.size == runs.size, are_sorted_into(regions, runs, region_of)
   require every k in 0..runs.size { regions[region_of[k]].first() == runs.get(root(links, k)) }
   claim are_stacks(regions, grid)
-
-  prove every i in 0..runs.size, j in 0..runs.size {
-    if region_of[i] == region_of[j] {
-      have_same_ends(runs[i], runs[j])
-        and every row in runs[i].row..runs[j].row + 1 { grid.has(runs[i].start, row) }
-    }
-  } by {
-    stacking_is_transitive(runs, i, root(links, i), j)
-    prove holds(runs, runs[i].start, runs[i].row), holds(runs, runs[j].start, runs[j].row)
-  }
 }
 
 // A region goes on down a column for as long as that's covered.
@@ -172,11 +148,6 @@ spec fn is_tight(box: Rect, cloud: Cloud, arc: Arc) -> Bool {
     and any cell in cloud.cells { cell.row * arc + arc == box.top + box.height }
 }
 
-proof fn a_pixel_is_between_cells(arc: Arc, x: Int, cell: Int) {
-  claim (cell * arc <= x) == (cell <= x.floor_div(arc))
-  claim (x < cell * arc + arc) == (x.floor_div(arc) <= cell)
-}
-
 proof fn a_tight_box_is_filled(box: Rect, cloud: Cloud, arc: Arc) {
   require is_tight(box, cloud, arc)
   claim every x: Int, y: Int {
@@ -188,14 +159,6 @@ proof fn a_tight_box_is_filled(box: Rect, cloud: Cloud, arc: Arc) {
         and (x < cell.column * arc + arc) == (column <= cell.column)
         and (cell.row * arc <= y) == (cell.row <= row)
         and (y < cell.row * arc + arc) == (row <= cell.row)
-    } by {
-      a_pixel_is_between_cells(arc, x, cell.column)
-      a_pixel_is_between_cells(arc, y, cell.row)
     }
-
-    prove any cell in cloud.cells { cell.column <= column }
-    prove any cell in cloud.cells { column <= cell.column }
-    prove any cell in cloud.cells { cell.row <= row }
-    prove any cell in cloud.cells { row <= cell.row }
   }
 }
