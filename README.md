@@ -40,8 +40,11 @@ A run replaces the folder's earlier report, even one that was cut short. If anyt
 | `-t`, `--tolerance N` | Ignore ink within N pixels of the other sheet's ink | 2, or 3 if a sheet is redrawn |
 | `--max-shift N` | Move the old sheet by at most N pixels along each axis | 256 |
 | `--arc N` | Make arcs N pixels wide, from 16 to 1024. Wider arcs make fewer, larger clouds | 1/300 of the short side, kept in that range |
+| `--boxes` | Draw each cloud as a rectangle, and merge those that then touch | |
 | `--pin X,Y:X,Y` | Match a point on the old sheet with one on the new, up to three times | |
 | `--fit` | Find three pins, starting from the sheets as they lie or from rough pins | |
+
+A cloud follows the shape of its changes. With `--boxes`, it's filled out to the box that the list gives, with no steps, notches or pockets, and the totals begin as in "2 rectangular clouds:". **Clouds whose boxes would overlap or touch become one,** with the box around them all. So there may be fewer clouds, and a long brace takes in the changes beside it. A change to the sheet's frame, or thick dust, can give one cloud over everything. The lining up, the totals of pixels and the shaded areas are the same either way.
 
 Gray shading is made of dots, which the tolerance takes for matching ink. So a change that's drawn over shading or a fine hatch may get no cloud, unless you use `-t 0`. After the clouds, the list says where that may have happened:
 
@@ -65,7 +68,9 @@ When a sheet is redrawn, the list and the page begin like this:
     To repeat this: --pin 52.8,1370.9:25,31 --pin 73.2,7:707,31 --pin 1990.8,1399.9:25,1000 -t 3
     The old sheet starts at 58,48 on the overlay.
 
-That's the turn of the redrawn sheet's top edge, and the scales of its top and left edges. The second line's options, in place of `--fit` and your pins, give the same report.
+That's the turn of the redrawn sheet's top edge, and the scales of its top and left edges. The second line's options, in place of `--fit` and your pins, give the same report. They leave out `--arc` and `--boxes`, so give those again.
+
+**An enlarged print needs a larger tolerance,** since its rough edges are enlarged too. One half-size print got 448 clouds at the default, and 29 at `-t 6`, as it did at full size.
 
 ### Pins
 
@@ -103,6 +108,7 @@ On four cores, fitting a detailed A0 pair takes about 0.7 s and 110 MB at 600 dp
 | Every change is in one of a cloud's squares, and the eight around that are clouded too. It's inside an outline, and in the areas of a listed box and its close-up. | `Revision`, `report.entries` | One cloud over everything would satisfy this. That clouds are no larger than NOTES.md says, their order, each one's own counts and the list's text are only tested. |
 | Every differing pixel that the tolerance ignored, in or next to a shaded square, is in a listed area's box and its close-up. | `shading.find_areas`, `report.shading_entries` | One area over everything would satisfy this. That the areas are just those described above, their counts, their order, that swapping the sheets gives the same ones, and the list's text are only tested. |
 | No two clouds' squares touch, even at a corner, and nor do their outlines. | `Layout`, `strokes_stay_apart` | |
+| With `--boxes`, a cloud's squares are just the box in its entry on the list. By the next row, its outline is then one closed rectangle of arcs. | `Layout`, `report.entries` | That boxes are no larger or fewer than they have to be, and that the lining up, the totals and the shaded areas are as without `--boxes`, are only tested. |
 | The outlines that are drawn are just the strokes around the discs of those squares, and have no gap that even a diagonal step could pass. | `outline.draw`, `outlines_are_closed`, `Revision.draw` | Outlines and numbers pass behind ink, so solid ink can hide them altogether. The numbers are proved to erase no outline. What they say and where they go are only tested. |
 | Each pixel of an overlay or a close-up has the right paint when it's handed over to be compressed, and no outline or number alters the paint of ink. | `Overlay.write_strip`, `marks_never_hide_ink` | Packing a tile's row into four bytes, and its key in the table of codes, are proved by themselves. That every row is written once and in its place, compressing, and the palette's colors are only tested. |
 | The folder is locked and checked for other people's files before the earlier report is removed, and its list goes first. The new list appears only after the pictures have, and after the folder is synced. | `output.save`, `output.remove_report` | What the check refuses, that the lock is held to the end, that each picture is whole and synced, and that no earlier one is left, are only tested. |
@@ -111,6 +117,6 @@ On four cores, fitting a detailed A0 pair takes about 0.7 s and 110 MB at 600 dp
 
 **Checked on every run,** with a panic (exit code 101) if it's false: the clouds' own counts add up to the totals, no sheet has ink outside its edges, and every outline and number fits on the overlay.
 
-**Only tested:** all that the last column names, the options and exit codes, and that a crash or a second run can't leave a list beside the wrong pictures. The tests mostly compare with pixel-by-pixel models and plain versions. test/pixels.py also decodes a full A0 overlay in Python, works out the changes again, and checks the color of all its ink. test/shading.py works out its shaded areas again. test/fit.py fits A0 scans whose true corners it knows, and works out some redrawn rows again.
+**Only tested:** all that the last column names, the options and exit codes, and that a crash or a second run can't leave a list beside the wrong pictures. The tests mostly compare with pixel-by-pixel models and plain versions. test/pixels.py also decodes a full A0 overlay in Python, works out the changes again, and checks the color of all its ink. test/shading.py works out its shaded areas again. test/fit.py fits A0 scans whose true corners it knows, and works out some redrawn rows again. test/boxes.py merges an A0 pair's boxes again.
 
 On all but small sheets, aligning goes from coarse to fine. It then tries some of the worst matched spots at every offset nearby, so that a hatch or a grid isn't lined up with the wrong lines. It's still not certain to find the best offset. The rules above hold for the offset that it prints. Without `--fit` or `--pin`, it doesn't turn or scale a sheet.
