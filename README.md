@@ -96,27 +96,33 @@ On four cores, fitting a detailed A0 pair takes about 0.7 s and 110 MB at 600 dp
 
 ## How sure it is
 
-**Proved,** for every run that doesn't panic. The claims are beside the code, and the longer reasons are in src/proofs/.
+**Proved,** for every run that doesn't panic. The claims are beside the code, and the longer reasons are in src/proofs/. Here a *change* is ink that's beyond the tolerance once the sheets are lined up. A cloud is made of square *cells*, each one arc wide.
 
-| What's proved | Where | Where the proof stops |
+Three things that most of these rules rest on are only tested:
+
+- **Lining the sheets up.** The rules hold wherever a sheet was put, even if sliding or `--fit` chose badly.
+- **Passing on what you asked for:** the options, and which sheet is the old one.
+- **Writing the report.** The proofs cover the boxes, totals and colors that are worked out. They don't show that the list and the page give them all, that each saved close-up is of the right place, or that the exit code is right.
+
+| What's proved | Only tested | Where |
 |-|-|-|
-| A raw (P4) sheet is cut into tiles with no ink lost, moved or made up. | `pbm.decode`, `input.read_pixels` | It takes the header as it was read, and supposes that the file doesn't change meanwhile. Reading headers and plain (P1) pixels is only tested. |
-| The map that redraws a sheet takes each pin's point exactly to its partner, and the map back undoes it. | `Warp` | Reading pins, which are refused, which sheet is redrawn, and that one or two pins don't stretch or shear it, are only tested. |
-| A redrawn pixel is ink just if its center maps back into ink, or an ink pixel's center maps into it. So no ink is lost or cropped. That sheet is the one that's compared, and the other is only moved. | `redraw`, `examine` | It holds for any pins. That the box is the smallest, the list's first lines, and all of how `--fit` finds and chooses pins are only tested. |
-| A pixel of ink is a change just when the other sheet has no ink within the tolerance, however large that is. The totals are the numbers of those pixels. | `Comparison`, `compare`, `examine` | It holds wherever the old sheet was moved to, and for a redrawn sheet's ink as it was redrawn. Choosing that move is only tested. |
-| Swapping two aligned sheets swaps the added and removed totals. | `swapping_swaps_the_counts` | That aligning then makes the opposite move, that swapped pins or `--fit` redraw the same sheet in the same way, and that the clouds are the same, are only tested. |
-| Every change is in one of a cloud's squares, and the eight around that are clouded too. It's inside an outline, and in the areas of a listed box and its close-up. | `Revision`, `report.entries` | One cloud over everything would satisfy this. That clouds are no larger than NOTES.md says, their order, each one's own counts and the list's text are only tested. |
-| Every differing pixel that the tolerance ignored, in or next to a shaded square, is in a listed area's box and its close-up. | `shading.find_areas`, `report.shading_entries` | One area over everything would satisfy this. That the areas are just those described above, their counts, their order, that swapping the sheets gives the same ones, and the list's text are only tested. |
-| No two clouds' squares touch, even at a corner, and nor do their outlines. | `Layout`, `strokes_stay_apart` | |
-| With `--boxes`, a cloud's squares are just the box in its entry on the list. By the next row, its outline is then one closed rectangle of arcs. | `Layout`, `report.entries` | That boxes are no larger or fewer than they have to be, and that the lining up, the totals and the shaded areas are as without `--boxes`, are only tested. |
-| The outlines that are drawn are just the strokes around the discs of those squares, and have no gap that even a diagonal step could pass. | `outline.draw`, `outlines_are_closed`, `Revision.draw` | Outlines and numbers pass behind ink, so solid ink can hide them altogether. The numbers are proved to erase no outline. What they say and where they go are only tested. |
-| Each pixel of an overlay or a close-up has the right paint when it's handed over to be compressed, and no outline or number alters the paint of ink. | `Overlay.write_strip`, `marks_never_hide_ink` | Packing a tile's row into four bytes, and its key in the table of codes, are proved by themselves. That every row is written once and in its place, compressing, and the palette's colors are only tested. |
-| The folder is locked and checked for other people's files before the earlier report is removed, and its list goes first. The new list appears only after the pictures have, and after the folder is synced. | `output.save`, `output.remove_report` | What the check refuses, that the lock is held to the end, that each picture is whole and synced, and that no earlier one is left, are only tested. |
-| Saving only makes files by calls that fail if the name is taken. It removes one from the report only when its latest look at the record says that a run put it there. | `output.save`, `record.withdraw` | That the record answers rightly, and that emptying it removes nothing else, are only tested. A file that replaces a report's in the instant between that look and the removal would be lost. |
-| The only paths that a run opens, reads or looks at are the two sheets and the report's folder, as the command line names them. All else goes through the open sheet or folder. | The top of src/main.stet | The gate checks this, and not the running program, whose limits allow any read so that a sheet can be a link. It trusts std's open folders to follow no link and to let no path out. |
+| Reading a raw (P4) sheet's pixels loses, moves and adds no ink, if the file doesn't change meanwhile. | Reading its header, reading plain (P1) sheets, and which files are refused. | `pbm.decode`, `input.read_pixels` |
+| Pins are met exactly. With `--fit`, those are the pins that it ends up with, and not your rough ones. | Which pins are refused, which sheet is redrawn, and that one or two pins don't distort it. | `Warp` |
+| A redrawn sheet has just the ink that the rule under "Pins" gives, so none is lost or cropped. The other sheet is only moved. | That the redrawn sheet is no larger than it has to be. | `redraw`, `examine` |
+| Ink is a change just when the other sheet has none within the tolerance. The totals count just those pixels. | | `Comparison`, `examine` |
+| Swapping two sheets that are already lined up swaps the added and removed totals. | That swapped sheets are lined up in the same way, and get the same clouds. | `swapping_swaps_the_counts` |
+| Every change is inside a cloud, with a cell to spare all round, and inside a cloud's box. | That clouds are as small as NOTES.md says, since one over everything would meet this rule. Their order, and each one's own counts. | `Revision`, `report.entries` |
+| Every ignored difference in or next to a shaded square is inside a shaded area's box. | That areas are as small as described above. Their order and counts, and that swapping gives the same ones. | `shading.find_areas`, `report.shading_entries` |
+| No two clouds touch, even at a corner, and nor do their outlines. Without `--boxes`, their boxes may still overlap. | | `Layout`, `strokes_stay_apart` |
+| Every cloud has a closed outline of arcs. It passes behind ink, so solid ink can hide it altogether. | What the numbers say, and where they go. | `outline.draw`, `outlines_are_closed`, `Revision.draw` |
+| With `--boxes`, each cloud fills just its box, so its outline is one rectangle of arcs. | That boxes are merged and enlarged no more than they have to be. That the lining up, the totals and the shaded areas are as without `--boxes`. | `Layout`, `report.entries` |
+| Each pixel is given the right kind of color, such as "added" or "unchanged". No outline or number hides ink. | Turning those pixels into a PNG file, with its actual colors. | `Overlay.write_strip`, `marks_never_hide_ink` |
+| Saving goes in this order: lock the folder, check for your files, remove the old `index.html`, remove the old pictures, add the new ones, sync the folder, and add the new `index.html`. | That each step does its whole job: the lock is held to the end, your files are refused, no old picture is left, and every new one is there and whole. | `output.save`, `output.remove_report` |
+| Saving never writes over a file. It removes a report's file only if the record has just said that a run made it. A file of yours that took its place in that instant would still be lost. | That the record answers rightly, and that emptying it removes nothing else. | `output.save`, `record.withdraw` |
+| A run opens only the two sheets and the report's folder, and what's in that folder. This trusts Stet's library to follow no link out of the folder. The limits in package.stet don't enforce it, since they allow any read so that a sheet can be a link. | | The top of src/main.stet |
 
 **Checked on every run,** with a panic (exit code 101) if it's false: the clouds' own counts add up to the totals, no sheet has ink outside its edges, and every outline and number fits on the overlay.
 
-**Only tested:** all that the last column names, the options and exit codes, and that a crash or a second run can't leave a list beside the wrong pictures. The tests mostly compare with pixel-by-pixel models and plain versions. test/pixels.py also decodes a full A0 overlay in Python, works out the changes again, and checks the color of all its ink. test/shading.py works out its shaded areas again. test/fit.py fits A0 scans whose true corners it knows, and works out some redrawn rows again. test/boxes.py merges an A0 pair's boxes again.
+**The tests** also check that a crash or a second run can't leave a list beside the wrong pictures. They mostly compare with pixel-by-pixel models and plain versions. test/pixels.py also decodes a full A0 overlay in Python, works out the changes again, and checks the color of all its ink. test/shading.py works out its shaded areas again. test/fit.py fits A0 scans whose true corners it knows, and works out some redrawn rows again. test/boxes.py merges an A0 pair's boxes again.
 
 On all but small sheets, aligning goes from coarse to fine. It then tries some of the worst matched spots at every offset nearby, so that a hatch or a grid isn't lined up with the wrong lines. It's still not certain to find the best offset. The rules above hold for the offset that it prints. Without `--fit` or `--pin`, it doesn't turn or scale a sheet.
