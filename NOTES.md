@@ -1,7 +1,7 @@
 # Notes
 
 ## Open questions
-1. With `--boxes`, a cloud's box may overlap or touch another's, though the clouds themselves didn't. No two clouds may overlap, so I make them one cloud, with the box around both, and so on until none touch. The list can then have fewer and larger boxes than without `--boxes`, and a change to the sheet's frame gives one cloud over everything. Is that what's wanted?
+None.
 
 ## Rules that must always hold
 1. No change gets past me: every pixel that differs beyond the tolerance is inside a cloud, even at the sheet's edge or where only one sheet reaches.
@@ -28,7 +28,7 @@
 - Of the offsets that are tried and match equally well, the shortest move wins. Swapping the sheets gives the opposite move, and the same clouds.
 - A cloud follows the shape of its changes, unless I give `--boxes`, and stays at least one arc's width from them. Changes less than three arcs apart always share a cloud.
 - A cloud absorbs a pocket that it surrounds, and any cloud in it, if the pocket is at most 400 square arcs. Without `--boxes`, a larger pocket stays open, with a scalloped edge of its own, and the clouds in it keep their numbers.
-- With `--boxes`, clouds whose boxes would overlap or touch, even at a corner, are one cloud. Boxes that are an arc's width apart stay apart, and none is larger than that takes.
+- With `--boxes`, clouds whose boxes would overlap or touch, even at a corner, are one cloud, and so on until none touch. Boxes that are an arc's width apart stay apart, and none is larger than that takes.
 - Clouds are numbered by their top edges, and then from left to right. With `--boxes`, those are the edges of the finished boxes.
 - If two shaded areas have the same top and left edges, the one whose top row starts further left comes first.
 - A shaded area's close-up shows just its box.
