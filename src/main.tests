@@ -759,3 +759,73 @@ test "shading is listed after rectangular clouds" with scenarios {
     ])
   })
 }
+
+const span_1600: [Str] = [
+  "####......####.....###......###",
+  "#.##.....##.......##..#....##..",
+  "..##.....#.......##...##..##...",
+  "..##....######...##....#..##...",
+  "..##....###..##..#.....#..#....",
+  "..##....##....#..#.....#..#....",
+  "..##....##....#..##....#..##...",
+  "..##....##....#..##...##..##...",
+  "..##.....##..##...##..#....##..",
+  "######....####.....###......###",
+]
+
+const span_1800: [Str] = [
+  "####......####.....###......###",
+  "#.##.....#...##...##..#....##..",
+  "..##....##....#..##...##..##...",
+  "..##.....#...##..##....#..##...",
+  "..##......####...#.....#..#....",
+  "..##.....#...##..#.....#..#....",
+  "..##....##....#..##....#..##...",
+  "..##....##....#..##...##..##...",
+  "..##....##...##...##..#....##..",
+  "######...#####.....###......###",
+]
+
+// Returns a framed sheet with some lettering, which is 1.8 mm high at 150 dpi.
+fn lettered_sheet(rows: [Str]) -> List<u8> {
+  var blocks: List<(Int, Int, Int, Int)> = [
+    (0, 0, 72, 2),
+    (0, 38, 72, 2),
+    (0, 0, 2, 40),
+    (70, 0, 2, 40),
+  ]
+  for y, row in rows {
+    for x, pixel in row.bytes {
+      if pixel == '#' { blocks.push((18 + x, 14 + y, 1, 1)) }
+    }
+  }
+
+  sheet_with(72, 40, blocks)
+}
+
+fn with_dimensions(scene: fn()) {
+  scenarios.run(main, autostart: false, () => {
+    write_file("1600", lettered_sheet(span_1600))
+    write_file("1800", lettered_sheet(span_1800))
+    scene()
+  })
+}
+
+test "a digit that changed within the tolerance is counted, on the list and the page"
+    with scenarios {
+  with_dimensions(() => {
+    lines = [
+      "0 clouds: 0 px added, 0 px removed.",
+      "Ignored within the tolerance: 10 px added, 10 px removed. A smaller -t may show a change.",
+    ]
+    expect run_command("1600 1800 -o out") == unmoved(0, lines)
+
+    page = read_file("out/index.html") else panic("the page is missing")
+    expect page.contains("<p>{lines[0]}</p><p>{lines[1]}</p>")
+
+    expect run_command("1600 1800 -o out -t 0") == unmoved(1, [
+      "1 cloud: 10 px added, 10 px removed.",
+      "1. 64x64 at 48,32: 10 px added, 10 px removed",
+    ])
+  })
+}
