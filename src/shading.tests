@@ -1,43 +1,9 @@
-import random
 import ./bitmap { Bitmap }
 import ./plain_shading
 import ./rect { Rect }
 import ./report
 import ./revision { Revision, Settings, examine }
-import ./samples { tiled }
-
-// Draws a few patches of dots, lines or solid ink, and some dust.
-fn patchwork(seed: u32) -> Bitmap {
-  var rng = random.new(seed)
-  var picture = Bitmap.blank(100 + rng.below(400), 100 + rng.below(300))
-  for _ in 0..rng.below(9) {
-    (width, height) = (32 + rng.below(69), 32 + rng.below(69))
-    left = (rng.below(picture.width) - 50).clamp(0, picture.width - width)
-    top = (rng.below(picture.height) - 50).clamp(0, picture.height - height)
-    widest = 3 + rng.below(7)
-    add_dots(
-      edit picture,
-      Rect { left, top, width, height },
-      1 + rng.below(widest),
-      1 + rng.below(widest),
-    )
-  }
-
-  for _ in 0..rng.below(200) {
-    (left, top) = (rng.below(picture.width), rng.below(picture.height))
-    picture.fill(Rect { left, top, width: 1, height: 1 })
-  }
-
-  picture
-}
-
-fn add_dots(edit picture: Bitmap, area: Rect, across: Int, down: Int) {
-  for top in area.top..area.bottom() by down {
-    for left in area.left..area.right() by across {
-      picture.fill(Rect { left, top, width: 1, height: 1 })
-    }
-  }
-}
+import ./samples { add_dots, patchwork, tiled }
 
 fn listed_lines(found: Revision) -> List<Text> {
   report.plain_text(found)
