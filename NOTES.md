@@ -5,20 +5,20 @@ None.
 
 ## Rules that must always hold
 1. No change gets past me: every pixel that differs beyond the tolerance is inside a cloud, even at the sheet's edge or where only one sheet reaches.
-2. Scanner noise doesn't waste my time: ink within the tolerance of the other sheet's ink is never counted as a change.
+2. Scanner noise doesn't waste my time: ink within the tolerance of the other sheet's ink never gets a cloud, and isn't in the totals.
 3. No two clouds overlap. Those that would are one cloud, with one number.
 4. A cloud's outline or number never hides ink of either sheet.
 5. If I swap the sheets, and each pin's halves, I get the same clouds, and the added and removed counts swap exactly, with `--fit` too.
 6. The list that I read is whole and belongs to one run: every cloud and listed area has its close-up, and none is left from an earlier run.
 7. A run never replaces or removes a file that no run put there.
-8. Every differing pixel in or next to a shaded square is counted, by a cloud or by a listed area.
-9. If I swap the sheets, and each pin's halves, the same areas are listed, with their counts swapped.
+8. Every differing pixel is counted exactly once: by a cloud, a listed area or the "Ignored" line. One that's in or next to a shaded square is never left to that line.
+9. If I swap the sheets, and each pin's halves, the same areas are listed, with their counts swapped. The "Ignored" line's counts swap too.
 10. Redrawing a sheet loses no ink, not even a lone speck. A redrawn pixel is ink just if its center maps back into ink, or an ink pixel's center maps into it. The rules above then hold for the redrawn sheet and the kept one.
 11. Pins are met exactly, and the options that the list prints give the same report again.
 12. `--fit` never makes the match worse: its pins are only used if they leave fewer differing pixels.
 13. A run reads only the two sheets and the report's folder.
 14. With `--boxes`, every cloud's outline is one closed rectangle of arcs, around the box that the list gives.
-15. The lining up, the added and removed totals and the shaded areas are the same with and without `--boxes`.
+15. The lining up, the added and removed totals, the "Ignored" line and the shaded areas are the same with and without `--boxes`.
 
 ## Other rules
 - Matching ink is any ink on the other sheet, so a hairline that moved by no more than the tolerance is ignored.

@@ -16,13 +16,14 @@ It prints:
     The old sheet was moved 37 px right and 21 px up.
     The new sheet starts at 48,69 on the overlay.
     5 clouds: 3134 px added, 713 px removed.
+    Ignored within the tolerance: 4805 px added, 4728 px removed. A smaller -t may show a change.
     1. 240x320 at 864,272: 1173 px added, 0 px removed
     2. 160x112 at 1808,656: 1247 px added, 134 px removed
     3. 80x64 at 704,1088: 0 px added, 194 px removed
     4. 240x64 at 1104,1216: 440 px added, 385 px removed
     5. 80x64 at 1536,1312: 274 px added, 0 px removed
 
-The sheets are PBM files, at the same resolution unless you pin them, such as `pdftoppm -mono` makes from a PDF. A report has these files:
+The sheets are PBM files, at the same resolution unless you pin them, such as `pdftoppm -mono -r 300` makes from a PDF. **Use at least 300 dpi,** and try `-t 0` on sheets that aren't scans. A report has these files:
 
 - `overlay.png` is the whole sheet. Added ink is blue, removed ink is red, unchanged ink is gray, and clouds are orange. Differences within the tolerance are pale blue or pale red, and aren't in the totals.
 - `cloud-001.png` and so on, up to any number, are the close-ups, at full resolution.
@@ -44,7 +45,9 @@ A run replaces the folder's earlier report, even one that was cut short. If anyt
 | `--pin X,Y:X,Y` | Match a point on the old sheet with one on the new, up to three times | |
 | `--fit` | Find three pins, starting from the sheets as they lie or from rough pins | |
 
-A cloud follows the shape of its changes. With `--boxes`, it's filled out to the box that the list gives, with no steps, notches or pockets, and the totals begin as in "2 rectangular clouds:". **Clouds whose boxes would overlap or touch become one,** with the box around them all. So there may be fewer clouds, and a long brace takes in the changes beside it. A change to the sheet's frame, or thick dust, can give one cloud over everything. The lining up, the totals of pixels and the shaded areas are the same either way.
+**A change can lie wholly within the tolerance,** and then it gets no cloud. That can happen to a digit in small lettering, more so with a pin, which makes the default tolerance larger, or to a line along coarse dots. The "Ignored" line is then the list's only sign. It counts the differing pixels that the tolerance ignored and no shaded area counts, and is left out if there are none. So every differing pixel is counted once: by a cloud, a shaded area or that line. On scans, it also counts all the ragged edges.
+
+A cloud follows the shape of its changes. With `--boxes`, it's filled out to the box that the list gives, with no steps, notches or pockets, and the totals begin as in "2 rectangular clouds:". **Clouds whose boxes would overlap or touch become one,** with the box around them all. So there may be fewer clouds, and a long brace takes in the changes beside it. A change to the sheet's frame, or thick dust, can give one cloud over everything. The lining up, the totals of pixels, the "Ignored" line and the shaded areas are the same either way.
 
 Gray shading is made of dots, which the tolerance takes for matching ink. So a change that's drawn over shading or a fine hatch may get no cloud, unless you use `-t 0`. After the clouds, the list says where that may have happened:
 
@@ -52,7 +55,7 @@ Gray shading is made of dots, which the tolerance takes for matching ink. So a c
 
 The overlay is cut into squares of 32x32 pixels from its top left corner. A square is shaded if, on either sheet, each of its sixteen 8x8 blocks has both ink and paper, and all its pixels are within the tolerance of that sheet's ink. Shaded squares and the eight around each form one area where they touch, even at a corner. An area is listed if it has differing pixels that the tolerance ignored, and its counts are just those. **Shading that fills no whole square isn't noticed.**
 
-It exits with 0 if it lists nothing, 1 if it lists a cloud or a shaded area, and 2 if it can't read or write a file, a file is in the report's way, or an option is wrong.
+It exits with 1 if it lists a cloud or a shaded area, with 0 if it lists neither, whatever it ignored, and with 2 if it can't read or write a file, a file is in the report's way, or an option is wrong.
 
 On four cores, a pair of A0 scans that are full of details takes about 0.07 s and 36 MB at 600 dpi (558 million pixels), and 0.15 s and 94 MB at 1200 dpi, once the files are in the page cache. A few hundred specks of dust add about 40% to the time, and enough for 25,000 clouds takes 1 s at 600 dpi. Only the tiles of 8 by 8 pixels that have ink are kept, so time and memory mostly follow the ink: two all-black sheets at 600 dpi take 0.3 s and 240 MB, and two that are gray all over take 0.7 s. `python3 slow/load.py tmp/load tmp/revcloud` draws twelve such pairs of scans, which take 2.5 GB, and times them.
 

@@ -2,11 +2,14 @@
 // has no ink within the tolerance of it, measured in a straight line.
 part proofs/changes
 
+import parallel
 import ./band { Band, Part }
 import ./cutout { Cutout }
 import ./distance { is_within, nearer_is_within }
 import ./rect { Offset, Rect }
-import ./sheet { Placed, Sheet, a_band_follows_those_above, bands_per_part, ink_counts_the_pixels }
+import ./sheet {
+  Placed, Sheet, a_band_follows_those_above, bands_per_part, ink_counts_the_pixels, part_count,
+}
 import ./surface { Row }
 import ./tile
 import ./windows { Batch, batch_size }
@@ -16,12 +19,16 @@ const window_reach = 4
 
 type Radius = Int where 0 <= it <= window_reach
 
-// Changed pixels, by which sheet has the ink.
+// Pixels that differ, by which sheet has the ink.
 pub data Counts { added: Int = 0, removed: Int = 0 }
 
 pub fn Counts.add(edit self, other: Counts) {
   @added += other.added
   @removed += other.removed
+}
+
+pub fn Counts.less(self, other: Counts) -> Counts {
+  Counts { added: @added - other.added, removed: @removed - other.removed }
 }
 
 pub spec fn has_ink_near(sheet: Sheet, x: Int, y: Int, distance: Int) -> Bool {
@@ -87,11 +94,42 @@ pub spec fn Comparison.has_change(self, x: Int, y: Int) -> Bool {
 
 pub fn Comparison.totals(self) -> Counts { Counts { added: @added.ink, removed: @removed.ink } }
 
+// Counts all the pixels that differ, even within the tolerance.
+pub fn Comparison.differences(self) -> Counts {
+  common = common_ink(@after, @before)
+  Counts { added: @after.ink - common, removed: @before.ink - common }
+}
+
 pub proof fn swapping_swaps_the_counts(a: Sheet, b: Sheet, tolerance: Size) {
   claim if compare(a, b, tolerance) returns forward and compare(b, a, tolerance) returns backward {
     forward.totals().added == backward.totals().removed
       and forward.totals().removed == backward.totals().added
   }
+}
+
+// Counts the pixels that are ink on both sheets.
+fn common_ink(sheet: Sheet, other: Sheet) -> Int {
+  parallel
+    .filled_by(part_count(sheet.bounds.height), number => {
+      first = number * bands_per_part
+      common_in_bands(sheet, first, min(first + bands_per_part, sheet.band_count()), other)
+    })
+    .sum()
+}
+
+fn common_in_bands(sheet: Sheet, first: Size, end: Size, other: Sheet) -> Int {
+  var total = 0
+  windows.each_batch(sheet, first, end, other, Offset {}, (_, batch) => {
+    total += common_in_batch(batch)
+  })
+
+  total
+}
+
+simd fn common_in_batch(batch: Batch) -> Int {
+  var total = 0
+  for k in 0..batch.size { total += (batch.tiles[k] & batch.top_left[k]).count_ones() }
+  total
 }
 
 // Returns the ink of a sheet that's further than the tolerance from all the ink of another.

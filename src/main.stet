@@ -1,5 +1,5 @@
-// The command. As with diff, it exits with 0 if nothing changed, 1 if something did or shading may
-// hide that it did, and 2 if it couldn't finish.
+// The command. As with diff, it exits with 0 if nothing changed beyond the tolerance, 1 if
+// something did or shading may hide that it did, and 2 if it couldn't finish.
 import cli
 import file_details
 import io

@@ -498,6 +498,7 @@ test "two pins turn a sideways print, whichever sheet comes first" with scenario
       To repeat this: --pin 0,0:20,0 --pin 30,0:20,30 -t 3
       The new sheet starts at 48,48 on the overlay.
       1 cloud: 2 px added, 0 px removed.
+      Ignored within the tolerance: 1 px added, 0 px removed. A smaller -t may show a change.
       1. 48x64 at 32,32: 2 px added, 0 px removed
 
       """
@@ -512,6 +513,7 @@ test "two pins turn a sideways print, whichever sheet comes first" with scenario
       To repeat this: --pin 20,0:0,0 --pin 20,30:30,0 -t 3
       The old sheet starts at 48,48 on the overlay.
       1 cloud: 0 px added, 2 px removed.
+      Ignored within the tolerance: 0 px added, 1 px removed. A smaller -t may show a change.
       1. 48x64 at 32,32: 0 px added, 2 px removed
 
       """
@@ -633,10 +635,12 @@ test "a fit finds just the real change, and the options that it prints repeat it
 
     rough = each("", " --pin 100,100:102,103")
     fitted = run_command("drawing scan -o out --max-shift 20 --fit{rough}")
-    [first, second, _, totals, _] = fitted.stdout.lines() else panic("the list is the wrong length")
+    [first, second, _, totals, ignored, _] =
+      fitted.stdout.lines() else panic("the list is the wrong length")
     expect first.starts_with("The old sheet was turned 1.") and first.contains("counterclockwise")
     expect second.count("--pin") == 3 and second.ends_with(" -t 3")
     expect totals == "1 cloud: 6 px added, 0 px removed."
+    expect ignored.starts_with("Ignored within the tolerance:")
 
     options = second.trim_prefix("To repeat this: ")
     expect run_command("drawing scan -o again {options}") == fitted
@@ -696,8 +700,10 @@ test "a difference within the tolerance gets no rectangular cloud" with scenario
     box = frame(18, 10).map(((left, top, width, height)) => (left + 1, top + 1, width, height))
     write_file("box", sheet_with(20, 12, box))
     write_file("rough", sheet_with(20, 12, box + [(9, 2, 1, 1)]))
-    expect run_command("box rough -o out --boxes")
-      == unmoved(0, ["0 rectangular clouds: 0 px added, 0 px removed."])
+    expect run_command("box rough -o out --boxes") == unmoved(0, [
+      "0 rectangular clouds: 0 px added, 0 px removed.",
+      "Ignored within the tolerance: 1 px added, 0 px removed. A smaller -t may show a change.",
+    ])
   })
 }
 
@@ -826,6 +832,18 @@ test "a digit that changed within the tolerance is counted, on the list and the 
     expect run_command("1600 1800 -o out -t 0") == unmoved(1, [
       "1 cloud: 10 px added, 10 px removed.",
       "1. 64x64 at 48,32: 10 px added, 10 px removed",
+    ])
+  })
+}
+
+test "the warning follows what was ignored" with scenarios {
+  with_small_sheets(() => {
+    write_file("rough.pbm", "P1 9 1 011000001")
+    expect run_command("old.pbm rough.pbm -o out --max-shift 0") == unmoved(1, [
+      "1 cloud: 1 px added, 0 px removed.",
+      "Ignored within the tolerance: 1 px added, 1 px removed. A smaller -t may show a change.",
+      "Over a tenth of the ink changed. Try --fit, --pin or a larger --max-shift.",
+      "1. 48x48 at 32,32: 1 px added, 0 px removed",
     ])
   })
 }

@@ -141,6 +141,11 @@ fn summary(found: Revision) -> List<Text> {
   cloud_count = found.layout.clouds.size.with_noun(noun, "{noun}s")
   var lines = describe_placement(found)
   lines.push("{cloud_count}: {describe_counts(found.totals)}.")
+  if found.ignored != Counts {} {
+    counts = describe_counts(found.ignored)
+    lines.push("Ignored within the tolerance: {counts}. A smaller -t may show a change.")
+  }
+
   if found.is_poor_match {
     lines.push("Over a tenth of the ink changed. Try --fit, --pin or a larger --max-shift.")
   }

@@ -38,6 +38,7 @@ pub type Revision {
   pub readonly totals: Counts,
   pub readonly layout: Layout,
   pub readonly shaded_areas: List<shading.Area>,
+  pub readonly ignored: Counts,  // These pixels differ, but no cloud or shaded area counts them.
   pub readonly is_poor_match: Bool,  // So much changed that the sheets may not be aligned.
 }
   // Every change is in a cloud's cells, and inside an outline.
@@ -131,6 +132,9 @@ pub fn examine(take before: Sheet, take after: Sheet, settings: Settings) -> Rev
   if in_clouds != totals { panic("the clouds' counts don't add up") }
 
   shaded_areas = shading.find_areas(comparison, canvas.width, canvas.height)
+  var ignored = comparison.differences().less(totals)
+  for area in shaded_areas { ignored = ignored.less(area.counts) }
+
   is_poor_match =
     10 * (totals.added + totals.removed) > comparison.before.ink + comparison.after.ink
   Revision {
@@ -140,6 +144,7 @@ pub fn examine(take before: Sheet, take after: Sheet, settings: Settings) -> Rev
     totals,
     layout,
     shaded_areas,
+    ignored,
     is_poor_match,
   }
 }

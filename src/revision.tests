@@ -82,8 +82,10 @@ test "with pins too, all ink shows in its color, and each change is in a cloud" 
   }
 }
 
-// Expects the same clouds and shaded areas, with their counts swapped.
+// Expects the same clouds and shaded areas, with all counts swapped.
 fn expect_swapped(forward: Revision, backward: Revision) {
+  expect (forward.ignored.added, forward.ignored.removed)
+    == (backward.ignored.removed, backward.ignored.added)
   expect forward.layout.clouds.map(c => (copy c.cells, c.counts.added, c.counts.removed))
     == backward.layout.clouds.map(c => (copy c.cells, c.counts.removed, c.counts.added))
   expect forward.shaded_areas.map(area => (area.bounds, area.counts.added, area.counts.removed))
@@ -178,7 +180,9 @@ test "swapping swaps the counts of the same clouds, with fitting too" (sketch: S
   )
 }
 
-test "boxes leave the lining up, the totals and the shaded areas as they were" (seed: u32) {
+test "boxes leave the lining up, the totals, the ignored counts and the shaded areas as they were" (
+  seed: u32,
+) {
   set_time_limit(120s)
   before = speckled(100, 70, seed).crop(scattered(seed).bounds())
   var after = scanned(before, Skew { degrees: F64(seed % 2), right: 3.0 })

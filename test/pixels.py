@@ -76,7 +76,7 @@ def far_ink(sheet, other, y, tolerance):
 
 
 def check_overlay(old_path, new_path, overlay_path, listing, tolerance):
-    """All ink has its own color, and each change is in a box that's on the list."""
+    """All ink has its own color, each change is in a listed box, and each difference is counted."""
     width, _, palette, rows = read_png(overlay_path)
     old, new = placed_pair(old_path, new_path, listing, width)
     boxes = [list(map(int, box)) for box in re.findall(r"(\d+)x(\d+) at (\d+),(\d+):", listing)]
@@ -93,7 +93,7 @@ def check_overlay(old_path, new_path, overlay_path, listing, tolerance):
         table_for(REMOVED, ADDED),
     ]
 
-    added_count = removed_count = 0
+    added_count = removed_count = new_only = old_only = 0
     for y, row in enumerate(rows):
         added, removed = far_ink(new, old, y, tolerance), far_ink(old, new, y, tolerance)
         digits = row.hex().encode()[:width]
@@ -107,5 +107,11 @@ def check_overlay(old_path, new_path, overlay_path, listing, tolerance):
         assert not unlisted, f"row {y} has a change that's in no box"
         added_count += bin(added).count("1")
         removed_count += bin(removed).count("1")
+        new_only += bin(new.get(y, 0) & ~old.get(y, 0)).count("1")
+        old_only += bin(old.get(y, 0) & ~new.get(y, 0)).count("1")
 
     assert f": {added_count} px added, {removed_count} px removed.\n" in listing, listing
+
+    # The first counts are the totals, which only repeat those of the clouds.
+    counts = re.findall(r"(\d+) px added, (\d+) px removed", listing)[1:]
+    assert [sum(map(int, column)) for column in zip(*counts)] == [new_only, old_only], listing
