@@ -65,6 +65,15 @@ pub fn Bitmap.fill(edit self, area: Rect) {
   }
 }
 
+pub fn Bitmap.clear(edit self, area: Rect) {
+  require area.left >= 0, area.right() <= @width
+
+  stride = @stride
+  for y in area.top..area.bottom() {
+    clear_span(edit @words[y * stride..(y + 1) * stride], area.left, area.right())
+  }
+}
+
 // Counts the pixels that are set.
 pub fn Bitmap.count(self) -> Int { parallel.filled_by(@height, y => count_bits(@row(y))).sum() }
 

@@ -459,13 +459,17 @@ test "a new report removes the last one's close-ups of shading" with scenarios {
 }
 
 // Each block is its left, top, width and height.
-fn sheet_with(width: Size, height: Size, blocks: [(Int, Int, Int, Int)]) -> List<u8> {
+fn picture_with(width: Size, height: Size, blocks: [(Int, Int, Int, Int)]) -> Bitmap {
   var picture = Bitmap.blank(width, height)
   for block in blocks {
     picture.fill(Rect { left: block.0, top: block.1, width: block.2, height: block.3 })
   }
 
-  to_pbm(picture)
+  picture
+}
+
+fn sheet_with(width: Size, height: Size, blocks: [(Int, Int, Int, Int)]) -> List<u8> {
+  to_pbm(picture_with(width, height, blocks))
 }
 
 // The sheets show the letter F. The sideways one has three specks too, and the large one a blot.
@@ -844,6 +848,69 @@ test "the warning follows what was ignored" with scenarios {
       "Ignored within the tolerance: 1 px added, 1 px removed. A smaller -t may show a change.",
       "Over a tenth of the ink changed. Try --fit, --pin or a larger --max-shift.",
       "1. 48x48 at 32,32: 1 px added, 0 px removed",
+    ])
+  })
+}
+
+// Returns a sheet with some black blocks, out of which one white mark is cut.
+fn cut_sheet(width: Size, height: Size, blocks: [(Int, Int, Int, Int)], mark: Rect) -> List<u8> {
+  var picture = picture_with(width, height, blocks)
+  picture.clear(mark)
+  to_pbm(picture)
+}
+
+test "a white line on black is listed as shading" with scenarios {
+  with_small_sheets(() => {
+    line = Rect { left: 500, top: 700, width: 1000, height: 4 }
+    write_file("black", sheet_with(2000, 1414, [(400, 400, 1200, 600)]))
+    write_file("lined", cut_sheet(2000, 1414, [(400, 400, 1200, 600)], line))
+    expect run_command("black lined -o out") == unmoved(1, [
+      "0 clouds: 0 px added, 0 px removed.",
+      "Shading 1088x96 at 512,704 may hide a change: 0 px added, 4000 px removed",
+    ])
+  })
+}
+
+test "what an area counts is left out of the ignored line, either way round" with scenarios {
+  with_small_sheets(() => {
+    blocks: List<(Int, Int, Int, Int)> = [(8, 8, 48, 48), (110, 10, 2, 40)]
+    line = Rect { left: 20, top: 30, width: 24, height: 2 }
+    write_file("black", sheet_with(128, 64, blocks))
+    write_file("lined", cut_sheet(128, 64, blocks + [(112, 20, 1, 3)], line))
+    expect run_command("black lined -o out --max-shift 0") == unmoved(1, [
+      "0 clouds: 0 px added, 0 px removed.",
+      "Ignored within the tolerance: 3 px added, 0 px removed. A smaller -t may show a change.",
+      "Shading 96x96 at 32,32 may hide a change: 0 px added, 48 px removed",
+    ])
+    expect run_command("lined black -o out --max-shift 0 --boxes") == unmoved(1, [
+      "0 rectangular clouds: 0 px added, 0 px removed.",
+      "Ignored within the tolerance: 0 px added, 3 px removed. A smaller -t may show a change.",
+      "Shading 96x96 at 32,32 may hide a change: 48 px added, 0 px removed",
+    ])
+  })
+}
+
+test "a white line on black that's a pixel too small is only counted" with scenarios {
+  with_small_sheets(() => {
+    block = each((9, 8, 47, 48), (8, 8, 47, 48), (8, 9, 48, 47), (8, 8, 48, 47))
+    line = Rect { left: 20, top: 30, width: 24, height: 2 }
+    write_file("black", sheet_with(64, 64, [block]))
+    write_file("lined", cut_sheet(64, 64, [block], line))
+    expect run_command("black lined -o out --max-shift 0") == unmoved(0, [
+      "0 clouds: 0 px added, 0 px removed.",
+      "Ignored within the tolerance: 0 px added, 48 px removed. A smaller -t may show a change.",
+    ])
+  })
+}
+
+test "the ragged edge of a black patch is only counted" with scenarios {
+  with_small_sheets(() => {
+    notch = Rect { left: 79, top: 20, width: 1, height: 9 }
+    write_file("black", sheet_with(100, 100, [(4, 4, 76, 90)]))
+    write_file("ragged", cut_sheet(100, 100, [(4, 4, 76, 90), (30, 94, 5, 1)], notch))
+    expect run_command("black ragged -o out --max-shift 0") == unmoved(0, [
+      "0 clouds: 0 px added, 0 px removed.",
+      "Ignored within the tolerance: 5 px added, 9 px removed. A smaller -t may show a change.",
     ])
   })
 }
