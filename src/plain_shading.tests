@@ -8,7 +8,9 @@ pub fn areas(before: Bitmap, after: Bitmap, tolerance: Int) -> List<(Rect, Count
   var unvisited = Set<(Int, Int)>()
   for y in 0..after.height by 32 {
     for x in 0..after.width by 32 {
-      if is_shaded(before, x, y, tolerance) or is_shaded(after, x, y, tolerance) {
+      if is_shaded(before, x, y, tolerance)
+          or is_shaded(after, x, y, tolerance)
+          or has_mark_on_black(before, after, x, y, tolerance) {
         unvisited.extend(nine_squares(x, y))
       }
     }
@@ -44,6 +46,17 @@ fn is_shaded(sheet: Bitmap, left: Int, top: Int, tolerance: Int) -> Bool {
   }
 
   count_pixels(left, top, 32, (x, y) => is_near(sheet, x, y, tolerance)) == 32 * 32
+}
+
+fn has_mark_on_black(before: Bitmap, after: Bitmap, left: Int, top: Int, tolerance: Int) -> Bool {
+  (is_solid(before, left, top) or is_solid(after, left, top))
+    and count_ignored(after, before, left, top, tolerance)
+        + count_ignored(before, after, left, top, tolerance)
+      > 0
+}
+
+fn is_solid(sheet: Bitmap, left: Int, top: Int) -> Bool {
+  every x in left - 8..left + 40, y in top - 8..top + 40 { sheet.has(x, y) }
 }
 
 fn count_ignored(sheet: Bitmap, other: Bitmap, left: Int, top: Int, tolerance: Int) -> Int {

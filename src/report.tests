@@ -2,7 +2,7 @@
 import ./bitmap { Bitmap }
 import ./pins { some_warp }
 import ./revision { Settings, examine }
-import ./samples { Sketch, dots_of, ink_of, patchwork, tiled }
+import ./samples { Sketch, dots_of, ink_of, negatives, patchwork, tiled }
 
 // Reads the "3 px added, 4 px removed" that follows a line's colon.
 fn counts_on(line: Str) -> Counts? {
@@ -28,8 +28,10 @@ fn differing_pixels(found: Revision) -> Counts {
   Counts { added: after.difference(before).size, removed: before.difference(after).size }
 }
 
-// Returns a sheet, and either one that's nothing like it or a copy with some marks.
+// Returns two sheets that differ by white marks, by black ones, or altogether.
 fn revised(seed: u32, marks: Sketch) -> (Bitmap, Bitmap) {
+  if marks.seed % 3 == 1 { return negatives(seed) }
+
   before = patchwork(seed)
   if marks.seed % 3 == 0 { return (before, patchwork(marks.seed)) }
 

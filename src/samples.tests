@@ -197,3 +197,30 @@ pub fn add_dots(edit picture: Bitmap, area: Rect, across: Int, down: Int) {
     }
   }
 }
+
+// Returns two sheets with the same black patches, and each with its own white specks and lines.
+pub fn negatives(seed: u32) -> (Bitmap, Bitmap) {
+  var rng = random.new(seed)
+  var black = Bitmap.blank(100 + rng.below(200), 100 + rng.below(150))
+  for _ in 0..1 + rng.below(4) {
+    black.fill(some_area(black, 40 + rng.below(200), 40 + rng.below(200), edit rng))
+  }
+
+  (with_white_marks(black, edit rng), with_white_marks(black, edit rng))
+}
+
+fn with_white_marks(take picture: Bitmap, edit rng: random.Rng) -> Bitmap {
+  for _ in 0..rng.below(8) {
+    (width, height) = (1 + rng.below(1 << rng.below(8)), 1 + rng.below(1 << rng.below(5)))
+    picture.clear(some_area(picture, width, height, edit rng))
+  }
+
+  picture
+}
+
+// The area is no larger than the picture.
+fn some_area(picture: Bitmap, most_wide: Size, most_high: Size, edit rng: random.Rng) -> Rect {
+  (width, height) = (min(most_wide, picture.width), min(most_high, picture.height))
+  (left, top) = (rng.below(picture.width - width + 1), rng.below(picture.height - height + 1))
+  Rect { left, top, width, height }
+}

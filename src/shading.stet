@@ -39,10 +39,27 @@ spec fn shades(sheet: Sheet, column: Int, row: Int, tolerance: Int) -> Bool {
   }
 }
 
+// Whether a sheet is ink all over a square, and for 8 pixels on every side.
+spec fn is_solid(sheet: Sheet, column: Int, row: Int) -> Bool {
+  opaque
+  every x in 32 * column - 8..32 * column + 40, y in 32 * row - 8..32 * row + 40 { sheet.has(x, y) }
+}
+
+spec fn has_ignored(sheets: Comparison, column: Int, row: Int) -> Bool {
+  opaque
+  any x in 32 * column..32 * column + 32, y in 32 * row..32 * row + 32 { is_ignored(sheets, x, y) }
+}
+
+spec fn has_mark_on_black(sheets: Comparison, column: Int, row: Int) -> Bool {
+  has_ignored(sheets, column, row)
+    and (is_solid(sheets.before, column, row) or is_solid(sheets.after, column, row))
+}
+
 // This is the rule for which squares are shaded.
 spec fn is_shaded(sheets: Comparison, column: Int, row: Int) -> Bool {
   shades(sheets.before, column, row, sheets.tolerance)
     or shades(sheets.after, column, row, sheets.tolerance)
+    or has_mark_on_black(sheets, column, row)
 }
 
 spec fn is_ignored(sheets: Comparison, x: Int, y: Int) -> Bool {

@@ -3,7 +3,7 @@ import ./plain_shading
 import ./rect { Rect }
 import ./report
 import ./revision { Revision, Settings, examine }
-import ./samples { add_dots, patchwork, tiled }
+import ./samples { add_dots, negatives, patchwork, tiled }
 
 fn listed_lines(found: Revision) -> List<Text> {
   report.plain_text(found)
@@ -38,6 +38,23 @@ test "the list has the areas of a plain model" (
   expect listed_lines(found) == plain_lines(found)
 }
 
+test "white marks on black get the areas of a plain model, either way round" (
+  seed: u32,
+  tolerance: Tolerance,
+  arc: SmallArc,
+) {
+  (first, second) = negatives(seed)
+  settings = Settings { tolerance, max_shift: 0, arc }
+  forward = examine(tiled(first), tiled(second), settings)
+  expect listed_lines(forward) == plain_lines(forward)
+  expect_swapped(forward, examine(tiled(second), tiled(first), settings))
+}
+
+fn expect_swapped(forward: Revision, backward: Revision) {
+  expect forward.shaded_areas.map(area => (area.bounds, area.counts.added, area.counts.removed))
+    == backward.shaded_areas.map(area => (area.bounds, area.counts.removed, area.counts.added))
+}
+
 test "swapping the sheets swaps the counts of the same areas" (
   first: u32,
   second: u32,
@@ -45,10 +62,7 @@ test "swapping the sheets swaps the counts of the same areas" (
 ) {
   (before, after) = (tiled(patchwork(first)), tiled(patchwork(second)))
   settings = Settings { tolerance, max_shift: 9 }
-  forward = examine(before, after, settings).shaded_areas
-  backward = examine(after, before, settings).shaded_areas
-  expect forward.map(area => (area.bounds, area.counts.added, area.counts.removed))
-    == backward.map(area => (area.bounds, area.counts.removed, area.counts.added))
+  expect_swapped(examine(before, after, settings), examine(after, before, settings))
 }
 
 test "a dot in each block is shading once the tolerance reaches the far corner" {

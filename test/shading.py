@@ -33,6 +33,13 @@ def shaded_columns(sheet, row, columns, tolerance):
     return found
 
 
+def solid_columns(sheet, row, columns):
+    """Lists the squares that are all ink, and have 8 px more of it on every side."""
+    ink = functools.reduce(operator.and_, (sheet.get(32 * row + y, 0) for y in range(-8, 40)))
+    blocks = bytes(1) + ink.to_bytes(4 * columns, "big") + bytes(1)
+    return [column for column in range(columns) if min(blocks[4 * column : 4 * column + 6]) == 255]
+
+
 def nine_squares(row, column):
     return {(row + down, column + right) for down in (-1, 0, 1) for right in (-1, 0, 1)}
 
@@ -58,6 +65,9 @@ def check_list(old_path, new_path, overlay_path, listing, tolerance):
         for sheet in (old, new):
             for column in shaded_columns(sheet, row, columns, tolerance):
                 unvisited |= nine_squares(row, column)
+            for column in solid_columns(sheet, row, columns):
+                if count(True, [(row, column)]) or count(False, [(row, column)]):
+                    unvisited |= nine_squares(row, column)
 
     while unvisited:
         area = [min(unvisited)]
