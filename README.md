@@ -49,11 +49,11 @@ A run replaces the folder's earlier report, even one that was cut short. If anyt
 
 A cloud follows the shape of its changes. With `--boxes`, it's filled out to the box that the list gives, with no steps, notches or pockets, and the totals begin as in "2 rectangular clouds:". **Clouds whose boxes would overlap or touch become one,** with the box around them all. So there may be fewer clouds, and a long brace takes in the changes beside it. A change to the sheet's frame, or thick dust, can give one cloud over everything. The lining up, the totals of pixels, the "Ignored" line and the shaded areas are the same either way.
 
-Gray shading is made of dots, which the tolerance takes for matching ink. So a change that's drawn over shading or a fine hatch may get no cloud, unless you use `-t 0`. After the clouds, the list says where that may have happened:
+Gray shading is made of dots, which the tolerance takes for matching ink. So a change that's drawn over shading or a fine hatch may get no cloud, unless you use `-t 0`, and nor may a thin white mark on black. After the clouds, the list says where that may have happened:
 
     Shading 96x96 at 32,32 may hide a change: 210 px added, 0 px removed
 
-The overlay is cut into squares of 32x32 pixels from its top left corner. A square is shaded if, on either sheet, each of its sixteen 8x8 blocks has both ink and paper, and all its pixels are within the tolerance of that sheet's ink. Shaded squares and the eight around each form one area where they touch, even at a corner. An area is listed if it has differing pixels that the tolerance ignored, and its counts are just those. **Shading that fills no whole square isn't noticed.**
+The overlay is cut into squares of 32x32 pixels from its top left corner. A square is shaded if, on either sheet, each of its sixteen 8x8 blocks has both ink and paper, and all its pixels are within the tolerance of that sheet's ink. It's also shaded if it has a differing pixel that the tolerance ignored, and either sheet is solid ink all over it and for 8 px on every side, 48x48 in all. Shaded squares and the eight around each form one area where they touch, even at a corner. An area is listed if it has differing pixels that the tolerance ignored, and its counts are just those. **Shading that fills no whole square isn't noticed, and white marks on smaller patches of black may not be listed.** Only the "Ignored" line then counts them. Invert a negative first.
 
 It exits with 1 if it lists a cloud or a shaded area, with 0 if it lists neither, whatever it ignored, and with 2 if it can't read or write a file, a file is in the report's way, or an option is wrong.
 

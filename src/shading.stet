@@ -1,8 +1,9 @@
 // Finds the areas where shading may hide a change.
 //
 // Every pixel of gray shading is within the tolerance of one of its dots, so nothing that's drawn
-// over it gets a cloud. The canvas is cut into squares of four by four blocks, each of them a tile.
-// An area is a connected set of shaded squares and their neighbors.
+// over it gets a cloud. Nor does a thin white mark on black. The canvas is cut into squares of four
+// by four blocks, each of them a tile. An area is a connected set of shaded squares and their
+// neighbors.
 part proofs/shading
 
 import parallel
@@ -94,10 +95,11 @@ pub fn find_areas(comparison: Comparison, width: Size, height: Size) -> List<Are
   shaded = parallel.filled_by(rows, row => {
     shaded_columns(comparison.before, columns, row, comparison.tolerance)
       + shaded_columns(comparison.after, columns, row, comparison.tolerance)
+      + marked_black_columns(comparison, columns, row)
   })
 
   grid = Grid.around(shaded, columns, side)
-  ignored = parallel.filled_by(rows, row => count_ignored(comparison, grid, row))
+  ignored = parallel.filled_by(rows, row => count_if_covered(comparison, grid, row))
   prove every row in 0..rows {
     are_counts(ignored[row]) and counts_covered(ignored[row], comparison, grid, row)
   }
@@ -150,6 +152,46 @@ fn shaded_columns(sheet: Sheet, columns: Size, row: Int, tolerance: Size) -> Lis
   shaded
 }
 
+// Lists the squares of a row that are solid on either sheet, and have an ignored pixel.
+fn marked_black_columns(comparison: Comparison, columns: Size, row: Int) -> List<Int> {
+  proved require every box in [comparison.before.bounds, comparison.after.bounds] {
+    box.left >= 0 and box.left + box.width <= side * columns
+  }
+
+  claim every column in 0..columns {
+    if has_mark_on_black(comparison, column, row) { result.has(column) }
+  }
+
+  solid =
+    solid_columns(comparison.before, columns, row) + solid_columns(comparison.after, columns, row)
+  if solid.is_empty() { return solid }
+
+  ignored = count_ignored(comparison, columns, row)
+  solid.filter(column => ignored[column] != Counts {})
+}
+
+// Lists the squares of a row that are all ink, as are the blocks around them.
+fn solid_columns(sheet: Sheet, columns: Size, row: Int) -> List<Int> {
+  proved require sheet.bounds.left >= 0, sheet.bounds.left + sheet.bounds.width <= side * columns
+  claim every column in 0..columns {
+    if is_solid(sheet, column, row) { result.has(column) }
+  }
+
+  var solid = List.filled_by(columns, column => column)
+  for band in 4 * row - 1..4 * row + 5 {
+    invariant every column in 0..columns {
+      if is_solid(sheet, column, row) { solid.has(column) }
+    }
+
+    ink = blocks_of(sheet, columns, band)
+    proof solid_blocks_are_all_ink(ink, sheet, columns, row, band)
+    solid.retain(column => around_square(ink, column).all(block => block == u64.max_value()))
+    if solid.is_empty() { return solid }
+  }
+
+  solid
+}
+
 fn area_of(cluster: Cloud, grid: Grid, ignored: [List<Counts>]) -> Area {
   proved require every counts in ignored { are_counts(counts) }
   claim is_area_of(result, cluster, grid.arc, ignored)
@@ -168,15 +210,20 @@ fn area_of(cluster: Cloud, grid: Grid, ignored: [List<Counts>]) -> Area {
 }
 
 // Counts what the tolerance ignored in each of a row's squares, unless none of them is covered.
-fn count_ignored(comparison: Comparison, grid: Grid, row: Int) -> List<Counts> {
+fn count_if_covered(comparison: Comparison, grid: Grid, row: Int) -> List<Counts> {
   claim are_counts(result), counts_covered(result, comparison, grid, row)
 
   is_open = every column in 0..grid.columns { not grid.is_covered(column, row) }
-  if is_open { return [] }
+  if is_open { [] } else { count_ignored(comparison, grid.columns, row) }
+}
 
-  var counts = List.filled(grid.columns, Counts {})
+fn count_ignored(comparison: Comparison, columns: Size, row: Int) -> List<Counts> {
+  claim result.size == columns, are_counts(result)
+  claim counts_ignored(result, comparison, side * row, side * row + side)
+
+  var counts = List.filled(columns, Counts {})
   for band in 4 * row..4 * row + 4 {
-    invariant counts.size == grid.columns,
+    invariant counts.size == columns,
       are_counts(counts),
       counts_ignored(counts, comparison, side * row, 8 * band)
 
@@ -234,3 +281,6 @@ fn blocks_of(sheet: Sheet, columns: Size, band: Int) -> Row {
 }
 
 fn in_square(blocks: Row, column: Int) -> [u64] { blocks.tiles[4 * column + 1..4 * column + 5] }
+
+// Returns a square's blocks, and one more on each side.
+fn around_square(blocks: Row, column: Int) -> [u64] { blocks.tiles[4 * column..4 * column + 6] }

@@ -116,3 +116,13 @@ test "an area that reaches left under another comes before it" {
     "Shading 96x96 at 128,64 may hide a change: 1 px added, 0 px removed",
   ]
 }
+
+test "a black square isn't shaded if all that differs in it gets a cloud" {
+  var before = Bitmap.blank(448, 448)
+  before.fill(before.bounds())
+  var after = copy before
+  after.clear(Rect { left: 0, top: 200, width: 448, height: 248 })
+  found = examine(tiled(before), tiled(after), Settings { tolerance: 2, max_shift: 0, arc: 32 })
+  expect listed_lines(found)
+    == ["Shading 448x96 at 96,256 may hide a change: 0 px added, 896 px removed"]
+}

@@ -1,6 +1,7 @@
 """Works out a list's shaded areas again, at full size. Its rows are like those of pixels.py."""
 import functools
 import operator
+import random
 
 import pixels
 
@@ -14,6 +15,17 @@ def write_gray_pair(width, height):
             file.write(b"P4\n%d %d\n" % (width, height))
             for y in range(height):
                 file.write((dots[y % 4] | block * (400 <= y < 600)).to_bytes(size, "big"))
+
+
+def write_black_pair(width, height):
+    """Both sheets are black all over, and each has its own white specks."""
+    size = (width + 7) // 8
+    for name in ["old.pbm", "new.pbm"]:
+        raster, rng = bytearray(b"\xff" * size * height), random.Random(name)
+        for _ in range(500):
+            raster[rng.randrange(len(raster))] = rng.randrange(256)
+        with open(name, "wb") as file:
+            file.write(b"P4\n%d %d\n" % (width, height) + raster)
 
 
 def shaded_columns(sheet, row, columns, tolerance):

@@ -27,12 +27,14 @@ def check_png(path):
         pass
 
 
-for size in [(2000, 1414), (28087, 19866)]:
+# At full size, the new brace meets the chord in a joint that's solid enough to be shaded.
+for size, areas in [((2000, 1414), []), ((28087, 19866), ["shading-001.png"])]:
     bridge.write_pair(*size)
     forward = compare("old.pbm", "new.pbm")
     assert "moved 37 px right and 21 px up." in forward and "\n5 clouds:" in forward, forward
+    shading.check_list("old.pbm", "new.pbm", "report/overlay.png", forward, 2)
 
-    pictures = ["overlay.png"] + [f"cloud-00{number}.png" for number in range(1, 6)]
+    pictures = ["overlay.png"] + [f"cloud-00{number}.png" for number in range(1, 6)] + areas
     assert sorted(os.listdir("report")) == sorted(pictures + ["index.html", ".revcloud"])
     for name in pictures:
         check_png(f"report/{name}")
@@ -73,3 +75,9 @@ shading.write_gray_pair(28087, 19866)
 listing = compare("old.pbm", "new.pbm")
 assert "\n0 clouds:" in listing and counts(listing) == [("0", "0"), ("52500", "0")], listing
 check_png("report/shading-001.png")
+
+# Nor does a white speck on a sheet that's black all over, but its area is listed.
+shading.write_black_pair(28087, 19866)
+listing = compare("old.pbm", "new.pbm")
+assert "\n0 clouds:" in listing and listing.count("Shading") > 900, listing
+shading.check_list("old.pbm", "new.pbm", "report/overlay.png", listing, 2)

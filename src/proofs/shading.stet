@@ -52,6 +52,23 @@ proof fn shaded_blocks_are_reached(
   }
 }
 
+proof fn solid_blocks_are_all_ink(ink: Row, sheet: Sheet, columns: Int, row: Int, band: Int) {
+  require shows_band(ink, sheet, columns, band), 4 * row - 1 <= band < 4 * row + 5
+  require sheet.bounds.left >= 0, sheet.bounds.left + sheet.bounds.width <= side * columns
+  claim every column in 0..columns, i in 4 * column - 1..4 * column + 5 {
+    if is_solid(sheet, column, row) { ink.tiles[i + 1] == u64.max_value() }
+  } by {
+    a_solid_square_is_inside(sheet, column, row)
+    a_solid_tile_is_all_ink(ink.tiles[i + 1])
+  }
+}
+
+proof fn a_solid_square_is_inside(sheet: Sheet, column: Int, row: Int) {
+  claim if is_solid(sheet, column, row) {
+    sheet.has(side * column - 8, side * row - 8) and sheet.has(side * column + 39, side * row + 39)
+  }
+}
+
 proof fn a_hidden_pixel_is_covered(
   sheets: Comparison,
   shaded: [List<Int>],
@@ -83,6 +100,9 @@ proof fn a_hidden_pixel_is_covered(
   } by {
     prove is_mixed(sheets.before, side * column, side * row)
       or is_mixed(sheets.after, side * column, side * row)
+      or has_mark_on_black(sheets, column, row)
+    a_solid_square_is_inside(sheets.before, column, row)
+    a_solid_square_is_inside(sheets.after, column, row)
   }
 }
 
