@@ -293,7 +293,7 @@ test "whatever I do between runs, just my files are refused, and they keep their
           mine.add(name)
         }
         :edit_in_place(name) => if read_file_bytes(name.path) is not none {
-          edit_in_place(name.path)
+          write_in_place(name.path, "mine")
           if not has_links { mine.add(name) }
         }
         :remove(name) => {
@@ -307,11 +307,22 @@ test "whatever I do between runs, just my files are refused, and they keep their
   })
 }
 
-fn edit_in_place(path: Str) {
+// This is what `cp` does to a file that's already there.
+fn write_in_place(path: Str, contents: [u8]) {
   main_host().run_function(() => {
     file = io.open_to_write(system.any_path(path))
     file.resize(0)
-    file.add("mine")
+    file.add(contents)
+  })
+}
+
+test "a page that I copy over the report's is refused until I remove it" with scenarios {
+  with_dimensions(() => {
+    expect run_command("1600 1800 -o report -t 0").exit_code == 1
+    write_in_place("report/index.html", "<p>Checked: the span is now 18000</p>\n")
+    expect_refusal("1600 1800 -o report", ["index.html"])
+    remove_file("report/index.html")
+    expect run_command("1600 1800 -o report").exit_code == 0
   })
 }
 
