@@ -254,10 +254,25 @@ const most_operations = 200
 
 type Operation = Int where 1 <= it <= most_operations
 
+type Edit = keep | overwrite | append | halve | change_byte(Size)
+
+fn Edit.apply(self, take bytes: List<u8>) -> List<u8> {
+  match self {
+    :keep => {}
+    :overwrite => bytes = copy "mine".bytes
+    :append => bytes.push(0)
+    :halve => bytes.truncate(bytes.size / 2)
+    :change_byte(at) => if not bytes.is_empty() { bytes[at % bytes.size] +%= 1 }
+  }
+
+  bytes
+}
+
 type Step =
   | run(has_clouds: Bool, killed_at: Operation?)
   | add(Name)  // A new file of mine takes the name, even from a report's.
-  | edit_in_place(Name)
+  | edit_in_place(Name, Edit)
+  | move_away(Name)
   | remove(Name)
 
 type Steps = List<Step> where it.size <= 8
@@ -269,16 +284,19 @@ fn run_until_killed(command: Str, operation: Int) -> CommandResult {
 test "whatever I do between runs, just my files are refused, and they keep their bytes" (
   steps: Steps,
   has_links: Bool,
+  has_report: Bool,
 ) with scenarios {
   set_time_limit(120s)
   with_tool(() => {
     main_host().edit_disk(disk => { disk.supports_links = has_links })
-    var mine = Set<Name>()
-    for step in steps + [Step.run(true, none)] {
+    var mine = Map<Text, List<u8>>()
+    if has_report { expect run_command("a b -o out").exit_code == 1 }
+    for i, step in steps + [Step.run(true, none)] {
       match step {
         :run(has_clouds, killed_at) => {
           command = if has_clouds { "a b -o out" } else { "a a -o out" }
-          in_the_way = mine.keys().filter(name => name.is_reserved).map(name => name.path)
+          in_the_way =
+            Name.all.filter(name => name.is_reserved and mine.has(name.path)).map(name => name.path)
           if killed_at is some(operation) {
             _ = run_until_killed(command, operation)
           } else if in_the_way.is_empty() {
@@ -290,19 +308,27 @@ test "whatever I do between runs, just my files are refused, and they keep their
         :add(name) => {
           remove_file(name.path)
           write_file(name.path, "mine")
-          mine.add(name)
+          mine[name.path] = copy "mine".bytes
         }
-        :edit_in_place(name) => if read_file_bytes(name.path) is not none {
-          write_in_place(name.path, "mine")
-          if not has_links { mine.add(name) }
+        :edit_in_place(name, change) => if read_file_bytes(name.path) is some(bytes) {
+          edited = change.apply(bytes)
+          write_in_place(name.path, edited)
+          if edited != bytes { mine[name.path] = edited }
+        }
+        :move_away(name) => if read_file_bytes(name.path) is some(bytes) {
+          kept = "out/kept-{i}"
+          main_host()
+            .run_function(() => io.rename(system.any_path(name.path), system.any_path(kept)))
+          _ = mine.swap_remove(name.path)
+          mine[kept] = bytes
         }
         :remove(name) => {
           remove_file(name.path)
-          _ = mine.swap_remove(name)
+          _ = mine.swap_remove(name.path)
         }
       }
 
-      for name in mine { expect read_file(name.path) == "mine" }
+      for path, bytes in mine { expect read_file_bytes(path) == bytes }
     }
   })
 }
@@ -346,6 +372,34 @@ test "a file that I add while a run is under way is kept" with scenarios {
       expect read_file("out/index.html") == "mine"
       expect result.exit_code == 2 and result.stdout == "" and result.stderr.contains("index.html")
     }
+  })
+}
+
+test "an edit that I make while a run is under way is kept, but for the instant of the removal"
+    with scenarios {
+  set_time_limit(120s)
+  with_small_sheets(() => {
+    path = each("out/index.html", "out/overlay.png")
+    var losses = 0
+    for operation in 1..=most_operations {
+      remove_file(path)
+      expect run_command("old.pbm new.pbm -o out").exit_code == 1
+      (_, edited) = sim.pause_at_file_operation(
+        operation,
+        1m,
+        () => run_command("old.pbm new.pbm -o out"),
+        _ => {
+          bytes = Edit.change_byte(0).apply(try read_file_bytes(path))
+          write_in_place(path, bytes)
+          some(bytes)
+        },
+      )
+
+      if operation == most_operations { expect edited is none }
+      if edited is some(some(bytes)) and read_file_bytes(path) != bytes { losses += 1 }
+    }
+
+    expect losses <= 1
   })
 }
 

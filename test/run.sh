@@ -37,8 +37,21 @@ for make in touch mkdir mkfifo 'ln -s ../old.pbm' 'ln -s nowhere' 'ln -s .revclo
   expect_exit 2 "$PROGRAM" old.pbm new.pbm -o report
   expect_text err "report/overlay.png: it has a report's name"
   rm -r report/overlay.png
-  echo 'Checked by me' >> report/index.html
   expect_exit 1 "$PROGRAM" old.pbm new.pbm -o report
+done
+
+# An edit in place makes a file mine, even if it keeps the size and the time.
+for name in index.html overlay.png cloud-001.png; do
+  cp -p "report/$name" original
+  tr '\000<' '<\000' < original > marked
+  cp marked "report/$name"
+  touch -r original "report/$name"
+  expect_exit 2 "$PROGRAM" old.pbm new.pbm -o report
+  expect_text err "report/$name: it has a report's name"
+  mv "report/$name" kept
+  touch report/*
+  expect_exit 1 "$PROGRAM" old.pbm new.pbm -o report
+  cmp marked kept
 done
 
 # Only the built program is held to the limits in package.stet, which judge where a link leads.
