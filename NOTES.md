@@ -10,7 +10,7 @@ None.
 4. A cloud's outline or number never hides ink of either sheet.
 5. If I swap the sheets, and each pin's halves, I get the same clouds, and the added and removed counts swap exactly, with `--fit` too.
 6. The list that I read is whole and belongs to one run: every cloud and listed area has its close-up, and none is left from an earlier run.
-7. A run never replaces or removes a file that no run put there.
+7. A run never replaces or removes a file that I've made or changed.
 8. Every differing pixel is counted exactly once: by a cloud, a listed area or the "Ignored" line. One that's in or next to a shaded square is never left to that line.
 9. If I swap the sheets, and each pin's halves, the same areas are listed, with their counts swapped. The "Ignored" line's counts swap too.
 10. Redrawing a sheet loses no ink, not even a lone speck. A redrawn pixel is ink just if its center maps back into ink, or an ink pixel's center maps into it. The rules above then hold for the redrawn sheet and the kept one.
@@ -41,4 +41,5 @@ None.
 - A run that fails or is stopped before it starts saving leaves the earlier report as it was. One that's cut short while saving leaves no list, and may leave some of the pictures, which the next run into that folder removes.
 - A run is refused if its report would replace one of its sheets. Two runs into one folder take turns.
 - If I take one of the new report's names while a run is saving, my file stays, and the run exits with 2 and leaves no list.
+- A report's file that I only touch, or edit back to the same bytes, is still the report's. One that the run can't read is named, and nothing is changed.
 - A sheet may be a link, even one that leads out of the report's folder. A link or a folder with a report's name is never a run's, so it's refused.

@@ -30,11 +30,11 @@ The sheets are PBM files, at the same resolution unless you pin them, such as `p
 - `shading-001.png` and so on are the close-ups of the shaded areas that may hide a change.
 - `index.html` lists the clouds and then those areas, with each close-up and a map of where it is. It's saved last, so a folder without it is unfinished.
 
-A run replaces the folder's earlier report, even one that was cut short. If anything there has one of those names and no run put it there, the run names it, changes nothing and exits with 2. Other names are left alone.
+A run replaces the folder's earlier report, even one that was cut short. If anything there has one of those names and no run put it there, or it has been changed since, the run names it, changes nothing and exits with 2. Once you remove it or move it away, the run works. Other names are left alone.
 
-- The hidden subfolder `.revcloud` is the program's record, with a hard link to each of the report's files. Keep nothing of your own in it.
-- A report's file that you edit in place still counts as the report's, so the next run replaces it. If your editor saves a new file over it, as `sed -i` does, that file is yours. So is any edited file on a disk with no hard links, such as FAT, where the record holds copies.
-- Reports that were made before the program kept a record are refused, and a copy of a report may be. Remove their files, or choose another folder.
+- The hidden subfolder `.revcloud` is the program's record, with a hard link to each of the report's files, or a copy on a disk with no hard links, such as FAT. Keep nothing of your own in it.
+- A page or a picture that no longer has the bytes that a run wrote is yours, even at the same size and time. That's judged by a 64-bit checksum in the record, so a run reads all of the earlier report.
+- Reports that were made before the program kept those checksums are refused, and a copy of a report may be. Remove their files, or choose another folder.
 
 | Option | Meaning | Default |
 |-|-|-|
@@ -121,7 +121,7 @@ Three things that most of these rules rest on are only tested:
 | With `--boxes`, each cloud fills just its box, so its outline is one rectangle of arcs. | That boxes are merged and enlarged no more than they have to be. That the lining up, the totals and the shaded areas are as without `--boxes`. | `Layout`, `report.entries` |
 | Each pixel is given the right kind of color, such as "added" or "unchanged". No outline or number hides ink. | Turning those pixels into a PNG file, with its actual colors. | `Overlay.write_strip`, `marks_never_hide_ink` |
 | Saving goes in this order: lock the folder, check for your files, remove the old `index.html`, remove the old pictures, add the new ones, sync the folder, and add the new `index.html`. | That each step does its whole job: the lock is held to the end, your files are refused, no old picture is left, and every new one is there and whole. | `output.save`, `output.remove_report` |
-| Saving never writes over a file. It removes a report's file only if the record has just said that a run made it. A file of yours that took its place in that instant would still be lost. | That the record answers rightly, and that emptying it removes nothing else. | `output.save`, `record.withdraw` |
+| Saving never writes over a file. It removes a report's file only if the record has just said that it's as a run left it. An edit or a file of yours that came in that instant would still be lost. | That the record answers rightly, so that it notices your edits, and that emptying it removes nothing else. | `output.save`, `record.withdraw` |
 | A run opens only the two sheets and the report's folder, and what's in that folder. This trusts Stet's library to follow no link out of the folder. The limits in package.stet don't enforce it, since they allow any read so that a sheet can be a link. | | The top of src/main.stet |
 
 **Checked on every run,** with a panic (exit code 101) if it's false: the clouds' own counts add up to the totals, no sheet has ink outside its edges, and every outline and number fits on the overlay.

@@ -62,6 +62,7 @@ claim never uses files except [
   io.Folder.list_names,
   io.Folder.lock,
   io.Folder.make_folders,
+  io.Folder.open,
   io.Folder.read,
   io.Folder.remove,
   io.Folder.rename_new,
@@ -128,7 +129,9 @@ fn run(options: Options) -> u8 {
 
 fn refuse(others: output.InTheWay) -> u8 {
   for path in others.paths {
-    io.print_error("revcloud: {path}: it has a report's name, but no run is known to have made it")
+    io.print_error(
+      "revcloud: {path}: it has a report's name, but isn't known to be as a run left it"
+    )
   }
 
   io.report(2, "revcloud: nothing was changed. Move what's named above, or choose another folder.")

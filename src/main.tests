@@ -127,6 +127,7 @@ test "a picture that's saved in pieces is the same as one that's made whole" wit
     drawn = found.draw()
     expect drawn.split(drawn.bounds()).size == 8
     expect read_file_bytes("out/overlay.png") == drawn.to_png(drawn.bounds())
+    expect run_command("a a -o out").exit_code == 0
   })
 }
 
@@ -134,7 +135,7 @@ test "a new report removes the last one's close-ups, and nothing else" with scen
   with_tool(() => {
     others = [
       "out/notes.txt", "out/cloud-1.png", "out/cloud-000.png", "out/001", "out/shading-1.png",
-      "out/sheet-001.png",
+      "out/sheet-001.png", "out/.revcloud/index.html-backup",
     ]
     expect run_command("a b -o out").exit_code == 1
     for path in others { write_file(path, "mine") }
@@ -191,6 +192,7 @@ test "whatever fails, a page is never found with part of a picture that's saved 
     left = report_in("out")
     expect exit_code != 1
     expect left == report_in("wanted") or (exit_code != 0 and left[0] is none)
+    expect run_command("dot dot -o out").exit_code == 0
   })
 }
 

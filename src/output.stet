@@ -5,13 +5,13 @@ import io
 import tasks
 import ./overlay { Overlay, png_start }
 import ./png
-import ./record
+import ./record { Stamp }
 import ./rect { Rect }
 import ./report
 import ./revision { Revision }
 import ./zlib { Checksum }
 
-// These have a report's names, but no run put them there.
+// These have a report's names, but no run put them there, or they've been changed since.
 pub data InTheWay { paths: List<Text> }
 
 // The page is removed first and comes last, so if it's there, every picture beside it is its own.
@@ -24,7 +24,11 @@ pub fn save(found: Revision, title: Str, folder: io.Folder) {
     save_pictures returned _ and after save_pictures(_, _) returned _ { io.Folder.sync returned _ }
   }
 
-  claim before publish_page(_) {
+  claim before publish_page(_, _) {
+    save_page returned _ and after save_page(_, _) returned _ { io.Folder.sync returned _ }
+  }
+
+  claim before publish_page(_, _) {
     publish_pictures returned _
       and after publish_pictures(_, _) returned _ { io.Folder.sync returned _ }
   }
@@ -54,12 +58,12 @@ pub fn save(found: Revision, title: Str, folder: io.Folder) {
 
   drafts = record.renew(folder)
   pictures = save_pictures(found, drafts)
-  drafts.save_new(report.page_name, report.page(found, title).text())
+  page = save_page(report.page(found, title).text(), drafts)
   drafts.sync()
 
   publish_pictures(folder, pictures)
   folder.sync()
-  publish_page(folder)
+  publish_page(folder, page)
 }
 
 // Lists those of a report's names that are taken. On some disks, Index.html takes index.html.
@@ -76,10 +80,12 @@ pub fn earlier_files(folder: io.Folder) -> List<Text> {
 fn refuse_others(folder: io.Folder, names: [Text]) {
   claim never uses files except [files.read]
 
-  others = names.filter(name => not record.is_from_a_run(folder, name))
-  if not others.is_empty() {
-    fail InTheWay { paths: others.map(name => folder.name_of(name)) }
-  }
+  paths = cores
+    .map(names, name => {
+      if record.is_from_a_run(folder, name) { none } else { some(folder.name_of(name)) }
+    })
+    .filter_map(path => path)
+  if not paths.is_empty() { fail InTheWay { paths } }
 }
 
 fn remove_report(folder: io.Folder, names: [Text]) {
@@ -94,13 +100,20 @@ fn remove_report(folder: io.Folder, names: [Text]) {
   for name in names { record.withdraw(folder, name) }
 }
 
-fn publish_pictures(folder: io.Folder, names: [Text]) {
-  for name in names { record.publish(folder, name) }
+fn publish_pictures(folder: io.Folder, pictures: [Stamp]) {
+  for picture in pictures { record.publish(folder, picture) }
 }
 
-fn publish_page(folder: io.Folder) {
-  record.publish(folder, report.page_name)
+fn publish_page(folder: io.Folder, page: Stamp) {
+  record.publish(folder, page)
   folder.sync()
+}
+
+fn save_page(contents: Str, folder: io.Folder) -> Stamp {
+  stamp = Stamp(report.page_name, contents)
+  folder.save_new(stamp.name, contents)
+  record.seal(folder, stamp)
+  stamp
 }
 
 // `pieces` has the area of each piece of its PNG.
@@ -109,8 +122,7 @@ data Picture { name: Text, area: Rect, pieces: List<Rect> }
 // A picture with more pieces than this is shared among the cores. Each of the others goes to one.
 const most_pieces_for_one_core = 6
 
-// Returns their names.
-fn save_pictures(found: Revision, folder: io.Folder) -> List<Text> {
+fn save_pictures(found: Revision, folder: io.Folder) -> List<Stamp> {
   overlay = found.draw()
   var areas: List<(Text, Rect)> = [(report.overlay_name, overlay.bounds())]
   for entry in report.entries(found) + report.shading_entries(found) {
@@ -129,26 +141,26 @@ fn save_pictures(found: Revision, folder: io.Folder) -> List<Text> {
 
   // The largest go first, so that the cores finish together.
   small.sort_by_int(picture => -picture.area.width * picture.area.height)
-  _ = cores.map(small, picture => save_small(overlay, picture, folder))
+  small_stamps = cores.map(small, picture => save_small(overlay, picture, folder))
 
   // A dirty scan can have thousands of close-ups, so they're synced together. The cores go on
   // while the disk is busy with that.
-  names = small.map(picture => copy picture.name)
-  _ = tasks.all(
-    () => {
-      for picture in large { save_large(overlay, picture, folder) }
-    },
+  names = small_stamps.map(stamp => stamp.name_in_record())
+  (large_stamps, _) = tasks.all(
+    () => large.map(picture => save_large(overlay, picture, folder)),
     () => folder.sync_all(names),
   )
 
-  areas.map(((name, _)) => copy name)
+  large_stamps + small_stamps
 }
 
-fn save_small(overlay: Overlay, picture: Picture, folder: io.Folder) {
+fn save_small(overlay: Overlay, picture: Picture, folder: io.Folder) -> Stamp {
   contents = overlay.to_png(picture.area)
-  file = folder.create_new(picture.name, replacing: none)
+  stamp = Stamp(picture.name, contents)
+  file = folder.create_new(stamp.name_in_record(), replacing: none)
   file.write_at(0, contents)
   file.close()
+  stamp
 }
 
 shared port Writing = Flag { finish, is_finished }
@@ -159,39 +171,47 @@ fn Flag.finish(edit self) { @is_set = true }
 fn Flag.is_finished(self) -> Bool { @is_set }
 
 // The file is synced over and over while it's written, so there's little to wait for at the end.
-fn save_large(overlay: Overlay, picture: Picture, folder: io.Folder) {
+fn save_large(overlay: Overlay, picture: Picture, folder: io.Folder) -> Stamp {
   file = folder.create_new(picture.name, replacing: none)
   with Writing = Flag {} {
-    _ = tasks.all(
+    (stamp, _) = tasks.all(
       () => {
-        write_pieces(overlay, picture, file)
+        written = write_pieces(overlay, picture, file)
         Writing.finish()
         file.sync()
+        written
       },
       () => {
         while tasks.sleep(1ms) is :woke and not Writing.is_finished() { file.sync() }
       },
     )
+
+    record.seal(folder, stamp)
+    stamp
   }
 }
 
-data Progress { size: Int, checksum: Checksum }
+data Progress { size: Int, checksum: Checksum, stamp: Stamp }
 
 // Each piece is written as soon as those before it are, so the file is never held whole.
-fn write_pieces(overlay: Overlay, picture: Picture, file: io.File) {
+fn write_pieces(overlay: Overlay, picture: Picture, file: io.File) -> Stamp {
   start = png_start(picture.area)
   file.write_at(0, start)
-  written = cores.fold(
+  var written = cores.fold(
     picture.pieces,
     :in_order,
-    Progress { size: start.size, checksum: Checksum() },
+    Progress { size: start.size, checksum: Checksum(), stamp: Stamp(picture.name, start) },
     area => overlay.png_piece(area),
     (edit progress, take piece) => {
       file.write_at(progress.size, piece.bytes)
       progress.size += piece.bytes.size
       progress.checksum.append(piece.checksum)
+      progress.stamp.add(piece.bytes)
     },
   )
 
-  file.write_at(written.size, png.end(written.checksum))
+  end = png.end(written.checksum)
+  file.write_at(written.size, end)
+  written.stamp.add(end)
+  written.stamp
 }
