@@ -981,3 +981,21 @@ test "the ragged edge of a black patch is only counted" with scenarios {
     ])
   })
 }
+
+test "a thousand clouds are counted with no comma, on the list and the page" with scenarios {
+  set_time_limit(120s)
+  with_small_sheets(() => {
+    write_file("blank", sheet_with(1, 1, []))
+    write_file("specks", sheet_with(63937, 1, List.filled_by(1000, i => (64 * i, 0, 1, 1))))
+    summary = [
+      "1000 clouds: 1000 px added, 0 px removed.",
+      "Over a tenth of the ink changed. Try --fit, --pin or a larger --max-shift.",
+    ]
+    list = List.filled_by(1000, i => "{i + 1}. 48x48 at {32 + 64 * i},32: 1 px added, 0 px removed")
+    expect run_command("blank specks -o out --max-shift 0")
+      == unmoved(1, summary + list.map(line => line[..]))
+
+    page = read_file("out/index.html") else panic("the page is missing")
+    expect page.contains("<p>{summary[0]}</p>")
+  })
+}
