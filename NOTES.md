@@ -33,6 +33,7 @@ None.
 - If two shaded areas have the same top and left edges, the one whose top row starts further left comes first.
 - A shaded area's close-up shows just its box.
 - The list's positions and sizes are in the overlay's pixels, and leave out the bulge of the arcs. The overlay has a margin of three arcs around both sheets.
+- No count on the list or the page has a separator, as in "1024 clouds".
 - If over a tenth of the two sheets' ink changed, the list suggests `--fit`, `--pin` or a larger `--max-shift`. A redrawn sheet's ink is counted as it was redrawn.
 - A pin's number is digits, and then perhaps a point and one more digit. So `.5`, `5.`, `+5` and `1.50` are malformed.
 - Any pin has a sheet redrawn, even one that moves it by whole pixels or not at all. `--max-shift` then only matters to `--fit`.

@@ -138,7 +138,10 @@ fn list_item(entry: Entry, canvas: Rect) -> Html {
 
 fn summary(found: Revision) -> List<Text> {
   noun = if found.layout.is_boxed { "rectangular cloud" } else { "cloud" }
-  cloud_count = found.layout.clouds.size.with_noun(noun, "{noun}s")
+  count = found.layout.clouds.size
+
+  // Scripts read this line, and `with_noun` would put commas in the count.
+  cloud_count = if count == 1 { "1 {noun}" } else { "{count} {noun}s" }
   var lines = describe_placement(found)
   lines.push("{cloud_count}: {describe_counts(found.totals)}.")
   if found.ignored != Counts {} {
