@@ -87,6 +87,8 @@ A point is in pixels from its sheet's top left corner, with one decimal at most,
 
 **Fitting absorbs a real overall stretch.** If the whole drawing was really made up to about 1% longer, or was turned a little, it gets no clouds. The list's first line is then the only sign, so read it.
 
+**With no frame and few details, one detail's move can pass for a stretch.** If a sheet has just two details, 5000 px apart, and one moves 40 px further, it's scaled to 100.79% across and gets no cloud. The sheets can't settle which is meant, so use exact pins for such a drawing.
+
 If the pins that it finds don't leave fewer differing pixels, before any tolerance, the answer is just as without `--fit`. It's a search, and it can miss:
 
 - It looks as far as 2 degrees, 1% along each axis and `--max-shift` from where it starts, and a little past the first two (about 2.1 degrees and 1.25%). The shift is taken where the sheet moves least, and with rough pins it's in the pixels of the sheet that they'd redraw. Beyond that reach it may settle on wrong pins that match slightly better than none.
