@@ -118,6 +118,7 @@ Three things that most of these rules rest on are only tested:
 | Swapping two sheets that are already lined up swaps the added and removed totals. | That swapped sheets are lined up in the same way, and get the same clouds. | `swapping_swaps_the_counts` |
 | Every change is inside a cloud, with a cell to spare all round, and inside a cloud's box. | That clouds are as small as NOTES.md says, since one over everything would meet this rule. Their order, and each one's own counts. | `Revision`, `report.entries` |
 | Every ignored difference in or next to a shaded square is inside a shaded area's box. | That areas are as small as described above. Their order and counts, and that swapping gives the same ones. | `shading.find_areas`, `report.shading_entries` |
+| The totals, the shaded areas' counts and the "Ignored" counts add up to just the number of pixels that differ, added and removed apart. | How what was ignored is shared between the areas and that line. That swapping swaps that line's counts, and `--boxes` doesn't change them. | `Revision`, `Comparison.differences` |
 | No two clouds touch, even at a corner, and nor do their outlines. Without `--boxes`, their boxes may still overlap. | | `Layout`, `strokes_stay_apart` |
 | Every cloud has a closed outline of arcs. It passes behind ink, so solid ink can hide it altogether. | What the numbers say, and where they go. | `outline.draw`, `outlines_are_closed`, `Revision.draw` |
 | With `--boxes`, each cloud fills just its box, so its outline is one rectangle of arcs. | That boxes are merged and enlarged no more than they have to be. That the lining up, the totals and the shaded areas are as without `--boxes`. | `Layout`, `report.entries` |
@@ -128,6 +129,6 @@ Three things that most of these rules rest on are only tested:
 
 **Checked on every run,** with a panic (exit code 101) if it's false: the clouds' own counts add up to the totals, no sheet has ink outside its edges, and every outline and number fits on the overlay.
 
-**The tests** also check that a crash or a second run can't leave a list beside the wrong pictures. They mostly compare with pixel-by-pixel models and plain versions. test/pixels.py also decodes a full A0 overlay in Python, works out the changes again, and checks the color of all its ink. test/shading.py works out its shaded areas again. test/fit.py fits A0 scans whose true corners it knows, and works out some redrawn rows again. test/boxes.py merges an A0 pair's boxes again.
+**The tests** also check that a crash or a second run can't leave a list beside the wrong pictures. They mostly compare with pixel-by-pixel models and plain versions. test/pixels.py also decodes a full A0 overlay in Python, works out the changes again, and checks the color of all its ink, and that the list counts each differing pixel once. test/shading.py works out its shaded areas again, and those of an all-black pair. test/fit.py fits A0 scans whose true corners it knows, and works out some redrawn rows again. test/boxes.py merges an A0 pair's boxes again.
 
 On all but small sheets, aligning goes from coarse to fine. It then tries some of the worst matched spots at every offset nearby, so that a hatch or a grid isn't lined up with the wrong lines. It's still not certain to find the best offset. The rules above hold for the offset that it prints. Without `--fit` or `--pin`, it doesn't turn or scale a sheet.

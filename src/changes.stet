@@ -1,6 +1,6 @@
 // Finds the real changes between two aligned sheets. A pixel of ink is a change if the other sheet
 // has no ink within the tolerance of it, measured in a straight line.
-part proofs/changes
+part proofs/changes, proofs/differences
 
 import parallel
 import ./band { Band, Part }
@@ -8,7 +8,8 @@ import ./cutout { Cutout }
 import ./distance { is_within, nearer_is_within }
 import ./rect { Offset, Rect }
 import ./sheet {
-  Placed, Sheet, a_band_follows_those_above, bands_per_part, ink_counts_the_pixels, part_count,
+  Placed, Sheet, a_band_follows_those_above, a_band_has_its_tiles_ink, ink_across, bands_per_part,
+  ink_counts_the_pixels, part_count,
 }
 import ./surface { Row }
 import ./tile
@@ -46,6 +47,11 @@ pub spec fn is_change(sheet: Sheet, other: Sheet, x: Int, y: Int, tolerance: Int
 
 pub spec fn count_changes(sheet: Sheet, other: Sheet, tolerance: Int) -> Int {
   sheet.bounds.count((x, y) => is_change(sheet, other, x, y, tolerance))
+}
+
+// Counts the pixels that are ink on one sheet and not on the other.
+pub spec fn count_unmatched(sheet: Sheet, other: Sheet) -> Int {
+  sheet.bounds.count((x, y) => sheet.has(x, y) and not other.has(x, y))
 }
 
 pub type Comparison {
@@ -96,7 +102,13 @@ pub fn Comparison.totals(self) -> Counts { Counts { added: @added.ink, removed: 
 
 // Counts all the pixels that differ, even within the tolerance.
 pub fn Comparison.differences(self) -> Counts {
+  claim result.added == count_unmatched(@after, @before)
+  claim result.removed == count_unmatched(@before, @after)
+
   common = common_ink(@after, @before)
+  proof ink_is_common_or_unmatched(@after, @before)
+  proof ink_is_common_or_unmatched(@before, @after)
+  proof common_ink_is_mutual(@after, @before)
   Counts { added: @after.ink - common, removed: @before.ink - common }
 }
 
@@ -109,26 +121,44 @@ pub proof fn swapping_swaps_the_counts(a: Sheet, b: Sheet, tolerance: Size) {
 
 // Counts the pixels that are ink on both sheets.
 fn common_ink(sheet: Sheet, other: Sheet) -> Int {
-  parallel
-    .filled_by(part_count(sheet.bounds.height), number => {
-      first = number * bands_per_part
-      common_in_bands(sheet, first, min(first + bands_per_part, sheet.band_count()), other)
-    })
-    .sum()
+  claim result == common_above(sheet, other, sheet.bounds.height)
+
+  totals = parallel.filled_by(part_count(sheet.bounds.height), number => {
+    first = number * bands_per_part
+    common_in_bands(sheet, first, min(first + bands_per_part, sheet.band_count()), other)
+  })
+
+  proof parts_have_the_common_ink(totals, sheet, other)
+  totals.sum()
 }
 
 fn common_in_bands(sheet: Sheet, first: Size, end: Size, other: Sheet) -> Int {
+  claim result == common_above(sheet, other, 8 * end) - common_above(sheet, other, 8 * first)
+
+  spec tiles = sheet.placed(first, end)
   var total = 0
-  windows.each_batch(sheet, first, end, other, Offset {}, (_, batch) => {
+  windows.each_batch(sheet, first, end, other, Offset {}, (number, batch) => {
+    invariant 0 <= number <= tiles.size, total == common_in_tiles(tiles[..number], other)
+
+    proof a_batch_adds_its_common_ink(batch, batch.size, tiles, number, other)
     total += common_in_batch(batch)
   })
+
+  proof tiles_have_the_common_ink(sheet, other, first, end)
 
   total
 }
 
 simd fn common_in_batch(batch: Batch) -> Int {
+  claim result == common_in_lanes(batch, batch.size)
+
   var total = 0
-  for k in 0..batch.size { total += (batch.tiles[k] & batch.top_left[k]).count_ones() }
+  for k in 0..batch.size {
+    invariant total == common_in_lanes(batch, k)
+
+    total += (batch.tiles[k] & batch.top_left[k]).count_ones()
+  }
+
   total
 }
 

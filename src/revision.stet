@@ -1,5 +1,5 @@
 // Takes two sheets through every stage, from aligning them to drawing their clouds.
-import ./changes { Comparison, Counts, count_changes }
+import ./changes { Comparison, Counts, count_changes, count_unmatched }
 import ./clouds { Arc, Layout }
 import ./label
 import ./marks { Marks }
@@ -51,6 +51,11 @@ pub type Revision {
       any area in @shaded_areas { area.bounds.holds(x, y) }
     }
   }
+  // With what was ignored, the counts add up to the number of pixels that differ.
+  claim @totals.added + @shaded_areas.sum(area => area.counts.added) + @ignored.added
+    == count_unmatched(@comparison.after, @comparison.before)
+  claim @totals.removed + @shaded_areas.sum(area => area.counts.removed) + @ignored.removed
+    == count_unmatched(@comparison.before, @comparison.after)
   // Both sheets are wholly on the canvas.
   claim @canvas.left == 0, @canvas.top == 0
   claim rect.is_inside(@comparison.before.bounds, @canvas),

@@ -29,7 +29,7 @@ proof fn a_tile_has_eight_rows(pixels: u64) {
 }
 
 // Counts the ink in the first `width` pixels of one of a band's rows.
-spec fn ink_across(tiles: [(Int, u64)], y: Int, width: Int) -> Int {
+pub spec fn ink_across(tiles: [(Int, u64)], y: Int, width: Int) -> Int {
   range_list(0, width).count(x => band.has(tiles, x, y))
 }
 
@@ -56,7 +56,7 @@ proof fn a_row_has_eight_pixels(pixels: u64, y: Int, end: Int) {
   cases end
 }
 
-spec fn ink_in_band(tiles: [(Int, u64)], width: Int) -> Int {
+pub spec fn ink_in_band(tiles: [(Int, u64)], width: Int) -> Int {
   ink_across(tiles, 0, width)
     + ink_across(tiles, 1, width)
     + ink_across(tiles, 2, width)
@@ -67,7 +67,7 @@ spec fn ink_in_band(tiles: [(Int, u64)], width: Int) -> Int {
     + ink_across(tiles, 7, width)
 }
 
-proof fn a_band_has_its_tiles_ink(tiles: [(Int, u64)], width: Int, height: Int) {
+pub proof fn a_band_has_its_tiles_ink(tiles: [(Int, u64)], width: Int, height: Int) {
   require width >= 0, band.are_within(tiles, width, height)
   claim ink_in_band(tiles, width) == tiles.sum(found => found.1.count_ones())
 
