@@ -105,6 +105,7 @@ pub fn Comparison.differences(self) -> Counts {
   claim result.added == count_unmatched(@after, @before)
   claim result.removed == count_unmatched(@before, @after)
 
+  // Each sheet's ink is common or unmatched, so one count gives both.
   common = common_ink(@after, @before)
   proof ink_is_common_or_unmatched(@after, @before)
   proof ink_is_common_or_unmatched(@before, @after)
@@ -153,12 +154,7 @@ simd fn common_in_batch(batch: Batch) -> Int {
   claim result == common_in_lanes(batch, batch.size)
 
   var total = 0
-  for k in 0..batch.size {
-    invariant total == common_in_lanes(batch, k)
-
-    total += (batch.tiles[k] & batch.top_left[k]).count_ones()
-  }
-
+  for k in 0..batch.size { total += (batch.tiles[k] & batch.top_left[k]).count_ones() }
   total
 }
 

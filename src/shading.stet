@@ -179,10 +179,6 @@ fn solid_columns(sheet: Sheet, columns: Size, row: Int) -> List<Int> {
 
   var solid = List.filled_by(columns, column => column)
   for band in 4 * row - 1..4 * row + 5 {
-    invariant every column in 0..columns {
-      if is_solid(sheet, column, row) { solid.has(column) }
-    }
-
     ink = blocks_of(sheet, columns, band)
     proof solid_blocks_are_all_ink(ink, sheet, columns, row, band)
     solid.retain(column => around_square(ink, column).all(block => block == u64.max_value()))

@@ -206,9 +206,6 @@ proof fn common_ink_is_mutual(a: Sheet, b: Sheet) {
   spec height = max(a.bounds.top + a.bounds.height, b.bounds.top + b.bounds.height) - top
   blank_rows_add_nothing(a, b, left, width, top, height)
   blank_rows_add_nothing(b, a, left, width, top, height)
-  prove every y: Int {
-    common_in_row(a, b, left, width, y) == common_in_row(b, a, left, width, y)
-  }
 }
 
 proof fn ink_is_common_or_unmatched(sheet: Sheet, other: Sheet) {

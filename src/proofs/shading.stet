@@ -101,8 +101,6 @@ proof fn a_hidden_pixel_is_covered(
     prove is_mixed(sheets.before, side * column, side * row)
       or is_mixed(sheets.after, side * column, side * row)
       or has_mark_on_black(sheets, column, row)
-    a_solid_square_is_inside(sheets.before, column, row)
-    a_solid_square_is_inside(sheets.after, column, row)
   }
 }
 
