@@ -999,3 +999,104 @@ test "a thousand clouds are counted with no comma, on the list and the page" wit
     expect page.contains("<p>{summary[0]}</p>")
   })
 }
+
+test "ink where only one sheet reaches is a change" with scenarios {
+  with_small_sheets(() => {
+    write_file("narrow", sheet_with(12, 8, frame(12, 8)))
+    write_file("wide", sheet_with(40, 8, frame(12, 8) + [(38, 3, 2, 1)]))
+    expect run_command("narrow wide -o out") == unmoved(1, [
+      "1 cloud: 2 px added, 0 px removed.",
+      "1. 48x48 at 64,32: 2 px added, 0 px removed",
+    ])
+  })
+}
+
+test "the tolerance is a straight-line distance, and ink at just that distance is within it"
+    with scenarios {
+  with_small_sheets(() => {
+    write_file("dot", to_pbm(with_dots(12, 12, [(5, 5)])))
+    write_file("dots", to_pbm(with_dots(12, 12, [(1, 1), (5, 5), (8, 9)])))
+    expect run_command("dot dots -o out --max-shift 0 -t 5") == unmoved(1, [
+      "1 cloud: 1 px added, 0 px removed.",
+      "Ignored within the tolerance: 1 px added, 0 px removed. A smaller -t may show a change.",
+      "Over a tenth of the ink changed. Try --fit, --pin or a larger --max-shift.",
+      "1. 48x48 at 32,32: 1 px added, 0 px removed",
+    ])
+  })
+}
+
+test "a sheet slides no further than the largest shift" with scenarios {
+  with_small_sheets(() => {
+    write_file("left", sheet_with(20, 5, [(2, 2, 10, 1)]))
+    write_file("right", sheet_with(20, 5, [(7, 2, 10, 1)]))
+    stdout = """
+      The old sheet was moved 3 px right and 0 px down.
+      The new sheet starts at 48,48 on the overlay.
+      1 cloud: 2 px added, 2 px removed.
+      Over a tenth of the ink changed. Try --fit, --pin or a larger --max-shift.
+      1. 64x48 at 32,32: 2 px added, 2 px removed
+
+      """
+    expect run_command("left right -o out --max-shift 3 -t 0")
+      == CommandResult { exit_code: 1, stdout }
+  })
+}
+
+test "a pin is met even where sliding would match better" with scenarios {
+  with_small_sheets(() => {
+    write_file("upper", sheet_with(20, 8, [(2, 2, 10, 1)]))
+    write_file("lower", sheet_with(20, 8, [(5, 4, 10, 1)]))
+    stdout = """
+      The old sheet was turned 0.00 degrees clockwise, and scaled to 100.00% across and 100.00% down.
+      To repeat this: --pin 2,2:5,3 -t 0
+      The new sheet starts at 48,48 on the overlay.
+      1 cloud: 10 px added, 10 px removed.
+      Over a tenth of the ink changed. Try --fit, --pin or a larger --max-shift.
+      1. 48x48 at 32,32: 10 px added, 10 px removed
+
+      """
+    expect run_command("upper lower -o out --pin 2,2:5,3 -t 0")
+      == CommandResult { exit_code: 1, stdout }
+  })
+}
+
+test "changes share a cloud just if their clouds would touch" with scenarios {
+  with_small_sheets(() => {
+    write_file("blank", sheet_with(113, 1, []))
+    write_file("dots", to_pbm(with_dots(113, 1, [(0, 0), (63, 0), (112, 0)])))
+    expect run_command("blank dots -o out") == unmoved(1, [
+      "2 clouds: 3 px added, 0 px removed.",
+      "Over a tenth of the ink changed. Try --fit, --pin or a larger --max-shift.",
+      "1. 96x48 at 32,32: 2 px added, 0 px removed",
+      "2. 48x48 at 144,32: 1 px added, 0 px removed",
+    ])
+  })
+}
+
+test "a small frame's cloud takes in the speck inside it" with scenarios {
+  with_small_sheets(() => {
+    write_file("blank", sheet_with(1, 1, []))
+    write_file("framed", sheet_with(129, 129, frame(129, 129) + [(64, 64, 1, 1)]))
+    expect run_command("blank framed -o out --max-shift 0") == unmoved(1, [
+      "1 cloud: 513 px added, 0 px removed.",
+      "Over a tenth of the ink changed. Try --fit, --pin or a larger --max-shift.",
+      "1. 176x176 at 32,32: 513 px added, 0 px removed",
+    ])
+  })
+}
+
+test "a plain sheet with a second page is refused" with scenarios {
+  with_small_sheets(() => {
+    write_file("one", "P1\n3 1\n100\n")
+    write_file("two", "P1\n3 1\n100\nP1\n3 1\n001\n")
+    expect_refusal("one two -o report", ["page"])
+  })
+}
+
+test "a sheet that's in the report's folder, under a report's name, is refused" with scenarios {
+  with_small_sheets(() => {
+    write_file("old.pbm", "P1\n3 1\n100\n")
+    write_file("report/overlay.png", "P1\n3 1\n001\n")
+    expect_refusal("old.pbm report/overlay.png -o report", ["replace"])
+  })
+}
