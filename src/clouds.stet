@@ -7,11 +7,9 @@
 part proofs/clouds, proofs/boxes
 
 import parallel
-import ./band { Band }
+import ./cell_counts { ChangedCells, changed_cells, lists_changes }
 import ./changes { Comparison, Counts }
 import ./rect { Rect }
-import ./sheet { Sheet }
-import ./tile
 
 // The width of an arc and of a cell, in pixels.
 pub type Arc = Int where min_arc <= it <= max_arc
@@ -171,26 +169,6 @@ pub fn Grid.clusters(self) -> List<Cloud> {
   @regions(true, reach: 1).map(region => cloud_of(region, unchanged))
 }
 
-// A row's cells that have changes, from left to right, by their columns.
-type ChangedCells = List<(Int, Counts)>
-
-fn changed_cells(comparison: Comparison, columns: Size, arc: Arc, row: Int) -> ChangedCells {
-  claim lists_changes(result, comparison, arc, row)
-
-  added = count_by_cell(comparison.added, columns, arc, row * arc)
-  removed = count_by_cell(comparison.removed, columns, arc, row * arc)
-
-  var changed = ChangedCells()
-  for column in 0..columns {
-    invariant every c in 0..column { added[c] + removed[c] == 0 or lists(changed, c) }
-
-    counts = Counts { added: added[column], removed: removed[column] }
-    if counts != Counts {} { changed.push((column, counts)) }
-  }
-
-  changed
-}
-
 fn cloud_of(region: [Run], changed: [ChangedCells]) -> Cloud {
   claim is_made_of(result, region)
 
@@ -204,100 +182,10 @@ fn cloud_of(region: [Run], changed: [ChangedCells]) -> Cloud {
       cloud.cells.push(Cell { column, row: run.row })
     }
 
-    cloud.counts.add(counts_in(run, changed[run.row]))
+    cloud.counts.add(cell_counts.total_between(changed[run.row], run.start, run.end))
   }
 
   cloud
-}
-
-fn counts_in(run: Run, cells: ChangedCells) -> Counts {
-  var total = Counts {}
-  for (column, counts) in cells[cells.partition_point(cell => cell.0 < run.start)..] {
-    if column >= run.end { break }
-    total.add(counts)
-  }
-
-  total
-}
-
-// Counts the ink in each of a row of cells, which starts at `top`.
-fn count_by_cell(sheet: Sheet, columns: Size, arc: Arc, top: Int) -> List<Size> {
-  require sheet.bounds.left >= 0
-  claim result.size == columns
-  claim every x: Int, y: Int {
-    if sheet.has(x, y) and top <= y < top + arc { is_counted(result, x, arc) }
-  }
-
-  var counts = List.filled(columns, Size(0))
-  block = sheet.tiles_in(Rect { ..sheet.bounds, top, height: arc })
-  for index in block.top..block.bottom() {
-    invariant counts.size == columns
-    invariant every x: Int, y: Int {
-      if sheet.has(x, y) and top <= y < min(top + arc, sheet.bounds.top + 8 * index) {
-        is_counted(counts, x, arc)
-      }
-    }
-
-    source = sheet.band(index)
-    count_band(source, sheet.bounds.left, top - sheet.bounds.top - 8 * index, arc, edit counts)
-  }
-
-  counts
-}
-
-// Counts the ink in `arc` rows from `top`. The band's first column is at `left`.
-inline fn count_band(source: Band, left: Size, top: Int, arc: Arc, edit counts: [Size]) {
-  claim every column in 0..counts.size { counts[column] >= (old counts)[column] }
-  claim every x: Int, y: Int {
-    if band.has(source.listed(), x, y) and top <= y < top + arc {
-      is_counted(counts, left + x, arc)
-    }
-  }
-
-  for i in 0..source.size() {
-    invariant every column in 0..counts.size { counts[column] >= (old counts)[column] }
-    invariant every k in 0..i, x in 0..8, y in 0..8 {
-      (column, pixels) = source.listed()[k]
-      if tile.is_ink(pixels, x, y) and top <= y < top + arc {
-        is_counted(counts, left + 8 * column + x, arc)
-      }
-    }
-
-    (column, pixels) = source.tile(i)
-    count_tile(pixels, left + 8 * column, top, arc, edit counts)
-  }
-}
-
-// A tile lies in one or two cells.
-inline fn count_tile(pixels: u64, left: Size, top: Int, arc: Arc, edit counts: [Size]) {
-  claim every column in 0..counts.size { counts[column] >= (old counts)[column] }
-  claim every x in 0..8, y in 0..8 {
-    if tile.is_ink(pixels, x, y) and top <= y < top + arc { is_counted(counts, left + x, arc) }
-  }
-
-  (in_first, in_second) = split_tile(pixels, arc - left % arc, top, top + arc)
-  prove every x in 0..8 { (left + x) / arc == left / arc + Int(x >= arc - left % arc) }
-  if in_first != 0 { counts[left / arc] += ink_in(in_first) }
-  if in_second != 0 { counts[left / arc + 1] += ink_in(in_second) }
-}
-
-inline fn ink_in(pixels: u64) -> Int {
-  claim (result > 0) == (pixels != 0) by bits
-
-  pixels.count_ones()
-}
-
-// Returns a tile's ink in the rows `top..bottom`: what's left of `edge`, and the rest.
-inline fn split_tile(pixels: u64, edge: Int, top: Int, bottom: Int) -> (u64, u64) {
-  claim every x in 0..8, y in 0..8 {
-    if tile.is_ink(pixels, x, y) and top <= y < bottom {
-      if x < edge { result.0 != 0 } else { result.1 != 0 }
-    }
-  } by bits
-
-  in_rows = pixels & tile.rows(top, bottom)
-  in_first = in_rows & tile.columns(0, edge)
-  (in_first, in_rows ^ in_first)
 }
 
 pub fn Grid.area_of(self, cell: Cell) -> Rect {

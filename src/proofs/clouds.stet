@@ -1,21 +1,6 @@
 // Why every change is in a cloud, and no two clouds touch.
 part of clouds
 
-// Whether the cell that has the pixel column `x` has some ink counted.
-spec fn is_counted(counts: [Size], x: Int, arc: Arc) -> Bool { (counts.get(x / arc) else 0) > 0 }
-
-spec fn lists(cells: ChangedCells, column: Int) -> Bool {
-  any i in 0..cells.size { cells[i].0 == column }
-}
-
-// Whether a list has every cell of a row that has a change.
-spec fn lists_changes(cells: ChangedCells, comparison: Comparison, arc: Arc, row: Int) -> Bool {
-  opaque
-  every x: Int, y: Int {
-    if comparison.has_change(x, y) and row * arc <= y < row * arc + arc { lists(cells, x / arc) }
-  }
-}
-
 spec fn covers_rows(grid: Grid, changed: [ChangedCells], end: Int) -> Bool {
   every row in 0..min(end, changed.size), i in 0..changed[row].size {
     grid.surrounds(changed[row][i].0, row)
