@@ -26,15 +26,17 @@ const largest_filled_pocket = 400
 
 pub data Cell { column: Int, row: Int }
 
+// The width of a cell, in pixels.
+pub type Side = Size where it > 0
+
+pub spec fn has_cell(cells: [Cell], column: Int, row: Int) -> Bool {
+  any i in 0..cells.size { cells[i].column == column and cells[i].row == row }
+}
+
 pub data Cloud { cells: List<Cell>, counts: Counts }  // The cells are in reading order.
 
-// Which cells are in a cloud.
-pub type Grid {
-  pub readonly arc: Arc,
-  pub readonly columns: Size,
-  pub readonly rows: Size,
-  covered: List<Bool>,
-}
+// Which of a canvas's cells are covered.
+pub type Grid { pub readonly columns: Size, pub readonly rows: Size, covered: List<Bool> }
   claim @covered.size == @columns * @rows
 
 pub spec fn Grid.has(self, column: Int, row: Int) -> Bool {
@@ -52,29 +54,27 @@ pub spec fn Grid.surrounds(self, column: Int, row: Int) -> Bool {
 
 // Whether this is an earlier grid, perhaps with more of its cells covered.
 spec fn Grid.extends(self, earlier: Grid) -> Bool {
-  @arc == earlier.arc
-    and @columns == earlier.columns
+  @columns == earlier.columns
     and @rows == earlier.rows
     and every column in 0..@columns, row in 0..@rows {
       if earlier.has(column, row) { @has(column, row) }
     }
 }
 
-pub spec fn Cloud.has(self, column: Int, row: Int) -> Bool {
-  any i in 0..@cells.size { @cells[i].column == column and @cells[i].row == row }
-}
+pub spec fn Cloud.has(self, column: Int, row: Int) -> Bool { has_cell(@cells, column, row) }
 
-// Whether a cloud has every cell that's between its outermost ones, and so is a solid rectangle.
-pub spec fn Cloud.fills_its_box(self) -> Bool {
-  every left in @cells, right in @cells, top in @cells, bottom in @cells {
+// Whether a list has every cell that's between its outermost ones, and so is a solid rectangle.
+pub spec fn fill_their_box(cells: [Cell]) -> Bool {
+  every left in cells, right in cells, top in cells, bottom in cells {
     every column in left.column..right.column + 1, row in top.row..bottom.row + 1 {
-      @has(column, row)
+      has_cell(cells, column, row)
     }
   }
 }
 
 // The clouds are in the reading order of their first cells, and are numbered from 1.
 pub type Layout {
+  pub readonly arc: Arc,
   pub readonly grid: Grid,
   pub readonly clouds: List<Cloud>,
   pub readonly is_boxed: Bool,
@@ -84,13 +84,13 @@ pub type Layout {
     @grid.has(column, row) == any i in 0..@clouds.size { @clouds[i].has(column, row) }
   }
   // No two clouds share a cell or touch, even at a corner.
-  claim every j in 0..@clouds.size, i in 0..j { are_apart(@clouds[i], @clouds[j]) }
+  claim every j in 0..@clouds.size, i in 0..j { are_apart(@clouds[i].cells, @clouds[j].cells) }
   claim if @is_boxed {
-    every cloud in @clouds { cloud.fills_its_box() }
+    every cloud in @clouds { fill_their_box(cloud.cells) }
   }
 
-pub spec fn are_apart(first: Cloud, second: Cloud) -> Bool {
-  every a in first.cells, b in second.cells {
+pub spec fn are_apart(first: [Cell], second: [Cell]) -> Bool {
+  every a in first, b in second {
     (a.column - b.column).abs() >= 2 or (a.row - b.row).abs() >= 2
   }
 }
@@ -107,7 +107,7 @@ pub fn group(
     Rect { left: 0, top: 0, width, height }.covers(changes)
   }
 
-  claim result.grid.arc == arc, result.is_boxed == is_boxed
+  claim result.arc == arc, result.is_boxed == is_boxed
   claim result.grid.columns == width.ceil_div(arc), result.grid.rows == height.ceil_div(arc)
 
   // Every change is in a covered cell, and at least one more is between it and any open cell.
@@ -116,7 +116,7 @@ pub fn group(
   }
 
   (columns, rows) = (width.ceil_div(arc), height.ceil_div(arc))
-  var grid = Grid { arc, columns, rows, covered: List.filled(columns * rows, false) }
+  var grid = Grid(columns, rows)
 
   changed = parallel.filled_by(rows, row => changed_cells(comparison, columns, arc, row))
   prove every row in 0..rows { lists_changes(changed[row], comparison, arc, row) }
@@ -129,29 +129,33 @@ pub fn group(
     grid.fill_pockets()
   }
 
-  proof changes_are_surrounded(comparison, changed, least, grid, height)
+  proof changes_are_surrounded(comparison, changed, least, grid, arc, height)
 
   regions = grid.regions(true)
   clouds = regions.map(region => cloud_of(region, changed))
   proof regions_make_clouds(clouds, regions, grid)
-  prove if is_boxed {
-    every i in 0..clouds.size { clouds[i].fills_its_box() }
+  prove every i in 0..clouds.size {
+    if is_boxed { fill_their_box(clouds[i].cells) }
   } by {
-    prove every i in 0..clouds.size { clouds[i].fills_its_box() } by {
-      a_stack_fills_its_box(clouds[i], regions, grid, i)
-    }
+    a_stack_fills_its_box(clouds[i].cells, regions, grid, i)
   }
 
-  Layout { clouds, grid, is_boxed }
+  Layout { arc, clouds, grid, is_boxed }
+}
+
+// No cell is covered yet.
+pub fn Grid.new(columns: Size, rows: Size) -> Grid {
+  claim result.columns == columns, result.rows == rows
+
+  Grid { columns, rows, covered: List.filled(columns * rows, false) }
 }
 
 // Covers some cells, which are listed by their columns for each row, and the eight around each.
-pub fn Grid.around(cells: [List<Int>], columns: Size, side: Arc) -> Grid {
-  claim result.arc == side, result.columns == columns, result.rows == cells.size
+pub fn Grid.around(cells: [List<Int>], columns: Size) -> Grid {
+  claim result.columns == columns, result.rows == cells.size
   claim every row in 0..cells.size, i in 0..cells[row].size { result.surrounds(cells[row][i], row) }
 
-  rows = cells.size
-  var grid = Grid { arc: side, columns, rows, covered: List.filled(columns * rows, false) }
+  var grid = Grid(columns, cells.size)
   for row, listed in cells {
     for column in listed { grid.cover_around(column, row) }
   }
@@ -159,65 +163,76 @@ pub fn Grid.around(cells: [List<Int>], columns: Size, side: Arc) -> Grid {
   grid
 }
 
-// Splits the covered cells into sets that touch, even at a corner. They have no counts yet.
-pub fn Grid.clusters(self) -> List<Cloud> {
+// Splits the covered cells into sets that touch, even at a corner.
+pub fn Grid.clusters(self) -> List<List<Cell>> {
   claim every column: Int, row: Int {
-    @has(column, row) == any cluster in result { cluster.has(column, row) }
+    @has(column, row) == any cluster in result { has_cell(cluster, column, row) }
   }
 
-  unchanged = List.filled(@rows, ChangedCells())
-  @regions(true, reach: 1).map(region => cloud_of(region, unchanged))
+  @regions(true, reach: 1).map(cells_of)
 }
 
 fn cloud_of(region: [Run], changed: [ChangedCells]) -> Cloud {
+  claim is_made_of(result.cells, region)
+
+  var counts = Counts {}
+  for run in region {
+    counts.add(cell_counts.total_between(changed[run.row], run.start, run.end))
+  }
+
+  Cloud { cells: cells_of(region), counts }
+}
+
+fn cells_of(region: [Run]) -> List<Cell> {
   claim is_made_of(result, region)
 
-  var cloud = Cloud { cells: [], counts: Counts {} }
+  var cells = List<Cell>()
   for done, run in region {
     for column in run.start..run.end {
       invariant every c: Int, r: Int {
-        cloud.has(c, r) == (holds(region[..done], c, r) or (run.has(c, r) and c < column))
+        has_cell(cells, c, r) == (holds(region[..done], c, r) or (run.has(c, r) and c < column))
       }
 
-      cloud.cells.push(Cell { column, row: run.row })
+      cells.push(Cell { column, row: run.row })
     }
-
-    cloud.counts.add(cell_counts.total_between(changed[run.row], run.start, run.end))
   }
 
-  cloud
+  cells
 }
 
-pub fn Grid.area_of(self, cell: Cell) -> Rect {
-  Rect { left: cell.column * @arc, top: cell.row * @arc, width: @arc, height: @arc }
+pub fn Cell.area(self, side: Side) -> Rect {
+  Rect { left: @column * side, top: @row * side, width: side, height: side }
 }
 
-// Returns the box around a cloud's cells. Its arcs bulge a little past that.
-pub fn Grid.bounds_of(self, cloud: Cloud) -> Rect {
+// Returns the box around some cells, in pixels.
+pub fn box_around(cells: [Cell], side: Side) -> Rect {
   claim every x: Int, y: Int {
-    if cloud.has(x.floor_div(@arc), y.floor_div(@arc)) { result.holds(x, y) }
+    if has_cell(cells, x.floor_div(side), y.floor_div(side)) { result.holds(x, y) }
   }
 
-  claim if cloud.fills_its_box() {
+  claim if fill_their_box(cells) {
     every x: Int, y: Int {
-      if result.holds(x, y) { cloud.has(x.floor_div(@arc), y.floor_div(@arc)) }
+      if result.holds(x, y) { has_cell(cells, x.floor_div(side), y.floor_div(side)) }
     }
   }
 
-  var bounds = @area_of(cloud.cells[0])
-  for done, cell in cloud.cells {
+  var bounds = cells[0].area(side)
+  for done, cell in cells {
     invariant every i in 0..done {
-      (left, top) = (cloud.cells[i].column * @arc, cloud.cells[i].row * @arc)
-      bounds.holds(left, top) and bounds.holds(left + @arc - 1, top + @arc - 1)
+      (left, top) = (cells[i].column * side, cells[i].row * side)
+      bounds.holds(left, top) and bounds.holds(left + side - 1, top + side - 1)
     }
 
-    bounds = bounds.union(@area_of(cell))
+    bounds = bounds.union(cell.area(side))
   }
 
-  proof a_tight_box_is_filled(bounds, cloud, @arc)
+  proof a_tight_box_is_filled(bounds, cells, side)
 
   bounds
 }
+
+// Returns the box around a cloud's cells. Its arcs bulge a little past that.
+pub fn Layout.bounds_of(self, cloud: Cloud) -> Rect { box_around(cloud.cells, @arc) }
 
 pub fn Grid.is_covered(self, column: Int, row: Int) -> Bool {
   claim result == @has(column, row)
@@ -348,7 +363,7 @@ fn Grid.fill_notches(edit self) {
   var notches = List<Cell>()
   for row in 1..@rows {
     invariant every c: Int, r: Int {
-      if r < row and @has_notch(c, r) { lists_cell(notches, c, r) }
+      if r < row and @has_notch(c, r) { has_cell(notches, c, r) }
     }
 
     @find_notches(Run { row, start: 1, end: @columns }, edit notches)
@@ -357,7 +372,7 @@ fn Grid.fill_notches(edit self) {
   while notches.pop() is some(notch) {
     invariant @extends(old self)
     invariant every c: Int, r: Int {
-      if @has_notch(c, r) { lists_cell(notches, c, r) }
+      if @has_notch(c, r) { has_cell(notches, c, r) }
     }
 
     (column, row) = (notch.column, notch.row)
@@ -367,7 +382,7 @@ fn Grid.fill_notches(edit self) {
     for near in row - 1..row + 2 {
       invariant every c: Int, r: Int {
         if @has_notch(c, r) {
-          lists_cell(notches, c, r) or (near <= r < row + 2 and column - 1 <= c < column + 2)
+          has_cell(notches, c, r) or (near <= r < row + 2 and column - 1 <= c < column + 2)
         }
       }
 
@@ -378,8 +393,8 @@ fn Grid.fill_notches(edit self) {
 
 fn Grid.find_notches(self, run: Run, edit notches: List<Cell>) {
   claim every c: Int, r: Int {
-    if lists_cell(old notches, c, r) or (run.has(c, r) and @has_notch(c, r)) {
-      lists_cell(notches, c, r)
+    if has_cell(old notches, c, r) or (run.has(c, r) and @has_notch(c, r)) {
+      has_cell(notches, c, r)
     }
   }
 

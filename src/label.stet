@@ -1,7 +1,7 @@
 // Writes each cloud's number inside it, where the least ink is in the way.
 import parallel
 import ./changes { Comparison }
-import ./clouds { Cloud, Grid, Layout }
+import ./clouds { Cloud, Layout }
 import ./marks { Marks }
 import ./rect { Rect }
 import ./sheet { Sheet }
@@ -27,12 +27,12 @@ const glyphs: [[u8; glyph_height]; 10] = [
 pub fn draw_all(layout: Layout, sheets: Comparison, edit drawn: Marks) {
   claim drawn.keeps(old drawn)
 
-  arc = layout.grid.arc
+  arc = layout.arc
   spots = parallel.filled_by(layout.clouds.size, index => {
     length = "{index + 1}".size
     scale = scale_for(length, arc)
     width = (length * glyph_pitch - 1) * scale
-    clearest_spot(layout.clouds[index], layout.grid, sheets, width, glyph_height * scale)
+    clearest_spot(layout.clouds[index], layout, sheets, width, glyph_height * scale)
   })
 
   // There are ten stamps for each length of number.
@@ -56,12 +56,19 @@ fn scale_for(length: Int, arc: Int) -> Size {
   min(arc / (glyph_height + 1), 3 * arc / (length * glyph_pitch))
 }
 
-fn clearest_spot(cloud: Cloud, grid: Grid, sheets: Comparison, width: Size, height: Size) -> Rect {
-  centered = Rect { left: (grid.arc - width) / 2, top: (grid.arc - height) / 2, width, height }
+fn clearest_spot(
+  cloud: Cloud,
+  layout: Layout,
+  sheets: Comparison,
+  width: Size,
+  height: Size,
+) -> Rect {
+  arc = layout.arc
+  centered = Rect { left: (arc - width) / 2, top: (arc - height) / 2, width, height }
   var best: Rect? = none, least_ink = Int.max_value()
   for cell in cloud.cells {
-    if not [-1, 1].all(side => grid.is_covered(cell.column + side, cell.row)) { continue }
-    spot = centered.moved(cell.column * grid.arc, cell.row * grid.arc)
+    if not [-1, 1].all(side => layout.grid.is_covered(cell.column + side, cell.row)) { continue }
+    spot = centered.moved(cell.column * arc, cell.row * arc)
     ink = sheets.before.count_in(spot) + sheets.after.count_in(spot)
     if ink == 0 { return spot }
     if ink < least_ink {

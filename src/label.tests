@@ -16,7 +16,7 @@ test "a label moves out from behind ink" {
   unchanged_bar = Rect { left: 0, top: 54, width: 150, height: 3 }
   (layout, marks) = labels_for(before, after)
   expect marks.count() == 10 * 4  // A 1 has ten dots.
-  expect marks.count_in(layout.grid.area_of(Cell { column: 4, row: 3 })) == 10 * 4
+  expect marks.count_in(Cell { column: 4, row: 3 }.area(layout.arc)) == 10 * 4
 
   before.fill(unchanged_bar)
   after.fill(unchanged_bar)
@@ -28,7 +28,7 @@ test "labels of up to three digits stay inside their own clouds" {
   dots = List.filled_by(121, i => (50 + 64 * (i % 11), 50 + 64 * (i / 11)))
   (layout, marks) = labels_for(Bitmap.blank(750, 750), with_dots(750, 750, dots))
   by_cloud = layout.clouds.map(cloud => {
-    cloud.cells.sum(cell => marks.count_in(layout.grid.area_of(cell)))
+    cloud.cells.sum(cell => marks.count_in(cell.area(layout.arc)))
   })
 
   expect by_cloud.size == 121 and by_cloud.sum() == marks.count()
@@ -64,7 +64,7 @@ test "each cloud shows its own number, and nothing is written outside the clouds
   expect layout.clouds.size == 12
   var total = 0
   for i, cloud in layout.clouds {
-    written = dots_of(marks.crop(layout.grid.bounds_of(cloud)))
+    written = dots_of(marks.crop(layout.bounds_of(cloud)))
     expect from_first(written) == from_first(plain_number(i + 1, arc / 8))
     total += written.size
   }

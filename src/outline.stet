@@ -26,21 +26,21 @@ spec fn is_in_disc(arc: Arc, column: Int, row: Int, radius: Int, x: Int, y: Int)
   is_within(2 * x + 1 - (2 * column + 1) * arc, 2 * y + 1 - (2 * row + 1) * arc, radius)
 }
 
-spec fn is_in_discs(grid: Grid, radius: Int, x: Int, y: Int) -> Bool {
-  any column in 0..grid.columns, row in 0..grid.rows {
-    grid.has(column, row) and is_in_disc(grid.arc, column, row, radius, x, y)
+spec fn is_in_discs(layout: Layout, radius: Int, x: Int, y: Int) -> Bool {
+  any column in 0..layout.grid.columns, row in 0..layout.grid.rows {
+    layout.grid.has(column, row) and is_in_disc(layout.arc, column, row, radius, x, y)
   }
 }
 
 // Whether a pixel is inside an outline.
-pub spec fn is_inside(grid: Grid, x: Int, y: Int) -> Bool {
-  is_in_discs(grid, inner_radius(grid.arc), x, y)
+pub spec fn is_inside(layout: Layout, x: Int, y: Int) -> Bool {
+  is_in_discs(layout, inner_radius(layout.arc), x, y)
 }
 
 // Whether a pixel is on an outline.
-pub spec fn is_on(grid: Grid, x: Int, y: Int) -> Bool {
+pub spec fn is_on(layout: Layout, x: Int, y: Int) -> Bool {
   opaque
-  is_in_discs(grid, outer_radius(grid.arc), x, y) and not is_inside(grid, x, y)
+  is_in_discs(layout, outer_radius(layout.arc), x, y) and not is_inside(layout, x, y)
 }
 
 // Whether a pixel is inside one cloud's outline, or on it.
@@ -51,38 +51,39 @@ pub spec fn belongs_to(cloud: Cloud, arc: Arc, x: Int, y: Int) -> Bool {
 }
 
 // Every pixel of a covered cell is inside the outline.
-pub proof fn a_disc_holds_its_cell(grid: Grid, x: Int, y: Int) {
-  claim if grid.has(x.floor_div(grid.arc), y.floor_div(grid.arc)) { is_inside(grid, x, y) }
+pub proof fn a_disc_holds_its_cell(layout: Layout, x: Int, y: Int) {
+  claim if layout.grid.has(x.floor_div(layout.arc), y.floor_div(layout.arc)) {
+    is_inside(layout, x, y)
+  }
 
-  a_pixel_is_in_its_own_disc(grid.arc, x, y)
+  a_pixel_is_in_its_own_disc(layout.arc, x, y)
 }
 
 // No step leads out of a cloud without landing on its outline, even a diagonal one.
-pub proof fn outlines_are_closed(grid: Grid, x: Int, y: Int, next_x: Int, next_y: Int) {
+pub proof fn outlines_are_closed(layout: Layout, x: Int, y: Int, next_x: Int, next_y: Int) {
   require (next_x - x).abs() <= 1, (next_y - y).abs() <= 1
-  claim if is_inside(grid, x, y) {
-    is_inside(grid, next_x, next_y) or is_on(grid, next_x, next_y)
+  claim if is_inside(layout, x, y) {
+    is_inside(layout, next_x, next_y) or is_on(layout, next_x, next_y)
   }
 
-  prove every column in 0..grid.columns, row in 0..grid.rows {
-    if is_in_disc(grid.arc, column, row, inner_radius(grid.arc), x, y) {
-      is_in_disc(grid.arc, column, row, outer_radius(grid.arc), next_x, next_y)
+  prove every column in 0..layout.grid.columns, row in 0..layout.grid.rows {
+    if is_in_disc(layout.arc, column, row, inner_radius(layout.arc), x, y) {
+      is_in_disc(layout.arc, column, row, outer_radius(layout.arc), next_x, next_y)
     }
   } by {
-    a_step_stays_in_the_stroke(grid.arc, column, row, x, y, next_x, next_y)
+    a_step_stays_in_the_stroke(layout.arc, column, row, x, y, next_x, next_y)
   }
 }
 
 // Whatever is on an outline or inside one belongs to a cloud.
 pub proof fn every_stroke_has_a_cloud(layout: Layout, x: Int, y: Int) {
-  spec grid = layout.grid
-  claim if is_on(grid, x, y) or is_inside(grid, x, y) {
-    any cloud in layout.clouds { belongs_to(cloud, grid.arc, x, y) }
+  claim if is_on(layout, x, y) or is_inside(layout, x, y) {
+    any cloud in layout.clouds { belongs_to(cloud, layout.arc, x, y) }
   }
 
-  prove every column in 0..grid.columns, row in 0..grid.rows {
-    if is_in_disc(grid.arc, column, row, inner_radius(grid.arc), x, y) {
-      is_in_disc(grid.arc, column, row, outer_radius(grid.arc), x, y)
+  prove every column in 0..layout.grid.columns, row in 0..layout.grid.rows {
+    if is_in_disc(layout.arc, column, row, inner_radius(layout.arc), x, y) {
+      is_in_disc(layout.arc, column, row, outer_radius(layout.arc), x, y)
     }
   }
 }
@@ -99,7 +100,7 @@ pub proof fn strokes_stay_apart(
 ) {
   require 0 <= i < j < layout.clouds.size, (next_x - x).abs() <= 1, (next_y - y).abs() <= 1
 
-  spec (first, second, arc) = (layout.clouds[i], layout.clouds[j], layout.grid.arc)
+  spec (first, second, arc) = (layout.clouds[i], layout.clouds[j], layout.arc)
   claim not (belongs_to(first, arc, x, y) and belongs_to(second, arc, next_x, next_y))
 
   prove every a in first.cells, b in second.cells {
@@ -121,26 +122,26 @@ const middle_cell = 1 << 4
 data Border { column: Int, shape: Surroundings }
 
 // The stroke only crosses the open cells beside a cloud. How it does depends on their surroundings.
-pub fn draw(grid: Grid, edit drawn: Marks) {
+pub fn draw(layout: Layout, edit drawn: Marks) {
   claim drawn.canvas == old drawn.canvas
 
   // It draws all of every outline, and nothing else.
   claim every x: Int, y: Int {
-    drawn.has(x, y) == ((old drawn).has(x, y) or is_on(grid, x, y))
+    drawn.has(x, y) == ((old drawn).has(x, y) or is_on(layout, x, y))
   }
 
-  // These start a row above the grid, so that an outline which left it would be noticed.
-  borders = parallel.filled_by(grid.rows + 2, i => border_cells(grid, i - 1))
-  stamps = add_stamps(borders, grid.arc, edit drawn)
+  // These start a row above the layout.grid, so that an outline which left it would be noticed.
+  borders = parallel.filled_by(layout.grid.rows + 2, i => border_cells(layout.grid, i - 1))
+  stamps = add_stamps(borders, layout.arc, edit drawn)
   for i, cells in borders {
     invariant every x: Int, y: Int {
       drawn.has(x, y)
-        == ((old drawn).has(x, y) or (is_on(grid, x, y) and y.floor_div(grid.arc) < i - 1))
+        == ((old drawn).has(x, y) or (is_on(layout, x, y) and y.floor_div(layout.arc) < i - 1))
     } by {
-      strokes_are_in_borders(grid, x, y)
+      strokes_are_in_borders(layout, x, y)
     }
 
-    draw_row(grid, i - 1, cells, stamps, edit drawn)
+    draw_row(layout, i - 1, cells, stamps, edit drawn)
   }
 }
 
@@ -162,44 +163,44 @@ fn add_stamps(borders: [List<Border>], arc: Arc, edit drawn: Marks) -> List<Int?
   numbers
 }
 
-fn draw_row(grid: Grid, row: Int, cells: [Border], stamps: [Int?], edit drawn: Marks) {
-  proved require are_borders(cells, grid, row, grid.columns + 1),
-    are_stamps(stamps, drawn.stamps, grid.arc)
+fn draw_row(layout: Layout, row: Int, cells: [Border], stamps: [Int?], edit drawn: Marks) {
+  proved require are_borders(cells, layout.grid, row, layout.grid.columns + 1),
+    are_stamps(stamps, drawn.stamps, layout.arc)
   claim drawn.canvas == old drawn.canvas, identical(drawn.stamps, old drawn.stamps)
   claim every x: Int, y: Int {
     drawn.has(x, y)
-      == ((old drawn).has(x, y) or (is_on(grid, x, y) and y.floor_div(grid.arc) == row))
+      == ((old drawn).has(x, y) or (is_on(layout, x, y) and y.floor_div(layout.arc) == row))
   }
 
   for done, cell in cells {
     invariant every x: Int, y: Int {
       drawn.has(x, y)
         == ((old drawn).has(x, y)
-          or (is_on(grid, x, y)
-            and y.floor_div(grid.arc) == row
-            and lists(cells, done, x.floor_div(grid.arc))))
+          or (is_on(layout, x, y)
+            and y.floor_div(layout.arc) == row
+            and lists(cells, done, x.floor_div(layout.arc))))
     }
 
     stamp = stamps[cell.shape] else panic("every shape has a stamp")
-    (left, top) = (cell.column * grid.arc, row * grid.arc)
+    (left, top) = (cell.column * layout.arc, row * layout.arc)
     prove every x: Int, y: Int {
       drawn.stamps[stamp].has(x - left, y - top)
-        == (is_on(grid, x, y)
-          and x.floor_div(grid.arc) == cell.column
-          and y.floor_div(grid.arc) == row)
+        == (is_on(layout, x, y)
+          and x.floor_div(layout.arc) == cell.column
+          and y.floor_div(layout.arc) == row)
     } by {
-      a_stamp_has_its_cells_stroke(drawn.stamps[stamp], grid, cell.column, row, x, y)
+      a_stamp_has_its_cells_stroke(drawn.stamps[stamp], layout, cell.column, row, x, y)
     }
 
     drawn.print(stamp, left, top)
   }
 
   prove every x: Int, y: Int {
-    if is_on(grid, x, y) and y.floor_div(grid.arc) == row {
-      lists(cells, cells.size, x.floor_div(grid.arc))
+    if is_on(layout, x, y) and y.floor_div(layout.arc) == row {
+      lists(cells, cells.size, x.floor_div(layout.arc))
     }
   } by {
-    strokes_are_in_borders(grid, x, y)
+    strokes_are_in_borders(layout, x, y)
   }
 }
 

@@ -4,13 +4,13 @@ import ./bitmap { Bitmap }
 import ./plain_outline
 import ./samples { dots_of, layout_of, scattered, with_dots }
 
-fn layout_for(added: Bitmap, arc: Arc, is_boxed: Bool = false) -> clouds.Layout {
+fn layout_for(added: Bitmap, arc: Arc, is_boxed: Bool = false) -> Layout {
   layout_of(Bitmap.blank(added.width, added.height), added, arc, is_boxed)
 }
 
-fn strokes_of(grid: Grid, width: Size, height: Size) -> Bitmap {
+fn strokes_of(layout: Layout, width: Size, height: Size) -> Bitmap {
   var drawn = Marks(width, height)
-  draw(grid, edit drawn)
+  draw(layout, edit drawn)
   strokes = drawn.to_sheet()
   Bitmap.of(strokes.bounds, [strokes])
 }
@@ -45,7 +45,7 @@ fn flood(strokes: Bitmap) -> List<Int> {
 test "each cloud has one closed outline of its own, with its changes inside" (seed: u32) {
   added = scattered(seed)
   layout = layout_for(added, 16 + seed % 2, is_boxed: each(false, true))
-  strokes = strokes_of(layout.grid, added.width, added.height)
+  strokes = strokes_of(layout, added.width, added.height)
   areas = flood(strokes)
 
   // There's the outside, and then a stroke and an inside for each cloud.
@@ -57,7 +57,7 @@ test "each cloud has one closed outline of its own, with its changes inside" (se
 
 test "an outline bulges at the middle of each cell, and dips between cells" {
   // The cloud's cells run from 80 to 200.
-  strokes = strokes_of(layout_for(with_dots(280, 280, [(140, 140)]), 40).grid, 280, 280)
+  strokes = strokes_of(layout_for(with_dots(280, 280, [(140, 140)]), 40), 280, 280)
   dots = dots_of(strokes)
   tops = [100, 120, 140, 160, 180].map(x => dots.first_where(dot => dot.0 == x)?.1)
   expect tops == [69, 75, 69, 75, 69]
@@ -69,16 +69,16 @@ type SmallArc = Int where 16 <= it <= 70
 test "stamps draw the same outlines as whole discs do" (seed: u32, arc: SmallArc) {
   (width, height) = (300 * arc / 16, 250 * arc / 16)
   dots = dots_of(scattered(seed)).map(((x, y)) => (x * arc / 16, y * arc / 16))
-  grid = layout_for(with_dots(width, height, dots), arc).grid
-  expect strokes_of(grid, width, height) == plain_outline.draw(grid, width, height)
+  layout = layout_for(with_dots(width, height, dots), arc)
+  expect strokes_of(layout, width, height) == plain_outline.draw(layout, width, height)
 }
 
 test "an outline that wouldn't fit on the canvas is never drawn in part" {
-  fitting = layout_for(with_dots(80, 80, [(40, 40)]), 16).grid
+  fitting = layout_for(with_dots(80, 80, [(40, 40)]), 16)
   expect strokes_of(fitting, 80, 80).count() > 0
 
   sim.allow_panics(1)
   dot = each((24, 40), (40, 24), (56, 40), (40, 56))
-  grid = layout_for(with_dots(80, 80, [dot]), 16).grid
-  expect tasks.isolated(() => strokes_of(grid, 80, 80).count()) fails tasks.StopReport { .. }
+  layout = layout_for(with_dots(80, 80, [dot]), 16)
+  expect tasks.isolated(() => strokes_of(layout, 80, 80).count()) fails tasks.StopReport { .. }
 }

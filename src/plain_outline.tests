@@ -1,14 +1,14 @@
 // The drawing that src/outline.stet has to agree with. It draws every disc on every row.
 import ./bitmap { Bitmap }
-import ./clouds { Arc, Grid }
+import ./clouds { Arc, Layout }
 
 fn inner_radius(arc: Arc) -> Int { (arc * 1415).ceil_div(1000) }
 
 fn outer_radius(arc: Arc) -> Int { inner_radius(arc) + 2 * max(arc / 12, 2) }
 
-pub fn draw(grid: Grid, width: Size, height: Size) -> Bitmap {
-  arc = grid.arc
-  centers = List.filled_by(grid.rows, row => covered_centers(grid, row))
+pub fn draw(layout: Layout, width: Size, height: Size) -> Bitmap {
+  arc = layout.arc
+  centers = List.filled_by(layout.grid.rows, row => covered_centers(layout, row))
   Bitmap.from_rows(width, height, (y, edit row) => {
     each_chord(centers, arc, outer_radius(arc), y, (left, right) => {
       bitmap.set_span(edit row, left, right)
@@ -21,10 +21,10 @@ pub fn draw(grid: Grid, width: Size, height: Size) -> Bitmap {
 }
 
 // Returns the x of the center of each covered cell in a row.
-fn covered_centers(grid: Grid, row: Int) -> List<Int> {
+fn covered_centers(layout: Layout, row: Int) -> List<Int> {
   var centers = List<Int>()
-  for column in 0..grid.columns {
-    if grid.is_covered(column, row) { centers.push((2 * column + 1) * grid.arc) }
+  for column in 0..layout.grid.columns {
+    if layout.grid.is_covered(column, row) { centers.push((2 * column + 1) * layout.arc) }
   }
 
   centers

@@ -35,16 +35,15 @@ pub fn entries(found: Revision) -> List<Entry> {
   // A rectangular cloud's cells are just its box on the list.
   claim if found.layout.is_boxed {
     every i in 0..result.size, x: Int, y: Int {
-      arc = found.layout.grid.arc
+      arc = found.layout.arc
       result[i].bounds.holds(x, y) == found.layout.clouds[i].has(x.floor_div(arc), y.floor_div(arc))
     }
   }
 
-  grid = found.layout.grid
   List.filled_by(found.layout.clouds.size, index => {
     cloud = found.layout.clouds[index]
-    bounds = grid.bounds_of(cloud)
-    close_up = bounds.grown(context_arcs * grid.arc)
+    bounds = found.layout.bounds_of(cloud)
+    close_up = bounds.grown(context_arcs * found.layout.arc)
     Entry { kind: :cloud, number: index + 1, bounds, close_up, counts: cloud.counts }
   })
 }

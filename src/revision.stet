@@ -62,8 +62,8 @@ pub type Revision {
     rect.is_inside(@comparison.after.bounds, @canvas)
 
 pub spec fn is_clouded(layout: Layout, x: Int, y: Int) -> Bool {
-  (column, row) = (x.floor_div(layout.grid.arc), y.floor_div(layout.grid.arc))
-  outline.is_inside(layout.grid, x, y)
+  (column, row) = (x.floor_div(layout.arc), y.floor_div(layout.arc))
+  outline.is_inside(layout, x, y)
     and layout.grid.surrounds(column, row)
     and any cloud in layout.clouds { cloud.has(column, row) }
 }
@@ -126,7 +126,7 @@ pub fn examine(take before: Sheet, take after: Sheet, settings: Settings) -> Rev
   prove every x: Int, y: Int {
     if comparison.has_change(x, y) { is_clouded(layout, x, y) }
   } by {
-    outline.a_disc_holds_its_cell(layout.grid, x, y)
+    outline.a_disc_holds_its_cell(layout, x, y)
     prove layout.grid.has(x / arc, y / arc)
   }
 
@@ -163,11 +163,11 @@ pub fn Revision.draw(self) -> Overlay {
 
   // All of every outline is among the marks.
   claim every x: Int, y: Int {
-    if outline.is_on(@layout.grid, x, y) { result.marks.has(x, y) }
+    if outline.is_on(@layout, x, y) { result.marks.has(x, y) }
   }
 
   var drawn = Marks(@canvas.width, @canvas.height)
-  outline.draw(@layout.grid, edit drawn)
+  outline.draw(@layout, edit drawn)
   label.draw_all(@layout, @comparison, edit drawn)
   Overlay { comparison: @comparison, marks: drawn.to_sheet() }
 }

@@ -8,7 +8,7 @@ part proofs/shading
 
 import parallel
 import ./changes { Comparison, Counts }
-import ./clouds { Cloud, Grid }
+import ./clouds { Cell, Grid, box_around, has_cell }
 import ./cutout { Cutout }
 import ./rect { Rect }
 import ./sheet { Sheet }
@@ -98,13 +98,13 @@ pub fn find_areas(comparison: Comparison, width: Size, height: Size) -> List<Are
       + marked_black_columns(comparison, columns, row)
   })
 
-  grid = Grid.around(shaded, columns, side)
+  grid = Grid.around(shaded, columns)
   ignored = parallel.filled_by(rows, row => count_if_covered(comparison, grid, row))
   prove every row in 0..rows {
     are_counts(ignored[row]) and counts_covered(ignored[row], comparison, grid, row)
   }
 
-  areas = grid.clusters().map(cluster => area_of(cluster, grid, ignored))
+  areas = grid.clusters().map(cluster => area_of(cluster, ignored))
   prove every x: Int, y: Int {
     if may_be_hidden(comparison, x, y) {
       any area in areas { area.bounds.holds(x, y) and total(area.counts) > 0 }
@@ -188,21 +188,21 @@ fn solid_columns(sheet: Sheet, columns: Size, row: Int) -> List<Int> {
   solid
 }
 
-fn area_of(cluster: Cloud, grid: Grid, ignored: [List<Counts>]) -> Area {
+fn area_of(cluster: [Cell], ignored: [List<Counts>]) -> Area {
   proved require every counts in ignored { are_counts(counts) }
-  claim is_area_of(result, cluster, grid.arc, ignored)
+  claim is_area_of(result, cluster, ignored)
 
   var counts = Counts {}
-  for done, cell in cluster.cells {
+  for done, cell in cluster {
     invariant counts.added >= 0, counts.removed >= 0
     invariant every i in 0..done {
-      if is_counted(ignored, cluster.cells[i].column, cluster.cells[i].row) { total(counts) > 0 }
+      if is_counted(ignored, cluster[i].column, cluster[i].row) { total(counts) > 0 }
     }
 
     counts.add(ignored[cell.row][cell.column])
   }
 
-  Area { bounds: grid.bounds_of(cluster), counts }
+  Area { bounds: box_around(cluster, side), counts }
 }
 
 // Counts what the tolerance ignored in each of a row's squares, unless none of them is covered.

@@ -14,10 +14,6 @@ spec fn Grid.has_no_notches(self) -> Bool {
   every column: Int, row: Int { not @has_notch(column, row) }
 }
 
-spec fn lists_cell(cells: [Cell], column: Int, row: Int) -> Bool {
-  any i in 0..cells.size { cells[i].column == column and cells[i].row == row }
-}
-
 spec fn have_same_ends(a: Run, b: Run) -> Bool { a.start == b.start and a.end == b.end }
 
 spec fn are_aligned(runs: [Run]) -> Bool {
@@ -125,10 +121,10 @@ proof fn a_column_stays_in_its_region(
   }
 }
 
-proof fn a_stack_fills_its_box(cloud: Cloud, regions: [List<Run>], grid: Grid, i: Int) {
+proof fn a_stack_fills_its_box(cells: [Cell], regions: [List<Run>], grid: Grid, i: Int) {
   require are_regions(regions, grid, true), are_stacks(regions, grid)
-  require 0 <= i < regions.size, is_made_of(cloud, regions[i])
-  claim cloud.fills_its_box()
+  require 0 <= i < regions.size, is_made_of(cells, regions[i])
+  claim fill_their_box(cells)
 
   spec region = regions[i]
   prove every a in region, b in region, row in a.row..b.row + 1 {
@@ -137,28 +133,30 @@ proof fn a_stack_fills_its_box(cloud: Cloud, regions: [List<Run>], grid: Grid, i
     a_column_stays_in_its_region(regions, grid, i, a.start, a.row, row)
   }
 
-  prove every cell in cloud.cells { holds(region, cell.column, cell.row) }
+  prove every cell in cells { holds(region, cell.column, cell.row) }
 }
 
-// Whether each side of a box has one of a cloud's cells against it.
-spec fn is_tight(box: Rect, cloud: Cloud, arc: Arc) -> Bool {
-  (any cell in cloud.cells { cell.column * arc == box.left })
-    and (any cell in cloud.cells { cell.column * arc + arc == box.left + box.width })
-    and (any cell in cloud.cells { cell.row * arc == box.top })
-    and any cell in cloud.cells { cell.row * arc + arc == box.top + box.height }
+// Whether each side of a box has one of the cells against it.
+spec fn is_tight(box: Rect, cells: [Cell], side: Side) -> Bool {
+  (any cell in cells { cell.column * side == box.left })
+    and (any cell in cells { cell.column * side + side == box.left + box.width })
+    and (any cell in cells { cell.row * side == box.top })
+    and any cell in cells { cell.row * side + side == box.top + box.height }
 }
 
-proof fn a_tight_box_is_filled(box: Rect, cloud: Cloud, arc: Arc) {
-  require is_tight(box, cloud, arc)
+proof fn a_tight_box_is_filled(box: Rect, cells: [Cell], side: Side) {
+  require is_tight(box, cells, side)
   claim every x: Int, y: Int {
-    if cloud.fills_its_box() and box.holds(x, y) { cloud.has(x.floor_div(arc), y.floor_div(arc)) }
+    if fill_their_box(cells) and box.holds(x, y) {
+      has_cell(cells, x.floor_div(side), y.floor_div(side))
+    }
   } by {
-    spec (column, row) = (x.floor_div(arc), y.floor_div(arc))
-    prove every cell in cloud.cells {
-      (cell.column * arc <= x) == (cell.column <= column)
-        and (x < cell.column * arc + arc) == (column <= cell.column)
-        and (cell.row * arc <= y) == (cell.row <= row)
-        and (y < cell.row * arc + arc) == (row <= cell.row)
+    spec (column, row) = (x.floor_div(side), y.floor_div(side))
+    prove every cell in cells {
+      (cell.column * side <= x) == (cell.column <= column)
+        and (x < cell.column * side + side) == (column <= cell.column)
+        and (cell.row * side <= y) == (cell.row <= row)
+        and (y < cell.row * side + side) == (row <= cell.row)
     }
   }
 }

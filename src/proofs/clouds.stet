@@ -12,10 +12,9 @@ proof fn changes_are_surrounded(
   changed: [ChangedCells],
   least: Grid,
   grid: Grid,
+  arc: Arc,
   height: Size,
 ) {
-  spec arc = grid.arc
-
   require every x: Int, y: Int {
     if comparison.has_change(x, y) { 0 <= y < height }
   }
@@ -212,8 +211,8 @@ proof fn a_pocket_is_filled_evenly(
   }
 }
 
-spec fn is_made_of(cloud: Cloud, region: [Run]) -> Bool {
-  every c: Int, r: Int { cloud.has(c, r) == holds(region, c, r) }
+spec fn is_made_of(cells: [Cell], region: [Run]) -> Bool {
+  every c: Int, r: Int { has_cell(cells, c, r) == holds(region, c, r) }
 }
 
 // Two covered cells that touch at a corner have a covered cell beside both.
@@ -242,12 +241,12 @@ proof fn regions_make_clouds(clouds: [Cloud], regions: [List<Run>], grid: Grid) 
   require are_regions(regions, grid, true),
     grid.has_no_corners(grid.rows),
     clouds.size == regions.size
-  require every i in 0..clouds.size { is_made_of(clouds[i], regions[i]) }
+  require every i in 0..clouds.size { is_made_of(clouds[i].cells, regions[i]) }
   claim every c: Int, r: Int {
     grid.has(c, r) == any i in 0..clouds.size { clouds[i].has(c, r) }
   }
 
-  claim every j in 0..clouds.size, i in 0..j { are_apart(clouds[i], clouds[j]) } by {
+  claim every j in 0..clouds.size, i in 0..j { are_apart(clouds[i].cells, clouds[j].cells) } by {
     prove every a in clouds[i].cells, b in clouds[j].cells {
       (a.column - b.column).abs() >= 2 or (a.row - b.row).abs() >= 2
     } by {

@@ -147,57 +147,63 @@ spec fn are_stamps(numbers: [Int?], stamps: [Sheet], arc: Arc) -> Bool {
   }
 }
 
-proof fn only_neighbors_reach(grid: Grid, radius: Int, x: Int, y: Int) {
-  require 0 <= radius <= outer_radius(grid.arc)
+proof fn only_neighbors_reach(layout: Layout, radius: Int, x: Int, y: Int) {
+  require 0 <= radius <= outer_radius(layout.arc)
 
-  spec arc = grid.arc
-  spec (column, row) = (x.floor_div(grid.arc), y.floor_div(grid.arc))
-  claim is_in_discs(grid, radius, x, y)
-    == is_in_shape(shape_around(grid, column, row), 9, arc, radius, x - column * arc, y - row * arc)
+  spec arc = layout.arc
+  spec (column, row) = (x.floor_div(layout.arc), y.floor_div(layout.arc))
+  claim is_in_discs(layout, radius, x, y) == is_in_shape(
+    shape_around(layout.grid, column, row),
+    9,
+    arc,
+    radius,
+    x - column * arc,
+    y - row * arc,
+  )
 
-  spec (shape, u, v) = (shape_around(grid, column, row), x - column * arc, y - row * arc)
+  spec (shape, u, v) = (shape_around(layout.grid, column, row), x - column * arc, y - row * arc)
 
-  prove every c in 0..grid.columns, r in 0..grid.rows {
-    if grid.has(c, r) and is_in_disc(arc, c, r, radius, x, y) {
+  prove every c in 0..layout.grid.columns, r in 0..layout.grid.rows {
+    if layout.grid.has(c, r) and is_in_disc(arc, c, r, radius, x, y) {
       is_in_shape(shape, 9, arc, radius, u, v)
     }
   } by {
     spec bit = 3 * (column + 1 - c) + r - row + 1
     a_disc_stays_near(arc, c, r, radius, x, y)
     prove 0 <= bit < 9, 1 - bit / 3 == c - column, bit % 3 - 1 == r - row
-    a_shape_has_its_neighbors(grid, column, row, bit)
+    a_shape_has_its_neighbors(layout.grid, column, row, bit)
   }
 }
 
 proof fn a_stamp_has_its_cells_stroke(
   stamp: Sheet,
-  grid: Grid,
+  layout: Layout,
   column: Int,
   row: Int,
   x: Int,
   y: Int,
 ) {
-  spec arc = grid.arc
+  spec arc = layout.arc
 
-  require is_stamp(stamp, shape_around(grid, column, row), arc)
+  require is_stamp(stamp, shape_around(layout.grid, column, row), arc)
 
   claim stamp.has(x - column * arc, y - row * arc)
-    == (is_on(grid, x, y) and x.floor_div(arc) == column and y.floor_div(arc) == row)
+    == (is_on(layout, x, y) and x.floor_div(arc) == column and y.floor_div(arc) == row)
 
   prove (0 <= x - column * arc < arc) == (x.floor_div(arc) == column)
   prove (0 <= y - row * arc < arc) == (y.floor_div(arc) == row)
-  only_neighbors_reach(grid, inner_radius(arc), x, y)
-  only_neighbors_reach(grid, outer_radius(arc), x, y)
+  only_neighbors_reach(layout, inner_radius(arc), x, y)
+  only_neighbors_reach(layout, outer_radius(arc), x, y)
 }
 
-proof fn strokes_are_in_borders(grid: Grid, x: Int, y: Int) {
-  spec (column, row) = (x.floor_div(grid.arc), y.floor_div(grid.arc))
-  claim if is_on(grid, x, y) {
-    -1 <= column <= grid.columns
-      and -1 <= row <= grid.rows
-      and is_border(shape_around(grid, column, row))
+proof fn strokes_are_in_borders(layout: Layout, x: Int, y: Int) {
+  spec (column, row) = (x.floor_div(layout.arc), y.floor_div(layout.arc))
+  claim if is_on(layout, x, y) {
+    -1 <= column <= layout.grid.columns
+      and -1 <= row <= layout.grid.rows
+      and is_border(shape_around(layout.grid, column, row))
   }
 
-  a_disc_holds_its_cell(grid, x, y)
-  only_neighbors_reach(grid, outer_radius(grid.arc), x, y)
+  a_disc_holds_its_cell(layout, x, y)
+  only_neighbors_reach(layout, outer_radius(layout.arc), x, y)
 }

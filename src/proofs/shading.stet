@@ -129,10 +129,10 @@ spec fn is_counted(ignored: [List<Counts>], column: Int, row: Int) -> Bool {
 }
 
 // Whether an area holds all of a cluster's squares, and has a count if any of them does.
-spec fn is_area_of(area: Area, cluster: Cloud, arc: clouds.Arc, ignored: [List<Counts>]) -> Bool {
+spec fn is_area_of(area: Area, cluster: [Cell], ignored: [List<Counts>]) -> Bool {
   every x: Int, y: Int {
-    (column, row) = (x.floor_div(arc), y.floor_div(arc))
-    if cluster.has(column, row) {
+    (column, row) = (x.floor_div(side), y.floor_div(side))
+    if has_cell(cluster, column, row) {
       area.bounds.holds(x, y) and (total(area.counts) > 0 or not is_counted(ignored, column, row))
     }
   }
