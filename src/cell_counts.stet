@@ -1,12 +1,10 @@
 // Counts the changes in each of the square cells that a canvas is cut into, a row at a time.
 import ./band { Band }
+import ./cells { Side }
 import ./changes { Comparison, Counts }
 import ./rect { Rect }
 import ./sheet { Sheet }
 import ./tile
-
-// A cell's width in pixels. It's at least a tile's, so no tile lies across more than two cells.
-type Side = Size where it >= tile.side
 
 // A row's cells that have changes, from left to right, by their columns.
 pub type ChangedCells = List<(Int, Counts)>

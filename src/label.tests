@@ -1,5 +1,5 @@
 import ./bitmap { Bitmap }
-import ./clouds { Cell }
+import ./cells { Cell }
 import ./samples { dots_of, tiled, with_dots }
 import ./rect { Rect }
 

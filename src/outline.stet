@@ -8,9 +8,10 @@ part proofs/outline
 
 import parallel
 import ./band { Part }
-import ./clouds { Arc, Cloud, Grid, Layout }
+import ./clouds { Arc, Cloud, Layout }
 import ./distance { is_within }
 import ./draft { Draft }
+import ./grid { Grid }
 import ./marks { Marks }
 import ./rect { Rect }
 import ./sheet { Sheet }

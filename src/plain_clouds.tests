@@ -1,5 +1,5 @@
 // The grouping that src/clouds.stet has to agree with. It goes a cell at a time.
-import ./clouds { Cell }
+import ./cells { Cell }
 
 type PlainGrid { columns: Size, rows: Size, covered: List<Bool> }
 

@@ -7,10 +7,12 @@
 part proofs/shading
 
 import parallel
+import ./cells { Cell, box_around, has_cell }
 import ./changes { Comparison, Counts }
-import ./clouds { Cell, Grid, box_around, has_cell }
 import ./cutout { Cutout }
+import ./grid { Grid }
 import ./rect { Rect }
+import ./regions
 import ./sheet { Sheet }
 import ./surface { Row }
 import ./tile
@@ -104,7 +106,7 @@ pub fn find_areas(comparison: Comparison, width: Size, height: Size) -> List<Are
     are_counts(ignored[row]) and counts_covered(ignored[row], comparison, grid, row)
   }
 
-  areas = grid.clusters().map(cluster => area_of(cluster, ignored))
+  areas = regions.clusters_of(grid).map(cluster => area_of(cluster, ignored))
   prove every x: Int, y: Int {
     if may_be_hidden(comparison, x, y) {
       any area in areas { area.bounds.holds(x, y) and total(area.counts) > 0 }

@@ -1,18 +1,8 @@
-// Why the clouds are solid rectangles once no notch is left.
+// Why the regions are solid rectangles once no notch is left.
 //
 // A run that's on top of another then has the same ends. So each region is a stack of runs that are
 // alike, with no row missing.
-part of clouds
-
-spec fn Grid.has_notch(self, column: Int, row: Int) -> Bool {
-  (@has(column - 1, row - 1) and @has(column, row))
-    != (@has(column - 1, row) and @has(column, row - 1))
-}
-
-spec fn Grid.has_no_notches(self) -> Bool {
-  opaque
-  every column: Int, row: Int { not @has_notch(column, row) }
-}
+part of regions
 
 spec fn have_same_ends(a: Run, b: Run) -> Bool { a.start == b.start and a.end == b.end }
 
@@ -80,14 +70,6 @@ proof fn joined_stacks_are_one(links: [Int], apart: [Int], runs: [Run], a: Int, 
   stacking_is_transitive(runs, first, a, b)
 }
 
-// Whether any two runs of a region have the same ends, and are joined by covered cells.
-spec fn are_stacks(regions: [List<Run>], grid: Grid) -> Bool {
-  opaque
-  every region in regions, a in region, b in region {
-    have_same_ends(a, b) and every row in a.row..b.row + 1 { grid.has(a.start, row) }
-  }
-}
-
 proof fn linked_runs_are_stacks(
   regions: [List<Run>],
   runs: [Run],
@@ -121,7 +103,7 @@ proof fn a_column_stays_in_its_region(
   }
 }
 
-proof fn a_stack_fills_its_box(cells: [Cell], regions: [List<Run>], grid: Grid, i: Int) {
+pub proof fn a_stack_fills_its_box(cells: [Cell], regions: [List<Run>], grid: Grid, i: Int) {
   require are_regions(regions, grid, true), are_stacks(regions, grid)
   require 0 <= i < regions.size, is_made_of(cells, regions[i])
   claim fill_their_box(cells)
@@ -134,29 +116,4 @@ proof fn a_stack_fills_its_box(cells: [Cell], regions: [List<Run>], grid: Grid, 
   }
 
   prove every cell in cells { holds(region, cell.column, cell.row) }
-}
-
-// Whether each side of a box has one of the cells against it.
-spec fn is_tight(box: Rect, cells: [Cell], side: Side) -> Bool {
-  (any cell in cells { cell.column * side == box.left })
-    and (any cell in cells { cell.column * side + side == box.left + box.width })
-    and (any cell in cells { cell.row * side == box.top })
-    and any cell in cells { cell.row * side + side == box.top + box.height }
-}
-
-proof fn a_tight_box_is_filled(box: Rect, cells: [Cell], side: Side) {
-  require is_tight(box, cells, side)
-  claim every x: Int, y: Int {
-    if fill_their_box(cells) and box.holds(x, y) {
-      has_cell(cells, x.floor_div(side), y.floor_div(side))
-    }
-  } by {
-    spec (column, row) = (x.floor_div(side), y.floor_div(side))
-    prove every cell in cells {
-      (cell.column * side <= x) == (cell.column <= column)
-        and (x < cell.column * side + side) == (column <= cell.column)
-        and (cell.row * side <= y) == (cell.row <= row)
-        and (y < cell.row * side + side) == (row <= cell.row)
-    }
-  }
 }
