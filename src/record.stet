@@ -1,12 +1,13 @@
 // Keeps track of which files in a report's folder are just as a run left them.
 //
-// Each file is written in a hidden subfolder, the record, and then gets its place in the report as
-// a hard link. So wherever a run is cut short, a file is a run's just if the record has it too. A
-// list of names couldn't tell it from someone's file that took its name, and nor could a list of
-// inodes, since a disk reuses those at once.
+// The record is a hidden subfolder of the report's. Each file is written there, under a name that
+// ends with a checksum of its bytes, and then gets its place in the report as a hard link. A file
+// is a run's just if the record has that same file, under the checksum of its present bytes.
 //
-// An edit in place changes both links. So a file's name in the record ends with a checksum of what
-// the run wrote, and an edited file is no longer found there.
+// - The link tells a run's file from someone's that took its name, wherever the run was cut short.
+//   A list of names couldn't, and nor could a list of inodes, since a disk reuses those at once.
+// - The checksum shows an edit in place, which changes both links. On a disk with no hard links,
+//   the report gets a copy, and the checksum is all that there is to go by.
 import cores
 import crc
 import file_details
@@ -21,82 +22,100 @@ const copied_suffix = ".copied"
 const checksum_digits = 16
 
 // One of a report's names, and a checksum of the bytes that go with it.
-pub type Stamp { pub readonly name: Text, checksum: u64 }
+pub type Fingerprint { pub readonly name: Text, checksum: u64 }
 
-pub fn Stamp.new(name: Str, contents: [u8]) -> Stamp {
-  Stamp { name, checksum: crc.crc64(0, contents) }
+pub fn Fingerprint.new(name: Str, contents: [u8]) -> Fingerprint {
+  Fingerprint { name, checksum: crc.crc64(0, contents) }
 }
 
 // Takes in the file's next bytes.
-pub fn Stamp.add(edit self, more: [u8]) { @checksum = crc.crc64(@checksum, more) }
+pub fn Fingerprint.add(edit self, more: [u8]) { @checksum = crc.crc64(@checksum, more) }
 
-pub fn Stamp.name_in_record(self) -> Text { "{@name}-{@checksum.hex(checksum_digits)}" }
+fn Fingerprint.name_in_record(self) -> Text { "{@name}-{@checksum.hex(checksum_digits)}" }
+
+// The path starts at the report's folder.
+fn Fingerprint.path_in_record(self) -> Text { "{record_name}/{@name_in_record()}" }
 
 // Whether there's a file with this name, a run put it there, and it still has that run's bytes.
-pub fn is_from_a_run(folder: io.Folder, name: Str) -> Bool {
+pub fn is_from_a_run(report_folder: io.Folder, name: Str) -> Bool {
   claim never uses files except [files.read]
 
-  found = folder.stat(name) else return false
+  found = report_folder.stat(name) else return false
   if found.kind != :file { return false }
 
-  var stamp = Stamp(name, [])
-  folder.open(name).read_with(chunk => stamp.add(chunk))
-  draft = "{record_name}/{stamp.name_in_record()}"
-  is_recorded = if folder.stat(draft) is some(linked) {
+  var fingerprint = Fingerprint(name, [])
+  report_folder.open(name).read_with(chunk => fingerprint.add(chunk))
+  recorded = fingerprint.path_in_record()
+  is_recorded = if report_folder.stat(recorded) is some(linked) {
     found.is_same_file(linked)
   } else {
-    folder.exists("{draft}{copied_suffix}")
+    report_folder.exists("{recorded}{copied_suffix}")
   }
 
   // It may have been edited or replaced while it was read.
-  is_recorded and folder.stat(name) == found
+  is_recorded and report_folder.stat(name) == found
 }
 
 // Removes a file from the report, if it's as a run left it. It syncs nothing.
-pub fn withdraw(folder: io.Folder, name: Str) {
+pub fn withdraw(report_folder: io.Folder, name: Str) {
   claim before io.Folder.remove(_, removed) { last is_from_a_run(_, removed) returned true }
   claim never uses files except [files.read, io.Folder.remove]
 
-  if is_from_a_run(folder, name) { folder.remove(name, durable: false) }
+  if is_from_a_run(report_folder, name) { report_folder.remove(name, durable: false) }
 }
 
-// Empties the record, whose files have all been withdrawn, and returns it for the new ones.
-pub fn renew(folder: io.Folder) -> io.Folder {
-  folder.make_folders(record_name, durable: false)
+// Empties the record, whose files have all been withdrawn, and returns its folder for the new ones.
+pub fn renew(report_folder: io.Folder) -> io.Folder {
+  report_folder.make_folders(record_name, durable: false)
 
   // Otherwise a power cut could bring back a file that the record has forgotten.
-  folder.sync()
-  drafts = folder.subfolder(record_name)
-  names = drafts.list_names().filter(is_draft_name)
+  report_folder.sync()
+  record_folder = report_folder.subfolder(record_name)
+  names = record_folder.list_names().filter(is_recorded_name)
 
   // Each removal may wait for the disk. The overlay's takes longest, and its name comes late.
-  _ = cores.map(names.reversed(), name => drafts.remove(name, durable: false))
-  drafts
+  _ = cores.map(names.reversed(), name => record_folder.remove(name, durable: false))
+  record_folder
 }
 
-// A draft may have no checksum yet.
-fn is_draft_name(listed: Str) -> Bool {
-  draft = listed.trim_suffix(copied_suffix)
-  if report.is_own_name(draft) { return true }
-  (name, some(checksum)) = draft.cut_last('-') else return false
+// A run that was cut short may have left a file that isn't sealed, and so has no checksum.
+fn is_recorded_name(listed: Str) -> Bool {
+  stem = listed.trim_suffix(copied_suffix)
+  if report.is_own_name(stem) { return true }
+  (name, some(checksum)) = stem.cut_last('-') else return false
   report.is_own_name(name)
     and checksum.size == checksum_digits
     and checksum.bytes.all(digit => digit.to_digit(16) is not none)
 }
 
-// Adds the checksum to the name of a draft that was written without it. It syncs nothing.
-pub fn seal(drafts: io.Folder, stamp: Stamp) {
-  drafts.rename_new(stamp.name, stamp.name_in_record(), durable: false)
+// A file is usually written under its plain name, since a large picture's checksum isn't known
+// until its end. This then adds the checksum to that name. It syncs nothing.
+pub fn seal(record_folder: io.Folder, fingerprint: Fingerprint) {
+  record_folder.rename_new(fingerprint.name, fingerprint.name_in_record(), durable: false)
+}
+
+// Writes a file that needs no `seal`. This is for small pictures, of which a dirty scan can have
+// thousands, so that renaming or syncing each would be slow. Pass them all to `sync_sealed`.
+pub fn add_sealed(record_folder: io.Folder, name: Str, contents: [u8]) -> Fingerprint {
+  fingerprint = Fingerprint(name, contents)
+  file = record_folder.create_new(fingerprint.name_in_record(), replacing: none)
+  file.write_at(0, contents)
+  file.close()
+  fingerprint
+}
+
+pub fn sync_sealed(record_folder: io.Folder, fingerprints: [Fingerprint]) {
+  record_folder.sync_all(fingerprints.map(fingerprint => fingerprint.name_in_record()))
 }
 
 // Gives a file that's been synced in the record its place in the report. It fails if that's taken.
-pub fn publish(folder: io.Folder, stamp: Stamp) {
-  draft = "{record_name}/{stamp.name_in_record()}"
-  file_details.make_hard_link_in(folder, draft, stamp.name) catch e {
+pub fn publish(report_folder: io.Folder, fingerprint: Fingerprint) {
+  recorded = fingerprint.path_in_record()
+  file_details.make_hard_link_in(report_folder, recorded, fingerprint.name) catch e {
     if e.reason is not :unsupported | :denied { fail e }
 
-    copied = "{draft}{copied_suffix}"
-    folder.rename_new(draft, copied)
-    folder.save_new(stamp.name, folder.read(copied))
+    copied = "{recorded}{copied_suffix}"
+    report_folder.rename_new(recorded, copied)
+    report_folder.save_new(fingerprint.name, report_folder.read(copied))
   }
 }
