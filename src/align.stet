@@ -52,8 +52,8 @@ fn search(moving: Sheet, fixed: Sheet, max_shift: Size, budget: Size) -> Offset 
 }
 
 // Any further, and the sheets wouldn't touch.
-fn allowed_offsets(moving: Sheet, fixed: Sheet, max_shift: Size) -> Window {
-  Window {
+fn allowed_offsets(moving: Sheet, fixed: Sheet, max_shift: Size) -> OffsetRange {
+  OffsetRange {
     low: Offset {
       x: -min(max_shift, moving.bounds.width - 1),
       y: -min(max_shift, moving.bounds.height - 1),
@@ -67,7 +67,7 @@ fn allowed_offsets(moving: Sheet, fixed: Sheet, max_shift: Size) -> Window {
 
 // Starting a row costs about as much as comparing 16 words. Nine offsets are always affordable,
 // since refining a single one would try as many.
-fn can_try_all(moving: Sheet, fixed: Sheet, allowed: Window, budget: Size) -> Bool {
+fn can_try_all(moving: Sheet, fixed: Sheet, allowed: OffsetRange, budget: Size) -> Bool {
   words_per_offset = max(moving.bounds.height, fixed.bounds.height)
     * (max(moving.bounds.width, fixed.bounds.width).ceil_div(64) + 16)
   allowed.size() <= max(budget / words_per_offset, 9)
@@ -99,7 +99,7 @@ fn shortlist(
 fn refine(
   moving: Sheet,
   fixed: Sheet,
-  allowed: Window,
+  allowed: OffsetRange,
   take candidates: Set<Offset>,
   wanted: Size,
 ) -> List<Offset> {
@@ -124,11 +124,11 @@ fn shrink(sheet: Sheet) -> Sheet {
 }
 
 // A range of offsets that includes both ends.
-data Window { low: Offset, high: Offset }
+data OffsetRange { low: Offset, high: Offset }
 
-fn Window.size(self) -> Int { (@high.x - @low.x + 1) * (@high.y - @low.y + 1) }
+fn OffsetRange.size(self) -> Int { (@high.x - @low.x + 1) * (@high.y - @low.y + 1) }
 
-fn Window.offsets(self) -> List<Offset> {
+fn OffsetRange.offsets(self) -> List<Offset> {
   var offsets = List<Offset>()
   for x in @low.x..=@high.x {
     for y in @low.y..=@high.y { offsets.push(Offset { x, y }) }
@@ -137,15 +137,15 @@ fn Window.offsets(self) -> List<Offset> {
   offsets
 }
 
-// Returns the window's offsets that are within one step of a point.
-fn Window.around(self, x: Int, y: Int) -> List<Offset> {
+// Returns the range's offsets that are within one step of a point.
+fn OffsetRange.around(self, x: Int, y: Int) -> List<Offset> {
   low = Offset { x: max(x - 1, @low.x), y: max(y - 1, @low.y) }
   high = Offset { x: min(x + 1, @high.x), y: min(y + 1, @high.y) }
-  Window { low, high }.offsets()
+  OffsetRange { low, high }.offsets()
 }
 
-// Returns as much of the window as probes can cover, with an offset as near its middle as can be.
-fn Window.near(self, center: Offset) -> Rect {
+// Returns as much of the range as probes can cover, with an offset as near its middle as can be.
+fn OffsetRange.near(self, center: Offset) -> Rect {
   (width, height) = (min(@high.x - @low.x + 1, probed_side), min(@high.y - @low.y + 1, probed_side))
   left = (center.x - width / 2).clamp(@low.x, @high.x + 1 - width)
   top = (center.y - height / 2).clamp(@low.y, @high.y + 1 - height)

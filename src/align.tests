@@ -155,19 +155,19 @@ test "the shift of a revised drawing is found, whatever pattern is behind it" (
   }
 }
 
-test "probes cover all that they can of a window, around any offset in it" (
+test "probes cover all that they can of a range, around any offset in it" (
   sides: [u16; 2],
   places: [u16; 2],
 ) {
   (width, height) = (Int(sides[0]) + 1, Int(sides[1]) + 1)
   whole = Rect { left: -900, top: -5, width, height }
-  window = Window {
+  range = OffsetRange {
     low: Offset { x: whole.left, y: whole.top },
     high: Offset { x: whole.right() - 1, y: whole.bottom() - 1 },
   }
 
   center = Offset { x: whole.left + places[0] % width, y: whole.top + places[1] % height }
-  area = window.near(center)
+  area = range.near(center)
   expect whole.covers(area) and (area.width, area.height) == (min(width, 2049), min(height, 2049))
   expect area.covers(Rect { left: center.x, top: center.y, width: 1, height: 1 })
 }

@@ -1,4 +1,4 @@
-// Small blurred pictures of a sheet, and how well one matches another at each offset.
+// Small blurred maps of a sheet's ink, and how well one matches another at each offset.
 //
 // A cell says how much of the paper around it is ink. So in large cells a hatch or a halftone is an
 // even gray that matches nothing, and dust is faint.
@@ -21,21 +21,21 @@ fn fade(at: Int) -> F32 {
 // In cells that have at least this many pixels, a tile's ink is taken as one lump.
 const lumped_area = 200.0
 
-// A square of cells, in reading order.
-data Picture { side: Size, cells: List<F32> }
+// How much ink each of a square of cells has, in reading order.
+data InkMap { side: Size, cells: List<F32> }
 
-// Draws a sheet, which `pose` maps to cells that are counted from the picture's middle.
-fn Picture.new(sheet: Sheet, pose: Pose, size: Size) -> Picture {
+// Draws a sheet, which `pose` maps to cells that are counted from the map's middle.
+fn InkMap.new(sheet: Sheet, pose: Pose, size: Size) -> InkMap {
   // There are two more cells on each side, for ink that's blurred in from outside.
   padded = size + 4
   middle = F64(padded - 1) / 2.0
   to_cells = pose.then(Pose(1.0, middle, middle))
-  var sums = Picture { side: padded, cells: List.filled(padded * padded, F32(0.0)) }
+  var sums = InkMap { side: padded, cells: List.filled(padded * padded, F32(0.0)) }
   sums.add_sheet(sheet, to_cells)
   sums.blurred(size)
 }
 
-simd fn Picture.add_sheet(edit self, sheet: Sheet, to_cells: Pose) {
+simd fn InkMap.add_sheet(edit self, sheet: Sheet, to_cells: Pose) {
   area = to_cells.inverse().cover(F64(@side - 1), F64(@side - 1), sheet.bounds)
   weight = to_cells.growth()
   sheet.each_tile(area, (left, top, pixels) => {
@@ -74,7 +74,7 @@ inline fn center_of_ink(pixels: u64) -> (F64, F64) {
 }
 
 // Shares some ink among the four cells around a point.
-inline fn Picture.add_ink(edit self, point: (F64, F64), amount: F64) {
+inline fn InkMap.add_ink(edit self, point: (F64, F64), amount: F64) {
   (x, y) = point
   if not (0.0 <= x < F64(@side - 1) and 0.0 <= y < F64(@side - 1)) { return }
 
@@ -87,26 +87,26 @@ inline fn Picture.add_ink(edit self, point: (F64, F64), amount: F64) {
   @cells[at + @side + 1] += F32(lower * right)
 }
 
-// Returns the middle of the picture. Without the blur, a hatch that's a little finer than the cells
+// Returns the middle of the map. Without the blur, a hatch that's a little finer than the cells
 // would show as stripes that move the wrong way.
-fn Picture.blurred(self, size: Size) -> Picture {
+fn InkMap.blurred(self, size: Size) -> InkMap {
   cells = List.filled_by(size * size, i => {
     at = (i / size + 2) * @side + i % size + 2
     (@blur_row(at - @side) + 2.0 * @blur_row(at) + @blur_row(at + @side)) / 16.0
   })
 
-  Picture { side: size, cells }
+  InkMap { side: size, cells }
 }
 
-inline fn Picture.blur_row(self, at: Int) -> F32 {
+inline fn InkMap.blur_row(self, at: Int) -> F32 {
   @cells[at - 1] + 2.0 * @cells[at] + @cells[at + 1]
 }
 
 // The part of a sheet around `x`,`y`, in cells that are `cell` pixels across.
-pub type Patch { pub readonly x: F64, pub readonly y: F64, cell: F64, picture: Picture }
+pub type Patch { pub readonly x: F64, pub readonly y: F64, cell: F64, ink: InkMap }
 
 pub fn Patch.new(sheet: Sheet, x: F64, y: F64, cell: F64) -> Patch {
-  Patch { x, y, cell, picture: Picture(sheet, Pose(1.0 / cell, -x / cell, -y / cell), side) }
+  Patch { x, y, cell, ink: InkMap(sheet, Pose(1.0 / cell, -x / cell, -y / cell), side) }
 }
 
 // The middle of a quarter of a patch's core, and how much it has to line up by.
@@ -119,7 +119,7 @@ pub fn Patch.quarters(self) -> List<Spot> {
     Spot {
       x: @x + @cell * F64(right + core / 4),
       y: @y + @cell * F64(down + core / 4),
-      detail: @picture.detail(side / 2 + right, side / 2 + down),
+      detail: @ink.detail(side / 2 + right, side / 2 + down),
     }
   })
 
@@ -128,7 +128,7 @@ pub fn Patch.quarters(self) -> List<Spot> {
 
 // Rates the edges in a quarter. A straight line can slide along itself, so a corner counts for
 // more.
-fn Picture.detail(self, left: Int, top: Int) -> F64 {
+fn InkMap.detail(self, left: Int, top: Int) -> F64 {
   var xx = 0.0, xy = 0.0, yy = 0.0
   for y in top..top + core / 2 {
     for x in left..left + core / 2 {
@@ -151,8 +151,8 @@ pub type Scores { radius: Size, values: List<F64> }
 // doesn't matter which scan is darker.
 pub fn Patch.compare(self, other: Sheet, pose: Pose, radius: Size) -> Scores {
   to_cells = pose.then(Pose(1.0 / @cell, -@x / @cell, -@y / @cell))
-  field = Picture(other, to_cells, side + 2 * radius)
-  own = @picture.cells
+  field = InkMap(other, to_cells, side + 2 * radius)
+  own = @ink.cells
   mean = dot(taper, own) / tapered_area
   pattern = List.filled_by(own.size, i => taper[i] * (own[i] - mean))
 
@@ -174,9 +174,9 @@ fn dot(first: [F32], second: [F32]) -> F32 {
   total
 }
 
-// Returns the sum of a pattern's products with part of a picture, and of that part's tapered,
+// Returns the sum of a pattern's products with part of a map, and of that part's tapered,
 // squared differences from its mean.
-simd fn correlate(pattern: [F32], field: Picture, left: Size, top: Size) -> (F64, F64) {
+simd fn correlate(pattern: [F32], field: InkMap, left: Size, top: Size) -> (F64, F64) {
   var products = [F32(0.0); side], sums = [F32(0.0); side], squares = [F32(0.0); side]
   for y in 0..side {
     start = (top + y) * field.side + left

@@ -41,14 +41,14 @@ fn search(moving: Bitmap, fixed: Bitmap, max_shift: Size, budget: Size) -> Offse
   }
 }
 
-fn allowed_offsets(moving: Bitmap, fixed: Bitmap, max_shift: Size) -> Window {
-  Window {
+fn allowed_offsets(moving: Bitmap, fixed: Bitmap, max_shift: Size) -> OffsetRange {
+  OffsetRange {
     low: Offset { x: -min(max_shift, moving.width - 1), y: -min(max_shift, moving.height - 1) },
     high: Offset { x: min(max_shift, fixed.width - 1), y: min(max_shift, fixed.height - 1) },
   }
 }
 
-fn can_try_all(moving: Bitmap, fixed: Bitmap, allowed: Window, budget: Size) -> Bool {
+fn can_try_all(moving: Bitmap, fixed: Bitmap, allowed: OffsetRange, budget: Size) -> Bool {
   words_per_offset = max(moving.height, fixed.height) * (max(moving.stride, fixed.stride) + 16)
   allowed.size() <= max(budget / words_per_offset, 9)
 }
@@ -70,7 +70,7 @@ fn shortlist(moving: Bitmap, fixed: Bitmap, max_shift: Size, budget: Size) -> Li
 fn refine(
   moving: Bitmap,
   fixed: Bitmap,
-  allowed: Window,
+  allowed: OffsetRange,
   take candidates: Set<Offset>,
 ) -> List<Offset> {
   var best = best_of(moving, fixed, candidates.keys())
@@ -91,11 +91,11 @@ fn shrink(sheet: Bitmap) -> Bitmap {
   sheet.halved(4)
 }
 
-data Window { low: Offset, high: Offset }
+data OffsetRange { low: Offset, high: Offset }
 
-fn Window.size(self) -> Int { (@high.x - @low.x + 1) * (@high.y - @low.y + 1) }
+fn OffsetRange.size(self) -> Int { (@high.x - @low.x + 1) * (@high.y - @low.y + 1) }
 
-fn Window.offsets(self) -> List<Offset> {
+fn OffsetRange.offsets(self) -> List<Offset> {
   var offsets = List<Offset>()
   for x in @low.x..=@high.x {
     for y in @low.y..=@high.y { offsets.push(Offset { x, y }) }
@@ -104,10 +104,10 @@ fn Window.offsets(self) -> List<Offset> {
   offsets
 }
 
-fn Window.around(self, x: Int, y: Int) -> List<Offset> {
+fn OffsetRange.around(self, x: Int, y: Int) -> List<Offset> {
   low = Offset { x: max(x - 1, @low.x), y: max(y - 1, @low.y) }
   high = Offset { x: min(x + 1, @high.x), y: min(y + 1, @high.y) }
-  Window { low, high }.offsets()
+  OffsetRange { low, high }.offsets()
 }
 
 fn best_of(moving: Bitmap, fixed: Bitmap, take offsets: List<Offset>) -> List<Offset> {

@@ -232,13 +232,13 @@ pub fn Strip.write(
 }
 
 // What four pixels of the lowest plane add to their two bytes, and to just the second.
-type Share = u8 where it <= 0x22
+type Addend = u8 where it <= 0x22
 
-const both_bytes: [Share; 16] = [0, 1, 16, 17, 1, 2, 17, 18, 16, 17, 32, 33, 17, 18, 33, 34]
-const second_byte: [Share; 16] = [0, 1, 16, 17, 0, 1, 16, 17, 0, 1, 16, 17, 0, 1, 16, 17]
+const both_bytes: [Addend; 16] = [0, 1, 16, 17, 1, 2, 17, 18, 16, 17, 32, 33, 17, 18, 33, 34]
+const second_byte: [Addend; 16] = [0, 1, 16, 17, 0, 1, 16, 17, 0, 1, 16, 17, 0, 1, 16, 17]
 
-inline fn share_of(shares: [Share; 16], old_ink: u8, new_ink: u8, accents: u8) -> u8 {
-  shares[old_ink & 15] + 2 * shares[new_ink & 15] + 4 * shares[accents & 15]
+inline fn addend_of(addends: [Addend; 16], old_ink: u8, new_ink: u8, accents: u8) -> u8 {
+  addends[old_ink & 15] + 2 * addends[new_ink & 15] + 4 * addends[accents & 15]
 }
 
 // For each row, adds up its bytes, and each byte times its offset.
@@ -250,10 +250,10 @@ simd fn Chunk.add_up(self) -> ([Int; 8], [Int; 8]) {
     for k in 0..64 {
       (old_ink, new_ink, accents) =
         (@old_ink[8 + at + k], @new_ink[8 + at + k], @accents[8 + at + k])
-      left[k] = share_of(both_bytes, old_ink >> 4, new_ink >> 4, accents >> 4)
-      right[k] = share_of(both_bytes, old_ink, new_ink, accents)
-      odd[k] = share_of(second_byte, old_ink >> 4, new_ink >> 4, accents >> 4)
-        + share_of(second_byte, old_ink, new_ink, accents)
+      left[k] = addend_of(both_bytes, old_ink >> 4, new_ink >> 4, accents >> 4)
+      right[k] = addend_of(both_bytes, old_ink, new_ink, accents)
+      odd[k] = addend_of(second_byte, old_ink >> 4, new_ink >> 4, accents >> 4)
+        + addend_of(second_byte, old_ink, new_ink, accents)
     }
 
     for k in 0..64 { sums[at + k] = u16(left[k]) + right[k] }
