@@ -1,16 +1,13 @@
 // Finds the real changes between two aligned sheets. A pixel of ink is a change if the other sheet
 // has no ink within the tolerance of it, measured in a straight line.
-part proofs/changes, proofs/differences
+part proofs/changes
 
-import parallel
 import ./band { Band, Part }
+import ./common_ink
 import ./cutout { Cutout }
 import ./distance { is_within, nearer_is_within }
 import ./rect { Offset, Rect }
-import ./sheet {
-  Placed, Sheet, a_band_follows_those_above, a_band_has_its_tiles_ink, ink_across, bands_per_part,
-  ink_counts_the_pixels, part_count,
-}
+import ./sheet { Placed, Sheet, a_band_follows_those_above, bands_per_part, ink_counts_the_pixels }
 import ./surface { Row }
 import ./tile
 import ./windows { Batch, batch_size }
@@ -106,10 +103,10 @@ pub fn Comparison.differences(self) -> Counts {
   claim result.removed == count_unmatched(@before, @after)
 
   // Each sheet's ink is common or unmatched, so one count gives both.
-  common = common_ink(@after, @before)
+  common = common_ink.count(@after, @before)
   proof ink_is_common_or_unmatched(@after, @before)
   proof ink_is_common_or_unmatched(@before, @after)
-  proof common_ink_is_mutual(@after, @before)
+  proof common_ink.common_ink_is_mutual(@after, @before)
   Counts { added: @after.ink - common, removed: @before.ink - common }
 }
 
@@ -118,44 +115,6 @@ pub proof fn swapping_swaps_the_counts(a: Sheet, b: Sheet, tolerance: Size) {
     forward.totals().added == backward.totals().removed
       and forward.totals().removed == backward.totals().added
   }
-}
-
-// Counts the pixels that are ink on both sheets.
-fn common_ink(sheet: Sheet, other: Sheet) -> Int {
-  claim result == common_above(sheet, other, sheet.bounds.height)
-
-  totals = parallel.filled_by(part_count(sheet.bounds.height), number => {
-    first = number * bands_per_part
-    common_in_bands(sheet, first, min(first + bands_per_part, sheet.band_count()), other)
-  })
-
-  proof parts_have_the_common_ink(totals, sheet, other)
-  totals.sum()
-}
-
-fn common_in_bands(sheet: Sheet, first: Size, end: Size, other: Sheet) -> Int {
-  claim result == common_above(sheet, other, 8 * end) - common_above(sheet, other, 8 * first)
-
-  spec tiles = sheet.placed(first, end)
-  var total = 0
-  windows.each_batch(sheet, first, end, other, Offset {}, (number, batch) => {
-    invariant 0 <= number <= tiles.size, total == common_in_tiles(tiles[..number], other)
-
-    proof a_batch_adds_its_common_ink(batch, batch.size, tiles, number, other)
-    total += common_in_batch(batch)
-  })
-
-  proof tiles_have_the_common_ink(sheet, other, first, end)
-
-  total
-}
-
-simd fn common_in_batch(batch: Batch) -> Int {
-  claim result == common_in_lanes(batch, batch.size)
-
-  var total = 0
-  for k in 0..batch.size { total += (batch.tiles[k] & batch.top_left[k]).count_ones() }
-  total
 }
 
 // Returns the ink of a sheet that's further than the tolerance from all the ink of another.

@@ -43,6 +43,13 @@ proof fn changes_are_counted(far: Sheet, sheet: Sheet, other: Sheet, tolerance: 
   ink_counts_the_pixels(far)
 }
 
+proof fn ink_is_common_or_unmatched(sheet: Sheet, other: Sheet) {
+  claim sheet.ink
+    == common_ink.common_above(sheet, other, sheet.bounds.height) + count_unmatched(sheet, other)
+
+  ink_counts_the_pixels(sheet)
+}
+
 // The first search, in windows.
 
 spec fn are_numbered(suspects: [Suspect], end: Int) -> Bool {

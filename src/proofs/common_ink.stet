@@ -1,5 +1,5 @@
-// Why the ink that two sheets have in common, counted a tile at a time, gives their differences.
-part of changes
+// Why the ink that two sheets have in common can be counted a tile at a time, on either sheet.
+part of common_ink
 
 // Returns the first `count` of a sheet's 8 by 8 pixels from a corner, in reading order.
 spec fn pixels_at(sheet: Sheet, left: Int, top: Int, count: Int) -> u64 {
@@ -51,11 +51,6 @@ spec fn common_in_box(
   height: Int,
 ) -> Int {
   range_list(0, height).sum(y => common_in_row(sheet, other, left, width, top + y))
-}
-
-// Counts the common ink in a sheet's first rows.
-spec fn common_above(sheet: Sheet, other: Sheet, rows: Int) -> Int {
-  common_in_box(sheet, other, sheet.bounds.left, sheet.bounds.width, sheet.bounds.top, rows)
 }
 
 proof fn the_same_ink_is_the_same_tile(a: u64, b: u64) {
@@ -198,7 +193,7 @@ proof fn blank_rows_add_nothing(
   }
 }
 
-proof fn common_ink_is_mutual(a: Sheet, b: Sheet) {
+pub proof fn common_ink_is_mutual(a: Sheet, b: Sheet) {
   claim common_above(a, b, a.bounds.height) == common_above(b, a, b.bounds.height)
 
   spec (left, top) = (min(a.bounds.left, b.bounds.left), min(a.bounds.top, b.bounds.top))
@@ -206,10 +201,4 @@ proof fn common_ink_is_mutual(a: Sheet, b: Sheet) {
   spec height = max(a.bounds.top + a.bounds.height, b.bounds.top + b.bounds.height) - top
   blank_rows_add_nothing(a, b, left, width, top, height)
   blank_rows_add_nothing(b, a, left, width, top, height)
-}
-
-proof fn ink_is_common_or_unmatched(sheet: Sheet, other: Sheet) {
-  claim sheet.ink == common_above(sheet, other, sheet.bounds.height) + count_unmatched(sheet, other)
-
-  ink_counts_the_pixels(sheet)
 }
