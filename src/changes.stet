@@ -2,20 +2,15 @@
 // has no ink within the tolerance of it, measured in a straight line.
 part proofs/changes
 
-import ./band { Band, Part }
+import ./band { Part }
 import ./common_ink
 import ./cutout { Cutout }
-import ./distance { is_within, nearer_is_within }
+import ./distance { has_ink_near, is_within, nearer_is_within }
 import ./rect { Offset, Rect }
 import ./sheet { Placed, Sheet, a_band_follows_those_above, bands_per_part, ink_counts_the_pixels }
+import ./suspects { Suspect, are_picked, are_suspects, find_suspects, suspects_in, window_reach }
 import ./surface { Row }
 import ./tile
-import ./windows { Batch, batch_size }
-
-// A window reaches this far past its tile on every side.
-const window_reach = 4
-
-type Radius = Int where 0 <= it <= window_reach
 
 // Pixels that differ, by which sheet has the ink.
 pub data Counts { added: Int = 0, removed: Int = 0 }
@@ -27,14 +22,6 @@ pub fn Counts.add(edit self, other: Counts) {
 
 pub fn Counts.less(self, other: Counts) -> Counts {
   Counts { added: @added - other.added, removed: @removed - other.removed }
-}
-
-pub spec fn has_ink_near(sheet: Sheet, x: Int, y: Int, distance: Int) -> Bool {
-  opaque
-  box = sheet.bounds
-  any u in box.left..box.left + box.width, v in box.top..box.top + box.height {
-    sheet.has(u, v) and is_within(u - x, v - y, distance)
-  }
 }
 
 // This is the rule for which pixels are changes.
@@ -178,160 +165,6 @@ fn add_far_bands(
     look_further(edit tiles, sheet, index, other, tolerance)
     part.add_tiles(tiles)
   }
-}
-
-// What's left of a tile's ink, with the tile's index in its part.
-data Suspect { number: Int, pixels: u64 }
-
-// Returns a band's suspects, with their columns.
-fn suspects_in(suspects: [Suspect], source: Band) -> List<(Int, u64)> {
-  proved require are_numbered(suspects, Int.max_value())
-  claim are_picked(result, suspects, source.listed(), source.start())
-
-  start = suspects.partition_point(suspect => suspect.number < source.start())
-  end = suspects.partition_point(suspect => suspect.number < source.end())
-  tiles = suspects[start..end].map(suspect => (source.column_of(suspect.number), suspect.pixels))
-  proof band.tiles_are_in_order(source)
-  tiles
-}
-
-fn find_suspects(
-  sheet: Sheet,
-  first: Size,
-  end: Size,
-  other: Sheet,
-  radius: Radius,
-) -> List<Suspect> {
-  spec tiles = sheet.placed(first, end)
-  claim are_suspects(result, tiles, tiles.size, other, radius)
-
-  var suspects = List<Suspect>()
-  corner = Offset { x: -window_reach, y: -window_reach }
-  windows.each_batch(sheet, first, end, other, corner, (number, batch) => {
-    invariant are_suspects(suspects, tiles, number, other, radius)
-
-    spec earlier = suspects
-    add_suspects(batch, radius, number, edit suspects)
-    proof more_are_suspects(earlier, suspects, batch, tiles, number, other, radius)
-  })
-
-  suspects
-}
-
-simd fn add_suspects(
-  batch: Batch,
-  radius: Radius,
-  first_number: Int,
-  edit suspects: List<Suspect>,
-) {
-  claim are_added(suspects, old suspects, batch, batch.size, radius, first_number)
-
-  // Each radius gets its own copy of the loop, in which the disc is unrolled.
-  match radius {
-    0 => add_far_tiles(batch, 0, first_number, edit suspects)
-    1 => add_far_tiles(batch, 1, first_number, edit suspects)
-    2 => add_far_tiles(batch, 2, first_number, edit suspects)
-    3 => add_far_tiles(batch, 3, first_number, edit suspects)
-    else => add_far_tiles(batch, 4, first_number, edit suspects)
-  }
-}
-
-inline fn add_far_tiles(
-  batch: Batch,
-  radius: Radius,
-  first_number: Int,
-  edit suspects: List<Suspect>,
-) {
-  claim are_added(suspects, old suspects, batch, batch.size, radius, first_number)
-
-  for group in 0..batch.size.ceil_div(8) {
-    var far = [u64(0); 8]
-    for k in 0..8 {
-      i = 8 * group + k
-      far[k] = far_pixels(batch.tiles[i], window_in(batch, i), radius)
-    }
-
-    var any_far = u64(0)
-    for k in 0..8 {
-      invariant if any_far == 0 {
-        every j in 0..k { far[j] == 0 }
-      }
-
-      any_far |= far[k]
-    }
-
-    if any_far == 0 { continue }
-    for k, pixels in far {
-      invariant are_added(
-        suspects,
-        old suspects,
-        batch,
-        min(8 * group + k, batch.size),
-        radius,
-        first_number,
-      )
-
-      if pixels != 0 {
-        suspects.push(Suspect { number: first_number + 8 * group + k, pixels })
-      }
-    }
-  }
-}
-
-// The other sheet's 16 by 16 pixels, with a tile in the middle of them.
-data Window { top_left: u64, top_right: u64, bottom_left: u64, bottom_right: u64 }
-
-inline fn window_in(batch: Batch, k: Int) -> Window {
-  Window {
-    top_left: batch.top_left[k],
-    top_right: batch.top_right[k],
-    bottom_left: batch.bottom_left[k],
-    bottom_right: batch.bottom_right[k],
-  }
-}
-
-spec fn Window.has(self, x: Int, y: Int) -> Bool {
-  tile.is_ink(@top_left, x, y)
-    or tile.is_ink(@top_right, x - 8, y)
-    or tile.is_ink(@bottom_left, x, y - 8)
-    or tile.is_ink(@bottom_right, x - 8, y - 8)
-}
-
-spec fn Window.has_ink_near(self, x: Int, y: Int, radius: Int) -> Bool {
-  not every dx in -4..5, dy in -4..5 {
-    dx * dx + dy * dy > radius * radius or not @has(x + dx, y + dy)
-  }
-}
-
-inline fn far_pixels(ink: u64, window: Window, radius: Radius) -> u64 {
-  claim every x in 0..8, y in 0..8 {
-    tile.is_ink(result, x, y)
-      == (tile.is_ink(ink, x, y) and not window.has_ink_near(x + 4, y + 4, radius))
-  } by bits
-
-  claim if ink == 0 { result == 0 }
-
-  ink & ~near_pixels(window, radius)
-}
-
-// Gathers the window's rows from the middle outward. Each column of the disc takes what has been
-// gathered by the time that it ends.
-inline fn near_pixels(window: Window, radius: Radius) -> u64 {
-  var left = u64(0), right = u64(0), near = u64(0)
-  for dy in 0..window_reach + 1 {
-    left |= tile.down(window.top_left, window.bottom_left, window_reach - dy)
-    left |= tile.down(window.top_left, window.bottom_left, window_reach + dy)
-    right |= tile.down(window.top_right, window.bottom_right, window_reach - dy)
-    right |= tile.down(window.top_right, window.bottom_right, window_reach + dy)
-    for dx in 0..window_reach + 1 {
-      if dx * dx + dy * dy <= radius * radius < dx * dx + (dy + 1) * (dy + 1) {
-        near |= tile.across(left, right, window_reach - dx)
-          | tile.across(left, right, window_reach + dx)
-      }
-    }
-  }
-
-  near
 }
 
 // Drops the suspects in a sheet's band that have ink within a tolerance that no window can hold.

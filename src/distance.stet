@@ -1,8 +1,18 @@
 // Straight-line distances, for claims and their proofs.
+import ./sheet { Sheet }
 
 pub spec fn is_within(right: Int, down: Int, distance: Int) -> Bool {
   opaque
   right * right + down * down <= distance * distance
+}
+
+// Whether a sheet has ink within a distance of a pixel.
+pub spec fn has_ink_near(sheet: Sheet, x: Int, y: Int, distance: Int) -> Bool {
+  opaque
+  box = sheet.bounds
+  any u in box.left..box.left + box.width, v in box.top..box.top + box.height {
+    sheet.has(u, v) and is_within(u - x, v - y, distance)
+  }
 }
 
 pub proof fn nearer_is_within(

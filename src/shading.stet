@@ -10,6 +10,7 @@ import parallel
 import ./cells { Cell, box_around, has_cell }
 import ./changes { Comparison, Counts }
 import ./cutout { Cutout }
+import ./distance { has_ink_near }
 import ./grid { Grid }
 import ./rect { Rect }
 import ./regions
@@ -32,7 +33,7 @@ spec fn is_mixed(sheet: Sheet, left: Int, top: Int) -> Bool {
 // Whether all of the block with this corner is within the tolerance of the sheet's ink.
 spec fn is_all_near(sheet: Sheet, left: Int, top: Int, tolerance: Int) -> Bool {
   opaque
-  every x in 0..8, y in 0..8 { changes.has_ink_near(sheet, left + x, top + y, tolerance) }
+  every x in 0..8, y in 0..8 { has_ink_near(sheet, left + x, top + y, tolerance) }
 }
 
 spec fn shades(sheet: Sheet, column: Int, row: Int, tolerance: Int) -> Bool {

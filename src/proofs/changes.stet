@@ -50,172 +50,6 @@ proof fn ink_is_common_or_unmatched(sheet: Sheet, other: Sheet) {
   ink_counts_the_pixels(sheet)
 }
 
-// The first search, in windows.
-
-spec fn are_numbered(suspects: [Suspect], end: Int) -> Bool {
-  (every i in 0..suspects.size { 0 <= suspects[i].number < end })
-    and every j in 0..suspects.size, i in 0..j { suspects[i].number < suspects[j].number }
-}
-
-spec fn is_suspected(suspects: [Suspect], number: Int, x: Int, y: Int) -> Bool {
-  any i in 0..suspects.size {
-    suspects[i].number == number and tile.is_ink(suspects[i].pixels, x, y)
-  }
-}
-
-// Whether these have just the far pixels of the first `count` tiles.
-spec fn are_suspects(
-  suspects: [Suspect],
-  tiles: [Placed],
-  count: Int,
-  other: Sheet,
-  radius: Int,
-) -> Bool {
-  opaque
-
-  claim if result { count >= 0 and are_numbered(suspects, count) }
-  claim if count == 0 and suspects.size == 0 { result }
-
-  0 <= count <= tiles.size
-    and are_numbered(suspects, count)
-    and every number in 0..count, x in 0..8, y in 0..8 {
-      placed = tiles[number]
-      is_suspected(suspects, number, x, y)
-        == (tile.is_ink(placed.pixels, x, y)
-          and not has_ink_near(other, placed.left + x, placed.top + y, radius))
-    }
-}
-
-// Whether these are the pixels of a batch's tile that have no ink near them in its window.
-spec fn is_far_part(pixels: u64, batch: Batch, k: Int, radius: Int) -> Bool {
-  opaque
-
-  claim if result { 0 <= k < batch_size and (batch.tiles[k] != 0 or pixels == 0) }
-
-  0 <= k < batch_size and (batch.tiles[k] != 0 or pixels == 0) and every x in 0..8, y in 0..8 {
-    tile.is_ink(pixels, x, y)
-      == (tile.is_ink(batch.tiles[k], x, y)
-        and not window_in(batch, k).has_ink_near(x + 4, y + 4, radius))
-  }
-}
-
-// Whether these are the earlier suspects, and then those among a batch's first `count` tiles.
-// It asks nothing if the batch isn't padded with blank tiles, or doesn't follow the earlier ones.
-spec fn are_added(
-  suspects: [Suspect],
-  earlier: [Suspect],
-  batch: Batch,
-  count: Int,
-  radius: Int,
-  first: Int,
-) -> Bool {
-  is_padded = every k in batch.size..batch_size { batch.tiles[k] == 0 }
-  if not (is_padded and first >= 0 and are_numbered(earlier, first)) { return true }
-  are_numbered(suspects, first + count)
-    and suspects.size >= earlier.size
-    and (every i in 0..earlier.size { suspects[i] == earlier[i] })
-    and (every i in earlier.size..suspects.size {
-      is_far_part(suspects[i].pixels, batch, suspects[i].number - first, radius)
-    })
-    and every k in 0..count {
-      is_far_part(0, batch, k, radius)
-        or any i in earlier.size..suspects.size { suspects[i].number == first + k }
-    }
-}
-
-proof fn a_window_has_all_that_is_near(
-  window: Window,
-  other: Sheet,
-  left: Int,
-  top: Int,
-  x: Int,
-  y: Int,
-  radius: Radius,
-) {
-  require other.shows(window.top_left, left, top), other.shows(window.top_right, left + 8, top)
-  require other.shows(window.bottom_left, left, top + 8),
-    other.shows(window.bottom_right, left + 8, top + 8)
-  require 4 <= x < 12, 4 <= y < 12
-  claim window.has_ink_near(x, y, radius) == has_ink_near(other, left + x, top + y, radius)
-
-  prove every u in 0..16, v in 0..16 { window.has(u, v) == other.has(left + u, top + v) }
-  prove every dx in -4..5, dy in -4..5 {
-    if window.has(x + dx, y + dy) and dx * dx + dy * dy <= radius * radius {
-      has_ink_near(other, left + x, top + y, radius)
-    }
-  }
-
-  spec box = other.bounds
-  prove every u in box.left..box.left + box.width, v in box.top..box.top + box.height {
-    if other.has(u, v) and is_within(u - left - x, v - top - y, radius) {
-      window.has_ink_near(x, y, radius)
-    }
-  }
-}
-
-proof fn more_are_suspects(
-  earlier: [Suspect],
-  suspects: [Suspect],
-  batch: Batch,
-  tiles: [Placed],
-  first: Int,
-  other: Sheet,
-  radius: Radius,
-) {
-  spec corner = Offset { x: -window_reach, y: -window_reach }
-
-  require are_suspects(earlier, tiles, first, other, radius),
-    batch.is_right(tiles, first, other, corner)
-  require are_added(suspects, earlier, batch, batch.size, radius, first)
-
-  claim are_suspects(suspects, tiles, first + batch.size, other, radius)
-
-  prove every number in 0..first, x in 0..8, y in 0..8 {
-    is_suspected(suspects, number, x, y) == is_suspected(earlier, number, x, y)
-  }
-
-  prove every number in first..first + batch.size, x in 0..8, y in 0..8 {
-    placed = tiles[number]
-    is_suspected(suspects, number, x, y)
-      == (tile.is_ink(placed.pixels, x, y)
-        and not has_ink_near(other, placed.left + x, placed.top + y, radius))
-  } by {
-    spec k = number - first
-    a_window_has_all_that_is_near(
-      window_in(batch, k),
-      other,
-      tiles[number].left - 4,
-      tiles[number].top - 4,
-      x + 4,
-      y + 4,
-      radius,
-    )
-    if suspects.first_where(suspect => suspect.number == number) is some(suspect) {
-      prove is_far_part(suspect.pixels, batch, k, radius)
-    } else {
-      prove is_far_part(0, batch, k, radius), not is_suspected(suspects, number, x, y)
-    }
-  }
-}
-
-// Whether these tiles are the suspects of a band, whose own tiles are numbered from `first`.
-spec fn are_picked(
-  tiles: [(Int, u64)],
-  suspects: [Suspect],
-  all: [(Int, u64)],
-  first: Int,
-) -> Bool {
-  opaque
-  (every j in 0..tiles.size, i in 0..j { tiles[i].0 < tiles[j].0 })
-    and (every i in 0..tiles.size {
-      any k in 0..all.size { all[k].0 == tiles[i].0 }
-    })
-    and every x in 0..1 << 56, y in 0..8 {
-      band.has(tiles, x, y)
-        == any k in 0..all.size { is_suspected(suspects, first + k, x - 8 * all[k].0, y) }
-    }
-}
-
 proof fn suspects_are_far(
   suspects: [Suspect],
   tiles: [(Int, u64)],
@@ -237,8 +71,6 @@ proof fn suspects_are_far(
 
   unfold are_picked(tiles, suspects, all, first)
 }
-
-// The wider searches.
 
 // Whether a tile is an earlier one, without the pixels that have ink near them.
 spec fn is_thinned(

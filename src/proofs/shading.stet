@@ -40,8 +40,7 @@ proof fn shaded_blocks_are_reached(
 ) {
   require near.tiles.size == 4 * columns + 2, 4 * row <= band < 4 * row + 4
   require every i in 0..4 * columns, x in 0..8, y in 0..8 {
-    tile.is_ink(near.tiles[i + 1], x, y)
-      == changes.has_ink_near(sheet, 8 * i + x, 8 * band + y, tolerance)
+    tile.is_ink(near.tiles[i + 1], x, y) == has_ink_near(sheet, 8 * i + x, 8 * band + y, tolerance)
   }
 
   claim every column in 0..columns, i in 4 * column..4 * column + 4 {
