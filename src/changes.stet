@@ -1,16 +1,17 @@
 // Finds the real changes between two aligned sheets. A pixel of ink is a change if the other sheet
 // has no ink within the tolerance of it, measured in a straight line.
+//
+// Two searches apply that rule. src/suspects.stet looks a few pixels around all the ink, and
+// src/wide_disc.stet looks further around what's left, if the tolerance is larger than that.
 part proofs/changes
 
 import ./band { Part }
 import ./common_ink
-import ./cutout { Cutout }
 import ./distance { has_ink_near, is_within, nearer_is_within }
-import ./rect { Offset, Rect }
+import ./rect { Rect }
 import ./sheet { Placed, Sheet, a_band_follows_those_above, bands_per_part, ink_counts_the_pixels }
 import ./suspects { Suspect, are_picked, are_suspects, find_suspects, suspects_in, window_reach }
-import ./surface { Row }
-import ./tile
+import ./wide_disc
 
 // Pixels that differ, by which sheet has the ink.
 pub data Counts { added: Int = 0, removed: Int = 0 }
@@ -122,7 +123,7 @@ fn far_ink(sheet: Sheet, other: Sheet, tolerance: Size) -> Sheet {
   far
 }
 
-// Fills one part.
+// Fills one part with the changes in the bands `first..end`.
 fn add_far_bands(
   sheet: Sheet,
   first: Size,
@@ -145,9 +146,9 @@ fn add_far_bands(
       are_far(part.listed(i), sheet, first + i, other, tolerance)
     }
 
-    invariant sheet.placed(first, index).size == sheet.start_of(index)
-      or index == end
-      or index == first
+    // Suspects are numbered from the part's first tile, as a band's own tiles are. This leaves out
+    // `first`, whose start is only known once its band is read, and `end`, which is past the part.
+    invariant if first < index < end { sheet.placed(first, index).size == sheet.start_of(index) }
 
     source = sheet.band(index)
     var tiles = suspects_in(suspects, source)
@@ -189,123 +190,9 @@ fn look_further(
     invariant are_far(suspects, sheet, index, other, min(radius, tolerance))
 
     radius = min(4 * radius, limit)
-    drop_near(edit suspects, sheet.bounds.left, sheet.bounds.top + 8 * index, other, both, radius)
+    top = sheet.bounds.top + 8 * index
+    wide_disc.drop_near(edit suspects, sheet.bounds.left, top, other, both, radius)
   }
 
   proof no_more_are_near(suspects, sheet, index, other, both, min(radius, tolerance), tolerance)
-}
-
-// Clears the pixels that have ink within `radius`, in a band whose corner is at `left`, `top`.
-fn drop_near(
-  edit suspects: List<(Int, u64)>,
-  left: Int,
-  top: Int,
-  other: Sheet,
-  both: Rect,
-  radius: Size,
-) {
-  proved require both.left <= left,
-    band.are_in_order(suspects, (both.left + both.width - left).ceil_div(8))
-  proved require both.left <= other.bounds.left,
-    other.bounds.left + other.bounds.width <= both.left + both.width
-  claim are_thinned(suspects, old suspects, left, top, other, radius)
-
-  margin = radius.ceil_div(8)
-  first = max(suspects[0].0 - margin, (both.left - left).floor_div(8))
-  end = min(suspects[suspects.size - 1].0 + 1 + margin, (both.right() - left).ceil_div(8))
-  corner = Offset { x: left + 8 * first, y: top }
-
-  near = near_ink(other, corner, end - first, radius)
-  for i in 0..suspects.size {
-    proof a_tile_is_thinned(suspects[i].0, suspects[i].1, near, left, corner, first, other, radius)
-    suspects[i].1 &= ~near.tiles[suspects[i].0 - first + 1]
-  }
-
-  spec thinned = suspects
-  suspects.retain(suspect => suspect.1 != 0)
-  proof all_are_thinned(suspects, thinned, old suspects, left, top, other, radius)
-}
-
-// Finds the pixels that have ink within `radius`, in `count` tiles that go from 0,`top` right
-// across the sheet. The result has a spare tile at each end.
-pub fn pixels_near(sheet: Sheet, top: Int, count: Size, radius: Size) -> Row {
-  require 0 <= sheet.bounds.left, sheet.bounds.right() <= 8 * count
-  claim result.tiles.size == count + 2
-  claim every i in 0..count, x in 0..8, y in 0..8 {
-    tile.is_ink(result.tiles[i + 1], x, y) == has_ink_near(sheet, 8 * i + x, top + y, radius)
-  }
-
-  near = near_ink(sheet, Offset { y: top }, count, radius)
-  prove every i in 0..count, x in 0..8, y in 0..8 {
-    tile.is_ink(near.tiles[i + 1], x, y) == has_ink_near(sheet, 8 * i + x, top + y, radius)
-  } by {
-    spec box = sheet.bounds
-    a_whole_disc_reaches_what_is_near(sheet, 8 * i + x, top + y, radius, 0, 8 * count)
-    a_whole_disc_reaches_what_is_near(
-      sheet,
-      8 * i + x,
-      top + y,
-      radius,
-      box.left,
-      box.left + box.width,
-    )
-  }
-
-  near
-}
-
-// Finds the pixels that have ink within `radius`, in `count` tiles side by side. It only looks at
-// the ink that's above and below them. The result has a spare tile at each end.
-//
-// It gathers rows from the middle outward, and widens all that it has so far before each new pair.
-// So a row ends up widened by its own reach, and the work grows with the radius and not the area.
-simd fn near_ink(sheet: Sheet, corner: Offset, count: Size, radius: Size) -> Row {
-  claim result.tiles.size == count + 2
-  claim has_gathered(result, sheet, corner, Disc { radius, rows: radius + 1, reach: 0 })
-
-  var near = Row.blank(count + 2), wider = copy near, reach: Size = radius
-  for rows in 0..radius + 1 {
-    // A pixel is set if there's ink in the part of its disc that has been covered so far.
-    invariant has_gathered(near, sheet, corner, Disc { radius, rows, reach })
-
-    while reach * reach + rows * rows > radius * radius {
-      spec (stale, narrow) = (wider, Disc { radius, rows, reach })
-      proof the_reach_shrinks(narrow)
-      widen(near.tiles, edit wider.tiles)
-      proof widening_gathers(near, stale, wider, sheet, corner, narrow)
-      swap(edit near, edit wider)
-      reach -= 1
-    }
-
-    spec (without, shorter) = (near, Disc { radius, rows, reach })
-    add_rows(sheet, corner.x, corner.y - rows, edit near)
-    spec with_upper = near
-    add_rows(sheet, corner.x, corner.y + rows, edit near)
-    proof the_rows_grow(shorter)
-    proof adding_rows_gathers(without, with_upper, near, wider, sheet, corner, shorter)
-  }
-
-  near
-}
-
-inline fn widen(tiles: [u64], edit wider: [u64]) {
-  require wider.size == tiles.size, tiles.size >= 2
-  claim is_widened(wider, tiles),
-    wider[0] == old wider[0],
-    wider[wider.size - 1] == old wider[wider.size - 1]
-
-  for i in 1..tiles.size - 1 { wider[i] = widened(tiles[i - 1], tiles[i], tiles[i + 1]) }
-}
-
-inline fn widened(left: u64, pixels: u64, right: u64) -> u64 {
-  pixels | tile.across(left, pixels, 7) | tile.across(pixels, right, 1)
-}
-
-// Adds eight of a sheet's rows, from `top` down, with `left` on the second tile.
-inline fn add_rows(sheet: Sheet, left: Int, top: Int, edit row: Row) {
-  claim has_added_rows(row, old row, sheet, left, top)
-
-  area = Rect { left, top, width: 8 * (row.tiles.size - 2), height: 8 }
-  var cutout = Cutout(sheet, area)
-  cutout.paint(top, 1, edit row)
 }

@@ -17,6 +17,7 @@ import ./regions
 import ./sheet { Sheet }
 import ./surface { Row }
 import ./tile
+import ./wide_disc
 
 const side = 32
 
@@ -146,7 +147,7 @@ fn shaded_columns(sheet: Sheet, columns: Size, row: Int, tolerance: Size) -> Lis
   if tolerance >= block_diagonal { return shaded }
 
   for band in 4 * row..4 * row + 4 {
-    near = changes.pixels_near(sheet, 8 * band, 4 * columns, tolerance)
+    near = wide_disc.pixels_near(sheet, 8 * band, 4 * columns, tolerance)
     proof shaded_blocks_are_reached(near, sheet, columns, row, band, tolerance)
     shaded.retain(column => in_square(near, column).all(block => block == u64.max_value()))
     if shaded.is_empty() { return shaded }
