@@ -6,11 +6,10 @@ part proofs/redraw
 import parallel
 import ./affine { Affine, Walker }
 import ./band { Part }
-import ./cutout { Cutout }
+import ./flat_band { FlatBand }
 import ./pins { Warp }
 import ./rect { Rect }
 import ./sheet { Sheet }
-import ./surface { Row }
 import ./tile
 
 // This is the rule for which of a redrawn sheet's pixels are ink.
@@ -196,34 +195,24 @@ fn push(source: Source, forward: Walker, origin: Rect, area: Rect) -> u64 {
   pixels
 }
 
-// A sheet in which every tile has its place, so that pixels can be read in any order. Each row has
-// a spare tile at each end.
-type Source { sheet: read Sheet, rows: List<Row> }
-  claim @rows.size == @sheet.band_count()
-  claim every index in 0..@rows.size { is_spread(@rows[index], @sheet, index) }
-
-spec fn is_spread(row: Row, sheet: Sheet, index: Int) -> Bool {
-  box = sheet.bounds
-  row.tiles.size == box.width.ceil_div(8) + 2 and every x in 0..box.width, y in 0..8 {
-    tile.is_ink(row.tiles[x / 8 + 1], x % 8, y) == sheet.has(box.left + x, box.top + 8 * index + y)
+// A sheet in which every tile has its place, so that pixels can be read in any order.
+type Source { sheet: read Sheet, bands: List<FlatBand> }
+  claim @bands.size == @sheet.band_count()
+  claim every index in 0..@bands.size {
+    box = @sheet.bounds
+    @bands[index].shows(@sheet, box.left, box.top + 8 * index, box.width.ceil_div(8))
   }
-}
 
 fn Source.new(sheet: Sheet) -> Source {
   from sheet
   claim identical(result.sheet, sheet)
 
-  Source { sheet, rows: parallel.filled_by(sheet.band_count(), index => spread_band(sheet, index)) }
-}
+  box = sheet.bounds
+  bands = parallel.filled_by(sheet.band_count(), index => {
+    FlatBand(sheet, box.left, box.top + 8 * index, box.width.ceil_div(8))
+  })
 
-fn spread_band(sheet: Sheet, index: Size) -> Row {
-  claim is_spread(result, sheet, index)
-
-  (top, columns) = (sheet.bounds.top + 8 * index, sheet.bounds.width.ceil_div(8))
-  var row = Row.blank(columns + 2)
-  var cutout = Cutout(sheet, Rect { left: sheet.bounds.left, top, width: 8 * columns, height: 8 })
-  cutout.paint(top, 1, edit row)
-  row
+  Source { sheet, bands }
 }
 
 inline fn Source.is_ink(self, x: Int, y: Int) -> Bool {
@@ -233,7 +222,7 @@ inline fn Source.is_ink(self, x: Int, y: Int) -> Bool {
   (across, down) = (x - box.left, y - box.top)
   0 <= across < box.width
     and 0 <= down < box.height
-    and tile.has(@rows[down / 8].tiles[across / 8 + 1], across % 8, down % 8)
+    and tile.has(@bands[down / 8].tile(across / 8), across % 8, down % 8)
 }
 
 // Whether any of the tiles that an area overlaps has ink.
@@ -245,10 +234,10 @@ fn Source.may_have_ink(self, area: Rect) -> Bool {
   (left, right) = (max(own.left, 0) / 8, min(own.right(), box.width).ceil_div(8))
   (top, bottom) = (max(own.top, 0) / 8, min(own.bottom(), box.height).ceil_div(8))
   for index in top..bottom {
-    invariant every row in top..index, i in left + 1..right + 1 { @rows[row].tiles[i] == 0 }
+    invariant every row in top..index, column in left..right { @bands[row].tile_at(column) == 0 }
 
-    for i in left + 1..right + 1 {
-      if @rows[index].tiles[i] != 0 { return true }
+    for column in left..right {
+      if @bands[index].tile(column) != 0 { return true }
     }
   }
 
@@ -256,7 +245,7 @@ fn Source.may_have_ink(self, area: Rect) -> Bool {
     if box.holds(x, y) { not @sheet.has(x, y) }
   } by {
     spec (across, down) = (x - box.left, y - box.top)
-    prove @rows[down / 8].tiles[across / 8 + 1] == 0
+    prove @bands[down / 8].tile_at(across / 8) == 0
   }
 
   false

@@ -9,13 +9,12 @@ part proofs/shading
 import parallel
 import ./cells { Cell, box_around, has_cell }
 import ./changes { Comparison, Counts }
-import ./cutout { Cutout }
 import ./distance { has_ink_near }
+import ./flat_band { FlatBand }
 import ./grid { Grid }
 import ./rect { Rect }
 import ./regions
 import ./sheet { Sheet }
-import ./surface { Row }
 import ./tile
 import ./wide_disc
 
@@ -137,9 +136,7 @@ fn shaded_columns(sheet: Sheet, columns: Size, row: Int, tolerance: Size) -> Lis
 
     ink = blocks_of(sheet, columns, band)
     proof shaded_blocks_are_mixed(ink, sheet, columns, row, band, tolerance)
-    shaded.retain(
-      column => in_square(ink, column).all(block => block != 0 and block != u64.max_value())
-    )
+    shaded.retain(column => are_mixed(ink, 4 * column, 4 * column + 4))
     if shaded.is_empty() { return shaded }
   }
 
@@ -149,7 +146,7 @@ fn shaded_columns(sheet: Sheet, columns: Size, row: Int, tolerance: Size) -> Lis
   for band in 4 * row..4 * row + 4 {
     near = wide_disc.pixels_near(sheet, 8 * band, 4 * columns, tolerance)
     proof shaded_blocks_are_reached(near, sheet, columns, row, band, tolerance)
-    shaded.retain(column => in_square(near, column).all(block => block == u64.max_value()))
+    shaded.retain(column => are_full(near, 4 * column, 4 * column + 4))
     if shaded.is_empty() { return shaded }
   }
 
@@ -185,7 +182,7 @@ fn solid_columns(sheet: Sheet, columns: Size, row: Int) -> List<Int> {
   for band in 4 * row - 1..4 * row + 5 {
     ink = blocks_of(sheet, columns, band)
     proof solid_blocks_are_all_ink(ink, sheet, columns, row, band)
-    solid.retain(column => around_square(ink, column).all(block => block == u64.max_value()))
+    solid.retain(column => are_full(ink, 4 * column - 1, 4 * column + 5))
     if solid.is_empty() { return solid }
   }
 
@@ -250,10 +247,7 @@ fn add_ignored(comparison: Comparison, band: Int, edit counts: [Counts]) {
       if is_ignored(comparison, x, y) { total(counts[x / side]) > 0 }
     }
 
-    at = i + 1
-    counts[i / 4].add(
-      ignored_in(before.tiles[at], after.tiles[at], added.tiles[at], removed.tiles[at])
-    )
+    counts[i / 4].add(ignored_in(before.tile(i), after.tile(i), added.tile(i), removed.tile(i)))
   }
 }
 
@@ -270,17 +264,16 @@ fn ignored_in(before: u64, after: u64, added: u64, removed: u64) -> Counts {
   Counts { added: (ignored & after).count_ones(), removed: (ignored & before).count_ones() }
 }
 
-// Returns a sheet's ink in one row of blocks, with a spare tile at each end.
-fn blocks_of(sheet: Sheet, columns: Size, band: Int) -> Row {
-  claim shows_band(result, sheet, columns, band)
-
-  area = Rect { left: 0, top: 8 * band, width: side * columns, height: 8 }
-  var blocks = Row.blank(4 * columns + 2), cutout = Cutout(sheet, area)
-  cutout.paint(area.top, 1, edit blocks)
-  blocks
+// Returns a sheet's ink in one row of blocks, right across the canvas.
+fn blocks_of(sheet: Sheet, columns: Size, band: Int) -> FlatBand {
+  FlatBand(sheet, 0, 8 * band, 4 * columns)
 }
 
-fn in_square(blocks: Row, column: Int) -> [u64] { blocks.tiles[4 * column + 1..4 * column + 5] }
+// Whether each of the blocks `start..end` has some of its pixels set, and not all.
+fn are_mixed(blocks: FlatBand, start: Int, end: Int) -> Bool {
+  every i in start..end { blocks.tile(i) != 0 and blocks.tile(i) != u64.max_value() }
+}
 
-// Returns a square's blocks, and one more on each side.
-fn around_square(blocks: Row, column: Int) -> [u64] { blocks.tiles[4 * column..4 * column + 6] }
+fn are_full(blocks: FlatBand, start: Int, end: Int) -> Bool {
+  every i in start..end { blocks.tile(i) == u64.max_value() }
+}

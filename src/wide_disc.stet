@@ -5,23 +5,24 @@ part proofs/wide_disc
 import ./band
 import ./cutout { Cutout }
 import ./distance { has_ink_near, is_within }
+import ./flat_band { FlatBand }
 import ./rect { Offset, Rect }
 import ./sheet { Sheet }
 import ./surface { Row }
 import ./tile
 
 // Finds the pixels that have ink within `radius`, in `count` tiles that go from 0,`top` right
-// across the sheet. The result has a spare tile at each end.
-pub fn pixels_near(sheet: Sheet, top: Int, count: Size, radius: Size) -> Row {
+// across the sheet.
+pub fn pixels_near(sheet: Sheet, top: Int, count: Size, radius: Size) -> FlatBand {
   require 0 <= sheet.bounds.left, sheet.bounds.right() <= 8 * count
-  claim result.tiles.size == count + 2
+  claim result.columns() == count
   claim every i in 0..count, x in 0..8, y in 0..8 {
-    tile.is_ink(result.tiles[i + 1], x, y) == has_ink_near(sheet, 8 * i + x, top + y, radius)
+    tile.is_ink(result.tile_at(i), x, y) == has_ink_near(sheet, 8 * i + x, top + y, radius)
   }
 
-  near = near_ink(sheet, Offset { y: top }, count, radius)
+  near = FlatBand.of(near_ink(sheet, Offset { y: top }, count, radius))
   prove every i in 0..count, x in 0..8, y in 0..8 {
-    tile.is_ink(near.tiles[i + 1], x, y) == has_ink_near(sheet, 8 * i + x, top + y, radius)
+    tile.is_ink(near.tile_at(i), x, y) == has_ink_near(sheet, 8 * i + x, top + y, radius)
   } by {
     spec box = sheet.bounds
     a_whole_disc_reaches_what_is_near(sheet, 8 * i + x, top + y, radius, 0, 8 * count)
@@ -75,10 +76,10 @@ pub fn drop_near(
   end = min(tiles[tiles.size - 1].0 + 1 + margin, (both.right() - left).ceil_div(8))
   corner = Offset { x: left + 8 * first, y: top }
 
-  near = near_ink(other, corner, end - first, radius)
+  near = FlatBand.of(near_ink(other, corner, end - first, radius))
   for i in 0..tiles.size {
-    proof a_tile_is_thinned(tiles[i].0, tiles[i].1, near, left, corner, first, other, radius)
-    tiles[i].1 &= ~near.tiles[tiles[i].0 - first + 1]
+    proof a_tile_is_thinned(tiles[i].0, tiles[i].1, near.row, left, corner, first, other, radius)
+    tiles[i].1 &= ~near.tile(tiles[i].0 - first)
   }
 
   spec thinned = tiles
@@ -87,7 +88,7 @@ pub fn drop_near(
 }
 
 // Finds the pixels that have ink within `radius`, in `count` tiles side by side. It only looks at
-// the ink that's above and below them. The result has a spare tile at each end.
+// the ink that's above and below them. The result has a spare tile at each end, as a FlatBand does.
 //
 // It gathers rows from the middle outward, and widens all that it has so far before each new pair.
 // So a row ends up widened by its own reach, and the work grows with the radius and not the area.

@@ -1,29 +1,23 @@
 // Why every difference that shading may hide is in a listed area.
 part of shading
 
-spec fn shows_band(blocks: Row, sheet: Sheet, columns: Int, band: Int) -> Bool {
-  blocks.tiles.size == 4 * columns + 2 and every i in 0..4 * columns, x in 0..8, y in 0..8 {
-    tile.is_ink(blocks.tiles[i + 1], x, y) == sheet.has(8 * i + x, 8 * band + y)
-  }
-}
-
 proof fn a_solid_tile_is_all_ink(pixels: u64) {
   claim (pixels == u64.max_value())
     == every x in 0..8, y in 0..8 { tile.is_ink(pixels, x, y) } by bits
 }
 
 proof fn shaded_blocks_are_mixed(
-  ink: Row,
+  ink: FlatBand,
   sheet: Sheet,
   columns: Int,
   row: Int,
   band: Int,
   tolerance: Int,
 ) {
-  require shows_band(ink, sheet, columns, band), 4 * row <= band < 4 * row + 4
+  require ink.shows(sheet, 0, 8 * band, 4 * columns), 4 * row <= band < 4 * row + 4
   claim every column in 0..columns, i in 4 * column..4 * column + 4 {
     if shades(sheet, column, row, tolerance) {
-      ink.tiles[i + 1] != 0 and ink.tiles[i + 1] != u64.max_value()
+      ink.tile_at(i) != 0 and ink.tile_at(i) != u64.max_value()
     }
   } by {
     prove is_mixed(sheet, 8 * i, 8 * band)
@@ -31,34 +25,34 @@ proof fn shaded_blocks_are_mixed(
 }
 
 proof fn shaded_blocks_are_reached(
-  near: Row,
+  near: FlatBand,
   sheet: Sheet,
   columns: Int,
   row: Int,
   band: Int,
   tolerance: Int,
 ) {
-  require near.tiles.size == 4 * columns + 2, 4 * row <= band < 4 * row + 4
+  require near.columns() == 4 * columns, 4 * row <= band < 4 * row + 4
   require every i in 0..4 * columns, x in 0..8, y in 0..8 {
-    tile.is_ink(near.tiles[i + 1], x, y) == has_ink_near(sheet, 8 * i + x, 8 * band + y, tolerance)
+    tile.is_ink(near.tile_at(i), x, y) == has_ink_near(sheet, 8 * i + x, 8 * band + y, tolerance)
   }
 
   claim every column in 0..columns, i in 4 * column..4 * column + 4 {
-    if shades(sheet, column, row, tolerance) { near.tiles[i + 1] == u64.max_value() }
+    if shades(sheet, column, row, tolerance) { near.tile_at(i) == u64.max_value() }
   } by {
     prove is_all_near(sheet, 8 * i, 8 * band, tolerance)
-    a_solid_tile_is_all_ink(near.tiles[i + 1])
+    a_solid_tile_is_all_ink(near.tile_at(i))
   }
 }
 
-proof fn solid_blocks_are_all_ink(ink: Row, sheet: Sheet, columns: Int, row: Int, band: Int) {
-  require shows_band(ink, sheet, columns, band), 4 * row - 1 <= band < 4 * row + 5
+proof fn solid_blocks_are_all_ink(ink: FlatBand, sheet: Sheet, columns: Int, row: Int, band: Int) {
+  require ink.shows(sheet, 0, 8 * band, 4 * columns), 4 * row - 1 <= band < 4 * row + 5
   require sheet.bounds.left >= 0, sheet.bounds.left + sheet.bounds.width <= side * columns
   claim every column in 0..columns, i in 4 * column - 1..4 * column + 5 {
-    if is_solid(sheet, column, row) { ink.tiles[i + 1] == u64.max_value() }
+    if is_solid(sheet, column, row) { ink.tile_at(i) == u64.max_value() }
   } by {
     a_solid_square_is_inside(sheet, column, row)
-    a_solid_tile_is_all_ink(ink.tiles[i + 1])
+    a_solid_tile_is_all_ink(ink.tile_at(i))
   }
 }
 
