@@ -7,12 +7,18 @@ import ./png_reader { read_png }
 import ./rect { Rect }
 import ./samples { Skew, drawing, scanned, to_pbm, with_dots }
 
+// The disk starts with just these files.
+fn with_files(files: [(Str, [u8])], scene: fn()) {
+  scenarios.run(main, autostart: false, files: files, scene)
+}
+
+fn with_empty_disk(scene: fn()) { with_files([], scene) }
+
 // From a to b, three dots slide 3 right and 2 up, one dot goes, and two come far from it.
-fn with_tool(scene: fn()) {
+fn with_dotted_sheets(scene: fn()) {
   a = to_pbm(with_dots(200, 40, [(90, 10), (95, 20), (110, 14), (10, 30)]))
   b = to_pbm(with_dots(200, 40, [(93, 8), (98, 18), (113, 12), (190, 30), (191, 30)]))
-  files: List<(Str, [u8])> = [("a", a[..]), ("b", b[..]), ("short", a[..100])]
-  scenarios.run(main, autostart: false, files: files, scene)
+  with_files([("a", a[..]), ("b", b[..]), ("short", a[..100])], scene)
 }
 
 // The scenarios' own calls only know a file by one of its names, and a report's files have two.
@@ -29,7 +35,7 @@ fn remove_file(path: Str) {
 }
 
 test "a revised sheet" with scenarios {
-  with_tool(() => {
+  with_dotted_sheets(() => {
     stdout = """
       The old sheet was moved 3 px right and 2 px up.
       The new sheet starts at 48,50 on the overlay.
@@ -44,19 +50,13 @@ test "a revised sheet" with scenarios {
 }
 
 test "an unchanged sheet" with scenarios {
-  with_tool(() => {
-    stdout = """
-      The old sheet wasn't moved.
-      The new sheet starts at 48,48 on the overlay.
-      0 clouds: 0 px added, 0 px removed.
-
-      """
-    expect run_command("a a -o out") == CommandResult { stdout }
+  with_dotted_sheets(() => {
+    expect run_command("a a -o out") == unmoved(0, ["0 clouds: 0 px added, 0 px removed."])
   })
 }
 
 test "the tolerance and the largest shift can be chosen" with scenarios {
-  with_tool(() => {
+  with_dotted_sheets(() => {
     expect run_command("a b -o out --max-shift 0").stdout.contains("5 px added, 4 px removed.")
     expect run_command("a b -o out --max-shift 0 -t 4").stdout.contains("2 px added, 1 px removed.")
     expect run_command("a b -o out -t -1").exit_code == 2
@@ -64,7 +64,7 @@ test "the tolerance and the largest shift can be chosen" with scenarios {
 }
 
 test "a sheet that can't be read is named" with scenarios {
-  with_tool(() => {
+  with_dotted_sheets(() => {
     expect run_command("x b -o out")
       == CommandResult { exit_code: 2, stderr: "revcloud: \"x\": no such file or folder\n" }
     expect run_command("a short -o out")
@@ -74,7 +74,7 @@ test "a sheet that can't be read is named" with scenarios {
 
 test "a raw sheet may have a long comment, or whitespace at its end, but no second page"
     with scenarios {
-  with_tool(() => {
+  with_dotted_sheets(() => {
     raw = read_file_bytes("a") else panic("the sheet is missing")
     write_file("wordy", concat(["P4 #", "x".repeat(5000), raw[2..]]))
     write_file("spaced", concat([raw, " \n"]))
@@ -94,7 +94,7 @@ fn size_of_picture(path: Str) -> (Int, Int) {
 }
 
 test "the overlay holds both sheets, and a margin of three arcs" with scenarios {
-  with_tool(() => {
+  with_dotted_sheets(() => {
     expect run_command("a b -o out --arc 20").exit_code == 1
     expect size_of_picture("out/overlay.png") == (203 + 120, 42 + 120)
     expect run_command("a b -o out --arc 15").exit_code == 2
@@ -102,7 +102,7 @@ test "the overlay holds both sheets, and a margin of three arcs" with scenarios 
 }
 
 test "each cloud has a close-up that's cut from the overlay, and is on the page" with scenarios {
-  with_tool(() => {
+  with_dotted_sheets(() => {
     expect run_command("a b -o out").exit_code == 1
     expect size_of_picture("out/cloud-001.png") == (176, 176)
 
@@ -119,7 +119,7 @@ test "each cloud has a close-up that's cut from the overlay, and is on the page"
 }
 
 test "a picture that's saved in pieces is the same as one that's made whole" with scenarios {
-  with_tool(() => {
+  with_dotted_sheets(() => {
     expect run_command("a b -o out --arc 900").exit_code == 1
     sheets = ["a", "b"].map(name => pbm.decode(read_file_bytes(name) else panic("it's missing")))
     settings = revision.Settings { tolerance: 2, max_shift: 256, arc: 900 }
@@ -132,7 +132,7 @@ test "a picture that's saved in pieces is the same as one that's made whole" wit
 }
 
 test "a new report removes the last one's close-ups, and nothing else" with scenarios {
-  with_tool(() => {
+  with_dotted_sheets(() => {
     others = [
       "out/notes.txt", "out/cloud-1.png", "out/cloud-000.png", "out/001", "out/shading-1.png",
       "out/sheet-001.png", "out/.revcloud/index.html-backup",
@@ -146,7 +146,7 @@ test "a new report removes the last one's close-ups, and nothing else" with scen
 }
 
 test "a report never replaces a sheet" with scenarios {
-  with_tool(() => {
+  with_dotted_sheets(() => {
     write_file("overlay.png", "P1 1 1 1")
     stderr = "revcloud: overlay.png: the report would replace this sheet\n"
     expect run_command("a overlay.png -o .") == CommandResult { exit_code: 2, stderr }
@@ -156,7 +156,7 @@ test "a report never replaces a sheet" with scenarios {
 
 test "two runs into one folder take turns" with scenarios {
   set_time_limit(120s)
-  with_tool(() => check_concurrent("a b -o out", "a a -o out"))
+  with_dotted_sheets(() => check_concurrent("a b -o out", "a a -o out"))
 }
 
 fn report_in(folder: Str) -> List<List<u8>?> {
@@ -165,7 +165,7 @@ fn report_in(folder: Str) -> List<List<u8>?> {
 }
 
 test "whatever fails, a page is only found with all of its own pictures" with scenarios {
-  with_tool(() => {
+  with_dotted_sheets(() => {
     expect run_command("a b -o out").stdout.contains("2 clouds")
     expect run_command("b a -t 81 -o wanted").stdout.contains("1 cloud:")
     (earlier, wanted) = (report_in("out"), report_in("wanted"))
@@ -180,7 +180,7 @@ test "whatever fails, a page is only found with all of its own pictures" with sc
 
 test "whatever fails, a page is never found with part of a picture that's saved in pieces"
     with scenarios {
-  with_tool(() => {
+  with_empty_disk(() => {
     write_file("dot", "P1 1 1 1")
     expect run_command("dot dot --arc 850 -o wanted").exit_code == 0
 
@@ -212,8 +212,7 @@ fn expect_refusal(command: Str, names: [Str]) {
 }
 
 fn with_small_sheets(scene: fn()) {
-  files: List<(Str, [u8])> = [("old.pbm", "P1 9 1 110000000\n"), ("new.pbm", "P1 9 1 110000001\n")]
-  scenarios.run(main, autostart: false, files: files, scene)
+  with_files([("old.pbm", "P1 9 1 110000000\n"), ("new.pbm", "P1 9 1 110000001\n")], scene)
 }
 
 test "a folder that has my own page is refused" with scenarios {
@@ -227,15 +226,10 @@ test "a folder that has my own page is refused" with scenarios {
 
 test "a report is replaced until I add a file with a report's name" with scenarios {
   with_small_sheets(() => {
-    stdout = """
-      The old sheet wasn't moved.
-      The new sheet starts at 48,48 on the overlay.
-      0 clouds: 0 px added, 0 px removed.
-
-      """
+    unchanged = unmoved(0, ["0 clouds: 0 px added, 0 px removed."])
     write_file("report/notes.txt", "My notes\n")
-    expect run_command("old.pbm old.pbm -o report") == CommandResult { stdout }
-    expect run_command("new.pbm new.pbm -o report") == CommandResult { stdout }
+    expect run_command("old.pbm old.pbm -o report") == unchanged
+    expect run_command("new.pbm new.pbm -o report") == unchanged
     write_file("report/cloud-20270108.png", "My photo\n")
     expect_refusal("old.pbm new.pbm -o report", ["cloud-20270108.png"])
     expect read_file("report/notes.txt") == "My notes\n"
@@ -289,7 +283,7 @@ test "whatever I do between runs, just my files are refused, and they keep their
   has_report: Bool,
 ) with scenarios {
   set_time_limit(120s)
-  with_tool(() => {
+  with_dotted_sheets(() => {
     main_host().edit_disk(disk => { disk.supports_links = has_links })
     var mine = Map<Text, List<u8>>()
     if has_report { expect run_command("a b -o out").exit_code == 1 }
@@ -407,7 +401,7 @@ test "an edit that I make while a run is under way is kept, but for the instant 
 
 test "whatever fails, the next run into that folder works" with scenarios {
   set_time_limit(120s)
-  with_tool(() => {
+  with_dotted_sheets(() => {
     has_links = each(true, false)
     main_host().edit_disk(disk => { disk.supports_links = has_links })
     expect run_command("a b -o out").exit_code == 1
@@ -419,7 +413,7 @@ test "whatever fails, the next run into that folder works" with scenarios {
 }
 
 test "my Index.html is in the way just if the disk ignores case" with scenarios {
-  with_tool(() => {
+  with_dotted_sheets(() => {
     ignores_case = each(true, false)
     main_host().edit_disk(disk => { disk.ignores_case = ignores_case })
     write_file("out/Index.html", "mine")
@@ -434,34 +428,34 @@ test "my Index.html is in the way just if the disk ignores case" with scenarios 
 }
 
 test "my file is kept even if it has the record's name" with scenarios {
-  with_tool(() => {
+  with_dotted_sheets(() => {
     write_file("out/.revcloud", "mine")
     expect_refusal("a b -o out", [".revcloud"])
   })
 }
 
-// Returns a sheet with a patch of 12% gray, and some solid blocks.
-fn gray_sheet(blocks: [Rect]) -> List<u8> {
-  var picture = Bitmap.blank(80, 64)
+// Returns the dots of a patch of 12% gray, which is 56 by 48 pixels.
+fn gray_patch() -> List<Block> {
+  var dots = List<Block>()
   for top in 8..56 by 2 {
-    for left in 8 + top % 4..64 by 4 { picture.fill(Rect { left, top, width: 1, height: 1 }) }
+    for left in 8 + top % 4..64 by 4 { dots.push((left, top, 1, 1)) }
   }
 
-  for block in blocks { picture.fill(block) }
-  to_pbm(picture)
+  dots
 }
 
 // The bar is next to the one square that's shaded, and the speck is clear of the gray.
 fn with_gray_sheets(scene: fn()) {
-  scenarios.run(main, autostart: false, () => {
-    write_file("gray", gray_sheet([]))
-    write_file("block", gray_sheet([Rect { left: 24, top: 24, width: 20, height: 12 }]))
-    write_file("bar", gray_sheet([Rect { left: 54, top: 20, width: 2, height: 16 }]))
-    write_file("speck", gray_sheet([Rect { left: 75, top: 30, width: 1, height: 1 }]))
+  with_empty_disk(() => {
+    write_file("gray", sheet_with(80, 64, gray_patch()))
+    write_file("block", sheet_with(80, 64, gray_patch() + [(24, 24, 20, 12)]))
+    write_file("bar", sheet_with(80, 64, gray_patch() + [(54, 20, 2, 16)]))
+    write_file("speck", sheet_with(80, 64, gray_patch() + [(75, 30, 1, 1)]))
     scene()
   })
 }
 
+// Returns the whole answer for sheets that stay where they are, at the default arc.
 fn unmoved(exit_code: Int, lines: [Str]) -> CommandResult {
   start = "The old sheet wasn't moved.\nThe new sheet starts at 48,48 on the overlay.\n"
   CommandResult { exit_code, stdout: start + lines.join("\n") + "\n" }
@@ -525,23 +519,24 @@ test "a new report removes the last one's close-ups of shading" with scenarios {
   })
 }
 
-// Each block is its left, top, width and height.
-fn picture_with(width: Size, height: Size, blocks: [(Int, Int, Int, Int)]) -> Bitmap {
-  var picture = Bitmap.blank(width, height)
-  for block in blocks {
-    picture.fill(Rect { left: block.0, top: block.1, width: block.2, height: block.3 })
-  }
+// Its left, top, width and height.
+type Block = (Int, Int, Int, Int)
 
-  picture
+fn area_of(block: Block) -> Rect {
+  Rect { left: block.0, top: block.1, width: block.2, height: block.3 }
 }
 
-fn sheet_with(width: Size, height: Size, blocks: [(Int, Int, Int, Int)]) -> List<u8> {
-  to_pbm(picture_with(width, height, blocks))
+// Returns a PBM file with some black blocks, out of which the `white` ones are cut.
+fn sheet_with(width: Size, height: Size, black: [Block], white: [Block] = []) -> List<u8> {
+  var sheet = Bitmap.blank(width, height)
+  for block in black { sheet.fill(area_of(block)) }
+  for block in white { sheet.clear(area_of(block)) }
+  to_pbm(sheet)
 }
 
 // The sheets show the letter F. The sideways one has three specks too, and the large one a blot.
 fn with_letters(scene: fn()) {
-  scenarios.run(main, autostart: false, () => {
+  with_empty_disk(() => {
     write_file("letter", sheet_with(30, 20, [(2, 2, 20, 1), (2, 3, 1, 13), (3, 8, 8, 1)]))
     write_file("slid", sheet_with(30, 20, [(5, 4, 20, 1), (5, 5, 1, 13), (6, 10, 8, 1)]))
     write_file("sideways", sheet_with(20, 30, [
@@ -609,7 +604,7 @@ test "a half-size print is redrawn onto the full-size one" with scenarios {
 }
 
 test "three pins stretch and shear a sheet" with scenarios {
-  with_letters(() => {
+  with_empty_disk(() => {
     write_file("bars", sheet_with(12, 6, [(0, 0, 1, 6), (4, 0, 1, 6), (11, 0, 1, 6)]))
     write_file("blank", sheet_with(8, 20, []))
     stdout = """
@@ -627,7 +622,7 @@ test "three pins stretch and shear a sheet" with scenarios {
 }
 
 test "a speck that's turned off the kept sheet still gets its cloud" with scenarios {
-  with_letters(() => {
+  with_empty_disk(() => {
     write_file("speck", sheet_with(20, 10, [(19, 8, 1, 1)]))
     write_file("blank", sheet_with(12, 12, []))
     stdout = """
@@ -652,7 +647,7 @@ test "one pin moves a sheet, and it doesn't slide afterwards" with scenarios {
 }
 
 test "a turn that rounds to 0.00 or 180.00 is clockwise" with scenarios {
-  with_letters(() => {
+  with_empty_disk(() => {
     write_file("long", sheet_with(2000, 1, []))
     (pins, turn) = each(
       ("0,0:0,0.1 --pin 2000,0:2000,0", "0.00 degrees clockwise"),
@@ -698,7 +693,7 @@ test "a fit that's no better than sliding isn't used" with scenarios {
 
 test "a fit finds just the real change, and the options that it prints repeat it" with scenarios {
   set_time_limit(120s)
-  with_letters(() => {
+  with_empty_disk(() => {
     var scan = scanned(drawing(1), Skew { degrees: -1.9, across: 1.008, down: 1.004, right: 5.0 })
     scan.fill(Rect { left: 9, top: 9, width: 3, height: 2 })
     write_file("drawing", to_pbm(drawing(1)))
@@ -719,18 +714,18 @@ test "a fit finds just the real change, and the options that it prints repeat it
   })
 }
 
-fn frame(width: Int, height: Int) -> List<(Int, Int, Int, Int)> {
+fn frame(width: Int, height: Int) -> List<Block> {
   [(0, 0, width, 1), (0, height - 1, width, 1), (0, 0, 1, height), (width - 1, 0, 1, height)]
 }
 
 // Its pixels run down from a point, and `step` to the right for each row.
-fn diagonal(left: Int, top: Int, length: Size, step: Int) -> List<(Int, Int, Int, Int)> {
+fn diagonal(left: Int, top: Int, length: Size, step: Int) -> List<Block> {
   List.filled_by(length, i => (left + step * i, top + i, 1, 1))
 }
 
 // The new sheet gains a diagonal brace, and loses a speck.
 fn with_brace(scene: fn()) {
-  scenarios.run(main, autostart: false, () => {
+  with_empty_disk(() => {
     write_file("old", sheet_with(140, 60, frame(140, 60) + [(120, 20, 2, 1), (120, 21, 1, 1)]))
     write_file("new", sheet_with(140, 60, frame(140, 60) + diagonal(52, 8, 45, -1)))
     scene()
@@ -767,7 +762,7 @@ test "--boxes takes no value, and is in the help" with scenarios {
 }
 
 test "a difference within the tolerance gets no rectangular cloud" with scenarios {
-  with_brace(() => {
+  with_empty_disk(() => {
     box = frame(18, 10).map(((left, top, width, height)) => (left + 1, top + 1, width, height))
     write_file("box", sheet_with(20, 12, box))
     write_file("rough", sheet_with(20, 12, box + [(9, 2, 1, 1)]))
@@ -780,7 +775,7 @@ test "a difference within the tolerance gets no rectangular cloud" with scenario
 
 test "an angle gets the same arcs as a whole frame, on the overlay and the close-up"
     with scenarios {
-  with_brace(() => {
+  with_empty_disk(() => {
     write_file("blank", sheet_with(70, 50, []))
     write_file("angle", sheet_with(70, 50, [(5, 4, 1, 41), (5, 45, 61, 1)]))
     write_file("frame", sheet_with(70, 50, frame(70, 50)))
@@ -808,7 +803,7 @@ fn cloud_pixels(path: Str) -> List<List<Bool>> {
 }
 
 test "--boxes works with pins, and isn't among the options that repeat them" with scenarios {
-  with_brace(() => {
+  with_empty_disk(() => {
     write_file("wide", sheet_with(50, 40, frame(50, 40) + diagonal(8, 8, 14, 1)))
     write_file("tall", sheet_with(40, 50, frame(40, 50)))
     stdout = """
@@ -825,7 +820,7 @@ test "--boxes works with pins, and isn't among the options that repeat them" wit
 }
 
 test "shading is listed after rectangular clouds" with scenarios {
-  with_brace(() => {
+  with_empty_disk(() => {
     gray = List.filled_by(256, i => (16 + 2 * (i % 16), 16 + 2 * (i / 16), 1, 1))
     write_file("gray", sheet_with(100, 60, gray))
     write_file("marked", sheet_with(100, 60, gray + diagonal(70, 10, 12, 1) + [(20, 31, 20, 1)]))
@@ -865,12 +860,7 @@ const span_1800: [Str] = [
 
 // Returns a framed sheet with some lettering, which is 1.8 mm high at 150 dpi.
 fn lettered_sheet(rows: [Str]) -> List<u8> {
-  var blocks: List<(Int, Int, Int, Int)> = [
-    (0, 0, 72, 2),
-    (0, 38, 72, 2),
-    (0, 0, 2, 40),
-    (70, 0, 2, 40),
-  ]
+  var blocks: List<Block> = [(0, 0, 72, 2), (0, 38, 72, 2), (0, 0, 2, 40), (70, 0, 2, 40)]
   for y, row in rows {
     for x, pixel in row.bytes {
       if pixel == '#' { blocks.push((18 + x, 14 + y, 1, 1)) }
@@ -881,7 +871,7 @@ fn lettered_sheet(rows: [Str]) -> List<u8> {
 }
 
 fn with_dimensions(scene: fn()) {
-  scenarios.run(main, autostart: false, () => {
+  with_empty_disk(() => {
     write_file("1600", lettered_sheet(span_1600))
     write_file("1800", lettered_sheet(span_1800))
     scene()
@@ -908,9 +898,10 @@ test "a digit that changed within the tolerance is counted, on the list and the 
 }
 
 test "the warning follows what was ignored" with scenarios {
-  with_small_sheets(() => {
-    write_file("rough.pbm", "P1 9 1 011000001")
-    expect run_command("old.pbm rough.pbm -o out --max-shift 0") == unmoved(1, [
+  with_empty_disk(() => {
+    write_file("line", "P1 9 1 110000000\n")
+    write_file("rough", "P1 9 1 011000001")
+    expect run_command("line rough -o out --max-shift 0") == unmoved(1, [
       "1 cloud: 1 px added, 0 px removed.",
       "Ignored within the tolerance: 1 px added, 1 px removed. A smaller -t may show a change.",
       "Over a tenth of the ink changed. Try --fit, --pin or a larger --max-shift.",
@@ -919,18 +910,11 @@ test "the warning follows what was ignored" with scenarios {
   })
 }
 
-// Returns a sheet with some black blocks, out of which one white mark is cut.
-fn cut_sheet(width: Size, height: Size, blocks: [(Int, Int, Int, Int)], mark: Rect) -> List<u8> {
-  var picture = picture_with(width, height, blocks)
-  picture.clear(mark)
-  to_pbm(picture)
-}
-
 test "a white line on black is listed as shading" with scenarios {
-  with_small_sheets(() => {
-    line = Rect { left: 500, top: 700, width: 1000, height: 4 }
-    write_file("black", sheet_with(2000, 1414, [(400, 400, 1200, 600)]))
-    write_file("lined", cut_sheet(2000, 1414, [(400, 400, 1200, 600)], line))
+  with_empty_disk(() => {
+    patch = (400, 400, 1200, 600)
+    write_file("black", sheet_with(2000, 1414, [patch]))
+    write_file("lined", sheet_with(2000, 1414, [patch], white: [(500, 700, 1000, 4)]))
     expect run_command("black lined -o out") == unmoved(1, [
       "0 clouds: 0 px added, 0 px removed.",
       "Shading 1088x96 at 512,704 may hide a change: 0 px added, 4000 px removed",
@@ -939,11 +923,10 @@ test "a white line on black is listed as shading" with scenarios {
 }
 
 test "what an area counts is left out of the ignored line, either way round" with scenarios {
-  with_small_sheets(() => {
-    blocks: List<(Int, Int, Int, Int)> = [(8, 8, 48, 48), (110, 10, 2, 40)]
-    line = Rect { left: 20, top: 30, width: 24, height: 2 }
+  with_empty_disk(() => {
+    blocks: List<Block> = [(8, 8, 48, 48), (110, 10, 2, 40)]
     write_file("black", sheet_with(128, 64, blocks))
-    write_file("lined", cut_sheet(128, 64, blocks + [(112, 20, 1, 3)], line))
+    write_file("lined", sheet_with(128, 64, blocks + [(112, 20, 1, 3)], white: [(20, 30, 24, 2)]))
     expect run_command("black lined -o out --max-shift 0") == unmoved(1, [
       "0 clouds: 0 px added, 0 px removed.",
       "Ignored within the tolerance: 3 px added, 0 px removed. A smaller -t may show a change.",
@@ -958,11 +941,10 @@ test "what an area counts is left out of the ignored line, either way round" wit
 }
 
 test "a white line on black that's a pixel too small is only counted" with scenarios {
-  with_small_sheets(() => {
+  with_empty_disk(() => {
     block = each((9, 8, 47, 48), (8, 8, 47, 48), (8, 9, 48, 47), (8, 8, 48, 47))
-    line = Rect { left: 20, top: 30, width: 24, height: 2 }
     write_file("black", sheet_with(64, 64, [block]))
-    write_file("lined", cut_sheet(64, 64, [block], line))
+    write_file("lined", sheet_with(64, 64, [block], white: [(20, 30, 24, 2)]))
     expect run_command("black lined -o out --max-shift 0") == unmoved(0, [
       "0 clouds: 0 px added, 0 px removed.",
       "Ignored within the tolerance: 0 px added, 48 px removed. A smaller -t may show a change.",
@@ -971,10 +953,10 @@ test "a white line on black that's a pixel too small is only counted" with scena
 }
 
 test "the ragged edge of a black patch is only counted" with scenarios {
-  with_small_sheets(() => {
-    notch = Rect { left: 79, top: 20, width: 1, height: 9 }
-    write_file("black", sheet_with(100, 100, [(4, 4, 76, 90)]))
-    write_file("ragged", cut_sheet(100, 100, [(4, 4, 76, 90), (30, 94, 5, 1)], notch))
+  with_empty_disk(() => {
+    patch = (4, 4, 76, 90)
+    write_file("black", sheet_with(100, 100, [patch]))
+    write_file("ragged", sheet_with(100, 100, [patch, (30, 94, 5, 1)], white: [(79, 20, 1, 9)]))
     expect run_command("black ragged -o out --max-shift 0") == unmoved(0, [
       "0 clouds: 0 px added, 0 px removed.",
       "Ignored within the tolerance: 5 px added, 9 px removed. A smaller -t may show a change.",
@@ -984,7 +966,7 @@ test "the ragged edge of a black patch is only counted" with scenarios {
 
 test "a thousand clouds are counted with no comma, on the list and the page" with scenarios {
   set_time_limit(120s)
-  with_small_sheets(() => {
+  with_empty_disk(() => {
     write_file("blank", sheet_with(1, 1, []))
     write_file("specks", sheet_with(63937, 1, List.filled_by(1000, i => (64 * i, 0, 1, 1))))
     summary = [
@@ -1001,7 +983,7 @@ test "a thousand clouds are counted with no comma, on the list and the page" wit
 }
 
 test "ink where only one sheet reaches is a change" with scenarios {
-  with_small_sheets(() => {
+  with_empty_disk(() => {
     write_file("narrow", sheet_with(12, 8, frame(12, 8)))
     write_file("wide", sheet_with(40, 8, frame(12, 8) + [(38, 3, 2, 1)]))
     expect run_command("narrow wide -o out") == unmoved(1, [
@@ -1013,7 +995,7 @@ test "ink where only one sheet reaches is a change" with scenarios {
 
 test "the tolerance is a straight-line distance, and ink at just that distance is within it"
     with scenarios {
-  with_small_sheets(() => {
+  with_empty_disk(() => {
     write_file("dot", to_pbm(with_dots(12, 12, [(5, 5)])))
     write_file("dots", to_pbm(with_dots(12, 12, [(1, 1), (5, 5), (8, 9)])))
     expect run_command("dot dots -o out --max-shift 0 -t 5") == unmoved(1, [
@@ -1026,7 +1008,7 @@ test "the tolerance is a straight-line distance, and ink at just that distance i
 }
 
 test "a sheet slides no further than the largest shift" with scenarios {
-  with_small_sheets(() => {
+  with_empty_disk(() => {
     write_file("left", sheet_with(20, 5, [(2, 2, 10, 1)]))
     write_file("right", sheet_with(20, 5, [(7, 2, 10, 1)]))
     stdout = """
@@ -1043,7 +1025,7 @@ test "a sheet slides no further than the largest shift" with scenarios {
 }
 
 test "a pin is met even where sliding would match better" with scenarios {
-  with_small_sheets(() => {
+  with_empty_disk(() => {
     write_file("upper", sheet_with(20, 8, [(2, 2, 10, 1)]))
     write_file("lower", sheet_with(20, 8, [(5, 4, 10, 1)]))
     stdout = """
@@ -1061,7 +1043,7 @@ test "a pin is met even where sliding would match better" with scenarios {
 }
 
 test "changes share a cloud just if their clouds would touch" with scenarios {
-  with_small_sheets(() => {
+  with_empty_disk(() => {
     write_file("blank", sheet_with(113, 1, []))
     write_file("dots", to_pbm(with_dots(113, 1, [(0, 0), (63, 0), (112, 0)])))
     expect run_command("blank dots -o out") == unmoved(1, [
@@ -1074,7 +1056,7 @@ test "changes share a cloud just if their clouds would touch" with scenarios {
 }
 
 test "a small frame's cloud takes in the speck inside it" with scenarios {
-  with_small_sheets(() => {
+  with_empty_disk(() => {
     write_file("blank", sheet_with(1, 1, []))
     write_file("framed", sheet_with(129, 129, frame(129, 129) + [(64, 64, 1, 1)]))
     expect run_command("blank framed -o out --max-shift 0") == unmoved(1, [
@@ -1086,7 +1068,7 @@ test "a small frame's cloud takes in the speck inside it" with scenarios {
 }
 
 test "a plain sheet with a second page is refused" with scenarios {
-  with_small_sheets(() => {
+  with_empty_disk(() => {
     write_file("one", "P1\n3 1\n100\n")
     write_file("two", "P1\n3 1\n100\nP1\n3 1\n001\n")
     expect_refusal("one two -o report", ["page"])
@@ -1094,7 +1076,7 @@ test "a plain sheet with a second page is refused" with scenarios {
 }
 
 test "a sheet that's in the report's folder, under a report's name, is refused" with scenarios {
-  with_small_sheets(() => {
+  with_empty_disk(() => {
     write_file("old.pbm", "P1\n3 1\n100\n")
     write_file("report/overlay.png", "P1\n3 1\n001\n")
     expect_refusal("old.pbm report/overlay.png -o report", ["replace"])
