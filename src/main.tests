@@ -1,11 +1,13 @@
 // These tests run the real main on a simulated machine.
 import sim
 import server/scenarios { CommandResult, check_concurrent, main_host, run_command, write_file }
-import ./bitmap { Bitmap }
 import ./overlay { Paint }
-import ./png_reader { read_png }
 import ./rect { Rect }
-import ./samples { Skew, drawing, scanned, to_pbm, with_dots }
+import ./samples { Block, Skew, diagonal, drawing, frame, scanned, sheet_with, to_pbm, with_dots }
+import ./scenes {
+  all_files, expect_refusal, picture, read_file, read_file_bytes, remove_file, report_in, unmoved,
+  write_in_place,
+}
 
 // The disk starts with just these files.
 fn with_files(files: [(Str, [u8])], scene: fn()) {
@@ -19,19 +21,6 @@ fn with_dotted_sheets(scene: fn()) {
   a = to_pbm(with_dots(200, 40, [(90, 10), (95, 20), (110, 14), (10, 30)]))
   b = to_pbm(with_dots(200, 40, [(93, 8), (98, 18), (113, 12), (190, 30), (191, 30)]))
   with_files([("a", a[..]), ("b", b[..]), ("short", a[..100])], scene)
-}
-
-// The scenarios' own calls only know a file by one of its names, and a report's files have two.
-fn read_file_bytes(path: Str) -> List<u8>? {
-  main_host().run_function(() => {
-    some(io.read(system.any_path(path))) catch io.Error { reason: :missing, .. } { none }
-  })
-}
-
-fn read_file(path: Str) -> Text? { (try read_file_bytes(path)).into_text() }
-
-fn remove_file(path: Str) {
-  main_host().run_function(() => io.remove(system.any_path(path)))
 }
 
 test "a revised sheet" with scenarios {
@@ -82,10 +71,6 @@ test "a raw sheet may have a long comment, or whitespace at its end, but no seco
     expect run_command("wordy spaced -o out").exit_code == 0
     expect run_command("a twice -o out").stderr.contains("twice: it goes on after its last pixel")
   })
-}
-
-fn picture(path: Str) -> List<List<u8>> {
-  read_png(read_file_bytes(path) else panic("the picture is missing"))
 }
 
 fn size_of_picture(path: Str) -> (Int, Int) {
@@ -159,11 +144,6 @@ test "two runs into one folder take turns" with scenarios {
   with_dotted_sheets(() => check_concurrent("a b -o out", "a a -o out"))
 }
 
-fn report_in(folder: Str) -> List<List<u8>?> {
-  names = ["index.html", "overlay.png", "cloud-001.png", "cloud-002.png"]
-  names.map(name => read_file_bytes("{folder}/{name}"))
-}
-
 test "whatever fails, a page is only found with all of its own pictures" with scenarios {
   with_dotted_sheets(() => {
     expect run_command("a b -o out").stdout.contains("2 clouds")
@@ -194,21 +174,6 @@ test "whatever fails, a page is never found with part of a picture that's saved 
     expect left == report_in("wanted") or (exit_code != 0 and left[0] is none)
     expect run_command("dot dot -o out").exit_code == 0
   })
-}
-
-// Returns all the machine's files and folders, with the files' contents.
-fn all_files() -> List<(Text, List<u8>?)> {
-  main_host().run_function(() => io.walk(".", _ => true)).map(entry => {
-    (copy entry.name, if entry.stat.kind == :file { read_file_bytes(entry.name) } else { none })
-  })
-}
-
-fn expect_refusal(command: Str, names: [Str]) {
-  before = all_files()
-  result = run_command(command)
-  expect result.exit_code == 2 and result.stdout == ""
-  for name in names { expect result.stderr.contains(name) }
-  expect all_files() == before
 }
 
 fn with_small_sheets(scene: fn()) {
@@ -329,15 +294,6 @@ test "whatever I do between runs, just my files are refused, and they keep their
   })
 }
 
-// This is what `cp` does to a file that's already there.
-fn write_in_place(path: Str, contents: [u8]) {
-  main_host().run_function(() => {
-    file = io.open_to_write(system.any_path(path))
-    file.resize(0)
-    file.add(contents)
-  })
-}
-
 test "a page that I copy over the report's is refused until I remove it" with scenarios {
   with_dimensions(() => {
     expect run_command("1600 1800 -o report -t 0").exit_code == 1
@@ -455,12 +411,6 @@ fn with_gray_sheets(scene: fn()) {
   })
 }
 
-// Returns the whole answer for sheets that stay where they are, at the default arc.
-fn unmoved(exit_code: Int, lines: [Str]) -> CommandResult {
-  start = "The old sheet wasn't moved.\nThe new sheet starts at 48,48 on the overlay.\n"
-  CommandResult { exit_code, stdout: start + lines.join("\n") + "\n" }
-}
-
 test "a block that's drawn over shading is listed" with scenarios {
   with_gray_sheets(() => {
     expect run_command("gray block -o out --max-shift 0") == unmoved(1, [
@@ -517,21 +467,6 @@ test "a new report removes the last one's close-ups of shading" with scenarios {
     expect run_command("gray gray -o out").exit_code == 0
     expect not all_files().any(((name, _)) => name.contains("shading"))
   })
-}
-
-// Its left, top, width and height.
-type Block = (Int, Int, Int, Int)
-
-fn area_of(block: Block) -> Rect {
-  Rect { left: block.0, top: block.1, width: block.2, height: block.3 }
-}
-
-// Returns a PBM file with some black blocks, out of which the `white` ones are cut.
-fn sheet_with(width: Size, height: Size, black: [Block], white: [Block] = []) -> List<u8> {
-  var sheet = Bitmap.blank(width, height)
-  for block in black { sheet.fill(area_of(block)) }
-  for block in white { sheet.clear(area_of(block)) }
-  to_pbm(sheet)
 }
 
 // The sheets show the letter F. The sideways one has three specks too, and the large one a blot.
@@ -712,15 +647,6 @@ test "a fit finds just the real change, and the options that it prints repeat it
     expect run_command("drawing scan -o again {options}") == fitted
     expect report_in("again") == report_in("out")
   })
-}
-
-fn frame(width: Int, height: Int) -> List<Block> {
-  [(0, 0, width, 1), (0, height - 1, width, 1), (0, 0, 1, height), (width - 1, 0, 1, height)]
-}
-
-// Its pixels run down from a point, and `step` to the right for each row.
-fn diagonal(left: Int, top: Int, length: Size, step: Int) -> List<Block> {
-  List.filled_by(length, i => (left + step * i, top + i, 1, 1))
 }
 
 // The new sheet gains a diagonal brace, and loses a speck.

@@ -224,3 +224,27 @@ fn some_area(picture: Bitmap, most_wide: Size, most_high: Size, edit rng: random
   (left, top) = (rng.below(picture.width - width + 1), rng.below(picture.height - height + 1))
   Rect { left, top, width, height }
 }
+
+// A rectangle's left, top, width and height.
+pub type Block = (Int, Int, Int, Int)
+
+fn area_of(block: Block) -> Rect {
+  Rect { left: block.0, top: block.1, width: block.2, height: block.3 }
+}
+
+// Returns a PBM file with some black blocks, out of which the `white` ones are cut.
+pub fn sheet_with(width: Size, height: Size, black: [Block], white: [Block] = []) -> List<u8> {
+  var sheet = Bitmap.blank(width, height)
+  for block in black { sheet.fill(area_of(block)) }
+  for block in white { sheet.clear(area_of(block)) }
+  to_pbm(sheet)
+}
+
+pub fn frame(width: Int, height: Int) -> List<Block> {
+  [(0, 0, width, 1), (0, height - 1, width, 1), (0, 0, 1, height), (width - 1, 0, 1, height)]
+}
+
+// Its pixels run down from a point, and `step` to the right for each row.
+pub fn diagonal(left: Int, top: Int, length: Size, step: Int) -> List<Block> {
+  List.filled_by(length, i => (left + step * i, top + i, 1, 1))
+}
