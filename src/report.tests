@@ -1,8 +1,8 @@
 // These read the list as a user's script would.
 import ./bitmap { Bitmap }
 import ./pins { some_warp }
-import ./revision { Settings, examine }
-import ./samples { Sketch, dots_of, ink_of, negatives, patchwork, tiled }
+import ./revision { Settings, differing_pixels, examine }
+import ./samples { Sketch, dots_of, negatives, patchwork, tiled }
 
 // Reads the "3 px added, 4 px removed" that follows a line's colon.
 fn counts_on(line: Str) -> Counts? {
@@ -20,12 +20,6 @@ fn counted_by(found: Revision) -> Counts {
   }
 
   total
-}
-
-fn differing_pixels(found: Revision) -> Counts {
-  (before, after) =
-    (Set.of(ink_of(found.comparison.before)), Set.of(ink_of(found.comparison.after)))
-  Counts { added: after.difference(before).size, removed: before.difference(after).size }
 }
 
 // Returns two sheets that differ by white marks, by black ones, or altogether.

@@ -83,7 +83,7 @@ test "with pins too, all ink shows in its color, and each change is in a cloud" 
 }
 
 // Expects the same clouds and shaded areas, with all counts swapped.
-fn expect_swapped(forward: Revision, backward: Revision) {
+pub fn expect_swapped(forward: Revision, backward: Revision) {
   expect (forward.ignored.added, forward.ignored.removed)
     == (backward.ignored.removed, backward.ignored.added)
   expect forward.layout.clouds.map(c => (copy c.cells, c.counts.added, c.counts.removed))
@@ -148,10 +148,10 @@ fn rough_pins(sheet: Rect, seed: u32) -> Warp? {
   }
 }
 
-fn differing_pixels(found: Revision) -> Int {
+pub fn differing_pixels(found: Revision) -> Counts {
   (before, after) =
     (Set.of(ink_of(found.comparison.before)), Set.of(ink_of(found.comparison.after)))
-  before.difference(after).size + after.difference(before).size
+  Counts { added: after.difference(before).size, removed: before.difference(after).size }
 }
 
 test "fitting leaves fewer differing pixels, or changes nothing" (sketch: Sketch, seed: u32) {
@@ -160,7 +160,8 @@ test "fitting leaves fewer differing pixels, or changes nothing" (sketch: Sketch
   settings = Settings { tolerance: none, max_shift: 5, pinned: rough_pins(before.bounds(), seed) }
   unfitted = examine_pictures(before, after, settings)
   fitted = examine_pictures(before, after, Settings { ..settings, fits: true })
-  if differing_pixels(fitted) >= differing_pixels(unfitted) {
+  (with_fit, without_fit) = (differing_pixels(fitted), differing_pixels(unfitted))
+  if with_fit.added + with_fit.removed >= without_fit.added + without_fit.removed {
     expect report.plain_text(fitted) == report.plain_text(unfitted)
   }
 }

@@ -2,7 +2,7 @@ import ./bitmap { Bitmap }
 import ./plain_shading
 import ./rect { Rect }
 import ./report
-import ./revision { Revision, Settings, examine }
+import ./revision { Revision, Settings, examine, expect_swapped }
 import ./samples { add_dots, negatives, patchwork, tiled }
 
 fn listed_lines(found: Revision) -> List<Text> {
@@ -48,11 +48,6 @@ test "white marks on black get the areas of a plain model, either way round" (
   forward = examine(tiled(first), tiled(second), settings)
   expect listed_lines(forward) == plain_lines(forward)
   expect_swapped(forward, examine(tiled(second), tiled(first), settings))
-}
-
-fn expect_swapped(forward: Revision, backward: Revision) {
-  expect forward.shaded_areas.map(area => (area.bounds, area.counts.added, area.counts.removed))
-    == backward.shaded_areas.map(area => (area.bounds, area.counts.removed, area.counts.added))
 }
 
 test "swapping the sheets swaps the counts of the same areas" (
