@@ -1,19 +1,11 @@
 #!/usr/bin/env python3
 """Runs the built program, $PROGRAM, with --boxes on A0 sheets at 600 dpi."""
-import os
 import random
 import re
-import subprocess
 
 import details
 import pixels
-
-
-def compare(*options):
-    command = [os.environ["PROGRAM"], "old.pbm", "new.pbm", "-o", "report", *options]
-    result = subprocess.run(command, capture_output=True, text=True, timeout=60)
-    assert result.returncode == 1, result
-    return result.stdout
+from program import compare
 
 
 def clouds_in(listing):
@@ -43,8 +35,8 @@ def merged(clouds):
 
 # Some of this sheet's hundreds of clouds reach into each other's boxes.
 details.write_pair(["old.pbm", "new.pbm"], seed=1, specks=300)
-plain = clouds_in(compare())
-listing = compare("--boxes")
+plain = clouds_in(compare("old.pbm", "new.pbm"))
+listing = compare("old.pbm", "new.pbm", "--boxes")
 assert clouds_in(listing) == merged(plain) and 1 < len(merged(plain)) < len(plain), listing
 pixels.check_overlay("old.pbm", "new.pbm", "report/overlay.png", listing, 2)
 
@@ -59,7 +51,7 @@ for column, row in cells:
     sheet.span(16 * row + 8, 16 * column + 8, 16 * column + 9)
 details.scan(sheet, "new.pbm", (0, 0), 0, random.Random(0))
 
-plain = clouds_in(compare("--arc", "16"))
-listing = compare("--arc", "16", "--boxes")
+plain = clouds_in(compare("old.pbm", "new.pbm", "--arc", "16"))
+listing = compare("old.pbm", "new.pbm", "--arc", "16", "--boxes")
 assert len(plain) > 900 and clouds_in(listing) == merged(plain), listing
 assert "\n1 rectangular cloud:" in listing, listing

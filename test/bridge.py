@@ -8,6 +8,8 @@ import math
 import random
 import sys
 
+import pbm
+
 SHIFT = (37, -21)
 
 
@@ -15,9 +17,9 @@ class Sheet:
     """Positions are in thousandths of the sheet's width."""
 
     def __init__(self, width, height, shift):
-        self.width, self.height, self.shift = width, height, shift
+        self.width, self.shift = width, shift
         self.unit = width / 1000
-        self.row_bytes = (width + 7) // 8
+        self.row_bytes = pbm.row_size(width)
         self.rows = [0] * height
         self.noise = random.Random(shift[0])
 
@@ -57,9 +59,7 @@ class Sheet:
             self.rows[y + self.shift[1]] |= run << (8 * self.row_bytes - right - self.shift[0])
 
     def save(self, name):
-        with open(name, "wb") as file:
-            file.write(b"P4\n%d %d\n" % (self.width, self.height))
-            file.writelines(row.to_bytes(self.row_bytes, "big") for row in self.rows)
+        pbm.write_padded(name, self.width, self.rows)
 
 
 def draw_elevation(sheet, revised):

@@ -1,10 +1,12 @@
 """Draws two scanned revisions of a sheet of steel details, for timing and for large tests.
 
-A row of pixels is one Python integer, whose highest bit is the leftmost pixel. Lengths are given
-in pixels at 600 dpi, and are multiplied by `scale`.
+Its rows are like those of pbm.py. Lengths are given in pixels at 600 dpi, and are multiplied by
+`scale`.
 """
 import math
 import random
+
+import pbm
 
 A0 = (28087, 19866)
 DETAIL = (2740, 2400)
@@ -115,12 +117,11 @@ def scan(picture, name, shift, specks, rng):
         x, y = (rng.randrange(side // picture.scale - 9) for side in (width, height))
         picture.line(x, y, x, y, rng.randrange(1, 5))
 
-    rows, row_bytes, on_sheet = [0] + picture.rows + [0], (width + 7) // 8, (1 << width) - 1
-    with open(name, "wb") as file:
-        file.write(b"P4\n%d %d\n" % (width, height))
-        for above, row, below in zip(rows, rows[1:], rows[2:]):
-            row |= (above | below | row << 1 | row >> 1) & rng.getrandbits(width)
-            file.write(((row & on_sheet) << (-width % 8)).to_bytes(row_bytes, "big"))
+    rows, ragged, on_sheet = [0] + picture.rows + [0], [], (1 << width) - 1
+    for above, row, below in zip(rows, rows[1:], rows[2:]):
+        row |= (above | below | row << 1 | row >> 1) & rng.getrandbits(width)
+        ragged.append(row & on_sheet)
+    pbm.write(name, width, ragged)
 
 
 def write_pair(names, seed, size=A0, scale=1, specks=0):

@@ -4,21 +4,15 @@ import filecmp
 import math
 import os
 import re
-import subprocess
 
 import bridge
 import details
+import pbm
 import pixels
 import skew
+from program import compare
 
 WIDTH, HEIGHT = details.A0
-
-
-def compare(old, new, folder, *options):
-    command = [os.environ["PROGRAM"], old, new, "-o", folder, *options]
-    result = subprocess.run(command, capture_output=True, text=True, timeout=60)
-    assert result.returncode == 1, result
-    return result.stdout
 
 
 def pinned_points(listing):
@@ -47,8 +41,8 @@ def check_redrawn_rows(path, overlay_path, listing):
     """Works some of the redrawn old sheet's rows out again. It must be near its own size."""
     on_old, on_new = pinned_points(listing)
     left, top = map(int, re.search(r"new sheet starts at (\d+),(\d+)", listing).groups())
-    _, sheet = skew.load(path)
-    sheet = [row.to_bytes((WIDTH + 7) // 8, "little") for row in sheet]
+    _, sheet = pbm.read(path)
+    sheet = [row.to_bytes(pbm.row_size(WIDTH), "little") for row in sheet]
 
     def is_ink(x, y):
         bit = WIDTH - 1 - x
@@ -76,29 +70,29 @@ def check_redrawn_rows(path, overlay_path, listing):
 # These details have hatching, ragged edges, dust and real changes.
 right, down = details.write_pair(["old.pbm", "flat.pbm"], seed=2, specks=300)
 place = skew.distort("flat.pbm", "new.pbm", math.radians(0.3), 1.002, 1, -right, -down)
-forward = compare("old.pbm", "new.pbm", "report", "--fit")
+forward = compare("old.pbm", "new.pbm", "--fit")
 check_corners(forward, lambda x, y: place(x + right, y + down))
 assert forward.startswith("The old sheet was turned 0.30 degrees clockwise, and scaled to 100.20%")
 assert "Over a tenth" not in forward, forward
 check_redrawn_rows("old.pbm", "report/overlay.png", forward)
 
 options = forward.splitlines()[1].removeprefix("To repeat this: ").split()
-assert compare("old.pbm", "new.pbm", "again", *options) == forward
+assert compare("old.pbm", "new.pbm", *options, folder="again") == forward
 names = [name for name in os.listdir("report") if name != ".revcloud"]
 assert filecmp.cmpfiles("report", "again", names, shallow=False)[0] == names
 
-backward = compare("new.pbm", "old.pbm", "report", "--fit")
+backward = compare("new.pbm", "old.pbm", "--fit")
 swapped = re.sub(r"(\d+) px added, (\d+) px removed", r"\2 px added, \1 px removed", backward)
 assert swapped.splitlines()[3:] == forward.splitlines()[3:], backward
 
 # This is as far as it has to look.
 place = skew.distort("flat.pbm", "new.pbm", -math.radians(2), 0.992, 1.01, 256 - right, -256 - down)
-listing = compare("old.pbm", "new.pbm", "report", "--fit")
+listing = compare("old.pbm", "new.pbm", "--fit")
 check_corners(listing, lambda x, y: place(x + right, y + down))
 
 # A hatch covers nearly all of this bridge, and only the real changes get clouds.
 bridge.write_pair(WIDTH, HEIGHT, hatch_spacing=18)
 place = skew.distort("new.pbm", "new.pbm", math.radians(0.02), 1.001, 1.001, 0, 0)
-listing = compare("old.pbm", "new.pbm", "report", "--fit")
+listing = compare("old.pbm", "new.pbm", "--fit")
 check_corners(listing, lambda x, y: place(x + bridge.SHIFT[0], y + bridge.SHIFT[1]))
 assert "\n5 clouds:" in listing, listing

@@ -1,11 +1,13 @@
 """Checks every pixel of an overlay against its two sheets, and shares no code with the program.
 
-A row of pixels is one Python integer, whose highest bit is the leftmost pixel.
+Its rows are like those of pbm.py.
 """
 import math
 import re
 import struct
 import zlib
+
+import pbm
 
 PAPER, CLOUD = (255, 255, 255), (240, 150, 0)
 UNCHANGED, OLD_ONLY, NEW_ONLY = (70, 70, 70), (232, 165, 165), (150, 180, 235)
@@ -42,14 +44,8 @@ def read_png(path):
 
 def placed_rows(path, left, top, canvas_width):
     """Returns a raw PBM file's rows by their y on the canvas."""
-    with open(path, "rb") as file:
-        assert file.readline() == b"P4\n"
-        width, height = map(int, file.readline().split())
-        rows = (int.from_bytes(file.read((width + 7) // 8), "big") for _ in range(height))
-        return {
-            top + y: row >> (-width % 8) << (canvas_width - left - width)
-            for y, row in enumerate(rows)
-        }
+    width, rows = pbm.read(path)
+    return {top + y: row << (canvas_width - left - width) for y, row in enumerate(rows)}
 
 
 def placed_pair(old_path, new_path, listing, width):

@@ -1,31 +1,30 @@
-"""Works out a list's shaded areas again, at full size. Its rows are like those of pixels.py."""
+"""Works out a list's shaded areas again, at full size. Its rows are like those of pbm.py."""
 import functools
 import operator
 import random
 
+import pbm
 import pixels
 
 
 def write_gray_pair(width, height):
     """Both sheets are 12% gray, and the new one has a solid block of 300 by 200 pixels."""
-    size = (width + 7) // 8
+    size = pbm.row_size(width)
     dots = [int.from_bytes(bytes([byte]) * size, "big") for byte in (0x88, 0, 0x22, 0)]
     for name, block in [("old.pbm", 0), ("new.pbm", (1 << 300) - 1 << 400)]:
-        with open(name, "wb") as file:
-            file.write(b"P4\n%d %d\n" % (width, height))
-            for y in range(height):
-                file.write((dots[y % 4] | block * (400 <= y < 600)).to_bytes(size, "big"))
+        rows = [dots[y % 4] | block * (400 <= y < 600) for y in range(height)]
+        pbm.write_padded(name, width, rows)
 
 
 def write_black_pair(width, height):
     """Both sheets are black all over, and each has its own white specks."""
-    size = (width + 7) // 8
+    size = pbm.row_size(width)
     for name in ["old.pbm", "new.pbm"]:
         raster, rng = bytearray(b"\xff" * size * height), random.Random(name)
         for _ in range(500):
             raster[rng.randrange(len(raster))] = rng.randrange(256)
-        with open(name, "wb") as file:
-            file.write(b"P4\n%d %d\n" % (width, height) + raster)
+        rows = [int.from_bytes(raster[y * size : (y + 1) * size], "big") for y in range(height)]
+        pbm.write_padded(name, width, rows)
 
 
 def shaded_columns(sheet, row, columns, tolerance):

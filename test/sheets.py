@@ -2,19 +2,12 @@
 """Runs the built program, $PROGRAM, on a small bridge drawing, and on A0 sheets at 600 dpi."""
 import os
 import re
-import subprocess
 
 import bridge
 import details
 import pixels
 import shading
-
-
-def compare(old, new, *options):
-    command = [os.environ["PROGRAM"], old, new, "-o", "report", *options]
-    result = subprocess.run(command, capture_output=True, text=True, timeout=60)
-    assert result.returncode == 1, result
-    return result.stdout
+from program import compare
 
 
 def counts(listing):

@@ -1,16 +1,10 @@
-"""Distorts a raw PBM file as a scanner might. Its rows are like those of pixels.py.
+"""Distorts a raw PBM file as a scanner might. Its rows are like those of pbm.py.
 
 Each step returns the new rows, and a function that says where a point went.
 """
 import operator
 
-
-def load(path):
-    with open(path, "rb") as file:
-        file.readline()
-        width, height = map(int, file.readline().split())
-        rows = (int.from_bytes(file.read((width + 7) // 8), "big") for _ in range(height))
-        return width, [row >> (-width % 8) for row in rows]
+import pbm
 
 
 def stretch(width, rows, across, down):
@@ -49,11 +43,9 @@ def shift_rows(width, rows, slope, right):
 
 def distort(source, target, turn, across, down, right, lower):
     """`turn` is small, and in radians. Returns a function that says where a point went."""
-    width, rows = load(source)
+    width, rows = pbm.read(source)
     rows, first = stretch(width, rows, across, down)
     rows, second = shift_columns(width, rows, turn, lower)
     rows, third = shift_rows(width, rows, -turn, right)
-    with open(target, "wb") as file:
-        file.write(b"P4\n%d %d\n" % (width, len(rows)))
-        file.writelines((row << (-width % 8)).to_bytes((width + 7) // 8, "big") for row in rows)
+    pbm.write(target, width, rows)
     return lambda x, y: third(*second(*first(x, y)))
