@@ -44,14 +44,7 @@ pub fn box_around(cells: [Cell], side: Side) -> Rect {
   }
 
   var bounds = cells[0].area(side)
-  for done, cell in cells {
-    invariant every i in 0..done {
-      (left, top) = (cells[i].column * side, cells[i].row * side)
-      bounds.holds(left, top) and bounds.holds(left + side - 1, top + side - 1)
-    }
-
-    bounds = bounds.union(cell.area(side))
-  }
+  for cell in cells { bounds = bounds.union(cell.area(side)) }
 
   proof a_tight_box_is_filled(bounds, cells, side)
 

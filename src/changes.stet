@@ -93,7 +93,7 @@ pub fn Comparison.differences(self) -> Counts {
   // Each sheet's ink is common or unmatched, so one count gives both.
   common = common_ink.count(@after, @before)
   proof ink_is_common_or_unmatched(@after, @before)
-  proof ink_is_common_or_unmatched(@before, @after)
+  proof ink_is_common_or_unmatched(@before, @after)  // The old sheet's ink splits up likewise.
   proof common_ink.common_ink_is_mutual(@after, @before)
   Counts { added: @after.ink - common, removed: @before.ink - common }
 }

@@ -118,11 +118,7 @@ fn cover_changes(edit grid: Grid, changed: [ChangedCells]) {
   claim grid.extends(old grid), covers_rows(grid, changed, changed.size)
 
   for row, cells in changed {
-    for (column, _) in cells {
-      invariant grid.extends(old grid), covers_rows(grid, changed, row)
-
-      grid.cover_around(column, row)
-    }
+    for (column, _) in cells { grid.cover_around(column, row) }
   }
 }
 

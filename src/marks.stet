@@ -95,9 +95,7 @@ pub fn Marks.print(edit self, stamp: Size, left: Size, top: Size) {
 pub fn Marks.to_sheet(self) -> Sheet {
   claim result.bounds == @canvas, every x: Int, y: Int { result.has(x, y) == @has(x, y) }
 
-  printed = Sheet.build(@canvas, (first, end, edit part) => @add_bands(first, end, edit part))
-
-  printed
+  Sheet.build(@canvas, (first, end, edit part) => @add_bands(first, end, edit part))
 }
 
 spec fn Marks.is_band(self, tiles: [(Int, u64)], index: Int) -> Bool {

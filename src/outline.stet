@@ -237,9 +237,7 @@ fn stroke_in_cell(shape: Surroundings, arc: Arc) -> Sheet {
     is_stroke_band(stamp.listed(index), shape, arc, index)
   }
 
-  prove every x in 0..arc, y in 0..arc { stamp.has(x, y) == is_stroke(shape, arc, x, y) } by {
-    unfold is_stroke_band(stamp.listed(y / 8), shape, arc, y / 8)
-  }
+  prove every x in 0..arc, y in 0..arc { stamp.has(x, y) == is_stroke(shape, arc, x, y) }
 
   stamp
 }

@@ -45,12 +45,9 @@ pub fn regions_of(grid: Grid, is_covered: Bool, reach: Reach = 0) -> List<List<R
     invariant region_of.size == i, are_sorted_into(regions, runs, region_of)
     invariant every k in 0..i { region_of[k] == region_of[root(links, k)] }
 
-    spec (earlier, earlier_of) = (regions, region_of)
     if links[i] == i { regions.push([]) }
     region_of.push(if links[i] == i { regions.size - 1 } else { region_of[links[i]] })
     regions[region_of[i]].push(run)
-    prove every k in 0..earlier.size, j in 0..earlier[k].size { regions[k][j] == earlier[k][j] }
-    prove regions[region_of[i]][regions[region_of[i]].size - 1] == run
   }
 
   proof sorted_runs_are_regions(regions, runs, region_of, grid, is_covered)

@@ -106,21 +106,19 @@ pub fn each_batch(
       spec before = number + batch.size
       base = Int(span.first)
       rows = (upper.tiles[base + 1..], middle.tiles[base + 1..], lower.tiles[base + 1..])
-      prove are_ready(span, rows.0, rows.1, rows.2, tiles, before, other, offset, shift) by {
-        rows_are_ready(
-          sheet,
-          index,
-          span,
-          before - above,
-          upper,
-          middle,
-          lower,
-          tiles,
-          above,
-          other,
-          offset,
-        )
-      }
+      proof rows_are_ready(
+        sheet,
+        index,
+        span,
+        before - above,
+        upper,
+        middle,
+        lower,
+        tiles,
+        above,
+        other,
+        offset,
+      )
 
       var done = 0
       while done < span.tiles.size {

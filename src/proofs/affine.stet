@@ -26,10 +26,10 @@ proof fn a_center_lands_in_the_span(axis: Axis, area: Rect, first: Int, end: Int
 
   // The pixel's four corners land in the span, and not all at one place, so its center falls short
   // of the far edge.
-  a_point_lands_between_corners(axis, area, 10 * x, 10 * y, 1)
-  a_point_lands_between_corners(axis, area, 10 * x + 10, 10 * y, 1)
-  a_point_lands_between_corners(axis, area, 10 * x, 10 * y + 10, 1)
-  a_point_lands_between_corners(axis, area, 10 * x + 10, 10 * y + 10, 1)
+  a_point_lands_between_corners(axis, area, 10 * x, 10 * y, 1)            // top left
+  a_point_lands_between_corners(axis, area, 10 * x + 10, 10 * y, 1)       // top right
+  a_point_lands_between_corners(axis, area, 10 * x, 10 * y + 10, 1)       // bottom left
+  a_point_lands_between_corners(axis, area, 10 * x + 10, 10 * y + 10, 1)  // bottom right
 }
 
 pub proof fn centers_land_in_the_box(

@@ -109,13 +109,7 @@ proof fn filling_adds_a_band(before: Part, after: Part, added: [(Int, u64)]) {
   require after.laps_per_band == before.laps_per_band, after.band_count == before.band_count + 1
   claim after.follows(before), after.listed(before.band_count) == added
 
-  spec laps = before.laps_per_band
-  prove every index in 0..before.band_count { after.listed(index) == before.listed(index) }
-
   spec (size, starts) = (before.tiles.size, after.starts[before.starts.size - 1..])
-  prove starts.size == laps + 1
-  prove after.listed(before.band_count) == list_of(starts, after.columns, after.tiles)
-  prove starts[0] == size, starts[laps] == after.tiles.size
   prove every i in 0..added.size { lap_of(starts, size + i) == added[i].0 / lap_size } by {
     lap_is_found(starts, size + i)
   }

@@ -129,8 +129,6 @@ pub proof fn touching_cells_share_a_region(
   require holds(regions[i], a.column, a.row), holds(regions[j], b.column, b.row)
   claim i == j or (a.column - b.column).abs() >= 2 or (a.row - b.row).abs() >= 2
 
-  prove grid.has(a.column, a.row), grid.has(b.column, b.row)
-
   if (a.column - b.column).abs() < 2 and (a.row - b.row).abs() < 2 {
     neighbors_share_a_region(regions, grid, true, i, a.column, a.row, a.column, b.row)
     neighbors_share_a_region(regions, grid, true, i, a.column, a.row, b.column, a.row)

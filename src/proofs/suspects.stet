@@ -54,11 +54,6 @@ proof fn a_window_has_all_that_is_near(
   claim window.has_ink_near(x, y, radius) == has_ink_near(other, left + x, top + y, radius)
 
   prove every u in 0..16, v in 0..16 { window.has(u, v) == other.has(left + u, top + v) }
-  prove every dx in -4..5, dy in -4..5 {
-    if window.has(x + dx, y + dy) and dx * dx + dy * dy <= radius * radius {
-      has_ink_near(other, left + x, top + y, radius)
-    }
-  }
 
   spec box = other.bounds
   prove every u in box.left..box.left + box.width, v in box.top..box.top + box.height {
@@ -105,9 +100,7 @@ proof fn more_are_suspects(
       y + 4,
       radius,
     )
-    if suspects.first_where(suspect => suspect.number == number) is some(suspect) {
-      prove is_far_part(suspect.pixels, batch, k, radius)
-    } else {
+    if not suspects.any(suspect => suspect.number == number) {
       prove is_far_part(0, batch, k, radius), not is_suspected(suspects, number, x, y)
     }
   }
